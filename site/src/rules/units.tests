@@ -1,0 +1,30 @@
+const feet = Units.imperial
+const meters = Units.metric
+
+expect [0, 7, 144, 150].map(n => feet.length_text(n)) == [`0"`, `7"`, "12'", `12' 6"`]
+expect [5, 400, 1205].map(n => meters.length_text(n)) == ["5 cm", "4.00 m", "12.05 m"]
+
+test "an area is rounded up" {
+  expect feet.area_text(144 * 108) == "12.0 yd²"
+  expect feet.area_text(144 * 108 + 1) == "12.1 yd²"
+  expect meters.area_text(400 * 251) == "10.1 m²"
+}
+
+test "a length can be typed in many ways" {
+  for typed in [`12' 6"`, "12'6", "12 6", "12.5", "150in", " 12 FT 6 in ", "12’ 6”"] {
+    expect feet.read_length(typed) == 150
+  }
+
+  for typed in ["3.8", "3,80 m", "380cm", "3 m 80"] { expect meters.read_length(typed) == 380 }
+  expect feet.read_length("3", bare: :small) == 3
+}
+
+test "what isn't a length is refused" {
+  for typed in ["", "wide", "-3", "3 m", "1.2.3", "1 2 3", "nan", `6" 2'`, "9".repeat(30)] {
+    expect feet.read_length(typed) is none
+  }
+}
+
+test "a length reads back as it's written" (units: Units, length: u16, bare: BareNumber) {
+  expect units.read_length(units.length_text(length), bare: bare) == Int(length)
+}
