@@ -1,0 +1,72 @@
+// The things that an estimator draws.
+import json { Json }
+import ./geometry { Axis, Direction, Point, Rect }
+
+pub const max_coordinate = 10_000
+pub const min_side = 2
+pub const max_side = 2400
+pub const min_tread = 4
+pub const max_steps = 30
+pub const max_riser = 30
+pub const max_name_size = 120
+
+pub type Place = Point
+  where -max_coordinate <= it.x <= max_coordinate and -max_coordinate <= it.y <= max_coordinate
+
+pub type Name = Text where 1 <= it.size <= max_name_size
+pub type StepCount = Int where 1 <= it <= max_steps
+pub type Riser = Int where 1 <= it <= max_riser
+
+pub data Flight { steps: StepCount, riser: Riser, down: Direction }
+pub type Kind = room | closet | doorway | stairs(Flight)
+
+// A rectangle of floor. Areas that touch are open to each other, and a gap between them is a wall.
+pub data Area { name: Name, kind: Kind, rect: Rect } where flaw_in(kind, rect) is none
+
+// A seam that the estimator has placed. It runs both ways from `at` until something stops it.
+pub data Pin { axis: Axis, at: Place }
+
+// One straight leg of a busy route.
+pub data Walkway { from: Place, to: Place }
+
+pub Flight is Json
+pub Kind is Json
+pub Area is Json
+pub Pin is Json
+pub Walkway is Json
+
+pub type Refusal =
+  | off_the_sheet
+  | too_small
+  | too_large
+  | shallow_steps
+  | overlap(with_name: Text)
+  | plan_full
+
+pub const sheet = Rect {
+  left: -max_coordinate,
+  top: -max_coordinate,
+  right: max_coordinate,
+  bottom: max_coordinate,
+}
+
+fn flaw_in(kind: Kind, rect: Rect) -> Refusal? {
+  if not sheet.holds(rect) { return :off_the_sheet }
+  if rect.right <= rect.left or rect.bottom <= rect.top { return :too_small }
+  if min(rect.width(), rect.height()) < min_side { return :too_small }
+  if max(rect.width(), rect.height()) > max_side { return :too_large }
+  if kind is :stairs(flight) and rect.along(flight.down.axis).length() < flight.steps * min_tread {
+    return :shallow_steps
+  }
+
+  none
+}
+
+pub fn Area.new(name: Name, kind: Kind, rect: Rect) -> Area {
+  if flaw_in(kind, rect) is some(flaw) { fail flaw }
+  Area { name, kind, rect }
+}
+
+pub fn Area.flight(self) -> Flight? {
+  if @kind is :stairs(flight) { flight } else { none }
+}

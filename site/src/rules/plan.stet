@@ -1,0 +1,123 @@
+// A job as it's drawn and saved. The pieces, the roll and the order are all derived from this.
+import json { Json }
+import ./geometry { Direction, Point }
+import ./parts { Area, Pin, Place, Refusal, Walkway }
+import ./units { Units }
+
+// Within these limits, a roll always has room for some floor beside a riser and the trim.
+pub const min_roll_width = 72
+pub const max_roll_width = 600
+pub const max_trim = 20
+
+// The limit for each of areas, seams and walkways, which keeps dragging smooth.
+pub const max_parts = 100
+
+pub type RollWidth = Int where min_roll_width <= it <= max_roll_width
+pub type Trim = Int where 0 <= it <= max_trim
+
+// Something in a plan, by its position in its list.
+pub type Part = area(Size) | pin(Size) | walkway(Size)
+
+pub type Plan {
+  pub readonly units: Units,
+  pub roll_width: RollWidth,
+  // The allowance on every edge of every piece.
+  pub trim: Trim,
+  // There's one pile for the whole job, so no piece can have a direction of its own.
+  pub pile: Direction,
+  pub readonly areas: List<Area>,
+  pub readonly pins: List<Pin>,
+  pub readonly walkways: List<Walkway>,
+}
+  claim @areas.size <= max_parts and @pins.size <= max_parts and @walkways.size <= max_parts
+  // allow(slow-guard): The claim above keeps the list short.
+  claim every i, a in @areas {
+    every j, b in @areas { i == j or not a.rect.overlaps(b.rect) }
+  }
+
+pub Plan is Json
+
+pub fn Plan.new(units: Units) -> Plan {
+  usual = units.usual()
+  Plan {
+    units,
+    roll_width: usual.roll,
+    trim: usual.trim,
+    pile: :south,
+    areas: [],
+    pins: [],
+    walkways: [],
+  }
+}
+
+pub fn Plan.has_floor(self, point: Point) -> Bool { @areas.any(area => area.rect.has(point)) }
+pub fn Plan.area_at(self, point: Point) -> Size? { @areas.find_where(area => area.rect.has(point)) }
+
+// A seam needs floor on both of its sides.
+pub fn Plan.has_room_for(self, pin: Pin) -> Bool {
+  @has_floor(pin.at) and @has_floor(pin.at.minus(Point.on(pin.axis, 0, 1)))
+}
+
+pub fn Plan.add_area(edit self, area: Area) {
+  spec is_clear = every other in old @areas { not other.rect.overlaps(area.rect) }
+  claim succeeds == (is_clear and old @areas.size < max_parts)
+  claim if fails { identical(self, old self) } else { @areas == old @areas + [area] }
+
+  if @areas.size >= max_parts { fail Refusal.plan_full }
+  if @areas.first_where(other => other.rect.overlaps(area.rect)) is some(other) {
+    fail Refusal.overlap(other.name)
+  }
+
+  @areas.push(area)
+}
+
+// An area that only moves takes its seams along. A seam that's left with no floor is removed.
+pub fn Plan.replace_area(edit self, index: Size, area: Area) {
+  require index < @areas.size
+  claim if fails {
+    identical(self, old self)
+  } else {
+    @areas == (old @areas).with_item_at(index, area)
+  }
+
+  for at, other in @areas {
+    if at != index and other.rect.overlaps(area.rect) { fail Refusal.overlap(other.name) }
+  }
+
+  before = @areas[index].rect
+  shift = Point { x: area.rect.left - before.left, y: area.rect.top - before.top }
+  @areas[index] = area
+  if before.moved(shift) == area.rect {
+    @pins =
+      @pins.map(pin => if before.has(pin.at) { Pin { ..pin, at: pin.at.plus(shift) } } else { pin })
+  }
+
+  @drop_stranded_pins()
+}
+
+fn Plan.drop_stranded_pins(edit self) { @pins = @pins.filter(pin => @has_room_for(pin)) }
+
+pub fn Plan.add_pin(edit self, pin: Pin) {
+  if @pins.size >= max_parts { fail Refusal.plan_full }
+  @pins.push(pin)
+}
+
+pub fn Plan.replace_pin(edit self, index: Size, pin: Pin) { @pins[index] = pin }
+
+pub fn Plan.add_walkway(edit self, walkway: Walkway) {
+  if @walkways.size >= max_parts { fail Refusal.plan_full }
+  @walkways.push(walkway)
+}
+
+pub fn Plan.replace_walkway(edit self, index: Size, walkway: Walkway) { @walkways[index] = walkway }
+
+pub fn Plan.remove(edit self, part: Part) {
+  match part {
+    :area(index) => {
+      @areas.remove(index)
+      @drop_stranded_pins()
+    }
+    :pin(index) => @pins.remove(index)
+    :walkway(index) => @walkways.remove(index)
+  }
+}

@@ -1,0 +1,46 @@
+import json
+import ./sketches { pin, plan_of, rect, room, stairs }
+
+test "areas may touch, but not overlap" {
+  var plan = plan_of([room(0, 0, 100, 100), room(100, 0, 50, 50)])
+  expect plan.add_area(room(149, 49, 50, 50)) fails Refusal.overlap("Room at 100,0")
+  expect plan.replace_area(0, room(0, 0, 101, 100)) fails Refusal.overlap("Room at 100,0")
+  plan.replace_area(0, room(-1, 0, 101, 100))
+  expect plan.areas.map(area => area.rect.left) == [-1, 100]
+}
+
+test "an area has to have a sensible size" {
+  expect Area("Den", :room, rect(0, 0, 1, 50)) fails Refusal.too_small
+  expect Area("Den", :room, rect(0, 0, -50, -50)) fails Refusal.too_small
+  expect Area("Den", :room, rect(0, 0, 2401, 50)) fails Refusal.too_large
+  expect Area("Den", :room, rect(9990, 0, 50, 50)) fails Refusal.off_the_sheet
+  expect Area("Den", stairs(13, :east), rect(0, 0, 50, 200)) fails Refusal.shallow_steps
+}
+
+test "a room that moves takes its seams along, and no others" {
+  pins = [pin(:vertical, 40, 10), pin(:vertical, 240, 10)]
+  var plan = plan_of([room(0, 0, 100, 100), room(200, 0, 100, 100)], pins: pins)
+  plan.replace_area(0, room(10, 500, 100, 100))
+  expect plan.pins == [pin(:vertical, 50, 510), pins[1]]
+}
+
+test "a seam stays put as its room is resized, and goes with its floor" {
+  pins = [pin(:vertical, 40, 10), pin(:vertical, 80, 10)]
+  var plan = plan_of([room(0, 0, 100, 100)], pins: pins)
+  plan.replace_area(0, room(40, 0, 60, 100))
+  expect plan.pins == [pins[1]]
+  plan.remove(:area(0))
+  expect plan.pins.is_empty()
+}
+
+test "a full plan takes no more" {
+  var plan = plan_of(List.filled_by(max_parts, i => room(i * 10, 0, 10, 10)))
+  expect plan.add_area(room(0, 50, 10, 10)) fails Refusal.plan_full
+}
+
+test "a plan reads back, unless its rooms overlap" {
+  plan = plan_of([room(0, 0, 100, 100), room(120, 0, 40, 100, kind: stairs(9, :north))])
+  saved = json.encode(plan)
+  expect json.try_decode<Plan>(saved) == plan
+  expect json.try_decode<Plan>(saved.replace(`"left":120`, `"left":99`)) is none
+}
