@@ -13,6 +13,8 @@ pub table Direction | axis: Axis  | label: Str {
 
 pub Direction is Json
 
+pub fn Direction.opposite(self) -> Direction { Direction.all[(Int(self) + 2) % 4] }
+
 pub fn Axis.other(self) -> Axis {
   if self == :horizontal { :vertical } else { :horizontal }
 }
@@ -66,6 +68,7 @@ pub data Line { axis: Axis, at: Int, span: Span }
 pub fn Line.start(self) -> Point { Point.on(@axis, @span.from, @at) }
 pub fn Line.end(self) -> Point { Point.on(@axis, @span.to, @at) }
 pub fn Line.middle(self) -> Point { Point.on(@axis, @span.middle(), @at) }
+pub fn Line.rect(self) -> Rect { Rect.between(@start(), @end()) }
 
 pub fn Line.overlaps(self, other: Line) -> Bool {
   @axis == other.axis and @at == other.at and @span.overlaps(other.span)

@@ -1,5 +1,5 @@
 import json
-import ./sketches { pin, plan_of, rect, room, stairs }
+import ./sketches { pin, plan_of, rect, room, staircase }
 
 test "areas may touch, but not overlap" {
   var plan = plan_of([room(0, 0, 100, 100), room(100, 0, 50, 50)])
@@ -14,7 +14,7 @@ test "an area has to have a sensible size" {
   expect Area("Den", :room, rect(0, 0, -50, -50)) fails Refusal.too_small
   expect Area("Den", :room, rect(0, 0, 2401, 50)) fails Refusal.too_large
   expect Area("Den", :room, rect(9990, 0, 50, 50)) fails Refusal.off_the_sheet
-  expect Area("Den", stairs(13, :east), rect(0, 0, 50, 200)) fails Refusal.shallow_steps
+  expect Area("Den", staircase(13, :east), rect(0, 0, 50, 200)) fails Refusal.shallow_steps
 }
 
 test "a room that moves takes its seams along, and no others" {
@@ -39,7 +39,7 @@ test "a full plan takes no more" {
 }
 
 test "a plan reads back, unless its rooms overlap" {
-  plan = plan_of([room(0, 0, 100, 100), room(120, 0, 40, 100, kind: stairs(9, :north))])
+  plan = plan_of([room(0, 0, 100, 100), room(120, 0, 40, 100, kind: staircase(9, :north))])
   saved = json.encode(plan)
   expect json.try_decode<Plan>(saved) == plan
   expect json.try_decode<Plan>(saved.replace(`"left":120`, `"left":99`)) is none

@@ -15,7 +15,7 @@ pub fn room(left: Int, top: Int, width: Int, height: Int, kind: Kind = :room) ->
   Area { name: "Room at {left},{top}", kind, rect: rect(left, top, width, height) }
 }
 
-pub fn stairs(steps: Int, down: Direction) -> Kind { :stairs(Flight { steps, riser: 8, down }) }
+pub fn staircase(steps: Int, down: Direction) -> Kind { :stairs(Flight { steps, riser: 8, down }) }
 pub fn pin(axis: Axis, x: Int, y: Int) -> Pin { Pin { axis, at: Point { x, y } } }
 
 pub fn walkway(x1: Int, y1: Int, x2: Int, y2: Int) -> Walkway {

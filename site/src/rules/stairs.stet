@@ -1,0 +1,41 @@
+// Each step of a flight is a piece of its own, which covers the tread and the riser below it.
+import ./geometry { Direction, Line, Rect }
+import ./parts { Area, Flight }
+
+// Where each tread begins and ends, from the lowest coordinate up. The treads are as even as whole
+// units allow.
+fn tread_edges(rect: Rect, flight: Flight) -> List<Int> {
+  run = rect.along(flight.down.axis)
+  List.filled_by(flight.steps + 1, edge => run.from + run.length() * edge / flight.steps)
+}
+
+// The lines round and between the steps. Carpet is tucked in at these, so they aren't seams.
+pub fn tucks(area: Area) -> List<Line> {
+  flight = area.flight() else return []
+  axis = flight.down.axis
+  (run, width) = (area.rect.along(axis), area.rect.across(axis))
+  sides: List<Line> = [
+    Line { axis, at: width.from, span: run },
+    Line { axis, at: width.to, span: run },
+  ]
+  sides + tread_edges(area.rect, flight).map(at => Line { axis: axis.other(), at, span: width })
+}
+
+// Adds the risers that hang from this part of a tread. The top step also takes the riser above it.
+pub fn with_risers(area: Area, part: Rect) -> Rect {
+  claim result.holds(part)
+
+  flight = area.flight() else return part
+  (down, up) = (flight.down, flight.down.opposite())
+  below = if tread_edges(area.rect, flight).has(part.edge(down)) { flight.riser } else { 0 }
+  above = if part.edge(up) == area.rect.edge(up) { flight.riser } else { 0 }
+  part.stretched(down, below).stretched(up, above)
+}
+
+// The step that this part lies on, where the top one is 1.
+pub fn step_number(area: Area, part: Rect) -> Int? {
+  flight = try area.flight()
+  start = part.along(flight.down.axis).from
+  from_low_end = tread_edges(area.rect, flight).count(edge => edge <= start)
+  if flight.down is :south | :east { from_low_end } else { flight.steps + 1 - from_low_end }
+}
