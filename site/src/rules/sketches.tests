@@ -1,7 +1,7 @@
 // Short ways for tests to write plans, in inches.
 import ./geometry { Axis, Direction, Line, Point, Rect, Span }
 import ./parts { Area, Flight, Kind, Pin, Walkway }
-import ./plan { Plan }
+import ./plan { Plan, Trim }
 
 pub fn rect(left: Int, top: Int, width: Int, height: Int) -> Rect {
   Rect { left, top, right: left + width, bottom: top + height }
@@ -34,4 +34,49 @@ pub fn plan_of(areas: [Area], pins: [Pin] = []) -> Plan {
   }
 
   plan
+}
+
+pub type Cell = Int where 0 <= it <= 8
+pub type Reach = Int where 1 <= it <= 5
+pub type Offset = Int where 0 <= it <= 200
+
+// Generated areas lie on a coarse grid, so that they often touch and form rings.
+pub data Block { x: Cell, y: Cell, width: Reach, height: Reach, is_doorway: Bool, down: Direction? }
+pub data Mark { block: u8, axis: Axis, x: Offset, y: Offset }
+
+pub data Sketch {
+  blocks: List<Block>,
+  marks: List<Mark>,
+  pile: Direction,
+  trim: Trim,
+  is_narrow: Bool,
+}
+
+pub const cell_size = 40
+
+// Blocks that overlap an earlier one are left out, as the page would refuse them.
+pub fn Sketch.plan(self) -> Plan {
+  var plan = Plan(:imperial)
+  (plan.pile, plan.trim, plan.roll_width) = (@pile, @trim, if @is_narrow { 72 } else { 144 })
+  for block in @blocks {
+    plan.add_area(block.area()) catch _ { continue }
+  }
+
+  for mark in @marks {
+    if plan.areas.is_empty() { break }
+    inside = plan.areas[mark.block % plan.areas.size].rect
+    (x, y) = (inside.left + mark.x % inside.width(), inside.top + mark.y % inside.height())
+    plan.add_pin(pin(mark.axis, x, y)) catch _ { break }
+  }
+
+  plan
+}
+
+fn Block.area(self) -> Area {
+  kind: Kind = match @down {
+    some(down) if @width + @height <= 4 => :stairs(Flight { steps: @width, riser: 30, down })
+    else => if @is_doorway { :doorway } else { :room }
+  }
+
+  room(@x * cell_size, @y * cell_size, @width * cell_size, @height * cell_size, kind: kind)
 }

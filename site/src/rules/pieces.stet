@@ -1,0 +1,102 @@
+// Divides the floor into the pieces that are cut from the roll.
+import ./geometry { Line, Point, Rect, bounds }
+import ./patches { Patch, Region, group, layers, layers_in, split }
+import ./plan { Plan }
+import ./runs
+import ./stairs
+
+pub fn covers(piece: Region, point: Point) -> Bool {
+  piece.patches.any(patch => patch.rect.has(point))
+}
+
+// The carpet that a patch takes: itself, any riser, and the allowance all round.
+pub fn carpet_for(plan: Plan, patch: Patch) -> Rect {
+  claim result.holds(patch.rect.grown(plan.trim))
+
+  stairs.with_risers(plan.areas[patch.area], patch.rect).grown(plan.trim)
+}
+
+// A piece's carpet, as rectangles that may overlap each other.
+pub fn carpet_of(plan: Plan, piece: Region) -> List<Rect> {
+  piece.patches.map(patch => carpet_for(plan, patch))
+}
+
+pub fn divide(plan: Plan) -> List<Region> {
+  // Every patch of floor belongs to exactly one piece, and no piece covers anything else.
+  claim every point: Point {
+    result.count(piece => covers(piece, point)) == Int(plan.has_floor(point))
+  }
+
+  barriers = plan.areas.flat_map(stairs.tucks) + runs.pinned_runs(plan)
+  var parts = whole_areas(plan)
+  for barrier in barriers {
+    invariant every point: Point { layers(parts, point) == Int(plan.has_floor(point)) }
+
+    parts = split(parts, barrier)
+  }
+
+  pieces = fit_to_roll(plan, group(parts, barriers), barriers)
+  prove every point: Point {
+    pieces.count(piece => covers(piece, point)) == Int(plan.has_floor(point))
+  } by {
+    one_layer_is_one_piece(pieces, point)
+  }
+
+  pieces
+}
+
+proof fn one_layer_is_one_piece(pieces: [Region], point: Point) {
+  claim layers_in(pieces, point) >= 0
+  claim if layers_in(pieces, point) <= 1 {
+    pieces.count(piece => covers(piece, point)) == layers_in(pieces, point)
+  }
+
+  if pieces.size > 0 { one_layer_is_one_piece(pieces[1..], point) }
+}
+
+fn whole_areas(plan: Plan) -> List<Patch> {
+  claim every point: Point { layers(result, point) == Int(plan.has_floor(point)) }
+
+  var patches = List<Patch>()
+  for index, area in plan.areas {
+    invariant every point: Point {
+      layers(patches, point) == Int(plan.areas[..index].any(done => done.rect.has(point)))
+    }
+
+    patches.push(Patch { rect: area.rect, area: index })
+  }
+
+  patches
+}
+
+// Takes strips off each region that's too wide for the roll, until they all fit.
+fn fit_to_roll(plan: Plan, regions: [Region], barriers: [Line]) -> List<Region> {
+  claim every point: Point { layers_in(result, point) == layers_in(regions, point) }
+
+  var fitted = List<Region>(), waiting = regions.reversed()
+  while waiting.pop() is some(region) {
+    invariant every point: Point {
+      layers_in(fitted, point) + layers_in(waiting, point) == layers_in(regions, point)
+    }
+
+    if forced_seam(plan, region) is some(seam) {
+      waiting.append(group(split(region.patches, seam), barriers + [seam]).reversed())
+    } else {
+      fitted.push(region)
+    }
+  }
+
+  fitted
+}
+
+// Where the roll's width runs out, or none if the region fits.
+fn forced_seam(plan: Plan, region: Region) -> Line? {
+  axis = plan.pile.axis
+  carpet = bounds(carpet_of(plan, region)).across(axis)
+  if carpet.length() <= plan.roll_width { return none }
+
+  // If only a riser is over the edge, some of its tread has to go with it.
+  floor = region.bounds()
+  at = min(carpet.from + plan.roll_width - plan.trim, floor.across(axis).to - 1)
+  Line { axis, at, span: floor.along(axis) }
+}
