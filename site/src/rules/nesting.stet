@@ -1,0 +1,86 @@
+// Looks for a short way to lay shapes on the roll. It works with their real outlines, so a small
+// piece can go in the notch of an L. This only proposes, and `Roll.lay` decides.
+import ./geometry { Point, Rect }
+import ./roll { Shape }
+
+// No one order is best for every job, so each is tried.
+type Order = longest_first | widest_first | largest_first
+
+data Layout { shifts: List<Point>, length: Int }
+
+// Returns how far to slide each shape.
+pub fn nest(shapes: [Shape], width: Int) -> List<Point> {
+  layouts = Order.all.map(order => lay_in_order(shapes, width, order))
+  shortest = layouts.min_by(layout => layout.length) else panic("there's always an order")
+  shortest.shifts
+}
+
+fn rank(bounds: Rect, order: Order) -> (Int, Int) {
+  match order {
+    :longest_first => (-bounds.width(), -bounds.height())
+    :widest_first => (-bounds.height(), -bounds.width())
+    :largest_first => (-bounds.area(), -bounds.width())
+  }
+}
+
+fn lay_in_order(shapes: [Shape], width: Int, order: Order) -> Layout {
+  queue = List
+    .filled_by(shapes.size, index => index)
+    .sorted_by(index => rank(shapes[index].bounds, order))
+  var layout = Layout { shifts: List.filled(shapes.size, Point { x: 0, y: 0 }), length: 0 }
+  var taken = List<Rect>()
+  for index in queue {
+    shift = first_gap(shapes[index], taken, width)
+    laid = shapes[index].moved(shift)
+    taken.extend(laid.rects)
+    layout.shifts[index] = shift
+    layout.length = max(layout.length, laid.bounds.right)
+  }
+
+  layout
+}
+
+// The shift that puts the shape nearest the start of the roll, and then nearest its top edge. There
+// it rests against that edge or under another shape, so only those heights need trying.
+fn first_gap(shape: Shape, taken: [Rect], width: Int) -> Point {
+  start = Point { x: -shape.bounds.left, y: -shape.bounds.top }
+  lowest = width - shape.bounds.bottom
+  blocks = blocked_shifts(shape, taken)
+  var heights = blocks.map(block => block.bottom).filter(y => start.y < y <= lowest).sorted()
+  heights.dedup()
+
+  var best = slide_clear(start, blocks)
+  for y in heights {
+    found = slide_clear(Point { ..start, y }, blocks)
+    if found.x < best.x { best = found }
+  }
+
+  best
+}
+
+// A shift that's strictly inside one of these makes an overlap. They're in order from the left.
+fn blocked_shifts(shape: Shape, taken: [Rect]) -> List<Rect> {
+  var blocks = List<Rect>()
+  for other in taken {
+    for own in shape.rects {
+      blocks.push(Rect {
+        left: other.left - own.right,
+        top: other.top - own.bottom,
+        right: other.right - own.left,
+        bottom: other.bottom - own.top,
+      })
+    }
+  }
+
+  blocks.sorted_by(block => block.left)
+}
+
+fn slide_clear(from: Point, blocks: [Rect]) -> Point {
+  var x = from.x
+  for block in blocks {
+    if block.left >= x { break }
+    if block.top < from.y < block.bottom { x = max(x, block.right) }
+  }
+
+  Point { ..from, x }
+}

@@ -1,0 +1,60 @@
+import ./roll { Roll }
+import ./sketches { rect }
+
+fn nested(shapes: [Shape], width: Int) -> List<Rect> {
+  shifts = nest(shapes, width)
+  List.filled_by(shapes.size, index => shapes[index].bounds.moved(shifts[index]))
+}
+
+test "a small piece goes beside a large one" {
+  shapes = [Shape([rect(7, 7, 60, 40)]), Shape([rect(-9, -9, 200, 104)])]
+  expect nested(shapes, 144) == [rect(0, 104, 60, 40), rect(0, 0, 200, 104)]
+  expect nested(shapes, 143) == [rect(200, 0, 60, 40), rect(0, 0, 200, 104)]
+}
+
+test "a small piece goes in the notch of an L" {
+  ell = Shape([rect(0, 0, 200, 80), rect(0, 0, 90, 144)])
+  expect nested([ell, Shape([rect(0, 0, 110, 64)])], 144)[1] == rect(90, 80, 110, 64)
+}
+
+test "a piece isn't turned, even though it would then fit the leftover" {
+  shapes = [Shape([rect(0, 0, 200, 104)]), Shape([rect(0, 0, 40, 60)])]
+  expect nested(shapes, 144)[1] == rect(200, 0, 40, 60)
+}
+
+type Small = Int where 1 <= it <= 5
+data Ell { width: Small, height: Small, arm: Small, drop: Small }
+
+fn Ell.shape(self) -> Shape {
+  Shape([rect(0, 0, @width, @height), rect(@width, @drop - 3, @arm, 2)])
+}
+
+// Tries every place, in order.
+fn first_gap_by_trying(shape: Shape, taken: [Rect], width: Int) -> Point {
+  var x = -shape.bounds.left
+  loop {
+    for y in -shape.bounds.top..=width - shape.bounds.bottom {
+      laid = shape.moved(Point { x, y })
+      if not laid.rects.any(own => taken.any(other => own.overlaps(other))) {
+        return Point { x, y }
+      }
+    }
+
+    x += 1
+  }
+}
+
+test "each shape gets the first gap that trying every place would find" (ells: List<Ell>) {
+  var taken = List<Rect>()
+  for ell in ells[..min(ells.size, 12)] {
+    shift = first_gap(ell.shape(), taken, 9)
+    expect shift == first_gap_by_trying(ell.shape(), taken, 9)
+    taken.extend(ell.shape().moved(shift).rects)
+  }
+}
+
+test "the roll accepts every proposal" (ells: List<Ell>) {
+  shapes = ells[..min(ells.size, 30)].map(ell => ell.shape())
+  var roll = Roll(9)
+  for index, shift in nest(shapes, 9) { expect roll.lay(shapes[index], shift) == shift }
+}
