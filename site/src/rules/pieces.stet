@@ -1,7 +1,8 @@
 // Divides the floor into the pieces that are cut from the roll.
-import ./geometry { Line, Point, Rect, bounds }
+import ./geometry { Line, Point, Rect }
 import ./patches { Patch, Region, group, layers, layers_in, split }
 import ./plan { Plan }
+import ./roll { Shape }
 import ./runs
 import ./stairs
 
@@ -16,9 +17,13 @@ pub fn carpet_for(plan: Plan, patch: Patch) -> Rect {
   stairs.with_risers(plan.areas[patch.area], patch.rect).grown(plan.trim)
 }
 
-// A piece's carpet, as rectangles that may overlap each other.
-pub fn carpet_of(plan: Plan, piece: Region) -> List<Rect> {
-  piece.patches.map(patch => carpet_for(plan, patch))
+// A piece's carpet, as it lies on the floor.
+pub fn carpet_of(plan: Plan, piece: Region) -> Shape {
+  Shape(piece.patches.map(patch => carpet_for(plan, patch)))
+}
+
+pub fn fits_roll(plan: Plan, piece: Region) -> Bool {
+  carpet_of(plan, piece).bounds.across(plan.pile.axis).length() <= plan.roll_width
 }
 
 pub fn divide(plan: Plan) -> List<Region> {
@@ -26,6 +31,8 @@ pub fn divide(plan: Plan) -> List<Region> {
   claim every point: Point {
     result.count(piece => covers(piece, point)) == Int(plan.has_floor(point))
   }
+
+  claim every piece in result { fits_roll(plan, piece) }
 
   barriers = plan.areas.flat_map(stairs.tucks) + runs.pinned_runs(plan)
   var parts = whole_areas(plan)
@@ -72,6 +79,7 @@ fn whole_areas(plan: Plan) -> List<Patch> {
 // Takes strips off each region that's too wide for the roll, until they all fit.
 fn fit_to_roll(plan: Plan, regions: [Region], barriers: [Line]) -> List<Region> {
   claim every point: Point { layers_in(result, point) == layers_in(regions, point) }
+  claim every piece in result { fits_roll(plan, piece) }
 
   var fitted = List<Region>(), waiting = regions.reversed()
   while waiting.pop() is some(region) {
@@ -79,24 +87,22 @@ fn fit_to_roll(plan: Plan, regions: [Region], barriers: [Line]) -> List<Region> 
       layers_in(fitted, point) + layers_in(waiting, point) == layers_in(regions, point)
     }
 
-    if forced_seam(plan, region) is some(seam) {
-      waiting.append(group(split(region.patches, seam), barriers + [seam]).reversed())
-    } else {
+    if fits_roll(plan, region) {
       fitted.push(region)
+    } else {
+      seam = forced_seam(plan, region)
+      waiting.append(group(split(region.patches, seam), barriers + [seam]).reversed())
     }
   }
 
   fitted
 }
 
-// Where the roll's width runs out, or none if the region fits.
-fn forced_seam(plan: Plan, region: Region) -> Line? {
-  axis = plan.pile.axis
-  carpet = bounds(carpet_of(plan, region)).across(axis)
-  if carpet.length() <= plan.roll_width { return none }
+// Where the roll's width runs out, in a region that's too wide for it.
+fn forced_seam(plan: Plan, region: Region) -> Line {
+  (axis, floor) = (plan.pile.axis, region.bounds())
+  full_width = carpet_of(plan, region).bounds.across(axis).from + plan.roll_width - plan.trim
 
   // If only a riser is over the edge, some of its tread has to go with it.
-  floor = region.bounds()
-  at = min(carpet.from + plan.roll_width - plan.trim, floor.across(axis).to - 1)
-  Line { axis, at, span: floor.along(axis) }
+  Line { axis, at: min(full_width, floor.across(axis).to - 1), span: floor.along(axis) }
 }

@@ -36,7 +36,7 @@ test "one seam doesn't divide a ring, but two do" {
 
 test "each step is a piece, apart from its landing" {
   plan = plan_of([room(0, 0, 36, 40), room(0, 40, 36, 20, kind: staircase(2, :south))])
-  expect divide(plan).map(piece => bounds(carpet_of(plan, piece)))
+  expect divide(plan).map(piece => carpet_of(plan, piece).bounds)
     == [rect(-3, -3, 42, 46), rect(-3, 29, 42, 32), rect(-3, 47, 42, 24)]
 }
 
@@ -51,7 +51,7 @@ test "the pieces add up to the floor, and each fits the roll" (sketch: Sketch) {
   expect pieces.sum(piece => piece.patches.sum(patch => patch.rect.area()))
     == plan.areas.sum(area => area.rect.area())
   for piece in pieces {
-    expect bounds(carpet_of(plan, piece)).across(plan.pile.axis).length() <= plan.roll_width
+    expect carpet_of(plan, piece).bounds.across(plan.pile.axis).length() <= plan.roll_width
     expect piece.patches.all(patch => plan.areas[patch.area].rect.holds(patch.rect))
     expect group(piece.patches, []).size == 1
   }

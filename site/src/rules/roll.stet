@@ -56,7 +56,7 @@ pub fn Roll.rect(self) -> Rect { Rect { left: 0, top: 0, right: @length, bottom:
 // Slides the shape as proposed if there's room for it there, and otherwise to the end of the roll.
 // Returns how far it slid. So a fault in the nesting can waste carpet, but can't spoil a piece.
 pub fn Roll.lay(edit self, shape: Shape, proposed: Point) -> Point {
-  proved require shape.bounds.height() <= @width
+  require shape.bounds.height() <= @width
   claim @width == old @width and @shapes == old @shapes + [shape.moved(result)]
 
   at_the_end = Point { x: @length - shape.bounds.left, y: -shape.bounds.top }

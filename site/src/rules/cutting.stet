@@ -1,0 +1,101 @@
+// Ties each piece of floor to its place on the roll. The planner's three rules are claimed here.
+import ./geometry { Direction, Point, Rect }
+import ./nesting
+import ./patches { Region }
+import ./pieces { carpet_of, covers, divide, fits_roll }
+import ./plan { Plan }
+import ./roll { Roll, Shape }
+
+pub data Piece {
+  region: Region,
+  // The way that the pile points once this piece is laid.
+  pile: Direction,
+  shift: Point,
+}
+
+// Where some of this piece's floor is cut from.
+pub fn Piece.on_roll(self, floor: Rect) -> Rect { floor.turned_east(@pile).moved(@shift) }
+
+// The roll's pile points east, so this shows that a piece's `pile` is the one that it really gets.
+pub proof fn pile_follows_the_roll(piece: Piece, floor: Rect, step: u8) {
+  claim piece.on_roll(floor.stretched(piece.pile, step))
+    == piece.on_roll(floor).stretched(:east, step)
+}
+
+// The roll's shapes are in the same order as the pieces.
+pub data Cutting { pieces: List<Piece>, roll: Roll }
+
+pub fn cut_up(plan: Plan) -> Cutting {
+  // The pile runs one way, so pieces that meet at a seam always match.
+  claim every piece in result.pieces { piece.pile == plan.pile }
+
+  // Every patch of floor belongs to exactly one piece.
+  claim every point: Point {
+    result.pieces.count(piece => covers(piece.region, point)) == Int(plan.has_floor(point))
+  }
+
+  // No two pieces overlap on the roll, even with their allowances.
+  claim every i, a in result.pieces {
+    every j, b in result.pieces { i == j or share_no_carpet(a, b, plan.trim) }
+  }
+
+  // The order is never short: each piece and its allowance lie within it.
+  claim result.roll.width == plan.roll_width
+  claim every piece in result.pieces {
+    every patch in piece.region.patches {
+      result.roll.rect().holds(piece.on_roll(patch.rect.grown(plan.trim)))
+    }
+  }
+
+  regions = divide(plan)
+  proposals = nesting.nest(regions.map(region => shape_for(plan, region)), plan.roll_width)
+  lay_out(plan, regions, proposals)
+}
+
+fn lay_out(plan: Plan, regions: [Region], proposals: [Point]) -> Cutting {
+  require every region in regions { fits_roll(plan, region) }
+  claim result.roll.width == plan.roll_width and result.roll.shapes.size == regions.size
+  claim result.pieces.map(piece => piece.region) == regions
+  claim every at, piece in result.pieces {
+    piece.pile == plan.pile and is_cut_from(piece, result.roll.shapes[at], plan.trim)
+  }
+
+  var roll = Roll(plan.roll_width), pieces = List<Piece>()
+  for index, region in regions {
+    invariant roll.width == plan.roll_width and roll.shapes.size == index
+    invariant pieces.map(piece => piece.region) == regions[..index]
+    invariant every at, piece in pieces {
+      piece.pile == plan.pile and is_cut_from(piece, roll.shapes[at], plan.trim)
+    }
+
+    shift = roll.lay(shape_for(plan, region), proposals[index])
+    pieces.push(Piece { region, pile: plan.pile, shift })
+  }
+
+  Cutting { pieces, roll }
+}
+
+// A region's carpet, turned to lie as the roll does.
+fn shape_for(plan: Plan, region: Region) -> Shape {
+  claim if fits_roll(plan, region) { result.bounds.height() <= plan.roll_width }
+  claim result.rects.size == region.patches.size
+  claim every at, patch in region.patches {
+    result.rects[at].holds(patch.rect.grown(plan.trim).turned_east(plan.pile))
+  }
+
+  carpet_of(plan, region).turned_east(plan.pile)
+}
+
+spec fn is_cut_from(piece: Piece, shape: Shape, trim: Int) -> Bool {
+  shape.rects.size == piece.region.patches.size and every at, patch in piece.region.patches {
+    shape.rects[at].holds(piece.on_roll(patch.rect.grown(trim)))
+  }
+}
+
+spec fn share_no_carpet(a: Piece, b: Piece, trim: Int) -> Bool {
+  every one in a.region.patches {
+    every other in b.region.patches {
+      not a.on_roll(one.rect.grown(trim)).overlaps(b.on_roll(other.rect.grown(trim)))
+    }
+  }
+}
