@@ -23,3 +23,10 @@ test "the roll holds at least the floor, and never more than a length for each p
   expect roll.rect().area() >= plan.areas.sum(area => area.rect.area())
   expect roll.length <= roll.shapes.sum(shape => shape.bounds.width())
 }
+
+test "opposite piles take the same length" (sketch: Sketch) {
+  var plan = sketch.plan()
+  length = cut_up(plan).roll.length
+  plan.pile = plan.pile.opposite()
+  expect cut_up(plan).roll.length == length
+}

@@ -10,7 +10,8 @@ data Layout { shifts: List<Point>, length: Int }
 
 // Returns how far to slide each shape.
 pub fn nest(shapes: [Shape], width: Int) -> List<Point> {
-  layouts = Order.all.map(order => lay_in_order(shapes, width, order))
+  forward = Order.all.map(order => lay_in_order(shapes, width, order))
+  layouts = forward + Order.all.map(order => lay_from_far_end(shapes, width, order))
   shortest = layouts.min_by(layout => layout.length) else panic("there's always an order")
   shortest.shifts
 }
@@ -38,6 +39,14 @@ fn lay_in_order(shapes: [Shape], width: Int, order: Order) -> Layout {
   }
 
   layout
+}
+
+// Nests the job as it looks from the roll's other end, and then turns the whole layout back. With
+// this, opposite piles take the same length, as they should.
+fn lay_from_far_end(shapes: [Shape], width: Int, order: Order) -> Layout {
+  layout = lay_in_order(shapes.map(shape => shape.turned_east(:west)), width, order)
+  far_corner = Point { x: layout.length, y: width }
+  Layout { ..layout, shifts: layout.shifts.map(shift => far_corner.minus(shift)) }
 }
 
 // The shift that puts the shape nearest the start of the roll, and then nearest its top edge. There
