@@ -9,19 +9,21 @@ pub fn upstairs() -> Plan {
   assemble(
     Plan(:imperial),
     [
-      area("Main bedroom", :room, 0, 0, 186, 204),
+      area("Main bedroom", :room, 0, -12, 186, 216),
       area("Walk-in closet", :closet, 0, 210, 108, 66),
       area("Hall", :room, 192, 114, 186, 42),
       area("Bedroom", :room, 192, -12, 132, 120),
-      area("Closet", :closet, 330, -12, 30, 72),
-      area("Study", :room, 384, 66, 114, 138),
-      area("Alcove", :room, 438, 204, 60, 48),
+      area("Closet", :closet, 330, -12, 48, 78),
+      area("Linen", :closet, 330, 72, 48, 36),
+      area("Study", :room, 384, -12, 108, 168),
+      area("Window seat", :room, 420, 156, 72, 66),
       area("Stairs", stairs, 264, 156, 42, 120),
       area("Doorway", :doorway, 186, 120, 6, 30),
       area("Doorway", :doorway, 48, 204, 30, 6),
       area("Doorway", :doorway, 204, 108, 30, 6),
       area("Doorway", :doorway, 324, 6, 6, 36),
       area("Doorway", :doorway, 378, 120, 6, 30),
+      area("Doorway", :doorway, 342, 108, 24, 6),
     ],
     [
       pin(:vertical, 189, 135),
@@ -29,12 +31,12 @@ pub fn upstairs() -> Plan {
       pin(:horizontal, 219, 111),
       pin(:vertical, 327, 24),
       pin(:vertical, 381, 135),
+      pin(:horizontal, 354, 111),
       pin(:vertical, 138, 60),
     ],
     [
-      [(285, 156), (285, 135)],
-      [(426, 135), (219, 135), (156, 135), (96, 165)],
-      [(219, 135), (219, 84), (252, 54)],
+      [(450, 105), (414, 135), (219, 135), (156, 135), (96, 165)],
+      [(219, 135), (219, 84), (234, 72)],
     ],
   )
 }

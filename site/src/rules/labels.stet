@@ -59,10 +59,11 @@ fn rooms_of(plan: Plan, piece: Region) -> Text {
   if names.is_empty() { plan.areas[largest_patch(piece).area].name } else { names.join(" + ") }
 }
 
-// A to Z, and then AA, as a spreadsheet names its columns.
+// Counts as a spreadsheet names its columns, but without I and O, which look like digits.
 fn spell(letter: Int) -> Text {
-  last = "{Char(u8('A' + letter % 26))}"
-  if letter < 26 { last } else { spell(letter / 26 - 1) + last }
+  alphabet = "ABCDEFGHJKLMNPQRSTUVWXYZ"
+  last = "{Char(alphabet[letter % alphabet.size])}"
+  if letter < alphabet.size { last } else { spell(letter / alphabet.size - 1) + last }
 }
 
-expect [0, 25, 26, 27, 52].map(spell) == ["A", "Z", "AA", "AB", "BA"]
+expect [0, 8, 23, 24, 25, 48].map(spell) == ["A", "J", "Z", "AA", "AB", "BA"]

@@ -1,0 +1,18 @@
+// How page tests start the planner and work its board.
+import json
+import test_tabs { BrowserTab, css, open_blank_tab }
+import ./rules/plan { Plan }
+
+pub fn open_with(plan: Plan) -> BrowserTab {
+  tab = open_blank_tab()
+  tab.store(:local, "plan", json.encode(plan))
+  tab.visit("/")
+  tab
+}
+
+// The path of each match, in the plan's own units.
+pub fn paths(tab: BrowserTab, selector: Str) -> List<Text> {
+  List.filled_by(tab.count(css(selector)), index => {
+    tab.attribute(css(":nth-child({index + 1} of {selector})"), "d") else ""
+  })
+}

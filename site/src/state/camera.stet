@@ -1,0 +1,55 @@
+// Which part of the plan is in the window.
+import page
+import extra/gestures { Placement }
+import ../rules/geometry { Rect, bounds }
+import ../rules/plan { Plan }
+import ./job
+
+// The room that's left round the plan, in pixels.
+const margin = 28.0
+
+// The size of the drawing on the screen, in pixels.
+var frame = (900.0, 480.0)
+
+var home = extent_of(job.plan)
+
+live placement = fitted(@home, @frame)
+
+// The size of a pixel, in the plan's units.
+pub live pixel = 1.0 / @placement.scale
+
+pub live view_box = {
+  (left, top) = @placement.point_under(0.0, 0.0)
+  "{left} {top} {@frame.0 * @pixel} {@frame.1 * @pixel}"
+}
+
+task measure {
+  await page.watch_rect("#floor", box => {
+    if box is some(found) and found.width > 0.0 and found.height > 0.0 {
+      @frame = (found.width, found.height)
+    }
+  })
+}
+
+// An empty plan shows enough paper for a few rooms.
+fn extent_of(plan: Plan) -> Rect {
+  grid = plan.units.usual().grid
+  if plan.areas.is_empty() {
+    return Rect { left: 0, top: 0, right: 80 * grid, bottom: 50 * grid }
+  }
+
+  bounds(plan.areas.map(area => area.rect)).grown(grid)
+}
+
+fn fitted(extent: Rect, size: (F64, F64)) -> Placement {
+  (width, height) = size
+  across = max(width - 2.0 * margin, margin) / F64(extent.width())
+  down = max(height - 2.0 * margin, margin) / F64(extent.height())
+  scale = min(min(across, down), 4.0)
+  middle = extent.middle()
+  Placement {
+    x: width / 2.0 - F64(middle.x) * scale,
+    y: height / 2.0 - F64(middle.y) * scale,
+    scale,
+  }
+}
