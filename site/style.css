@@ -37,3 +37,19 @@ html, body { background: var(--desk) }
 .planner { max-width: 1800px; margin-inline: auto; padding: 0 14px 24px }
 .planner main { display: grid; grid-template-columns: minmax(0, 1fr) 330px; gap: 12px; align-items: start }
 .drawings { display: grid; grid-template-columns: minmax(0, 1fr); gap: 12px }
+.sidebar { display: grid; grid-template-columns: minmax(0, 1fr); gap: 12px }
+
+.panel {
+  display: flex;
+  flex-direction: column;
+  gap: 10px;
+  padding: 12px 14px;
+  border: 1px solid var(--border);
+  border-radius: 12px;
+  background: var(--card);
+}
+
+.panel > header { display: flex; flex-wrap: wrap; align-items: baseline; justify-content: space-between; gap: 0 12px }
+.panel h2 { margin: 0; font: 650 14px/1.5 var(--font-sans) }
+.panel p { margin: 0 }
+.panel .muted { font-size: 13px }

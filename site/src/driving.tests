@@ -16,3 +16,6 @@ pub fn paths(tab: BrowserTab, selector: Str) -> List<Text> {
     tab.attribute(css(":nth-child({index + 1} of {selector})"), "d") else ""
   })
 }
+
+pub fn order_length(tab: BrowserTab) -> Text { tab.texts(css("#order-length")).join("") }
+pub fn cut_list(tab: BrowserTab) -> List<Text> { tab.texts(css(".cut-list tbody tr")) }

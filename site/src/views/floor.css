@@ -1,7 +1,8 @@
 .grid { fill: none; stroke: var(--grid-line) }
 .grid.minor { opacity: 0.55 }
 .walls { fill: var(--wall) }
-.carpet { fill: var(--carpet) }
+.carpet { fill: var(--carpet); transition: fill 120ms }
+.lit .carpet { fill: oklch(from var(--carpet) calc(l + 0.04) calc(c * 1.7) h) }
 
 .tucks {
   fill: none;

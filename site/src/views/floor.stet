@@ -35,7 +35,11 @@ pub view Carpet() {
   for index, piece in job.estimate.cutting.pieces key index {
     label = job.estimate.labels[index]
     outline = rects_path(piece.region.patches.map(patch => patch.rect))
-    <g class="piece carpet-{color_of(label)}" data-piece={label.name}>
+    <g
+      class="piece carpet-{color_of(label)}"
+      class.lit={job.lit_piece == index}
+      data-piece={label.name}
+    >
       <path class="carpet" d={outline}/>
       if not label.is_step { <path fill="url(#floor-pile)" d={outline}/> }
     </g>

@@ -1,0 +1,82 @@
+// The list that's taken to the cutting floor.
+import fields
+import extra/data_table
+import ../state/job
+import ./shapes { color_of }
+
+data Cut { piece: Int, place: Text, width: Int, length: Int, start: Int, source: Text }
+Cut is fields.Fields
+
+fn cut_for(piece: Size) -> Cut {
+  (cut, labels) = (job.estimate.cut(piece), job.estimate.labels)
+  source = if job.estimate.leftover_of(piece) is some(host) {
+    "Leftover of {labels[host].name}"
+  } else {
+    "New length"
+  }
+
+  Cut {
+    piece,
+    place: labels[piece].place,
+    width: cut.height(),
+    length: cut.width(),
+    start: cut.left,
+    source,
+  }
+}
+
+pub view CutList() {
+  live cuts = List.filled_by(job.estimate.labels.size, piece => cut_for(piece))
+  live columns = [
+    data_table.column("piece", "Piece", width: 80),
+    data_table.column("place", "Goes in"),
+    data_table.column("width", "Width", width: 100, numeric: true),
+    data_table.column("length", "Length", width: 100, numeric: true),
+    data_table.column("start", "Starts at", width: 110, numeric: true),
+    data_table.column("source", "Cut from", width: 160),
+  ]
+  live table = data_table.table(@cuts, cut => "{cut.piece}", @columns, is_paged: false)
+
+  <section class="panel cut-list">
+    <header>
+      <h2>"Cut list"</h2>
+      if not @cuts.is_empty() {
+        <p class="muted">
+          "{@cuts.size.with_noun("piece", "pieces")}, {job.estimate.leftover_count()} from leftovers. "
+          "Sizes are overall, with trim and risers, and the length runs with the pile."
+        </p>
+      }
+    </header>
+    <data_table.Table
+      table={@table}
+      label="Cut list"
+      empty="There's nothing to cut yet."
+      cards={false}
+    >
+      view row(index, row) {
+        <data_table.TableRow
+          table={@table}
+          index={index}
+          row={row}
+          cell={CutCell}
+          class.lit={job.lit_piece == row.record.piece}
+          on.pointerenter={job.light(Size.of(row.record.piece))}
+          on.pointerleave={job.light(none)}
+        />
+      }
+    </data_table.Table>
+  </section>
+}
+
+view CutCell(cut: Cut, field: Text) {
+  label = job.estimate.labels.get(cut.piece) else return
+
+  match field {
+    "piece" => <span class="swatch carpet-{color_of(label)}">{label.name}</span>
+    "place" => "{cut.place}"
+    "width" => "{job.length_text(cut.width)}"
+    "length" => "{job.length_text(cut.length)}"
+    "start" => "{job.length_text(cut.start)}"
+    else => "{cut.source}"
+  }
+}

@@ -1,0 +1,22 @@
+// What to order.
+import ../state/job
+
+pub view Order() {
+  (estimate, units) = (job.estimate, job.plan.units)
+  (ordered, floor) = (estimate.ordered_area(), estimate.floor_area())
+
+  <section class="panel order">
+    <h2>"Length to order"</h2>
+    <p class="total"><output id="order-length">{job.length_text(estimate.length())}</output></p>
+    <p id="order-area">
+      "{units.area_text(ordered)} off a {job.length_text(job.plan.roll_width)} roll"
+    </p>
+    if ordered > 0 {
+      <dl>
+        <div><dt>"Floor"</dt><dd>{units.area_text(floor)}</dd></div>
+        <div><dt>"Extra"</dt><dd>"{((ordered - floor) * 100 + floor / 2) / floor}%"</dd></div>
+        <div><dt>"Seams"</dt><dd>{job.length_text(estimate.seam_length())}</dd></div>
+      </dl>
+    }
+  </section>
+}

@@ -1,0 +1,33 @@
+.roll { gap: 2px; padding-bottom: 4px }
+#roll-room { display: grid; align-items: center; min-height: 178px; overflow-x: auto }
+#roll { display: block; max-width: none; user-select: none }
+path { vector-effect: non-scaling-stroke }
+
+.hatch { stroke: var(--muted-foreground); stroke-opacity: 0.35 }
+.waste { stroke: var(--muted-foreground) }
+
+.cut { transition: opacity 120ms }
+.cut.dim { opacity: 0.45 }
+
+/* With the stroke painted first, the fill hides it wherever the rectangles of one piece meet. */
+.trim {
+  fill: color-mix(in srgb, var(--carpet), white 55%);
+  stroke: var(--ink);
+  stroke-width: 1.5;
+  paint-order: stroke;
+}
+
+.kept { fill: var(--carpet) }
+
+text { text-anchor: middle; dominant-baseline: central }
+.cut text { fill: var(--ink); font-size: 13px; font-weight: 700 }
+.cut text.small { font-size: 9px }
+
+.ruler path { stroke: var(--muted-foreground) }
+.ruler text { fill: var(--muted-foreground); font-size: 11px }
+.core ellipse { fill: #e9dfc8; stroke: #75674c }
+
+@media print {
+  #roll-room { display: block }
+  #roll { width: 100% }
+}
