@@ -53,3 +53,7 @@ html, body { background: var(--desk) }
 .panel h2 { margin: 0; font: 650 14px/1.5 var(--font-sans) }
 .panel p { margin: 0 }
 .panel .muted { font-size: 13px }
+
+@media print {
+  .screen-only { display: none !important }
+}

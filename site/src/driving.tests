@@ -19,3 +19,26 @@ pub fn paths(tab: BrowserTab, selector: Str) -> List<Text> {
 
 pub fn order_length(tab: BrowserTab) -> Text { tab.texts(css("#order-length")).join("") }
 pub fn cut_list(tab: BrowserTab) -> List<Text> { tab.texts(css(".cut-list tbody tr")) }
+
+// Points are in the plan's own units.
+pub fn point(tab: BrowserTab, x: Int, y: Int) { tab.point_at(css("#floor"), F64(x), F64(y)) }
+
+// Drags, and doesn't let go.
+pub fn pull(tab: BrowserTab, from: (Int, Int), to: (Int, Int)) {
+  point(tab, from.0, from.1)
+  tab.pointer_down()
+  point(tab, to.0, to.1)
+}
+
+pub fn drag(tab: BrowserTab, from: (Int, Int), to: (Int, Int)) {
+  pull(tab, from, to)
+  tab.pointer_up()
+}
+
+pub fn click_at(tab: BrowserTab, x: Int, y: Int) {
+  point(tab, x, y)
+  tab.pointer_down()
+  tab.pointer_up()
+}
+
+pub fn seams(tab: BrowserTab) -> List<Text> { paths(tab, ".seam") }

@@ -83,4 +83,6 @@ fn assemble(take plan: Plan, areas: [Area], pins: [Pin], routes: [List<(Int, Int
   plan
 }
 
-expect [upstairs(), apartment()].all(plan => plan.pins.all(pin => plan.has_room_for(pin)))
+expect [upstairs(), apartment()].all(
+  plan => plan.pins.all(pin => plan.has_room_for(pin.axis, pin.at))
+)

@@ -42,6 +42,7 @@ pub type Refusal =
   | shallow_steps
   | overlap(with_name: Text)
   | plan_full
+  | no_floor
 
 pub const sheet = Rect {
   left: -max_coordinate,

@@ -34,15 +34,7 @@ pub fn divide(plan: Plan) -> List<Region> {
 
   claim every piece in result { fits_roll(plan, piece) }
 
-  barriers = plan.areas.flat_map(stairs.tucks) + runs.pinned_runs(plan)
-  var parts = whole_areas(plan)
-  for barrier in barriers {
-    invariant every point: Point { layers(parts, point) == Int(plan.has_floor(point)) }
-
-    parts = split(parts, barrier)
-  }
-
-  pieces = fit_to_roll(plan, group(parts, barriers), barriers)
+  pieces = fit_to_roll(plan, sheets(plan))
   prove every point: Point {
     pieces.count(piece => covers(piece, point)) == Int(plan.has_floor(point))
   } by {
@@ -61,6 +53,25 @@ proof fn one_layer_is_one_piece(pieces: [Region], point: Point) {
   if pieces.size > 0 { one_layer_is_one_piece(pieces[1..], point) }
 }
 
+fn barriers_in(plan: Plan) -> List<Line> {
+  plan.areas.flat_map(stairs.tucks) + runs.pinned_runs(plan)
+}
+
+// The pieces that there would be if the roll had no limit to its width.
+pub fn sheets(plan: Plan) -> List<Region> {
+  claim every point: Point { layers_in(result, point) == Int(plan.has_floor(point)) }
+
+  barriers = barriers_in(plan)
+  var parts = whole_areas(plan)
+  for barrier in barriers {
+    invariant every point: Point { layers(parts, point) == Int(plan.has_floor(point)) }
+
+    parts = split(parts, barrier)
+  }
+
+  group(parts, barriers)
+}
+
 fn whole_areas(plan: Plan) -> List<Patch> {
   claim every point: Point { layers(result, point) == Int(plan.has_floor(point)) }
 
@@ -77,10 +88,11 @@ fn whole_areas(plan: Plan) -> List<Patch> {
 }
 
 // Takes strips off each region that's too wide for the roll, until they all fit.
-fn fit_to_roll(plan: Plan, regions: [Region], barriers: [Line]) -> List<Region> {
+fn fit_to_roll(plan: Plan, regions: [Region]) -> List<Region> {
   claim every point: Point { layers_in(result, point) == layers_in(regions, point) }
   claim every piece in result { fits_roll(plan, piece) }
 
+  barriers = barriers_in(plan)
   var fitted = List<Region>(), waiting = regions.reversed()
   while waiting.pop() is some(region) {
     invariant every point: Point {

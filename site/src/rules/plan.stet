@@ -1,6 +1,6 @@
 // A job as it's drawn and saved. The pieces, the roll and the order are all derived from this.
 import json { Json }
-import ./geometry { Direction, Point }
+import ./geometry { Axis, Direction, Point }
 import ./parts { Area, Pin, Place, Refusal, Walkway }
 import ./units { Units }
 
@@ -54,8 +54,8 @@ pub fn Plan.has_floor(self, point: Point) -> Bool { @areas.any(area => area.rect
 pub fn Plan.area_at(self, point: Point) -> Size? { @areas.find_where(area => area.rect.has(point)) }
 
 // A seam needs floor on both of its sides.
-pub fn Plan.has_room_for(self, pin: Pin) -> Bool {
-  @has_floor(pin.at) and @has_floor(pin.at.minus(Point.on(pin.axis, 0, 1)))
+pub fn Plan.has_room_for(self, axis: Axis, at: Point) -> Bool {
+  @has_floor(at) and @has_floor(at.minus(Point.on(axis, 0, 1)))
 }
 
 pub fn Plan.add_area(edit self, area: Area) {
@@ -95,14 +95,20 @@ pub fn Plan.replace_area(edit self, index: Size, area: Area) {
   @drop_stranded_pins()
 }
 
-fn Plan.drop_stranded_pins(edit self) { @pins = @pins.filter(pin => @has_room_for(pin)) }
+fn Plan.drop_stranded_pins(edit self) {
+  @pins = @pins.filter(pin => @has_room_for(pin.axis, pin.at))
+}
 
 pub fn Plan.add_pin(edit self, pin: Pin) {
   if @pins.size >= max_parts { fail Refusal.plan_full }
+  if not @has_room_for(pin.axis, pin.at) { fail Refusal.no_floor }
   @pins.push(pin)
 }
 
-pub fn Plan.replace_pin(edit self, index: Size, pin: Pin) { @pins[index] = pin }
+pub fn Plan.replace_pin(edit self, index: Size, pin: Pin) {
+  if not @has_room_for(pin.axis, pin.at) { fail Refusal.no_floor }
+  @pins[index] = pin
+}
 
 pub fn Plan.add_walkway(edit self, walkway: Walkway) {
   if @walkways.size >= max_parts { fail Refusal.plan_full }

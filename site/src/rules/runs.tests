@@ -32,6 +32,7 @@ test "a seam stops at the stairs" {
 }
 
 test "a pin with no floor beside it has an empty run" {
-  expect runs_in_suite([pin(:vertical, 0, 50), pin(:vertical, 500, 50)])
-    .all(run => run.span.length() == 0)
+  for stranded in [pin(:vertical, 0, 50), pin(:vertical, 500, 50)] {
+    expect run_from(plan_of(suite), stranded, []).span.length() == 0
+  }
 }

@@ -30,7 +30,7 @@ pub fn plan_of(areas: [Area], pins: [Pin] = []) -> Plan {
   }
 
   for each_pin in pins {
-    plan.add_pin(each_pin) catch _ { panic("there are too many seams") }
+    plan.add_pin(each_pin) catch _ { panic("a seam has no floor") }
   }
 
   plan
@@ -66,7 +66,7 @@ pub fn Sketch.plan(self) -> Plan {
     if plan.areas.is_empty() { break }
     inside = plan.areas[mark.block % plan.areas.size].rect
     (x, y) = (inside.left + mark.x % inside.width(), inside.top + mark.y % inside.height())
-    plan.add_pin(pin(mark.axis, x, y)) catch _ { break }
+    plan.add_pin(pin(mark.axis, x, y)) catch _ { continue }
   }
 
   plan

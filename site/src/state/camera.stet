@@ -1,7 +1,8 @@
 // Which part of the plan is in the window.
 import page
-import extra/gestures { Placement }
-import ../rules/geometry { Rect, bounds }
+import extra/gestures { Motion, Placement }
+import ../rules/geometry { Point, Rect, bounds }
+import ../rules/parts { max_coordinate }
 import ../rules/plan { Plan }
 import ./job
 
@@ -11,9 +12,11 @@ const margin = 28.0
 // The size of the drawing on the screen, in pixels.
 var frame = (900.0, 480.0)
 
-var home = extent_of(job.plan)
+// The window is fitted to `home` until someone pans or zooms.
+var home = extent_of(job.saved_plan)
+var moved_to: Placement? = none
 
-live placement = fitted(@home, @frame)
+live placement = @moved_to else fitted(@home, @frame)
 
 // The size of a pixel, in the plan's units.
 pub live pixel = 1.0 / @placement.scale
@@ -30,6 +33,25 @@ task measure {
     }
   })
 }
+
+pub fn point_under(event: PointerEvent) -> Point {
+  (x, y) = @placement.point_under(event.x, event.y)
+  Point { x: on_sheet(x), y: on_sheet(y) }
+}
+
+fn on_sheet(at: F64) -> Int { at.round().to_int_clamped(-max_coordinate, max_coordinate) }
+
+pub fn follow(motion: Motion) {
+  var moved = @placement
+  moved.follow(motion, min_scale: 0.03, max_scale: 12.0)
+  @moved_to = moved
+}
+
+pub fn zoom(scale: F64) {
+  follow(Motion { x: @frame.0 / 2.0, y: @frame.1 / 2.0, scale })
+}
+
+pub fn fit() { (@home, @moved_to) = (extent_of(job.saved_plan), none) }
 
 // An empty plan shows enough paper for a few rooms.
 fn extent_of(plan: Plan) -> Rect {

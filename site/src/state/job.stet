@@ -1,16 +1,107 @@
-// The plan that's being worked on, which is saved in the browser.
+// The plan that's being worked on, which is saved in the browser, with its history.
 import storage
+import extra/undo
+import widgets/toasts
+import ../editing/gesture { Edit }
 import ../rules/estimate { Estimate }
 import ../rules/examples
+import ../rules/parts { Refusal }
+import ../rules/plan { Part, Plan }
+import ./pointer
+import ./wording
 
-live store = storage.slot("plan", examples.upstairs())
+live store = storage.slot("plan", examples.upstairs(), on.outside_change: forget_history())
 
-pub live plan = @store.value
-pub live estimate = Estimate.of(@plan)
+var history = undo.History<Plan>.new()
+var chosen: Part? = none
 
-pub fn length_text(length: Int) -> Text { @plan.units.length_text(length) }
+// What a drag would do if it ended now.
+pub var draft: Edit? = none
+
+// The length to order before the latest change.
+var earlier_length: Int? = none
 
 // The piece that's being pointed at, which lights up on the floor, on the roll and in the list.
 pub var lit_piece: Size? = none
 
+pub live saved_plan = @store.value
+pub live saved_estimate = Estimate.of(@saved_plan)
+
+// The page shows these, so every figure follows a drag.
+pub live plan = @draft?.plan else @saved_plan
+pub live estimate = if @draft is none { @saved_estimate } else { Estimate.of(@plan) }
+pub live selection = if @draft is some(draft) { draft.part } else { @chosen }
+
+pub live can_undo = @history.can_undo()
+pub live can_redo = @history.can_redo()
+
+// How much the drag, or else the latest change, adds to the order.
+pub live added_length = {
+  before = if @draft is none { @earlier_length } else { some(@saved_estimate.length()) }
+  @estimate.length() - (before else @estimate.length())
+}
+
+pub fn length_text(length: Int) -> Text { @plan.units.length_text(length) }
+
 pub fn light(piece: Size?) { @lit_piece = piece }
+pub fn select(part: Part?) { @chosen = part }
+pub fn preview(take edited: Edit?) { @draft = edited }
+
+// Makes the edit one step of the history, unless it changes nothing.
+pub fn commit(edited: Edit) {
+  pointer.give_up()
+  if edited.plan != @saved_plan {
+    @history.record(@saved_plan)
+    @earlier_length = @saved_estimate.length()
+    save(edited.plan)
+  }
+
+  @chosen = edited.part
+}
+
+// Keeps the selection. If the change is refused, this says why, and the plan stays as it was.
+pub fn change(make_change: fn(edit Plan) fails Refusal) {
+  var changed = @saved_plan
+  make_change(edit changed) catch refusal { return refuse(refusal) }
+  commit(Edit { plan: changed, part: @chosen })
+}
+
+pub fn refuse(refusal: Refusal) {
+  toasts.show(wording.explain(refusal, @plan.units), kind: :warning)
+}
+
+pub fn remove_selection() {
+  part = @chosen else return
+  var changed = @saved_plan
+  changed.remove(part)
+  commit(Edit { plan: changed, part: none })
+}
+
+pub fn go_back() {
+  var earlier = copy @saved_plan
+  let_go()
+  if @history.undo(edit earlier) { save(earlier) }
+}
+
+pub fn go_forward() {
+  var later = copy @saved_plan
+  let_go()
+  if @history.redo(edit later) { save(later) }
+}
+
+fn save(changed: Plan) {
+  @lit_piece = none
+  @store.set(changed)
+}
+
+// Parts and pieces are known by their positions, which mean nothing in another version of the plan.
+fn let_go() {
+  pointer.give_up()
+  (@chosen, @lit_piece, @earlier_length) = (none, none, none)
+}
+
+// Undo would erase what another tab has just saved.
+fn forget_history() {
+  let_go()
+  @history.clear()
+}

@@ -17,3 +17,6 @@
 }
 
 #floor { display: block; touch-action: none; user-select: none }
+#floor:focus-visible { outline-offset: -2px }
+
+.zoom { position: absolute; right: 8px; bottom: 8px; display: grid; gap: 4px }

@@ -2,6 +2,8 @@
 .order h2, dt, #order-area { color: #c3ddd5 }
 .total { display: flex; align-items: center; justify-content: space-between; gap: 8px }
 output { font: 700 40px/1.2 var(--font-heading); font-variant-numeric: lining-nums tabular-nums; white-space: nowrap }
+#order-change { padding: 2px 10px; border-radius: 99px; background: #bfeccb; color: #123d21; font-weight: 650; white-space: nowrap }
+#order-change.more { background: #ffd9b0; color: #5c2c00 }
 
 dl { display: flex; justify-content: space-between; margin: 10px 0 0; padding-top: 10px; border-top: 1px solid #ffffff2b }
 dl > div { display: block }

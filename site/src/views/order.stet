@@ -7,7 +7,14 @@ pub view Order() {
 
   <section class="panel order">
     <h2>"Length to order"</h2>
-    <p class="total"><output id="order-length">{job.length_text(estimate.length())}</output></p>
+    <p class="total">
+      <output id="order-length">{job.length_text(estimate.length())}</output> if job.added_length
+          != 0 {
+        <span id="order-change" class.more={job.added_length > 0}>
+          "{job.length_text(job.added_length.abs())} {if job.added_length > 0 { "more" } else { "less" }}"
+        </span>
+      }
+    </p>
     <p id="order-area">
       "{units.area_text(ordered)} off a {job.length_text(job.plan.roll_width)} roll"
     </p>

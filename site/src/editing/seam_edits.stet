@@ -1,0 +1,46 @@
+// Placing and moving seams.
+import ../rules/geometry { Line, Point, Span }
+import ../rules/parts { Pin, Refusal }
+import ../rules/pieces { covers, sheets }
+import ../rules/plan { Plan }
+import ./snapping { snap }
+
+// A pin for a seam that's already there, as near to the point as it can be.
+pub fn pin_on(line: Line, near: Point) -> Pin {
+  along = near.along(line.axis).clamp(line.span.from, line.span.to - 1)
+  Pin { axis: line.axis, at: Point.on(line.axis, along, line.at) }
+}
+
+// The places where this seam would use the roll's whole width, or would line up with a corner.
+pub fn natural_places(plan: Plan, index: Size) -> List<Int> {
+  pin = plan.pins[index]
+  var without = copy plan
+  without.remove(:pin(index))
+  sheet = sheets(without).first_where(region => covers(region, pin.at)) else return []
+  corners =
+    sheet.patches.map(patch => patch.rect.across(pin.axis)).flat_map(span => [span.from, span.to])
+  if pin.axis != plan.pile.axis { return corners }
+
+  Span { from, to } = sheet.bounds().across(pin.axis)
+  usable = plan.roll_width - 2 * plan.trim
+  [from + usable, to - usable] + corners
+}
+
+// The pin follows the pointer along the seam too, which is how a seam gets into the next room. If
+// there's no floor under the pointer, the seam stays in its own room.
+pub fn drag_seam(edit plan: Plan, index: Size, from: Point, to: Point) {
+  pin = plan.pins[index]
+  step = plan.units.usual().grid / 2
+  dragged = pin.at.plus(to.minus(from)).across(pin.axis)
+  at = snap(dragged, step, magnets: natural_places(plan, index), reach: step)
+  places = [to, pin.at].map(point => Point.on(pin.axis, point.along(pin.axis), at))
+  place = places.first_where(point => plan.has_room_for(pin.axis, point)) else fail Refusal.no_floor
+  plan.replace_pin(index, Pin { ..pin, at: place })
+}
+
+pub fn move_seam_to(edit plan: Plan, index: Size, at: Int) {
+  pin = plan.pins[index]
+  place = Point.on(pin.axis, pin.at.along(pin.axis), at)
+  if not plan.has_room_for(pin.axis, place) { fail Refusal.no_floor }
+  plan.replace_pin(index, Pin { ..pin, at: place })
+}

@@ -1,0 +1,20 @@
+import ../rules/sketches { pin, plan_of, room }
+
+const two_rooms =
+  plan_of([room(1, 0, 180, 100), room(0, 106, 300, 100)], pins: [pin(:vertical, 90, 50)])
+
+fn dragged_to(x: Int, y: Int) -> Pin {
+  var plan = two_rooms
+  drag_seam(edit plan, 0, Point { x: 90, y: 50 }, Point { x, y })
+  plan.pins[0]
+}
+
+test "a seam snaps to three inches, and to a full width from either wall" {
+  expect [100, 137, 45].map(x => dragged_to(x, 50).at.x) == [99, 139, 43]
+}
+
+test "a seam follows the pointer into another room, but not into a wall" {
+  expect dragged_to(240, 150) == pin(:vertical, 240, 150)
+  expect dragged_to(60, 103) == pin(:vertical, 60, 50)
+  expect dragged_to(240, 50) fails Refusal.no_floor
+}

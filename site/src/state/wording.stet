@@ -1,0 +1,16 @@
+// Why a change was refused, in words for the estimator.
+import ../rules/parts { Refusal, max_side, min_side, min_tread }
+import ../rules/plan { max_parts }
+import ../rules/units { Units }
+
+pub fn explain(refusal: Refusal, units: Units) -> Text {
+  match refusal {
+    :off_the_sheet => "That's off the edge of the paper."
+    :too_small => "Each side has to be at least {units.length_text(min_side)}."
+    :too_large => "A side can't be over {units.length_text(max_side)}."
+    :shallow_steps => "Each step has to be at least {units.length_text(min_tread)} deep."
+    :overlap(name) => "That would overlap “{name}”."
+    :plan_full => "A plan can have {max_parts} each of areas, seams and walkways."
+    :no_floor => "A seam needs floor on both sides."
+  }
+}
