@@ -42,3 +42,4 @@ pub fn click_at(tab: BrowserTab, x: Int, y: Int) {
 }
 
 pub fn seams(tab: BrowserTab) -> List<Text> { paths(tab, ".seam") }
+pub fn areas(tab: BrowserTab) -> List<Text> { paths(tab, ".area") }

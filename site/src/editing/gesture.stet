@@ -1,11 +1,12 @@
 // What a drag does to a plan. Each move starts again from the plan as it was at the press, so a
 // drag can always be brought back, or given up.
-import ../rules/geometry { Point }
+import ../rules/geometry { Direction, Point, Rect }
 import ../rules/plan { Part, Plan }
+import ./area_edits { Stencil }
 import ./seam_edits
 
-// What the pointer took hold of.
-pub type Grip = part(Part)
+// What the pointer took hold of, or is about to add.
+pub type Grip = part(Part) | sides(area: Size, sides: List<Direction>) | new_area(Stencil)
 
 pub data Gesture { base: Plan, grip: Grip, from: Point }
 
@@ -14,16 +15,43 @@ pub data Edit { plan: Plan, part: Part? }
 
 pub fn Gesture.drag(self, to: Point) -> Edit {
   var plan = @base
+  by = to.minus(@from)
   match @grip {
-    :part(part) => {
-      if part is :pin(index) { seam_edits.drag_seam(edit plan, index, @from, to) }
-      Edit { plan, part }
-    }
+    :part(:pin(index)) => seam_edits.drag_seam(edit plan, index, @from, to)
+    :part(:area(index)) => area_edits.reshape(edit plan, index, area_edits.moved(@base, index, by))
+    :part(:walkway(_)) => {}
+    :sides(index, sides) =>
+      area_edits.reshape(edit plan, index, area_edits.resized(@base, index, sides, by))
+    :new_area(stencil) => area_edits.draw(edit plan, stencil, @from, to)
   }
+
+  Edit { part: @subject(plan), plan }
 }
 
 pub fn Gesture.tap(self) -> Edit {
+  var plan = @base
   match @grip {
-    :part(part) => Edit { plan: @base, part }
+    :part(_) | :sides(_, _) => {}
+    :new_area(stencil) => area_edits.stamp(edit plan, stencil, @from)
+  }
+
+  Edit { part: @subject(plan), plan }
+}
+
+fn Gesture.subject(self, changed: Plan) -> Part {
+  match @grip {
+    :part(part) => part
+    :sides(index, _) => :area(index)
+    :new_area(_) => :area(changed.areas.size - 1)
+  }
+}
+
+// The area that a drag is asking for, whether or not it's allowed.
+pub fn Gesture.outline(self, to: Point) -> Rect? {
+  match @grip {
+    :part(:area(index)) => area_edits.moved(@base, index, to.minus(@from))
+    :sides(index, sides) => area_edits.resized(@base, index, sides, to.minus(@from))
+    :new_area(_) => area_edits.drawn(@base, @from, to)
+    else => none
   }
 }

@@ -2,38 +2,65 @@
 import extra/gestures
 import ../editing/gesture { Gesture, Grip }
 import ../editing/seam_edits
-import ../rules/geometry { Line, Point }
+import ../editing/tools { Tool }
+import ../rules/geometry { Line, Point, Rect }
 import ../rules/parts { Refusal }
 import ../rules/pieces { covers }
+import ../rules/plan { Part }
 import ./camera
 import ./job
 
 // A seam that the roll forces has no pin until someone takes hold of it.
 pub type Target = grip(Grip) | forced_seam(Line)
 
+pub var tool = Tool.select
+
 var pointers = gestures.Pointers.new()
 
-// A shape notes itself here as a press bubbles past it to the board.
-var target: Target? = none
+// A shape notes itself here as a press bubbles past it to the board. If it `pans`, only a tap is
+// meant for the shape, and a drag is for the board.
+data Aim { target: Target, pans: Bool = false }
+var aimed: Aim? = none
 
 // A press either edits, pans, or has been given up and does nothing more.
-type Press = editing(Gesture) | panning | given_up
+type Press = editing(Gesture) | panning(tapped: Part?) | given_up
 var held = Press.given_up
 
-// Why the drag can't follow the pointer just now.
-pub var refusal: Refusal? = none
+// Why the drag can't follow the pointer just now, and where it was trying to go.
+pub data Obstacle { refusal: Refusal, outline: Rect? }
+pub var obstacle: Obstacle? = none
 
-pub fn aim(at: Target) { @target = at }
+pub fn choose(chosen: Tool) {
+  give_up()
+  @tool = chosen
+  if chosen != :select { job.select(none) }
+}
+
+pub fn aim(target: Target, pans: Bool = false) { @aimed = Aim { target, pans } }
 
 pub fn press(event: PointerEvent) {
-  aimed_at = @target.take()
+  aimed_at = @aimed.take()
   @pointers.press(event)
   give_up()
-  @held = :panning
+  @held = :panning(none)
   if @pointers.count() != 1 or event.button != 0 { return }
-  found = aimed_at else return
+  found = target_for(@tool, aimed_at?.target) else return
+  if aimed_at?.pans == true and found is :grip(:part(part)) {
+    @held = :panning(part)
+    return
+  }
+
   @held =
     :editing(begin(found, camera.point_under(event)) catch problem { return job.refuse(problem) })
+}
+
+fn target_for(in_hand: Tool, aimed_at: Target?) -> Target? {
+  match in_hand {
+    :select => aimed_at
+    :room => :grip(:new_area(:room))
+    :closet => :grip(:new_area(:closet))
+    :stairs => :grip(:new_area(:stairs))
+  }
 }
 
 fn begin(found: Target, from: Point) -> Gesture {
@@ -57,7 +84,7 @@ pub fn move(event: PointerEvent) {
   motion = @pointers.move(event) else return
   match @held {
     :editing(gesture) => follow(gesture, point)
-    :panning => camera.follow(motion)
+    :panning(_) => camera.follow(motion)
     :given_up => {}
   }
 }
@@ -66,32 +93,34 @@ pub fn move(event: PointerEvent) {
 fn follow(gesture: Gesture, to: Point) {
   job.light(none)
   job.preview(gesture.drag(to) catch problem {
-    @refusal = problem
+    @obstacle = Obstacle { refusal: problem, outline: gesture.outline(to) }
     return
   })
 
-  @refusal = none
+  @obstacle = none
 }
 
 pub fn lift(event: PointerEvent) {
   is_tap = @pointers.lift(event)
   match @held {
     :editing(gesture) => finish(copy gesture, is_tap)
-    :panning => if is_tap { job.select(none) }
+    :panning(tapped) => if is_tap { job.select(tapped) }
     :given_up => {}
   }
 }
 
 fn finish(gesture: Gesture, is_tap: Bool) {
-  if is_tap {
-    job.commit(gesture.tap())
-  } else if job.draft is some(draft) {
-    job.commit(copy draft)
-  } else if @refusal is some(problem) {
-    job.refuse(problem)
+  (draft, blocked) = (copy job.draft, copy @obstacle)
+  give_up()
+  edited = if is_tap {
+    some(gesture.tap() catch problem { return job.refuse(problem) })
+  } else {
+    draft
   }
 
-  give_up()
+  if blocked is some(found) and edited is none { job.refuse(found.refusal) }
+  job.commit(edited else return)
+  @tool = :select
 }
 
 pub fn cancel(event: PointerEvent) {
@@ -101,6 +130,6 @@ pub fn cancel(event: PointerEvent) {
 
 // Ends any drag, and leaves the plan as it was before it.
 pub fn give_up() {
-  (@held, @refusal) = (:given_up, none)
+  (@held, @obstacle) = (:given_up, none)
   job.preview(none)
 }

@@ -17,6 +17,13 @@
 }
 
 #floor { display: block; touch-action: none; user-select: none }
+#floor.drawing { cursor: crosshair }
 #floor:focus-visible { outline-offset: -2px }
 
 .zoom { position: absolute; right: 8px; bottom: 8px; display: grid; gap: 4px }
+
+.tools { display: flex; gap: 2px; padding: 5px 6px; border-bottom: 1px solid var(--border) }
+.tools [aria-pressed="true"] { background: var(--primary); color: var(--primary-foreground) }
+
+.hint { margin: 0; padding: 5px 14px; border-top: 1px solid var(--border); color: var(--muted-foreground); font-size: 13px }
+.hint.blocked { color: var(--destructive); font-weight: 600 }

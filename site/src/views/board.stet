@@ -1,9 +1,12 @@
 // The drawing board.
 import icons { Icon }
 import extra/gestures
+import ../editing/tools { Tool }
 import ../state/camera
 import ../state/job
 import ../state/pointer
+import ../state/wording
+import ./areas { AreaHandles, Obstacle, SelectedArea }
 import ./floor
 import ./seams { SeamHandles, Seams }
 
@@ -11,16 +14,51 @@ const zoom_step = 1.4
 
 pub view Board() {
   <section class="board" aria-label="Floor plan">
+    <Toolbar/>
     <div class="frame">
       <Drawing/>
       <ZoomButtons/>
     </div>
+    <Hint/>
   </section>
+}
+
+fn icon_for(tool: Tool) -> icons.Drawing {
+  match tool {
+    :select => icons.mouse_pointer_2
+    :room => icons.square
+    :closet => icons.shirt
+    :stairs => icons.rows_4
+  }
+}
+
+view Toolbar() {
+  <div class="tools screen-only" role="group" aria-label="Tools">
+    for tool in Tool.all {
+      <button class="ghost" aria-pressed={pointer.tool == tool} on.click={pointer.choose(tool)}>
+        <Icon name={icon_for(tool)}/>
+        {tool.label}
+      </button>
+    }
+  </div>
+}
+
+view Hint() {
+  <p class="hint screen-only" class.blocked={pointer.obstacle is not none} role="status">
+    if pointer.obstacle is some(obstacle) {
+      "{wording.explain(obstacle.refusal, job.plan.units)}"
+    } else if job.plan.areas.is_empty() and pointer.tool == :select {
+      "Choose Room, and drag on the paper to begin."
+    } else {
+      "{pointer.tool.hint}"
+    }
+  </p>
 }
 
 view Drawing() {
   <svg
     id="floor"
+    class.drawing={pointer.tool != :select}
     viewBox={camera.view_box}
     role="group"
     aria-label="Drawing"
@@ -44,7 +82,12 @@ view Drawing() {
     <floor.Walkways/>
     <Seams/>
     <floor.Names/>
-    <SeamHandles/>
+    if pointer.tool == :select {
+      <AreaHandles/>
+      <SeamHandles/>
+    }
+    <SelectedArea/>
+    <Obstacle/>
   </svg>
 }
 

@@ -1,0 +1,116 @@
+// Drawing, moving and resizing rooms, closets and stairs.
+import ../rules/geometry { Axis, Direction, Point, Rect }
+import ../rules/parts { Area, Flight, Kind, max_steps }
+import ../rules/plan { Plan }
+import ./snapping { nearest_magnet, snap }
+
+pub table Stencil | label: Str {
+  room            | "Room"
+  closet          | "Closet"
+  stairs          | "Stairs"
+}
+
+// An edge is drawn to the edges of other areas, and to a wall's thickness from them. That matters
+// once a room has been given a measured size, and is off the grid.
+fn magnets_for(plan: Plan, axis: Axis, except: Size?) -> List<Int> {
+  wall = plan.units.usual().grid
+  var magnets = List<Int>()
+  for index, area in plan.areas {
+    if index == except or area.kind == :doorway { continue }
+    span = area.rect.along(axis)
+    magnets.extend([span.from, span.to, span.from - wall, span.to + wall])
+  }
+
+  magnets
+}
+
+fn snap_edge(plan: Plan, axis: Axis, at: Int, except: Size? = none) -> Int {
+  grid = plan.units.usual().grid
+  snap(at, grid, magnets: magnets_for(plan, axis, except), reach: grid / 2)
+}
+
+fn snap_corner(plan: Plan, point: Point) -> Point {
+  Point { x: snap_edge(plan, :horizontal, point.x), y: snap_edge(plan, :vertical, point.y) }
+}
+
+pub fn drawn(plan: Plan, from: Point, to: Point) -> Rect {
+  Rect.between(snap_corner(plan, from), snap_corner(plan, to))
+}
+
+// Either of the two edges on an axis can be caught by a magnet, and the nearer catch wins.
+pub fn moved(plan: Plan, index: Size, by: Point) -> Rect {
+  (rect, grid) = (plan.areas[index].rect.moved(by), plan.units.usual().grid)
+  corrections = [Axis.horizontal, :vertical].map(axis => {
+    (span, magnets) = (rect.along(axis), magnets_for(plan, axis, index))
+    pulls =
+      [span.from, span.to].filter_map(edge => (try nearest_magnet(edge, magnets, grid / 2)) - edge)
+    pulls.min_by(pull => pull.abs()) else (snap(span.from, grid) - span.from)
+  })
+
+  rect.moved(Point { x: corrections[0], y: corrections[1] })
+}
+
+pub fn resized(plan: Plan, index: Size, sides: [Direction], by: Point) -> Rect {
+  var rect = plan.areas[index].rect
+  for side in sides {
+    dragged = rect.edge(side) + by.along(side.axis)
+    rect = rect.with_edge(side, snap_edge(plan, side.axis, dragged, except: index))
+  }
+
+  rect
+}
+
+pub fn reshape(edit plan: Plan, index: Size, rect: Rect) {
+  area = Area(plan.areas[index].name, plan.areas[index].kind, rect)
+  plan.replace_area(index, area)
+}
+
+// Stairs go down the way that they were dragged.
+pub fn draw(edit plan: Plan, stencil: Stencil, from: Point, to: Point) {
+  rect = drawn(plan, from, to)
+  kind: Kind = match stencil {
+    :room => :room
+    :closet => :closet
+    :stairs => :stairs(flight_for(plan, rect, heading(from, to)))
+  }
+
+  area = Area(unused_name(plan, stencil.label), kind, rect)
+  plan.add_area(area)
+}
+
+// A click, with no drag, draws an area of an ordinary size round the point.
+pub fn stamp(edit plan: Plan, stencil: Stencil, at: Point) {
+  usual = plan.units.usual()
+  size = match stencil {
+    :room => Point { x: 20 * usual.grid, y: 20 * usual.grid }
+    :closet => Point { x: 10 * usual.grid, y: 6 * usual.grid }
+    :stairs => Point { x: usual.door + usual.grid, y: 12 * usual.tread }
+  }
+
+  corner = snap_corner(plan, Point { x: at.x - size.x / 2, y: at.y - size.y / 2 })
+  draw(edit plan, stencil, corner, corner.plus(size))
+}
+
+// The main direction of a drag.
+pub fn heading(from: Point, to: Point) -> Direction {
+  Point { x, y } = to.minus(from)
+  if x.abs() > y.abs() {
+    if x > 0 { :east } else { :west }
+  } else if y < 0 {
+    :north
+  } else {
+    :south
+  }
+}
+
+fn flight_for(plan: Plan, rect: Rect, down: Direction) -> Flight {
+  usual = plan.units.usual()
+  steps = (rect.along(down.axis).length() + usual.tread / 2) / usual.tread
+  Flight { steps: steps.clamp(1, max_steps), riser: usual.riser, down }
+}
+
+fn unused_name(plan: Plan, stem: Str) -> Text {
+  var number = 1
+  while plan.areas.any(area => area.name == "{stem} {number}") { number += 1 }
+  "{stem} {number}"
+}

@@ -1,0 +1,6 @@
+pub table Tool | label: Str | shortcut: Str | hint: Str {
+  select       | "Select"   | "v"           | "Drag a seam, and watch the roll. Dashed seams are forced by the roll's width."
+  room         | "Room"     | "r"           | "Drag out a room. Leave a small square for a wall, or touch another room to open into it."
+  closet       | "Closet"   | "c"           | "Drag out a closet, and leave a small square for its wall."
+  stairs       | "Stairs"   | "t"           | "Drag from the top of the stairs to the opposite corner, at the bottom."
+}
