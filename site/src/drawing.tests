@@ -1,5 +1,7 @@
 import test_tabs { css }
-import ./driving { areas, click_at, cut_list, drag, open_with, order_length, point, pull, seams }
+import ./driving {
+  areas, click_at, cut_list, drag, open_with, order_length, paths, point, pull, seams,
+}
 import ./rules/sketches { pin, plan_of, room }
 
 with test_tabs
@@ -68,4 +70,55 @@ test "a finger pans over a room until it has tapped it" {
   }
 
   expect areas(tab)[0] == "M0 30H120V150H0Z"
+}
+
+test "a doorway joins two rooms, with a seam under the door" {
+  tab = open_with(plan_of([room(0, 0, 120, 120), room(126, 0, 120, 120)]))
+  tab.click("Doorway")
+  expect paths(tab, ".openable") == ["M120 0H126V120H120Z"]
+  click_at(tab, 40, 60)
+  expect tab.has_text(css(".toasts"), "A doorway goes in a wall")
+  click_at(tab, 123, 63)
+  click_at(tab, 123, 63)
+  expect tab.has_text(css(".toasts"), "That would overlap “Doorway”.")
+  expect seams(tab) == ["M123 48L123 78"]
+  expect cut_list(tab)[0] == `A Room at 0,0 10' 9" 10' 6" 0" New length`
+}
+
+test "cross seams divide only the fill strip, and save carpet" {
+  tab = open_with(plan_of([room(0, 0, 180, 240)]))
+  for y in [81, 159] {
+    tab.click("Seam")
+    drag(tab, (150, y), (175, y + 4))
+  }
+
+  expect seams(tab) == ["M138 0L138 240", "M138 81L180 81", "M138 159L180 159"]
+
+  // That's 246 for the wide piece, and 87 for the three short ones side by side.
+  expect order_length(tab) == `27' 9"`
+}
+
+test "a click adds a seam along the pile, but only on the floor" {
+  tab = open_with(two_rooms)
+  tab.click("Seam")
+  click_at(tab, 150, 60)
+  expect tab.has_text(css(".toasts"), "A seam needs floor on both sides.")
+  click_at(tab, 240, 60)
+  expect seams(tab) == ["M30 0L30 120", "M240 0L240 240"]
+}
+
+test "a route is drawn a leg at a time, and bends at a joint" {
+  tab = open_with(two_rooms)
+  tab.click("Walkway")
+  click_at(tab, 90, 60)
+  expect tab.has_text(css(".toasts"), "Drag from one end of the walkway to the other.")
+  drag(tab, (6, 60), (90, 60))
+  drag(tab, (94, 63), (90, 108))
+  expect paths(tab, ".walkways") == ["M6 60L90 60M90 60L90 108"]
+  expect paths(tab, ".busy") == ["M30 45L30 75"]
+
+  tab.click("Select")
+  drag(tab, (90, 60), (60, 60))
+  drag(tab, (75, 84), (90, 84))
+  expect paths(tab, ".walkways") == ["M6 60L60 60M75 60L105 108"]
 }

@@ -3,10 +3,19 @@
 import ../rules/geometry { Direction, Point, Rect }
 import ../rules/plan { Part, Plan }
 import ./area_edits { Stencil }
+import ./doorways
 import ./seam_edits
+import ./walkway_edits
 
 // What the pointer took hold of, or is about to add.
-pub type Grip = part(Part) | sides(area: Size, sides: List<Direction>) | new_area(Stencil)
+pub type Grip =
+  | part(Part)
+  | sides(area: Size, sides: List<Direction>)
+  | joint(walkway: Size, at: Point)
+  | new_area(Stencil)
+  | new_doorway
+  | new_walkway
+  | new_seam
 
 pub data Gesture { base: Plan, grip: Grip, from: Point }
 
@@ -19,10 +28,14 @@ pub fn Gesture.drag(self, to: Point) -> Edit {
   match @grip {
     :part(:pin(index)) => seam_edits.drag_seam(edit plan, index, @from, to)
     :part(:area(index)) => area_edits.reshape(edit plan, index, area_edits.moved(@base, index, by))
-    :part(:walkway(_)) => {}
+    :part(:walkway(index)) => walkway_edits.drag(edit plan, index, by)
+    :joint(_, at) => walkway_edits.bend(edit plan, at, at.plus(by))
     :sides(index, sides) =>
       area_edits.reshape(edit plan, index, area_edits.resized(@base, index, sides, by))
     :new_area(stencil) => area_edits.draw(edit plan, stencil, @from, to)
+    :new_doorway => doorways.add_doorway(edit plan, @from, to)
+    :new_walkway => walkway_edits.draw(edit plan, @from, to)
+    :new_seam => seam_edits.add_seam(edit plan, area_edits.heading(@from, to).axis, @from)
   }
 
   Edit { part: @subject(plan), plan }
@@ -31,8 +44,10 @@ pub fn Gesture.drag(self, to: Point) -> Edit {
 pub fn Gesture.tap(self) -> Edit {
   var plan = @base
   match @grip {
-    :part(_) | :sides(_, _) => {}
+    :part(_) | :sides(_, _) | :joint(_, _) => {}
     :new_area(stencil) => area_edits.stamp(edit plan, stencil, @from)
+    :new_doorway | :new_walkway => return @drag(@from)
+    :new_seam => seam_edits.add_seam(edit plan, @base.pile.axis, @from)
   }
 
   Edit { part: @subject(plan), plan }
@@ -42,7 +57,10 @@ fn Gesture.subject(self, changed: Plan) -> Part {
   match @grip {
     :part(part) => part
     :sides(index, _) => :area(index)
-    :new_area(_) => :area(changed.areas.size - 1)
+    :joint(index, _) => :walkway(index)
+    :new_area(_) | :new_doorway => :area(changed.areas.size - 1)
+    :new_walkway => :walkway(changed.walkways.size - 1)
+    :new_seam => :pin(changed.pins.size - 1)
   }
 }
 

@@ -1,8 +1,10 @@
 // Placing and moving seams.
-import ../rules/geometry { Line, Point, Span }
+import ../rules/geometry { Axis, Line, Point, Span }
 import ../rules/parts { Pin, Refusal }
-import ../rules/pieces { covers, sheets }
+import ../rules/pieces { barriers_in, covers, divide, sheets }
 import ../rules/plan { Plan }
+import ../rules/runs
+import ../rules/seams { find_seams }
 import ./snapping { snap }
 
 // A pin for a seam that's already there, as near to the point as it can be.
@@ -43,4 +45,23 @@ pub fn move_seam_to(edit plan: Plan, index: Size, at: Int) {
   place = Point.on(pin.axis, pin.at.along(pin.axis), at)
   if not plan.has_room_for(pin.axis, place) { fail Refusal.no_floor }
   plan.replace_pin(index, Pin { ..pin, at: place })
+}
+
+// Any forced seam that the new one runs into is pinned first, so that the new one stops there. That
+// lets a cross seam divide a fill strip, and leave the wide piece beside it whole.
+pub fn add_seam(edit plan: Plan, axis: Axis, near: Point) {
+  at = Point.on(axis, near.along(axis), snap(near.across(axis), plan.units.usual().grid / 2))
+  if not plan.has_room_for(axis, at) { fail Refusal.no_floor }
+  pin = Pin { axis, at }
+
+  forced = find_seams(plan, divide(plan)).filter(seam => seam.pin is none).map(seam => seam.line)
+  run = runs.run_from(plan, pin, barriers_in(plan) + forced)
+  for line in forced {
+    is_at_an_end = line.at == run.span.from or line.at == run.span.to
+    if line.axis != axis and is_at_an_end and line.span.surrounds(run.at) {
+      plan.add_pin(pin_on(line, at))
+    }
+  }
+
+  plan.add_pin(pin)
 }

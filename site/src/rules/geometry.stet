@@ -35,6 +35,9 @@ pub fn Point.across(self, axis: Axis) -> Int { @along(axis.other()) }
 pub fn Point.plus(self, by: Point) -> Point { Point { x: @x + by.x, y: @y + by.y } }
 pub fn Point.minus(self, by: Point) -> Point { Point { x: @x - by.x, y: @y - by.y } }
 
+// The distance along the grid, which is enough to tell which thing is nearest.
+pub fn Point.distance_to(self, other: Point) -> Int { (@x - other.x).abs() + (@y - other.y).abs() }
+
 // A stretch of one axis. It's empty unless `from` is below `to`.
 pub data Span { from: Int, to: Int }
 
@@ -110,6 +113,10 @@ pub fn Rect.with_span(self, axis: Axis, span: Span) -> Rect {
 // have no point in common.
 pub fn Rect.has(self, point: Point) -> Bool {
   @left <= point.x < @right and @top <= point.y < @bottom
+}
+
+pub fn Rect.distance_to(self, point: Point) -> Int {
+  point.distance_to(Point { x: point.x.clamp(@left, @right), y: point.y.clamp(@top, @bottom) })
 }
 
 pub fn Rect.holds(self, inner: Rect) -> Bool {

@@ -43,6 +43,8 @@ pub type Refusal =
   | overlap(with_name: Text)
   | plan_full
   | no_floor
+  | no_wall
+  | no_length
 
 pub const sheet = Rect {
   left: -max_coordinate,

@@ -53,7 +53,7 @@ proof fn one_layer_is_one_piece(pieces: [Region], point: Point) {
   if pieces.size > 0 { one_layer_is_one_piece(pieces[1..], point) }
 }
 
-fn barriers_in(plan: Plan) -> List<Line> {
+pub fn barriers_in(plan: Plan) -> List<Line> {
   plan.areas.flat_map(stairs.tucks) + runs.pinned_runs(plan)
 }
 

@@ -60,6 +60,9 @@ fn target_for(in_hand: Tool, aimed_at: Target?) -> Target? {
     :room => :grip(:new_area(:room))
     :closet => :grip(:new_area(:closet))
     :stairs => :grip(:new_area(:stairs))
+    :doorway => :grip(:new_doorway)
+    :walkway => :grip(:new_walkway)
+    :seam => :grip(:new_seam)
   }
 }
 
@@ -120,7 +123,7 @@ fn finish(gesture: Gesture, is_tap: Bool) {
 
   if blocked is some(found) and edited is none { job.refuse(found.refusal) }
   job.commit(edited else return)
-  @tool = :select
+  if not @tool.stays_in_hand() { @tool = :select }
 }
 
 pub fn cancel(event: PointerEvent) {

@@ -12,5 +12,7 @@ pub fn explain(refusal: Refusal, units: Units) -> Text {
     :overlap(name) => "That would overlap “{name}”."
     :plan_full => "A plan can have {max_parts} each of areas, seams and walkways."
     :no_floor => "A seam needs floor on both sides."
+    :no_wall => "A doorway goes in a wall: a narrow gap between two rooms."
+    :no_length => "Drag from one end of the walkway to the other."
   }
 }

@@ -1,4 +1,5 @@
 // The handles by which rooms, closets, doorways and stairs are moved and resized.
+import ../editing/doorways
 import ../rules/geometry { Direction, Point, Rect }
 import ../state/camera
 import ../state/job
@@ -71,6 +72,13 @@ view Measure(point: Point, length: Int, turn: Int) {
       <text>{job.length_text(length)}</text>
     </g>
   </At>
+}
+
+pub view OpenableWalls() {
+  <path
+    class="openable screen-only"
+    d={rects_path(doorways.walls(job.plan).map(wall => wall.rect))}
+  />
 }
 
 // Shows where a drag is trying to put an area that can't go there.

@@ -6,9 +6,10 @@ import ../state/camera
 import ../state/job
 import ../state/pointer
 import ../state/wording
-import ./areas { AreaHandles, Obstacle, SelectedArea }
+import ./areas { AreaHandles, Obstacle, OpenableWalls, SelectedArea }
 import ./floor
 import ./seams { SeamHandles, Seams }
+import ./walkways { SelectedWalkway, WalkwayHandles }
 
 const zoom_step = 1.4
 
@@ -29,6 +30,9 @@ fn icon_for(tool: Tool) -> icons.Drawing {
     :room => icons.square
     :closet => icons.shirt
     :stairs => icons.rows_4
+    :doorway => icons.door_open
+    :walkway => icons.footprints
+    :seam => icons.scissors
   }
 }
 
@@ -84,9 +88,12 @@ view Drawing() {
     <floor.Names/>
     if pointer.tool == :select {
       <AreaHandles/>
+      <WalkwayHandles/>
       <SeamHandles/>
     }
+    if pointer.tool == :doorway { <OpenableWalls/> }
     <SelectedArea/>
+    <SelectedWalkway/>
     <Obstacle/>
   </svg>
 }
