@@ -54,6 +54,11 @@ html, body { background: var(--desk) }
 .panel p { margin: 0 }
 .panel .muted { font-size: 13px }
 
+.fields { display: grid; grid-auto-columns: minmax(0, 1fr); grid-auto-flow: column; gap: 8px; align-items: start }
+.field { display: grid; gap: 2px }
+.panel label { gap: 2px; color: var(--muted-foreground); font-size: 12px; font-weight: 500 }
+.panel :is(input, select) { width: 100%; min-width: 0; color: var(--foreground); font-size: 14px }
+
 @media print {
   .screen-only { display: none !important }
 }

@@ -1,13 +1,15 @@
 import widgets/toasts
 import widgets/tooltips
+import ./state/commands
 import ./views/board { Board }
 import ./views/cut_list { CutList }
+import ./views/inspector { Inspector }
 import ./views/order { Order }
 import ./views/roll { RollDiagram }
 import ./views/top_bar { TopBar }
 
 view Page() {
-  <div class="planner">
+  <div class="planner" on.keydown={commands.press(event)}>
     <TopBar/>
     <main>
       <div class="drawings">
@@ -15,7 +17,10 @@ view Page() {
         <RollDiagram/>
         <CutList/>
       </div>
-      <div class="sidebar"><Order/></div>
+      <div class="sidebar">
+        <Order/>
+        <Inspector/>
+      </div>
     </main>
     <toasts.ToastList/>
     <tooltips.Tooltips/>

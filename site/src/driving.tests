@@ -43,3 +43,8 @@ pub fn click_at(tab: BrowserTab, x: Int, y: Int) {
 
 pub fn seams(tab: BrowserTab) -> List<Text> { paths(tab, ".seam") }
 pub fn areas(tab: BrowserTab) -> List<Text> { paths(tab, ".area") }
+
+pub fn enter(tab: BrowserTab, field: Str, text: Str) {
+  tab.type(field, text)
+  tab.press("enter")
+}

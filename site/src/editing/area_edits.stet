@@ -114,3 +114,17 @@ fn unused_name(plan: Plan, stem: Str) -> Text {
   while plan.areas.any(area => area.name == "{stem} {number}") { number += 1 }
   "{stem} {number}"
 }
+
+// A measured length moves the given side, or the opposite one if a neighbor is in the way.
+pub fn set_length(edit plan: Plan, index: Size, side: Direction, length: Int) {
+  rect = plan.areas[index].rect
+  growth = length - rect.along(side.axis).length()
+  reshape(edit plan, index, rect.stretched(side, growth)) catch _ {
+    reshape(edit plan, index, rect.stretched(side.opposite(), growth))
+  }
+}
+
+pub fn set_flight(edit plan: Plan, index: Size, flight: Flight) {
+  area = Area(plan.areas[index].name, :stairs(flight), plan.areas[index].rect)
+  plan.replace_area(index, area)
+}

@@ -73,3 +73,15 @@ pub fn Gesture.outline(self, to: Point) -> Rect? {
     else => none
   }
 }
+
+// Moves a part by an exact amount, with no snapping. A seam only moves sideways.
+pub fn nudge(edit plan: Plan, part: Part, by: Point) {
+  match part {
+    :area(index) => area_edits.reshape(edit plan, index, plan.areas[index].rect.moved(by))
+    :walkway(index) => walkway_edits.shift(edit plan, index, by)
+    :pin(index) => {
+      at = plan.pins[index].at.plus(by).across(plan.pins[index].axis)
+      seam_edits.move_seam_to(edit plan, index, at)
+    }
+  }
+}

@@ -28,6 +28,10 @@ pub fn natural_places(plan: Plan, index: Size) -> List<Int> {
   [from + usable, to - usable] + corners
 }
 
+pub fn leeway(plan: Plan, index: Size) -> Span {
+  runs.leeway(plan, plan.pins[index], barriers_in(plan))
+}
+
 // The pin follows the pointer along the seam too, which is how a seam gets into the next room. If
 // there's no floor under the pointer, the seam stays in its own room.
 pub fn drag_seam(edit plan: Plan, index: Size, from: Point, to: Point) {

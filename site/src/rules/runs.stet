@@ -8,9 +8,21 @@ import ./stairs
 // A run is empty if its pin has no floor on one side.
 pub fn run_from(plan: Plan, pin: Pin, stops: [Line]) -> Line {
   (start, at) = (pin.at.along(pin.axis), pin.at.across(pin.axis))
-  var span = floor_through(plan, pin, at).shared_with(floor_through(plan, pin, at - 1))
+  floor = floor_through(plan, pin, at).shared_with(floor_through(plan, pin, at - 1))
+  crossing = stops.filter(stop => stop.axis != pin.axis and stop.span.from <= at <= stop.span.to)
+  Line { axis: pin.axis, at, span: cut_short(floor, start, crossing) }
+}
+
+// How far the pin could move sideways before it met a wall or one of the stops.
+pub fn leeway(plan: Plan, pin: Pin, stops: [Line]) -> Span {
+  (along, at) = (pin.at.along(pin.axis), pin.at.across(pin.axis))
+  beside = stops.filter(stop => stop.axis == pin.axis and stop.span.has(along) and stop.at != at)
+  cut_short(floor_through(plan, Pin { ..pin, axis: pin.axis.other() }, along), at, beside)
+}
+
+// The part of the span that can be reached from `start` without crossing a stop.
+fn cut_short(take span: Span, start: Int, stops: [Line]) -> Span {
   for stop in stops {
-    if stop.axis == pin.axis or not stop.span.from <= at <= stop.span.to { continue }
     if stop.at <= start {
       span.from = max(span.from, stop.at)
     } else {
@@ -18,7 +30,7 @@ pub fn run_from(plan: Plan, pin: Pin, stops: [Line]) -> Line {
     }
   }
 
-  Line { axis: pin.axis, at, span }
+  span
 }
 
 // The unbroken floor that passes the pin, in the row or column that begins at `at`.

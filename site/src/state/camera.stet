@@ -6,8 +6,9 @@ import ../rules/parts { max_coordinate }
 import ../rules/plan { Plan }
 import ./job
 
-// The room that's left round the plan, in pixels.
+// In pixels, these are the room that's left round the plan, and how far an arrow key pans.
 const margin = 28.0
+const pan_step = 40.0
 
 // The size of the drawing on the screen, in pixels.
 var frame = (900.0, 480.0)
@@ -34,8 +35,11 @@ task measure {
   })
 }
 
-pub fn point_under(event: PointerEvent) -> Point {
-  (x, y) = @placement.point_under(event.x, event.y)
+pub fn point_under(event: PointerEvent) -> Point { point_at(event.x, event.y) }
+pub fn middle_point() -> Point { point_at(@frame.0 / 2.0, @frame.1 / 2.0) }
+
+fn point_at(across: F64, down: F64) -> Point {
+  (x, y) = @placement.point_under(across, down)
   Point { x: on_sheet(x), y: on_sheet(y) }
 }
 
@@ -45,6 +49,12 @@ pub fn follow(motion: Motion) {
   var moved = @placement
   moved.follow(motion, min_scale: 0.03, max_scale: 12.0)
   @moved_to = moved
+}
+
+// Looks a little further the way that `toward` points.
+pub fn pan(toward: Point) {
+  (dx, dy) = (F64(toward.x.clamp(-1, 1)), F64(toward.y.clamp(-1, 1)))
+  follow(Motion { x: 0.0, y: 0.0, dx: -pan_step * dx, dy: -pan_step * dy })
 }
 
 pub fn zoom(scale: F64) {

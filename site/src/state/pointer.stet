@@ -30,6 +30,8 @@ var held = Press.given_up
 pub data Obstacle { refusal: Refusal, outline: Rect? }
 pub var obstacle: Obstacle? = none
 
+pub live is_editing = @held is :editing(_)
+
 pub fn choose(chosen: Tool) {
   give_up()
   @tool = chosen
@@ -124,6 +126,15 @@ fn finish(gesture: Gesture, is_tap: Bool) {
   if blocked is some(found) and edited is none { job.refuse(found.refusal) }
   job.commit(edited else return)
   if not @tool.stays_in_hand() { @tool = :select }
+}
+
+// These stand in for a tap, for someone with only a keyboard or a screen reader.
+pub fn tap(target: Target, at: Point) {
+  finish(begin(target, at) catch problem { return job.refuse(problem) }, true)
+}
+
+pub fn tap_middle() {
+  tap(target_for(@tool, none) else return, camera.middle_point())
 }
 
 pub fn cancel(event: PointerEvent) {

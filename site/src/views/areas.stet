@@ -16,6 +16,8 @@ pub view AreaHandles() {
     <path
       class="area"
       role="button"
+      tabindex="0"
+      on.focus={job.select(:area(index))}
       aria-label={area.name}
       d={rects_path([area.rect])}
       on.pointerdown={

@@ -3,6 +3,7 @@ import icons { Icon }
 import extra/gestures
 import ../editing/tools { Tool }
 import ../state/camera
+import ../state/commands
 import ../state/job
 import ../state/pointer
 import ../state/wording
@@ -39,7 +40,13 @@ fn icon_for(tool: Tool) -> icons.Drawing {
 view Toolbar() {
   <div class="tools screen-only" role="group" aria-label="Tools">
     for tool in Tool.all {
-      <button class="ghost" aria-pressed={pointer.tool == tool} on.click={pointer.choose(tool)}>
+      <button
+        class="ghost"
+        aria-pressed={pointer.tool == tool}
+        data-tip={tool.label}
+        data-tip-keys={tool.shortcut.upper_ascii()}
+        on.click={pointer.choose(tool)}
+      >
         <Icon name={icon_for(tool)}/>
         {tool.label}
       </button>
@@ -71,6 +78,7 @@ view Drawing() {
     on.pointermove={pointer.move(event)}
     on.pointerup={pointer.lift(event)}
     on.pointercancel={pointer.cancel(event)}
+    on.keydown={commands.press_on_board(event)}
     on.pointerleave={job.light(none)}
     on.wheel={
       // A plain wheel is left to scroll the page. A trackpad's pinch comes with Ctrl.

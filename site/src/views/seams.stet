@@ -22,6 +22,8 @@ pub view SeamHandles() {
       data-seam="forced"
       aria-label="Forced seam {job.estimate.name_of(seam)}"
       on.pointerdown={pointer.aim(:forced_seam(seam.line))}
+      on.focus={job.select(none)}
+      on.keydown.enter={pointer.tap(:forced_seam(seam.line), seam.line.middle())}
     />
   }
   for index, run in runs.pinned_runs(job.plan) key index {
@@ -35,6 +37,7 @@ pub view SeamHandles() {
         if seam is some(laid) { "Seam {job.estimate.name_of(laid)}" } else { "Unused seam" }
       }
       on.pointerdown={pointer.aim(:grip(:part(:pin(index))))}
+      on.focus={job.select(:pin(index))}
     />
   }
 }
@@ -45,7 +48,7 @@ view Handle(line: Line, ...g) {
   has_knob =
     F64(line.span.length()) / camera.pixel >= 56.0 and not runs.is_in_doorway(job.plan, line)
 
-  <g class="handle {line.axis.name}" role="button" ...>
+  <g class="handle {line.axis.name}" role="button" tabindex="0" ...>
     <path class="run" d={line_path(line)}/>
     <path class="reach" d={line_path(line)}/>
     if has_knob {

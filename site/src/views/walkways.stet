@@ -9,6 +9,8 @@ pub view WalkwayHandles() {
     <path
       class="leg"
       role="button"
+      tabindex="0"
+      on.focus={job.select(:walkway(index))}
       aria-label="Walkway {index + 1}"
       d={leg_path(walkway.from, walkway.to)}
       on.pointerdown={pointer.aim(

@@ -1,0 +1,118 @@
+// The measurements of whatever is selected.
+import icons { Icon }
+import unicode
+import ../editing/area_edits
+import ../editing/seam_edits
+import ../rules/geometry { Direction }
+import ../rules/parts { Area, Flight, Name, StepCount, max_riser, max_side, max_steps, min_side }
+import ../state/job
+import ./length_field { LengthField }
+
+pub view Inspector() {
+  match job.selection {
+    some(:area(index)) => <AreaPanel key={index} index={index}/>
+    some(:pin(index)) => <SeamPanel key={index} index={index}/>
+    some(:walkway(_)) => <WalkwayPanel/>
+    none => {}
+  }
+}
+
+view Panel(title: Str, children: view()) {
+  <section class="panel inspector screen-only" aria-label="Selection">
+    <header>
+      <h2>{title}</h2>
+      <button class="ghost small" on.click={job.remove_selection()}>
+        <Icon name={icons.trash_2}/>"Remove"
+      </button>
+    </header>
+    children()
+  </section>
+}
+
+view AreaPanel(index: Size) {
+  fn rename(typed: Str) {
+    name = Name.of(unicode.trim(typed)) else return
+    job.change(plan => plan.replace_area(index, Area { ..plan.areas[index], name }))
+  }
+
+  area = job.plan.areas.get(index) else return
+
+  <Panel title={area.name}>
+    <label>
+      "Name" <input autocomplete="off" maxlength="30" value={area.name} on.change={rename(value)}/>
+    </label>
+    <div class="fields">
+      for (label, side) in [("West to east", Direction.east), ("North to south", :south)] key side {
+        <LengthField
+          label={label}
+          length={area.rect.along(side.axis).length()}
+          least={min_side}
+          most={max_side}
+          on.set={job.change(plan => area_edits.set_length(edit plan, index, side, value))}
+        />
+      }
+    </div>
+    if area.flight() is some(flight) {
+      <FlightFields
+        flight={flight}
+        on.set={job.change(plan => area_edits.set_flight(edit plan, index, value))}
+      />
+    }
+  </Panel>
+}
+
+view FlightFields(flight: Flight, on.set: Flight) {
+  <div class="fields">
+    <label>
+      "Steps"
+      <select
+        value={Int(flight.steps)}
+        on.change={on.set(Flight { ..flight, steps: StepCount.of(value) else return })}
+      >
+        for count in 1..=max_steps { <option value={count}>"{count}"</option> }
+      </select>
+    </label>
+    <LengthField
+      label="Riser"
+      length={flight.riser}
+      least={1}
+      most={max_riser}
+      bare={:small}
+      on.set={on.set(Flight { ..flight, riser: value })}
+    />
+    <label>
+      "Down to"
+      <select value={flight.down} on.change={on.set(Flight { ..flight, down: value })}>
+        for direction in Direction.all {
+          <option value={direction.name}>{direction.label}</option>
+        }
+      </select>
+    </label>
+  </div>
+}
+
+view SeamPanel(index: Size) {
+  pin = job.plan.pins.get(index) else return
+  seam = job.estimate.seams.first_where(laid => laid.pin == index)
+  leeway = seam_edits.leeway(job.plan, index)
+
+  <Panel
+    title={if seam is some(laid) { "Seam {job.estimate.name_of(laid)}" } else { "Unused seam" }}
+  >
+    <LengthField
+      label="From the wall or seam to its {if pin.axis == :vertical { "west" } else { "north" }}"
+      length={pin.at.across(pin.axis) - leeway.from}
+      least={1}
+      most={leeway.length() - 1}
+      on.set={job.change(plan => seam_edits.move_seam_to(edit plan, index, leeway.from + value))}
+    />
+  </Panel>
+}
+
+view WalkwayPanel() {
+  <Panel title="Walkway">
+    <p class="muted">
+      "It's {job.length_text(job.plan.units.usual().walkway)} wide. Drag its middle to move it, or an end to bend the route."
+    </p>
+  </Panel>
+}
