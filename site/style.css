@@ -16,6 +16,7 @@
   --traffic: #fff6dc;
   --footstep: #a8742a;
   --alarm: #e23b26;
+  --caution: #e08a1e;
   --chosen: #1259d9;
 }
 

@@ -2,6 +2,8 @@ import widgets/toasts
 import widgets/tooltips
 import ./state/commands
 import ./views/board { Board }
+import ./views/carpet { CarpetPanel }
+import ./views/checks { Traffic, Warnings }
 import ./views/cut_list { CutList }
 import ./views/inspector { Inspector }
 import ./views/order { Order }
@@ -20,6 +22,9 @@ view Page() {
       <div class="sidebar">
         <Order/>
         <Inspector/>
+        <Traffic/>
+        <CarpetPanel/>
+        <Warnings/>
       </div>
     </main>
     <toasts.ToastList/>

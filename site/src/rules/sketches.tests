@@ -23,7 +23,7 @@ pub fn walkway(x1: Int, y1: Int, x2: Int, y2: Int) -> Walkway {
 }
 
 // The roll is 12 feet wide, the trim is 3 inches, and the pile runs south.
-pub fn plan_of(areas: [Area], pins: [Pin] = []) -> Plan {
+pub fn plan_of(areas: [Area], pins: [Pin] = [], walkways: [Walkway] = []) -> Plan {
   var plan = Plan(:imperial)
   for area in areas {
     plan.add_area(area) catch _ { panic("{area.name} doesn't fit") }
@@ -31,6 +31,10 @@ pub fn plan_of(areas: [Area], pins: [Pin] = []) -> Plan {
 
   for each_pin in pins {
     plan.add_pin(each_pin) catch _ { panic("a seam has no floor") }
+  }
+
+  for leg in walkways {
+    plan.add_walkway(leg) catch _ { panic("there are too many walkways") }
   }
 
   plan

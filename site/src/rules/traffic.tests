@@ -2,11 +2,7 @@ import ./sketches { line, plan_of, walkway }
 
 // Walkways are 30 inches wide.
 fn busy(walkways: [Walkway], across: Line) -> List<(Int, Int)> {
-  var plan = plan_of([])
-  for each_walkway in walkways {
-    plan.add_walkway(each_walkway) catch _ { panic("too many") }
-  }
-
+  plan = plan_of([], walkways: walkways)
   busy_stretches(plan, across).map(stretch => (stretch.span.from, stretch.span.to))
 }
 

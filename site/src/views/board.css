@@ -11,7 +11,7 @@
 
 @media screen {
   /* The board takes what the bar and the roll leave of the window. */
-  .board { height: max(440px, 100dvh - 270px) }
+  .board { height: max(440px, 100dvh - 282px) }
   .frame { flex: 1 }
   #floor { position: absolute; inset: 0; width: 100%; height: 100% }
 }

@@ -71,7 +71,9 @@ view AreaName(area: Area) {
   (width, height) = (F64(area.rect.width()) / camera.pixel, F64(area.rect.height()) / camera.pixel)
   size = job.plan.units.size_text(area.rect.width(), area.rect.height())
 
-  if width < 7.0 * F64(area.name.char_count()) + 8.0 or height < 44.0 { return }
+  name_width = 7.0 * F64(area.name.char_count()) + 8.0
+  is_clear_of_letter = height >= 60.0 or height >= 24.0 and width / 2.0 > name_width + 12.0
+  if width < name_width or not is_clear_of_letter { return }
 
   <At point={Point { x: area.rect.left, y: area.rect.top }} pixel={camera.pixel}>
     <text class="area-name" x="7" y="16">{area.name}</text>

@@ -6,9 +6,6 @@ path { vector-effect: non-scaling-stroke }
 .hatch { stroke: var(--muted-foreground); stroke-opacity: 0.35 }
 .waste { stroke: var(--muted-foreground) }
 
-.cut { transition: opacity 120ms }
-.cut.dim { opacity: 0.45 }
-
 /* With the stroke painted first, the fill hides it wherever the rectangles of one piece meet. */
 .trim {
   fill: color-mix(in srgb, var(--carpet), white 55%);
@@ -17,7 +14,8 @@ path { vector-effect: non-scaling-stroke }
   paint-order: stroke;
 }
 
-.kept { fill: var(--carpet) }
+.kept { fill: var(--carpet); transition: fill 120ms }
+.lit .kept { fill: oklch(from var(--carpet) calc(l + 0.04) calc(c * 2) h); stroke: var(--chosen); stroke-width: 4; paint-order: stroke }
 
 text { text-anchor: middle; dominant-baseline: central }
 .cut text { fill: var(--ink); font-size: 13px; font-weight: 700 }

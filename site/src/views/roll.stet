@@ -77,7 +77,7 @@ view Cut(index: Size, pixel: F64) {
 
   <g
     class="cut carpet-{color_of(label)}"
-    class.dim={job.lit_piece is some(lit) and lit != index}
+    class.lit={job.lit_piece == index}
     data-cut={label.name}
     on.pointerenter={job.light(index)}
     on.pointerleave={if not event.touch { job.light(none) }}

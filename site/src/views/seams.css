@@ -1,7 +1,8 @@
 path { fill: none; vector-effect: non-scaling-stroke }
 .seam { stroke: var(--ink); stroke-width: 2 }
 .seam.forced { stroke-dasharray: 6 4 }
-.busy { stroke: var(--alarm); stroke-width: 9 }
+.busy { stroke: var(--alarm); stroke-width: 10 }
+.busy.mild { stroke: var(--caution); stroke-width: 7 }
 
 .handle { outline: none }
 .handle.vertical { cursor: ew-resize }

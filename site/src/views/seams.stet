@@ -7,8 +7,12 @@ import ../state/pointer
 import ./shapes { At, line_path }
 
 pub view Seams() {
-  for index, stretch in job.estimate.crossings.flat_map(crossing => crossing.stretches) key index {
-    <path class="busy" d={line_path(stretch)}/>
+  for index, crossing in job.estimate.crossings key index {
+    <path
+      class="busy"
+      class.mild={crossing.is_in_doorway}
+      d={crossing.stretches.map(line_path).join("")}
+    />
   }
   for index, seam in job.estimate.seams key index {
     <path class="seam" class.forced={seam.pin is none} d={line_path(seam.line)}/>

@@ -1,0 +1,87 @@
+import test_tabs { css }
+import ./driving { cut_list, drag, enter, open_with, order_length, paths, seams }
+import ./rules/parts { Area }
+import ./rules/sketches { pin, plan_of, room, staircase, walkway }
+
+with test_tabs
+
+// The route comes in at the east door, and stops 6 feet short of the west wall.
+const suite = plan_of(
+  [room(0, 0, 180, 120), room(180, 48, 6, 24, kind: :doorway), room(186, 0, 60, 120)],
+  pins: [pin(:vertical, 183, 60)],
+  walkways: [walkway(220, 60, 72, 60)],
+)
+
+test "a seam leaves the list when it's dragged out of the walkway" {
+  tab = open_with(suite)
+  expect tab.texts(css(".crossing")) == [`A | B Room at 0,0 2' 6"`, "B | C Room at 180,48 2'"]
+  expect tab.texts(css("#busy-total")) == [`4' 6" in all`]
+  expect paths(tab, ".busy") == ["M138 45L138 75", "M183 48L183 72"]
+  drag(tab, (138, 100), (48, 100))
+  expect tab.texts(css(".crossing")) == ["B | C Room at 180,48 2'"]
+}
+
+test "a seam in the list can be selected from there" {
+  tab = open_with(suite)
+  tab.click(css(".crossing", showing: "A | B"))
+  expect tab.texts(css(".inspector h2")) == ["Seam A | B"]
+  expect paths(tab, ".chosen .run") == ["M138 0L138 120"]
+}
+
+test "it says when no seam is walked on, and when no walkway is marked" {
+  clear = "No seam crosses a walkway."
+  expect open_with(plan_of([room(0, 0, 99, 99)], walkways: [walkway(9, 9, 80, 80)]))
+    .is_visible(clear)
+  expect not open_with(plan_of([room(0, 0, 99, 99)])).is_visible(clear)
+}
+
+test "each pile's button shows what it would take, and turns every piece" {
+  tab = open_with(plan_of([room(0, 0, 180, 120)]))
+  expect tab.texts(css(".piles small")) == ["21'", "21'", `15' 6"`, `15' 6"`]
+  expect tab.attribute(css("#floor-pile"), "patternTransform")?.ends_with("rotate(180)") == true
+  tab.click(css("[data-pile=west]"))
+  expect (order_length(tab), seams(tab)) == (`15' 6"`, [])
+  expect tab.texts(css("#order-change")) == [`5' 6" less`]
+  expect tab.texts(css(".piles small")) == ["21'", "21'", `15' 6"`, `15' 6"`]
+  expect tab.attribute(css("#floor-pile"), "patternTransform")?.ends_with("rotate(270)") == true
+}
+
+test "a fill strip isn't turned, though that would save carpet" {
+  // Turned, the strip would lie across the roll and add only 2 feet.
+  tab = open_with(plan_of([room(0, 0, 156, 120)]))
+  expect cut_list(tab)[1] == `B Room at 0,0 2' 10' 6" 10' 6" New length`
+  expect order_length(tab) == "21'"
+}
+
+test "a wider roll and less trim do away with a seam" {
+  tab = open_with(plan_of([room(0, 0, 178, 120)]))
+  enter(tab, "Roll width", "15")
+  expect seams(tab) == ["M174 0L174 120"]
+  expect tab.texts(css(".warnings li")) == [`Piece B is only 4" wide, which is hard to seam.`]
+  enter(tab, "Trim on each edge", "1")
+  expect (seams(tab), order_length(tab)) == ([], `10' 2"`)
+  enter(tab, "Roll width", "2")
+  expect tab.is_visible("It can be from 6' to 50'.") and tab.value("Roll width") == "15'"
+}
+
+test "stairs are flagged until the pile runs down them" {
+  tab = open_with(plan_of([room(0, 0, 36, 60, kind: staircase(6, :north))]))
+  expect tab.has_text(css(".warnings"), "That would take pile running north.")
+  tab.click(css("[data-pile=north]"))
+  expect tab.count(css(".warnings")) == 0
+}
+
+test "a seam that divides nothing, and a doorway to nowhere, are flagged" {
+  ring: List<Area> = [
+    room(0, 0, 90, 30), room(0, 30, 30, 30), room(60, 30, 30, 30), room(0, 60, 90, 30),
+  ]
+  tab = open_with(plan_of(ring + [room(90, 0, 6, 30, kind: :doorway)], pins: [
+    pin(:vertical, 45, 9),
+  ]))
+  expect tab.texts(css(".warnings li")) == [
+    "A doorway doesn't join two rooms. Show",
+    "A seam divides nothing, so it won't be cut. Show",
+  ]
+  tab.click(css(".warnings li:last-child button"))
+  expect tab.texts(css(".inspector h2")) == ["Unused seam"] and seams(tab).is_empty()
+}

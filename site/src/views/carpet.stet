@@ -1,0 +1,61 @@
+// The carpet itself: which way its pile runs, how wide the roll is, and how much is trimmed off.
+import icons { Icon }
+import ../rules/cutting { cut_up }
+import ../rules/geometry { Direction }
+import ../rules/plan { Plan, max_roll_width, max_trim, min_roll_width }
+import ../state/job
+import ./length_field { LengthField }
+
+pub view CarpetPanel() {
+  // Opposite piles take the same length, so there's only one other figure to work out. It waits for
+  // the end of a drag.
+  live turned_length = length_if_turned(job.saved_plan)
+
+  <section class="panel">
+    <header>
+      <h2>"Pile runs {job.plan.pile.name}"</h2>
+      <p class="muted">"on every piece"</p>
+    </header>
+    <div class="piles screen-only" role="group" aria-label="Pile direction">
+      for pile in [Direction.north, :south, :west, :east] {
+        <button
+          data-pile={pile.name}
+          aria-pressed={job.plan.pile == pile}
+          on.click={job.change(plan => plan.pile = pile)}
+        >
+          <span>
+            <Icon name={icons.chevrons_up} style.rotate="{Int(pile) * 90}deg"/>{pile.label}
+          </span>
+          <small>
+            {job.length_text(
+              if pile.axis == job.plan.pile.axis { job.estimate.length() } else { @turned_length }
+            )}
+          </small>
+        </button>
+      }
+    </div>
+    <div class="fields">
+      <LengthField
+        label="Roll width"
+        length={job.plan.roll_width}
+        least={min_roll_width}
+        most={max_roll_width}
+        on.set={job.change(plan => plan.roll_width = value)}
+      />
+      <LengthField
+        label="Trim on each edge"
+        length={job.plan.trim}
+        least={0}
+        most={max_trim}
+        bare={:small}
+        on.set={job.change(plan => plan.trim = value)}
+      />
+    </div>
+  </section>
+}
+
+fn length_if_turned(plan: Plan) -> Int {
+  var turned = copy plan
+  turned.pile = if plan.pile.axis == :vertical { :east } else { :south }
+  cut_up(turned).roll.length
+}
