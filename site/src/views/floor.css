@@ -2,7 +2,7 @@
 .grid.minor { opacity: 0.55 }
 .walls { fill: var(--wall) }
 .carpet { fill: var(--carpet); transition: fill 120ms }
-.lit .carpet { fill: oklch(from var(--carpet) calc(l + 0.04) calc(c * 1.7) h) }
+.lit .carpet { fill: oklch(from var(--carpet) calc(l + 0.04) calc(c * 1.4) h) }
 
 .tucks {
   fill: none;

@@ -73,6 +73,7 @@ view AreaName(area: Area) {
 
   name_width = 7.0 * F64(area.name.char_count()) + 8.0
   is_clear_of_letter = height >= 60.0 or height >= 24.0 and width / 2.0 > name_width + 12.0
+
   if width < name_width or not is_clear_of_letter { return }
 
   <At point={Point { x: area.rect.left, y: area.rect.top }} pixel={camera.pixel}>

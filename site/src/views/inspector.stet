@@ -5,8 +5,10 @@ import ../editing/area_edits
 import ../editing/seam_edits
 import ../rules/geometry { Direction }
 import ../rules/parts { Area, Flight, Name, StepCount, max_riser, max_side, max_steps, min_side }
+import ../rules/runs
 import ../state/job
 import ./length_field { LengthField }
+import ./spot_chart { SpotChart }
 
 pub view Inspector() {
   match job.selection {
@@ -106,6 +108,13 @@ view SeamPanel(index: Size) {
       most={leeway.length() - 1}
       on.set={job.change(plan => seam_edits.move_seam_to(edit plan, index, leeway.from + value))}
     />
+    if seam is some(laid) and runs.is_in_doorway(job.plan, laid.line) {
+      <p class="muted">
+        "This one sits under a door. Remove it to run one piece through the doorway."
+      </p>
+    } else {
+      <SpotChart pin={index}/>
+    }
   </Panel>
 }
 

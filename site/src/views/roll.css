@@ -15,7 +15,7 @@ path { vector-effect: non-scaling-stroke }
 }
 
 .kept { fill: var(--carpet); transition: fill 120ms }
-.lit .kept { fill: oklch(from var(--carpet) calc(l + 0.04) calc(c * 2) h); stroke: var(--chosen); stroke-width: 4; paint-order: stroke }
+.lit .kept { fill: oklch(from var(--carpet) calc(l + 0.04) calc(c * 1.4) h); stroke: var(--chosen); stroke-width: 4; paint-order: stroke }
 
 text { text-anchor: middle; dominant-baseline: central }
 .cut text { fill: var(--ink); font-size: 13px; font-weight: 700 }
