@@ -1,6 +1,7 @@
 import widgets/toasts
 import widgets/tooltips
 import ./state/commands
+import ./state/job
 import ./views/board { Board }
 import ./views/carpet { CarpetPanel }
 import ./views/checks { Traffic, Warnings }
@@ -13,6 +14,11 @@ import ./views/top_bar { TopBar }
 view Page() {
   <div class="planner" on.keydown={commands.press(event)}>
     <TopBar/>
+    if job.is_unreadable {
+      <p class="alert warning" role="alert">
+        "The plan that was saved in this browser couldn't be read, so this is an example."
+      </p>
+    }
     <main>
       <div class="drawings">
         <Board/>

@@ -63,6 +63,14 @@ pub fn zoom(scale: F64) {
 
 pub fn fit() { (@home, @moved_to) = (extent_of(job.saved_plan), none) }
 
+// Unless someone has chosen the view, it's fitted again when the plan outgrows it.
+pub fn keep_in_view(plan: Plan) {
+  seen = Rect.between(point_at(0.0, 0.0), point_at(@frame.0, @frame.1))
+  if @moved_to is none and not plan.areas.all(area => seen.holds(area.rect)) {
+    @home = extent_of(plan)
+  }
+}
+
 // An empty plan shows enough paper for a few rooms.
 fn extent_of(plan: Plan) -> Rect {
   grid = plan.units.usual().grid

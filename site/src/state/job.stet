@@ -7,6 +7,7 @@ import ../rules/estimate { Estimate }
 import ../rules/examples
 import ../rules/parts { Refusal }
 import ../rules/plan { Part, Plan }
+import ./camera
 import ./pointer
 import ./wording
 
@@ -32,6 +33,7 @@ pub live plan = @draft?.plan else @saved_plan
 pub live estimate = if @draft is none { @saved_estimate } else { Estimate.of(@plan) }
 pub live selection = if @draft is some(draft) { draft.part } else { @chosen }
 
+pub live is_unreadable = @store.is_unreadable
 pub live can_undo = @history.can_undo()
 pub live can_redo = @history.can_redo()
 
@@ -95,10 +97,11 @@ pub fn go_forward() {
 fn save(changed: Plan) {
   @lit_piece = none
   @store.set(changed)
+  camera.keep_in_view(changed)
 }
 
 // Parts and pieces are known by their positions, which mean nothing in another version of the plan.
-fn let_go() {
+pub fn let_go() {
   pointer.give_up()
   (@chosen, @lit_piece, @earlier_length) = (none, none, none)
 }
@@ -107,4 +110,5 @@ fn let_go() {
 fn forget_history() {
   let_go()
   @history.clear()
+  camera.keep_in_view(@saved_plan)
 }

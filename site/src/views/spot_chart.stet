@@ -81,7 +81,6 @@ view Bars(spots: [Spot], leeway: Span, current: Spot, on.pick: Int) {
   (least, most) = (lengths.min() else 0, lengths.max() else 0)
   least_busy = spots.map(spot => spot.busy_length).min() else 0
 
-
   // From a keyboard, the arrow keys and the field above do what a click does here.
   <div role="presentation" on.click={pick(event)}>
     <svg

@@ -1,0 +1,62 @@
+import test_tabs { css, open_blank_tab, open_tab, role }
+import ./driving { areas, cut_list, drag, open_with, order_length, seams }
+import ./rules/sketches { pin, plan_of, room }
+
+with test_tabs
+
+const den = plan_of([room(600, 600, 180, 120)], pins: [pin(:vertical, 690, 650)])
+
+test "a new plan can be in meters, and Undo brings back the old one, in view" {
+  tab = open_with(den)
+  tab.click("New")
+  tab.click("Empty plan, in meters")
+  drag(tab, (100, 100), (550, 420))
+  expect cut_list(tab)
+    == ["A Room 1 4.00 m 3.30 m 0 cm New length", "B Room 1 70 cm 3.30 m 3.30 m New length"]
+  expect tab.texts(css("#order-area")) == ["26.4 m² off a 4.00 m roll"]
+
+  tab.click("Undo")
+  tab.click("Undo")
+  drag(tab, (690, 620), (660, 620))
+  expect (seams(tab), order_length(tab)) == (["M660 600L660 720"], "21'")
+}
+
+test "a plan that's downloaded opens in another browser" {
+  tab = open_with(den)
+  tab.click("Download")
+  other = open_tab("/", browser: "office")
+  other.add_file("den.json", "application/json", tab.downloads()[0].body)
+  other.type(css("input[type=file]"), "den.json")
+  expect (areas(other), seams(other)) == (["M600 600H780V720H600Z"], ["M690 600L690 720"])
+}
+
+test "a file that isn't a plan is refused" {
+  tab = open_with(den)
+  tab.add_file("notes.json", "application/json", `{"areas": 3}`.bytes)
+  tab.type(css("input[type=file]"), "notes.json")
+  expect tab.has_text(css(".toasts"), "“notes.json” isn't a plan that this page can open.")
+  expect areas(tab).size == 1 and tab.is_disabled("Undo")
+}
+
+test "a damaged save is reported" {
+  tab = open_blank_tab()
+  tab.store(:local, "plan", "\{")
+  tab.visit("/")
+  expect tab.has_text(css(".alert"), "couldn't be read")
+}
+
+test "both examples start with a seam to drag out of a walkway" {
+  tab = open_tab("/")
+  expect tab.has_text(css(".crossing:not(.mild)"), "Main bedroom")
+  tab.click("New")
+  tab.click("Example: apartment, in meters")
+  expect tab.has_text(css(".crossing:not(.mild)"), "Living room")
+}
+
+test "the help opens and closes" {
+  tab = open_with(den)
+  tab.click("How it works")
+  expect tab.is_visible(role(:dialog))
+  tab.press("escape")
+  expect not tab.is_visible(role(:dialog))
+}

@@ -1,0 +1,48 @@
+// Starting another plan, and taking one in or out of the page.
+import json
+import widgets/toasts
+import ../editing/gesture { Edit }
+import ../rules/plan { Plan }
+import ./camera
+import ./job
+import ./pointer
+
+// The largest plan that's allowed is a small part of this.
+const max_file_size = 1_000_000
+
+// This is a step like any other, so Undo brings back the plan that it replaces.
+pub fn start(plan: Plan) {
+  is_replacing = plan != job.saved_plan and not job.saved_plan.areas.is_empty()
+  job.commit(Edit { plan, part: none })
+  job.let_go()
+  pointer.choose(if plan.areas.is_empty() { :room } else { :select })
+  camera.fit()
+  if is_replacing { toasts.show("Undo brings back your last plan.") }
+}
+
+pub action open(file: File) {
+  restart if running
+
+  text = if Files.size(file) <= max_file_size { await Files.read_text(file) } else { none }
+  if json.try_decode<Plan>(text else "") is some(plan) {
+    start(plan)
+  } else {
+    toasts.show("“{Files.name(file)}” isn't a plan that this page can open.", kind: :error)
+  }
+}
+
+pub fn download() {
+  Files.download(
+    Files.from_bytes("carpet-plan.json", "application/json", json.encode(job.saved_plan))
+  )
+}
+
+// On paper, the plan is whole and nothing is highlighted.
+pub action print() {
+  skip if running
+
+  job.let_go()
+  camera.fit()
+  await next_draw()
+  Window.print()
+}

@@ -1,0 +1,44 @@
+import widgets/dialog
+import widgets/shortcuts
+import ../state/commands { commands }
+
+pub view Help(on.close) {
+  <dialog.Dialog class="help" aria-label="How it works" on.close={on.close()}>
+    <h2>"How it works"</h2>
+    <div class="sides">
+      <div>
+        <p>
+          "Carpet has a pile, which is the lean of its fibers. A piece that's turned catches the light "
+          "differently, so every piece here runs the same way, even when turning one would save carpet."
+        </p>
+        <ol>
+          <li>
+            <b>"Draw the floor. "</b>
+            "Rooms that touch are open to each other. A gap is a wall, and can take a doorway. Click a room to type its real size."
+          </li>
+          <li>
+            <b>"Mark the walkways. "</b>
+            "A seam turns red where it's walked on, or amber if it's under a door."
+          </li>
+          <li>
+            <b>"Drag the seams. "</b>
+            "Each runs until it meets a wall or an earlier seam. If a piece is too wide for the roll, a dashed seam appears."
+          </li>
+          <li>
+            <b>"Save carpet. "</b>
+            "Try the pile the other way, or put cross seams in a narrow strip, so that its parts fit into leftovers."
+          </li>
+        </ol>
+        <p class="muted">"The length has no allowance for matching a pattern."</p>
+      </div>
+      <div>
+        <shortcuts.Sheet commands={commands}/>
+        <p class="muted">
+          "On the board, the arrows nudge the selection, further with Shift. Enter uses the tool in the "
+          "middle of the view, or takes hold of a dashed seam. Ctrl and the wheel zoom."
+        </p>
+      </div>
+    </div>
+    <footer><button class="primary" on.click={on.close()}>"Close"</button></footer>
+  </dialog.Dialog>
+}
