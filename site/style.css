@@ -60,6 +60,25 @@ html, body { background: var(--desk) }
 .panel label { gap: 2px; color: var(--muted-foreground); font-size: 12px; font-weight: 500 }
 .panel :is(input, select) { width: 100%; min-width: 0; color: var(--foreground); font-size: 14px }
 
+.planner > .alert { margin-bottom: 12px }
+
+/* In one column, the figures that a drag changes come straight after the board. */
+@media (max-width: 900px), print {
+  .planner { padding-inline: 8px }
+  .planner main { display: flex; flex-direction: column; align-items: stretch; gap: 8px }
+  .drawings, .sidebar { display: contents }
+  .board, .order, .inspector { order: -1 }
+  .cut-list { order: 1 }
+}
+
+@media (pointer: coarse) {
+  /* A phone zooms in on any field whose text is smaller. */
+  .panel :is(input, select) { font-size: 16px }
+}
+
 @media print {
+  html, body { background: none }
+  .planner { print-color-adjust: exact }
   .screen-only { display: none !important }
+  .board, .panel:not(.cut-list) { break-inside: avoid }
 }

@@ -6,8 +6,8 @@ import ../rules/parts { max_coordinate }
 import ../rules/plan { Plan }
 import ./job
 
-// In pixels, these are the room that's left round the plan, and how far an arrow key pans.
-const margin = 28.0
+// In pixels, these are the most room that's left round the plan, and how far an arrow key pans.
+const widest_margin = 28.0
 const pan_step = 40.0
 
 // The size of the drawing on the screen, in pixels.
@@ -83,6 +83,7 @@ fn extent_of(plan: Plan) -> Rect {
 
 fn fitted(extent: Rect, size: (F64, F64)) -> Placement {
   (width, height) = size
+  margin = min(widest_margin, width / 40.0)
   across = max(width - 2.0 * margin, margin) / F64(extent.width())
   down = max(height - 2.0 * margin, margin) / F64(extent.height())
   scale = min(min(across, down), 4.0)

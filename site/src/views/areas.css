@@ -3,7 +3,7 @@ path { vector-effect: non-scaling-stroke }
 
 .outline { fill: none; stroke: var(--chosen); stroke-width: 2.5; pointer-events: none }
 .refused { fill: var(--alarm); fill-opacity: 0.2; stroke: var(--alarm); stroke-width: 2; stroke-dasharray: 6 4 }
-.openable { fill: #6ba4ff; fill-opacity: 0.75 }
+.openable { fill: var(--chosen) }
 
 .grip rect { fill: white; stroke: var(--chosen); stroke-width: 2 }
 .grip .reach { fill: transparent }

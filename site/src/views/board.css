@@ -27,3 +27,21 @@
 
 .hint { margin: 0; padding: 5px 14px; border-top: 1px solid var(--border); color: var(--muted-foreground); font-size: 13px }
 .hint.blocked { color: var(--destructive); font-weight: 600 }
+
+@media screen and (max-width: 900px) {
+  .board { height: auto }
+  .frame { flex: none; height: min(85vw, 60dvh) }
+
+  /* The hint keeps its height, so that the page doesn't jump in the middle of a drag. */
+  .hint { min-height: calc(3em + 11px) }
+}
+
+@media screen and (max-width: 1080px) {
+  .tools { gap: 0; padding: 4px }
+  .tools button { flex: 1; flex-direction: column; gap: 2px; height: auto; min-width: 0; padding: 5px 0; font-size: 11px }
+  .tools :global(svg) { width: 18px; height: 18px }
+}
+
+@media print {
+  #floor { width: 100%; max-height: 120mm }
+}

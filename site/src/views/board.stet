@@ -90,6 +90,7 @@ view Drawing() {
   >
     <floor.Paper/>
     <floor.Walls/>
+    if pointer.tool == :doorway { <OpenableWalls/> }
     <floor.Carpet/>
     <floor.Walkways/>
     <Seams/>
@@ -99,7 +100,6 @@ view Drawing() {
       <WalkwayHandles/>
       <SeamHandles/>
     }
-    if pointer.tool == :doorway { <OpenableWalls/> }
     <SelectedArea/>
     <SelectedWalkway/>
     <Obstacle/>

@@ -4,6 +4,9 @@ import extra/data_table
 import ../state/job
 import ./shapes { color_of }
 
+// This is enough for a large house, so that its whole list is printed.
+const rows_a_page = 200
+
 data Cut { piece: Int, place: Text, width: Int, length: Int, start: Int, source: Text }
 Cut is fields.Fields
 
@@ -26,16 +29,18 @@ fn cut_for(piece: Size) -> Cut {
 }
 
 pub view CutList() {
+  var query = data_table.Query { page_size: rows_a_page }
   live cuts = List.filled_by(job.estimate.labels.size, piece => cut_for(piece))
   live columns = [
-    data_table.column("piece", "Piece", width: 80),
+    data_table.column("piece", "Piece"),
     data_table.column("place", "Goes in"),
-    data_table.column("width", "Width", width: 100, numeric: true),
-    data_table.column("length", "Length", width: 100, numeric: true),
-    data_table.column("start", "Starts at", width: 110, numeric: true),
-    data_table.column("source", "Cut from", width: 160),
+    data_table.column("width", "Width", numeric: true),
+    data_table.column("length", "Length", numeric: true),
+    data_table.column("start", "Starts at", numeric: true),
+    data_table.column("source", "Cut from"),
   ]
-  live table = data_table.table(@cuts, cut => "{cut.piece}", @columns, is_paged: false)
+  live table =
+    data_table.table(@cuts, cut => "{cut.piece}", @columns, @query, on.query: @query = value)
 
   <section class="panel cut-list">
     <header>
@@ -65,6 +70,7 @@ pub view CutList() {
         />
       }
     </data_table.Table>
+    if @cuts.size > rows_a_page { <data_table.Footer table={@table}/> }
   </section>
 }
 

@@ -25,7 +25,11 @@ text { text-anchor: middle; dominant-baseline: central }
 .ruler text { fill: var(--muted-foreground); font-size: 11px }
 .core ellipse { fill: #e9dfc8; stroke: #75674c }
 
+@media (max-width: 900px) {
+  #roll-room { min-height: 132px }
+}
+
 @media print {
-  #roll-room { display: block }
+  #roll-room { display: block; min-height: 0 }
   #roll { width: 100% }
 }
