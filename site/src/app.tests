@@ -56,3 +56,8 @@ test "an empty plan orders nothing" {
   expect tab.is_visible("Draw a room, and its pieces will be laid out here.")
   expect tab.is_visible("There's nothing to cut yet.")
 }
+
+test "the page survives being used at random" {
+  set_time_limit(120s)
+  open_tab("/").run_random_steps(80)
+}

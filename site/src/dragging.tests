@@ -1,5 +1,5 @@
 import json
-import test_tabs { css }
+import test_tabs { css, open_tab }
 import ./driving { click_at, drag, open_with, order_length, point, pull, seams }
 import ./rules/sketches { pin, plan_of, room }
 
@@ -98,4 +98,21 @@ test "work goes on when the browser can't save it" {
   tab.set_storage_full(true)
   drag(tab, (138, 100), (90, 100))
   expect seams(tab) == ["M90 0L90 240"]
+}
+
+test "a right click on a seam changes nothing, and doesn't spoil the next drag" {
+  tab = open_with(wide_room)
+  point(tab, 138, 100)
+  tab.right_click(css("#floor"))
+  expect tab.is_disabled("Undo")
+  drag(tab, (138, 100), (90, 100))
+  expect seams(tab) == ["M90 0L90 240"]
+}
+
+test "two tabs that take turns keep each other's work" {
+  first = open_with(wide_room)
+  second = open_tab("/")
+  drag(first, (138, 100), (90, 100))
+  second.click(css("[data-pile=north]"))
+  expect first.is_visible("Pile runs north") and seams(second) == ["M90 0L90 240"]
 }

@@ -1,7 +1,7 @@
 // A job as it's drawn and saved. The pieces, the roll and the order are all derived from this.
 import json { Json }
-import ./geometry { Axis, Direction, Point }
-import ./parts { Area, Pin, Place, Refusal, Walkway }
+import ./geometry { Axis, Direction, Point, Rect }
+import ./parts { Area, Pin, Refusal, Walkway }
 import ./units { Units }
 
 // Within these limits, a roll always has room for some floor beside a riser and the trim.
@@ -9,7 +9,7 @@ pub const min_roll_width = 72
 pub const max_roll_width = 600
 pub const max_trim = 20
 
-// The limit for each of areas, seams and walkways, which keeps dragging smooth.
+// The limit for each of areas, seams and walkways.
 pub const max_parts = 100
 
 pub type RollWidth = Int where min_roll_width <= it <= max_roll_width
@@ -71,7 +71,7 @@ pub fn Plan.add_area(edit self, area: Area) {
   @areas.push(area)
 }
 
-// An area that only moves takes its seams along. A seam that's left with no floor is removed.
+// A seam that's left with no floor is removed.
 pub fn Plan.replace_area(edit self, index: Size, area: Area) {
   require index < @areas.size
   claim if fails {
@@ -85,14 +85,19 @@ pub fn Plan.replace_area(edit self, index: Size, area: Area) {
   }
 
   before = @areas[index].rect
-  shift = Point { x: area.rect.left - before.left, y: area.rect.top - before.top }
   @areas[index] = area
-  if before.moved(shift) == area.rect {
-    @pins =
-      @pins.map(pin => if before.has(pin.at) { Pin { ..pin, at: pin.at.plus(shift) } } else { pin })
-  }
-
+  @pins = @pins.map(pin => if before.has(pin.at) { carried(pin, before, area.rect) } else { pin })
   @drop_stranded_pins()
+}
+
+// A pin moves with its area. If the area is resized, the pin only slides along its seam, to stay
+// inside.
+fn carried(pin: Pin, before: Rect, after: Rect) -> Pin {
+  shift = Point { x: after.left - before.left, y: after.top - before.top }
+  if before.moved(shift) == after { return Pin { ..pin, at: pin.at.plus(shift) } }
+  span = after.along(pin.axis)
+  along = pin.at.along(pin.axis).clamp(span.from, span.to - 1)
+  Pin { ..pin, at: Point.on(pin.axis, along, pin.at.across(pin.axis)) }
 }
 
 fn Plan.drop_stranded_pins(edit self) {

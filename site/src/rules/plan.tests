@@ -44,3 +44,9 @@ test "a plan reads back, unless its rooms overlap" {
   expect json.try_decode<Plan>(saved) == plan
   expect json.try_decode<Plan>(saved.replace(`"left":120`, `"left":99`)) is none
 }
+
+test "a seam that still crosses a shortened room is kept, wherever it was pinned" {
+  var plan = plan_of([room(0, 0, 100, 100)], pins: [pin(:vertical, 40, 90)])
+  plan.replace_area(0, room(0, 0, 100, 60))
+  expect plan.pins == [pin(:vertical, 40, 59)]
+}

@@ -39,3 +39,14 @@ test "away from stairs, there's one seam wherever the piece changes, and nowhere
     }
   }
 }
+
+test "a pinned seam keeps to its run, and a forced one runs with the pile" (sketch: Sketch) {
+  plan = sketch.plan()
+  pinned = runs.pinned_runs(plan)
+  for seam in seams_of(plan) {
+    match seam.pin {
+      some(index) => expect pinned[index].rect().holds(seam.line.rect())
+      none => expect seam.line.axis == plan.pile.axis
+    }
+  }
+}

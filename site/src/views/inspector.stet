@@ -105,7 +105,7 @@ view SeamPanel(index: Size) {
       label="From the wall or seam to its {if pin.axis == :vertical { "west" } else { "north" }}"
       length={pin.at.across(pin.axis) - leeway.from}
       least={1}
-      most={leeway.length() - 1}
+      most={max(leeway.length() - 1, 1)}
       on.set={job.change(plan => seam_edits.move_seam_to(edit plan, index, leeway.from + value))}
     />
     if seam is some(laid) and runs.is_in_doorway(job.plan, laid.line) {

@@ -20,7 +20,7 @@ pub view Seams() {
 }
 
 pub view SeamHandles() {
-  for index, seam in job.estimate.seams.filter(seam => seam.pin is none) key index {
+  for seam in job.estimate.seams.filter(seam => seam.pin is none) key line_path(seam.line) {
     <Handle
       line={seam.line}
       data-seam="forced"
