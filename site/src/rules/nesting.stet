@@ -8,12 +8,29 @@ type Order = longest_first | widest_first | largest_first
 
 data Layout { shifts: List<Point>, length: Int }
 
-// Returns how far to slide each shape.
-pub fn nest(shapes: [Shape], width: Int) -> List<Point> {
+// Returns how far to slide each shape. The search slows down sharply with size, so a job of many
+// hundreds of pieces is dealt into batches, which follow each other on the roll.
+pub fn nest(shapes: [Shape], width: Int, batch_size: Int = 250) -> List<Point> {
+  batch_count = shapes.size.ceil_div(batch_size)
+  var shifts = List.filled(shapes.size, Point { x: 0, y: 0 }), start = 0
+  for batch in 0..batch_count {
+    dealt =
+      List.filled_by((shapes.size - batch).ceil_div(batch_count), at => batch + at * batch_count)
+    layout = shortest_layout(dealt.map(index => shapes[index]), width)
+    for at, index in dealt {
+      shifts[index] = layout.shifts[at].plus(Point { x: start, y: 0 })
+    }
+
+    start += layout.length
+  }
+
+  shifts
+}
+
+fn shortest_layout(shapes: [Shape], width: Int) -> Layout {
   forward = Order.all.map(order => lay_in_order(shapes, width, order))
-  layouts = forward + Order.all.map(order => lay_from_far_end(shapes, width, order))
-  shortest = layouts.min_by(layout => layout.length) else panic("there's always an order")
-  shortest.shifts
+  backward = Order.all.map(order => lay_from_far_end(shapes, width, order))
+  (forward + backward).min_by(layout => layout.length) else panic("there's always an order")
 }
 
 fn rank(bounds: Rect, order: Order) -> (Int, Int) {

@@ -53,8 +53,10 @@ test "each shape gets the first gap that trying every place would find" (ells: L
   }
 }
 
-test "the roll accepts every proposal" (ells: List<Ell>) {
+test "the roll accepts every proposal, in one batch or several" (ells: List<Ell>, batch: Small) {
   shapes = ells[..min(ells.size, 30)].map(ell => ell.shape())
   var roll = Roll(9)
-  for index, shift in nest(shapes, 9) { expect roll.lay(shapes[index], shift) == shift }
+  for index, shift in nest(shapes, 9, batch_size: batch * batch) {
+    expect roll.lay(shapes[index], shift) == shift
+  }
 }
