@@ -1,5 +1,5 @@
 import test_tabs { css }
-import ./driving { areas, click_at, cut_list, enter, open_with, paths, point, pull, seams }
+import ./driving { areas, click_at, cut_list, drag, enter, open_with, paths, point, pull, seams }
 import ./rules/sketches { pin, plan_of, room, staircase }
 
 with test_tabs
@@ -106,4 +106,13 @@ test "typing a name doesn't set off the shortcuts" {
   click_at(tab, 60, 60)
   enter(tab, "Name", "rds")
   expect tab.attribute("Select", "aria-pressed") == "true"
+}
+
+test "a press that also ends an entry takes the right seam, though the entry removed another" {
+  pins = [pin(:vertical, 90, 60), pin(:vertical, 156, 60)]
+  tab = open_with(plan_of([room(0, 0, 120, 120), room(126, 0, 120, 240)], pins: pins))
+  click_at(tab, 30, 60)
+  tab.type("West to east", "5")
+  drag(tab, (156, 100), (198, 100))
+  expect seams(tab) == ["M198 0L198 240"]
 }

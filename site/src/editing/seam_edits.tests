@@ -1,4 +1,4 @@
-import ../rules/sketches { pin, plan_of, room }
+import ../rules/sketches { Sketch, pin, plan_of, room }
 
 const two_rooms =
   plan_of([room(1, 0, 180, 100), room(0, 106, 300, 100)], pins: [pin(:vertical, 90, 50)])
@@ -17,4 +17,13 @@ test "a seam follows the pointer into another room, but not into a wall" {
   expect dragged_to(240, 150) == pin(:vertical, 240, 150)
   expect dragged_to(60, 103) == pin(:vertical, 60, 50)
   expect dragged_to(240, 50) fails Refusal.no_floor
+}
+
+test "pinning a forced seam where it is leaves the seam there" (sketch: Sketch, which: u8) {
+  var plan = sketch.plan()
+  forced = find_seams(plan, divide(plan)).filter(seam => seam.pin is none)
+  line = forced.get(which % max(forced.size, 1))?.line else return
+  plan.add_pin(pin_on(line, line.middle())) catch :plan_full { return }
+  expect find_seams(plan, divide(plan))
+    .any(seam => seam.pin == plan.pins.size - 1 and seam.line.overlaps(line))
 }

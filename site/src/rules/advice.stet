@@ -31,7 +31,7 @@ pub fn advise(plan: Plan, estimate: Estimate) -> List<Advice> {
   }
 
   for index in 0..plan.pins.size {
-    if not estimate.seams.any(seam => seam.pin == index) { advice.push(:unused_seam(index)) }
+    if estimate.seam_of(index) is none { advice.push(:unused_seam(index)) }
   }
 
   advice

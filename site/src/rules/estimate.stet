@@ -69,6 +69,15 @@ pub fn Estimate.leftover_count(self) -> Int {
   List.filled_by(@labels.size, piece => @leftover_of(piece)).count(host => host is not none)
 }
 
+// A pin has no seam if the carpet on its two sides is all one piece.
+pub fn Estimate.seam_of(self, pin: Size) -> read Seam? {
+  @seams.first_where(seam => seam.pin == pin)
+}
+
+pub fn Estimate.title_of(self, pin: Size) -> Text {
+  if @seam_of(pin) is some(seam) { "Seam {@name_of(seam)}" } else { "Unused seam" }
+}
+
 // Names the pieces on each side, as in "A | B, C".
 pub fn Estimate.name_of(self, seam: Seam) -> Text {
   [seam.before, seam.after]

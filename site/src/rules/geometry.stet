@@ -136,6 +136,9 @@ pub fn Rect.moved(self, by: Point) -> Rect {
 }
 
 pub fn Rect.grown(self, by: Int) -> Rect {
+  claim every side: Direction { (result.edge(side) - @edge(side)).abs() == by.abs() }
+  claim if by >= 0 { result.holds(self) }
+
   Rect { left: @left - by, top: @top - by, right: @right + by, bottom: @bottom + by }
 }
 

@@ -92,7 +92,7 @@ fn fit_to_roll(plan: Plan, regions: [Region]) -> List<Region> {
   claim every point: Point { layers_in(result, point) == layers_in(regions, point) }
   claim every piece in result { fits_roll(plan, piece) }
 
-  barriers = barriers_in(plan)
+  var barriers = barriers_in(plan)
   var fitted = List<Region>(), waiting = regions.reversed()
   while waiting.pop() is some(region) {
     invariant every point: Point {
@@ -103,7 +103,9 @@ fn fit_to_roll(plan: Plan, regions: [Region]) -> List<Region> {
       fitted.push(region)
     } else {
       seam = forced_seam(plan, region)
-      waiting.append(group(split(region.patches, seam), barriers + [seam]).reversed())
+      barriers.push(seam)
+      waiting.append(group(split(region.patches, seam), barriers).reversed())
+      barriers.pop()
     }
   }
 

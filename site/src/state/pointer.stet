@@ -4,23 +4,21 @@ import ../editing/gesture { Gesture, Grip }
 import ../editing/seam_edits
 import ../editing/tools { Tool }
 import ../rules/geometry { Line, Point, Rect }
-import ../rules/parts { Refusal }
+import ../rules/parts { Pin, Refusal }
 import ../rules/pieces { covers }
 import ../rules/plan { Part }
 import ./camera
 import ./job
 
 // A seam that the roll forces has no pin until someone takes hold of it.
-pub type Target = grip(Grip) | forced_seam(Line)
+pub type Target = grip(Grip) | forced_seam(Line) | tap_only(Part)
 
 pub var tool = Tool.select
 
 var pointers = gestures.Pointers.new()
 
-// A shape notes itself here as a press bubbles past it to the board. If it `pans`, only a tap is
-// meant for the shape, and a drag is for the board.
-data Aim { target: Target, pans: Bool = false }
-var aimed: Aim? = none
+// A shape notes itself here as a press bubbles past it to the board.
+var aimed: Target? = none
 
 // A press either edits, pans, or has been given up and does nothing more.
 type Press = editing(Gesture) | panning(tapped: Part?) | given_up
@@ -38,22 +36,28 @@ pub fn choose(chosen: Tool) {
   if chosen != :select { job.select(none) }
 }
 
-pub fn aim(target: Target, pans: Bool = false) { @aimed = Aim { target, pans } }
+pub fn aim(target: Target) { @aimed = target }
+
+// The press may have just ended an entry in a field, which can remove a pin and renumber the rest.
+// So a pin is looked up again, and its drawn position in the list isn't trusted.
+pub fn aim_at_pin(pin: Pin) {
+  aim(:grip(:part(:pin(job.saved_plan.pins.find_last_where(other => other == pin) else return))))
+}
+
+// A finger has to be able to pan over the floor, so it only drags a part that's already selected.
+pub fn aim_at_floor(part: Part, event: PointerEvent) {
+  aim(if event.touch and job.selection != part { :tap_only(part) } else { :grip(:part(part)) })
+}
 
 pub fn press(event: PointerEvent) {
-  aimed_at = @aimed.take()
+  target = target_for(@tool, @aimed.take())
   @pointers.press(event)
   give_up()
-  @held = :panning(none)
-  if @pointers.count() != 1 or event.button != 0 { return }
-  found = target_for(@tool, aimed_at?.target) else return
-  if aimed_at?.pans == true and found is :grip(:part(part)) {
-    @held = :panning(part)
-    return
+  @held = if @pointers.count() == 1 and event.button == 0 and target is some(found) {
+    begin(found, camera.point_under(event))
+  } else {
+    :panning(none)
   }
-
-  @held =
-    :editing(begin(found, camera.point_under(event)) catch problem { return job.refuse(problem) })
 }
 
 fn target_for(in_hand: Tool, aimed_at: Target?) -> Target? {
@@ -68,14 +72,19 @@ fn target_for(in_hand: Tool, aimed_at: Target?) -> Target? {
   }
 }
 
-fn begin(found: Target, from: Point) -> Gesture {
+fn begin(found: Target, from: Point) -> Press {
   var base = job.saved_plan
   match found {
-    :grip(grip) => Gesture { base, grip, from }
+    :grip(grip) => :editing(Gesture { base, grip, from })
+    :tap_only(part) => :panning(part)
     :forced_seam(line) => {
-      base.add_pin(seam_edits.pin_on(line, from))
+      base.add_pin(seam_edits.pin_on(line, from)) catch refusal {
+        job.refuse(refusal)
+        return :given_up
+      }
+
       grip = Grip.part(:pin(base.pins.size - 1))
-      Gesture { base, grip, from }
+      :editing(Gesture { base, grip, from })
     }
   }
 }
@@ -130,7 +139,7 @@ fn finish(gesture: Gesture, is_tap: Bool) {
 
 // These stand in for a tap, for someone with only a keyboard or a screen reader.
 pub fn tap(target: Target, at: Point) {
-  finish(begin(target, at) catch problem { return job.refuse(problem) }, true)
+  if begin(target, at) is :editing(gesture) { finish(gesture, true) }
 }
 
 pub fn tap_middle() {

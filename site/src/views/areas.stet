@@ -20,10 +20,7 @@ pub view AreaHandles() {
       on.focus={job.select(:area(index))}
       aria-label={area.name}
       d={rects_path([area.rect])}
-      on.pointerdown={
-        // A finger has to be able to pan over the floor, so it only moves an area that's selected.
-        pointer.aim(:grip(:part(:area(index))), pans: event.touch and job.selection != :area(index))
-      }
+      on.pointerdown={pointer.aim_at_floor(:area(index), event)}
     />
   }
 }

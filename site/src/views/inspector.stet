@@ -95,12 +95,9 @@ view FlightFields(flight: Flight, on.set: Flight) {
 
 view SeamPanel(index: Size) {
   pin = job.plan.pins.get(index) else return
-  seam = job.estimate.seams.first_where(laid => laid.pin == index)
   leeway = seam_edits.leeway(job.plan, index)
 
-  <Panel
-    title={if seam is some(laid) { "Seam {job.estimate.name_of(laid)}" } else { "Unused seam" }}
-  >
+  <Panel title={job.estimate.title_of(index)}>
     <LengthField
       label="From the wall or seam to its {if pin.axis == :vertical { "west" } else { "north" }}"
       length={pin.at.across(pin.axis) - leeway.from}
@@ -108,7 +105,7 @@ view SeamPanel(index: Size) {
       most={max(leeway.length() - 1, 1)}
       on.set={job.change(plan => seam_edits.move_seam_to(edit plan, index, leeway.from + value))}
     />
-    if seam is some(laid) and runs.is_in_doorway(job.plan, laid.line) {
+    if job.estimate.seam_of(index) is some(laid) and runs.is_in_doorway(job.plan, laid.line) {
       <p class="muted">
         "This one sits under a door. Remove it to run one piece through the doorway."
       </p>

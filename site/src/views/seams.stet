@@ -31,16 +31,14 @@ pub view SeamHandles() {
     />
   }
   for index, run in runs.pinned_runs(job.plan) key index {
-    seam = job.estimate.seams.first_where(laid => laid.pin == index)
+    pin = job.plan.pins.get(index) else continue
     <Handle
       line={run}
       data-seam="{index}"
-      class.idle={seam is none}
+      class.idle={job.estimate.seam_of(index) is none}
       class.chosen={job.selection == :pin(index)}
-      aria-label={
-        if seam is some(laid) { "Seam {job.estimate.name_of(laid)}" } else { "Unused seam" }
-      }
-      on.pointerdown={pointer.aim(:grip(:part(:pin(index))))}
+      aria-label={job.estimate.title_of(index)}
+      on.pointerdown={pointer.aim_at_pin(pin)}
       on.focus={job.select(:pin(index))}
     />
   }

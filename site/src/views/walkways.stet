@@ -13,10 +13,7 @@ pub view WalkwayHandles() {
       on.focus={job.select(:walkway(index))}
       aria-label="Walkway {index + 1}"
       d={leg_path(walkway.from, walkway.to)}
-      on.pointerdown={pointer.aim(
-        :grip(:part(:walkway(index))),
-        pans: event.touch and job.selection != :walkway(index),
-      )}
+      on.pointerdown={pointer.aim_at_floor(:walkway(index), event)}
     />
   }
 }
