@@ -1,5 +1,5 @@
 import test_tabs { css, open_tab }
-import ./driving { cut_list, open_with, order_length, paths }
+import ./driving { cut_list, open_with, order_length, paths, place_of }
 import ./rules/sketches { plan_of, room, staircase }
 
 with test_tabs
@@ -60,4 +60,20 @@ test "an empty plan orders nothing" {
 test "the page survives being used at random" {
   set_time_limit(120s)
   open_tab("/").run_random_steps(80)
+}
+
+test "each room shows its size, and each letter lies on its own piece" {
+  tab = open_with(ell_and_closet)
+
+  // The foot of the L is too narrow for its label.
+  expect tab.texts(css(".area-size")) == [`10' × 8' 4"`, `5' × 4' 2"`]
+  expect place_of(tab, ".names g:nth-child(1 of :has(.letter))") == "translate(60 50)"
+  expect place_of(tab, ".names g:nth-child(2 of :has(.letter))") == "translate(230 25)"
+}
+
+test "the roll's pile points along it, and its ruler reads true" {
+  tab = open_with(ell_and_closet)
+  expect tab.attribute(css("#roll-pile"), "patternTransform")?.ends_with("rotate(90)") == true
+  expect place_of(tab, ".ruler g:last-child") == "translate(192 0)"
+  expect place_of(tab, ".core") == "translate(206 0)"
 }

@@ -17,6 +17,9 @@ test "a seam leaves the list when it's dragged out of the walkway" {
   expect tab.texts(css(".crossing")) == [`A | B Room at 0,0 2' 6"`, "B | C Room at 180,48 2'"]
   expect tab.texts(css("#busy-total")) == [`4' 6" in all`]
   expect paths(tab, ".busy") == ["M138 45L138 75", "M183 48L183 72"]
+  expect paths(tab, ".busy.mild") == ["M183 48L183 72"]
+  expect tab.texts(css(".crossing.mild b")) == ["B | C"]
+  expect tab.texts(css(".order dd"))[2] == "12'"
   drag(tab, (138, 100), (48, 100))
   expect tab.texts(css(".crossing")) == ["B | C Room at 180,48 2'"]
 }

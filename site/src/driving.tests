@@ -48,3 +48,9 @@ pub fn enter(tab: BrowserTab, field: Str, text: Str) {
   tab.type(field, text)
   tab.press("enter")
 }
+
+// Where a label is drawn, as in "translate(60 50)".
+pub fn place_of(tab: BrowserTab, selector: Str) -> Text {
+  transform = tab.attribute(css(selector), "transform") else ""
+  transform.cut_text(" scale").0
+}

@@ -1,6 +1,6 @@
 import test_tabs { css }
 import ./driving { areas, click_at, cut_list, drag, enter, open_with, paths, point, pull, seams }
-import ./rules/sketches { pin, plan_of, room, staircase }
+import ./rules/sketches { pin, plan_of, room, staircase, walkway }
 
 with test_tabs
 
@@ -115,4 +115,22 @@ test "a press that also ends an entry takes the right seam, though the entry rem
   tab.type("West to east", "5")
   drag(tab, (156, 100), (198, 100))
   expect seams(tab) == ["M198 0L198 240"]
+}
+
+test "the arrows move a room or a walkway by an inch" {
+  tab = open_with(plan_of([room(0, 0, 120, 120)], walkways: [walkway(20, 90, 100, 90)]))
+  click_at(tab, 60, 90)
+  tab.press("up")
+  click_at(tab, 60, 30)
+  tab.press("left")
+  expect (areas(tab), paths(tab, ".walkways")) == (["M-1 0H119V120H-1Z"], ["M20 89L100 89"])
+}
+
+test "once Undo has taken a new room away, Delete has nothing to remove" {
+  tab = open_with(two_rooms)
+  tab.click("Closet")
+  click_at(tab, 60, 180)
+  tab.press("ctrl+z")
+  tab.press("delete")
+  expect areas(tab).size == 2 and tab.is_enabled("Redo")
 }

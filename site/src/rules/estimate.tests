@@ -37,3 +37,8 @@ test "every piece has a name of its own" (sketch: Sketch) {
   estimate = Estimate.of(sketch.plan())
   expect Set.of(estimate.labels.map(label => label.name)).size == estimate.cutting.pieces.size
 }
+
+test "a strip that lies beside a room but runs on past it isn't a leftover" {
+  estimate = Estimate.of(plan_of([room(0, 0, 100, 200), room(200, 0, 30, 210)]))
+  expect (estimate.length(), estimate.leftover_of(1)) == (216, none)
+}
