@@ -12,10 +12,7 @@ pub view TopBar() {
   var shows_help = false
 
   <header class="top-bar">
-    <svg class="logo" viewBox="0 0 32 32" aria-hidden="true">
-      <rect width="32" height="32" rx="8" fill="#1c4f4a"/>
-      <path d="M26 24H13a8 8 0 1 1 8-8 5 5 0 0 1-10 0 2.5 2.5 0 0 1 5 0"/>
-    </svg>
+    <img class="logo" src="/icon.svg" alt="" width="30" height="30"/>
     <h1>"Carpet Seam Planner"</h1>
     <div class="commands screen-only">
       <button
