@@ -42,3 +42,10 @@ test "a strip that lies beside a room but runs on past it isn't a leftover" {
   estimate = Estimate.of(plan_of([room(0, 0, 100, 200), room(200, 0, 30, 210)]))
   expect (estimate.length(), estimate.leftover_of(1)) == (216, none)
 }
+
+test "a seam in one room doesn't change the shade of another" {
+  areas = [room(0, 0, 100, 100), room(200, 0, 100, 100)]
+  whole = Estimate.of(plan_of(areas)).labels
+  divided = Estimate.of(plan_of(areas, pins: [pin(:vertical, 50, 50)])).labels
+  expect (whole.map(label => label.shade), divided.map(label => label.shade)) == ([0, 3], [0, 1, 3])
+}

@@ -3,41 +3,37 @@ import ./patches { Patch, Region }
 import ./plan { Plan }
 import ./stairs
 
-pub data Label {
-  name: Text,
-  // Which letter it has, counting from 0. The steps of a flight share one, and so share a color.
-  letter: Int,
-  place: Text,
-  is_step: Bool,
-}
+// A piece's shade depends only on its own room, so a new seam doesn't recolor the whole plan.
+pub data Label { name: Text, shade: Int, place: Text, is_step: Bool }
 
+// This leaves a room a few shades of its own before it reaches the next room's.
+const shades_a_room = 3
+
+// The steps of a flight share a letter and a shade.
 pub fn label_all(plan: Plan, pieces: [Region]) -> List<Label> {
   var labels = List<Label>(), letters_used = 0
-  var flight_letters = Map<Size, Int>(), parts_of_step = Map<Text, Int>()
+  var flight_letters = Map<Size, Int>(), pieces_so_far = Map<(Size, Int?), Int>()
   for piece in pieces {
     patch = largest_patch(piece)
     area = plan.areas[patch.area]
-    if stairs.step_number(area, patch.rect) is some(step) {
-      letter: Int = flight_letters.get_or_insert(patch.area, letters_used)
-      letters_used = max(letters_used, letter + 1)
-      name = "{spell(letter)}{step}"
-      parts_of_step.get_or_insert(name, 0) += 1
-      suffix = if parts_of_step[name] > 1 {
-        spell(parts_of_step[name] - 1).lower_ascii()
-      } else {
-        ""
-      }
+    step = stairs.step_number(area, patch.rect)
+    earlier = pieces_so_far.get((patch.area, step)) else 0
+    pieces_so_far[(patch.area, step)] = earlier + 1
 
-      labels.push(Label {
-        name: name + suffix,
-        letter,
-        place: "{area.name}, step {step}",
-        is_step: true,
-      })
+    letter = flight_letters.get(patch.area) else letters_used
+    letters_used = max(letters_used, letter + 1)
+    shade = shades_a_room * patch.area + earlier
+    if step is some(number) {
+      flight_letters[patch.area] = letter
+      name = "{spell(letter)}{number}{if earlier > 0 { spell(earlier).lower_ascii() } else { "" }}"
+      labels.push(Label { name, shade, place: "{area.name}, step {number}", is_step: true })
     } else {
-      place = rooms_of(plan, piece)
-      labels.push(Label { name: spell(letters_used), letter: letters_used, place, is_step: false })
-      letters_used += 1
+      labels.push(Label {
+        name: spell(letter),
+        shade,
+        place: rooms_of(plan, piece),
+        is_step: false,
+      })
     }
   }
 

@@ -31,7 +31,7 @@ pub view RollDiagram() {
   <section class="panel roll">
     <header>
       <h2>"Roll diagram"</h2>
-      <p class="muted">"The pile points right, and the pale edges are trim."</p>
+      <p class="muted">"The pile points right, and the pale parts are trim and risers."</p>
     </header>
     <div id="roll-room">
       if @roll.length == 0 {

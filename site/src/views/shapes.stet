@@ -5,7 +5,7 @@ import ../rules/labels { Label }
 const color_count = 10
 
 // style.css has a color for each.
-pub fn color_of(label: Label) -> Int { label.letter % color_count }
+pub fn color_of(label: Label) -> Int { label.shade % color_count }
 
 pub fn rects_path(rects: [Rect]) -> Text {
   rects.map(rect => "M{rect.left} {rect.top}H{rect.right}V{rect.bottom}H{rect.left}Z").join("")
