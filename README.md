@@ -33,7 +33,7 @@ These are proved for every plan, on `cut_up` in site/src/rules/cutting.stet:
 - **Every patch of floor belongs to exactly one piece,** and no piece covers anything but floor.
 - **No two pieces overlap on the roll,** trim included.
 - **The order is never short of a piece.** Each one, with its trim on every edge, lies within the
-  roll's width and the length to order, and that length ends where the last piece does.
+  roll's width and the length to order.
 
 It's also proved that no edit can make two areas overlap. A plan that's opened is checked for that.
 The proofs are about calculations that finish without a panic. That they do is only tested.
@@ -44,7 +44,8 @@ These are only tested, by cases worked out by hand and, for the first three, on 
 - The nesting. It keeps the best of six orders, so a shorter layout may exist. A proved check accepts
   each of its placements, so a fault there could waste carpet but couldn't overlap two pieces.
 - Drawing, snapping and dragging, and the chart of other places for a seam.
-- The risers that are added to steps, which seams are in traffic, and which pieces count as leftovers.
+- That nothing is ordered past the last piece, the risers that are added to steps, which seams are in
+  traffic, and which pieces count as leftovers.
 - Everything that the page draws and says, with undo, saving and files.
 
 ## What was decided
