@@ -1,0 +1,35 @@
+// Which side moves when a size is typed.
+import test_tabs { css, open_tab }
+import ./driving { areas, click_at, cut_list, enter, open_with, order_length, seams }
+import ./rules/sketches { plan_of, room }
+
+with test_tabs
+
+const side_by_side = plan_of([room(0, 0, 120, 120), room(126, 0, 120, 120)])
+
+test "a size is refused if one side has a doorway in the way and the other would lose its wall" {
+  tab = open_tab("/")
+  click_at(tab, 290, 30)
+  enter(tab, "West to east", `11' 6"`)
+  expect (order_length(tab), cut_list(tab).size) == ("84'", 21)
+  expect tab.has_text(css(".toasts"), "That would open it into “Main bedroom”.")
+  expect tab.value("West to east") == "11'" and tab.is_disabled("Undo")
+}
+
+test "a room grows to the west if it would lose its wall to the east" {
+  tab = open_with(side_by_side)
+  click_at(tab, 60, 60)
+  enter(tab, "West to east", `10' 6"`)
+  expect areas(tab) == ["M-6 0H120V120H-6Z", "M126 0H246V120H126Z"]
+  expect cut_list(tab)
+    == [`A Room at 0,0 11' 10' 6" 0" New length`, `B Room at 126,0 10' 6" 10' 6" 10' 6" New length`]
+  expect seams(tab).is_empty() and order_length(tab) == "21'"
+}
+
+test "a room grows to the east if that leaves some of the wall" {
+  tab = open_with(side_by_side)
+  click_at(tab, 60, 60)
+  enter(tab, "West to east", `10' 4"`)
+  expect areas(tab) == ["M0 0H124V120H0Z", "M126 0H246V120H126Z"]
+  expect cut_list(tab)[0].starts_with(`A Room at 0,0 10' 10" 10' 6"`) and seams(tab).is_empty()
+}
