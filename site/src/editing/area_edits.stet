@@ -115,8 +115,27 @@ fn unused_name(plan: Plan, stem: Str) -> Text {
   "{stem} {number}"
 }
 
+// Two areas touch if they share some length of edge. A corner doesn't count.
+spec fn share_an_edge(a: Rect, b: Rect) -> Bool {
+  width = min(a.right, b.right) - max(a.left, b.left)
+  height = min(a.bottom, b.bottom) - max(a.top, b.top)
+  (width == 0 and height > 0) or (height == 0 and width > 0)
+}
+
 // A measured length moves the given side, or the opposite one if a neighbor is in the way.
 pub fn set_length(edit plan: Plan, index: Size, side: Direction, length: Int) {
+  require index < plan.areas.size
+  spec before = old plan.areas
+
+  // No wall goes: rooms, closets and stairs that are open to each other were so already.
+  claim every i, a in plan.areas {
+    every j, b in plan.areas {
+      if a.kind != :doorway and b.kind != :doorway and share_an_edge(a.rect, b.rect) {
+        share_an_edge(before[i].rect, before[j].rect)
+      }
+    }
+  }
+
   rect = plan.areas[index].rect
   growth = length - rect.along(side.axis).length()
   reshape(edit plan, index, rect.stretched(side, growth)) catch _ {
