@@ -36,6 +36,14 @@ These are proved for every plan, on `cut_up` in site/src/rules/cutting.stet:
   roll's width and the length to order.
 
 It's also proved that no edit can make two areas overlap. A plan that's opened is checked for that.
+
+These are proved on `set_length` in site/src/editing/area_edits.stet:
+
+- **Typing a size never removes a wall.** No room, closet or stairs comes to touch another that it
+  didn't touch before.
+- **A typed size moves one side,** to give that size, and no other area. If it's refused, the plan is
+  unchanged.
+
 The proofs are about calculations that finish without a panic. That they do is only tested.
 
 These are only tested, by cases worked out by hand and, for the first three, on generated input:

@@ -1,6 +1,6 @@
 // Drawing, moving and resizing rooms, closets and stairs.
 import ../rules/geometry { Axis, Direction, Point, Rect }
-import ../rules/parts { Area, Flight, Kind, max_steps }
+import ../rules/parts { Area, Flight, Kind, Refusal, max_steps }
 import ../rules/plan { Plan }
 import ./snapping { nearest_magnet, snap }
 
@@ -122,10 +122,23 @@ spec fn share_an_edge(a: Rect, b: Rect) -> Bool {
   (width == 0 and height > 0) or (height == 0 and width > 0)
 }
 
-// A measured length moves the given side, or the opposite one if a neighbor is in the way.
+// A measured length moves the given side, or the opposite one if a neighbor is in the way. Except
+// for a doorway, that includes a neighbor that it would be opened into.
 pub fn set_length(edit plan: Plan, index: Size, side: Direction, length: Int) {
   require index < plan.areas.size
   spec before = old plan.areas
+
+  spec was = before[index]
+  claim if fails { identical(plan, old plan) }
+  claim if succeeds { plan.areas[index].rect.along(side.axis).length() == length }
+
+  // One side moves, and no other area does.
+  claim any moving in [side, side.opposite()] {
+    plan.areas[index].rect == was.rect.with_edge(moving, plan.areas[index].rect.edge(moving))
+  }
+
+  claim plan.areas.size == before.size and plan.areas[index].kind == was.kind
+  claim every i, area in before { i == index or plan.areas[i] == area }
 
   // No wall goes: rooms, closets and stairs that are open to each other were so already.
   claim every i, a in plan.areas {
@@ -136,11 +149,28 @@ pub fn set_length(edit plan: Plan, index: Size, side: Direction, length: Int) {
     }
   }
 
-  rect = plan.areas[index].rect
+  Area { kind, rect, .. } = plan.areas[index]
   growth = length - rect.along(side.axis).length()
-  reshape(edit plan, index, rect.stretched(side, growth)) catch _ {
-    reshape(edit plan, index, rect.stretched(side.opposite(), growth))
+  (first, second) = (rect.stretched(side, growth), rect.stretched(side.opposite(), growth))
+  if kind == :doorway {
+    return reshape(edit plan, index, first) catch _ { reshape(edit plan, index, second) }
   }
+
+  reshape_within_walls(edit plan, index, first) catch refusal {
+    // It's more use to hear which area is in the way than that the paper ends.
+    reshape_within_walls(edit plan, index, second) catch :off_the_sheet { fail refusal }
+  }
+}
+
+fn reshape_within_walls(edit plan: Plan, index: Size, rect: Rect) {
+  before = plan.areas[index].rect
+  for other in plan.areas {
+    if other.kind != :doorway and other.rect.touches(rect) and not other.rect.touches(before) {
+      fail Refusal.opens_into(other.name)
+    }
+  }
+
+  reshape(edit plan, index, rect)
 }
 
 pub fn set_flight(edit plan: Plan, index: Size, flight: Flight) {

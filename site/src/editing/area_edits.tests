@@ -1,3 +1,4 @@
+import ../rules/parts { max_coordinate }
 import ../rules/sketches { plan_of, rect, room, staircase }
 
 // Its right edge, at 127, is off the grid.
@@ -27,4 +28,43 @@ test "stairs go down the way that they're dragged, with a step every ten inches"
     ("Stairs 1", staircase(10, :west), rect(0, 0, 96, 36)),
     ("Stairs 2", staircase(12, :south), rect(282, 240, 36, 120)),
   ]
+}
+
+fn sized(areas: [Area], side: Direction, length: Int) -> Rect {
+  var plan = plan_of(areas)
+  set_length(edit plan, 0, side, length)
+  plan.areas[0].rect
+}
+
+test "a typed size doesn't slide a room along one that it only met at a corner" {
+  areas = [room(0, 0, 100, 100), room(100, 100, 50, 50, kind: :closet)]
+  expect sized(areas, :east, 101) == rect(-1, 0, 101, 100)
+  expect sized(areas, :south, 101) == rect(0, -1, 100, 101)
+}
+
+test "a typed size may meet a corner or a doorway, or go further along an open side" {
+  den = room(0, 0, 100, 100)
+  for other in [
+    room(106, 100, 50, 50),
+    room(106, 0, 6, 30, kind: :doorway),
+    room(50, 100, 90, 50),
+  ] {
+    expect sized([den, other], :east, 106) == rect(0, 0, 106, 100)
+  }
+}
+
+test "stairs keep their walls too, and the paper's edge isn't blamed for an area in the way" {
+  stairs = room(-max_coordinate, 0, 36, 60, kind: staircase(6, :south))
+  areas = [stairs, room(42 - max_coordinate, 0, 100, 100)]
+  expect sized(areas, :east, 42) fails Refusal.opens_into("Room at -9958,0")
+  expect sized(areas, :east, 43) fails Refusal.overlap("Room at -9958,0")
+  expect sized(areas, :south, 23) fails Refusal.shallow_steps
+}
+
+test "a doorway's typed size can bring it to a room, and moves its other side only if it has to" {
+  areas = [room(102, 0, 2, 30, kind: :doorway), room(0, 0, 100, 100), room(106, 0, 100, 100)]
+  expect sized(areas, :east, 4) == rect(102, 0, 4, 30)
+  expect sized(areas, :east, 5) fails Refusal.overlap("Room at 0,0")
+  areas_in_reach = [room(104, 0, 2, 30, kind: :doorway), areas[1], areas[2]]
+  expect sized(areas_in_reach, :east, 6) == rect(100, 0, 6, 30)
 }

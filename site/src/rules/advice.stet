@@ -38,5 +38,5 @@ pub fn advise(plan: Plan, estimate: Estimate) -> List<Advice> {
 }
 
 fn touched_count(plan: Plan, doorway: Area) -> Int {
-  plan.areas.count(other => other.rect.border_with(doorway.rect) is not none)
+  plan.areas.count(other => other.rect.touches(doorway.rect))
 }

@@ -193,6 +193,8 @@ pub fn Rect.border_with(self, other: Rect) -> Line? {
   none
 }
 
+pub fn Rect.touches(self, other: Rect) -> Bool { @border_with(other) is not none }
+
 // The smallest rectangle that holds them all. With none, it's empty.
 pub fn bounds(rects: [Rect]) -> Rect {
   claim every rect in rects { result.holds(rect) }

@@ -41,6 +41,7 @@ pub type Refusal =
   | too_large
   | shallow_steps
   | overlap(with_name: Text)
+  | opens_into(name: Text)
   | plan_full
   | no_floor
   | no_wall

@@ -10,6 +10,7 @@ pub fn explain(refusal: Refusal, units: Units) -> Text {
     :too_large => "A side can't be over {units.length_text(max_side)}."
     :shallow_steps => "Each step has to be at least {units.length_text(min_tread)} deep."
     :overlap(name) => "That would overlap “{name}”."
+    :opens_into(name) => "That would open it into “{name}”."
     :plan_full => "A plan can have {max_parts} each of areas, seams and walkways."
     :no_floor => "A seam needs floor on both sides."
     :no_wall => "A doorway goes in a wall: a narrow gap between two rooms."
