@@ -1,5 +1,5 @@
 // Which side moves when a size is typed.
-import test_tabs { css, open_tab }
+import test_tabs { BrowserTab, css, open_tab }
 import ./driving { areas, click_at, cut_list, enter, open_with, order_length, seams }
 import ./rules/sketches { plan_of, room }
 
@@ -32,4 +32,35 @@ test "a room grows to the east if that leaves some of the wall" {
   enter(tab, "West to east", `10' 4"`)
   expect areas(tab) == ["M0 0H124V120H0Z", "M126 0H246V120H126Z"]
   expect cut_list(tab)[0].starts_with(`A Room at 0,0 10' 10" 10' 6"`) and seams(tab).is_empty()
+}
+
+fn warnings(tab: BrowserTab) -> List<Text> { tab.texts(css(".warnings li")) }
+
+test "a narrower room keeps its door to the east, by moving its west side" {
+  tab = open_tab("/")
+  click_at(tab, 290, 30)
+  enter(tab, "West to east", `10' 8"`)
+  expect (cut_list(tab).size, warnings(tab)) == (21, [])
+  expect areas(tab)[3] == "M196 -12H324V108H196Z"
+  expect cut_list(tab)[5].starts_with(`F Bedroom 11' 5" 10' 9"`)
+}
+
+test "a shorter room keeps its door to the south, by moving its north side" {
+  tab = open_tab("/")
+  click_at(tab, 290, 30)
+  enter(tab, "North to south", `9' 8"`)
+  expect (cut_list(tab).size, warnings(tab)) == (21, [])
+  expect areas(tab)[3] == "M192 -8H324V108H192Z"
+  expect cut_list(tab)[5].starts_with(`F Bedroom 11' 9" 10' 5"`)
+}
+
+test "a hall with a door at each end gives up the east one, and can grow back to it" {
+  tab = open_tab("/")
+  click_at(tab, 290, 152)
+  enter(tab, "West to east", "15'")
+  expect areas(tab)[2] == "M192 114H372V156H192Z"
+  expect tab.has_text(css(".warnings"), "A doorway doesn't join two rooms.")
+  enter(tab, "West to east", `15' 6"`)
+  expect areas(tab)[2] == "M192 114H378V156H192Z"
+  expect (order_length(tab), cut_list(tab).size, warnings(tab)) == ("84'", 21, [])
 }
