@@ -1,5 +1,5 @@
 import ../rules/parts { max_coordinate }
-import ../rules/sketches { plan_of, rect, room, staircase }
+import ../rules/sketches { Sketch, cell_size, plan_of, rect, room, staircase }
 
 // Its right edge, at 127, is off the grid.
 const measured = plan_of([room(0, 0, 127, 120), room(300, 0, 61, 60)])
@@ -67,4 +67,47 @@ test "a doorway's typed size can bring it to a room, and moves its other side on
   expect sized(areas, :east, 5) fails Refusal.overlap("Room at 0,0")
   areas_in_reach = [room(104, 0, 2, 30, kind: :doorway), areas[1], areas[2]]
   expect sized(areas_in_reach, :east, 6) == rect(100, 0, 6, 30)
+}
+
+// A plain model of README.md's rule for a typed size. It finds what's touched by leaning on it.
+fn leans_on(rect: Rect, other: Area) -> Bool {
+  Direction.all.any(side => rect.stretched(side, 1).overlaps(other.rect))
+}
+
+fn is_in_the_way(other: Area, before: Rect, after: Rect) -> Bool {
+  is_newly_touched = leans_on(after, other) and not leans_on(before, other)
+  after.overlaps(other.rect) or (is_newly_touched and other.kind != :doorway)
+}
+
+fn modeled(others: [Area], before: Rect, side: Direction, growth: Int) -> Rect? {
+  ways = [before.stretched(side, growth), before.stretched(side.opposite(), growth)]
+  usable = ways.filter(after => not others.any(other => is_in_the_way(other, before, after)))
+  touched = others.filter(other => leans_on(before, other))
+  keeping = usable.filter(after => touched.all(other => leans_on(after, other)))
+  if keeping.is_empty() { usable.first() } else { keeping.first() }
+}
+
+test "any typed size moves the side that keeps its neighbors, or names an area in the way" (
+  sketch: Sketch,
+  side: Direction,
+) {
+  start = sketch.plan()
+  for index, area in start.areas {
+    if area.kind == :doorway { continue }
+    others = start.areas.filter(other => other != area)
+    for length in cell_size / 2..=7 * cell_size by cell_size / 2 {
+      var plan = copy start
+      growth = length - area.rect.along(side.axis).length()
+      set_length(edit plan, index, side, length) catch refusal {
+        expect modeled(others, area.rect, side, growth) is none
+        (:overlap(name) | :opens_into(name)) = refusal else panic("no area is named")
+        ways = [side, side.opposite()].map(moving => area.rect.stretched(moving, growth))
+        named = others.filter(other => other.name == name)
+        expect named.any(other => ways.any(after => is_in_the_way(other, area.rect, after)))
+        continue
+      }
+
+      expect plan.areas[index].rect == modeled(others, area.rect, side, growth)
+    }
+  }
 }
