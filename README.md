@@ -24,6 +24,23 @@ It opens on an example. **New** starts an empty plan, in feet or in meters.
    dragged too. Select a seam to chart what it would cost elsewhere.
 4. Compare the **pile** directions, and print the result or download the plan.
 
+### Which side a typed size moves
+
+The page can't know which wall you meant. A size that's typed for a room, a closet or stairs moves
+one side, and **neighbors aren't pushed aside**. Two areas touch when they share some length of edge,
+and a corner doesn't count.
+
+- A side can't be used if the area would then overlap another, or would touch a room, a closet or
+  stairs that it didn't touch before. Coming to touch a doorway is fine.
+- Of the sides that can be used, it takes one that leaves the area touching everything that it
+  touched before. If both do, or neither does, it takes the east or the south side.
+- If neither can be used, the size is refused with the name of an area in the way, and the plan is
+  unchanged. Move that neighbor first.
+
+A doorway's own size moves its east or south side, or the other one if that would overlap something.
+As in a drag, a seam that's left with no floor is removed. Drawing, dragging and the arrow keys can
+still open one room into another.
+
 ## The rules that it keeps
 
 These are proved for every plan, on `cut_up` in site/src/rules/cutting.stet:
@@ -46,12 +63,13 @@ These are proved on `set_length` in site/src/editing/area_edits.stet:
 
 The proofs are about calculations that finish without a panic. That they do is only tested.
 
-These are only tested, by cases worked out by hand and, for the first three, on generated input:
+These are only tested, by cases worked out by hand and, for the first four, on generated input:
 
 - That the pieces are divided where the seams were put, and that the seams shown are where they meet.
 - The nesting. It keeps the best of six orders, so a shorter layout may exist. A proved check accepts
   each of its placements, so a fault there could waste carpet but couldn't overlap two pieces.
 - Drawing, snapping and dragging, and the chart of other places for a seam.
+- Which side a typed size moves, and that it's refused only when neither side can be used.
 - That nothing is ordered past the last piece, the risers that are added to steps, which seams are in
   traffic, and which pieces count as leftovers.
 - Everything that the page draws and says, with undo, saving and files.

@@ -122,12 +122,11 @@ spec fn share_an_edge(a: Rect, b: Rect) -> Bool {
   (width == 0 and height > 0) or (height == 0 and width > 0)
 }
 
-// A measured length moves the given side, or the opposite one if a neighbor is in the way. Except
-// for a doorway, that includes a neighbor that it would be opened into.
+// A measured length moves the given side, or the opposite one if a neighbor is in the way. A room,
+// a closet or stairs also keeps its walls, and stays against its neighbors if either side lets it.
 pub fn set_length(edit plan: Plan, index: Size, side: Direction, length: Int) {
   require index < plan.areas.size
   spec before = old plan.areas
-
   spec was = before[index]
   claim if fails { identical(plan, old plan) }
   claim if succeeds { plan.areas[index].rect.along(side.axis).length() == length }
@@ -151,15 +150,23 @@ pub fn set_length(edit plan: Plan, index: Size, side: Direction, length: Int) {
 
   Area { kind, rect, .. } = plan.areas[index]
   growth = length - rect.along(side.axis).length()
-  (first, second) = (rect.stretched(side, growth), rect.stretched(side.opposite(), growth))
+  (usual, opposite) = (rect.stretched(side, growth), rect.stretched(side.opposite(), growth))
   if kind == :doorway {
-    return reshape(edit plan, index, first) catch _ { reshape(edit plan, index, second) }
+    return reshape(edit plan, index, usual) catch _ { reshape(edit plan, index, opposite) }
   }
 
+  // Only an area that shrinks can pull away from a neighbor.
+  is_opposite_better =
+    growth < 0 and pulls_away(plan, rect, usual) and not pulls_away(plan, rect, opposite)
+  (first, second) = if is_opposite_better { (opposite, usual) } else { (usual, opposite) }
   reshape_within_walls(edit plan, index, first) catch refusal {
     // It's more use to hear which area is in the way than that the paper ends.
     reshape_within_walls(edit plan, index, second) catch :off_the_sheet { fail refusal }
   }
+}
+
+fn pulls_away(plan: Plan, before: Rect, after: Rect) -> Bool {
+  plan.areas.any(other => other.rect.touches(before) and not other.rect.touches(after))
 }
 
 fn reshape_within_walls(edit plan: Plan, index: Size, rect: Rect) {
