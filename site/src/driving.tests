@@ -41,6 +41,11 @@ pub fn click_at(tab: BrowserTab, x: Int, y: Int) {
   tab.pointer_up()
 }
 
+pub fn tap_at(tab: BrowserTab, x: Int, y: Int) {
+  tab.finger_down(css("#floor"), F64(x), F64(y))
+  tab.finger_up()
+}
+
 pub fn seams(tab: BrowserTab) -> List<Text> { paths(tab, ".seam") }
 pub fn areas(tab: BrowserTab) -> List<Text> { paths(tab, ".area") }
 
