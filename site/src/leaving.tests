@@ -1,7 +1,7 @@
 // What becomes of typing when the person goes elsewhere without pressing Enter.
 import test_tabs { BrowserTab, css }
-import ./driving { areas, open_with, tap_at }
-import ./rules/sketches { plan_of, room }
+import ./driving { areas, click_at, drag, enter, open_with, tap_at }
+import ./rules/sketches { pin, plan_of, room, staircase, walkway }
 
 with test_tabs
 
@@ -26,4 +26,91 @@ test "a size that's typed is taken when a finger taps the empty sheet" {
   tab.type("West to east", "10'")
   tap_at(tab, 160, 50)
   expect areas(tab)[0] == "M0 0H120V100H0Z" and selection(tab).is_empty()
+}
+
+const busy_plan = plan_of(
+  [room(0, 0, 100, 100), room(200, 0, 40, 100, kind: staircase(9, :south)), room(0, 140, 240, 100)],
+  pins: [pin(:vertical, 70, 50), pin(:vertical, 60, 190)],
+  walkways: [walkway(100, 210, 160, 210)],
+)
+
+// Each field that's typed in, with a point that selects its owner, and an entry that it takes. The
+// width removes a seam, and the depth makes the board zoom out.
+table Field | label: Str                          | x: Int | y: Int | entry: Str {
+  area_name | "Name"                              | 30     | 50     | "Den"
+  width     | "West to east"                      | 30     | 50     | "5'"
+  depth     | "North to south"                    | 30     | 50     | "40'"
+  riser     | "Riser"                             | 220    | 50     | `7"`
+  distance  | "From the wall or seam to its west" | 70     | 50     | "3'"
+  roll      | "Roll width"                        | 30     | 50     | "15'"
+  trim      | "Trim on each edge"                 | 30     | 50     | `4"`
+}
+
+type Hand = mouse | finger
+
+fn Hand.press_at(self, tab: BrowserTab, x: Int, y: Int) {
+  if self == :mouse { click_at(tab, x, y) } else { tap_at(tab, x, y) }
+}
+
+fn Hand.drag(self, tab: BrowserTab, from: (Int, Int), to: (Int, Int)) {
+  if self == :mouse { return drag(tab, from, to) }
+  tab.finger_down(css("#floor"), F64(from.0), F64(from.1))
+  tab.finger_move(css("#floor"), F64(to.0), F64(to.1))
+  tab.finger_up()
+}
+
+fn Field.open(self, hand: Hand) -> BrowserTab {
+  tab = open_with(busy_plan)
+  hand.press_at(tab, @x, @y)
+  tab
+}
+
+// Closes the tab, and gives the plan that it saved and what was selected.
+fn outcome(tab: BrowserTab) -> (Text?, List<Text>) {
+  found = (tab.stored(:local, "plan"), selection(tab))
+  tab.close()
+  found
+}
+
+test "a tap on the sheet takes what's in any field, as Enter would" {
+  set_time_limit(120s)
+  field = each(Field.all)
+  entered = field.open(:mouse)
+  enter(entered, field.label, field.entry)
+  expect entered.is_enabled("Undo")
+  (plan, _) = outcome(entered)
+
+  tapped = field.open(:finger)
+  tapped.type(field.label, field.entry)
+  tap_at(tapped, 160, 50)
+  expect outcome(tapped) == (plan, [])
+}
+
+type Exit = own_room | other_room | seam | forced_seam | walkway | seam_drag | button
+
+fn Exit.leave(self, tab: BrowserTab, hand: Hand) {
+  match self {
+    :own_room => hand.press_at(tab, 30, 50)
+    :other_room => hand.press_at(tab, 20, 170)
+    :seam => hand.press_at(tab, 60, 170)
+    :forced_seam => hand.press_at(tab, 198, 170)
+    :walkway => hand.press_at(tab, 130, 210)
+    :seam_drag => hand.drag(tab, (60, 170), (90, 170))
+    :button => if hand == :mouse { tab.click("Closet") } else { tab.tap("Closet") }
+  }
+}
+
+test "wherever a finger leaves an entry for, it's taken, and the press does what a mouse's would" {
+  set_time_limit(120s)
+  (field, exit) = (each(Field.width, Field.depth), each(Exit.all))
+  var outcomes = List<(Text?, List<Text>)>()
+  for hand in Hand.all {
+    tab = field.open(hand)
+    tab.type(field.label, field.entry)
+    exit.leave(tab, hand)
+    expect areas(tab)[0] == if field == :width { "M0 0H60V100H0Z" } else { "M0 -380H100V100H0Z" }
+    outcomes.push(outcome(tab))
+  }
+
+  expect outcomes[0] == outcomes[1]
 }
