@@ -24,6 +24,9 @@ It opens on an example. **New** starts an empty plan, in feet or in meters.
    dragged too. Select a seam to chart what it would cost elsewhere.
 4. Compare the **pile** directions, and print the result or download the plan.
 
+What you type in a field is taken at Enter, or when you click or tap elsewhere, and goes to the thing
+that it was typed for.
+
 ### Which side a typed size moves
 
 The page can't know which wall you meant. A size that's typed for a room, a closet or stairs moves

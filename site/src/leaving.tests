@@ -1,7 +1,9 @@
 // What becomes of typing when the person goes elsewhere without pressing Enter.
+import json
 import test_tabs { BrowserTab, css }
 import ./driving { areas, click_at, drag, enter, open_with, tap_at }
-import ./rules/sketches { pin, plan_of, room, staircase, walkway }
+import ./rules/plan { Plan }
+import ./rules/sketches { pin, plan_of, rect, room, staircase, walkway }
 
 with test_tabs
 
@@ -66,8 +68,8 @@ fn Field.open(self, hand: Hand) -> BrowserTab {
 }
 
 // Closes the tab, and gives the plan that it saved and what was selected.
-fn outcome(tab: BrowserTab) -> (Text?, List<Text>) {
-  found = (tab.stored(:local, "plan"), selection(tab))
+fn outcome(tab: BrowserTab) -> (Plan, List<Text>) {
+  found = (json.decode<Plan>(tab.stored(:local, "plan") else ""), selection(tab))
   tab.close()
   found
 }
@@ -103,14 +105,14 @@ fn Exit.leave(self, tab: BrowserTab, hand: Hand) {
 test "wherever a finger leaves an entry for, it's taken, and the press does what a mouse's would" {
   set_time_limit(120s)
   (field, exit) = (each(Field.width, Field.depth), each(Exit.all))
-  var outcomes = List<(Text?, List<Text>)>()
+  var outcomes = List<(Plan, List<Text>)>()
   for hand in Hand.all {
     tab = field.open(hand)
     tab.type(field.label, field.entry)
     exit.leave(tab, hand)
-    expect areas(tab)[0] == if field == :width { "M0 0H60V100H0Z" } else { "M0 -380H100V100H0Z" }
     outcomes.push(outcome(tab))
   }
 
-  expect outcomes[0] == outcomes[1]
+  typed = if field == :width { rect(0, 0, 60, 100) } else { rect(0, -380, 100, 480) }
+  expect outcomes[0].0.areas[0].rect == typed and outcomes[0] == outcomes[1]
 }

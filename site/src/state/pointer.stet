@@ -1,4 +1,6 @@
 // Turns presses on the board into edits, or into panning and zooming.
+import browser
+import page
 import extra/gestures
 import ../editing/gesture { Gesture, Grip }
 import ../editing/seam_edits
@@ -11,7 +13,7 @@ import ./camera
 import ./job
 
 // A seam that the roll forces has no pin until someone takes hold of it.
-pub type Target = grip(Grip) | forced_seam(Line) | tap_only(Part)
+pub type Target = grip(Grip) | pinned_seam(Pin) | forced_seam(Line) | tap_only(Part)
 
 pub var tool = Tool.select
 
@@ -38,19 +40,16 @@ pub fn choose(chosen: Tool) {
 
 pub fn aim(target: Target) { @aimed = target }
 
-// The press may have just ended an entry in a field, which can remove a pin and renumber the rest.
-// So a pin is looked up again, and its drawn position in the list isn't trusted.
-pub fn aim_at_pin(pin: Pin) {
-  aim(:grip(:part(:pin(job.saved_plan.pins.find_last_where(other => other == pin) else return))))
-}
-
 // A finger has to be able to pan over the floor, so it only drags a part that's already selected.
 pub fn aim_at_floor(part: Part, event: PointerEvent) {
   aim(if event.touch and job.selection != part { :tap_only(part) } else { :grip(:part(part)) })
 }
 
-pub fn press(event: PointerEvent) {
+pub action press(event: PointerEvent) {
+  overlap if running
+
   target = target_for(@tool, @aimed.take())
+  if (event.touch or event.pen) and page.exists("input:focus") { await end_entry(event) }
   @pointers.press(event)
   give_up()
   @held = if @pointers.count() == 1 and event.button == 0 and target is some(found) {
@@ -58,6 +57,17 @@ pub fn press(event: PointerEvent) {
   } else {
     :panning(none)
   }
+}
+
+// A mouse ends an entry in a field as it's pressed. A finger only would after it has lifted, when
+// the selection has changed and the field has gone, so the board takes the focus now.
+fn end_entry(event: PointerEvent) {
+  // Or else the lift would focus, and so select, whatever the entry has put under the finger.
+  event.prevent_default()
+  board = browser.event_of(event.handle)?.current_target?.as<browser.Element>()
+    else panic("the board is handling this press")
+  board.focus(focus_visible: false, prevent_scroll: true)
+  await next_draw()
 }
 
 fn target_for(in_hand: Tool, aimed_at: Target?) -> Target? {
@@ -76,6 +86,12 @@ fn begin(found: Target, from: Point) -> Press {
   var base = job.saved_plan
   match found {
     :grip(grip) => :editing(Gesture { base, grip, from })
+    :pinned_seam(pin) => {
+      // The press may have just ended an entry in a field, which can remove a pin and renumber the
+      // rest. So a pin is looked up now, and its drawn position in the list isn't trusted.
+      index = base.pins.find_last_where(other => other == pin) else return :panning(none)
+      :editing(Gesture { base, grip: :part(:pin(index)), from })
+    }
     :tap_only(part) => :panning(part)
     :forced_seam(line) => {
       base.add_pin(seam_edits.pin_on(line, from)) catch refusal {

@@ -38,7 +38,7 @@ pub view SeamHandles() {
       class.idle={job.estimate.seam_of(index) is none}
       class.chosen={job.selection == :pin(index)}
       aria-label={job.estimate.title_of(index)}
-      on.pointerdown={pointer.aim_at_pin(pin)}
+      on.pointerdown={pointer.aim(:pinned_seam(pin))}
       on.focus={job.select(:pin(index))}
     />
   }
