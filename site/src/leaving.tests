@@ -1,7 +1,7 @@
 // What becomes of typing when the person goes elsewhere without pressing Enter.
 import json
 import test_tabs { BrowserTab, css }
-import ./driving { areas, click_at, drag, enter, open_with, tap_at }
+import ./driving { areas, click_at, drag, enter, open_with, pull, tap_at }
 import ./rules/plan { Plan }
 import ./rules/sketches { pin, plan_of, rect, room, staircase, walkway }
 
@@ -115,4 +115,30 @@ test "wherever a finger leaves an entry for, it's taken, and the press does what
 
   typed = if field == :width { rect(0, 0, 60, 100) } else { rect(0, -380, 100, 480) }
   expect outcomes[0].0.areas[0].rect == typed and outcomes[0] == outcomes[1]
+}
+
+fn toasts(tab: BrowserTab) -> Text { tab.texts(css(".toasts")).join("") }
+
+test "a size that can't be read is refused with a reason, though its field goes" {
+  tab = open_with(far_apart)
+  click_at(tab, 50, 50)
+  tab.type("West to east", "1o")
+  click_at(tab, 250, 50)
+  expect toasts(tab).contains(`“West to east” wasn't changed. Write it like 8' 4".`)
+  expect selection(tab) == ["Room at 200,0"] and tab.is_disabled("Undo")
+}
+
+test "a blank name is refused with a reason" {
+  tab = open_with(far_apart)
+  click_at(tab, 50, 50)
+  enter(tab, "Name", " ")
+  expect toasts(tab).contains("A name can't be blank.") and tab.value("Name") == "Room at 0,0"
+}
+
+test "an entry in the middle of a drag is refused with a reason" {
+  tab = open_with(far_apart)
+  pull(tab, (50, 50), (50, 80))
+  tab.focus("West to east")
+  enter(tab, "West to east", "10'")
+  expect toasts(tab).contains("Finish the drag first.")
 }
