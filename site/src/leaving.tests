@@ -1,6 +1,6 @@
 // What becomes of typing when the person goes elsewhere without pressing Enter.
 import json
-import test_tabs { BrowserTab, css }
+import test_tabs { BrowserTab, css, wait }
 import ./driving { areas, click_at, drag, enter, open_with, pull, tap_at }
 import ./rules/plan { Plan }
 import ./rules/sketches { pin, plan_of, rect, room, staircase, walkway }
@@ -141,4 +141,21 @@ test "an entry in the middle of a drag is refused with a reason" {
   tab.focus("West to east")
   enter(tab, "West to east", "10'")
   expect toasts(tab).contains("Finish the drag first.")
+}
+
+test "whatever is left in any field is either taken or refused with a reason" {
+  set_time_limit(120s)
+  (field, hand) = (each(Field.all), each(Hand.all))
+  tab = open_with(busy_plan)
+
+  // No field takes a blank, and only a name can be 900.
+  for entry in [" ", "900"] {
+    hand.press_at(tab, field.x, field.y)
+    expect toasts(tab).is_empty()
+    tab.type(field.label, entry)
+    hand.press_at(tab, 160, 50)
+    is_taken = field == :area_name and entry == "900"
+    expect (tab.is_enabled("Undo"), toasts(tab).is_empty()) == (is_taken, is_taken)
+    wait(10s)
+  }
 }
