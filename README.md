@@ -25,7 +25,8 @@ It opens on an example. **New** starts an empty plan, in feet or in meters.
 4. Compare the **pile** directions, and print the result or download the plan.
 
 What you type in a field is taken at Enter, or when you click or tap elsewhere, and goes to the thing
-that it was typed for.
+that it was typed for. If it can't be taken, the page says why. Escape cancels an entry for the
+selection, along with the selection.
 
 ### Which side a typed size moves
 
@@ -41,8 +42,8 @@ and a corner doesn't count.
   unchanged. Move that neighbor first.
 
 A doorway's own size moves its east or south side, or the other one if that would overlap something.
-As in a drag, a seam that's left with no floor is removed. Drawing, dragging and the arrow keys can
-still open one room into another.
+As when a side is dragged, a seam can go with the floor that it was placed on. Drawing, dragging and
+the arrow keys can still open one room into another.
 
 ## The rules that it keeps
 
@@ -75,6 +76,7 @@ These are only tested, by cases worked out by hand and, for the first four, on g
 - Which side a typed size moves, and that it's refused only when neither side can be used.
 - That nothing is ordered past the last piece, the risers that are added to steps, which seams are in
   traffic, and which pieces count as leftovers.
+- That what's typed is taken or refused with a reason, by finger as by mouse. Fingers are simulated.
 - Everything that the page draws and says, with undo, saving and files.
 
 ## What was decided

@@ -26,7 +26,7 @@ test "a mistake in a field is explained, and changes nothing" {
   enter(tab, "West to east", "900")
   expect tab.texts(css(".field small")) == [`It can be from 2" to 200'.`]
   expect (tab.value("Name"), tab.value("West to east")) == ("Room at 0,0", "10'")
-  expect tab.is_disabled("Undo")
+  expect tab.is_disabled("Undo") and not tab.has_text(css(".toasts"), "wasn't changed")
 }
 
 test "a size that's typed goes to its own room, when another is clicked" {

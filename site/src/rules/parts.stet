@@ -46,6 +46,7 @@ pub type Refusal =
   | no_floor
   | no_wall
   | no_length
+  | no_name
 
 pub const sheet = Rect {
   left: -max_coordinate,

@@ -64,7 +64,7 @@ pub fn commit(edited: Edit) {
 // Keeps the selection. If the change is refused, this says why, and the plan stays as it was.
 pub fn change(make_change: fn(edit Plan) fails Refusal) {
   // A panel may be showing a part that's only in the draft.
-  if @draft is not none { return }
+  if @draft is not none { return toasts.show("Finish the drag first.", kind: :warning) }
   var changed = @saved_plan
   make_change(edit changed) catch refusal { return refuse(refusal) }
   commit(Edit { plan: changed, part: @chosen })

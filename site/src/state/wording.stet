@@ -15,5 +15,6 @@ pub fn explain(refusal: Refusal, units: Units) -> Text {
     :no_floor => "A seam needs floor on both sides."
     :no_wall => "A doorway goes in a wall: a narrow gap between two rooms."
     :no_length => "Drag from one end of the walkway to the other."
+    :no_name => "A name can't be blank."
   }
 }

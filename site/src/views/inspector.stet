@@ -33,7 +33,7 @@ view Panel(title: Str, children: view()) {
 
 view AreaPanel(index: Size) {
   fn rename(typed: Str) {
-    name = Name.of(unicode.trim(typed)) else return
+    name = Name.of(unicode.trim(typed)) else return job.refuse(:no_name)
     job.change(plan => plan.replace_area(index, Area { ..plan.areas[index], name }))
   }
 

@@ -1,4 +1,6 @@
 // A field for a length, which is applied at Enter or when the person leaves it.
+import page
+import widgets/toasts
 import ../rules/units { BareNumber }
 import ../state/job
 
@@ -23,6 +25,11 @@ pub view LengthField(
       some(read) if least <= read <= most => on.set(read)
       some(_) => @problem = "It can be from {job.length_text(least)} to {job.length_text(most)}."
       none => @problem = "Write it like {job.length_text(length)}."
+    }
+
+    // Once the person has left the field, it may go or be out of sight, with the note under it.
+    if @problem is some(problem) and not page.exists("input:focus") {
+      toasts.show("“{label}” wasn't changed. {problem}", kind: :warning)
     }
   }
 
