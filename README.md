@@ -25,8 +25,8 @@ It opens on an example. **New** starts an empty plan, in feet or in meters.
 4. Compare the **pile** directions, and print the result or download the plan.
 
 What you type in a field is taken at Enter, or when you click or tap elsewhere, and goes to the thing
-that it was typed for. If it can't be taken, the page says why. Escape cancels an entry for the
-selection, along with the selection.
+that it was typed for. If it can't be taken, the page says why. Escape closes the selection's
+panel, and so cancels an entry there.
 
 ### Which side a typed size moves
 
@@ -62,8 +62,8 @@ These are proved on `set_length` in site/src/editing/area_edits.stet:
 
 - **Typing a size never removes a wall.** No room, closet or stairs comes to touch another that it
   didn't touch before.
-- **A typed size moves one side,** to give that size, and no other area. If it's refused, the plan is
-  unchanged.
+- **A typed size moves one side,** which gives the area that size, and moves no other area. If it's
+  refused, the plan is unchanged.
 
 The proofs are about calculations that finish without a panic. That they do is only tested.
 
