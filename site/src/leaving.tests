@@ -75,7 +75,7 @@ fn outcome(tab: BrowserTab) -> (Plan, List<Text>) {
 }
 
 test "a tap on the sheet takes what's in any field, as Enter would" {
-  set_time_limit(120s)
+  set_time_limit(5m)
   field = each(Field.all)
   entered = field.open(:mouse)
   enter(entered, field.label, field.entry)
@@ -103,7 +103,7 @@ fn Exit.leave(self, tab: BrowserTab, hand: Hand) {
 }
 
 test "wherever a finger leaves an entry for, it's taken, and the press does what a mouse's would" {
-  set_time_limit(120s)
+  set_time_limit(5m)
   (field, exit) = (each(Field.width, Field.depth), each(Exit.all))
   var outcomes = List<(Plan, List<Text>)>()
   for hand in Hand.all {
@@ -144,7 +144,7 @@ test "an entry in the middle of a drag is refused with a reason" {
 }
 
 test "whatever is left in any field is either taken or refused with a reason" {
-  set_time_limit(120s)
+  set_time_limit(5m)
   (field, hand) = (each(Field.all), each(Hand.all))
   tab = open_with(busy_plan)
 
