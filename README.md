@@ -20,8 +20,9 @@ It opens on an example. **New** starts an empty plan, in feet or in meters.
    are open to each other, which is how to make an L. A gap is a wall, and can take a **doorway**.
 2. Draw **walkways** along the busy routes. A seam turns red where it's in one, or amber under a door.
 3. Drag the **seams**. Each runs across connected rooms until it meets a wall, stairs, a doorway's
-   seam or an earlier seam. Where a piece is too wide for the roll, a dashed seam appears, and can be
-   dragged too. Select a seam to chart what it would cost elsewhere.
+   seam or an earlier seam. Where a piece is too wide for the roll, or lies on both sides of a wall
+   that's thinner than twice the trim, a dashed seam appears, and can be dragged too. Select a seam
+   to chart what it would cost elsewhere.
 4. Compare the **pile** directions, and print the result or download the plan.
 
 What you type in a field is taken at Enter, or when you click or tap elsewhere, and goes to the thing

@@ -67,6 +67,19 @@ test "a wider roll and less trim do away with a seam" {
   expect tab.is_visible("It can be from 6' to 50'.") and tab.value("Roll width") == "15'"
 }
 
+test "a wall that's too thin for the trim on both sides gets a seam in its doorway" {
+  areas = [room(0, 0, 60, 100), room(60, 0, 4, 30, kind: :doorway), room(64, 0, 40, 100)]
+  tab = open_with(plan_of(areas))
+  expect paths(tab, ".seam.forced") == ["M62 0L62 30"]
+  expect cut_list(tab)
+    == [`A Room at 0,0 5' 8" 8' 10" 0" New length`, `B Room at 64,0 4' 8' 10" 0" Leftover of A`]
+  enter(tab, "Trim on each edge", "2")
+  expect seams(tab).is_empty() and cut_list(tab).size == 1
+  enter(tab, "Trim on each edge", "3")
+  drag(tab, (62, 15), (30, 15))
+  expect seams(tab) == ["M30 0L30 100", "M62 0L62 30"]
+}
+
 test "stairs are flagged until the pile runs down them" {
   tab = open_with(plan_of([room(0, 0, 36, 60, kind: staircase(6, :north))]))
   expect tab.has_text(css(".warnings"), "That would take pile running north.")

@@ -1,7 +1,8 @@
 // Placing and moving seams.
 import ../rules/geometry { Axis, Line, Point, Span }
 import ../rules/parts { Pin, Refusal }
-import ../rules/pieces { barriers_in, covers, divide, sheets }
+import ../rules/patches { covers }
+import ../rules/pieces { barriers_in, divide, sheets }
 import ../rules/plan { Plan }
 import ../rules/runs
 import ../rules/seams { find_seams }

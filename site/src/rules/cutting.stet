@@ -1,8 +1,8 @@
 // Ties each piece of floor to its place on the roll. The planner's three rules are claimed here.
 import ./geometry { Direction, Point, Rect }
 import ./nesting
-import ./patches { Region }
-import ./pieces { carpet_of, covers, divide, fits_roll }
+import ./patches { Region, covers }
+import ./pieces { carpet_of, divide, fits_roll }
 import ./plan { Plan }
 import ./roll { Roll, Shape }
 

@@ -16,6 +16,10 @@ pub spec fn layers_in(regions: [Region], point: Point) -> Int {
   regions.sum(region => layers(region.patches, point))
 }
 
+pub fn covers(piece: Region, point: Point) -> Bool {
+  piece.patches.any(patch => patch.rect.has(point))
+}
+
 pub fn Region.bounds(self) -> Rect { bounds(@patches.map(patch => patch.rect)) }
 
 // Splits each patch that the line passes through.

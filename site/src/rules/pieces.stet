@@ -1,14 +1,11 @@
 // Divides the floor into the pieces that are cut from the roll.
+import ./gaps
 import ./geometry { Line, Point, Rect }
-import ./patches { Patch, Region, group, layers, layers_in, split }
+import ./patches { Patch, Region, covers, group, layers, layers_in, split }
 import ./plan { Plan }
 import ./roll { Shape }
 import ./runs
 import ./stairs
-
-pub fn covers(piece: Region, point: Point) -> Bool {
-  piece.patches.any(patch => patch.rect.has(point))
-}
 
 // The carpet that a patch takes: itself, any riser, and the allowance all round.
 pub fn carpet_for(plan: Plan, patch: Patch) -> Rect {
@@ -87,7 +84,8 @@ fn whole_areas(plan: Plan) -> List<Patch> {
   patches
 }
 
-// Takes strips off each region that's too wide for the roll, until they all fit.
+// Divides each region that has no room for its trim or is too wide for the roll, until they all
+// fit. Thin walls come first, since a seam in a doorway often leaves both rooms narrow enough.
 fn fit_to_roll(plan: Plan, regions: [Region]) -> List<Region> {
   claim every point: Point { layers_in(result, point) == layers_in(regions, point) }
   claim every piece in result { fits_roll(plan, piece) }
@@ -99,7 +97,9 @@ fn fit_to_roll(plan: Plan, regions: [Region]) -> List<Region> {
       layers_in(fitted, point) + layers_in(waiting, point) == layers_in(regions, point)
     }
 
-    if fits_roll(plan, region) {
+    if gaps.narrow_gap(region, 2 * plan.trim) is some(gap) {
+      waiting.append(gaps.part_at(region, gap, barriers).reversed())
+    } else if fits_roll(plan, region) {
       fitted.push(region)
     } else {
       seam = forced_seam(plan, region)

@@ -8,7 +8,7 @@ import ./stairs
 
 pub data Seam {
   line: Line,
-  // The pin that put it there. With none, it's there because the roll isn't wide enough.
+  // The pin that put it there. With none, it's forced by the roll's width or by a thin wall.
   pin: Size?,
   // The pieces to its left or above it, and those to its right or below it.
   before: List<Size>,

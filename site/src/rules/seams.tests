@@ -1,5 +1,7 @@
+import ./gaps { narrow_gap }
 import ./geometry { Point }
-import ./pieces { covers, divide }
+import ./patches { covers }
+import ./pieces { divide, sheets }
 import ./sketches { Sketch, line, pin, plan_of, room, staircase }
 
 fn seams_of(plan: Plan) -> List<Seam> { find_seams(plan, divide(plan)) }
@@ -40,13 +42,16 @@ test "away from stairs, there's one seam wherever the piece changes, and nowhere
   }
 }
 
-test "a pinned seam keeps to its run, and a forced one runs with the pile" (sketch: Sketch) {
+test "a pinned seam keeps to its run, and one that the roll forces runs with the pile" (
+  sketch: Sketch,
+) {
   plan = sketch.plan()
+  has_thin_wall = sheets(plan).any(sheet => narrow_gap(sheet, 2 * plan.trim) is not none)
   pinned = runs.pinned_runs(plan)
   for seam in seams_of(plan) {
     match seam.pin {
       some(index) => expect pinned[index].rect().holds(seam.line.rect())
-      none => expect seam.line.axis == plan.pile.axis
+      none => expect seam.line.axis == plan.pile.axis or has_thin_wall
     }
   }
 }

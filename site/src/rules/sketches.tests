@@ -1,4 +1,5 @@
 // Short ways for tests to write plans, in inches.
+import random
 import ./geometry { Axis, Direction, Line, Point, Rect, Span }
 import ./parts { Area, Flight, Kind, Pin, Walkway }
 import ./plan { Plan, Trim }
@@ -83,4 +84,53 @@ fn Block.area(self) -> Area {
   }
 
   room(@x * cell_size, @y * cell_size, @width * cell_size, @height * cell_size, kind: kind)
+}
+
+// A sketch's walls are never thin. This draws on a grid whose lines are unevenly spaced, so it has
+// thin walls, slots and slivers too. It's small enough to check a square inch at a time.
+pub fn rough_plan(seed: u32) -> Plan {
+  var dice = random.new(seed), plan = Plan(:imperial)
+  plan.pile = Direction.all[dice.below(4)]
+  plan.trim = [0, 1, 2, 3, 3, 5, 20][dice.below(7)]
+  plan.roll_width = [72, 75, 144][dice.below(3)]
+  (xs, ys) = (uneven_marks(edit dice), uneven_marks(edit dice))
+  for _ in 0..dice.below(40) {
+    (left, top) = (dice.below(xs.size - 3), dice.below(ys.size - 3))
+    (right, bottom) = (left + 1 + dice.below(3), top + 1 + dice.below(3))
+    flight = Flight {
+      steps: 1 + dice.below(4),
+      riser: [1, 8, 30][dice.below(3)],
+      down: Direction.all[dice.below(4)],
+    }
+
+    kind = [Kind.room, :room, :room, :closet, :doorway, :stairs(flight)][dice.below(6)]
+    floor = Rect { left: xs[left], top: ys[top], right: xs[right], bottom: ys[bottom] }
+    plan.add_area(Area("Area", kind, floor)) catch _ { continue }
+  }
+
+  for _ in 0..dice.below(12) {
+    (x, y) = (near_a_mark(edit dice, xs), near_a_mark(edit dice, ys))
+    plan.add_pin(pin(Axis.all[dice.below(2)], x, y)) catch _ { continue }
+  }
+
+  for _ in 0..dice.below(4) {
+    (x1, y1) = (near_a_mark(edit dice, xs), near_a_mark(edit dice, ys))
+    (x2, y2) = (near_a_mark(edit dice, xs), near_a_mark(edit dice, ys))
+    plan.add_walkway(walkway(x1, y1, x2, y2)) catch _ { continue }
+  }
+
+  plan
+}
+
+fn uneven_marks(edit dice: random.Rng) -> List<Int> {
+  var marks: List<Int> = [-20]
+  for at in 0..8 {
+    marks.push(marks[at] + [1, 2, 4, 6, 11, 20, 35][dice.below(7)])
+  }
+
+  marks
+}
+
+fn near_a_mark(edit dice: random.Rng, marks: [Int]) -> Int {
+  marks[dice.below(marks.size)] + [0, 0, 1, 3][dice.below(4)]
 }

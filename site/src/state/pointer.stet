@@ -7,7 +7,7 @@ import ../editing/seam_edits
 import ../editing/tools { Tool }
 import ../rules/geometry { Line, Point, Rect }
 import ../rules/parts { Pin, Refusal }
-import ../rules/pieces { covers }
+import ../rules/patches { covers }
 import ../rules/plan { Part }
 import ./camera
 import ./job

@@ -22,7 +22,7 @@ pub view Help(on.close) {
           </li>
           <li>
             <b>"Drag the seams. "</b>
-            "Each runs until it meets a wall or an earlier seam. If a piece is too wide for the roll, a dashed seam appears."
+            "Each runs until it meets a wall or an earlier seam. A dashed seam appears if a piece is too wide for the roll, or wraps round a wall that's too thin to leave trim on both sides."
           </li>
           <li>
             <b>"Save carpet. "</b>
