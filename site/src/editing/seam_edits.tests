@@ -1,4 +1,4 @@
-import ../rules/sketches { Sketch, pin, plan_of, room }
+import ../rules/sketches { Sketch, pin, plan_of, room, rough_plan }
 
 const two_rooms =
   plan_of([room(1, 0, 180, 100), room(0, 106, 300, 100)], pins: [pin(:vertical, 90, 50)])
@@ -20,7 +20,14 @@ test "a seam follows the pointer into another room, but not into a wall" {
 }
 
 test "pinning a forced seam where it is leaves the seam there" (sketch: Sketch, which: u8) {
-  var plan = sketch.plan()
+  pin_a_forced_seam(sketch.plan(), which)
+}
+
+test "so does pinning one that a thin wall forces" (seed: u32, which: u8) {
+  pin_a_forced_seam(rough_plan(seed), which)
+}
+
+fn pin_a_forced_seam(take plan: Plan, which: u8) {
   forced = find_seams(plan, divide(plan)).filter(seam => seam.pin is none)
   line = forced.get(which % max(forced.size, 1))?.line else return
   plan.add_pin(pin_on(line, line.middle())) catch :plan_full { return }

@@ -1,4 +1,4 @@
-import ./sketches { Sketch, pin, plan_of, room }
+import ./sketches { Sketch, pin, plan_of, room, rough_plan }
 
 test "a room takes its length along the pile, and the trim at each end" {
   var plan = plan_of([room(0, 0, 100, 130)])
@@ -24,9 +24,10 @@ test "the roll holds at least the floor, and never more than a length for each p
   expect roll.length <= roll.shapes.sum(shape => shape.bounds.width())
 }
 
-test "opposite piles take the same length" (sketch: Sketch) {
-  var plan = sketch.plan()
-  length = cut_up(plan).roll.length
-  plan.pile = plan.pile.opposite()
-  expect cut_up(plan).roll.length == length
+test "opposite piles take the same length" (sketch: Sketch, seed: u32) {
+  for plan in [sketch.plan(), rough_plan(seed)] {
+    var opposite = copy plan
+    opposite.pile = plan.pile.opposite()
+    expect cut_up(opposite).roll.length == cut_up(plan).roll.length
+  }
 }

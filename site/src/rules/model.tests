@@ -1,0 +1,210 @@
+// Checks the pieces, the seams and the cut list against README.md's rules, worked out a square inch
+// at a time. Nothing here knows about patches, spans or splitting.
+import ./estimate { Estimate }
+import ./geometry { Axis, Direction, Line, Point, Rect }
+import ./parts { Area, Pin }
+import ./patches { Region }
+import ./pieces { sheets }
+import ./plan { Plan }
+import ./sketches { rough_plan }
+
+// An inch of line, which lies between two squares.
+data Stitch { axis: Axis, along: Int, at: Int }
+
+fn Stitch.before(self) -> Point { Point.on(@axis, @along, @at - 1) }
+fn Stitch.after(self) -> Point { Point.on(@axis, @along, @at) }
+
+fn stitches_of(line: Line) -> List<Stitch> {
+  List.filled_by(line.span.length(), inch => Stitch {
+    axis: line.axis,
+    along: line.span.from + inch,
+    at: line.at,
+  })
+}
+
+fn stitches_round(square: Point) -> List<Stitch> {
+  Axis.all.flat_map(axis => {
+    (along, at) = (square.along(axis), square.across(axis))
+    [Stitch { axis, along, at }, Stitch { axis, along, at: at + 1 }]
+  })
+}
+
+fn squares_of(rect: Rect) -> List<Point> {
+  List.filled_by(rect.area(), at => Point {
+    x: rect.left + at % rect.width(),
+    y: rect.top + at / rect.width(),
+  })
+}
+
+fn floor_of(plan: Plan) -> List<Point> { plan.areas.flat_map(area => squares_of(area.rect)) }
+
+fn next_to(square: Point, side: Direction) -> Point {
+  square.plus(Point.on(side.axis, if side is :east | :south { 1 } else { -1 }, 0))
+}
+
+// Which of a flight's treads the square is on, if any.
+fn tread_at(area: Area, square: Point) -> Int? {
+  flight = try area.flight()
+  if not area.rect.has(square) { return none }
+  run = area.rect.along(flight.down.axis)
+  ((square.along(flight.down.axis) - run.from + 1) * flight.steps - 1) / run.length()
+}
+
+fn tucks_in(plan: Plan) -> Set<Stitch> {
+  Set.of(plan.areas.flat_map(area => {
+    squares_of(area.rect)
+      .flat_map(stitches_round)
+      .filter(stitch => tread_at(area, stitch.before()) != tread_at(area, stitch.after()))
+  }))
+}
+
+// Walks each way from the pin, until the floor ends on one side or a cut comes in from the side.
+fn walk(plan: Plan, pin: Pin, cuts: Set<Stitch>) -> List<Stitch> {
+  (axis, at) = (pin.axis, pin.at.across(pin.axis))
+  var run = List<Stitch>()
+  for way in [-1, 1] {
+    var stitch = Stitch { axis, along: pin.at.along(axis), at }
+    while plan.has_floor(stitch.before()) and plan.has_floor(stitch.after()) {
+      run.push(stitch)
+      corner = if way < 0 { stitch.along } else { stitch.along + 1 }
+      sides = [at - 1, at].map(along => Stitch { axis: axis.other(), along, at: corner })
+      if sides.any(side => cuts.has(side)) { break }
+      stitch.along += way
+    }
+  }
+
+  run
+}
+
+fn lies_in_a_doorway(plan: Plan, run: [Stitch]) -> Bool {
+  plan.areas.any(area => {
+    area.kind == :doorway and run.all(it => area.rect.has(it.before()) or area.rect.has(it.after()))
+  })
+}
+
+// Where the carpet is cut on purpose: round the steps, then in doorways, and then at other seams.
+fn cuts_in(plan: Plan) -> Set<Stitch> {
+  tucks = tucks_in(plan)
+  var cuts = tucks, later = List<Pin>()
+  for pin in plan.pins {
+    run = walk(plan, pin, tucks)
+    if not lies_in_a_doorway(plan, run) {
+      later.push(pin)
+      continue
+    }
+
+    for stitch in run { cuts.add(stitch) }
+  }
+
+  for pin in later {
+    for stitch in walk(plan, pin, cuts) { cuts.add(stitch) }
+  }
+
+  cuts
+}
+
+// The region that each square is in.
+fn owners_in(regions: [Region]) -> Map<Point, Size> {
+  var owners = Map<Point, Size>()
+  for index, region in regions {
+    for square in region.patches.flat_map(patch => squares_of(patch.rect)) {
+      owners[square] = index
+    }
+  }
+
+  owners
+}
+
+// How many separate parts there are, if a part never crosses a cut or changes its owner.
+fn count_parts(owners: Map<Point, Size>, cuts: Set<Stitch>) -> Int {
+  var seen = Set<Point>(), count = 0
+  for start, owner in owners {
+    if seen.has(start) { continue }
+    count += 1
+    seen.add(start)
+    var waiting: List<Point> = [start]
+    while waiting.pop() is some(square) {
+      for stitch in stitches_round(square) {
+        other = if stitch.before() == square { stitch.after() } else { stitch.before() }
+        if cuts.has(stitch) or seen.has(other) or owners.get(other) != owner { continue }
+        seen.add(other)
+        waiting.push(other)
+      }
+    }
+  }
+
+  count
+}
+
+fn regions_of(estimate: Estimate) -> List<Region> {
+  estimate.cutting.pieces.map(piece => piece.region)
+}
+
+test "the floor falls into the sheets that its seams and steps leave, and no more" (seed: u32) {
+  set_time_limit(120s)
+  plan = rough_plan(seed)
+  (regions, cuts) = (sheets(plan), cuts_in(plan))
+  expect count_parts(owners_in(regions), cuts) == regions.size
+  expect count_parts(Map.of(floor_of(plan), square => (square, Size(0))), cuts) == regions.size
+}
+
+test "each piece is in one part, and a seam is shown just where two pieces meet" (seed: u32) {
+  set_time_limit(120s)
+  plan = rough_plan(seed)
+  estimate = Estimate.of(plan)
+  (owners, tucks, cuts) = (owners_in(regions_of(estimate)), tucks_in(plan), cuts_in(plan))
+  expect count_parts(owners, cuts) == estimate.cutting.pieces.size
+
+  meetings = Set.of(floor_of(plan).flat_map(stitches_round).filter(stitch => {
+    (one, other) = (owners.get(stitch.before()), owners.get(stitch.after()))
+    one is not none and other is not none and one != other and not tucks.has(stitch)
+  }))
+
+  shown = estimate.seams.flat_map(seam => stitches_of(seam.line))
+  expect Set.of(shown) == meetings and estimate.seam_length() == meetings.size
+  for seam in estimate.seams {
+    stitches = stitches_of(seam.line)
+    expect stitches.all(stitch => cuts.has(stitch) == (seam.pin is not none))
+    expect Set.of(seam.before) == Set.of(stitches.map(stitch => owners[stitch.before()]))
+    expect Set.of(seam.after) == Set.of(stitches.map(stitch => owners[stitch.after()]))
+  }
+}
+
+// A square at the nose of a tread has a riser below it, and one at the top has a riser above it.
+fn carpet_at(plan: Plan, square: Point) -> Rect {
+  var carpet = Rect.between(square, square.plus(Point { x: 1, y: 1 }))
+  for area in plan.areas {
+    flight = area.flight() else continue
+    tread = tread_at(area, square) else continue
+    if tread_at(area, next_to(square, flight.down)) != tread {
+      carpet = carpet.stretched(flight.down, flight.riser)
+    }
+
+    if not area.rect.has(next_to(square, flight.down.opposite())) {
+      carpet = carpet.stretched(flight.down.opposite(), flight.riser)
+    }
+  }
+
+  carpet.grown(plan.trim)
+}
+
+test "each cut is just large enough for its floor, risers and trim, and the order ends with the last" (
+  seed: u32,
+) {
+  set_time_limit(120s)
+  plan = rough_plan(seed)
+  estimate = Estimate.of(plan)
+  var end = 0
+  for index, piece in estimate.cutting.pieces {
+    squares = piece.region.patches.flat_map(patch => squares_of(patch.rect))
+    needed = squares.map(square => piece.on_roll(carpet_at(plan, square)))
+    cut = estimate.cut(index)
+    expect needed.map(rect => rect.left).min() == cut.left
+    expect needed.map(rect => rect.top).min() == cut.top
+    expect needed.map(rect => rect.right).max() == cut.right
+    expect needed.map(rect => rect.bottom).max() == cut.bottom
+    end = max(end, cut.right)
+  }
+
+  expect (estimate.length(), estimate.floor_area()) == (end, floor_of(plan).size)
+}
