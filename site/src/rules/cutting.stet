@@ -1,8 +1,9 @@
 // Ties each piece of floor to its place on the roll. The planner's three rules are claimed here.
+import ./gaps { has_room_past_edges }
 import ./geometry { Direction, Point, Rect }
 import ./nesting
 import ./patches { Region, covers }
-import ./pieces { carpet_of, divide, fits_roll }
+import ./pieces { barriers_in, carpet_of, divide, fits_roll, is_one_part }
 import ./plan { Plan }
 import ./roll { Roll, Shape }
 
@@ -33,6 +34,12 @@ pub fn cut_up(plan: Plan) -> Cutting {
   claim every point: Point {
     result.pieces.count(piece => covers(piece.region, point)) == Int(plan.has_floor(point))
   }
+
+  // Each piece is in one part, which holds together without crossing a seam or a step's edge.
+  claim every piece in result.pieces { is_one_part(plan, piece.region, barriers_in(plan)) }
+
+  // Two edges of one piece that face each other have room between them for the trim of both.
+  claim every piece in result.pieces { has_room_past_edges(piece.region, 2 * plan.trim) }
 
   // No two pieces overlap on the roll, even with their allowances.
   claim every i, a in result.pieces {

@@ -1,36 +1,116 @@
 // Where one piece lies on both sides of a wall, both edges get their trim from the carpet that
 // would have lain under that wall. If the wall is too thin for that, the piece has to be divided.
 import ./geometry { Axis, Line, Point, Span }
-import ./patches { Patch, Region, covers, group, split }
+import ./patches {
+  Patch, Region, are_parts_of, covers, group, is_connected, layers, layers_in, split,
+}
 
 // Two points of a region that face each other across the line, with something else between them.
 pub data Gap { near: Point, far: Point, line: Line }
 
+// Past each edge of the region, there's at least this much room before any more of it.
+pub spec fn has_room_past_edges(region: Region, least: Int) -> Bool {
+  every axis: Axis {
+    every near: Point {
+      every far: Point { not is_narrow_gap(region, axis, near, far, least) }
+    }
+  }
+}
+
+// The region stops just after `near`, and is back at `far` less than `least` later.
+pub spec fn is_narrow_gap(region: Region, axis: Axis, near: Point, far: Point, least: Int) -> Bool {
+  near.along(axis) == far.along(axis)
+    and 0 < far.across(axis) - near.across(axis) - 1 < least
+    and covers(region, near)
+    and covers(region, far)
+    and not covers(region, near.plus(Point.on(axis, 0, 1)))
+}
+
 // Looks for two edges that face each other, and are less than `least` apart.
 pub fn narrow_gap(region: Region, least: Int) -> Gap? {
-  for axis in [Axis.horizontal, :vertical] {
-    for near in region.patches {
-      for far in region.patches {
-        between = Span { from: near.rect.across(axis).to, to: far.rect.across(axis).from }
-        if not (0 < between.length() < least) { continue }
-        facing = near.rect.along(axis).shared_with(far.rect.along(axis))
-        along = first_bare(region, Line { axis, at: between.from, span: facing }) else continue
-        return Gap {
-          near: Point.on(axis, along, between.from - 1),
-          far: Point.on(axis, along, between.to),
-          line: Line { axis, at: between.middle(), span: region.bounds().along(axis) },
-        }
+  claim if result is none { has_room_past_edges(region, least) }
+  claim if result is some(gap) {
+    is_narrow_gap(region, gap.line.axis, gap.near, gap.far, least)
+  }
+
+  for i, near in region.patches {
+    invariant every a in region.patches[..i] {
+      every b in region.patches {
+        is_clear(region, a, b, :horizontal, least) and is_clear(region, a, b, :vertical, least)
       }
+    }
+
+    for j, far in region.patches {
+      invariant every b in region.patches[..j] {
+        is_clear(region, near, b, :horizontal, least)
+          and is_clear(region, near, b, :vertical, least)
+      }
+
+      if gap_between(region, near, far, :horizontal, least) is some(gap) { return gap }
+      if gap_between(region, near, far, :vertical, least) is some(gap) { return gap }
     }
   }
 
   none
 }
 
+spec fn is_clear(region: Region, near: Patch, far: Patch, axis: Axis, least: Int) -> Bool {
+  opaque
+  every a: Point {
+    every b: Point {
+      if near.rect.has(a) and far.rect.has(b) { not is_narrow_gap(region, axis, a, b, least) }
+    }
+  }
+}
+
+fn gap_between(region: Region, near: Patch, far: Patch, axis: Axis, least: Int) -> Gap? {
+  proved require region.patches.has(near) and region.patches.has(far)
+  claim if result is none { is_clear(region, near, far, axis, least) }
+  claim if result is some(gap) {
+    is_narrow_gap(region, gap.line.axis, gap.near, gap.far, least)
+  }
+
+  prove every a: Point {
+    every b: Point {
+      if near.rect.has(a) and far.rect.has(b) and is_narrow_gap(region, axis, a, b, least) {
+        a.across(axis) + 1 == near.rect.across(axis).to
+          and far.rect.across(axis).from > near.rect.across(axis).to
+          and not covers(region, Point.on(axis, a.along(axis), near.rect.across(axis).to))
+      }
+    }
+  }
+
+  between = Span { from: near.rect.across(axis).to, to: far.rect.across(axis).from }
+  if not 0 < between.length() < least { return none }
+  facing = near.rect.along(axis).shared_with(far.rect.along(axis))
+  along = try first_bare(region, Line { axis, at: between.from, span: facing })
+  Gap {
+    near: Point.on(axis, along, between.from - 1),
+    far: Point.on(axis, along, between.to),
+    line: Line { axis, at: between.middle(), span: region.bounds().along(axis) },
+  }
+}
+
+spec fn covers_beside(region: Region, line: Line, up_to: Int) -> Bool {
+  every point: Point {
+    if point.across(line.axis) == line.at and line.span.from <= point.along(line.axis) < up_to {
+      covers(region, point)
+    }
+  }
+}
+
 // The first unit that the region doesn't cover, in the row or column that begins at the line.
 fn first_bare(region: Region, line: Line) -> Int? {
+  claim match result {
+    some(along) => line.span.has(along) and not covers(region, Point.on(line.axis, along, line.at))
+    none => covers_beside(region, line, line.span.to)
+  }
+
   var along = line.span.from
   while along < line.span.to {
+    invariant along >= line.span.from
+    invariant covers_beside(region, line, along)
+
     point = Point.on(line.axis, along, line.at)
     patch = region.patches.first_where(patch => patch.rect.has(point)) else return along
     along = patch.rect.along(line.axis).to
@@ -42,6 +122,11 @@ fn first_bare(region: Region, line: Line) -> Int? {
 // Cuts along the gap's line, but only where that's needed to part its two sides. So a seam in a
 // doorway doesn't carry on through a room that happens to be in line with it.
 pub fn part_at(region: Region, gap: Gap, barriers: [Line]) -> List<Region> {
+  claim every point: Point { layers_in(result, point) == layers(region.patches, point) }
+  claim every part in result {
+    are_parts_of(part.patches, region.patches) and is_connected(part.patches, barriers)
+  }
+
   (near, rest) = set_apart(split(region.patches, gap.line), barriers + [gap.line], gap.near)
   (far, others) = set_apart(rest, barriers, gap.far)
   group(near.patches + others, barriers) + [far]
@@ -49,8 +134,26 @@ pub fn part_at(region: Region, gap: Gap, barriers: [Line]) -> List<Region> {
 
 // The patches that can be reached from the point, and those that can't.
 fn set_apart(patches: [Patch], barriers: [Line], point: Point) -> (Region, List<Patch>) {
+  claim every square: Point {
+    layers(result.0.patches, square) + layers(result.1, square) == layers(patches, square)
+  }
+
+  claim every patch in result.0.patches { patches.has(patch) }
+  claim every patch in result.1 { patches.has(patch) }
+  claim is_connected(result.0.patches, barriers)
+
   var regions = group(patches, barriers)
   at = regions.find_where(region => covers(region, point)) else panic("the point is on a patch")
   found = regions.remove(at)
+  prove every square: Point {
+    layers(regions.flat_map(region => region.patches), square) == layers_in(regions, square)
+  } by {
+    layers_of_all(regions, square)
+  }
+
   (found, regions.flat_map(region => region.patches))
+}
+
+proof fn layers_of_all(regions: [Region], point: Point) {
+  claim layers(regions.flat_map(region => region.patches), point) == layers_in(regions, point)
 }

@@ -1,12 +1,16 @@
 // Floor is divided by splitting rectangles and sorting them into regions. Neither step can lose a
 // point or double one, however the lines fall.
-import ./geometry { Line, Point, Rect, Span, bounds }
+import ./geometry { Axis, Line, Point, Rect, Span, bounds }
+import ./parts { sheet }
+
+part proofs/patches
 
 // A rectangle of floor, within the plan's area at this position.
 pub data Patch { rect: Rect, area: Size }
+  where rect.left < rect.right and rect.top < rect.bottom and sheet.holds(rect)
 
 // Patches that make one sheet of carpet.
-pub data Region { patches: List<Patch> }
+pub data Region { patches: List<Patch> } where patches.size > 0
 
 pub spec fn layers(patches: [Patch], point: Point) -> Int {
   patches.count(patch => patch.rect.has(point))
@@ -14,6 +18,62 @@ pub spec fn layers(patches: [Patch], point: Point) -> Int {
 
 pub spec fn layers_in(regions: [Region], point: Point) -> Int {
   regions.sum(region => layers(region.patches, point))
+}
+
+pub spec fn are_parts_of(parts: [Patch], wholes: [Patch]) -> Bool {
+  every part in parts {
+    any whole in wholes { part.area == whole.area and whole.rect.holds(part.rect) }
+  }
+}
+
+pub spec fn passes_through(line: Line, patch: Patch) -> Bool {
+  patch.rect.across(line.axis).surrounds(line.at)
+    and patch.rect.along(line.axis).overlaps(line.span)
+}
+
+// `before` ends where `after` begins, for some length, and there's no barrier on that length.
+pub spec fn opens_onto(before: Rect, after: Rect, axis: Axis, barriers: [Line]) -> Bool {
+  at = after.across(axis).from
+  shared = before.along(axis).shared_with(after.along(axis))
+  before.across(axis).to == at and shared.from < shared.to and every barrier in barriers {
+    not (barrier.axis == axis and barrier.at == at and barrier.span.overlaps(shared))
+  }
+}
+
+pub spec fn are_open(a: Patch, b: Patch, barriers: [Line]) -> Bool {
+  opens_onto(a.rect, b.rect, :horizontal, barriers)
+    or opens_onto(a.rect, b.rect, :vertical, barriers)
+    or opens_onto(b.rect, a.rect, :horizontal, barriers)
+    or opens_onto(b.rect, a.rect, :vertical, barriers)
+}
+
+// However some of the patches are picked out, one of those is open to one of the rest.
+pub spec fn is_connected(patches: [Patch], barriers: [Line]) -> Bool {
+  every picked: List<Patch> {
+    if is_closed(patches, picked, barriers) { is_all_or_none(patches, picked) }
+  }
+}
+
+pub spec fn is_closed(patches: [Patch], picked: [Patch], barriers: [Line]) -> Bool {
+  every a in patches {
+    every b in patches {
+      if are_open(a, b, barriers) { picked.has(a) == picked.has(b) }
+    }
+  }
+}
+
+pub spec fn is_all_or_none(patches: [Patch], picked: [Patch]) -> Bool {
+  every a in patches {
+    every b in patches { picked.has(a) == picked.has(b) }
+  }
+}
+
+pub spec fn takes_its_neighbors(some_patches: [Patch], patches: [Patch], barriers: [Line]) -> Bool {
+  every a in some_patches {
+    every b in patches {
+      if are_open(a, b, barriers) { some_patches.has(b) }
+    }
+  }
 }
 
 pub fn covers(piece: Region, point: Point) -> Bool {
@@ -25,6 +85,8 @@ pub fn Region.bounds(self) -> Rect { bounds(@patches.map(patch => patch.rect)) }
 // Splits each patch that the line passes through.
 pub fn split(patches: [Patch], line: Line) -> List<Patch> {
   claim every point: Point { layers(result, point) == layers(patches, point) }
+  claim every part in result { not passes_through(line, part) }
+  claim are_parts_of(result, patches)
 
   var parts = List<Patch>()
   for patch in patches {
@@ -48,38 +110,114 @@ fn Patch.narrowed(self, line: Line, across: Span) -> Patch {
 // barrier. The regions are in the order of their first patches.
 pub fn group(patches: [Patch], barriers: [Line]) -> List<Region> {
   claim every point: Point { layers_in(result, point) == layers(patches, point) }
+  claim every region in result {
+    every patch in region.patches { patches.has(patch) }
+  }
 
-  (labels, count) = label(patches, barriers)
-  var regions = List.filled(count, Region { patches: [] })
-  for index, patch in patches { regions[labels[index]].patches.push(patch) }
+  claim every region in result { is_connected(region.patches, barriers) }
+  claim every region in result { takes_its_neighbors(region.patches, patches, barriers) }
+  claim terminates
+
+  var regions = List<Region>(), left = patches.list()
+  while not left.is_empty() {
+    invariant every point: Point {
+      layers_in(regions, point) + layers(left, point) == layers(patches, point)
+    }
+
+    invariant every patch in left { patches.has(patch) }
+    invariant takes_its_neighbors(left, patches, barriers)
+    invariant every region in regions {
+      every patch in region.patches { patches.has(patch) }
+    }
+
+    invariant every region in regions { is_connected(region.patches, barriers) }
+    invariant every region in regions { takes_its_neighbors(region.patches, patches, barriers) }
+    decreases left.size
+
+    (region, rest) = first_region(left, barriers)
+    regions.push(region)
+    left = rest
+  }
+
   regions
 }
 
-// Gives each patch the number of its region, and says how many regions there are.
-fn label(patches: [Patch], barriers: [Line]) -> (List<Int>, Size) {
-  unlabeled = -1
-  var labels = List.filled(patches.size, unlabeled), count: Size = 0
-  for first in 0..patches.size {
-    if labels[first] != unlabeled { continue }
-    labels[first] = count
-    var reached: List<Int> = [first]
-    while reached.pop() is some(from) {
-      for to, patch in patches {
-        if labels[to] == unlabeled and are_joined(patches[from], patch, barriers) {
-          labels[to] = count
-          reached.push(to)
-        }
+// The region that the first patch is in, and the patches that aren't in it.
+fn first_region(patches: [Patch], barriers: [Line]) -> (Region, List<Patch>) {
+  require patches.size > 0
+  claim is_permutation(result.0.patches + result.1, patches)
+  claim is_connected(result.0.patches, barriers)
+  claim every a in result.0.patches {
+    every b in result.1 { not are_open(a, b, barriers) }
+  }
+
+  reached = reach(patches, barriers)
+  inside = patches.filter(patch => reached.has(patch))
+  proof permutation_partition(patches, patch => reached.has(patch), patch => not reached.has(patch))
+  proof order_is_ignored(reached, inside, barriers)
+  prove inside.has(patches[0])
+  (Region { patches: inside }, patches.filter(patch => not reached.has(patch)))
+}
+
+fn reach(patches: [Patch], barriers: [Line]) -> List<Patch> {
+  require patches.size > 0
+  claim result.has(patches[0]) and every patch in result { patches.has(patch) }
+  claim is_connected(result, barriers) and takes_its_neighbors(result, patches, barriers)
+  claim terminates
+
+  var reached: List<Patch> = [patches[0]], is_reached = List.filled(patches.size, false), done = 0
+  is_reached[0] = true
+  while done < reached.size {
+    invariant is_reached.size == patches.size and reached.size == is_reached.count(it => it)
+    invariant reached[0] == patches[0] and every patch in reached { patches.has(patch) }
+    invariant every at, patch in patches {
+      if is_reached[at] { reached.has(patch) }
+    }
+
+    invariant is_connected(reached, barriers)
+    invariant every i in 0..done {
+      every j in 0..patches.size {
+        is_reached[j] or not are_open(reached[i], patches[j], barriers)
       }
     }
 
-    count += 1
+    decreases patches.size - done
+
+    from = reached[done]
+    for at, patch in patches {
+      invariant is_reached.size == patches.size and reached.size == is_reached.count(it => it)
+      invariant done < reached.size and reached[done] == from
+      invariant reached[0] == patches[0] and every other in reached { patches.has(other) }
+      invariant every j, other in patches {
+        if is_reached[j] { reached.has(other) }
+      }
+
+      invariant is_connected(reached, barriers)
+      invariant every i in 0..done {
+        every j in 0..patches.size {
+          is_reached[j] or not are_open(reached[i], patches[j], barriers)
+        }
+      }
+
+      invariant every j in 0..at { is_reached[j] or not are_open(from, patches[j], barriers) }
+
+      if not is_reached[at] and are_joined(from, patch, barriers) {
+        proof stays_connected(reached, from, patch, barriers)
+        is_reached[at] = true
+        reached.push(patch)
+      }
+    }
+
+    done += 1
   }
 
-  (labels, count)
+  reached
 }
 
 // Patches are split wherever a barrier ends, so a barrier covers all of a border or none of it.
 fn are_joined(a: Patch, b: Patch, barriers: [Line]) -> Bool {
+  claim result == are_open(a, b, barriers)
+
   border = a.rect.border_with(b.rect) else return false
   not barriers.any(barrier => barrier.overlaps(border))
 }

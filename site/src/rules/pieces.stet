@@ -1,7 +1,10 @@
 // Divides the floor into the pieces that are cut from the roll.
-import ./gaps
+import ./gaps { has_room_past_edges }
 import ./geometry { Line, Point, Rect }
-import ./patches { Patch, Region, covers, group, layers, layers_in, split }
+import ./patches {
+  Patch, Region, are_parts_of, covers, fewer_barriers_still_connect, group, is_connected, layers,
+  layers_in, passes_through, split,
+}
 import ./plan { Plan }
 import ./roll { Shape }
 import ./runs
@@ -23,13 +26,31 @@ pub fn fits_roll(plan: Plan, piece: Region) -> Bool {
   carpet_of(plan, piece).bounds.across(plan.pile.axis).length() <= plan.roll_width
 }
 
+// The patch is in its own area, and no barrier passes through it.
+pub spec fn is_in_place(plan: Plan, patch: Patch, barriers: [Line]) -> Bool {
+  patch.area < plan.areas.size
+    and plan.areas[patch.area].rect.holds(patch.rect)
+    and every barrier in barriers { not passes_through(barrier, patch) }
+}
+
+// Any of the region's floor can be reached from any other, without leaving it or crossing a
+// barrier.
+pub spec fn is_one_part(plan: Plan, region: Region, barriers: [Line]) -> Bool {
+  is_connected(region.patches, barriers)
+    and every patch in region.patches { is_in_place(plan, patch, barriers) }
+}
+
 pub fn divide(plan: Plan) -> List<Region> {
   // Every patch of floor belongs to exactly one piece, and no piece covers anything else.
   claim every point: Point {
     result.count(piece => covers(piece, point)) == Int(plan.has_floor(point))
   }
 
-  claim every piece in result { fits_roll(plan, piece) }
+  claim every piece in result {
+    fits_roll(plan, piece) and has_room_past_edges(piece, 2 * plan.trim)
+  }
+
+  claim every piece in result { is_one_part(plan, piece, barriers_in(plan)) }
 
   pieces = fit_to_roll(plan, sheets(plan))
   prove every point: Point {
@@ -57,10 +78,12 @@ pub fn barriers_in(plan: Plan) -> List<Line> {
 // The pieces that there would be if the roll had no limit to its width.
 pub fn sheets(plan: Plan) -> List<Region> {
   claim every point: Point { layers_in(result, point) == Int(plan.has_floor(point)) }
+  claim every sheet in result { is_one_part(plan, sheet, barriers_in(plan)) }
 
   barriers = barriers_in(plan)
   var parts = whole_areas(plan)
-  for barrier in barriers {
+  for index, barrier in barriers {
+    invariant every part in parts { is_in_place(plan, part, barriers[..index]) }
     invariant every point: Point { layers(parts, point) == Int(plan.has_floor(point)) }
 
     parts = split(parts, barrier)
@@ -71,6 +94,7 @@ pub fn sheets(plan: Plan) -> List<Region> {
 
 fn whole_areas(plan: Plan) -> List<Patch> {
   claim every point: Point { layers(result, point) == Int(plan.has_floor(point)) }
+  claim every patch in result { is_in_place(plan, patch, []) }
 
   var patches = List<Patch>()
   for index, area in plan.areas {
@@ -87,29 +111,64 @@ fn whole_areas(plan: Plan) -> List<Patch> {
 // Divides each region that has no room for its trim or is too wide for the roll, until they all
 // fit. Thin walls come first, since a seam in a doorway often leaves both rooms narrow enough.
 fn fit_to_roll(plan: Plan, regions: [Region]) -> List<Region> {
+  proved require every region in regions { is_one_part(plan, region, barriers_in(plan)) }
   claim every point: Point { layers_in(result, point) == layers_in(regions, point) }
-  claim every piece in result { fits_roll(plan, piece) }
+  claim every piece in result {
+    fits_roll(plan, piece) and has_room_past_edges(piece, 2 * plan.trim)
+  }
 
-  var barriers = barriers_in(plan)
+  claim every piece in result { is_one_part(plan, piece, barriers_in(plan)) }
+
+  barriers = barriers_in(plan)
   var fitted = List<Region>(), waiting = regions.reversed()
   while waiting.pop() is some(region) {
     invariant every point: Point {
       layers_in(fitted, point) + layers_in(waiting, point) == layers_in(regions, point)
     }
 
-    if gaps.narrow_gap(region, 2 * plan.trim) is some(gap) {
-      waiting.append(gaps.part_at(region, gap, barriers).reversed())
-    } else if fits_roll(plan, region) {
-      fitted.push(region)
+    invariant every other in waiting { is_one_part(plan, other, barriers) }
+    invariant every piece in fitted { is_one_part(plan, piece, barriers) }
+    invariant every piece in fitted {
+      fits_roll(plan, piece) and has_room_past_edges(piece, 2 * plan.trim)
+    }
+
+    if forced_parts(plan, region, barriers) is some(parts) {
+      waiting.append(parts.reversed())
     } else {
-      seam = forced_seam(plan, region)
-      barriers.push(seam)
-      waiting.append(group(split(region.patches, seam), barriers).reversed())
-      barriers.pop()
+      fitted.push(region)
     }
   }
 
   fitted
+}
+
+// What a region falls into at its next forced seam. This is none if it can be cut as it is.
+fn forced_parts(plan: Plan, region: Region, barriers: [Line]) -> List<Region>? {
+  proved require is_one_part(plan, region, barriers)
+  claim if result is none {
+    fits_roll(plan, region) and has_room_past_edges(region, 2 * plan.trim)
+  }
+
+  claim if result is some(parts) {
+    every point: Point { layers_in(parts, point) == layers(region.patches, point) }
+  }
+
+  claim if result is some(parts) {
+    every part in parts { is_one_part(plan, part, barriers) }
+  }
+
+  if gaps.narrow_gap(region, 2 * plan.trim) is some(gap) {
+    return gaps.part_at(region, gap, barriers)
+  }
+
+  if fits_roll(plan, region) { return none }
+  seam = forced_seam(plan, region)
+  parts = group(split(region.patches, seam), barriers + [seam])
+  prove every part in parts { is_connected(part.patches, barriers) } by {
+    fewer_barriers_still_connect(part.patches, barriers, seam)
+  }
+
+  parts
 }
 
 // Where the roll's width runs out, in a region that's too wide for it.
