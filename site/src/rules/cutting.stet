@@ -3,7 +3,7 @@ import ./gaps { has_room_past_edges }
 import ./geometry { Direction, Point, Rect }
 import ./nesting
 import ./patches { Region, covers }
-import ./pieces { barriers_in, carpet_of, divide, fits_roll, is_one_part }
+import ./pieces { barriers_in, carpet_of, divide, fits_roll, is_one_part, needed_for }
 import ./plan { Plan }
 import ./roll { Roll, Shape }
 
@@ -41,18 +41,30 @@ pub fn cut_up(plan: Plan) -> Cutting {
   // Two edges of one piece that face each other have room between them for the trim of both.
   claim every piece in result.pieces { has_room_past_edges(piece.region, 2 * plan.trim) }
 
-  // No two pieces overlap on the roll, even with their allowances.
+  // No two pieces overlap on the roll, even with their risers and allowances.
   claim every i, a in result.pieces {
-    every j, b in result.pieces { i == j or share_no_carpet(a, b, plan.trim) }
+    every j, b in result.pieces { i == j or share_no_carpet(plan, a, b) }
   }
 
-  // The order is never short: each piece and its allowance lie within it.
+  // The order is never short: each piece, with its risers and its allowance, lies within it.
   claim result.roll.width == plan.roll_width
   claim every piece in result.pieces {
     every patch in piece.region.patches {
-      result.roll.rect().holds(piece.on_roll(patch.rect.grown(plan.trim)))
+      result.roll.rect().holds(piece.on_roll(needed_for(plan, patch)))
+        and needed_for(plan, patch).holds(patch.rect.grown(plan.trim))
     }
   }
+
+  // Nothing is ordered past the last piece.
+  claim result.roll.length == 0 or any piece in result.pieces {
+    any patch in piece.region.patches {
+      piece.on_roll(needed_for(plan, patch)).right == result.roll.length
+    }
+  }
+
+  // The shapes that the roll diagram and the cut list show are just the pieces' carpet.
+  claim result.roll.shapes.size == result.pieces.size
+  claim every at, piece in result.pieces { is_cut_from(plan, piece, result.roll.shapes[at]) }
 
   regions = divide(plan)
   proposals = nesting.nest(regions.map(region => shape_for(plan, region)), plan.roll_width)
@@ -64,7 +76,7 @@ fn lay_out(plan: Plan, regions: [Region], proposals: [Point]) -> Cutting {
   claim result.roll.width == plan.roll_width and result.roll.shapes.size == regions.size
   claim result.pieces.map(piece => piece.region) == regions
   claim every at, piece in result.pieces {
-    piece.pile == plan.pile and is_cut_from(piece, result.roll.shapes[at], plan.trim)
+    piece.pile == plan.pile and is_cut_from(plan, piece, result.roll.shapes[at])
   }
 
   var roll = Roll(plan.roll_width), pieces = List<Piece>()
@@ -72,7 +84,7 @@ fn lay_out(plan: Plan, regions: [Region], proposals: [Point]) -> Cutting {
     invariant roll.width == plan.roll_width and roll.shapes.size == index
     invariant pieces.map(piece => piece.region) == regions[..index]
     invariant every at, piece in pieces {
-      piece.pile == plan.pile and is_cut_from(piece, roll.shapes[at], plan.trim)
+      piece.pile == plan.pile and is_cut_from(plan, piece, roll.shapes[at])
     }
 
     shift = roll.lay(shape_for(plan, region), proposals[index])
@@ -87,22 +99,22 @@ fn shape_for(plan: Plan, region: Region) -> Shape {
   claim if fits_roll(plan, region) { result.bounds.height() <= plan.roll_width }
   claim result.rects.size == region.patches.size
   claim every at, patch in region.patches {
-    result.rects[at].holds(patch.rect.grown(plan.trim).turned_east(plan.pile))
+    result.rects[at] == needed_for(plan, patch).turned_east(plan.pile)
   }
 
   carpet_of(plan, region).turned_east(plan.pile)
 }
 
-spec fn is_cut_from(piece: Piece, shape: Shape, trim: Int) -> Bool {
+pub spec fn is_cut_from(plan: Plan, piece: Piece, shape: Shape) -> Bool {
   shape.rects.size == piece.region.patches.size and every at, patch in piece.region.patches {
-    shape.rects[at].holds(piece.on_roll(patch.rect.grown(trim)))
+    shape.rects[at] == piece.on_roll(needed_for(plan, patch))
   }
 }
 
-spec fn share_no_carpet(a: Piece, b: Piece, trim: Int) -> Bool {
+spec fn share_no_carpet(plan: Plan, a: Piece, b: Piece) -> Bool {
   every one in a.region.patches {
     every other in b.region.patches {
-      not a.on_roll(one.rect.grown(trim)).overlaps(b.on_roll(other.rect.grown(trim)))
+      not a.on_roll(needed_for(plan, one)).overlaps(b.on_roll(needed_for(plan, other)))
     }
   }
 }

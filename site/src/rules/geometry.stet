@@ -195,9 +195,19 @@ pub fn Rect.border_with(self, other: Rect) -> Line? {
 
 pub fn Rect.touches(self, other: Rect) -> Bool { @border_with(other) is not none }
 
+// Each side of the outline is reached by one of the rectangles.
+pub spec fn is_snug(outline: Rect, rects: [Rect]) -> Bool {
+  if rects.size == 0 { return true }
+  (any rect in rects { rect.left == outline.left })
+    and (any rect in rects { rect.top == outline.top })
+    and (any rect in rects { rect.right == outline.right })
+    and (any rect in rects { rect.bottom == outline.bottom })
+}
+
 // The smallest rectangle that holds them all. With none, it's empty.
 pub fn bounds(rects: [Rect]) -> Rect {
   claim every rect in rects { result.holds(rect) }
+  claim is_snug(result, rects)
 
   var all = rects.first() else Rect { left: 0, top: 0, right: 0, bottom: 0 }
   for rect in rects {

@@ -10,9 +10,14 @@ import ./roll { Shape }
 import ./runs
 import ./stairs
 
-// The carpet that a patch takes: itself, any riser, and the allowance all round.
+// The carpet that a patch needs: itself, any riser, and the allowance all round.
+pub spec fn needed_for(plan: Plan, patch: Patch) -> Rect {
+  area = plan.areas.get(patch.area) else return patch.rect.grown(plan.trim)
+  stairs.floor_and_risers(area, patch.rect).grown(plan.trim)
+}
+
 pub fn carpet_for(plan: Plan, patch: Patch) -> Rect {
-  claim result.holds(patch.rect.grown(plan.trim))
+  claim result == needed_for(plan, patch) and result.holds(patch.rect.grown(plan.trim))
 
   stairs.with_risers(plan.areas[patch.area], patch.rect).grown(plan.trim)
 }

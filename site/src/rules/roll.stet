@@ -1,10 +1,11 @@
 // The roll lies along x from 0, with its pile pointing east. Shapes can slide about on it, but
 // nothing here can turn one.
-import ./geometry { Direction, Point, Rect, bounds }
+import ./geometry { Direction, Point, Rect, bounds, is_snug }
 
 // The carpet for one piece, as rectangles that may overlap each other.
 pub type Shape { pub readonly rects: List<Rect>, pub readonly bounds: Rect }
   claim every rect in @rects { @bounds.holds(rect) }
+  claim is_snug(@bounds, @rects)
 
 pub fn Shape.new(rects: List<Rect>) -> Shape { Shape { rects, bounds: bounds(rects) } }
 

@@ -1,10 +1,48 @@
 // Each step of a flight is a piece of its own, which covers the tread and the riser below it.
 import ./geometry { Direction, Line, Rect }
-import ./parts { Area, Flight }
+import ./parts { Area, Flight, min_tread }
+
+// Where a flight has a riser, counting from 0 at its lowest coordinate up to `flight.steps`.
+pub spec fn riser_at(rect: Rect, flight: Flight, number: Int) -> Int {
+  run = rect.along(flight.down.axis)
+  run.from + (run.to - run.from) * number / flight.steps
+}
+
+pub spec fn has_riser_at(rect: Rect, flight: Flight, at: Int) -> Bool {
+  any number in 0..=flight.steps { riser_at(rect, flight, number) == at }
+}
+
+// So a flight has one more riser than it has steps, and no two are in the same place.
+pub proof fn treads_fill_the_flight(area: Area, flight: Flight, step: Int) {
+  require area.kind == :stairs(flight) and 0 <= step < flight.steps
+
+  spec run = area.rect.along(flight.down.axis)
+  claim riser_at(area.rect, flight, 0) == run.from
+    and riser_at(area.rect, flight, flight.steps) == run.to
+  claim riser_at(area.rect, flight, step + 1) - riser_at(area.rect, flight, step) >= min_tread
+  claim run.from <= riser_at(area.rect, flight, step)
+    and riser_at(area.rect, flight, step + 1) <= run.to
+}
+
+// This part of an area, with any riser that's at its lower edge, or at the top of the flight.
+pub spec fn floor_and_risers(area: Area, part: Rect) -> Rect {
+  :stairs(flight) = area.kind else return part
+  (down, up) = (flight.down, flight.down.opposite())
+  nosed = if has_riser_at(area.rect, flight, part.edge(down)) {
+    part.stretched(down, flight.riser)
+  } else {
+    part
+  }
+
+  if part.edge(up) == area.rect.edge(up) { nosed.stretched(up, flight.riser) } else { nosed }
+}
 
 // Where each tread begins and ends, from the lowest coordinate up. The treads are as even as whole
 // units allow.
 fn tread_edges(rect: Rect, flight: Flight) -> List<Int> {
+  claim result.size == flight.steps + 1
+  claim every number in 0..=flight.steps { result[number] == riser_at(rect, flight, number) }
+
   run = rect.along(flight.down.axis)
   List.filled_by(flight.steps + 1, edge => run.from + run.length() * edge / flight.steps)
 }
@@ -23,7 +61,7 @@ pub fn tucks(area: Area) -> List<Line> {
 
 // Adds the risers that hang from this part of a tread. The top step also takes the riser above it.
 pub fn with_risers(area: Area, part: Rect) -> Rect {
-  claim result.holds(part)
+  claim result.holds(part) and result == floor_and_risers(area, part)
 
   flight = area.flight() else return part
   (down, up) = (flight.down, flight.down.opposite())
