@@ -3,7 +3,10 @@ import ./gaps { has_room_past_edges }
 import ./geometry { Direction, Point, Rect }
 import ./nesting
 import ./patches { Region, covers }
-import ./pieces { barriers_in, carpet_of, divide, fits_roll, is_one_part, needed_for }
+import ./pieces {
+  barriers_in, carpet_of, divide, fits_roll, is_one_part, keeps_to_one_step, misses_no_riser,
+  needed_for,
+}
 import ./plan { Plan }
 import ./roll { Roll, Shape }
 
@@ -37,6 +40,13 @@ pub fn cut_up(plan: Plan) -> Cutting {
 
   // Each piece is in one part, which holds together without crossing a seam or a step's edge.
   claim every piece in result.pieces { is_one_part(plan, piece.region, barriers_in(plan)) }
+
+  // Each step is cut by itself, and no riser is left out, however the seams divide a tread.
+  claim every piece in result.pieces {
+    every area in plan.areas {
+      keeps_to_one_step(area, piece.region) and misses_no_riser(plan, area, piece.region)
+    }
+  }
 
   // Two edges of one piece that face each other have room between them for the trim of both.
   claim every piece in result.pieces { has_room_past_edges(piece.region, 2 * plan.trim) }

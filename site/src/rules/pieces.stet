@@ -2,18 +2,21 @@
 import ./gaps { has_room_past_edges }
 import ./geometry { Line, Point, Rect }
 import ./patches {
-  Patch, Region, are_parts_of, covers, fewer_barriers_still_connect, group, is_connected, layers,
-  layers_in, passes_through, split,
+  Patch, Region, are_parts_of, covers, fewer_barriers_still_connect, group, is_barred,
+  stays_in_its_pen, is_connected, layers, layers_in, passes_through, split,
 }
+import ./parts { Area, Flight }
 import ./plan { Plan }
 import ./roll { Shape }
 import ./runs
-import ./stairs
+import ./stairs { floor_and_risers, is_fenced, riser_at }
+
+part proofs/pieces
 
 // The carpet that a patch needs: itself, any riser, and the allowance all round.
 pub spec fn needed_for(plan: Plan, patch: Patch) -> Rect {
   area = plan.areas.get(patch.area) else return patch.rect.grown(plan.trim)
-  stairs.floor_and_risers(area, patch.rect).grown(plan.trim)
+  floor_and_risers(area, patch.rect).grown(plan.trim)
 }
 
 pub fn carpet_for(plan: Plan, patch: Patch) -> Rect {
@@ -45,6 +48,34 @@ pub spec fn is_one_part(plan: Plan, region: Region, barriers: [Line]) -> Bool {
     and every patch in region.patches { is_in_place(plan, patch, barriers) }
 }
 
+// If any of the region is on a tread, all of it is on that tread.
+pub spec fn keeps_to_one_step(area: Area, region: Region) -> Bool {
+  :stairs(flight) = area.kind else return true
+  every step in 0..flight.steps {
+    every a in region.patches {
+      every b in region.patches {
+        if stairs.tread(area, flight, step).overlaps(a.rect) {
+          stairs.tread(area, flight, step).holds(b.rect)
+        }
+      }
+    }
+  }
+}
+
+// However the region is made up of patches, each square of this area that it covers has its risers.
+pub spec fn misses_no_riser(plan: Plan, area: Area, region: Region) -> Bool {
+  every square: Rect {
+    every patch in region.patches {
+      if square.left < square.right
+          and square.top < square.bottom
+          and area.rect.holds(square)
+          and patch.rect.holds(square) {
+        needed_for(plan, patch).holds(floor_and_risers(area, square).grown(plan.trim))
+      }
+    }
+  }
+}
+
 pub fn divide(plan: Plan) -> List<Region> {
   // Every patch of floor belongs to exactly one piece, and no piece covers anything else.
   claim every point: Point {
@@ -56,8 +87,22 @@ pub fn divide(plan: Plan) -> List<Region> {
   }
 
   claim every piece in result { is_one_part(plan, piece, barriers_in(plan)) }
+  claim every piece in result {
+    every area in plan.areas {
+      keeps_to_one_step(area, piece) and misses_no_riser(plan, area, piece)
+    }
+  }
 
   pieces = fit_to_roll(plan, sheets(plan))
+  prove every piece in pieces {
+    every index, area in plan.areas {
+      keeps_to_one_step(area, piece) and misses_no_riser(plan, area, piece)
+    }
+  } by {
+    steps_are_apart(plan, piece, area, barriers_in(plan))
+    risers_are_kept(plan, piece, index, barriers_in(plan))
+  }
+
   prove every point: Point {
     pieces.count(piece => covers(piece, point)) == Int(plan.has_floor(point))
   } by {
@@ -67,16 +112,9 @@ pub fn divide(plan: Plan) -> List<Region> {
   pieces
 }
 
-proof fn one_layer_is_one_piece(pieces: [Region], point: Point) {
-  claim layers_in(pieces, point) >= 0
-  claim if layers_in(pieces, point) <= 1 {
-    pieces.count(piece => covers(piece, point)) == layers_in(pieces, point)
-  }
-
-  if pieces.size > 0 { one_layer_is_one_piece(pieces[1..], point) }
-}
-
 pub fn barriers_in(plan: Plan) -> List<Line> {
+  claim every area in plan.areas { is_fenced(area, result) }
+
   plan.areas.flat_map(stairs.tucks) + runs.pinned_runs(plan)
 }
 

@@ -1,5 +1,5 @@
 // Each step of a flight is a piece of its own, which covers the tread and the riser below it.
-import ./geometry { Direction, Line, Rect }
+import ./geometry { Direction, Line, Rect, Span }
 import ./parts { Area, Flight, min_tread }
 
 // Where a flight has a riser, counting from 0 at its lowest coordinate up to `flight.steps`.
@@ -10,6 +10,16 @@ pub spec fn riser_at(rect: Rect, flight: Flight, number: Int) -> Int {
 
 pub spec fn has_riser_at(rect: Rect, flight: Flight, at: Int) -> Bool {
   any number in 0..=flight.steps { riser_at(rect, flight, number) == at }
+}
+
+// The treads are counted in the same way.
+pub spec fn tread(area: Area, flight: Flight, step: Int) -> Rect {
+  require 0 <= step < flight.steps
+
+  area.rect.with_span(flight.down.axis, Span {
+    from: riser_at(area.rect, flight, step),
+    to: riser_at(area.rect, flight, step + 1),
+  })
 }
 
 // So a flight has one more riser than it has steps, and no two are in the same place.
@@ -47,8 +57,26 @@ fn tread_edges(rect: Rect, flight: Flight) -> List<Int> {
   List.filled_by(flight.steps + 1, edge => run.from + run.length() * edge / flight.steps)
 }
 
+// The lines include both sides of the flight, and each of its risers.
+pub spec fn is_fenced(area: Area, lines: [Line]) -> Bool {
+  :stairs(flight) = area.kind else return true
+  axis = flight.down.axis
+  (run, width) = (area.rect.along(axis), area.rect.across(axis))
+  lines.has(Line { axis, at: width.from, span: run })
+    and lines.has(Line { axis, at: width.to, span: run })
+    and every number in 0..=flight.steps {
+      any line in lines {
+        line.axis == axis.other()
+          and line.span == width
+          and line.at == riser_at(area.rect, flight, number)
+      }
+    }
+}
+
 // The lines round and between the steps. Carpet is tucked in at these, so they aren't seams.
 pub fn tucks(area: Area) -> List<Line> {
+  claim is_fenced(area, result)
+
   flight = area.flight() else return []
   axis = flight.down.axis
   (run, width) = (area.rect.along(axis), area.rect.across(axis))

@@ -35,3 +35,42 @@ pub proof fn fewer_barriers_still_connect(patches: [Patch], barriers: [Line], ex
     prove is_closed(patches, picked, barriers + [extra])
   }
 }
+
+// A barrier runs all along this side of the rectangle.
+pub spec fn is_barred(pen: Rect, axis: Axis, at: Int, barriers: [Line]) -> Bool {
+  any barrier in barriers {
+    barrier.axis == axis
+      and barrier.at == at
+      and barrier.span.from <= pen.along(axis).from
+      and pen.along(axis).to <= barrier.span.to
+  }
+}
+
+// A connected region can't be partly in a rectangle that has barriers all round it.
+pub proof fn stays_in_its_pen(patches: [Patch], pen: Rect, barriers: [Line]) {
+  require is_connected(patches, barriers) and pen.left < pen.right and pen.top < pen.bottom
+  require every patch in patches {
+    every barrier in barriers { not passes_through(barrier, patch) }
+  }
+
+  require is_barred(pen, :horizontal, pen.top, barriers)
+    and is_barred(pen, :horizontal, pen.bottom, barriers)
+  require is_barred(pen, :vertical, pen.left, barriers)
+    and is_barred(pen, :vertical, pen.right, barriers)
+  claim every a in patches {
+    every b in patches {
+      if pen.overlaps(a.rect) { pen.holds(b.rect) }
+    }
+  }
+
+  prove every patch in patches { pen.overlaps(patch.rect) == pen.holds(patch.rect) }
+  prove every a in patches {
+    every b in patches {
+      if are_open(a, b, barriers) and pen.holds(a.rect) { pen.overlaps(b.rect) }
+    }
+  }
+
+  inside = patches.filter(patch => pen.holds(patch.rect))
+  prove is_closed(patches, inside, barriers)
+  prove is_all_or_none(patches, inside)
+}
