@@ -19,6 +19,8 @@ pub data Estimate {
 }
 
 pub fn Estimate.of(plan: Plan) -> Estimate {
+  claim terminates
+
   cutting = cut_up(plan)
   regions = cutting.pieces.map(piece => piece.region)
   seams = find_seams(plan, regions)

@@ -2,7 +2,8 @@
 // would have lain under that wall. If the wall is too thin for that, the piece has to be divided.
 import ./geometry { Axis, Line, Point, Span }
 import ./patches {
-  Patch, Region, are_parts_of, covers, group, is_connected, layers, layers_in, split,
+  Patch, Region, are_parts_of, floor_in, floor_of, covers, group, is_connected, layers, layers_in,
+  split,
 }
 
 // Two points of a region that face each other across the line, with something else between them.
@@ -127,6 +128,8 @@ pub fn part_at(region: Region, gap: Gap, barriers: [Line]) -> List<Region> {
     are_parts_of(part.patches, region.patches) and is_connected(part.patches, barriers)
   }
 
+  claim floor_in(result) == floor_of(region.patches) and result.size >= 2
+
   (near, rest) = set_apart(split(region.patches, gap.line), barriers + [gap.line], gap.near)
   (far, others) = set_apart(rest, barriers, gap.far)
   group(near.patches + others, barriers) + [far]
@@ -141,6 +144,7 @@ fn set_apart(patches: [Patch], barriers: [Line], point: Point) -> (Region, List<
   claim every patch in result.0.patches { patches.has(patch) }
   claim every patch in result.1 { patches.has(patch) }
   claim is_connected(result.0.patches, barriers)
+  claim floor_of(result.0.patches) + floor_of(result.1) == floor_of(patches)
 
   var regions = group(patches, barriers)
   at = regions.find_where(region => covers(region, point)) else panic("the point is on a patch")
@@ -151,9 +155,14 @@ fn set_apart(patches: [Patch], barriers: [Line], point: Point) -> (Region, List<
     layers_of_all(regions, square)
   }
 
+  proof floor_of_all(regions)
   (found, regions.flat_map(region => region.patches))
 }
 
 proof fn layers_of_all(regions: [Region], point: Point) {
   claim layers(regions.flat_map(region => region.patches), point) == layers_in(regions, point)
+}
+
+proof fn floor_of_all(regions: [Region]) {
+  claim floor_of(regions.flat_map(region => region.patches)) == floor_in(regions)
 }

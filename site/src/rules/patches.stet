@@ -20,6 +20,24 @@ pub spec fn layers_in(regions: [Region], point: Point) -> Int {
   regions.sum(region => layers(region.patches, point))
 }
 
+pub spec fn size_of(patch: Patch) -> Int {
+  claim result >= 1
+
+  (patch.rect.right - patch.rect.left) * (patch.rect.bottom - patch.rect.top)
+}
+
+pub spec fn floor_of(patches: [Patch]) -> Int {
+  claim result >= patches.size
+
+  patches.sum(size_of)
+}
+
+pub spec fn floor_in(regions: [Region]) -> Int {
+  claim result >= regions.size
+
+  regions.sum(region => floor_of(region.patches))
+}
+
 pub spec fn are_parts_of(parts: [Patch], wholes: [Patch]) -> Bool {
   every part in parts {
     any whole in wholes { part.area == whole.area and whole.rect.holds(part.rect) }
@@ -86,7 +104,7 @@ pub fn Region.bounds(self) -> Rect { bounds(@patches.map(patch => patch.rect)) }
 pub fn split(patches: [Patch], line: Line) -> List<Patch> {
   claim every point: Point { layers(result, point) == layers(patches, point) }
   claim every part in result { not passes_through(line, part) }
-  claim are_parts_of(result, patches)
+  claim are_parts_of(result, patches) and floor_of(result) == floor_of(patches)
 
   var parts = List<Patch>()
   for patch in patches {
@@ -116,6 +134,7 @@ pub fn group(patches: [Patch], barriers: [Line]) -> List<Region> {
 
   claim every region in result { is_connected(region.patches, barriers) }
   claim every region in result { takes_its_neighbors(region.patches, patches, barriers) }
+  claim floor_in(result) == floor_of(patches)
   claim terminates
 
   var regions = List<Region>(), left = patches.list()
@@ -124,6 +143,7 @@ pub fn group(patches: [Patch], barriers: [Line]) -> List<Region> {
       layers_in(regions, point) + layers(left, point) == layers(patches, point)
     }
 
+    invariant floor_in(regions) + floor_of(left) == floor_of(patches)
     invariant every patch in left { patches.has(patch) }
     invariant takes_its_neighbors(left, patches, barriers)
     invariant every region in regions {

@@ -2,8 +2,9 @@
 import ./gaps { has_room_past_edges }
 import ./geometry { Line, Point, Rect }
 import ./patches {
-  Patch, Region, are_parts_of, covers, fewer_barriers_still_connect, group, is_barred,
-  stays_in_its_pen, is_connected, layers, layers_in, passes_through, split,
+  Patch, Region, are_parts_of, floor_in, floor_of, keeps_to_one_side, is_covered_once_layered,
+  covers, fewer_barriers_still_connect, group, is_barred, stays_in_its_pen, is_connected, layers,
+  layers_in, passes_through, split,
 }
 import ./parts { Area, Flight }
 import ./plan { Plan }
@@ -175,6 +176,9 @@ fn fit_to_roll(plan: Plan, regions: [Region]) -> List<Region> {
       fits_roll(plan, piece) and has_room_past_edges(piece, 2 * plan.trim)
     }
 
+    // Each round either finishes some floor, or leaves the same floor in more regions.
+    decreases 2 * floor_in(waiting) - waiting.size
+
     if forced_parts(plan, region, barriers) is some(parts) {
       waiting.append(parts.reversed())
     } else {
@@ -188,6 +192,11 @@ fn fit_to_roll(plan: Plan, regions: [Region]) -> List<Region> {
 // What a region falls into at its next forced seam. This is none if it can be cut as it is.
 fn forced_parts(plan: Plan, region: Region, barriers: [Line]) -> List<Region>? {
   proved require is_one_part(plan, region, barriers)
+  proved require every area in plan.areas { is_fenced(area, barriers) }
+  claim if result is some(parts) {
+    parts.size >= 2 and floor_in(parts) == floor_of(region.patches)
+  }
+
   claim if result is none {
     fits_roll(plan, region) and has_room_past_edges(region, 2 * plan.trim)
   }
@@ -205,17 +214,61 @@ fn forced_parts(plan: Plan, region: Region, barriers: [Line]) -> List<Region>? {
   }
 
   if fits_roll(plan, region) { return none }
-  seam = forced_seam(plan, region)
+  proof is_wider_than_one(plan, region, barriers)
+  cut_through(region, forced_seam(plan, region), barriers)
+}
+
+fn cut_through(region: Region, seam: Line, barriers: [Line]) -> List<Region> {
+  proved require divides(seam, region)
+  claim every point: Point { layers_in(result, point) == layers(region.patches, point) }
+  claim every part in result {
+    are_parts_of(part.patches, region.patches) and is_connected(part.patches, barriers)
+  }
+
+  claim result.size >= 2 and floor_in(result) == floor_of(region.patches)
+
   parts = group(split(region.patches, seam), barriers + [seam])
   prove every part in parts { is_connected(part.patches, barriers) } by {
     fewer_barriers_still_connect(part.patches, barriers, seam)
   }
 
+  prove parts.size >= 2 by {
+    if parts.size == 1 {
+      keeps_to_one_side(parts[0].patches, barriers, seam)
+      if region.patches.first_where(patch => patch.rect.across(seam.axis).from < seam.at)
+          is some(patch) {
+        corner = Point { x: patch.rect.left, y: patch.rect.top }
+        is_covered_once_layered(region.patches, corner)
+        is_covered_once_layered(parts[0].patches, corner)
+      }
+
+      if region.patches.first_where(patch => patch.rect.across(seam.axis).to > seam.at)
+          is some(patch) {
+        corner = Point { x: patch.rect.right - 1, y: patch.rect.bottom - 1 }
+        is_covered_once_layered(region.patches, corner)
+        is_covered_once_layered(parts[0].patches, corner)
+      }
+    }
+  }
+
   parts
+}
+
+// The line runs past both ends of the region, and has some of it on each side.
+spec fn divides(line: Line, region: Region) -> Bool {
+  (any patch in region.patches { patch.rect.across(line.axis).from < line.at })
+    and (any patch in region.patches { patch.rect.across(line.axis).to > line.at })
+    and every patch in region.patches {
+      line.span.from <= patch.rect.along(line.axis).from
+        and patch.rect.along(line.axis).to <= line.span.to
+    }
 }
 
 // Where the roll's width runs out, in a region that's too wide for it.
 fn forced_seam(plan: Plan, region: Region) -> Line {
+  proved require region.bounds().across(plan.pile.axis).length() > 1
+  claim divides(result, region)
+
   (axis, floor) = (plan.pile.axis, region.bounds())
   full_width = carpet_of(plan, region).bounds.across(axis).from + plan.roll_width - plan.trim
 

@@ -34,6 +34,21 @@ pub proof fn treads_fill_the_flight(area: Area, flight: Flight, step: Int) {
     and riser_at(area.rect, flight, step + 1) <= run.to
 }
 
+pub proof fn end_treads_are_deep(area: Area, flight: Flight) {
+  require area.kind == :stairs(flight)
+
+  spec run = area.rect.along(flight.down.axis)
+  claim not has_riser_at(area.rect, flight, run.from + 1)
+    and not has_riser_at(area.rect, flight, run.to - 1)
+
+  prove every step in 0..flight.steps {
+    riser_at(area.rect, flight, step + 1) > run.from + 1
+      and riser_at(area.rect, flight, step) < run.to - 1
+  } by {
+    treads_fill_the_flight(area, flight, step)
+  }
+}
+
 // This part of an area, with any riser that's at its lower edge, or at the top of the flight.
 pub spec fn floor_and_risers(area: Area, part: Rect) -> Rect {
   :stairs(flight) = area.kind else return part

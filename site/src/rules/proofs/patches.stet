@@ -74,3 +74,28 @@ pub proof fn stays_in_its_pen(patches: [Patch], pen: Rect, barriers: [Line]) {
   prove is_closed(patches, inside, barriers)
   prove is_all_or_none(patches, inside)
 }
+
+pub proof fn is_covered_once_layered(patches: [Patch], point: Point) {
+  claim (layers(patches, point) > 0) == any patch in patches { patch.rect.has(point) }
+}
+
+// A connected region is all on one side of a barrier that runs past both of its ends.
+pub proof fn keeps_to_one_side(patches: [Patch], barriers: [Line], line: Line) {
+  require is_connected(patches, barriers + [line])
+  require every patch in patches {
+    not passes_through(line, patch)
+      and line.span.from <= patch.rect.along(line.axis).from
+      and patch.rect.along(line.axis).to <= line.span.to
+  }
+
+  claim every a in patches {
+    every b in patches {
+      if a.rect.across(line.axis).from < line.at { b.rect.across(line.axis).to <= line.at }
+    }
+  }
+
+  before = patches.filter(patch => patch.rect.across(line.axis).to <= line.at)
+  prove (barriers + [line])[barriers.size] == line
+  prove is_closed(patches, before, barriers + [line])
+  prove is_all_or_none(patches, before)
+}
