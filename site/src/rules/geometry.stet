@@ -51,10 +51,44 @@ pub fn Span.shared_with(self, other: Span) -> Span {
   Span { from: max(@from, other.from), to: min(@to, other.to) }
 }
 
+pub spec fn lies_in(spans: [Span], at: Int) -> Bool {
+  any span in spans { span.has(at) }
+}
+
+// Each span ends before the next begins.
+pub spec fn are_separate(spans: [Span]) -> Bool {
+  every later in 0..spans.size {
+    every earlier in 0..later {
+      spans[earlier].to < spans[later].from and spans[earlier].from <= spans[later].from
+    }
+  }
+}
+
 // Joins the spans that touch or overlap, and puts them in order.
 pub fn merged(spans: [Span]) -> List<Span> {
+  claim every at: Int { lies_in(result, at) == lies_in(spans, at) }
+  claim are_separate(result)
+  claim every run in result {
+    any span in spans { span.from == run.from and span.to <= run.to }
+  }
+
+  claim every run in result {
+    any span in spans { span.to == run.to }
+  }
+
   var runs = List<Span>()
-  for span in spans.sorted_by(span => span.from) {
+  in_order = spans.sorted_by(span => span.from)
+  for done, span in in_order {
+    invariant every at: Int { lies_in(runs, at) == lies_in(in_order[..done], at) }
+    invariant are_separate(runs)
+    invariant every run in runs {
+      any other in in_order[..done] { other.from == run.from and other.to <= run.to }
+    }
+
+    invariant every run in runs {
+      any other in in_order[..done] { other.to == run.to }
+    }
+
     if runs.last() is some(last) and span.from <= last.to {
       runs[runs.size - 1].to = max(last.to, span.to)
     } else {

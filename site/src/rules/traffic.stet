@@ -1,44 +1,123 @@
 // Finds the parts of a seam that people will walk on.
-import ./geometry { Line, Point, Rect, Span, merged }
+import ./geometry { Line, Point, Rect, Span, are_separate, lies_in, merged }
 import ./parts { Walkway }
 import ./plan { Plan }
 
+part proofs/traffic
+
+// A walkway is a band with round ends. This says whether (x, y) is less than `reach` from the
+// center line of one that runs from the origin to (dx, dy): near one end, near the other, or beside
+// it.
+spec fn is_in_band(x: Int, y: Int, dx: Int, dy: Int, reach: Int) -> Bool {
+  opaque
+
+  (forward, aside) = (x * dx + y * dy, x * dy - y * dx)
+  x * x + y * y < reach * reach
+    or (x - dx) * (x - dx) + (y - dy) * (y - dy) < reach * reach
+    or (0 < forward < dx * dx + dy * dy and aside * aside < reach * reach * (dx * dx + dy * dy))
+}
+
+// A unit of a line counts if its middle is inside. Every length is doubled, to keep that whole.
+pub spec fn is_in_walkway(walkway: Walkway, width: Int, line: Line, along: Int) -> Bool {
+  (from, to, axis) = (walkway.from, walkway.to, line.axis)
+  is_in_band(
+    2 * (along - from.along(axis)) + 1,
+    2 * (line.at - from.across(axis)),
+    2 * (to.along(axis) - from.along(axis)),
+    2 * (to.across(axis) - from.across(axis)),
+    width,
+  )
+}
+
+pub spec fn is_busy(plan: Plan, line: Line, along: Int) -> Bool {
+  line.span.has(along) and any walkway in plan.walkways {
+    is_in_walkway(walkway, plan.units.usual().walkway, line, along)
+  }
+}
+
+// The stretches hold each busy unit of the line once, and nothing else.
+pub spec fn are_the_busy_stretches(plan: Plan, line: Line, stretches: [Line]) -> Bool {
+  spans = stretches.map(stretch => stretch.span)
+  are_separate(spans)
+    and (every along: Int { lies_in(spans, along) == is_busy(plan, line, along) })
+    and every stretch in stretches {
+      stretch.axis == line.axis and stretch.at == line.at and stretch.span.from < stretch.span.to
+    }
+}
+
 // The stretches of the line that lie in a walkway, in order.
 pub fn busy_stretches(plan: Plan, line: Line) -> List<Line> {
-  reach = plan.units.usual().walkway / 2
-  spans = plan.walkways.filter_map(walkway => stretch_within(line, walkway, reach))
+  claim are_the_busy_stretches(plan, line, result)
+
+  width = plan.units.usual().walkway
+  var spans = List<Span>()
+  for done, walkway in plan.walkways {
+    invariant every span in spans { span.from < span.to }
+    invariant every along: Int {
+      lies_in(spans, along)
+        == (line.span.has(along)
+          and any earlier in plan.walkways[..done] { is_in_walkway(earlier, width, line, along) })
+    }
+
+    spans.append(spans_within(line, walkway, width))
+  }
+
   merged(spans).map(span => Line { ..line, span })
 }
 
-// A walkway is a band with round ends. That's convex, so a line can only pass through it once. Each
-// unit of the line counts if its middle is inside.
-fn stretch_within(line: Line, walkway: Walkway, reach: Int) -> Span? {
-  box = Rect.between(walkway.from, walkway.to).grown(reach)
-  if not box.across(line.axis).surrounds(line.at) { return none }
-
-  var span = line.span.shared_with(box.along(line.axis))
-  while span.length() > 0 and distance_from(walkway, line, span.from) >= F64(reach) {
-    span.from += 1
+fn spans_within(line: Line, walkway: Walkway, width: Int) -> List<Span> {
+  require 0 < width <= 100
+  claim every span in result { span.from < span.to }
+  claim every along: Int {
+    lies_in(result, along) == (line.span.has(along) and is_in_walkway(walkway, width, line, along))
   }
 
-  while span.length() > 0 and distance_from(walkway, line, span.to - 1) >= F64(reach) {
-    span.to -= 1
+  box = Rect.between(walkway.from, walkway.to).grown(width.ceil_div(2))
+  prove every along: Int {
+    if is_in_walkway(walkway, width, line, along) {
+      box.across(line.axis).surrounds(line.at) and box.along(line.axis).has(along)
+    }
+  } by {
+    walkway_is_in_its_box(walkway, width, line, along)
   }
 
-  if span.length() > 0 { span } else { none }
+  if not box.across(line.axis).surrounds(line.at) { return [] }
+  near = line.span.shared_with(box.along(line.axis))
+  var spans = List<Span>()
+  for along in near.from..near.to {
+    invariant every span in spans { span.from < span.to <= along }
+    invariant every earlier: Int {
+      lies_in(spans, earlier)
+        == (near.from <= earlier < along and is_in_walkway(walkway, width, line, earlier))
+    }
+
+    if not is_walked_on(walkway, width, line, along) { continue }
+    if spans.last()?.to == along {
+      spans[spans.size - 1].to = along + 1
+    } else {
+      spans.push(Span { from: along, to: along + 1 })
+    }
+  }
+
+  spans
 }
 
-// From the walkway's center line to the middle of the unit that begins at `along`.
-fn distance_from(walkway: Walkway, line: Line, along: Int) -> F64 {
+fn is_walked_on(walkway: Walkway, width: Int, line: Line, along: Int) -> Bool {
+  claim result == is_in_walkway(walkway, width, line, along)
+
   (start, leg) = (walkway.from, walkway.to.minus(walkway.from))
-  (x, y) = (F64(along - start.along(line.axis)) + 0.5, F64(line.at - start.across(line.axis)))
-  (dx, dy) = (F64(leg.along(line.axis)), F64(leg.across(line.axis)))
-  share = if leg == Point { x: 0, y: 0 } {
-    0.0
-  } else {
-    ((x * dx + y * dy) / (dx * dx + dy * dy)).clamp(0.0, 1.0)
-  }
-
-  (off_x, off_y) = (x - share * dx, y - share * dy)
-  (off_x * off_x + off_y * off_y).sqrt()
+  (x, y) = (2 * (along - start.along(line.axis)) + 1, 2 * (line.at - start.across(line.axis)))
+  is_near_leg(x, y, leg.along(line.axis), leg.across(line.axis), width)
 }
+
+// The leg isn't doubled here, so that the longest one can't overflow.
+fn is_near_leg(x: Int, y: Int, dx: Int, dy: Int, reach: Int) -> Bool {
+  claim result == is_in_band(x, y, 2 * dx, 2 * dy, reach)
+
+  if is_near(x, y, reach) or is_near(x - 2 * dx, y - 2 * dy, reach) { return true }
+  (forward, aside, leg_squared) = (x * dx + y * dy, x * dy - y * dx, dx * dx + dy * dy)
+  proof doubling_the_leg(x, y, dx, dy, reach)
+  0 < forward < 2 * leg_squared and aside * aside < reach * reach * leg_squared
+}
+
+fn is_near(x: Int, y: Int, reach: Int) -> Bool { x * x + y * y < reach * reach }
