@@ -115,8 +115,11 @@ pub fn divide(plan: Plan) -> List<Region> {
 
 pub fn barriers_in(plan: Plan) -> List<Line> {
   claim every area in plan.areas { is_fenced(area, result) }
+  claim every pin in plan.pins {
+    any barrier in result { runs.is_run_of(plan, pin, barrier, result) }
+  }
 
-  plan.areas.flat_map(stairs.tucks) + runs.pinned_runs(plan)
+  runs.tucks_in(plan) + runs.pinned_runs(plan)
 }
 
 // The pieces that there would be if the roll had no limit to its width.

@@ -4,7 +4,6 @@ import ./geometry { Axis, Line, merged }
 import ./patches { Region }
 import ./plan { Plan }
 import ./runs
-import ./stairs
 
 pub data Seam {
   line: Line,
@@ -19,7 +18,7 @@ pub data Seam {
 data Border { line: Line, before: Size, after: Size }
 
 pub fn find_seams(plan: Plan, pieces: [Region]) -> List<Seam> {
-  tucks = plan.areas.flat_map(stairs.tucks)
+  tucks = runs.tucks_in(plan)
   pinned = runs.pinned_runs(plan)
   var by_line = Map<(Axis, Int, Size?), List<Border>>()
   for border in borders_between(pieces) {
