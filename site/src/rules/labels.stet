@@ -11,6 +11,8 @@ const shades_a_room = 3
 
 // The steps of a flight share a letter and a shade.
 pub fn label_all(plan: Plan, pieces: [Region]) -> List<Label> {
+  claim result.size == pieces.size
+
   var labels = List<Label>(), letters_used = 0
   var flight_letters = Map<Size, Int>(), pieces_so_far = Map<(Size, Int?), Int>()
   for piece in pieces {
