@@ -3,8 +3,10 @@
 import ./geometry { Axis, Line, Point, Span }
 import ./patches {
   Patch, Region, are_parts_of, floor_in, floor_of, covers, group, is_connected, layers, layers_in,
-  split,
+  split, keeps_to_one_side, runs_past, layers_mean_cover,
 }
+
+part proofs/gaps
 
 // Two points of a region that face each other across the line, with something else between them.
 pub data Gap { near: Point, far: Point, line: Line }
@@ -27,11 +29,19 @@ pub spec fn is_narrow_gap(region: Region, axis: Axis, near: Point, far: Point, l
     and not covers(region, near.plus(Point.on(axis, 0, 1)))
 }
 
+// The gap's line runs past both ends of the region, with one of its points on each side.
+pub spec fn can_part(region: Region, gap: Gap) -> Bool {
+  covers(region, gap.near)
+    and covers(region, gap.far)
+    and gap.near.across(gap.line.axis) < gap.line.at <= gap.far.across(gap.line.axis)
+    and runs_past(gap.line, region.patches)
+}
+
 // Looks for two edges that face each other, and are less than `least` apart.
 pub fn narrow_gap(region: Region, least: Int) -> Gap? {
   claim if result is none { has_room_past_edges(region, least) }
   claim if result is some(gap) {
-    is_narrow_gap(region, gap.line.axis, gap.near, gap.far, least)
+    is_narrow_gap(region, gap.line.axis, gap.near, gap.far, least) and can_part(region, gap)
   }
 
   for i, near in region.patches {
@@ -55,20 +65,11 @@ pub fn narrow_gap(region: Region, least: Int) -> Gap? {
   none
 }
 
-spec fn is_clear(region: Region, near: Patch, far: Patch, axis: Axis, least: Int) -> Bool {
-  opaque
-  every a: Point {
-    every b: Point {
-      if near.rect.has(a) and far.rect.has(b) { not is_narrow_gap(region, axis, a, b, least) }
-    }
-  }
-}
-
 fn gap_between(region: Region, near: Patch, far: Patch, axis: Axis, least: Int) -> Gap? {
   proved require region.patches.has(near) and region.patches.has(far)
   claim if result is none { is_clear(region, near, far, axis, least) }
   claim if result is some(gap) {
-    is_narrow_gap(region, gap.line.axis, gap.near, gap.far, least)
+    is_narrow_gap(region, gap.line.axis, gap.near, gap.far, least) and can_part(region, gap)
   }
 
   prove every a: Point {
@@ -89,14 +90,6 @@ fn gap_between(region: Region, near: Patch, far: Patch, axis: Axis, least: Int) 
     near: Point.on(axis, along, between.from - 1),
     far: Point.on(axis, along, between.to),
     line: Line { axis, at: between.middle(), span: region.bounds().along(axis) },
-  }
-}
-
-spec fn covers_beside(region: Region, line: Line, up_to: Int) -> Bool {
-  every point: Point {
-    if point.across(line.axis) == line.at and line.span.from <= point.along(line.axis) < up_to {
-      covers(region, point)
-    }
   }
 }
 
@@ -123,6 +116,7 @@ fn first_bare(region: Region, line: Line) -> Int? {
 // Cuts along the gap's line, but only where that's needed to part its two sides. So a seam in a
 // doorway doesn't carry on through a room that happens to be in line with it.
 pub fn part_at(region: Region, gap: Gap, barriers: [Line]) -> List<Region> {
+  proved require can_part(region, gap)
   claim every point: Point { layers_in(result, point) == layers(region.patches, point) }
   claim every part in result {
     are_parts_of(part.patches, region.patches) and is_connected(part.patches, barriers)
@@ -130,13 +124,19 @@ pub fn part_at(region: Region, gap: Gap, barriers: [Line]) -> List<Region> {
 
   claim floor_in(result) == floor_of(region.patches) and result.size >= 2
 
+  proof layers_mean_cover(region.patches, gap.near)
+  proof layers_mean_cover(region.patches, gap.far)
   (near, rest) = set_apart(split(region.patches, gap.line), barriers + [gap.line], gap.near)
+  proof keeps_to_one_side(near.patches, barriers, gap.line)
+  proof layers_mean_cover(near.patches, gap.far)
   (far, others) = set_apart(rest, barriers, gap.far)
   group(near.patches + others, barriers) + [far]
 }
 
 // The patches that can be reached from the point, and those that can't.
 fn set_apart(patches: [Patch], barriers: [Line], point: Point) -> (Region, List<Patch>) {
+  proved require layers(patches, point) > 0
+  claim covers(result.0, point)
   claim every square: Point {
     layers(result.0.patches, square) + layers(result.1, square) == layers(patches, square)
   }
@@ -147,6 +147,7 @@ fn set_apart(patches: [Patch], barriers: [Line], point: Point) -> (Region, List<
   claim floor_of(result.0.patches) + floor_of(result.1) == floor_of(patches)
 
   var regions = group(patches, barriers)
+  proof some_region_covers(regions, point)
   at = regions.find_where(region => covers(region, point)) else panic("the point is on a patch")
   found = regions.remove(at)
   prove every square: Point {
@@ -157,12 +158,4 @@ fn set_apart(patches: [Patch], barriers: [Line], point: Point) -> (Region, List<
 
   proof floor_of_all(regions)
   (found, regions.flat_map(region => region.patches))
-}
-
-proof fn layers_of_all(regions: [Region], point: Point) {
-  claim layers(regions.flat_map(region => region.patches), point) == layers_in(regions, point)
-}
-
-proof fn floor_of_all(regions: [Region]) {
-  claim floor_of(regions.flat_map(region => region.patches)) == floor_in(regions)
 }

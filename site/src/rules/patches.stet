@@ -49,6 +49,13 @@ pub spec fn passes_through(line: Line, patch: Patch) -> Bool {
     and patch.rect.along(line.axis).overlaps(line.span)
 }
 
+pub spec fn runs_past(line: Line, patches: [Patch]) -> Bool {
+  every patch in patches {
+    line.span.from <= patch.rect.along(line.axis).from
+      and patch.rect.along(line.axis).to <= line.span.to
+  }
+}
+
 // `before` ends where `after` begins, for some length, and there's no barrier on that length.
 pub spec fn opens_onto(before: Rect, after: Rect, axis: Axis, barriers: [Line]) -> Bool {
   at = after.across(axis).from

@@ -2,15 +2,15 @@
 import ./gaps { has_room_past_edges }
 import ./geometry { Line, Point, Rect }
 import ./patches {
-  Patch, Region, are_parts_of, floor_in, floor_of, keeps_to_one_side, is_covered_once_layered,
-  covers, fewer_barriers_still_connect, group, is_barred, stays_in_its_pen, is_connected, layers,
-  layers_in, passes_through, split,
+  Patch, Region, are_parts_of, floor_in, floor_of, keeps_to_one_side, layers_mean_cover, covers,
+  fewer_barriers_still_connect, group, stays_in_its_pen, is_connected, layers, layers_in,
+  passes_through, runs_past, split,
 }
-import ./parts { Area, Flight }
+import ./parts { Area, max_riser }
 import ./plan { Plan }
 import ./roll { Shape }
 import ./runs
-import ./stairs { floor_and_risers, is_fenced, riser_at }
+import ./stairs { floor_and_risers, is_fenced }
 
 part proofs/pieces
 
@@ -21,17 +21,23 @@ pub spec fn needed_for(plan: Plan, patch: Patch) -> Rect {
 }
 
 pub fn carpet_for(plan: Plan, patch: Patch) -> Rect {
+  require patch.area < plan.areas.size
   claim result == needed_for(plan, patch) and result.holds(patch.rect.grown(plan.trim))
+  claim patch.rect.grown(max_riser + plan.trim).holds(result)
 
   stairs.with_risers(plan.areas[patch.area], patch.rect).grown(plan.trim)
 }
 
 // A piece's carpet, as it lies on the floor.
 pub fn carpet_of(plan: Plan, piece: Region) -> Shape {
+  require every patch in piece.patches { patch.area < plan.areas.size }
+
   Shape(piece.patches.map(patch => carpet_for(plan, patch)))
 }
 
 pub fn fits_roll(plan: Plan, piece: Region) -> Bool {
+  require every patch in piece.patches { patch.area < plan.areas.size }
+
   carpet_of(plan, piece).bounds.across(plan.pile.axis).length() <= plan.roll_width
 }
 
@@ -78,6 +84,8 @@ pub spec fn misses_no_riser(plan: Plan, area: Area, region: Region) -> Bool {
 }
 
 pub fn divide(plan: Plan) -> List<Region> {
+  claim never panics
+
   // Every patch of floor belongs to exactly one piece, and no piece covers anything else.
   claim every point: Point {
     result.count(piece => covers(piece, point)) == Int(plan.has_floor(point))
@@ -94,7 +102,7 @@ pub fn divide(plan: Plan) -> List<Region> {
     }
   }
 
-  pieces = fit_to_roll(plan, sheets(plan))
+  pieces = fit_to_roll(plan, sheets(plan), barriers_in(plan))
   prove every piece in pieces {
     every index, area in plan.areas {
       keeps_to_one_step(area, piece) and misses_no_riser(plan, area, piece)
@@ -157,16 +165,16 @@ fn whole_areas(plan: Plan) -> List<Patch> {
 
 // Divides each region that has no room for its trim or is too wide for the roll, until they all
 // fit. Thin walls come first, since a seam in a doorway often leaves both rooms narrow enough.
-fn fit_to_roll(plan: Plan, regions: [Region]) -> List<Region> {
-  proved require every region in regions { is_one_part(plan, region, barriers_in(plan)) }
+fn fit_to_roll(plan: Plan, regions: [Region], barriers: [Line]) -> List<Region> {
+  proved require every region in regions { is_one_part(plan, region, barriers) }
+  proved require every area in plan.areas { is_fenced(area, barriers) }
   claim every point: Point { layers_in(result, point) == layers_in(regions, point) }
   claim every piece in result {
     fits_roll(plan, piece) and has_room_past_edges(piece, 2 * plan.trim)
   }
 
-  claim every piece in result { is_one_part(plan, piece, barriers_in(plan)) }
+  claim every piece in result { is_one_part(plan, piece, barriers) }
 
-  barriers = barriers_in(plan)
   var fitted = List<Region>(), waiting = regions.reversed()
   while waiting.pop() is some(region) {
     invariant every point: Point {
@@ -241,15 +249,15 @@ fn cut_through(region: Region, seam: Line, barriers: [Line]) -> List<Region> {
       if region.patches.first_where(patch => patch.rect.across(seam.axis).from < seam.at)
           is some(patch) {
         corner = Point { x: patch.rect.left, y: patch.rect.top }
-        is_covered_once_layered(region.patches, corner)
-        is_covered_once_layered(parts[0].patches, corner)
+        layers_mean_cover(region.patches, corner)
+        layers_mean_cover(parts[0].patches, corner)
       }
 
       if region.patches.first_where(patch => patch.rect.across(seam.axis).to > seam.at)
           is some(patch) {
         corner = Point { x: patch.rect.right - 1, y: patch.rect.bottom - 1 }
-        is_covered_once_layered(region.patches, corner)
-        is_covered_once_layered(parts[0].patches, corner)
+        layers_mean_cover(region.patches, corner)
+        layers_mean_cover(parts[0].patches, corner)
       }
     }
   }
@@ -261,14 +269,12 @@ fn cut_through(region: Region, seam: Line, barriers: [Line]) -> List<Region> {
 spec fn divides(line: Line, region: Region) -> Bool {
   (any patch in region.patches { patch.rect.across(line.axis).from < line.at })
     and (any patch in region.patches { patch.rect.across(line.axis).to > line.at })
-    and every patch in region.patches {
-      line.span.from <= patch.rect.along(line.axis).from
-        and patch.rect.along(line.axis).to <= line.span.to
-    }
+    and runs_past(line, region.patches)
 }
 
 // Where the roll's width runs out, in a region that's too wide for it.
 fn forced_seam(plan: Plan, region: Region) -> Line {
+  proved require every patch in region.patches { patch.area < plan.areas.size }
   proved require region.bounds().across(plan.pile.axis).length() > 1
   claim divides(result, region)
 

@@ -1,6 +1,6 @@
 // Each step of a flight is a piece of its own, which covers the tread and the riser below it.
 import ./geometry { Direction, Line, Rect, Span }
-import ./parts { Area, Flight, min_tread }
+import ./parts { Area, Flight, max_riser, min_tread, sheet }
 
 // Where a flight has a riser, counting from 0 at its lowest coordinate up to `flight.steps`.
 pub spec fn riser_at(rect: Rect, flight: Flight, number: Int) -> Int {
@@ -104,6 +104,8 @@ pub fn tucks(area: Area) -> List<Line> {
 
 // Adds the risers that hang from this part of a tread. The top step also takes the riser above it.
 pub fn with_risers(area: Area, part: Rect) -> Rect {
+  require sheet.holds(part)
+  claim part.grown(max_riser).holds(result)
   claim result.holds(part) and result == floor_and_risers(area, part)
 
   flight = area.flight() else return part

@@ -75,18 +75,14 @@ pub proof fn stays_in_its_pen(patches: [Patch], pen: Rect, barriers: [Line]) {
   prove is_all_or_none(patches, inside)
 }
 
-pub proof fn is_covered_once_layered(patches: [Patch], point: Point) {
+pub proof fn layers_mean_cover(patches: [Patch], point: Point) {
   claim (layers(patches, point) > 0) == any patch in patches { patch.rect.has(point) }
 }
 
 // A connected region is all on one side of a barrier that runs past both of its ends.
 pub proof fn keeps_to_one_side(patches: [Patch], barriers: [Line], line: Line) {
   require is_connected(patches, barriers + [line])
-  require every patch in patches {
-    not passes_through(line, patch)
-      and line.span.from <= patch.rect.along(line.axis).from
-      and patch.rect.along(line.axis).to <= line.span.to
-  }
+  require runs_past(line, patches) and every patch in patches { not passes_through(line, patch) }
 
   claim every a in patches {
     every b in patches {
