@@ -4,7 +4,7 @@ import ./geometry { Line, Point, Rect }
 import ./patches {
   Patch, Region, are_parts_of, floor_in, floor_of, keeps_to_one_side, layers_mean_cover, covers,
   fewer_barriers_still_connect, group, stays_in_its_pen, is_connected, layers, layers_in,
-  passes_through, runs_past, split,
+  passes_through, runs_past, split, takes_its_neighbors,
 }
 import ./parts { Area, max_riser }
 import ./plan { Plan }
@@ -39,6 +39,12 @@ pub fn fits_roll(plan: Plan, piece: Region) -> Bool {
   require every patch in piece.patches { patch.area < plan.areas.size }
 
   carpet_of(plan, piece).bounds.across(plan.pile.axis).length() <= plan.roll_width
+}
+
+pub spec fn can_be_cut(plan: Plan, region: Region) -> Bool {
+  (every patch in region.patches { patch.area < plan.areas.size })
+    and fits_roll(plan, region)
+    and has_room_past_edges(region, 2 * plan.trim)
 }
 
 // The patch is in its own area, and no barrier passes through it.
@@ -91,15 +97,18 @@ pub fn divide(plan: Plan) -> List<Region> {
     result.count(piece => covers(piece, point)) == Int(plan.has_floor(point))
   }
 
-  claim every piece in result {
-    fits_roll(plan, piece) and has_room_past_edges(piece, 2 * plan.trim)
-  }
+  claim every piece in result { can_be_cut(plan, piece) }
 
   claim every piece in result { is_one_part(plan, piece, barriers_in(plan)) }
   claim every piece in result {
     every area in plan.areas {
       keeps_to_one_step(area, piece) and misses_no_riser(plan, area, piece)
     }
+  }
+
+  // A seam is only forced on a sheet that can't be cut as it is.
+  claim every sheet in sheets(plan) {
+    if can_be_cut(plan, sheet) { result.has(sheet) }
   }
 
   pieces = fit_to_roll(plan, sheets(plan), barriers_in(plan))
@@ -135,6 +144,16 @@ pub fn sheets(plan: Plan) -> List<Region> {
   claim every point: Point { layers_in(result, point) == Int(plan.has_floor(point)) }
   claim every sheet in result { is_one_part(plan, sheet, barriers_in(plan)) }
 
+  // Floor that's open to a sheet is part of it.
+  claim every sheet in result {
+    every other in result {
+      takes_its_neighbors(sheet.patches, other.patches, barriers_in(plan))
+    }
+  }
+
+  claim never panics
+  claim terminates
+
   barriers = barriers_in(plan)
   var parts = whole_areas(plan)
   for index, barrier in barriers {
@@ -169,11 +188,12 @@ fn fit_to_roll(plan: Plan, regions: [Region], barriers: [Line]) -> List<Region> 
   proved require every region in regions { is_one_part(plan, region, barriers) }
   proved require every area in plan.areas { is_fenced(area, barriers) }
   claim every point: Point { layers_in(result, point) == layers_in(regions, point) }
-  claim every piece in result {
-    fits_roll(plan, piece) and has_room_past_edges(piece, 2 * plan.trim)
-  }
+  claim every piece in result { can_be_cut(plan, piece) }
 
   claim every piece in result { is_one_part(plan, piece, barriers) }
+  claim every region in regions {
+    if can_be_cut(plan, region) { result.has(region) }
+  }
 
   var fitted = List<Region>(), waiting = regions.reversed()
   while waiting.pop() is some(region) {
@@ -181,11 +201,13 @@ fn fit_to_roll(plan: Plan, regions: [Region], barriers: [Line]) -> List<Region> 
       layers_in(fitted, point) + layers_in(waiting, point) == layers_in(regions, point)
     }
 
+    invariant every other in regions {
+      if can_be_cut(plan, other) { fitted.has(other) or waiting.has(other) }
+    }
+
     invariant every other in waiting { is_one_part(plan, other, barriers) }
     invariant every piece in fitted { is_one_part(plan, piece, barriers) }
-    invariant every piece in fitted {
-      fits_roll(plan, piece) and has_room_past_edges(piece, 2 * plan.trim)
-    }
+    invariant every piece in fitted { can_be_cut(plan, piece) }
 
     // Each round either finishes some floor, or leaves the same floor in more regions.
     decreases 2 * floor_in(waiting) - waiting.size
@@ -208,9 +230,7 @@ fn forced_parts(plan: Plan, region: Region, barriers: [Line]) -> List<Region>? {
     parts.size >= 2 and floor_in(parts) == floor_of(region.patches)
   }
 
-  claim if result is none {
-    fits_roll(plan, region) and has_room_past_edges(region, 2 * plan.trim)
-  }
+  claim (result is none) == can_be_cut(plan, region)
 
   claim if result is some(parts) {
     every point: Point { layers_in(parts, point) == layers(region.patches, point) }

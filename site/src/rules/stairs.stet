@@ -91,6 +91,7 @@ pub spec fn is_fenced(area: Area, lines: [Line]) -> Bool {
 // The lines round and between the steps. Carpet is tucked in at these, so they aren't seams.
 pub fn tucks(area: Area) -> List<Line> {
   claim is_fenced(area, result)
+  claim every tuck in result { area.kind is :stairs(_) and area.rect.holds(tuck.rect()) }
 
   flight = area.flight() else return []
   axis = flight.down.axis
