@@ -38,7 +38,7 @@ pub spec fn can_part(region: Region, gap: Gap) -> Bool {
 }
 
 // Looks for two edges that face each other, and are less than `least` apart.
-pub fn narrow_gap(region: Region, least: Int) -> Gap? {
+pub fn narrow_gap(region: Region, least: Size) -> Gap? {
   claim if result is none { has_room_past_edges(region, least) }
   claim if result is some(gap) {
     is_narrow_gap(region, gap.line.axis, gap.near, gap.far, least) and can_part(region, gap)
@@ -51,12 +51,14 @@ pub fn narrow_gap(region: Region, least: Int) -> Gap? {
       }
     }
 
+    surroundings = near.rect.grown(least)
     for j, far in region.patches {
       invariant every b in region.patches[..j] {
         is_clear(region, near, b, :horizontal, least)
           and is_clear(region, near, b, :vertical, least)
       }
 
+      if not surroundings.overlaps(far.rect) { continue }
       if gap_between(region, near, far, :horizontal, least) is some(gap) { return gap }
       if gap_between(region, near, far, :vertical, least) is some(gap) { return gap }
     }

@@ -1,5 +1,5 @@
 // Finds the parts of a seam that people will walk on.
-import ./geometry { Line, Point, Rect, Span, are_separate, lies_in, merged }
+import ./geometry { Line, Rect, Span, are_separate, lies_in, merged }
 import ./parts { Walkway }
 import ./plan { Plan }
 
@@ -83,6 +83,13 @@ fn spans_within(line: Line, walkway: Walkway, width: Int) -> List<Span> {
 
   if not box.across(line.axis).surrounds(line.at) { return [] }
   near = line.span.shared_with(box.along(line.axis))
+  (start, leg) = (walkway.from.along(line.axis), walkway.to.minus(walkway.from))
+  (y, dx, dy) =
+    (2 * (line.at - walkway.from.across(line.axis)), leg.along(line.axis), leg.across(line.axis))
+  if is_far_to_one_side(2 * (near.from - start), 2 * (near.to - start), y, dx, dy, width) {
+    return []
+  }
+
   var spans = List<Span>()
   for along in near.from..near.to {
     invariant every span in spans { span.from < span.to <= along }
@@ -91,7 +98,7 @@ fn spans_within(line: Line, walkway: Walkway, width: Int) -> List<Span> {
         == (near.from <= earlier < along and is_in_walkway(walkway, width, line, earlier))
     }
 
-    if not is_walked_on(walkway, width, line, along) { continue }
+    if not is_near_leg(2 * (along - start) + 1, y, dx, dy, width) { continue }
     if spans.last()?.to == along {
       spans[spans.size - 1].to = along + 1
     } else {
@@ -102,12 +109,24 @@ fn spans_within(line: Line, walkway: Walkway, width: Int) -> List<Span> {
   spans
 }
 
-fn is_walked_on(walkway: Walkway, width: Int, line: Line, along: Int) -> Bool {
-  claim result == is_in_walkway(walkway, width, line, along)
+// A slanting walkway has a large box, and this saves trying each unit of most of the lines in it.
+fn is_far_to_one_side(from: Int, to: Int, y: Int, dx: Int, dy: Int, reach: Int) -> Bool {
+  require reach > 0
+  claim if result {
+    every x in from..to { not is_in_band(x, y, 2 * dx, 2 * dy, reach) }
+  }
 
-  (start, leg) = (walkway.from, walkway.to.minus(walkway.from))
-  (x, y) = (2 * (along - start.along(line.axis)) + 1, 2 * (line.at - start.across(line.axis)))
-  is_near_leg(x, y, leg.along(line.axis), leg.across(line.axis), width)
+  (first, last, limit) = (from * dy - y * dx, to * dy - y * dx, reach * (dx.abs() + dy.abs()))
+  prove every x in from..to {
+    if is_in_band(x, y, 2 * dx, 2 * dy, reach) {
+      min(first, last) <= limit and max(first, last) >= -limit
+    }
+  } by {
+    band_is_narrow(x, y, dx, dy, reach)
+    prove min(from * dy, to * dy) <= x * dy <= max(from * dy, to * dy)
+  }
+
+  min(first, last) > limit or max(first, last) < -limit
 }
 
 // The leg isn't doubled here, so that the longest one can't overflow.

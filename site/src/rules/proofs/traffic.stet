@@ -56,3 +56,30 @@ proof fn doubling_the_leg(x: Int, y: Int, dx: Int, dy: Int, reach: Int) {
   claim (x * (2 * dy) - y * (2 * dx)) * (x * (2 * dy) - y * (2 * dx)) == 4 * (aside * aside)
   claim reach * reach * ((2 * dx) * (2 * dx) + (2 * dy) * (2 * dy)) == 4 * (reach * reach * leg)
 }
+
+proof fn band_is_narrow(x: Int, y: Int, dx: Int, dy: Int, reach: Int) {
+  require reach > 0 and is_in_band(x, y, 2 * dx, 2 * dy, reach)
+
+  spec limit = reach * (dx.abs() + dy.abs())
+  claim -limit <= x * dy - y * dx <= limit
+
+  if x * x + y * y < reach * reach {
+    end_is_narrow(x, y, dx, dy, reach)
+  } else if (x - 2 * dx) * (x - 2 * dx) + (y - 2 * dy) * (y - 2 * dy) < reach * reach {
+    end_is_narrow(x - 2 * dx, y - 2 * dy, dx, dy, reach)
+  } else {
+    doubling_the_leg(x, y, dx, dy, reach)
+    prove (x * dy - y * dx) * (x * dy - y * dx) < reach * reach * (dx * dx + dy * dy)
+    prove reach * reach * (dx * dx + dy * dy) <= limit * limit
+    root_is_less(x * dy - y * dx, limit)
+  }
+}
+
+proof fn end_is_narrow(x: Int, y: Int, dx: Int, dy: Int, reach: Int) {
+  require reach > 0 and x * x + y * y < reach * reach
+  claim (x * dy - y * dx).abs() <= reach * (dx.abs() + dy.abs())
+
+  root_is_less(x, reach)
+  root_is_less(y, reach)
+  prove (x * dy).abs() <= reach * dy.abs() and (y * dx).abs() <= reach * dx.abs()
+}
