@@ -43,6 +43,16 @@ test "each step is listed with its riser" {
   ]
 }
 
+test "the roll shows each riser at the end of its step that's downstairs" {
+  tab = open_with(plan_of([room(0, 0, 36, 20, kind: staircase(2, :south))]))
+  expect tab.attribute(css("[data-cut=A1] .trim"), "d") == "M0 0H32V42H0Z"
+  expect tab.attribute(css("[data-cut=A1] .kept"), "d") == "M11 3H21V39H11Z"
+  expect tab.attribute(css("[data-cut=A2] .trim"), "d") == "M0 42H24V84H0Z"
+  expect tab.attribute(css("[data-cut=A2] .kept"), "d") == "M3 45H13V81H3Z"
+  tab.click(css("[data-pile=north]"))
+  expect tab.attribute(css("[data-cut=A2] .kept"), "d") == "M11 45H21V81H11Z"
+}
+
 test "pointing at a piece on the roll lights it on the floor and in the list" {
   tab = open_with(ell_and_closet)
   tab.hover(css("[data-cut=B]"))

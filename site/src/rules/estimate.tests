@@ -1,3 +1,5 @@
+import json
+import ./parts { Area }
 import ./sketches { Sketch, pin, plan_of, room, staircase, walkway }
 
 test "a closet comes out of a room's leftover only if it adds no length" {
@@ -48,4 +50,34 @@ test "a seam in one room doesn't change the shade of another" {
   whole = Estimate.of(plan_of(areas)).labels
   divided = Estimate.of(plan_of(areas, pins: [pin(:vertical, 50, 50)])).labels
   expect (whole.map(label => label.shade), divided.map(label => label.shade)) == ([0, 3], [0, 1, 3])
+}
+
+test "a file's seam that has no floor changes nothing" {
+  plan = plan_of([room(0, 0, 170, 100)], pins: [pin(:vertical, 77, 50), pin(:horizontal, 9, 50)])
+  without = plan_of([room(0, 0, 170, 100)], pins: [pin(:horizontal, 9, 50)])
+  for x in [0, 170, 500] {
+    saved = json.encode(plan).replace(`"x":77`, "\"x\":{x}")
+    expect Estimate.of(json.decode<Plan>(saved)).cutting == Estimate.of(without).cutting
+  }
+}
+
+test "a full plan with a thin wall at every door is cut a room at a time" {
+  var areas = List<Area>()
+  for (x, y) in List.filled_by(36, at => (at % 6 * 104, at / 6 * 104)) {
+    areas.push(room(x, y, 100, 100))
+    if x < 500 { areas.push(room(x + 100, y + 20, 4, 30, kind: :doorway)) }
+    if y < 500 { areas.push(room(x + 20, y + 100, 30, 4, kind: :doorway)) }
+  }
+
+  // These all go through the first row's five doors.
+  var plan = plan_of(areas, walkways: List.filled(100, walkway(50, 35, 570, 35)))
+
+  // On a wider roll, the doorways' stubs could be nested side by side.
+  plan.roll_width = 110
+  estimate = Estimate.of(plan)
+  expect (estimate.labels.size, estimate.seams.size, estimate.seam_length()) == (36, 60, 60 * 30)
+  expect (estimate.crossings.size, estimate.busy_length()) == (5, 5 * 30)
+
+  // Each column of rooms takes its floor, its five doorways and its trim.
+  expect estimate.length() == 6 * (6 * 100 + 5 * 4 + 6 * 6)
 }

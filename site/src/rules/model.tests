@@ -208,3 +208,25 @@ test "each cut is just large enough for its floor, risers and trim, and the orde
 
   expect (estimate.length(), estimate.floor_area()) == (end, floor_of(plan).size)
 }
+
+test "a piece is a leftover just when larger ones, other than steps, take all of its length" (
+  seed: u32,
+) {
+  set_time_limit(120s)
+  plan = rough_plan(seed)
+  estimate = Estimate.of(plan)
+  cuts = estimate.cutting.roll.shapes.map(shape => shape.bounds)
+  for index, cut in cuts {
+    hosts = List.filled_by(cuts.size, other => other).filter(other => {
+      corner = estimate.cutting.pieces[other].region.patches[0].rect
+      cuts[other].area() > cut.area()
+        and not plan.areas.any(area => area.flight() is not none and area.rect.holds(corner))
+    })
+
+    inches = List.filled_by(cut.width(), inch => cut.left + inch)
+    host = estimate.leftover_of(index)
+    expect (host is not none)
+      == inches.all(x => hosts.any(it => cuts[it].left <= x < cuts[it].right))
+    if host is some(found) { expect hosts.has(found) }
+  }
+}

@@ -1,5 +1,5 @@
 import json
-import ./sketches { pin, plan_of, rect, room, staircase }
+import ./sketches { pin, plan_of, rect, room, staircase, walkway }
 
 test "areas may touch, but not overlap" {
   var plan = plan_of([room(0, 0, 100, 100), room(100, 0, 50, 50)])
@@ -36,6 +36,13 @@ test "a seam stays put as its room is resized, and goes with its floor" {
 test "a full plan takes no more" {
   var plan = plan_of(List.filled_by(max_parts, i => room(i * 10, 0, 10, 10)))
   expect plan.add_area(room(0, 50, 10, 10)) fails Refusal.plan_full
+  for _ in 0..100 {
+    plan.add_pin(pin(:vertical, 5, 5))
+    plan.add_walkway(walkway(0, 0, 9, 9))
+  }
+
+  expect plan.add_pin(pin(:vertical, 5, 5)) fails Refusal.plan_full
+  expect plan.add_walkway(walkway(0, 0, 9, 9)) fails Refusal.plan_full
 }
 
 test "a plan reads back, unless its rooms overlap" {
@@ -43,6 +50,23 @@ test "a plan reads back, unless its rooms overlap" {
   saved = json.encode(plan)
   expect json.try_decode<Plan>(saved) == plan
   expect json.try_decode<Plan>(saved.replace(`"left":120`, `"left":99`)) is none
+}
+
+// The proofs rest on these limits. Past some of them, no strip of a step would fit the roll.
+test "a plan that's past a limit can't be opened" {
+  saved = json.encode(plan_of([room(0, 0, 40, 100, kind: staircase(9, :north))]))
+  for (good, bad) in [
+    (`"roll_width":144`, `"roll_width":71`),
+    (`"trim":3`, `"trim":21`),
+    (`"trim":3`, `"trim":-1`),
+    (`"riser":8`, `"riser":31`),
+    (`"steps":9`, `"steps":0`),
+    (`"steps":9`, `"steps":26`),
+    (`"right":40`, `"right":1`),
+    (`"right":40`, `"right":2401`),
+  ] {
+    expect json.try_decode<Plan>(saved.replace(good, bad)) is none
+  }
 }
 
 test "a seam that still crosses a shortened room is kept, wherever it was pinned" {
