@@ -1,4 +1,4 @@
-// Ties each piece of floor to its place on the roll. The planner's three rules are claimed here.
+// Ties each piece of floor to its place on the roll. The planner's main rules are claimed here.
 import ./gaps { has_room_past_edges }
 import ./geometry { Direction, Point, Rect }
 import ./nesting

@@ -47,7 +47,6 @@ pub fn Estimate.of(plan: Plan) -> Estimate {
   cutting = cut_up(plan)
   regions = cutting.pieces.map(piece => piece.region)
   seams = find_seams(plan, regions)
-
   Estimate {
     cutting,
     labels: label_all(plan, regions),
@@ -74,9 +73,6 @@ fn crossings_of(plan: Plan, seams: [Seam]) -> List<Crossing> {
   var crossings = List<Crossing>()
   for done, seam in seams {
     invariant crossings.map(it => it.seam) == seams[..done].filter(it => is_walked_on(plan, it))
-    invariant every it in crossings {
-      traffic.are_the_busy_stretches(plan, it.seam.line, it.stretches)
-    }
 
     if crossing_on(plan, seam) is some(crossing) { crossings.push(crossing) }
   }

@@ -2,8 +2,8 @@
 // would have lain under that wall. If the wall is too thin for that, the piece has to be divided.
 import ./geometry { Axis, Line, Point, Span }
 import ./patches {
-  Patch, Region, are_parts_of, floor_in, floor_of, covers, group, is_connected, layers, layers_in,
-  split, keeps_to_one_side, runs_past, layers_mean_cover,
+  Patch, Region, are_parts_of, covers, floor_in, floor_of, group, is_connected, keeps_to_one_side,
+  layers, layers_in, layers_mean_cover, runs_past, split,
 }
 
 part proofs/gaps
@@ -74,16 +74,6 @@ fn gap_between(region: Region, near: Patch, far: Patch, axis: Axis, least: Int) 
     is_narrow_gap(region, gap.line.axis, gap.near, gap.far, least) and can_part(region, gap)
   }
 
-  prove every a: Point {
-    every b: Point {
-      if near.rect.has(a) and far.rect.has(b) and is_narrow_gap(region, axis, a, b, least) {
-        a.across(axis) + 1 == near.rect.across(axis).to
-          and far.rect.across(axis).from > near.rect.across(axis).to
-          and not covers(region, Point.on(axis, a.along(axis), near.rect.across(axis).to))
-      }
-    }
-  }
-
   between = Span { from: near.rect.across(axis).to, to: far.rect.across(axis).from }
   if not 0 < between.length() < least { return none }
   facing = near.rect.along(axis).shared_with(far.rect.along(axis))
@@ -104,9 +94,6 @@ fn first_bare(region: Region, line: Line) -> Int? {
 
   var along = line.span.from
   while along < line.span.to {
-    invariant along >= line.span.from
-    invariant covers_beside(region, line, along)
-
     point = Point.on(line.axis, along, line.at)
     patch = region.patches.first_where(patch => patch.rect.has(point)) else return along
     along = patch.rect.along(line.axis).to
@@ -126,11 +113,8 @@ pub fn part_at(region: Region, gap: Gap, barriers: [Line]) -> List<Region> {
 
   claim floor_in(result) == floor_of(region.patches) and result.size >= 2
 
-  proof layers_mean_cover(region.patches, gap.near)
-  proof layers_mean_cover(region.patches, gap.far)
   (near, rest) = set_apart(split(region.patches, gap.line), barriers + [gap.line], gap.near)
   proof keeps_to_one_side(near.patches, barriers, gap.line)
-  proof layers_mean_cover(near.patches, gap.far)
   (far, others) = set_apart(rest, barriers, gap.far)
   group(near.patches + others, barriers) + [far]
 }

@@ -80,13 +80,8 @@ pub fn merged(spans: [Span]) -> List<Span> {
   in_order = spans.sorted_by(span => span.from)
   for done, span in in_order {
     invariant every at: Int { lies_in(runs, at) == lies_in(in_order[..done], at) }
-    invariant are_separate(runs)
     invariant every run in runs {
       any other in in_order[..done] { other.from == run.from and other.to <= run.to }
-    }
-
-    invariant every run in runs {
-      any other in in_order[..done] { other.to == run.to }
     }
 
     if runs.last() is some(last) and span.from <= last.to {

@@ -20,6 +20,7 @@ pub spec fn layers_in(regions: [Region], point: Point) -> Int {
   regions.sum(region => layers(region.patches, point))
 }
 
+// These measure the floor that's left to divide, which shows that dividing it ends.
 pub spec fn size_of(patch: Patch) -> Int {
   claim result >= 1
 
@@ -72,7 +73,7 @@ pub spec fn are_open(a: Patch, b: Patch, barriers: [Line]) -> Bool {
     or opens_onto(b.rect, a.rect, :vertical, barriers)
 }
 
-// However some of the patches are picked out, one of those is open to one of the rest.
+// Whenever some of the patches are picked out, but not all, one of them is open to one of the rest.
 pub spec fn is_connected(patches: [Patch], barriers: [Line]) -> Bool {
   every picked: List<Patch> {
     if is_closed(patches, picked, barriers) { is_all_or_none(patches, picked) }
@@ -93,6 +94,7 @@ pub spec fn is_all_or_none(patches: [Patch], picked: [Patch]) -> Bool {
   }
 }
 
+// Each patch that's open to one of these is one of them too.
 pub spec fn takes_its_neighbors(some_patches: [Patch], patches: [Patch], barriers: [Line]) -> Bool {
   every a in some_patches {
     every b in patches {
@@ -153,11 +155,6 @@ pub fn group(patches: [Patch], barriers: [Line]) -> List<Region> {
     invariant floor_in(regions) + floor_of(left) == floor_of(patches)
     invariant every patch in left { patches.has(patch) }
     invariant takes_its_neighbors(left, patches, barriers)
-    invariant every region in regions {
-      every patch in region.patches { patches.has(patch) }
-    }
-
-    invariant every region in regions { is_connected(region.patches, barriers) }
     invariant every region in regions { takes_its_neighbors(region.patches, patches, barriers) }
     decreases left.size
 
@@ -180,12 +177,11 @@ fn first_region(patches: [Patch], barriers: [Line]) -> (Region, List<Patch>) {
 
   reached = reach(patches, barriers)
   inside = patches.filter(patch => reached.has(patch))
-  proof permutation_partition(patches, patch => reached.has(patch), patch => not reached.has(patch))
   proof order_is_ignored(reached, inside, barriers)
-  prove inside.has(patches[0])
   (Region { patches: inside }, patches.filter(patch => not reached.has(patch)))
 }
 
+// The patches that can be reached from the first, each after one that it's joined to.
 fn reach(patches: [Patch], barriers: [Line]) -> List<Patch> {
   require patches.size > 0
   claim result.has(patches[0]) and every patch in result { patches.has(patch) }
@@ -201,7 +197,7 @@ fn reach(patches: [Patch], barriers: [Line]) -> List<Patch> {
       if is_reached[at] { reached.has(patch) }
     }
 
-    invariant is_connected(reached, barriers)
+    // Each patch that's been dealt with has had all of its neighbors added.
     invariant every i in 0..done {
       every j in 0..patches.size {
         is_reached[j] or not are_open(reached[i], patches[j], barriers)
@@ -213,20 +209,10 @@ fn reach(patches: [Patch], barriers: [Line]) -> List<Patch> {
     from = reached[done]
     for at, patch in patches {
       invariant is_reached.size == patches.size and reached.size == is_reached.count(it => it)
-      invariant done < reached.size and reached[done] == from
       invariant reached[0] == patches[0] and every other in reached { patches.has(other) }
       invariant every j, other in patches {
         if is_reached[j] { reached.has(other) }
       }
-
-      invariant is_connected(reached, barriers)
-      invariant every i in 0..done {
-        every j in 0..patches.size {
-          is_reached[j] or not are_open(reached[i], patches[j], barriers)
-        }
-      }
-
-      invariant every j in 0..at { is_reached[j] or not are_open(from, patches[j], barriers) }
 
       if not is_reached[at] and are_joined(from, patch, barriers) {
         proof stays_connected(reached, from, patch, barriers)

@@ -2,9 +2,9 @@
 import ./gaps { has_room_past_edges }
 import ./geometry { Line, Point, Rect }
 import ./patches {
-  Patch, Region, are_parts_of, floor_in, floor_of, keeps_to_one_side, layers_mean_cover, covers,
-  fewer_barriers_still_connect, group, stays_in_its_pen, is_connected, layers, layers_in,
-  passes_through, runs_past, split, takes_its_neighbors,
+  Patch, Region, are_parts_of, covers, fewer_barriers_still_connect, floor_in, floor_of, group,
+  is_connected, keeps_to_one_side, layers, layers_in, layers_mean_cover, passes_through, runs_past,
+  split, stays_in_its_pen, takes_its_neighbors,
 }
 import ./parts { Area, max_riser }
 import ./plan { Plan }
@@ -158,7 +158,6 @@ pub fn sheets(plan: Plan) -> List<Region> {
   var parts = whole_areas(plan)
   for index, barrier in barriers {
     invariant every part in parts { is_in_place(plan, part, barriers[..index]) }
-    invariant every point: Point { layers(parts, point) == Int(plan.has_floor(point)) }
 
     parts = split(parts, barrier)
   }

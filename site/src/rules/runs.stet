@@ -90,12 +90,6 @@ fn floor_through(plan: Plan, pin: Pin, at: Int) -> Span {
     lies_in(stretches, along) == is_floor_at(plan, pin.axis, along, at)
   }
 
-  prove every span in stretches {
-    if span.has(start) {
-      not lies_in(stretches, span.from - 1) and not lies_in(stretches, span.to)
-    }
-  }
-
   stretches.first_where(span => span.has(start)) else Span { from: start, to: start }
 }
 
@@ -113,16 +107,10 @@ pub fn pinned_runs(plan: Plan) -> List<Line> {
   var runs = plan.pins.map(pin => run_from(plan, pin, stops))
   is_first = runs.map(run => is_in_doorway(plan, run))
   for index, run in runs {
-    invariant every tuck in tucks_in(plan) { stops.has(tuck) }
-    invariant every stop in stops {
-      tucks_in(plan).has(stop) or any at in 0..runs.size { is_first[at] and runs[at] == stop }
-    }
-
     if is_first[index] { stops.push(run) }
   }
 
   for index, pin in plan.pins {
-    invariant runs.size == plan.pins.size
     invariant every stop in stops {
       tucks_in(plan).has(stop)
         or any at in 0..runs.size { (is_first[at] or at < index) and runs[at] == stop }

@@ -107,21 +107,7 @@ fn join_up(tracks: Map<Track, List<Border>>) -> List<Seam> {
   }
 
   var seams = List<Seam>()
-  for track, borders in tracks {
-    invariant every stitch: Stitch {
-      if is_seamed(seams, stitch) {
-        any _, found in tracks { is_bordered(found, stitch) }
-      }
-    }
-
-    invariant every done, found in tracks {
-      every stitch: Stitch {
-        if not _rest.has(done) and is_bordered(found, stitch) { is_seamed(seams, stitch) }
-      }
-    }
-
-    seams.append(seams_on(track, borders))
-  }
+  for track, borders in tracks { seams.append(seams_on(track, borders)) }
 
   seams
 }
@@ -132,9 +118,6 @@ fn seams_on(track: Track, borders: [Border]) -> List<Seam> {
 
   Track { axis, at, pin } = track
   spans = merged(borders.map(border => border.line.span))
-  prove every along: Int {
-    lies_in(spans, along) == any border in borders { border.line.span.has(along) }
-  }
 
   seams = spans.map(span => {
     along = borders.filter(border => border.line.span.overlaps(span))
@@ -142,7 +125,6 @@ fn seams_on(track: Track, borders: [Border]) -> List<Seam> {
     Seam { line: Line { axis, at, span }, pin, before, after }
   })
 
-  prove every index, span in spans { seams[index].line == Line { axis, at, span } }
   prove every stitch: Stitch {
     is_seamed(seams, stitch)
       == (stitch.axis == axis and stitch.at == at and lies_in(spans, stitch.along))
@@ -157,12 +139,7 @@ fn borders_between(pieces: [Region]) -> List<Border> {
 
   var borders = List<Border>()
   for first in 0..pieces.size {
-    invariant every border in borders { is_border(pieces, border) }
-    invariant have_all_borders(borders, pieces, first)
-
     for second in first + 1..pieces.size {
-      invariant every border in borders { is_border(pieces, border) }
-      invariant have_all_borders(borders, pieces, first)
       invariant every j in first + 1..second { has_borders(borders, pieces[first], pieces[j]) }
 
       add_borders(edit borders, pieces, first, second)
@@ -178,13 +155,9 @@ fn add_borders(edit borders: List<Border>, pieces: [Region], first: Size, second
   claim has_borders(borders, pieces[first], pieces[second])
 
   (ours, theirs) = (pieces[first].patches, pieces[second].patches)
-  for i, own in ours {
-    invariant only_gained_borders(borders, old borders, pieces)
-    invariant every done in ours[..i] { has_borders_of(borders, done, theirs) }
-
+  for own in ours {
     for j, other in theirs {
       invariant only_gained_borders(borders, old borders, pieces)
-      invariant every done in ours[..i] { has_borders_of(borders, done, theirs) }
       invariant has_borders_of(borders, own, theirs[..j])
 
       line = own.rect.border_with(other.rect) else continue

@@ -22,7 +22,8 @@ pub spec fn tread(area: Area, flight: Flight, step: Int) -> Rect {
   })
 }
 
-// So a flight has one more riser than it has steps, and no two are in the same place.
+// The treads have no gap between them, and none is too shallow. So a flight has one more riser than
+// it has steps, and no two are in the same place.
 pub proof fn treads_fill_the_flight(area: Area, flight: Flight, step: Int) {
   require area.kind == :stairs(flight) and 0 <= step < flight.steps
 
@@ -40,13 +41,6 @@ pub proof fn end_treads_are_deep(area: Area, flight: Flight) {
   spec run = area.rect.along(flight.down.axis)
   claim not has_riser_at(area.rect, flight, run.from + 1)
     and not has_riser_at(area.rect, flight, run.to - 1)
-
-  prove every step in 0..flight.steps {
-    riser_at(area.rect, flight, step + 1) > run.from + 1
-      and riser_at(area.rect, flight, step) < run.to - 1
-  } by {
-    treads_fill_the_flight(area, flight, step)
-  }
 }
 
 // This part of an area, with any riser that's at its lower edge, or at the top of the flight.

@@ -123,7 +123,6 @@ fn is_far_to_one_side(from: Int, to: Int, y: Int, dx: Int, dy: Int, reach: Int) 
     }
   } by {
     band_is_narrow(x, y, dx, dy, reach)
-    prove min(from * dy, to * dy) <= x * dy <= max(from * dy, to * dy)
   }
 
   min(first, last) > limit or max(first, last) < -limit
@@ -135,7 +134,6 @@ fn is_near_leg(x: Int, y: Int, dx: Int, dy: Int, reach: Int) -> Bool {
 
   if is_near(x, y, reach) or is_near(x - 2 * dx, y - 2 * dy, reach) { return true }
   (forward, aside, leg_squared) = (x * dx + y * dy, x * dy - y * dx, dx * dx + dy * dy)
-  proof doubling_the_leg(x, y, dx, dy, reach)
   0 < forward < 2 * leg_squared and aside * aside < reach * reach * leg_squared
 }
 

@@ -3,13 +3,6 @@ part of patches
 proof fn stays_connected(patches: [Patch], from: Patch, added: Patch, barriers: [Line]) {
   require is_connected(patches, barriers) and patches.has(from) and are_open(from, added, barriers)
   claim is_connected(patches + [added], barriers)
-
-  prove every picked: List<Patch> {
-    if is_closed(patches + [added], picked, barriers) { is_all_or_none(patches + [added], picked) }
-  } by {
-    prove is_closed(patches, picked, barriers)
-    prove picked.has(from) == picked.has(added)
-  }
 }
 
 proof fn order_is_ignored(a: [Patch], b: [Patch], barriers: [Line]) {
@@ -17,23 +10,11 @@ proof fn order_is_ignored(a: [Patch], b: [Patch], barriers: [Line]) {
   require every patch in a { b.has(patch) }
   require every patch in b { a.has(patch) }
   claim is_connected(b, barriers)
-
-  prove every picked: List<Patch> {
-    if is_closed(b, picked, barriers) { is_all_or_none(b, picked) }
-  } by {
-    prove is_closed(a, picked, barriers)
-  }
 }
 
 pub proof fn fewer_barriers_still_connect(patches: [Patch], barriers: [Line], extra: Line) {
   require is_connected(patches, barriers + [extra])
   claim is_connected(patches, barriers)
-
-  prove every picked: List<Patch> {
-    if is_closed(patches, picked, barriers) { is_all_or_none(patches, picked) }
-  } by {
-    prove is_closed(patches, picked, barriers + [extra])
-  }
 }
 
 // A barrier runs all along this side of the rectangle.
@@ -63,15 +44,7 @@ pub proof fn stays_in_its_pen(patches: [Patch], pen: Rect, barriers: [Line]) {
     }
   }
 
-  prove every patch in patches { pen.overlaps(patch.rect) == pen.holds(patch.rect) }
-  prove every a in patches {
-    every b in patches {
-      if are_open(a, b, barriers) and pen.holds(a.rect) { pen.overlaps(b.rect) }
-    }
-  }
-
   inside = patches.filter(patch => pen.holds(patch.rect))
-  prove is_closed(patches, inside, barriers)
   prove is_all_or_none(patches, inside)
 }
 
@@ -91,7 +64,5 @@ pub proof fn keeps_to_one_side(patches: [Patch], barriers: [Line], line: Line) {
   }
 
   before = patches.filter(patch => patch.rect.across(line.axis).to <= line.at)
-  prove (barriers + [line])[barriers.size] == line
   prove is_closed(patches, before, barriers + [line])
-  prove is_all_or_none(patches, before)
 }

@@ -23,7 +23,6 @@ proof fn steps_are_apart(plan: Plan, region: Region, area: Area, barriers: [Line
       }
     }
   } by {
-    stairs.treads_fill_the_flight(area, flight, step)
     stays_in_its_pen(region.patches, stairs.tread(area, flight, step), barriers)
   }
 }

@@ -60,11 +60,6 @@ proof fn borders_are_meetings(pieces: [Region], tucks: [Line], borders: [Border]
   }
 
   claim if is_bordered(borders, stitch) { pieces_meet_at(pieces, tucks, stitch) }
-
-  border = borders.first_where(it => is_on(it.line, stitch)) else return
-  prove any before in pieces[border.before].patches {
-    any after in pieces[border.after].patches { meet_at(before, after, tucks, stitch) }
-  }
 }
 
 proof fn meetings_are_borders(
@@ -77,23 +72,4 @@ proof fn meetings_are_borders(
   require have_all_borders(all, pieces, pieces.size)
   require every border in all { is_tucked(tucks, border.line) or borders.has(border) }
   claim if pieces_meet_at(pieces, tucks, stitch) { is_bordered(borders, stitch) }
-
-  prove every i in 0..pieces.size {
-    every j in 0..pieces.size {
-      every before in pieces[i].patches {
-        every after in pieces[j].patches {
-          if i != j and meet_at(before, after, tucks, stitch) { is_bordered(borders, stitch) }
-        }
-      }
-    }
-  } by {
-    if i != j and meet_at(before, after, tucks, stitch) {
-      span = before.rect.along(stitch.axis).shared_with(after.rect.along(stitch.axis))
-      line = Line { axis: stitch.axis, at: stitch.at, span }
-      prove before.rect.border_with(after.rect) == line
-        and after.rect.border_with(before.rect) == line
-      prove has_borders(all, pieces[min(i, j)], pieces[max(i, j)])
-      prove any border in all { border.line == line }
-    }
-  }
 }

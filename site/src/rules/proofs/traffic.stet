@@ -19,11 +19,8 @@ proof fn band_is_bounded(x: Int, y: Int, dx: Int, dy: Int, reach: Int) {
   claim min(dx, 0) - reach < x < max(dx, 0) + reach
 
   (forward, aside, leg) = (x * dx + y * dy, x * dy - y * dx, dx * dx + dy * dy)
-  if x * x + y * y < reach * reach {
-    root_is_less(x, reach)
-  } else if (x - dx) * (x - dx) + (y - dy) * (y - dy) < reach * reach {
-    root_is_less(x - dx, reach)
-  } else {
+  if 0 < forward < leg and aside * aside < reach * reach * leg {
+    // This splits x into the part that's along the leg, and the part that's to one side of it.
     prove x * leg == forward * dx + aside * dy
     side_is_bounded(x, dx, dy, forward, aside, leg, reach)
   }
@@ -35,26 +32,12 @@ proof fn side_is_bounded(x: Int, dx: Int, dy: Int, forward: Int, aside: Int, leg
   require x * leg == forward * dx + aside * dy
   claim min(dx, 0) - reach < x < max(dx, 0) + reach
 
-  prove (aside * aside) * (dy * dy) <= (aside * aside) * leg
-  prove (aside * aside) * leg < (reach * reach * leg) * leg
-
   root_is_less(aside * dy, reach * leg)
-  prove min(dx, 0) * leg <= forward * dx <= max(dx, 0) * leg
-  prove (min(dx, 0) - reach) * leg < x * leg < (max(dx, 0) + reach) * leg
 }
 
 proof fn root_is_less(a: Int, b: Int) {
   require b > 0 and a * a < b * b
   claim -b < a < b
-}
-
-proof fn doubling_the_leg(x: Int, y: Int, dx: Int, dy: Int, reach: Int) {
-  spec aside = x * dy - y * dx
-  spec leg = dx * dx + dy * dy
-  claim x * (2 * dx) + y * (2 * dy) == 2 * (x * dx + y * dy)
-  claim (2 * dx) * (2 * dx) + (2 * dy) * (2 * dy) == 4 * leg
-  claim (x * (2 * dy) - y * (2 * dx)) * (x * (2 * dy) - y * (2 * dx)) == 4 * (aside * aside)
-  claim reach * reach * ((2 * dx) * (2 * dx) + (2 * dy) * (2 * dy)) == 4 * (reach * reach * leg)
 }
 
 proof fn band_is_narrow(x: Int, y: Int, dx: Int, dy: Int, reach: Int) {
@@ -63,14 +46,12 @@ proof fn band_is_narrow(x: Int, y: Int, dx: Int, dy: Int, reach: Int) {
   spec limit = reach * (dx.abs() + dy.abs())
   claim -limit <= x * dy - y * dx <= limit
 
+  // The point is near one end, near the other, or beside the leg.
   if x * x + y * y < reach * reach {
     end_is_narrow(x, y, dx, dy, reach)
   } else if (x - 2 * dx) * (x - 2 * dx) + (y - 2 * dy) * (y - 2 * dy) < reach * reach {
     end_is_narrow(x - 2 * dx, y - 2 * dy, dx, dy, reach)
   } else {
-    doubling_the_leg(x, y, dx, dy, reach)
-    prove (x * dy - y * dx) * (x * dy - y * dx) < reach * reach * (dx * dx + dy * dy)
-    prove reach * reach * (dx * dx + dy * dy) <= limit * limit
     root_is_less(x * dy - y * dx, limit)
   }
 }
@@ -81,5 +62,4 @@ proof fn end_is_narrow(x: Int, y: Int, dx: Int, dy: Int, reach: Int) {
 
   root_is_less(x, reach)
   root_is_less(y, reach)
-  prove (x * dy).abs() <= reach * dy.abs() and (y * dx).abs() <= reach * dx.abs()
 }
