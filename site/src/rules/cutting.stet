@@ -4,8 +4,8 @@ import ./geometry { Direction, Point, Rect }
 import ./nesting
 import ./patches { Region, covers }
 import ./pieces {
-  barriers_in, carpet_of, divide, fits_roll, is_one_part, keeps_to_one_step, misses_no_riser,
-  needed_for,
+  barriers_in, can_be_cut, carpet_of, divide, fits_roll, is_one_part, keeps_to_one_step,
+  misses_no_riser, needed_for, sheets,
 }
 import ./plan { Plan }
 import ./roll { Roll, Shape }
@@ -50,6 +50,13 @@ pub fn cut_up(plan: Plan) -> Cutting {
 
   // Two edges of one piece that face each other have room between them for the trim of both.
   claim every piece in result.pieces { has_room_past_edges(piece.region, 2 * plan.trim) }
+
+  // Floor that can be cut whole, between the seams that were drawn, gets no seam forced on it.
+  claim every sheet in sheets(plan) {
+    if can_be_cut(plan, sheet) {
+      any piece in result.pieces { piece.region == sheet }
+    }
+  }
 
   // No two pieces overlap on the roll, even with their risers and allowances.
   claim every i, a in result.pieces {
