@@ -53,9 +53,28 @@ These are proved for every plan, on `cut_up` in site/src/rules/cutting.stet:
 - **The pile runs one way.** Every piece comes off the roll so that its pile points the way that was
   chosen, so pieces that meet at a seam always match, even when turning one would save carpet.
 - **Every patch of floor belongs to exactly one piece,** and no piece covers anything but floor.
-- **No two pieces overlap on the roll,** trim included.
-- **The order is never short of a piece.** Each one, with its trim on every edge, lies within the
-  roll's width and the length to order.
+- **A piece is never empty, and is in one part,** which holds together without crossing a seam.
+- **A piece that's on a step is on that tread alone,** and takes any riser that it reaches.
+- **No two pieces overlap on the roll,** risers and trim included.
+- **The order is never short of a piece.** Each one, with its risers and its trim on every edge, lies
+  within the roll's width and the length to order. Nothing is ordered past the last piece.
+- **A thin wall takes no trim away.** Where two edges of one piece face each other, there's carpet
+  between them for the trim of both. Only at an inside corner do two edges share any.
+- **Floor that can be cut whole gets no dashed seam.** That's floor, between the seams that were
+  drawn, which fits the roll and has room for its trim.
+
+The page reads `Estimate.of`, in site/src/rules/estimate.stet, and can't change what that gives. It's
+proved to have `cut_up`'s pieces and roll, and these too:
+
+- **The roll's shapes are the pieces' carpet,** and each size for the cut list is the smallest
+  rectangle round one.
+- **There's a seam wherever two pieces meet,** apart from at the edges of steps, and nowhere else.
+- **Each seam that's in a walkway is listed once,** with just the stretches that are in one.
+- **The calculation always ends.** That doesn't say how soon, and it slows sharply with many thousands
+  of pieces.
+
+On `pinned_runs` in site/src/rules/runs.stet, it's proved that a drawn seam goes through the point
+where it was placed, has floor on both sides, and only ends at a wall, stairs or another seam.
 
 It's also proved that no edit can make two areas overlap. A plan that's opened is checked for that.
 
@@ -66,17 +85,22 @@ These are proved on `set_length` in site/src/editing/area_edits.stet:
 - **A typed size moves one side,** which gives the area that size, and moves no other area. If it's
   refused, the plan is unchanged.
 
-The proofs are about calculations that finish without a panic. That they do is only tested.
+It's proved that dividing the floor into pieces never panics. The other proofs are about calculations
+that finish without a panic, and that they do is only tested. No proof covers what a view draws.
 
-These are only tested, by cases worked out by hand and, for the first four, on generated input:
+These are only tested, by cases worked out by hand and, for the first six, on generated input:
 
-- That the pieces are divided where the seams were put, and that the seams shown are where they meet.
-- The nesting. It keeps the best of six orders, so a shorter layout may exist. A proved check accepts
-  each of its placements, so a fault there could waste carpet but couldn't overlap two pieces.
+- Which seam stops at which, which seams are shown as dashed, the pieces that are named on each side,
+  and the seams' total length. These are compared with a model that goes an inch at a time.
+- The nesting. It keeps the best of six orders, so a shorter layout may exist. Each of its placements
+  is checked as it's laid, and the check is proved, so a fault there could waste carpet but couldn't
+  overlap two pieces.
+- Which pieces count as leftovers, and that each piece has a name of its own.
 - Drawing, snapping and dragging, and the chart of other places for a seam.
 - Which side a typed size moves, and that it's refused only when neither side can be used.
-- That nothing is ordered past the last piece, the risers that are added to steps, which seams are in
-  traffic, and which pieces count as leftovers.
+- That a length reads back as it's written.
+- Where a dashed seam goes, and how many there are. The width of a walkway, the order of the seams in
+  traffic, and which of them are under a door.
 - That what's typed is taken or refused with a reason, by finger as by mouse. Fingers are simulated.
 - Everything that the page draws and says, with undo, saving and files.
 
@@ -86,6 +110,12 @@ These are only tested, by cases worked out by hand and, for the first four, on g
   warns, and doesn't turn the steps.
 - Each step is one piece, for its tread and the riser below, and the top step also takes the riser
   above. Carpet is tucked in round the steps, so those joins aren't counted as seams.
+- A piece that would lie on both sides of a wall thinner than twice the trim is divided, and isn't
+  cut short of trim. The seam follows the middle of the wall, through each opening that joins the two
+  sides, and can run across the pile. Any slot or notch that narrow is treated in the same way. The
+  usual wall and trim leave just enough room, and less trim does away with such a seam.
+- A seam that the carpet can get round, as in a ring of rooms, divides nothing and isn't cut.
+- An inch or centimeter of seam is in a walkway if its middle is inside, and not just on the edge.
 - Lengths are whole inches or centimeters, and a plan keeps the units that it began with.
 - A walkway is 2' 6" or 80 cm wide.
 - Walls and seams are square to each other, and flights are straight. Nothing is allowed for
@@ -95,8 +125,8 @@ These are only tested, by cases worked out by hand and, for the first four, on g
 ## The code
 
 In site/src, **rules/** turns a plan into an estimate, and **editing/** says what each gesture does
-to a plan. Neither has vars or views. **state/** holds the plan, the pointer and the camera, and
-**views/** draws them. The page tests are beside app.stet.
+to a plan. Neither has vars or views, and rules/proofs/ has the lemmas. **state/** holds the plan,
+the pointer and the camera, and **views/** draws them. The page tests are beside app.stet.
 
 The page uses Stet's look, icons, data table, dialog, menus, toasts, tooltips, shortcuts, file
 button, gestures and undo. It leaves out extra/zoomable, which is for a picture with edges, where the
