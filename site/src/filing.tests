@@ -21,6 +21,16 @@ test "a new plan can be in meters, and Undo brings back the old one, in view" {
   expect (seams(tab), order_length(tab)) == (["M660 600L660 720"], "21'")
 }
 
+test "a plan that an example replaced can be brought back after a reload" {
+  tab = open_with(den)
+  tab.click("New")
+  tab.click("Example: apartment, in meters")
+  tab.reload()
+  tab.click("New")
+  tab.click("Bring back “Room at 600,600”, 1 area")
+  expect (areas(tab), seams(tab)) == (["M600 600H780V720H600Z"], ["M690 600L690 720"])
+}
+
 test "a plan that's downloaded opens in another browser" {
   tab = open_with(den)
   tab.click("Download")
