@@ -1,5 +1,7 @@
-import test_tabs { css, open_blank_tab, open_tab, role }
+import json
+import test_tabs { BrowserTab, css, open_blank_tab, open_tab, role }
 import ./driving { areas, cut_list, drag, open_with, order_length, seams }
+import ./rules/plan { Plan }
 import ./rules/sketches { pin, plan_of, room }
 
 with test_tabs
@@ -29,6 +31,37 @@ test "a plan that an example replaced can be brought back after a reload" {
   tab.click("New")
   tab.click("Bring back “Room at 600,600”, 1 area")
   expect (areas(tab), seams(tab)) == (["M600 600H780V720H600Z"], ["M690 600L690 720"])
+}
+
+fn saved_plan(tab: BrowserTab) -> Plan { json.decode<Plan>(tab.stored(:local, "plan") else "") }
+
+fn open_file(tab: BrowserTab, name: Str, plan: Plan) {
+  tab.add_file(name, "application/json", json.encode(plan).bytes)
+  tab.type(css("input[type=file]"), name)
+}
+
+type Replacement = empty_plan | example | file
+
+fn Replacement.make(self, tab: BrowserTab) {
+  if self == :file {
+    return open_file(tab, "hall.json", plan_of([room(0, 0, 40, 200)]))
+  }
+
+  tab.click("New")
+  tab.click(if self == :example { "Example: upstairs, in feet" } else { "Empty plan, in feet" })
+}
+
+test "whatever replaces a plan, and then replaces that, it can be brought back without Undo" {
+  set_time_limit(5m)
+  first = open_with(den)
+  second = open_tab("/")
+  each(Replacement.all).make(second)
+  each(Replacement.all).make(first)
+  second.close()
+  first.reload()
+  first.click("New")
+  first.click("Bring back “Room at 600,600”, 1 area")
+  expect saved_plan(first) == den
 }
 
 test "a plan that's downloaded opens in another browser" {
