@@ -14,7 +14,8 @@ server, and the plan is kept in the browser.
 
 ## Using it
 
-It opens on an example. **New** starts an empty plan, in feet or in meters.
+It opens on an example. **New** starts an empty plan, in feet or in meters. It also brings back any
+of the last ten plans that New or Open replaced. All tabs show the same plan.
 
 1. Draw **rooms**, **closets** and **stairs**, and click one to type its real size. Areas that touch
    are open to each other, which is how to make an L. A gap is a wall, and can take a **doorway**.

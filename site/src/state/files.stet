@@ -1,7 +1,9 @@
 // Starting another plan, and taking one in or out of the page.
 import json
+import storage
 import widgets/toasts
 import ../editing/gesture { Edit }
+import ../editing/shelf { Shelf, is_worth_keeping }
 import ../rules/plan { Plan }
 import ./camera
 import ./job
@@ -10,14 +12,19 @@ import ./pointer
 // The largest plan that's allowed is a small part of this.
 const max_file_size = 1_000_000
 
+live shelved = storage.slot("replaced", Shelf {})
+pub live replaced_plans = @shelved.value.plans
+
 // This is a step like any other, so Undo brings back the plan that it replaces.
 pub fn start(plan: Plan) {
-  is_replacing = plan != job.saved_plan and not job.saved_plan.areas.is_empty()
+  last = copy job.saved_plan
+  is_replacing = plan != last and is_worth_keeping(last)
+  if is_replacing { @shelved.change(it => it.put(last)) }
   job.commit(Edit { plan, part: none })
   job.let_go()
   pointer.choose(if plan.areas.is_empty() { :room } else { :select })
   camera.fit()
-  if is_replacing { toasts.show("Undo brings back your last plan.") }
+  if is_replacing { toasts.show("Undo brings back your last plan, which is also kept under New.") }
 }
 
 pub action open(file: File) {

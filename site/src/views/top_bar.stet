@@ -60,6 +60,12 @@ view FileButtons() {
     <menus.MenuItem on.click={files.start(examples.apartment())}>
       "Example: apartment, in meters"
     </menus.MenuItem>
+    for index, plan in files.replaced_plans key index {
+      first = plan.areas.first() else continue
+      <menus.MenuItem on.click={files.start(plan)}>
+        "Bring back “{first.name}”, {plan.areas.size.with_noun("area", "areas")}"
+      </menus.MenuItem>
+    }
   </menus.Menu>
   <uploads.FileButton
     class="ghost"
