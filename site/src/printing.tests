@@ -1,0 +1,33 @@
+// What goes to the cutting floor on paper, where nothing can be scrolled or paged.
+import test_tabs { BrowserTab, css }
+import ./driving { open_with }
+import ./rules/plan { Plan }
+import ./rules/sketches { plan_of, room, staircase }
+
+with test_tabs
+
+fn print(plan: Plan) -> BrowserTab {
+  tab = open_with(plan)
+  tab.resize(720, 1000)
+  tab.set_printing(true)
+  tab
+}
+
+// Each flight is 14 pieces.
+fn stairwell(flights: Int) -> Plan {
+  plan_of(List.filled_by(flights, at => room(60 * at, 0, 42, 140, kind: staircase(14, :south))))
+}
+
+test "all 210 steps of a stairwell are in the printed cut list" {
+  expect print(stairwell(15)).texts(css(".swatch")).size == 210
+}
+
+// Each room is one piece, which takes 20' 6" of the roll.
+fn house(rooms: Int) -> Plan {
+  plan_of(List.filled_by(rooms, at => room(at % 10 * 144, at / 10 * 246, 138, 240)))
+}
+
+test "the names on 287 feet of roll are large enough to read on paper" {
+  names = print(house(14)).bounding_boxes(css(".cut text"))
+  expect names.map(name => name.height).filter(height => height < 8.0) == []
+}
