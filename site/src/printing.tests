@@ -1,6 +1,7 @@
 // What goes to the cutting floor on paper, where nothing can be scrolled or paged.
-import test_tabs { BrowserTab, css }
+import test_tabs { BoundingBox, BrowserTab, css }
 import ./driving { open_with }
+import ./rules/estimate { Estimate }
 import ./rules/plan { Plan }
 import ./rules/sketches { plan_of, room, staircase }
 
@@ -30,4 +31,37 @@ fn house(rooms: Int) -> Plan {
 test "the names on 287 feet of roll are large enough to read on paper" {
   names = print(house(14)).bounding_boxes(css(".cut text"))
   expect names.map(name => name.height).filter(height => height < 8.0) == []
+}
+
+fn holds(outer: BoundingBox, inner: BoundingBox) -> Bool {
+  outer.x <= inner.x
+    and outer.y <= inner.y
+    and inner.x + inner.width <= outer.x + outer.width
+    and inner.y + inner.height <= outer.y + outer.height
+}
+
+// The names on the roll diagram that are whole, on the paper, and large enough to read.
+fn readable_names(tab: BrowserTab) -> Set<Text> {
+  paper = tab.bounding_box(css(".roll"))
+  drawings = tab.bounding_boxes(css(".roll svg")).filter(drawing => holds(paper, drawing))
+  names = tab.texts(css(".cut text"))
+  var readable = Set<Text>()
+  for index, box in tab.bounding_boxes(css(".cut text")) {
+    if box.height >= 8.0 and drawings.any(drawing => holds(drawing, box)) {
+      readable.add(names[index])
+    }
+  }
+
+  readable
+}
+
+test "however large the job, each piece is printed in the list, and can be read on the roll" {
+  set_time_limit(5m)
+  var plan = each(house(1), house(5), house(100), stairwell(2), stairwell(45))
+  plan.roll_width = each(72, 180)
+  names = Estimate.of(plan).labels.map(label => label.name)
+  tab = print(plan)
+  expect tab.texts(css(".swatch")) == names
+  readable = readable_names(tab)
+  expect names.filter(name => not readable.has(name)) == []
 }
