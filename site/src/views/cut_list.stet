@@ -4,8 +4,8 @@ import extra/data_table
 import ../state/job
 import ./shapes { color_of }
 
-// This is enough for a large house, so that its whole list is printed.
-const rows_a_page = 200
+// The list is always on one page, since a printout has no way to turn to the next.
+const rows_a_page = 0xffff_ffff
 
 data Cut { piece: Int, place: Text, width: Int, length: Int, start: Int, source: Text }
 Cut is fields.Fields
@@ -70,7 +70,6 @@ pub view CutList() {
         />
       }
     </data_table.Table>
-    if @cuts.size > rows_a_page { <data_table.Footer table={@table}/> }
   </section>
 }
 
