@@ -80,5 +80,5 @@ html, body { background: var(--desk) }
   html, body { background: none }
   .planner { print-color-adjust: exact }
   .screen-only { display: none !important }
-  .board, .panel:not(.cut-list) { break-inside: avoid }
+  .board, .panel:not(.cut-list, .roll:has(.printed-row)) { break-inside: avoid }
 }

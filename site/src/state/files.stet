@@ -24,7 +24,9 @@ pub fn start(plan: Plan) {
   job.let_go()
   pointer.choose(if plan.areas.is_empty() { :room } else { :select })
   camera.fit()
-  if is_replacing { toasts.show("Undo brings back your last plan, which is also kept under New.") }
+  if is_replacing {
+    toasts.show("Undo brings back your last plan, which is also kept under New.")
+  }
 }
 
 pub action open(file: File) {

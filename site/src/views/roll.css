@@ -1,6 +1,8 @@
 .roll { gap: 2px; padding-bottom: 4px }
 #roll-room { display: grid; align-items: center; min-height: 178px; overflow-x: auto }
 #roll { display: block; max-width: none; user-select: none }
+.fills { position: absolute; width: 0; height: 0 }
+.printed-row { display: none }
 path { vector-effect: non-scaling-stroke }
 
 .hatch { stroke: var(--muted-foreground); stroke-opacity: 0.35 }
@@ -31,5 +33,5 @@ text { text-anchor: middle; dominant-baseline: central }
 
 @media print {
   #roll-room { display: block; min-height: 0 }
-  #roll { width: 100% }
+  #roll, .printed-row { display: block; width: 100% }
 }

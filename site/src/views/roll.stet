@@ -1,6 +1,6 @@
 // The roll diagram, which shows where each piece is cut from.
 import page
-import ../rules/geometry { Point }
+import ../rules/geometry { Point, Span }
 import ../state/job
 import ./shapes { At, PilePattern, color_of, rects_path }
 
@@ -10,6 +10,9 @@ const most_height = 140.0
 const ruler_height = 24.0
 const margin = 14.0
 const core_width = 26.0
+
+// On paper, a roll is broken into rows that are this many times its width, to keep it readable.
+const row_proportion = 8
 
 pub view RollDiagram() {
   var room = 880.0
@@ -25,8 +28,8 @@ pub view RollDiagram() {
     F64(@roll.width) / most_height,
     F64(@roll.width) / least_height,
   )
-  live width = F64(@roll.length) / @pixel + 2.0 * margin + core_width
-  live height = F64(@roll.width) / @pixel + ruler_height + margin
+  live row_length = row_proportion * @roll.width
+  live row_count = @roll.length.ceil_div(@row_length)
 
   <section class="panel roll">
     <header>
@@ -37,35 +40,81 @@ pub view RollDiagram() {
       if @roll.length == 0 {
         <p class="empty">"Draw a room, and its pieces will be laid out here."</p>
       } else {
-        <svg
+        <Fills pixel={@pixel}/>
+        <Stretch
           id="roll"
-          width={@width}
-          viewBox="{-margin * @pixel} {-ruler_height * @pixel} {@width * @pixel} {@height * @pixel}"
-          role="img"
+          class.screen-only={@row_count > 1}
+          span={Span { from: 0, to: @roll.length }}
+          pixel={@pixel}
           aria-label="{@roll.shapes.size.with_noun("piece", "pieces")} on {job.length_text(@roll.length)} of roll"
-        >
-          <Waste pixel={@pixel}/>
-          <PilePattern id="roll-pile" pile={:east} pixel={@pixel}/>
-          for index in 0..@roll.shapes.size { <Cut index={index} pixel={@pixel}/> }
-          <Ruler pixel={@pixel}/>
-          <Core pixel={@pixel}/>
-        </svg>
+        />
+      }
+      if @row_count > 1 {
+        for row in 0..@row_count {
+          <Stretch
+            class="printed-row"
+            span={Span { from: row * @row_length, to: (row + 1) * @row_length }}
+            pixel={F64(@roll.width) / least_height}
+            aria-label="The roll from {job.length_text(row * @row_length)}"
+          />
+        }
       }
     </div>
   </section>
 }
 
-view Waste(pixel: F64) {
-  <pattern
-    id="hatch"
-    width="6"
-    height="6"
-    patternUnits="userSpaceOnUse"
-    patternTransform="scale({pixel}) rotate(45)"
+// These have a drawing of their own, since a fill can't be taken from one that's hidden.
+view Fills(pixel: F64) {
+  <svg class="fills" aria-hidden="true">
+    <pattern
+      id="hatch"
+      width="6"
+      height="6"
+      patternUnits="userSpaceOnUse"
+      patternTransform="scale({pixel}) rotate(45)"
+    >
+      <path class="hatch" d="M3 0v6"/>
+    </pattern>
+    <PilePattern id="roll-pile" pile={:east} pixel={pixel}/>
+    <linearGradient id="rolled">
+      <stop offset="0" stop-color="#857659"/>
+      <stop offset="0.4" stop-color="#dccfb2"/>
+      <stop offset="1" stop-color="#93846a"/>
+    </linearGradient>
+  </svg>
+}
+
+// The roll carries on into the margins, so a name that's at the end of a row is still whole.
+view Stretch(span: Span, pixel: F64, ...svg) {
+  roll = job.estimate.cutting.roll
+  width = F64(span.length()) / pixel + 2.0 * margin + core_width
+  height = F64(roll.width) / pixel + ruler_height + margin
+  seen = Span { from: max(span.from - roll.width, 0), to: min(span.to + roll.width, roll.length) }
+
+  <svg
+    width={width}
+    viewBox="{F64(span.from) - margin * pixel} {-ruler_height * pixel} {width * pixel} {height * pixel}"
+    role="img"
+    ...
   >
-    <path class="hatch" d="M3 0v6"/>
-  </pattern>
-  <path class="waste" fill="url(#hatch)" d={rects_path([job.estimate.cutting.roll.rect()])}/>
+    <path
+      class="waste"
+      fill="url(#hatch)"
+      d={rects_path([roll.rect().with_span(:horizontal, seen)])}
+    />
+    for index in pieces_in(seen) { <Cut index={index} pixel={pixel}/> }
+    <Ruler span={span.shared_with(seen)} pixel={pixel}/>
+    if seen.to == roll.length { <Core pixel={pixel}/> }
+  </svg>
+}
+
+fn pieces_in(span: Span) -> List<Size> {
+  var pieces = List<Size>()
+  for index, shape in job.estimate.cutting.roll.shapes {
+    if shape.bounds.along(:horizontal).overlaps(span) { pieces.push(index) }
+  }
+
+  pieces
 }
 
 view Cut(index: Size, pixel: F64) {
@@ -97,20 +146,20 @@ view Cut(index: Size, pixel: F64) {
   </g>
 }
 
-view Ruler(pixel: F64) {
+view Ruler(span: Span, pixel: F64) {
   mark = job.plan.units.usual().mark
-  length = job.estimate.length()
-  marks_per_number = [2, 4, 10, 20].first_where(marks => F64(marks * mark) / pixel >= 44.0) else 40
-  ticks = List.filled_by(length / mark + 1, at => {
+  marks_per_number = [2, 4, 10, 20].first_where(count => F64(count * mark) / pixel >= 44.0) else 40
+  first = span.from.ceil_div(mark)
+  marks = List.filled_by(span.to / mark + 1 - first, count => first + count)
+  ticks = marks.map(at => {
     "M{at * mark} 0v{if at % marks_per_number == 0 { -8.0 * pixel } else { -4.0 * pixel }}"
   })
 
   <g class="ruler">
     <path d={ticks.join("")}/>
-    for at in 1..=length / (mark * marks_per_number) {
-      distance = at * mark * marks_per_number
-      <At point={Point { x: distance, y: 0 }} pixel={pixel}>
-        <text y="-15">{job.length_text(distance)}</text>
+    for at in marks.filter(at => at > 0 and at % marks_per_number == 0) {
+      <At point={Point { x: at * mark, y: 0 }} pixel={pixel}>
+        <text y="-15">{job.length_text(at * mark)}</text>
       </At>
     }
   </g>
@@ -122,11 +171,6 @@ view Core(pixel: F64) {
   radius = core_width / 2.0
 
   <At class="core" point={Point { x: job.estimate.length(), y: 0 }} pixel={pixel}>
-    <linearGradient id="rolled">
-      <stop offset="0" stop-color="#857659"/>
-      <stop offset="0.4" stop-color="#dccfb2"/>
-      <stop offset="1" stop-color="#93846a"/>
-    </linearGradient>
     <path fill="url(#rolled)" d="M0 0a{radius} 5 0 0 1 {core_width} 0V{height}H0Z"/>
     for ring in [1.0, 0.66, 0.33] key ring.to_fixed(2) {
       <ellipse cx={radius} cy={height} rx={radius * ring} ry={7.0 * ring}/>
