@@ -1,6 +1,6 @@
 import json
 import test_tabs { BrowserTab, css, open_blank_tab, open_tab, role }
-import ./driving { areas, cut_list, drag, open_with, order_length, seams }
+import ./driving { areas, cut_list, drag, open_with, order_length, saved_plan, seams }
 import ./rules/plan { Plan }
 import ./rules/sketches { pin, plan_of, room }
 
@@ -32,8 +32,6 @@ test "a plan that an example replaced can be brought back after a reload" {
   tab.click("Bring back “Room at 600,600”, 1 area")
   expect (areas(tab), seams(tab)) == (["M600 600H780V720H600Z"], ["M690 600L690 720"])
 }
-
-fn saved_plan(tab: BrowserTab) -> Plan { json.decode<Plan>(tab.stored(:local, "plan") else "") }
 
 fn open_file(tab: BrowserTab, name: Str, plan: Plan) {
   tab.add_file(name, "application/json", json.encode(plan).bytes)

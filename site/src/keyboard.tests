@@ -1,14 +1,15 @@
 // These only press keys, and get about by Tab, where other tests put the focus where they need it.
 import test_tabs { BrowserTab, css }
-import ./driving { open_with, paths }
-import ./rules/sketches { pin, plan_of, room }
+import ./driving { open_with, paths, saved_plan }
+import ./editing/tools { Tool }
+import ./rules/sketches { pin, plan_of, room, staircase, walkway }
 
 with test_tabs
 
-fn tab_to(tab: BrowserTab, target: Str) {
+fn tab_to(tab: BrowserTab, target: Str, key: Str = "tab") {
   for _ in 0..60 {
     if tab.is_focused(target) { return }
-    tab.press("tab")
+    tab.press(key)
   }
 
   panic("Tab never gets there")
@@ -29,4 +30,71 @@ test "a room's size can be reached, though there's a seam after it" {
   tab.press("enter")
   tab_to(tab, css(".inspector .field:first-of-type input"))
   expect tab.texts(css(".inspector h2")) == ["Room at 0,0"]
+}
+
+test "every tool draws something" {
+  set_time_limit(2m)
+  tool = each(Tool.all.filter(tool => tool != :select))
+
+  // The middle of the view is on the floor, in a wall, or on bare paper, as the tool needs.
+  plan = plan_of(match tool {
+    :seam | :walkway => [room(0, 0, 120, 120)]
+    :doorway => [room(0, 0, 120, 120), room(126, 0, 120, 120)]
+    else => []
+  })
+
+  tab = open_with(plan)
+  tab_to(tab, css("#floor"))
+  tab.press(tool.shortcut)
+  tab.press("enter")
+  drawn = saved_plan(tab)
+  expect (drawn.areas.size - plan.areas.size, drawn.pins.size, drawn.walkways.size) == match tool {
+    :seam => (0, 1, 0)
+    :walkway => (0, 0, 1)
+    :doorway => (1, 1, 0)
+    else => (1, 0, 0)
+  }
+}
+
+test "a walkway can be pointed any way, and takes the next leg with it" {
+  set_time_limit(2m)
+  (across, x) = each(("left", 53), ("right", 67))
+  (down, y) = each(("up", 53), ("down", 67))
+  legs = [walkway(60, 10, 60, 60), walkway(60, 60, 110, 60)]
+  tab = open_with(plan_of([room(0, 0, 120, 120)], walkways: legs))
+  tab_to(tab, "Walkway 1")
+  for key in [across, down] {
+    tab.press("alt+{key}")
+    tab.press("alt+shift+{key}")
+  }
+
+  expect saved_plan(tab).walkways == [walkway(60, 10, x, y), walkway(x, y, 110, 60)]
+}
+
+const one_of_each = plan_of(
+  [
+    room(0, 0, 120, 120),
+    room(120, 40, 6, 30, kind: :doorway),
+    room(126, 0, 60, 120, kind: :closet),
+    room(0, 120, 40, 40, kind: staircase(4, :south)),
+  ],
+  pins: [pin(:vertical, 123, 55), pin(:vertical, 60, 20), pin(:horizontal, 150, 90)],
+  walkways: [walkway(20, 55, 150, 55)],
+)
+
+test "every field of every area and seam can be reached, with its owner still selected" {
+  set_time_limit(2m)
+  tab = open_with(one_of_each)
+  tab_to(tab, css("#floor"))
+  for at in 1..=one_of_each.areas.size + one_of_each.pins.size {
+    tab_to(tab, css("#floor"), key: "shift+tab")
+    tab_to(tab, css(":nth-child({at} of .area, .handle)"))
+    title = tab.texts(css(".inspector h2"))
+    tab.press("enter")
+    for _ in 0..tab.count(css(".inspector :is(input, select)")) {
+      expect tab.count(css(".inspector :is(input, select):focus")) == 1
+      expect tab.texts(css(".inspector h2")) == title
+      tab.press("tab")
+    }
+  }
 }
