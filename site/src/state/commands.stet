@@ -56,12 +56,15 @@ pub fn press_on_board(event: KeyEvent) {
     "ArrowUp" => nudge(Point { x: 0, y: -step })
     "ArrowDown" => nudge(Point { x: 0, y: step })
     "Backspace" => job.remove_selection()
-    "Enter" => pointer.tap_middle()
+    "Enter" => if pointer.tool == :select { go_to_panel() } else { pointer.tap_middle() }
     else => return
   }
 
   event.prevent_default()
 }
+
+// Tab can't get there, since it selects each part that it passes.
+fn go_to_panel() { Window.focus_match(".inspector input", 0) }
 
 fn nudge(by: Point) {
   pointer.give_up()

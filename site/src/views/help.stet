@@ -34,8 +34,9 @@ pub view Help(on.close) {
       <div>
         <shortcuts.Sheet commands={commands}/>
         <p class="muted">
-          "On the board, the arrows nudge the selection, further with Shift. Enter uses the tool in the "
-          "middle of the view, or takes hold of a dashed seam. Ctrl and the wheel zoom."
+          "On the board, Tab selects, and the arrows nudge the selection, further with Shift. "
+          "Enter uses the tool in the middle of the view, takes hold of a dashed seam, or goes to "
+          "the selection's measurements. Ctrl and the wheel zoom."
         </p>
       </div>
     </div>

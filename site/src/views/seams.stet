@@ -27,7 +27,11 @@ pub view SeamHandles() {
       aria-label="Forced seam {job.estimate.name_of(seam)}"
       on.pointerdown={pointer.aim(:forced_seam(seam.line))}
       on.focus={job.select(none)}
-      on.keydown.enter={pointer.tap(:forced_seam(seam.line), seam.line.middle())}
+      on.keydown.enter={
+        // The focus stays on the board, so that the arrows can move the seam.
+        event.stop_propagation()
+        pointer.tap(:forced_seam(seam.line), seam.line.middle())
+      }
     />
   }
   for index, run in runs.pinned_runs(job.plan) key index {
