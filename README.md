@@ -30,6 +30,10 @@ What you type in a field is taken at Enter, or when you click or tap elsewhere, 
 that it was typed for. If it can't be taken, the page says why. Escape closes the selection's
 panel, and so cancels an entry there.
 
+With only a keyboard, Tab selects things on the board and the arrows move them. Enter uses the tool
+in the middle of the view, or goes to the selection's measurements. Alt and the arrows move the end
+of a walkway.
+
 ### Which side a typed size moves
 
 The page can't know which wall you meant. A size that's typed for a room, a closet or stairs moves

@@ -38,9 +38,18 @@ pub fn shift(edit plan: Plan, index: Size, by: Point) {
   plan.replace_walkway(index, walkway)
 }
 
-// Moves every end that's at `joint`.
 pub fn bend(edit plan: Plan, joint: Point, to: Point) {
   place = snap_end(plan, to, except: joint)
+  move_joint(edit plan, joint, place)
+}
+
+pub fn nudge_end(edit plan: Plan, index: Size, by: Point) {
+  end = copy plan.walkways[index].to
+  move_joint(edit plan, end, end.plus(by))
+}
+
+// Moves every end that's at `joint`.
+fn move_joint(edit plan: Plan, joint: Point, place: Point) {
   for index, walkway in copy plan.walkways {
     ends = [walkway.from, walkway.to].map(end => if end == joint { place } else { end })
     plan.replace_walkway(index, leg(ends[0], ends[1]))

@@ -2,6 +2,7 @@
 import widgets/shortcuts { Command }
 import ../editing/gesture
 import ../editing/tools { Tool }
+import ../editing/walkway_edits
 import ../rules/geometry { Point }
 import ./camera
 import ./job
@@ -51,12 +52,12 @@ fn back_out() {
 pub fn press_on_board(event: KeyEvent) {
   step = if event.shift { job.plan.units.usual().grid } else { 1 }
   match event.key {
-    "ArrowLeft" => nudge(Point { x: -step, y: 0 })
-    "ArrowRight" => nudge(Point { x: step, y: 0 })
-    "ArrowUp" => nudge(Point { x: 0, y: -step })
-    "ArrowDown" => nudge(Point { x: 0, y: step })
+    "ArrowLeft" => nudge(Point { x: -step, y: 0 }, event.alt)
+    "ArrowRight" => nudge(Point { x: step, y: 0 }, event.alt)
+    "ArrowUp" => nudge(Point { x: 0, y: -step }, event.alt)
+    "ArrowDown" => nudge(Point { x: 0, y: step }, event.alt)
     "Backspace" => job.remove_selection()
-    "Enter" => if pointer.tool == :select { go_to_panel() } else { pointer.tap_middle() }
+    "Enter" => if pointer.tool == :select { go_to_panel() } else { pointer.use_tool_in_middle() }
     else => return
   }
 
@@ -66,9 +67,11 @@ pub fn press_on_board(event: KeyEvent) {
 // Tab can't get there, since it selects each part that it passes.
 fn go_to_panel() { Window.focus_match(".inspector input", 0) }
 
-fn nudge(by: Point) {
+fn nudge(by: Point, is_bending: Bool) {
   pointer.give_up()
   match job.selection {
+    some(:walkway(index)) if is_bending =>
+      job.change(plan => walkway_edits.nudge_end(edit plan, index, by))
     some(part) => job.change(plan => gesture.nudge(edit plan, part, by))
     none => camera.pan(by)
   }

@@ -158,8 +158,13 @@ pub fn tap(target: Target, at: Point) {
   if begin(target, at) is :editing(gesture) { finish(gesture, true) }
 }
 
-pub fn tap_middle() {
-  tap(target_for(@tool, none) else return, camera.middle_point())
+// A tap can't draw a walkway, so that gets a short drag to the east.
+pub fn use_tool_in_middle() {
+  middle = camera.middle_point()
+  if @tool != :walkway { return tap(target_for(@tool, none) else return, middle) }
+  end = middle.plus(Point { x: 10 * job.saved_plan.units.usual().grid, y: 0 })
+  gesture = Gesture { base: job.saved_plan, grip: :new_walkway, from: middle }
+  job.commit(gesture.drag(end) catch problem { return job.refuse(problem) })
 }
 
 pub fn cancel(event: PointerEvent) {

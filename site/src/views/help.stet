@@ -35,6 +35,7 @@ pub view Help(on.close) {
         <shortcuts.Sheet commands={commands}/>
         <p class="muted">
           "On the board, Tab selects, and the arrows nudge the selection, further with Shift. "
+          "With Alt, they move one end of a walkway. "
           "Enter uses the tool in the middle of the view, takes hold of a dashed seam, or goes to "
           "the selection's measurements. Ctrl and the wheel zoom."
         </p>

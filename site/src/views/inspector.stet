@@ -118,7 +118,8 @@ view SeamPanel(index: Size) {
 view WalkwayPanel() {
   <Panel title="Walkway">
     <p class="muted">
-      "It's {job.length_text(job.plan.units.usual().walkway)} wide. Drag its middle to move it, or an end to bend the route."
+      "It's {job.length_text(job.plan.units.usual().walkway)} wide. Drag its middle to move it, or an end to bend the route. "
+      "The arrows move it too, and with Alt they move just the end that it was drawn to."
     </p>
   </Panel>
 }
