@@ -28,3 +28,9 @@ test "what isn't a length is refused" {
 test "a length reads back as it's written" (units: Units, length: u16, bare: BareNumber) {
   expect units.read_length(units.length_text(length), bare: bare) == Int(length)
 }
+
+test "a comma between feet and inches, or a space in a thousand, doesn't shorten a length" {
+  expect feet.read_length(`12',6"`) is none
+  expect feet.read_length("12 ft.6 in") is none
+  expect meters.read_length("1 200 cm") is none
+}
