@@ -34,3 +34,34 @@ test "a comma between feet and inches, or a space in a thousand, doesn't shorten
   expect feet.read_length("12 ft.6 in") is none
   expect meters.read_length("1 200 cm") is none
 }
+
+type Small = Int where 0 <= it <= 11
+
+test "however its two parts are joined, a length is read as it was meant, or refused" (
+  units: Units,
+  large: u8,
+  small: Small,
+) {
+  (meant, large_names, small_name) = if units == :imperial {
+    (12 * Int(large) + small, ["", "'", " ft"], " in")
+  } else {
+    (100 * Int(large) + small, ["", "m", " m"], " cm")
+  }
+
+  for name in large_names {
+    for joint in [" ", ",", ".", ", ", ". ", " ,", " .", "-"] {
+      // With nothing else between them, the two parts are one number with a decimal point.
+      if name == "" and joint is "," | "." { continue }
+      for ending in ["", small_name] {
+        read = units.read_length("{large}{name}{joint}{small}{ending}")
+        expect read == meant or (read is none and joint != " ")
+      }
+    }
+  }
+}
+
+test "a space in a thousand isn't taken to join two parts" (units: Units, length: u16) {
+  unit = if units == :imperial { "in" } else { "cm" }
+  read = units.read_length("{length / 1000} {(length % 1000).zero_pad(3)} {unit}")
+  expect read is none or read == Int(length)
+}
