@@ -82,7 +82,7 @@ pub fn Units.read_length(self, typed: Str, bare: BareNumber = :large) -> Int? {
         | [whole, "large", rest]
         | [whole, rest, "small"]
         | [whole, "large", rest, "small"] => {
-      (try read_number(whole)) * large + (try read_number(rest))
+      (try read_number(whole)) * large + (try read_second_part(rest))
     }
     else => return none
   }
@@ -114,4 +114,10 @@ fn Units.spelled_plainly(self, word: Str) -> Text {
 
 fn read_number(word: Str) -> F64? {
   if word.bytes.all(byte => byte.is_digit() or byte == '.') { word.to_float() } else { none }
+}
+
+// It begins with one or two digits. With none, its point may be punctuation, as in `12 ft.6`, and
+// with three it may be the end of a thousand, as in `1 200 cm`.
+fn read_second_part(word: Str) -> F64? {
+  if 1 <= word.cut('.').0.size <= 2 { read_number(word) } else { none }
 }
