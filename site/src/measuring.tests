@@ -134,3 +134,13 @@ test "once Undo has taken a new room away, Delete has nothing to remove" {
   tab.press("delete")
   expect areas(tab).size == 2 and tab.is_enabled("Redo")
 }
+
+test "Delete has nothing to remove, once a drag is given up and its new seam has gone" {
+  tab = open_with(plan_of([room(0, 0, 180, 100)]))
+  pull(tab, (138, 50), (90, 50))
+  tab.focus(css("[data-seam='0']"))
+  tab.press("escape")
+  tab.pointer_up()
+  tab.press("delete")
+  expect paths(tab, ".seam.forced") == ["M138 0L138 100"] and tab.is_disabled("Undo")
+}
