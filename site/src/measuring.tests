@@ -144,3 +144,19 @@ test "Delete has nothing to remove, once a drag is given up and its new seam has
   tab.press("delete")
   expect paths(tab, ".seam.forced") == ["M138 0L138 100"] and tab.is_disabled("Undo")
 }
+
+// The first drag adds a seam. The second removes one, which renumbers the other.
+test "wherever the focus goes during a drag, giving it up brings back the selection before it" {
+  set_time_limit(2m)
+  pins = [pin(:vertical, 90, 60), pin(:horizontal, 200, 60)]
+  tab = open_with(plan_of([room(0, 0, 120, 120), room(126, 0, 180, 120)], pins: pins))
+  (from, to, title) = each(((264, 30), (230, 30), ""), ((120, 60), (60, 60), "Room at 0,0"))
+  for target in [".area[aria-label='Room at 126,0']", ":nth-last-child(1 of .handle)"] {
+    click_at(tab, 30, 30)
+    pull(tab, from, to)
+    tab.focus(css(target))
+    tab.press("escape")
+    tab.pointer_up()
+    expect tab.texts(css(".inspector h2")).join("") == title
+  }
+}
