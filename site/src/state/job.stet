@@ -46,8 +46,12 @@ pub live added_length = {
 pub fn length_text(length: Int) -> Text { @plan.units.length_text(length) }
 
 pub fn light(piece: Size?) { @lit_piece = piece }
-pub fn select(part: Part?) { @chosen = part }
 pub fn preview(take edited: Edit?) { @draft = edited }
+
+// During a drag the board shows the draft, whose parts may not be in the saved plan.
+pub fn select(part: Part?) {
+  if @draft is none { @chosen = part }
+}
 
 // Makes the edit one step of the history, unless it changes nothing.
 pub fn commit(edited: Edit) {
