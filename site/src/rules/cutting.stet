@@ -26,6 +26,16 @@ pub proof fn pile_follows_the_roll(piece: Piece, floor: Rect, step: u8) {
     == piece.on_roll(floor).stretched(:east, step)
 }
 
+// With the pile pointing east, the piece's right-hand side is to the south. A mirror image would
+// only fit its room face down.
+pub proof fn is_cut_face_up(piece: Piece, floor: Rect, step: u8) {
+  spec right_hand = Direction.all[(Int(piece.pile) + 1) % 4]
+  claim piece.on_roll(floor.stretched(right_hand, step))
+    == piece.on_roll(floor).stretched(:south, step)
+  claim piece.on_roll(floor).width() == floor.along(piece.pile.axis).length()
+    and piece.on_roll(floor).height() == floor.across(piece.pile.axis).length()
+}
+
 // The roll's shapes are in the same order as the pieces.
 pub data Cutting { pieces: List<Piece>, roll: Roll }
 

@@ -38,6 +38,14 @@ pub fn carpet_of(plan: Plan, piece: Region) -> Shape {
 pub fn fits_roll(plan: Plan, piece: Region) -> Bool {
   require every patch in piece.patches { patch.area < plan.areas.size }
 
+  // Carpet that takes the roll's whole width still fits.
+  spec axis = plan.pile.axis
+  claim result == every a in piece.patches {
+    every b in piece.patches {
+      needed_for(plan, b).across(axis).to - needed_for(plan, a).across(axis).from <= plan.roll_width
+    }
+  }
+
   carpet_of(plan, piece).bounds.across(plan.pile.axis).length() <= plan.roll_width
 }
 
