@@ -81,3 +81,24 @@ test "a full plan with a thin wall at every door is cut a room at a time" {
   // Each column of rooms takes its floor, its five doorways and its trim.
   expect estimate.length() == 6 * (6 * 100 + 5 * 4 + 6 * 6)
 }
+
+fn order_for(file: Str) -> (Int, Int)? {
+  estimate = Estimate.of(try json.try_decode<Plan>(file))
+  (estimate.length(), estimate.busy_length())
+}
+
+test "a file that has every kind of part opens, and gives the order that's worked out by hand" {
+  file = [
+    `{"units":"imperial","roll_width":144,"trim":3,"pile":"south","areas":[`,
+    `{"name":"Den","kind":"room","rect":{"left":0,"top":0,"right":90,"bottom":200}},`,
+    `{"name":"Doorway","kind":"doorway","rect":{"left":90,"top":10,"right":96,"bottom":40}},`,
+    `{"name":"Closet","kind":"closet","rect":{"left":96,"top":0,"right":126,"bottom":60}},`,
+    `{"name":"Stairs","kind":{"stairs":{"steps":2,"riser":8,"down":"south"}},`,
+    `"rect":{"left":0,"top":200,"right":36,"bottom":220}}],`,
+    `"pins":[{"axis":"vertical","at":{"x":93,"y":25}}],`,
+    `"walkways":[{"from":{"x":50,"y":25},"to":{"x":110,"y":25}}]}`,
+  ].join("")
+
+  // The closet and both steps lie beside the den, and the walkway fills the doorway.
+  expect order_for(file) == (206, 30)
+}
