@@ -57,6 +57,7 @@ These are proved for every plan, on `cut_up` in site/src/rules/cutting.stet:
 
 - **The pile runs one way.** Every piece comes off the roll so that its pile points the way that was
   chosen, so pieces that meet at a seam always match, even when turning one would save carpet.
+- **A piece is cut at its own size, and never as a mirror image.**
 - **Every patch of floor belongs to exactly one piece,** and no piece covers anything but floor.
 - **A piece is never empty, and is in one part,** which holds together without crossing a seam.
 - **A piece that's on a step is on that tread alone,** and takes any riser that it reaches.
@@ -64,7 +65,8 @@ These are proved for every plan, on `cut_up` in site/src/rules/cutting.stet:
 - **The order is never short of a piece.** Each one, with its risers and its trim on every edge, lies
   within the roll's width and the length to order. Nothing is ordered past the last piece.
 - **A thin wall takes no trim away.** Where two edges of one piece face each other, there's carpet
-  between them for the trim of both. Only at an inside corner do two edges share any.
+  between them for the trim of both. Edges that don't face each other, as at an inside corner, can
+  share some.
 - **Floor that can be cut whole gets no dashed seam.** That's floor, between the seams that were
   drawn, which fits the roll and has room for its trim.
 
@@ -75,8 +77,8 @@ proved to have `cut_up`'s pieces and roll, and these too:
   rectangle round one.
 - **There's a seam wherever two pieces meet,** apart from at the edges of steps, and nowhere else.
 - **Each seam that's in a walkway is listed once,** with just the stretches that are in one.
-- **The calculation always ends.** That doesn't say how soon, and it slows sharply with many thousands
-  of pieces.
+- **The calculation always ends.** That doesn't say how soon. It takes seconds for thousands of
+  pieces, and the largest plan that's allowed stops the page from loading.
 
 On `pinned_runs` in site/src/rules/runs.stet, it's proved that a drawn seam goes through the point
 where it was placed, has floor on both sides, and only ends at a wall, stairs or another seam.
@@ -97,17 +99,17 @@ These are only tested, by cases worked out by hand and, for the first six, on ge
 
 - Which seam stops at which, which seams are shown as dashed, the pieces that are named on each side,
   and the seams' total length. These are compared with a model that goes an inch at a time.
-- The nesting. It keeps the best of six orders, so a shorter layout may exist. Each of its placements
-  is checked as it's laid, and the check is proved, so a fault there could waste carpet but couldn't
-  overlap two pieces.
+- The nesting. It keeps the best of six orders, so a shorter layout may exist, and now and then one
+  that's a tenth shorter. Each placement is checked as it's laid, and the check is proved, so a
+  fault there could waste carpet but couldn't overlap two pieces.
 - Which pieces count as leftovers, and that each piece has a name of its own.
 - Drawing, snapping and dragging, and the chart of other places for a seam.
 - Which side a typed size moves, and that it's refused only when neither side can be used.
-- That a length reads back as it's written.
+- That a length reads back as it's written, and that one in two parts is read as meant or refused.
 - Where a dashed seam goes, and how many there are. The width of a walkway, the order of the seams in
   traffic, and which of them are under a door.
 - That what's typed is taken or refused with a reason, by finger as by mouse. Fingers are simulated.
-- Everything that the page draws and says, with undo, saving and files.
+- Everything that the page draws and says, with undo, saving, files, printing and the keyboard.
 
 ## What was decided
 
@@ -121,11 +123,34 @@ These are only tested, by cases worked out by hand and, for the first six, on ge
   usual wall and trim leave just enough room, and less trim does away with such a seam.
 - A seam that the carpet can get round, as in a ring of rooms, divides nothing and isn't cut.
 - An inch or centimeter of seam is in a walkway if its middle is inside, and not just on the edge.
-- Lengths are whole inches or centimeters, and a plan keeps the units that it began with.
+- Lengths are whole inches or centimeters, and what's typed is rounded to the nearest. A plan keeps
+  the units that it began with.
 - A walkway is 2' 6" or 80 cm wide.
 - Walls and seams are square to each other, and flights are straight. Nothing is allowed for
   matching a pattern, or for the length of one roll.
 - A plan can have 100 each of areas, seams and walkways.
+
+## Open questions for the owner
+
+- **Should the cut list mark pieces that aren't rectangles?** It gives the rectangle round each, and
+  another piece may come out of that. In the example, cutting J as 9' 9" × 20' would ruin E. For now,
+  cut by the roll diagram, which has the shapes but no measurements for a notch.
+- **Is a slower, better nesting wanted?** Trying 150 more orders saved 10 to 12% on 3 of 40 houses,
+  and 7" on the example. It would be too slow to follow a drag, so the figure would change afterward.
+- **Which wall should a seam's distance be measured from?** It's measured from where the seam was
+  last held, which isn't shown. Level with a door, that's from the door's seam, 3" past the wall.
+  Dashed seams are passed over.
+- **Should a seam outlive its floor?** One that lies where two rooms touch goes without a word if
+  they're moved apart, even by an inch, and only Undo brings it back.
+- **Should a wall stop a walkway?** One that's drawn close to a wall marks seams on the other side.
+- **Should a seam on a step count its riser?** Only the tread is in the seams' total. The order has
+  the carpet for both.
+- **Should a plan have a limit on its pieces?** A plan is saved before it's drawn, so a file with a
+  hundred flights, each 200' wide, can stall every visit until the site's data is cleared.
+- **Is the browser's ordinary storage safe enough?** A browser that's killed can lose its last minute
+  of work. A saved plan that can't be read is set aside, and the page has no way to get it out.
+- **Should a large floor be printed over several sheets?** It's fitted to one box, and narrow pieces
+  lose their letters there.
 
 ## The code
 
