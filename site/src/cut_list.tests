@@ -1,8 +1,12 @@
 // What the cut list tells someone who's holding the knife.
-import test_tabs { css, open_tab }
+import json
+import test_tabs { BrowserTab, css, open_tab }
 import ./driving { cut_list, open_with, order_length }
+import ./rules/estimate { Estimate }
+import ./rules/examples
+import ./rules/geometry { Point }
 import ./rules/plan { Plan }
-import ./rules/sketches { plan_of, room }
+import ./rules/sketches { is_enclosed, plan_of, rect, room, rough_plan, squares_of }
 
 with test_tabs
 
@@ -33,4 +37,61 @@ test "a piece with a closet in its notch has its corners listed, on screen and o
     `B Room at 300,0 4' 6" 5' 6" 10' 6" 5' 6" Leftover of A`,
   ]
   expect order_length(tab) == `18' 6"`
+}
+
+fn inches(text: Str) -> Int {
+  Plan(:imperial).units.read_length(text) else panic("{text} isn't a length")
+}
+
+fn column(tab: BrowserTab, heading: Str) -> List<Int> {
+  at = tab.texts(css(".cut-list th")).find(heading) else panic("the list has no “{heading}”")
+  tab.texts(css(".cut-list td:nth-child({at + 1})")).map(inches)
+}
+
+// Reads text such as `(0", 0") (5', 0")`.
+fn corners_in(text: Str) -> List<Point> {
+  text.split('(').list()[1..].map(pair => {
+    (along, across) = pair.cut(')').0.cut(',')
+    Point { x: inches(along), y: inches(across else "") }
+  })
+}
+
+// The squares of roll that someone would cut out for each row, going by what the page shows.
+fn cut_as_listed(tab: BrowserTab) -> List<Set<Point>> {
+  (starts, acrosses) = (column(tab, "Starts at"), column(tab, "Across"))
+  (lengths, widths) = (column(tab, "Length"), column(tab, "Width"))
+  rows = cut_list(tab)
+  List.filled_by(rows.size, at => {
+    squares = squares_of(rect(starts[at], acrosses[at], lengths[at], widths[at]))
+    shape = rows[at].cut_text("Cut to shape").1 else return Set.of(squares)
+    rings = shape.split_text("hole").list().map(corners_in)
+    Set.of(squares.filter(square => is_enclosed(square, rings)))
+  })
+}
+
+// The closet is cut from the middle of the ring.
+const ring_and_closet = plan_of([
+  room(0, 0, 130, 30), room(0, 30, 30, 70), room(100, 30, 30, 70), room(0, 100, 130, 30),
+  room(200, 0, 50, 50),
+])
+
+type Medium = laptop | phone | paper
+
+test "cutting a piece as it's listed gives all of its carpet, and none of another's" {
+  set_time_limit(5m)
+  tab = open_tab("/")
+  medium = each(Medium.all)
+  tab.resize([1280, 360, 720][Int(medium)], 800)
+  tab.set_printing(medium == :paper)
+  drawn = List.filled_by(12, seed => rough_plan(u32(seed))).filter(plan => plan.areas.size > 0)
+  for plan in [examples.upstairs(), ring_and_closet] + drawn {
+    tab.store(:local, "plan", json.encode(plan))
+    expect not tab.overflows_horizontally(css("html, .cut-list, .cut-list :has(> table)"))
+    cuts = cut_as_listed(tab)
+    for owner, shape in Estimate.of(plan).cutting.roll.shapes {
+      carpet = shape.rects.flat_map(squares_of)
+      expect carpet.all(square => cuts[owner].has(square))
+      expect cuts.count(cut => carpet.any(square => cut.has(square))) == 1
+    }
+  }
 }

@@ -6,7 +6,7 @@ import ./parts { Area, Pin }
 import ./patches { Region }
 import ./pieces { sheets }
 import ./plan { Plan }
-import ./sketches { rough_plan }
+import ./sketches { rough_plan, squares_of }
 
 // An inch of line, which lies between two squares.
 data Stitch { axis: Axis, along: Int, at: Int }
@@ -26,13 +26,6 @@ fn stitches_round(square: Point) -> List<Stitch> {
   Axis.all.flat_map(axis => {
     (along, at) = (square.along(axis), square.across(axis))
     [Stitch { axis, along, at }, Stitch { axis, along, at: at + 1 }]
-  })
-}
-
-fn squares_of(rect: Rect) -> List<Point> {
-  List.filled_by(rect.area(), at => Point {
-    x: rect.left + at % rect.width(),
-    y: rect.top + at / rect.width(),
   })
 }
 

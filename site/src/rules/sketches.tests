@@ -8,6 +8,26 @@ pub fn rect(left: Int, top: Int, width: Int, height: Int) -> Rect {
   Rect { left, top, right: left + width, bottom: top + height }
 }
 
+pub fn squares_of(rect: Rect) -> List<Point> {
+  List.filled_by(rect.area(), at => Point {
+    x: rect.left + at % rect.width(),
+    y: rect.top + at / rect.width(),
+  })
+}
+
+// A line from the square to the east crosses the rings an odd number of times.
+pub fn is_enclosed(square: Point, rings: [List<Point>]) -> Bool {
+  var is_inside = false
+  for ring in rings {
+    for at, from in ring {
+      to = ring[(at + 1) % ring.size]
+      if from.x > square.x and (from.y <= square.y) != (to.y <= square.y) { is_inside = not is_inside }
+    }
+  }
+
+  is_inside
+}
+
 pub fn line(axis: Axis, at: Int, from: Int, to: Int) -> Line {
   Line { axis, at, span: Span { from, to } }
 }
