@@ -34,6 +34,14 @@ With only a keyboard, Tab selects things on the board and the arrows move them. 
 in the middle of the view, or goes to the selection's measurements. Alt and the arrows move the end
 of a walkway.
 
+### The cut list
+
+Each row gives the rectangle round a piece's carpet: its size, where it starts along the roll, and
+how far it is across from the roll's top edge in the diagram. If that rectangle takes in any of
+another piece's carpet, the row says **Cut to shape**, names every such piece, and gives the corners
+of its own carpet in order, and those of any hole. Touching doesn't count. On a phone, each row is a
+card.
+
 ### Which side a typed size moves
 
 The page can't know which wall you meant. A size that's typed for a room, a closet or stairs moves
@@ -75,6 +83,8 @@ proved to have `cut_up`'s pieces and roll, and these too:
 
 - **The roll's shapes are the pieces' carpet,** and each size for the cut list is the smallest
   rectangle round one.
+- **A rectangle takes no carpet from a piece that isn't named for it,** and each piece that's named
+  has some in it.
 - **There's a seam wherever two pieces meet,** apart from at the edges of steps, and nowhere else.
 - **Each seam that's in a walkway is listed once,** with just the stretches that are in one.
 - **The calculation always ends.** That doesn't say how soon. It takes seconds for thousands of
@@ -95,13 +105,15 @@ These are proved on `set_length` in site/src/editing/area_edits.stet:
 It's proved that dividing the floor into pieces never panics. The other proofs are about calculations
 that finish without a panic, and that they do is only tested. No proof covers what a view draws.
 
-These are only tested, by cases worked out by hand and, for the first six, on generated input:
+These are only tested, by cases worked out by hand and, for the first seven, on generated input:
 
 - Which seam stops at which, which seams are shown as dashed, the pieces that are named on each side,
   and the seams' total length. These are compared with a model that goes an inch at a time.
 - The nesting. It keeps the best of six orders, so a shorter layout may exist, and now and then one
   that's a tenth shorter. Each placement is checked as it's laid, and the check is proved, so a
   fault there could waste carpet but couldn't overlap two pieces.
+- The corners of a piece that's cut to shape, and that cutting by what the list shows gives all of a
+  piece's carpet and none of another's.
 - Which pieces count as leftovers, and that each piece has a name of its own.
 - Drawing, snapping and dragging, and the chart of other places for a seam.
 - Which side a typed size moves, and that it's refused only when neither side can be used.
@@ -132,9 +144,6 @@ These are only tested, by cases worked out by hand and, for the first six, on ge
 
 ## Open questions for the owner
 
-- **Should the cut list mark pieces that aren't rectangles?** It gives the rectangle round each, and
-  another piece may come out of that. In the example, cutting J as 9' 9" × 20' would ruin E. For now,
-  cut by the roll diagram, which has the shapes but no measurements for a notch.
 - **Is a slower, better nesting wanted?** Trying 150 more orders saved 10 to 12% on 3 of 40 houses,
   and 7" on the example. It would be too slow to follow a drag, so the figure would change afterward.
 - **Which wall should a seam's distance be measured from?** It's measured from where the seam was

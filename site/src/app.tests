@@ -20,8 +20,10 @@ test "a closet is cut from the notch of an L-shaped room" {
   expect tab.texts(css("#order-area")) == ["22.9 yd² off a 12' roll"]
   expect tab.texts(css(".order dd")) == ["15.5 yd²", "48%", `0"`]
   expect cut_list(tab) == [
-    `A Room at 0,0 + Room at 0,100 10' 6" 17' 2" 0" New length`,
-    `B Room at 200,0 5' 6" 4' 8" 8' 10" Leftover of A`,
+    `A Room at 0,0 + Room at 0,100 10' 6" 17' 2" 0" 0" New length Cut to shape to spare B. `
+      + `Corners (along, across): (0", 0") (8' 10", 0") (8' 10", 5' 10") (17' 2", 5' 10") `
+      + `(17' 2", 10' 6") (0", 10' 6")`,
+    `B Room at 200,0 5' 6" 4' 8" 8' 10" 0" Leftover of A`,
   ]
   expect tab.has_text(css(".cut-list header"), "2 pieces, 1 from leftovers.")
 }
@@ -38,8 +40,8 @@ test "the roll shows each piece turned to the pile, inside its trim" {
 test "each step is listed with its riser" {
   tab = open_with(plan_of([room(0, 0, 36, 20, kind: staircase(2, :south))]))
   expect cut_list(tab) == [
-    `A1 Room at 0,0, step 1 3' 6" 2' 8" 0" New length`,
-    `A2 Room at 0,0, step 2 3' 6" 2' 0" New length`,
+    `A1 Room at 0,0, step 1 3' 6" 2' 8" 0" 0" New length`,
+    `A2 Room at 0,0, step 2 3' 6" 2' 0" 3' 6" New length`,
   ]
 }
 

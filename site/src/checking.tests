@@ -52,7 +52,7 @@ test "each pile's button shows what it would take, and turns every piece" {
 test "a fill strip isn't turned, though that would save carpet" {
   // Turned, the strip would lie across the roll and add only 2 feet.
   tab = open_with(plan_of([room(0, 0, 156, 120)]))
-  expect cut_list(tab)[1] == `B Room at 0,0 2' 10' 6" 10' 6" New length`
+  expect cut_list(tab)[1] == `B Room at 0,0 2' 10' 6" 10' 6" 0" New length`
   expect order_length(tab) == "21'"
 }
 
@@ -71,8 +71,10 @@ test "a wall that's too thin for the trim on both sides gets a seam in its doorw
   areas = [room(0, 0, 60, 100), room(60, 0, 4, 30, kind: :doorway), room(64, 0, 40, 100)]
   tab = open_with(plan_of(areas))
   expect paths(tab, ".seam.forced") == ["M62 0L62 30"]
-  expect cut_list(tab)
-    == [`A Room at 0,0 5' 8" 8' 10" 0" New length`, `B Room at 64,0 4' 8' 10" 0" Leftover of A`]
+  expect cut_list(tab) == [
+    `A Room at 0,0 5' 8" 8' 10" 0" 0" New length`,
+    `B Room at 64,0 4' 8' 10" 0" 5' 8" Leftover of A`,
+  ]
   enter(tab, "Trim on each edge", "2")
   expect seams(tab).is_empty() and cut_list(tab).size == 1
   enter(tab, "Trim on each edge", "3")

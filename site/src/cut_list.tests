@@ -1,7 +1,7 @@
 // What the cut list tells someone who's holding the knife.
 import json
 import test_tabs { BrowserTab, css, open_tab }
-import ./driving { cut_list, open_with, order_length }
+import ./driving { cut_list, holds, open_with, order_length }
 import ./rules/estimate { Estimate }
 import ./rules/examples
 import ./rules/geometry { Point }
@@ -32,10 +32,11 @@ test "a piece with a closet in its notch has its corners listed, on screen and o
   tab.set_printing(each(false, true))
   corners = `(0", 0") (18' 6", 0") (18' 6", 5' 6") (10' 6", 5' 6") (10' 6", 12') (0", 12')`
   expect cut_list(tab) == [
-    `A Room at 0,0 + Room at 120,0 12' 18' 6" 0" 0" New length Cut to shape to spare B. Corners: `
+    `A Room at 0,0 + Room at 120,0 12' 18' 6" 0" 0" New length Cut to shape to spare B. Corners (along, across): `
       + corners,
     `B Room at 300,0 4' 6" 5' 6" 10' 6" 5' 6" Leftover of A`,
   ]
+  expect tab.texts(css(".cut-list th"))[2..6] == ["Width", "Length", "Starts at", "Across"]
   expect order_length(tab) == `18' 6"`
 }
 
@@ -43,14 +44,13 @@ fn inches(text: Str) -> Int {
   Plan(:imperial).units.read_length(text) else panic("{text} isn't a length")
 }
 
-fn column(tab: BrowserTab, heading: Str) -> List<Int> {
-  at = tab.texts(css(".cut-list th")).find(heading) else panic("the list has no “{heading}”")
-  tab.texts(css(".cut-list td:nth-child({at + 1})")).map(inches)
+fn column(tab: BrowserTab, number: Int) -> List<Int> {
+  tab.texts(css(".cut-list td:nth-child({number})")).map(inches)
 }
 
 // Reads text such as `(0", 0") (5', 0")`.
 fn corners_in(text: Str) -> List<Point> {
-  text.split('(').list()[1..].map(pair => {
+  text.replace("(along, across)", "").split('(').list()[1..].map(pair => {
     (along, across) = pair.cut(')').0.cut(',')
     Point { x: inches(along), y: inches(across else "") }
   })
@@ -58,8 +58,8 @@ fn corners_in(text: Str) -> List<Point> {
 
 // The squares of roll that someone would cut out for each row, going by what the page shows.
 fn cut_as_listed(tab: BrowserTab) -> List<Set<Point>> {
-  (starts, acrosses) = (column(tab, "Starts at"), column(tab, "Across"))
-  (lengths, widths) = (column(tab, "Length"), column(tab, "Width"))
+  (widths, lengths) = (column(tab, 3), column(tab, 4))
+  (starts, acrosses) = (column(tab, 5), column(tab, 6))
   rows = cut_list(tab)
   List.filled_by(rows.size, at => {
     squares = squares_of(rect(starts[at], acrosses[at], lengths[at], widths[at]))
@@ -94,4 +94,23 @@ test "cutting a piece as it's listed gives all of its carpet, and none of anothe
       expect cuts.count(cut => carpet.any(square => cut.has(square))) == 1
     }
   }
+}
+
+test "no corner is cut off, at any width" {
+  tab = open_tab("/")
+  for width in [320, 600, 770, 905, 1101] {
+    tab.resize(width, 800)
+    expect not tab.overflows_horizontally(css(".cut-list :has(> table)"))
+    cells = tab.bounding_boxes(css("td:has(.corner)"))
+    expect tab.bounding_boxes(css(".corner")).all(corner => cells.any(cell => holds(cell, corner)))
+  }
+}
+
+test "a hole has its own corners" {
+  tab = open_with(ring_and_closet)
+  expect tab.texts(css(".to-shape p")) == [
+    "Cut to shape to spare B.",
+    `Corners (along, across): (0", 0") (11' 4", 0") (11' 4", 11' 4") (0", 11' 4")`,
+    `Round a hole: (3', 3') (3', 8' 4") (8' 4", 8' 4") (8' 4", 3')`,
+  ]
 }

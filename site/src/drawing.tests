@@ -82,7 +82,7 @@ test "a doorway joins two rooms, with a seam under the door" {
   click_at(tab, 123, 63)
   expect tab.has_text(css(".toasts"), "That would overlap “Doorway”.")
   expect seams(tab) == ["M123 48L123 78"]
-  expect cut_list(tab)[0] == `A Room at 0,0 10' 9" 10' 6" 0" New length`
+  expect cut_list(tab)[0] == `A Room at 0,0 10' 9" 10' 6" 0" 0" New length`
 }
 
 test "cross seams divide only the fill strip, and save carpet" {

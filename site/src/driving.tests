@@ -1,6 +1,6 @@
 // How page tests start the planner and work its board.
 import json
-import test_tabs { BrowserTab, css, open_blank_tab }
+import test_tabs { BoundingBox, BrowserTab, css, open_blank_tab }
 import ./rules/plan { Plan }
 
 pub fn open_with(plan: Plan) -> BrowserTab {
@@ -60,4 +60,11 @@ pub fn enter(tab: BrowserTab, field: Str, text: Str) {
 pub fn place_of(tab: BrowserTab, selector: Str) -> Text {
   transform = tab.attribute(css(selector), "transform") else ""
   transform.cut_text(" scale").0
+}
+
+pub fn holds(outer: BoundingBox, inner: BoundingBox) -> Bool {
+  outer.x <= inner.x
+    and outer.y <= inner.y
+    and inner.x + inner.width <= outer.x + outer.width
+    and inner.y + inner.height <= outer.y + outer.height
 }

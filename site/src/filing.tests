@@ -13,8 +13,10 @@ test "a new plan can be in meters, and Undo brings back the old one, in view" {
   tab.click("New")
   tab.click("Empty plan, in meters")
   drag(tab, (100, 100), (550, 420))
-  expect cut_list(tab)
-    == ["A Room 1 4.00 m 3.30 m 0 cm New length", "B Room 1 70 cm 3.30 m 3.30 m New length"]
+  expect cut_list(tab) == [
+    "A Room 1 4.00 m 3.30 m 0 cm 0 cm New length",
+    "B Room 1 70 cm 3.30 m 3.30 m 0 cm New length",
+  ]
   expect tab.texts(css("#order-area")) == ["26.4 m² off a 4.00 m roll"]
 
   tab.click("Undo")

@@ -1,6 +1,6 @@
 // What goes to the cutting floor on paper, where nothing can be scrolled or paged.
-import test_tabs { BoundingBox, BrowserTab, css }
-import ./driving { open_with }
+import test_tabs { BrowserTab, css }
+import ./driving { holds, open_with }
 import ./rules/estimate { Estimate }
 import ./rules/plan { Plan }
 import ./rules/sketches { plan_of, room, staircase }
@@ -31,13 +31,6 @@ fn house(rooms: Int) -> Plan {
 test "the names on 287 feet of roll are large enough to read on paper" {
   names = print(house(14)).bounding_boxes(css(".cut text"))
   expect names.map(name => name.height).filter(height => height < 8.0) == []
-}
-
-fn holds(outer: BoundingBox, inner: BoundingBox) -> Bool {
-  outer.x <= inner.x
-    and outer.y <= inner.y
-    and inner.x + inner.width <= outer.x + outer.width
-    and inner.y + inner.height <= outer.y + outer.height
 }
 
 // The names on the roll diagram that are whole, on the paper, and large enough to read.

@@ -21,8 +21,10 @@ test "a room grows to the west if it would lose its wall to the east" {
   click_at(tab, 60, 60)
   enter(tab, "West to east", `10' 6"`)
   expect areas(tab) == ["M-6 0H120V120H-6Z", "M126 0H246V120H126Z"]
-  expect cut_list(tab)
-    == [`A Room at 0,0 11' 10' 6" 0" New length`, `B Room at 126,0 10' 6" 10' 6" 10' 6" New length`]
+  expect cut_list(tab) == [
+    `A Room at 0,0 11' 10' 6" 0" 0" New length`,
+    `B Room at 126,0 10' 6" 10' 6" 10' 6" 0" New length`,
+  ]
   expect seams(tab).is_empty() and order_length(tab) == "21'"
 }
 

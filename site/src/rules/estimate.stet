@@ -1,6 +1,6 @@
 // Everything that the page reports about a plan.
 import ./cutting { Cutting, cut_up }
-import ./geometry { Line, Rect, is_snug, merged }
+import ./geometry { Line, Point, Rect, is_snug, merged }
 import ./labels { Label, label_all }
 import ./plan { Plan }
 import ./runs
@@ -114,6 +114,39 @@ pub fn Estimate.cut(self, piece: Size) -> Rect {
   claim is_snug(result, @cutting.roll.shapes[piece].rects)
 
   @cutting.roll.shapes[piece].bounds
+}
+
+// The other pieces that have some of their carpet in this one's rectangle. If there are any, it has
+// to be cut to shape.
+pub fn Estimate.pieces_within(self, piece: Size) -> List<Size> {
+  require piece < @labels.size
+  spec shapes = @cutting.roll.shapes
+  claim every other in result {
+    other != piece
+      and other < shapes.size
+      and any rect in shapes[other].rects { rect.overlaps(@cut(piece)) }
+  }
+
+  // Cutting out the rectangle takes no carpet from a piece that isn't named.
+  claim every other, shape in shapes {
+    every point: Point {
+      if other != piece and @cut(piece).has(point) and any rect in shape.rects { rect.has(point) } {
+        result.has(other)
+      }
+    }
+  }
+
+  cut = @cut(piece)
+  var within = List<Size>()
+  for other, shape in @cutting.roll.shapes {
+    if other != piece
+        and shape.bounds.overlaps(cut)
+        and shape.rects.any(rect => rect.overlaps(cut)) {
+      within.push(other)
+    }
+  }
+
+  within
 }
 
 pub fn Estimate.floor_area(self) -> Int {

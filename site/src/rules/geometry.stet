@@ -14,6 +14,7 @@ pub table Direction | axis: Axis  | label: Str {
 pub Direction is Json
 
 pub fn Direction.opposite(self) -> Direction { Direction.all[(Int(self) + 2) % 4] }
+pub fn Direction.turned_right(self) -> Direction { Direction.all[(Int(self) + 1) % 4] }
 
 pub fn Axis.other(self) -> Axis {
   if self == :horizontal { :vertical } else { :horizontal }

@@ -21,7 +21,9 @@ pub fn is_enclosed(square: Point, rings: [List<Point>]) -> Bool {
   for ring in rings {
     for at, from in ring {
       to = ring[(at + 1) % ring.size]
-      if from.x > square.x and (from.y <= square.y) != (to.y <= square.y) { is_inside = not is_inside }
+      if from.x > square.x and (from.y <= square.y) != (to.y <= square.y) {
+        is_inside = not is_inside
+      }
     }
   }
 

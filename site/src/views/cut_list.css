@@ -10,13 +10,19 @@
 }
 
 .lit { --row-background: var(--muted) }
-.cut-list :global(td) { padding-block: 5px; white-space: nowrap }
+.cut-list :global(td) { padding-block: 1px; white-space: nowrap }
 .cut-list :global(:is(th, td):first-child) { width: 1% }
 .cut-list :global(td:nth-child(2)) { white-space: normal }
 
-@media screen and (max-width: 600px) {
-  /* Where each piece starts is left to the roll diagram. */
-  .cut-list :global(:is(th, td):nth-child(5)) { display: none }
+.to-shape { padding-bottom: 4px; white-space: normal }
+.to-shape p + p { font-size: 12px }
+.corner { white-space: nowrap }
+
+@media screen and (min-width: 1101px) {
+  .cut-list :global(td:nth-child(2)) { min-width: 12em }
+}
+
+/* Any narrower, and each row is a card. */
+@media (768px <= width <= 1100px), print {
   .cut-list :global(:is(th, td)) { padding-inline: 4px; font-size: 12px }
-  .swatch { min-width: 28px; padding-inline: 2px }
 }

@@ -1,13 +1,26 @@
 // The list that's taken to the cutting floor.
 import fields
 import extra/data_table
+import ../rules/geometry { Point }
+import ../rules/outline { outline_of }
 import ../state/job
 import ./shapes { color_of }
 
 // The list is always on one page, since a printout has no way to turn to the next.
 const rows_a_page = 0xffff_ffff
 
-data Cut { piece: Int, place: Text, width: Int, length: Int, start: Int, source: Text }
+// `spared` names the pieces that cutting out this one's rectangle would ruin.
+data Cut {
+  piece: Int,
+  place: Text,
+  width: Int,
+  length: Int,
+  start: Int,
+  across: Int,
+  source: Text,
+  spared: Text,
+}
+
 Cut is fields.Fields
 
 fn cut_for(piece: Size) -> Cut {
@@ -24,7 +37,9 @@ fn cut_for(piece: Size) -> Cut {
     width: cut.height(),
     length: cut.width(),
     start: cut.left,
+    across: cut.top,
     source,
+    spared: job.estimate.pieces_within(piece).map(other => labels[other].name).join(", "),
   }
 }
 
@@ -37,6 +52,7 @@ pub view CutList() {
     data_table.column("width", "Width", numeric: true),
     data_table.column("length", "Length", numeric: true),
     data_table.column("start", "Starts at", numeric: true),
+    data_table.column("across", "Across", numeric: true),
     data_table.column("source", "Cut from"),
   ]
   live table =
@@ -48,16 +64,12 @@ pub view CutList() {
       if not @cuts.is_empty() {
         <p class="muted">
           "{@cuts.size.with_noun("piece", "pieces")}, {job.estimate.leftover_count()} from leftovers. "
-          "Sizes are overall, with trim and risers, and the length runs with the pile."
+          "Sizes are overall, with trim and risers, and the length runs with the pile. "
+          "Places are measured along the roll, and across it from its top edge in the diagram."
         </p>
       }
     </header>
-    <data_table.Table
-      table={@table}
-      label="Cut list"
-      empty="There's nothing to cut yet."
-      cards={false}
-    >
+    <data_table.Table table={@table} label="Cut list" empty="There's nothing to cut yet.">
       view row(index, row) {
         <data_table.TableRow
           table={@table}
@@ -82,6 +94,30 @@ view CutCell(cut: Cut, field: Text) {
     "width" => "{job.length_text(cut.width)}"
     "length" => "{job.length_text(cut.length)}"
     "start" => "{job.length_text(cut.start)}"
-    else => "{cut.source}"
+    "across" => "{job.length_text(cut.across)}"
+    else => {
+      "{cut.source}"
+      if not cut.spared.is_empty() { <CutToShape cut={cut}/> }
+    }
   }
+}
+
+view CutToShape(cut: Cut) {
+  shape = job.estimate.cutting.roll.shapes.get(cut.piece) else return
+  outline = outline_of(shape.rects)
+
+  <div class="to-shape">
+    <p><strong>"Cut to shape"</strong>" to spare {cut.spared}."</p>
+    <Corners title="Corners (along, across):" corners={outline.corners}/>
+    for index, hole in outline.holes key index { <Corners title="Round a hole:" corners={hole}/> }
+  </div>
+}
+
+view Corners(title: Str, corners: [Point]) {
+  <p>
+    {title}
+    for index, corner in corners key index {
+      " " <span class="corner">"({job.length_text(corner.x)}, {job.length_text(corner.y)})"</span>
+    }
+  </p>
 }
