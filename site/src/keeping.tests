@@ -35,3 +35,42 @@ test "a seam goes with a word when its rooms part, and one Undo brings back both
   tab.click("Undo")
   expect saved_plan(tab) == open_rooms and tab.is_disabled("Undo")
 }
+
+type Means = typing | side_drag | move | arrow | delete_key | remove_button
+
+test "however an area is edited, the page speaks just when a seam goes, and Undo brings it back" {
+  set_time_limit(5m)
+  (means, has_seam) = (each(Means.all), each(true, false))
+
+  // But for the closet, a typed width would move the west side, and keep the rooms together.
+  floor = open_rooms.areas + [room(-30, 90, 30, 30, kind: :closet)]
+  start = plan_of(floor, pins: if has_seam { open_rooms.pins } else { [] })
+  tab = open_with(start)
+  click_at(tab, 60, 60)
+  match means {
+    :typing => enter(tab, "West to east", "9'")
+    :side_drag => drag(tab, (120, 60), (90, 60))
+    :move => drag(tab, (200, 60), (206, 60))
+    :arrow => {
+      click_at(tab, 200, 60)
+      tab.press("right")
+    }
+    :delete_key => tab.press("delete")
+    :remove_button => tab.click("Remove")
+  }
+
+  expect saved_plan(tab).pins.is_empty() and saved_plan(tab).areas != floor
+  expect toasts(tab).contains("That removed 1 seam") == has_seam
+  tab.click("Undo")
+  expect saved_plan(tab) == start
+}
+
+test "removing a seam itself, or opening a plan that has fewer, needs no such word" {
+  tab = open_with(plan_of(open_rooms.areas, pins: open_rooms.pins + [pin(:vertical, 60, 60)]))
+  click_at(tab, 60, 60)
+  tab.press("delete")
+  expect saved_plan(tab) == open_rooms
+  tab.click("New")
+  tab.click("Empty plan, in feet")
+  expect not toasts(tab).contains("That removed")
+}

@@ -1,5 +1,8 @@
 import json
-import ./sketches { pin, plan_of, rect, room, staircase, walkway }
+import random
+import ./geometry { Line }
+import ./runs { pinned_runs }
+import ./sketches { pin, plan_of, rect, room, rough_plan, staircase, walkway }
 
 test "areas may touch, but not overlap" {
   var plan = plan_of([room(0, 0, 100, 100), room(100, 0, 50, 50)])
@@ -73,4 +76,81 @@ test "a seam that still crosses a shortened room is kept, wherever it was pinned
   var plan = plan_of([room(0, 0, 100, 100)], pins: [pin(:vertical, 40, 90)])
   plan.replace_area(0, room(0, 0, 100, 60))
   expect plan.pins == [pin(:vertical, 40, 59)]
+}
+
+// The unbroken stretches of these inches that have floor on both sides, found one inch at a time.
+fn stretches_among(plan: Plan, axis: Axis, inches: [Point]) -> List<List<Point>> {
+  var stretches = List<List<Point>>()
+  for inch in inches.filter(it => plan.has_room_for(axis, it)) {
+    if stretches.last()?.last() == inch.minus(Point.on(axis, 1, 0)) {
+      stretches[stretches.size - 1].push(inch)
+    } else {
+      stretches.push([inch])
+    }
+  }
+
+  stretches
+}
+
+// Where README.md lets a seam be held after an edit. With no such place, it has to go.
+fn places_for(held: Pin, run: Line, was: Rect, now: Rect?, edited: Plan) -> List<Point> {
+  axis = held.axis
+  inches = List.filled_by(run.span.length(), inch => Point.on(axis, run.span.from + inch, run.at))
+  var (followed, stretches) = (Point { ..held.at }, stretches_among(edited, axis, inches))
+  if now is some(after) and was.has(held.at) {
+    shift = Point { x: after.left - was.left, y: after.top - was.top }
+    if (after.width(), after.height()) == (was.width(), was.height()) {
+      followed = followed.plus(shift)
+      taken_along = inches.filter(inch => was.has(inch)).map(inch => inch.plus(shift))
+      stretches += stretches_among(edited, axis, taken_along)
+    } else {
+      span = after.along(axis)
+      followed = Point.on(axis, followed.along(axis).clamp(span.from, span.to - 1), run.at)
+    }
+  }
+
+  if edited.has_room_for(axis, followed) { return [followed] }
+  stretches.min_by(it => (-it.size, it[0].along(axis), it[0].across(axis))) else []
+}
+
+// Seams are at risk where areas meet, so this adds one at each such place.
+fn seamed_plan(seed: u32) -> Plan {
+  var plan = rough_plan(seed)
+  for a in copy plan.areas {
+    for b in copy plan.areas {
+      border = a.rect.border_with(b.rect) else continue
+      at = if a.rect.has(border.start()) { border.start() } else { border.middle() }
+      plan.add_pin(Pin { axis: border.axis, at }) catch :plan_full { return plan }
+    }
+  }
+
+  plan
+}
+
+test "any edit of an area keeps each seam that has floor, on its longest stretch" (seed: u32) {
+  set_time_limit(120s)
+  start = seamed_plan(seed)
+  var dice = random.new(seed)
+  for index, area in start.areas {
+    (side, by) = (Direction.all[dice.below(4)], dice.below(41) - 20)
+    slid = area.rect.moved(Point.on(side.axis, by, 0))
+    for now in [none, some(slid), some(area.rect.stretched(side, by))] {
+      var plan = copy start
+      match now {
+        some(after) => plan.replace_area(index, Area(area.name, area.kind, after)) catch _ {
+          continue
+        }
+        none => plan.remove(:area(index))
+      }
+
+      var allowed = List<List<Pin>>()
+      for at, run in pinned_runs(start) {
+        places = places_for(start.pins[at], run, area.rect, now, plan)
+        if not places.is_empty() { allowed.push(places.map(it => pin(run.axis, it.x, it.y))) }
+      }
+
+      expect plan.pins.size == allowed.size
+      for at, kept in plan.pins { expect allowed[at].has(kept) }
+    }
+  }
 }
