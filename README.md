@@ -56,8 +56,18 @@ and a corner doesn't count.
   unchanged. Move that neighbor first.
 
 A doorway's own size moves its east or south side, or the other one if that would overlap something.
-As when a side is dragged, a seam can go with the floor that it was placed on. Drawing, dragging and
-the arrow keys can still open one room into another.
+Drawing, dragging and the arrow keys can still open one room into another.
+
+### When a seam's area changes
+
+However an area is resized, moved or removed, a drawn seam is kept while any of its length has floor
+on both sides.
+
+- A seam is held at the point where it was last placed, and moves with the area that has that point.
+  Between two areas, that's the east or the south one.
+- If that point loses its floor, the seam keeps its longest stretch that still has some, and at a tie
+  the northern or western one. That can be where the seam lay, or where a moved area took its part.
+- If there's none, the seam goes and the page says so. One Undo brings back both area and seam.
 
 ## The rules that it keeps
 
@@ -93,6 +103,9 @@ proved to have `cut_up`'s pieces and roll, and these too:
 On `pinned_runs` in site/src/rules/runs.stet, it's proved that a drawn seam goes through the point
 where it was placed, has floor on both sides, and only ends at a wall, stairs or another seam.
 
+In site/src/rules/plan.stet, it's proved that **editing or removing an area never removes a drawn
+seam that still has floor** on both sides, anywhere along the line where it lay.
+
 It's also proved that no edit can make two areas overlap. A plan that's opened is checked for that.
 
 These are proved on `set_length` in site/src/editing/area_edits.stet:
@@ -105,7 +118,7 @@ These are proved on `set_length` in site/src/editing/area_edits.stet:
 It's proved that dividing the floor into pieces never panics. The other proofs are about calculations
 that finish without a panic, and that they do is only tested. No proof covers what a view draws.
 
-These are only tested, by cases worked out by hand and, for the first seven, on generated input:
+These are only tested, by cases worked out by hand and, for the first eight, on generated input:
 
 - Which seam stops at which, which seams are shown as dashed, the pieces that are named on each side,
   and the seams' total length. These are compared with a model that goes an inch at a time.
@@ -114,6 +127,7 @@ These are only tested, by cases worked out by hand and, for the first seven, on 
   fault there could waste carpet but couldn't overlap two pieces.
 - The corners of a piece that's cut to shape, and that cutting by what the list shows gives all of a
   piece's carpet and none of another's.
+- Which stretch a seam keeps when an area is edited, and that it moves with its area.
 - Which pieces count as leftovers, and that each piece has a name of its own.
 - Drawing, snapping and dragging, and the chart of other places for a seam.
 - Which side a typed size moves, and that it's refused only when neither side can be used.
@@ -149,8 +163,6 @@ These are only tested, by cases worked out by hand and, for the first seven, on 
 - **Which wall should a seam's distance be measured from?** It's measured from where the seam was
   last held, which isn't shown. Level with a door, that's from the door's seam, 3" past the wall.
   Dashed seams are passed over.
-- **Should a seam outlive its floor?** One that lies where two rooms touch goes without a word if
-  they're moved apart, even by an inch, and only Undo brings it back.
 - **Should a wall stop a walkway?** One that's drawn close to a wall marks seams on the other side.
 - **Should a seam on a step count its riser?** Only the tread is in the seams' total. The order has
   the carpet for both.

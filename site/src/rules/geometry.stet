@@ -103,6 +103,11 @@ pub fn Line.end(self) -> Point { Point.on(@axis, @span.to, @at) }
 pub fn Line.middle(self) -> Point { Point.on(@axis, @span.middle(), @at) }
 pub fn Line.rect(self) -> Rect { Rect.between(@start(), @end()) }
 
+pub fn Line.moved(self, by: Point) -> Line {
+  span = Span { from: @span.from + by.along(@axis), to: @span.to + by.along(@axis) }
+  Line { axis: @axis, at: @at + by.across(@axis), span }
+}
+
 pub fn Line.overlaps(self, other: Line) -> Bool {
   @axis == other.axis and @at == other.at and @span.overlaps(other.span)
 }

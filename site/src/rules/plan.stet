@@ -1,7 +1,8 @@
 // A job as it's drawn and saved. The pieces, the roll and the order are all derived from this.
 import json { Json }
-import ./geometry { Axis, Direction, Point, Rect }
+import ./geometry { Axis, Direction, Line, Point, Rect }
 import ./parts { Area, Pin, Refusal, Walkway }
+import ./runs
 import ./units { Units }
 
 // Within these limits, a roll always has room for some floor beside a riser and the trim.
@@ -71,7 +72,6 @@ pub fn Plan.add_area(edit self, area: Area) {
   @areas.push(area)
 }
 
-// A seam that's left with no floor is removed.
 pub fn Plan.replace_area(edit self, index: Size, area: Area) {
   require index < @areas.size
   claim if fails {
@@ -80,28 +80,65 @@ pub fn Plan.replace_area(edit self, index: Size, area: Area) {
     @areas == (old @areas).with_item_at(index, area)
   }
 
+  claim if succeeds { @pins.size >= seams_with_floor(old self, self) }
+
   for at, other in @areas {
     if at != index and other.rect.overlaps(area.rect) { fail Refusal.overlap(other.name) }
   }
 
-  before = @areas[index].rect
+  before = copy self
   @areas[index] = area
-  @pins = @pins.map(pin => if before.has(pin.at) { carried(pin, before, area.rect) } else { pin })
-  @drop_stranded_pins()
+  @pins = @pins_kept_from(before, before.areas[index].rect, area.rect)
 }
 
-// A pin moves with its area. If the area is resized, the pin only slides along its seam, to stay
-// inside.
-fn carried(pin: Pin, before: Rect, after: Rect) -> Pin {
-  shift = Point { x: after.left - before.left, y: after.top - before.top }
-  if before.moved(shift) == after { return Pin { ..pin, at: pin.at.plus(shift) } }
-  span = after.along(pin.axis)
-  along = pin.at.along(pin.axis).clamp(span.from, span.to - 1)
-  Pin { ..pin, at: Point.on(pin.axis, along, pin.at.across(pin.axis)) }
+// How many of the seams that were drawn lie where the edited plan has some floor on both sides.
+spec fn seams_with_floor(before: Plan, edited: Plan) -> Int {
+  runs.pinned_runs(before).count(run => runs.has_some_floor(edited, run))
 }
 
-fn Plan.drop_stranded_pins(edit self) {
-  @pins = @pins.filter(pin => @has_room_for(pin.axis, pin.at))
+// The seams that outlast an edit of one area, which was at `was`, and is at `now` or has gone.
+fn Plan.pins_kept_from(self, before: Plan, was: Rect, now: Rect?) -> List<Pin> {
+  claim seams_with_floor(before, self) <= result.size <= before.pins.size
+  claim every pin in result { @has_room_for(pin.axis, pin.at) }
+
+  var kept = List<Pin>()
+  lines = runs.pinned_runs(before)
+  for index, run in lines {
+    invariant lines[..index].count(done => runs.has_some_floor(self, done)) <= kept.size <= index
+
+    if @kept_pin(before.pins[index], run, was, now) is some(pin) { kept.push(pin) }
+  }
+
+  kept
+}
+
+fn Plan.kept_pin(self, pin: Pin, run: Line, was: Rect, now: Rect?) -> Pin? {
+  // A seam only goes if none of its length has floor on both sides.
+  claim if result is some(kept) {
+    @has_room_for(kept.axis, kept.at)
+  } else {
+    not runs.has_some_floor(self, run)
+  }
+
+  var followed = pin, stretches = runs.floored_stretches(self, run)
+  if was.has(pin.at) and now is some(rect) {
+    // A seam moves with its area, but any of it that's in other areas is left behind. If the area
+    // is resized, the pin only slides along its seam, to stay inside.
+    shift = Point { x: rect.left - was.left, y: rect.top - was.top }
+    if was.moved(shift) == rect {
+      followed.at = pin.at.plus(shift)
+      inside = Line { ..run, span: run.span.shared_with(was.along(run.axis)) }
+      stretches += runs.floored_stretches(self, inside.moved(shift))
+    } else {
+      span = rect.along(pin.axis)
+      along = pin.at.along(pin.axis).clamp(span.from, span.to - 1)
+      followed.at = Point.on(pin.axis, along, pin.at.across(pin.axis))
+    }
+  }
+
+  if @has_room_for(followed.axis, followed.at) { return followed }
+  longest = try stretches.min_by(it => (-it.span.length(), it.span.from, it.at))
+  Pin { axis: longest.axis, at: longest.middle() }
 }
 
 pub fn Plan.add_pin(edit self, pin: Pin) {
@@ -123,10 +160,13 @@ pub fn Plan.add_walkway(edit self, walkway: Walkway) {
 pub fn Plan.replace_walkway(edit self, index: Size, walkway: Walkway) { @walkways[index] = walkway }
 
 pub fn Plan.remove(edit self, part: Part) {
+  claim if part is :area(_) { @pins.size >= seams_with_floor(old self, self) }
+
   match part {
     :area(index) => {
+      before = copy self
       @areas.remove(index)
-      @drop_stranded_pins()
+      @pins = @pins_kept_from(before, before.areas[index].rect, none)
     }
     :pin(index) => @pins.remove(index)
     :walkway(index) => @walkways.remove(index)

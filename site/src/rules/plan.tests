@@ -1,6 +1,5 @@
 import json
 import random
-import ./geometry { Line }
 import ./runs { pinned_runs }
 import ./sketches { pin, plan_of, rect, room, rough_plan, staircase, walkway }
 

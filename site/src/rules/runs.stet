@@ -1,12 +1,16 @@
 // How far a seam runs from its pin. It crosses any number of connected rooms, and stops at a wall,
 // at stairs, or at a seam that was there first.
-import ./geometry { Axis, Line, Span, lies_in, merged }
+import ./geometry { Axis, Line, Span, are_separate, lies_in, merged }
 import ./parts { Pin }
 import ./plan { Plan }
 import ./stairs
 
 spec fn has_floor_beside(plan: Plan, line: Line, along: Int) -> Bool {
   is_floor_at(plan, line.axis, along, line.at) and is_floor_at(plan, line.axis, along, line.at - 1)
+}
+
+pub spec fn has_some_floor(plan: Plan, line: Line) -> Bool {
+  any along in line.span.from..line.span.to { has_floor_beside(plan, line, along) }
 }
 
 spec fn is_floor_at(plan: Plan, axis: Axis, along: Int, across: Int) -> Bool {
@@ -84,13 +88,50 @@ fn floor_through(plan: Plan, pin: Pin, at: Int) -> Span {
   }
 
   start = pin.at.along(pin.axis)
-  crossed = plan.areas.filter(area => area.rect.across(pin.axis).has(at))
-  stretches = merged(crossed.map(area => area.rect.along(pin.axis)))
-  prove every along: Int {
-    lies_in(stretches, along) == is_floor_at(plan, pin.axis, along, at)
+  floor_along(plan, pin.axis, at).first_where(span => span.has(start))
+    else Span { from: start, to: start }
+}
+
+// All the floor in the row or column that begins at `at`.
+fn floor_along(plan: Plan, axis: Axis, at: Int) -> List<Span> {
+  claim every along: Int { lies_in(result, along) == is_floor_at(plan, axis, along, at) }
+  claim are_separate(result)
+
+  crossed = plan.areas.filter(area => area.rect.across(axis).has(at))
+  merged(crossed.map(area => area.rect.along(axis)))
+}
+
+// The unbroken stretches of the line that have floor on both sides.
+pub fn floored_stretches(plan: Plan, line: Line) -> List<Line> {
+  claim if has_some_floor(plan, line) { result.size > 0 }
+  claim every stretch in result { plan.has_room_for(stretch.axis, stretch.middle()) }
+
+  spans = common(
+    floor_along(plan, line.axis, line.at - 1),
+    floor_along(plan, line.axis, line.at),
+    line.span,
+  )
+  prove every span in spans { lies_in(spans, span.middle()) }
+  spans.map(span => Line { ..line, span })
+}
+
+// The parts of `whole` that are in both lists.
+fn common(ones: [Span], others: [Span], whole: Span) -> List<Span> {
+  claim every at: Int {
+    lies_in(result, at) == (whole.has(at) and lies_in(ones, at) and lies_in(others, at))
   }
 
-  stretches.first_where(span => span.has(start)) else Span { from: start, to: start }
+  claim every span in result { span.from < span.to }
+
+  var spans = List<Span>()
+  for one in ones {
+    for other in others {
+      span = whole.shared_with(one).shared_with(other)
+      if span.from < span.to { spans.push(span) }
+    }
+  }
+
+  spans
 }
 
 pub fn tucks_in(plan: Plan) -> List<Line> { plan.areas.flat_map(stairs.tucks) }

@@ -2,7 +2,6 @@
 import json
 import storage
 import widgets/toasts
-import ../editing/gesture { Edit }
 import ../editing/shelf { Shelf, is_worth_keeping }
 import ../rules/plan { Plan }
 import ./camera
@@ -20,7 +19,7 @@ pub fn start(plan: Plan) {
   last = copy job.saved_plan
   is_replacing = plan != last and is_worth_keeping(last)
   if is_replacing { @shelved.change(it => it.put(last)) }
-  job.commit(Edit { plan, part: none })
+  job.step_to(plan)
   job.let_go()
   pointer.choose(if plan.areas.is_empty() { :room } else { :select })
   camera.fit()

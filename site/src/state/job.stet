@@ -53,16 +53,26 @@ pub fn select(part: Part?) {
   if @draft is none { @chosen = part }
 }
 
-// Makes the edit one step of the history, unless it changes nothing.
 pub fn commit(edited: Edit) {
-  pointer.give_up()
-  if edited.plan != @saved_plan {
-    @history.record(@saved_plan)
-    @earlier_length = @saved_estimate.length()
-    save(edited.plan)
+  lost = if edited.plan.areas == @saved_plan.areas {
+    0
+  } else {
+    @saved_plan.pins.size - edited.plan.pins.size
   }
 
+  step_to(edited.plan)
   @chosen = edited.part
+  if lost > 0 { toasts.show(wording.lost_seams(lost), kind: :warning) }
+}
+
+// Makes the plan one step of the history, unless it's the same as before.
+pub fn step_to(next: Plan) {
+  pointer.give_up()
+  if next != @saved_plan {
+    @history.record(@saved_plan)
+    @earlier_length = @saved_estimate.length()
+    save(next)
+  }
 }
 
 // Keeps the selection. If the change is refused, this says why, and the plan stays as it was.

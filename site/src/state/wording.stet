@@ -1,4 +1,4 @@
-// Why a change was refused, in words for the estimator.
+// Why a change was refused, or what it cost, in words for the estimator.
 import ../rules/parts { Refusal, max_side, min_side, min_tread }
 import ../rules/plan { max_parts }
 import ../rules/units { Units }
@@ -17,4 +17,9 @@ pub fn explain(refusal: Refusal, units: Units) -> Text {
     :no_length => "Drag from one end of the walkway to the other."
     :no_name => "A name can't be blank."
   }
+}
+
+pub fn lost_seams(count: Int) -> Text {
+  them = if count == 1 { "it" } else { "them" }
+  "That removed {count.with_noun("seam", "seams")}, which had no floor left. Undo brings {them} back."
 }
