@@ -58,6 +58,14 @@ and a corner doesn't count.
 A doorway's own size moves its east or south side, or the other one if that would overlap something.
 Drawing, dragging and the arrow keys can still open one room into another.
 
+### A seam's distance
+
+It's measured from the west or north side of the area that holds the most of the seam's length, which
+the label names. That goes by the floor just west or north of the seam, and a tie goes to the
+northern or western area. Other seams between it and that side make no difference. A typed distance
+puts the seam that far from that side, in that area, or is refused with a reason. If most of the seam
+then lies in another area, it's measured from that one.
+
 ### When a seam's area changes
 
 However an area is resized, moved or removed, a drawn seam is kept while any of its length has floor
@@ -118,7 +126,7 @@ These are proved on `set_length` in site/src/editing/area_edits.stet:
 It's proved that dividing the floor into pieces never panics. The other proofs are about calculations
 that finish without a panic, and that they do is only tested. No proof covers what a view draws.
 
-These are only tested, by cases worked out by hand and, for the first eight, on generated input:
+These are only tested, by cases worked out by hand and, for the first nine, on generated input:
 
 - Which seam stops at which, which seams are shown as dashed, the pieces that are named on each side,
   and the seams' total length. These are compared with a model that goes an inch at a time.
@@ -128,6 +136,7 @@ These are only tested, by cases worked out by hand and, for the first eight, on 
 - The corners of a piece that's cut to shape, and that cutting by what the list shows gives all of a
   piece's carpet and none of another's.
 - Which stretch a seam keeps when an area is edited, and that it moves with its area.
+- Where a typed distance puts a seam. The area that it's measured in has only chosen cases.
 - Which pieces count as leftovers, and that each piece has a name of its own.
 - Drawing, snapping and dragging, and the chart of other places for a seam.
 - Which side a typed size moves, and that it's refused only when neither side can be used.
@@ -160,9 +169,6 @@ These are only tested, by cases worked out by hand and, for the first eight, on 
 
 - **Is a slower, better nesting wanted?** Trying 150 more orders saved 10 to 12% on 3 of 40 houses,
   and 7" on the example. It would be too slow to follow a drag, so the figure would change afterward.
-- **Which wall should a seam's distance be measured from?** It's measured from where the seam was
-  last held, which isn't shown. Level with a door, that's from the door's seam, 3" past the wall.
-  Dashed seams are passed over.
 - **Should a wall stop a walkway?** One that's drawn close to a wall marks seams on the other side.
 - **Should a seam on a step count its riser?** Only the tread is in the seams' total. The order has
   the carpet for both.

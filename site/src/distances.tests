@@ -90,3 +90,13 @@ test "any seam is measured from the area that has most of it, wherever along it 
     expect moved.at == wall + 24 and moved.span.overlaps(area.rect.along(axis))
   }
 }
+
+test "a file's seam that has no floor has no distance, and can be removed" {
+  tab = open_with(plan_of([]))
+  saved = json.encode(plan_of([room(0, 0, 120, 120)], pins: [pin(:vertical, 77, 50)]))
+  tab.store(:local, "plan", saved.replace(`"x":77`, `"x":120`))
+  tab.click("Show")
+  expect tab.texts(css(".inspector h2")) == ["Unused seam"] and tab.count(field) == 0
+  tab.click("Remove")
+  expect saved_plan(tab).pins.is_empty()
+}

@@ -38,14 +38,14 @@ const busy_plan = plan_of(
 
 // Each field that's typed in, with a point that selects its owner, and an entry that it takes. The
 // width removes a seam, and the depth makes the board zoom out.
-table Field | label: Str                          | x: Int | y: Int | entry: Str {
-  area_name | "Name"                              | 30     | 50     | "Den"
-  width     | "West to east"                      | 30     | 50     | "5'"
-  depth     | "North to south"                    | 30     | 50     | "40'"
-  riser     | "Riser"                             | 220    | 50     | `7"`
-  distance  | "From the wall or seam to its west" | 70     | 50     | "3'"
-  roll      | "Roll width"                        | 30     | 50     | "15'"
-  trim      | "Trim on each edge"                 | 30     | 50     | `4"`
+table Field | label: Str                            | x: Int | y: Int | entry: Str {
+  area_name | "Name"                                | 30     | 50     | "Den"
+  width     | "West to east"                        | 30     | 50     | "5'"
+  depth     | "North to south"                      | 30     | 50     | "40'"
+  riser     | "Riser"                               | 220    | 50     | `7"`
+  distance  | "From the west side of “Room at 0,0”" | 70     | 50     | "3'"
+  roll      | "Roll width"                          | 30     | 50     | "15'"
+  trim      | "Trim on each edge"                   | 30     | 50     | `4"`
 }
 
 type Hand = mouse | finger

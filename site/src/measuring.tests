@@ -52,7 +52,7 @@ test "stairs take a count, a riser and a direction" {
 test "a seam is placed by its distance from the wall, and nudged by keys" {
   tab = open_with(two_rooms)
   click_at(tab, 156, 100)
-  distance = "From the wall or seam to its west"
+  distance = "From the west side of “Room at 126,0”"
   expect tab.value(distance) == `2' 6"`
   tab.press("right")
   tab.press("shift+right")

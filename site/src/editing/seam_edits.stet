@@ -1,6 +1,6 @@
 // Placing and moving seams.
 import ../rules/geometry { Axis, Line, Point, Span }
-import ../rules/parts { Pin, Refusal }
+import ../rules/parts { Area, Pin, Refusal }
 import ../rules/patches { covers }
 import ../rules/pieces { barriers_in, divide, sheets }
 import ../rules/plan { Plan }
@@ -50,6 +50,36 @@ pub fn move_seam_to(edit plan: Plan, index: Size, at: Int) {
   place = Point.on(pin.axis, pin.at.along(pin.axis), at)
   if not plan.has_room_for(pin.axis, place) { fail Refusal.no_floor }
   plan.replace_pin(index, Pin { ..pin, at: place })
+}
+
+// The area that a seam is measured in, and the stretch of the seam that it holds.
+pub data Tape { area: Area, stretch: Line }
+
+// Goes by the floor just west or north of the seam. It's none for a file's seam that has no floor.
+pub fn Tape.of(plan: Plan, index: Size) -> Tape? {
+  run = runs.pinned_runs(plan)[index]
+  plan.areas
+    .filter(area => area.rect.across(run.axis).has(run.at - 1))
+    .map(area => Tape {
+      area,
+      stretch: Line { ..run, span: run.span.shared_with(area.rect.along(run.axis)) },
+    })
+    .filter(tape => tape.stretch.span.length() > 0)
+    .min_by(tape => (-tape.stretch.span.length(), tape.stretch.span.from))
+}
+
+// From the area's west or north side to its other one.
+pub fn Tape.span(self) -> Span { @area.rect.across(@stretch.axis) }
+pub fn Tape.distance(self) -> Int { @stretch.at - @span().from }
+
+// The seam is taken by its middle, so where it was last held makes no difference.
+pub fn set_distance(edit plan: Plan, index: Size, distance: Int) {
+  tape = Tape.of(plan, index) else fail Refusal.no_floor
+  if distance == tape.distance() { return }
+  if not 1 <= distance <= tape.span().length() { fail Refusal.no_floor }
+  stretches = runs.floored_stretches(plan, Line { ..tape.stretch, at: tape.span().from + distance })
+  longest = stretches.max_by(stretch => stretch.span.length()) else fail Refusal.no_floor
+  plan.replace_pin(index, Pin { axis: longest.axis, at: longest.middle() })
 }
 
 // Any forced seam that the new one runs into is pinned first, so that the new one stops there. That

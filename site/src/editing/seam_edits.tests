@@ -34,3 +34,39 @@ fn pin_a_forced_seam(take plan: Plan, which: u8) {
   expect find_seams(plan, divide(plan))
     .any(seam => seam.pin == plan.pins.size - 1 and seam.line.overlaps(line))
 }
+
+test "a typed distance puts the seam that far into its area, or is refused" (
+  seed: u32,
+  distance: u8,
+) {
+  start = rough_plan(seed)
+  for index in 0..start.pins.size {
+    tape = Tape.of(start, index) else panic("a seam has floor")
+    (axis, rect) = (tape.stretch.axis, tape.area.rect)
+    typed = Int(distance) % (rect.across(axis).length() + 2)
+    var plan = copy start
+    set_distance(edit plan, index, typed) catch _ {
+      expect not 0 < typed < rect.across(axis).length() and plan == start
+      continue
+    }
+
+    run = runs.pinned_runs(plan)[index]
+    expect run.at == rect.across(axis).from + typed
+    expect rect.across(axis).has(run.at - 1) and run.span.overlaps(rect.along(axis))
+  }
+}
+
+test "a typed distance can put a seam across a door in the far wall" {
+  var plan = plan_of([room(0, 0, 120, 120), room(120, 80, 6, 30, kind: :doorway)], pins: [
+    pin(:vertical, 60, 9),
+  ])
+  set_distance(edit plan, 0, 120)
+  expect plan.pins == [pin(:vertical, 120, 95)]
+}
+
+test "past another seam, a typed distance lands in the same strip wherever the seam was held" {
+  others = [pin(:vertical, 60, 9), pin(:horizontal, 90, 30)]
+  var plan = plan_of([room(0, 0, 120, 120)], pins: others + [pin(:vertical, 30, each(9, 100))])
+  set_distance(edit plan, 2, 90)
+  expect runs.pinned_runs(plan)[2].span == Span { from: 30, to: 120 }
+}

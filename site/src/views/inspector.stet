@@ -2,7 +2,7 @@
 import icons { Icon }
 import unicode
 import ../editing/area_edits
-import ../editing/seam_edits
+import ../editing/seam_edits { Tape }
 import ../rules/geometry { Direction }
 import ../rules/parts { Area, Flight, Name, StepCount, max_riser, max_side, max_steps, min_side }
 import ../rules/runs
@@ -94,17 +94,19 @@ view FlightFields(flight: Flight, on.set: Flight) {
 }
 
 view SeamPanel(index: Size) {
-  pin = job.plan.pins.get(index) else return
-  leeway = seam_edits.leeway(job.plan, index)
+  if index >= job.plan.pins.size { return }
 
   <Panel title={job.estimate.title_of(index)}>
-    <LengthField
-      label="From the wall or seam to its {if pin.axis == :vertical { "west" } else { "north" }}"
-      length={pin.at.across(pin.axis) - leeway.from}
-      least={1}
-      most={max(leeway.length() - 1, 1)}
-      on.set={job.change(plan => seam_edits.move_seam_to(edit plan, index, leeway.from + value))}
-    />
+    if Tape.of(job.plan, index) is some(tape) {
+      side = if tape.stretch.axis == :vertical { "west" } else { "north" }
+      <LengthField
+        label="From the {side} side of “{tape.area.name}”"
+        length={tape.distance()}
+        least={1}
+        most={tape.span().length()}
+        on.set={job.change(plan => seam_edits.set_distance(edit plan, index, value))}
+      />
+    }
     if job.estimate.seam_of(index) is some(laid) and runs.is_in_doorway(job.plan, laid.line) {
       <p class="muted">
         "This one sits under a door. Remove it to run one piece through the doorway."
