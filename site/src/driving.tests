@@ -10,6 +10,11 @@ pub fn open_with(plan: Plan) -> BrowserTab {
   tab
 }
 
+pub fn open_file(tab: BrowserTab, name: Str, plan: Plan) {
+  tab.add_file(name, "application/json", json.encode(plan).bytes)
+  tab.type(css("input[type=file]"), name)
+}
+
 pub fn saved_plan(tab: BrowserTab) -> Plan { json.decode<Plan>(tab.stored(:local, "plan") else "") }
 
 // The path of each match, in the plan's own units.
@@ -20,6 +25,7 @@ pub fn paths(tab: BrowserTab, selector: Str) -> List<Text> {
 }
 
 pub fn order_length(tab: BrowserTab) -> Text { tab.texts(css("#order-length")).join("") }
+pub fn toasts(tab: BrowserTab) -> Text { tab.texts(css(".toasts")).join("") }
 pub fn cut_list(tab: BrowserTab) -> List<Text> { tab.texts(css(".cut-list tbody tr")) }
 
 // Points are in the plan's own units.

@@ -1,7 +1,5 @@
-import json
 import test_tabs { BrowserTab, css, open_blank_tab, open_tab, role }
-import ./driving { areas, cut_list, drag, open_with, order_length, saved_plan, seams }
-import ./rules/plan { Plan }
+import ./driving { areas, cut_list, drag, open_file, open_with, order_length, saved_plan, seams }
 import ./rules/sketches { pin, plan_of, room }
 
 with test_tabs
@@ -33,11 +31,6 @@ test "a plan that an example replaced can be brought back after a reload" {
   tab.click("New")
   tab.click("Bring back “Room at 600,600”, 1 area")
   expect (areas(tab), seams(tab)) == (["M600 600H780V720H600Z"], ["M690 600L690 720"])
-}
-
-fn open_file(tab: BrowserTab, name: Str, plan: Plan) {
-  tab.add_file(name, "application/json", json.encode(plan).bytes)
-  tab.type(css("input[type=file]"), name)
 }
 
 type Replacement = empty_plan | example | file

@@ -1,6 +1,6 @@
 // What becomes of a drawn seam when an area is edited.
 import test_tabs { BrowserTab, css }
-import ./driving { areas, click_at, drag, enter, open_with, paths, saved_plan }
+import ./driving { areas, click_at, drag, enter, open_with, paths, saved_plan, toasts }
 import ./rules/sketches { pin, plan_of, room }
 
 with test_tabs
@@ -11,8 +11,6 @@ const open_rooms =
 fn drawn_and_dashed(tab: BrowserTab) -> (List<Text>, List<Text>) {
   (paths(tab, ".seam:not(.forced)"), paths(tab, ".seam.forced"))
 }
-
-fn toasts(tab: BrowserTab) -> Text { tab.texts(css(".toasts")).join("") }
 
 test "a seam outlasts the shortening of a room beside it" {
   tab = open_with(open_rooms)

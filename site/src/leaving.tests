@@ -1,7 +1,7 @@
 // What becomes of typing when the person goes elsewhere without pressing Enter.
 import json
 import test_tabs { BrowserTab, css, wait }
-import ./driving { areas, click_at, drag, enter, open_with, pull, tap_at }
+import ./driving { areas, click_at, drag, enter, open_with, pull, tap_at, toasts }
 import ./rules/plan { Plan }
 import ./rules/sketches { pin, plan_of, rect, room, staircase, walkway }
 
@@ -116,8 +116,6 @@ test "wherever a finger leaves an entry for, it's taken, and the press does what
   typed = if field == :width { rect(0, 0, 60, 100) } else { rect(0, -380, 100, 480) }
   expect outcomes[0].0.areas[0].rect == typed and outcomes[0] == outcomes[1]
 }
-
-fn toasts(tab: BrowserTab) -> Text { tab.texts(css(".toasts")).join("") }
 
 test "a size that can't be read is refused with a reason, though its field goes" {
   tab = open_with(far_apart)
