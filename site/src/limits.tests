@@ -1,9 +1,10 @@
 // Plans that have more pieces than the page can work out in good time.
 import json
-import test_tabs { css, open_blank_tab }
-import ./driving { enter, open_file, open_with, order_length, saved_plan, toasts }
+import test_tabs { BrowserTab, css, open_blank_tab }
+import ./driving { click_at, drag, enter, open_file, open_with, order_length, saved_plan, toasts }
+import ./editing/shelf { Shelf }
 import ./rules/plan { Plan }
-import ./rules/sketches { plan_of, room, wide_flights }
+import ./rules/sketches { plan_of, room, staircase, wide_flights }
 
 with test_tabs
 
@@ -55,4 +56,85 @@ test "so can a damaged save" {
   tab.visit("/")
   tab.click("Download what was saved")
   expect tab.downloads().map(file => file.text()) == [`{"units":"imp`]
+}
+
+// With the pile south it has just 2,000 pieces. It runs east, so that there's less to draw.
+fn full_plan() -> Plan {
+  flight = room(0, 600, 2400, 120, kind: staircase(21, :south))
+  row = [0, 46, 92].map(left => room(left, 800, 46, 138))
+  var plan = plan_of(wide_flights(3).areas + [flight, room(400, 800, 138, 138)] + row)
+  plan.pile = :east
+  plan
+}
+
+fn one_too_many() -> Plan { plan_of(full_plan().areas + [room(900, 800, 50, 50)]) }
+
+type Growth =
+  | trim
+  | steps
+  | size
+  | side_drag
+  | arrow
+  | removal
+  | drawing
+  | stamp
+  | seam
+  | file
+  | shelf
+
+fn Growth.attempt(self, tab: BrowserTab) {
+  match self {
+    :trim => enter(tab, "Trim on each edge", "4")
+    :steps => {
+      tab.focus("Room at 0,600")
+      tab.type("Steps", "22")
+    }
+    :size => {
+      tab.focus("Room at 400,800")
+      enter(tab, "West to east", `11' 7"`)
+    }
+    :side_drag => {
+      tab.focus("Room at 400,800")
+      drag(tab, (538, 869), (600, 869))
+    }
+    :arrow => tab.press_in("Room at 0,800", "left")
+    :removal => tab.press_in("Room at 46,800", "delete")
+    :drawing => {
+      tab.click("Room")
+      drag(tab, (900, 800), (960, 860))
+    }
+    :stamp => {
+      tab.click("Closet")
+      click_at(tab, 900, 860)
+    }
+    :seam => {
+      tab.click("Seam")
+      click_at(tab, 470, 860)
+    }
+    :file => open_file(tab, "more.json", one_too_many())
+    :shelf => {
+      tab.click("New")
+      tab.click("Bring back “Room at 0,0”, 9 areas")
+    }
+  }
+}
+
+test "a plan can have 2,000 pieces, and whatever would add one is refused, and saves nothing" {
+  set_time_limit(5m)
+  growth = each(Growth.all)
+  shelf = json.encode(Shelf { plans: [one_too_many()] })
+  tab = open_blank_tab()
+  tab.store(:local, "replaced", shelf)
+  tab.store(:local, "plan", json.encode(full_plan()))
+  tab.visit("/")
+  growth.attempt(tab)
+  expect saved_plan(tab) == full_plan() and tab.stored(:local, "replaced") == shelf
+  expect toasts(tab).contains(too_many) and not toasts(tab).contains("Undo")
+  expect tab.is_disabled("Undo") and tab.count(css(".swatch")) == 113
+}
+
+test "a plan that's over the limit is set aside when an older tab saves it, too" {
+  tab = open_with(den)
+  tab.store(:local, "plan", json.encode(one_too_many()))
+  expect order_length(tab) == "84'" and tab.has_text(css(".alert"), "has over 2,000 pieces")
 }
