@@ -34,6 +34,15 @@ With only a keyboard, Tab selects things on the board and the arrows move them. 
 in the middle of the view, or goes to the selection's measurements. Alt and the arrows move the end
 of a walkway.
 
+### Large plans
+
+A plan can have 2,000 pieces, with whichever pile makes the most. An edit, a file or a plan under New
+that would have more is refused with that reason, and the plan and its save are unchanged. A drag is
+refused when it's let go.
+
+A saved plan that's over the limit, or that can't be read, is set aside. The page opens on the
+example, with a notice that offers to download what was saved, until the next change.
+
 ### The cut list
 
 Each row gives the rectangle round a piece's carpet: its size, where it starts along the roll, and
@@ -105,8 +114,7 @@ proved to have `cut_up`'s pieces and roll, and these too:
   has some in it.
 - **There's a seam wherever two pieces meet,** apart from at the edges of steps, and nowhere else.
 - **Each seam that's in a walkway is listed once,** with just the stretches that are in one.
-- **The calculation always ends.** That doesn't say how soon. It takes seconds for thousands of
-  pieces, and the largest plan that's allowed stops the page from loading.
+- **The calculation always ends.** That doesn't say how soon.
 
 On `pinned_runs` in site/src/rules/runs.stet, it's proved that a drawn seam goes through the point
 where it was placed, has floor on both sides, and only ends at a wall, stairs or another seam.
@@ -126,7 +134,7 @@ These are proved on `set_length` in site/src/editing/area_edits.stet:
 It's proved that dividing the floor into pieces never panics. The other proofs are about calculations
 that finish without a panic, and that they do is only tested. No proof covers what a view draws.
 
-These are only tested, by cases worked out by hand and, for the first nine, on generated input:
+These are only tested, by cases worked out by hand and, for the first ten, on generated input:
 
 - Which seam stops at which, which seams are shown as dashed, the pieces that are named on each side,
   and the seams' total length. These are compared with a model that goes an inch at a time.
@@ -137,6 +145,7 @@ These are only tested, by cases worked out by hand and, for the first nine, on g
   piece's carpet and none of another's.
 - Which stretch a seam keeps when an area is edited, and that it moves with its area.
 - Where a typed distance puts a seam. The area that it's measured in has only chosen cases.
+- The count of pieces for the limit. That each way of changing a plan keeps to it has chosen cases.
 - Which pieces count as leftovers, and that each piece has a name of its own.
 - Drawing, snapping and dragging, and the chart of other places for a seam.
 - Which side a typed size moves, and that it's refused only when neither side can be used.
@@ -172,10 +181,8 @@ These are only tested, by cases worked out by hand and, for the first nine, on g
 - **Should a wall stop a walkway?** One that's drawn close to a wall marks seams on the other side.
 - **Should a seam on a step count its riser?** Only the tread is in the seams' total. The order has
   the carpet for both.
-- **Should a plan have a limit on its pieces?** A plan is saved before it's drawn, so a file with a
-  hundred flights, each 200' wide, can stall every visit until the site's data is cleared.
 - **Is the browser's ordinary storage safe enough?** A browser that's killed can lose its last minute
-  of work. A saved plan that can't be read is set aside, and the page has no way to get it out.
+  of work.
 - **Should a large floor be printed over several sheets?** It's fitted to one box, and narrow pieces
   lose their letters there.
 

@@ -9,16 +9,13 @@ import ./views/cut_list { CutList }
 import ./views/inspector { Inspector }
 import ./views/order { Order }
 import ./views/roll { RollDiagram }
+import ./views/set_aside { SetAside }
 import ./views/top_bar { TopBar }
 
 view Page() {
   <div class="planner" on.keydown={commands.press(event)}>
     <TopBar/>
-    if job.is_unreadable {
-      <p class="alert warning" role="alert">
-        "The plan that was saved in this browser couldn't be read, so this is an example."
-      </p>
-    }
+    if job.is_unreadable { <SetAside/> }
     <main>
       <div class="drawings">
         <Board/>

@@ -136,5 +136,5 @@ test "a plan can have 2,000 pieces, and whatever would add one is refused, and s
 test "a plan that's over the limit is set aside when an older tab saves it, too" {
   tab = open_with(den)
   tab.store(:local, "plan", json.encode(one_too_many()))
-  expect order_length(tab) == "84'" and tab.has_text(css(".alert"), "has over 2,000 pieces")
+  expect order_length(tab) == `8' 10"` and tab.has_text(css(".alert"), "has over 2,000 pieces")
 }

@@ -43,6 +43,7 @@ pub type Refusal =
   | overlap(with_name: Text)
   | opens_into(name: Text)
   | plan_full
+  | too_many_pieces
   | no_floor
   | no_wall
   | no_length

@@ -1,6 +1,6 @@
 // Divides the floor into the pieces that are cut from the roll.
 import ./gaps { has_room_past_edges }
-import ./geometry { Line, Point, Rect }
+import ./geometry { Direction, Line, Point, Rect }
 import ./patches {
   Patch, Region, are_parts_of, covers, fewer_barriers_still_connect, floor_in, floor_of, group,
   is_connected, keeps_to_one_side, layers, layers_in, layers_mean_cover, passes_through, runs_past,
@@ -13,6 +13,9 @@ import ./runs
 import ./stairs { floor_and_risers, is_fenced }
 
 part proofs/pieces
+
+// The page takes no plan with more, since it would be too slow to open.
+pub const max_pieces = 2000
 
 // The carpet that a patch needs: itself, any riser, and the allowance all round.
 pub spec fn needed_for(plan: Plan, patch: Patch) -> Rect {
@@ -136,6 +139,23 @@ pub fn divide(plan: Plan) -> List<Region> {
   }
 
   pieces
+}
+
+// Whether any pile would make more than `most` pieces. This stops counting as soon as it knows.
+pub fn has_too_many_pieces(plan: Plan, most: Int = max_pieces) -> Bool {
+  (whole, barriers) = (sheets(plan), barriers_in(plan))
+
+  // Opposite piles make the same pieces.
+  for pile in [Direction.south, :east] {
+    var turned = copy plan, count = 0
+    turned.pile = pile
+    for sheet in whole {
+      count += fit_to_roll(turned, [sheet], barriers).size
+      if count > most { return true }
+    }
+  }
+
+  false
 }
 
 pub fn barriers_in(plan: Plan) -> List<Line> {

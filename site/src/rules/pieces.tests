@@ -1,5 +1,5 @@
 import ./parts { Area }
-import ./sketches { Sketch, pin, plan_of, rect, room, staircase }
+import ./sketches { Sketch, pin, plan_of, rect, room, rough_plan, staircase }
 
 fn outlines(plan: Plan) -> List<Rect> { divide(plan).map(piece => piece.bounds()) }
 
@@ -54,5 +54,19 @@ test "the pieces add up to the floor, and each fits the roll" (sketch: Sketch) {
     expect carpet_of(plan, piece).bounds.across(plan.pile.axis).length() <= plan.roll_width
     expect piece.patches.all(patch => plan.areas[patch.area].rect.holds(patch.rect))
     expect group(piece.patches, []).size == 1
+  }
+}
+
+test "a plan has too many pieces just when some pile would make them" (sketch: Sketch, seed: u32) {
+  for plan in [sketch.plan(), rough_plan(seed)] {
+    counts = Direction.all.map(pile => {
+      var turned = copy plan
+      turned.pile = pile
+      divide(turned).size
+    })
+
+    for most in counts.flat_map(count => [max(count - 1, 0), count]) {
+      expect has_too_many_pieces(plan, most: most) == counts.any(count => count > most)
+    }
   }
 }

@@ -65,7 +65,12 @@ pub fn plan_of(areas: [Area], pins: [Pin] = [], walkways: [Walkway] = []) -> Pla
 
 // Each flight is 540 pieces, or 30 if the pile runs east.
 pub fn wide_flights(count: Int, columns: Int = 1) -> Plan {
-  plan_of(List.filled_by(count, at => room(at % columns * 2420, at / columns * 200, 2400, 120, kind: staircase(30, :south))))
+  plan_of(
+    List.filled_by(
+      count,
+      at => room(at % columns * 2420, at / columns * 200, 2400, 120, kind: staircase(30, :south)),
+    )
+  )
 }
 
 pub type Cell = Int where 0 <= it <= 8

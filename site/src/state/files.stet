@@ -18,8 +18,8 @@ pub live replaced_plans = @shelved.value.plans
 pub fn start(plan: Plan) {
   last = copy job.saved_plan
   is_replacing = plan != last and is_worth_keeping(last)
+  job.step_to(plan) catch refusal { return job.refuse(refusal) }
   if is_replacing { @shelved.change(it => it.put(last)) }
-  job.step_to(plan)
   job.let_go()
   pointer.choose(if plan.areas.is_empty() { :room } else { :select })
   camera.fit()
@@ -39,10 +39,10 @@ pub action open(file: File) {
   }
 }
 
-pub fn download() {
-  Files.download(
-    Files.from_bytes("carpet-plan.json", "application/json", json.encode(job.saved_plan))
-  )
+pub fn download() { download_text(json.encode(job.saved_plan)) }
+
+pub fn download_text(text: Str) {
+  Files.download(Files.from_bytes("carpet-plan.json", "application/json", text))
 }
 
 // On paper, the plan is whole and nothing is highlighted.

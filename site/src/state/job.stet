@@ -1,4 +1,5 @@
 // The plan that's being worked on, which is saved in the browser, with its history.
+import json
 import storage
 import extra/undo
 import widgets/toasts
@@ -6,12 +7,18 @@ import ../editing/gesture { Edit }
 import ../rules/estimate { Estimate }
 import ../rules/examples
 import ../rules/parts { Refusal }
+import ../rules/pieces { has_too_many_pieces }
 import ../rules/plan { Part, Plan }
 import ./camera
 import ./pointer
 import ./wording
 
-live store = storage.slot("plan", examples.upstairs(), on.outside_change: forget_history())
+live store = storage.slot(
+  "plan",
+  examples.upstairs(),
+  from_text: read_save,
+  on.outside_change: forget_history(),
+)
 
 var history = undo.History<Plan>.new()
 var chosen: Part? = none
@@ -43,6 +50,15 @@ pub live added_length = {
   @estimate.length() - (before else @estimate.length())
 }
 
+// A plan that's over the limit is set aside, as one that's damaged is.
+fn read_save(text: Str) -> Plan? {
+  found = try json.try_decode<Plan>(text)
+  if has_too_many_pieces(found) { none } else { found }
+}
+
+// What the browser holds, whether or not it can be read.
+pub fn saved_text() -> Text { Storage.get(:local, "plan") else "" }
+
 pub fn length_text(length: Int) -> Text { @plan.units.length_text(length) }
 
 pub fn light(piece: Size?) { @lit_piece = piece }
@@ -65,10 +81,12 @@ pub fn commit(edited: Edit) {
   if lost > 0 { toasts.show(wording.lost_seams(lost), kind: :warning) }
 }
 
-// Makes the plan one step of the history, unless it's the same as before.
+// Makes the plan one step of the history, unless it's the same as before. Every new plan comes this
+// way, so none that's saved is too large to open.
 pub fn step_to(next: Plan) {
   pointer.give_up()
   if next != @saved_plan {
+    if has_too_many_pieces(next) { fail Refusal.too_many_pieces }
     @history.record(@saved_plan)
     @earlier_length = @saved_estimate.length()
     save(next)
@@ -81,7 +99,7 @@ pub fn change(make_change: fn(edit Plan) fails Refusal) {
   if @draft is not none { return toasts.show("Finish the drag first.", kind: :warning) }
   var changed = @saved_plan
   make_change(edit changed) catch refusal { return refuse(refusal) }
-  commit(Edit { plan: changed, part: @chosen })
+  commit(Edit { plan: changed, part: @chosen }) catch refusal { refuse(refusal) }
 }
 
 pub fn refuse(refusal: Refusal) {
@@ -93,7 +111,7 @@ pub fn remove_selection() {
   part = @chosen else return
   var changed = @saved_plan
   changed.remove(part)
-  commit(Edit { plan: changed, part: none })
+  commit(Edit { plan: changed, part: none }) catch refusal { refuse(refusal) }
 }
 
 pub fn go_back() {

@@ -149,7 +149,7 @@ fn finish(gesture: Gesture, is_tap: Bool) {
   }
 
   if blocked is some(found) and edited is none { job.refuse(found.refusal) }
-  job.commit(edited else return)
+  job.commit(edited else return) catch problem { return job.refuse(problem) }
   if not @tool.stays_in_hand() { @tool = :select }
 }
 
@@ -164,7 +164,7 @@ pub fn use_tool_in_middle() {
   if @tool != :walkway { return tap(target_for(@tool, none) else return, middle) }
   end = middle.plus(Point { x: 10 * job.saved_plan.units.usual().grid, y: 0 })
   gesture = Gesture { base: job.saved_plan, grip: :new_walkway, from: middle }
-  job.commit(gesture.drag(end) catch problem { return job.refuse(problem) })
+  job.commit(gesture.drag(end)) catch problem { job.refuse(problem) }
 }
 
 pub fn cancel(event: PointerEvent) {

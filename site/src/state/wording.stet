@@ -1,5 +1,6 @@
 // Why a change was refused, or what it cost, in words for the estimator.
 import ../rules/parts { Refusal, max_side, min_side, min_tread }
+import ../rules/pieces { max_pieces }
 import ../rules/plan { max_parts }
 import ../rules/units { Units }
 
@@ -12,6 +13,7 @@ pub fn explain(refusal: Refusal, units: Units) -> Text {
     :overlap(name) => "That would overlap “{name}”."
     :opens_into(name) => "That would open it into “{name}”."
     :plan_full => "A plan can have {max_parts} each of areas, seams and walkways."
+    :too_many_pieces => "That would make over {max_pieces.with_commas()} pieces, with the pile running one way or the other."
     :no_floor => "A seam needs floor on both sides."
     :no_wall => "A doorway goes in a wall: a narrow gap between two rooms."
     :no_length => "Drag from one end of the walkway to the other."
