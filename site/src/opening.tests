@@ -1,8 +1,10 @@
 // Whatever plan the page has taken, it can open again. These are the slowest that we know of, and
 // it's the time limit that fails them.
+import json
 import test_tabs { css }
 import ./driving { open_with, order_length }
-import ./rules/sketches { pin, plan_of, room }
+import ./rules/plan { Plan }
+import ./rules/sketches { pin, plan_of, room, staircase, walkway }
 
 with test_tabs
 
@@ -22,4 +24,40 @@ test "nor does the longest roll" {
 
   // Each strip has 32" of floor, and takes 19,240" of the roll.
   expect (order_length(tab), tab.count(css(".swatch"))) == ("962000'", 600)
+}
+
+type Extreme = most_steps | ragged_edges | thin_walls | one_piece_in_tatters
+
+fn Extreme.plan(self) -> Plan {
+  walkways = List.filled_by(100, at => walkway(0, 24 * at, 2400, 2400 - 20 * at))
+  match self {
+    :most_steps => plan_of(
+      List.filled_by(100, at => room(60 * at, 0, 42, 130, kind: staircase(19, :south))),
+      pins: List.filled_by(100, at => pin(:vertical, 60 * at + 9, 3)),
+      walkways: walkways,
+    )
+    :ragged_edges => plan_of(
+      List.filled_by(100, at => room(37 * at % 200, 24 * at, 2200, 24)),
+      pins: List.filled_by(100, at => pin(:vertical, 210 + 20 * at, 5)),
+      walkways: walkways,
+    )
+    :thin_walls =>
+      plan_of(List.filled_by(99, at => room(20, 24 * at, 2380, 20)) + [room(0, 0, 20, 2400)])
+
+    // The carpet gets round every seam, by way of the room at the south.
+    :one_piece_in_tatters => plan_of(
+      List.filled_by(49, at => room(0, 24 * at, 2400, 24))
+        + List.filled_by(50, at => room(48 * at + 10, 1176, 10, 10))
+        + [room(0, 1186, 2400, 20)],
+      pins: List.filled_by(50, at => pin(:vertical, 48 * at + 30, 5)),
+    )
+  }
+}
+
+test "nor does a full plan that's extreme in any other way" {
+  set_time_limit(5m)
+  plan = each(Extreme.all).plan()
+  tab = open_with(plan_of([]))
+  tab.store(:local, "plan", json.encode(plan))
+  expect tab.count(css(".area")) == 100 and tab.count(css(".alert")) == 0
 }
