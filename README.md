@@ -38,7 +38,8 @@ of a walkway.
 
 A plan can have 2,000 pieces, with whichever pile makes the most. An edit, a file or a plan under New
 that would have more is refused with that reason, and the plan and its save are unchanged. A drag is
-refused when it's let go.
+refused when it's let go. The slowest plans that we could draw within the limit take about ten seconds
+to open. A roll that would print in over 1,000 rows has longer rows, and a coarser ruler.
 
 A saved plan that's over the limit, or that can't be read, is set aside. The page opens on the
 example, with a notice that offers to download what was saved, until the next change.
@@ -153,6 +154,7 @@ These are only tested, by cases worked out by hand and, for the first ten, on ge
 - Where a dashed seam goes, and how many there are. The width of a walkway, the order of the seams in
   traffic, and which of them are under a door.
 - That what's typed is taken or refused with a reason, by finger as by mouse. Fingers are simulated.
+- That every plan within the limit opens, which is tried on the slowest that we know of.
 - Everything that the page draws and says, with undo, saving, files, printing and the keyboard.
 
 ## What was decided

@@ -1,29 +1,37 @@
 // Whatever plan the page has taken, it can open again. These are the slowest that we know of, and
 // it's the time limit that fails them.
 import json
-import test_tabs { css }
+import test_tabs { BrowserTab, css }
 import ./driving { open_with, order_length }
 import ./rules/plan { Plan }
 import ./rules/sketches { pin, plan_of, room, staircase, walkway }
 
 with test_tabs
 
+// The page reads this as it does a save. A test waits only 30 s for a load, whatever its own limit.
+fn show(plan: Plan) -> BrowserTab {
+  tab = open_with(plan_of([]))
+  tab.store(:local, "plan", json.encode(plan))
+  tab
+}
+
 test "a hundred seams that each cross a hundred rooms don't stop the page from opening" {
-  set_time_limit(90s)
+  set_time_limit(3m)
   rooms = List.filled_by(100, at => room(0, 24 * at, 2400, 24))
-  tab = open_with(plan_of(rooms, pins: List.filled_by(100, at => pin(:vertical, 20 + 23 * at, 5))))
+  tab = show(plan_of(rooms, pins: List.filled_by(100, at => pin(:vertical, 20 + 23 * at, 5))))
   expect (order_length(tab), tab.count(css(".swatch"))) == ("5213'", 101)
 }
 
 test "nor does the longest roll" {
-  set_time_limit(90s)
+  set_time_limit(3m)
   var plan =
     plan_of(List.filled_by(64, at => room(at % 8 * 2400 - 9600, at / 8 * 2400 - 9600, 2400, 2400)))
   (plan.roll_width, plan.trim) = (72, 20)
-  tab = open_with(plan)
+  tab = show(plan)
 
   // Each strip has 32" of floor, and takes 19,240" of the roll.
   expect (order_length(tab), tab.count(css(".swatch"))) == ("962000'", 600)
+  expect tab.count(css(".printed-row")) <= 1000 and tab.count(css(".ruler text")) < 50_000
 }
 
 type Extreme = most_steps | ragged_edges | thin_walls | one_piece_in_tatters
@@ -55,9 +63,7 @@ fn Extreme.plan(self) -> Plan {
 }
 
 test "nor does a full plan that's extreme in any other way" {
-  set_time_limit(5m)
-  plan = each(Extreme.all).plan()
-  tab = open_with(plan_of([]))
-  tab.store(:local, "plan", json.encode(plan))
+  set_time_limit(3m)
+  tab = show(each(Extreme.all).plan())
   expect tab.count(css(".area")) == 100 and tab.count(css(".alert")) == 0
 }

@@ -1,6 +1,6 @@
 // Looks for a short way to lay shapes on the roll. It works with their real outlines, so a small
 // piece can go in the notch of an L. This only proposes, and `Roll.lay` decides.
-import ./geometry { Point, Rect }
+import ./geometry { Point, Rect, Span, merged }
 import ./roll { Shape }
 
 // No one order is best for every job, so each is tried.
@@ -16,7 +16,7 @@ pub fn nest(shapes: [Shape], width: Int, batch_size: Int = 250) -> List<Point> {
   for batch in 0..batch_count {
     dealt =
       List.filled_by((shapes.size - batch).ceil_div(batch_count), at => batch + at * batch_count)
-    layout = shortest_layout(dealt.map(index => shapes[index]), width)
+    layout = shortest_layout(dealt.map(index => simplified(shapes[index])), width)
     for at, index in dealt {
       shifts[index] = layout.shifts[at].plus(Point { x: start, y: 0 })
     }
@@ -25,6 +25,28 @@ pub fn nest(shapes: [Shape], width: Int, batch_size: Int = 250) -> List<Point> {
   }
 
   shifts
+}
+
+// The same carpet in fewer rectangles. A plain strip has one for each area that it crosses, and the
+// search takes each of them against every other. Only the outline decides where a shape goes.
+fn simplified(shape: Shape) -> Shape {
+  var marks = shape.rects.flat_map(rect => [rect.left, rect.right]).sorted()
+  marks.dedup()
+  var rects = List<Rect>(), latest = Map<Span, Size>()
+  for at in 1..marks.size {
+    (left, right) = (marks[at - 1], marks[at])
+    crossed = shape.rects.filter(rect => rect.along(:horizontal).has(left))
+    for span in merged(crossed.map(rect => rect.along(:vertical))) {
+      if latest.get(span) is some(index) and rects[index].right == left {
+        rects[index].right = right
+      } else {
+        latest[span] = rects.size
+        rects.push(Rect { left, top: span.from, right, bottom: span.to })
+      }
+    }
+  }
+
+  if rects.size < shape.rects.size { Shape(rects) } else { shape }
 }
 
 fn shortest_layout(shapes: [Shape], width: Int) -> Layout {

@@ -1,5 +1,6 @@
+import ./cutting { cut_up }
 import ./roll { Roll }
-import ./sketches { rect }
+import ./sketches { rect, rough_plan }
 
 fn nested(shapes: [Shape], width: Int) -> List<Rect> {
   shifts = nest(shapes, width)
@@ -59,4 +60,15 @@ test "the roll accepts every proposal, in one batch or several" (ells: List<Ell>
   for index, shift in nest(shapes, 9, batch_size: batch * batch) {
     expect roll.lay(shapes[index], shift) == shift
   }
+}
+
+test "a strip is one rectangle, however many areas it crosses" {
+  patches = List.filled_by(100, at => rect(24 * at, 0, 30, 29))
+  expect simplified(Shape(patches)).rects == [rect(0, 0, 2406, 29)]
+}
+
+test "simplifying the shapes changes nothing in a layout" (seed: u32) {
+  roll = cut_up(rough_plan(seed)).roll
+  expect shortest_layout(roll.shapes.map(simplified), roll.width)
+    == shortest_layout(roll.shapes, roll.width)
 }

@@ -14,6 +14,13 @@ const core_width = 26.0
 // On paper, a roll is broken into rows that are this many times its width, to keep it readable.
 const row_proportion = 8
 
+// A roll that would need more rows is miles long. Its rows and its ruler's marks are made this many
+// times coarser, or there would be too many to draw.
+const most_rows = 1000
+
+live coarseness =
+  max(job.estimate.length().ceil_div(most_rows * row_proportion * job.plan.roll_width), 1)
+
 pub view RollDiagram() {
   var room = 880.0
 
@@ -28,7 +35,7 @@ pub view RollDiagram() {
     F64(@roll.width) / most_height,
     F64(@roll.width) / least_height,
   )
-  live row_length = row_proportion * @roll.width
+  live row_length = @coarseness * row_proportion * @roll.width
   live row_count = @roll.length.ceil_div(@row_length)
 
   <section class="panel roll">
@@ -54,7 +61,7 @@ pub view RollDiagram() {
           <Stretch
             class="printed-row"
             span={Span { from: row * @row_length, to: (row + 1) * @row_length }}
-            pixel={F64(@roll.width) / least_height}
+            pixel={F64(@coarseness * @roll.width) / least_height}
             aria-label="The roll from {job.length_text(row * @row_length)}"
           />
         }
@@ -147,7 +154,7 @@ view Cut(index: Size, pixel: F64) {
 }
 
 view Ruler(span: Span, pixel: F64) {
-  mark = job.plan.units.usual().mark
+  mark = @coarseness * job.plan.units.usual().mark
   marks_per_number = [2, 4, 10, 20].first_where(count => F64(count * mark) / pixel >= 44.0) else 40
   first = span.from.ceil_div(mark)
   marks = List.filled_by(span.to / mark + 1 - first, count => first + count)

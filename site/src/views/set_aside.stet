@@ -13,7 +13,9 @@ pub view SetAside() {
   <p class="alert warning" role="alert">
     <span>
       "The plan that was saved in this browser {flaw}, so this is an example. "
-      <button class="link" on.click={files.download_text(job.saved_text())}>"Download what was saved"</button>
+      <button class="link" on.click={files.download_text(job.saved_text())}>
+        "Download what was saved"
+      </button>
       " before you change anything."
     </span>
   </p>
