@@ -323,7 +323,7 @@ spec fn divides(line: Line, region: Region) -> Bool {
 fn forced_seam(plan: Plan, region: Region) -> Line {
   proved require every patch in region.patches { patch.area < plan.areas.size }
   proved require region.bounds().across(plan.pile.axis).length() > 1
-  claim divides(result, region)
+  claim divides(result, region) and result.axis == plan.pile.axis
 
   (axis, floor) = (plan.pile.axis, region.bounds())
   full_width = carpet_of(plan, region).bounds.across(axis).from + plan.roll_width - plan.trim

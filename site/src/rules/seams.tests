@@ -1,8 +1,7 @@
-import ./gaps { narrow_gap }
-import ./geometry { Point }
+import ./geometry { Point, Span }
 import ./patches { covers }
 import ./pieces { divide, sheets }
-import ./sketches { Sketch, line, pin, plan_of, room, staircase }
+import ./sketches { Sketch, line, pin, plan_of, room, rough_plan, staircase }
 
 fn seams_of(plan: Plan) -> List<Seam> { find_seams(plan, divide(plan)) }
 
@@ -42,16 +41,65 @@ test "away from stairs, there's one seam wherever the piece changes, and nowhere
   }
 }
 
-test "a pinned seam keeps to its run, and one that the roll forces runs with the pile" (
-  sketch: Sketch,
-) {
-  plan = sketch.plan()
-  has_thin_wall = sheets(plan).any(sheet => narrow_gap(sheet, 2 * plan.trim) is not none)
-  pinned = runs.pinned_runs(plan)
-  for seam in seams_of(plan) {
-    match seam.pin {
-      some(index) => expect pinned[index].rect().holds(seam.line.rect())
-      none => expect seam.line.axis == plan.pile.axis or has_thin_wall
+// The line follows the middle of a wall or a slot that's thinner than twice the trim, and
+// has this sheet on both sides. Another piece can fill a slot, if it's a third one.
+fn follows_a_thin_wall(plan: Plan, pieces: [Region], sheet: Region, line: Line) -> Bool {
+  Span { from, to } = sheet.bounds().along(line.axis)
+  for thickness in 1..2 * plan.trim {
+    start = line.at - thickness / 2
+    for along in from..to {
+      (near, inside, far) = (
+        Point.on(line.axis, along, start - 1),
+        Point.on(line.axis, along, start),
+        Point.on(line.axis, along, start + thickness),
+      )
+      if not covers(sheet, near) or not covers(sheet, far) { continue }
+      filling = pieces.first_where(piece => covers(piece, inside)) else return true
+      if not covers(filling, near) and not covers(filling, far) { return true }
     }
   }
+
+  false
+}
+
+// A dashed seam can run on from one sheet into the next, so it's judged in each.
+fn check_seams(plan: Plan) {
+  (pinned, pieces, wholes) = (runs.pinned_runs(plan), divide(plan), sheets(plan))
+  for seam in find_seams(plan, pieces) {
+    if seam.pin is some(index) {
+      expect pinned[index].rect().holds(seam.line.rect())
+    } else if seam.line.axis != plan.pile.axis {
+      beside =
+        seam.line.rect().stretched(if seam.line.axis == :vertical { :east } else { :south }, 1)
+      for sheet in wholes.filter(it => it.patches.any(patch => patch.rect.overlaps(beside))) {
+        expect follows_a_thin_wall(plan, pieces, sheet, seam.line)
+      }
+    }
+  }
+}
+
+test "a pinned seam keeps to its run, and one that the roll forces runs with the pile" (
+  sketch: Sketch,
+  seed: u32,
+) {
+  set_time_limit(120s)
+  check_seams(rough_plan(seed))
+  var plan = sketch.plan()
+  check_seams(plan)
+
+  // A sketch has long rooms, but no thin wall of its own.
+  for area in [room(600, 0, 60, 60), room(612, 60, 48, 2), room(600, 62, 60, 60)] {
+    plan.add_area(area) catch :plan_full { return }
+  }
+
+  check_seams(plan)
+}
+
+test "a thin wall's seam runs across the pile, but the roll's seam in another room doesn't" {
+  plan = plan_of([
+    room(0, 0, 120, 120), room(0, 125, 120, 115), room(12, 120, 108, 5), room(200, 0, 180, 120),
+  ])
+  check_seams(plan)
+  expect seams_of(plan).map(seam => (seam.line, seam.pin))
+    == [(line(:horizontal, 122, 12, 120), none), (line(:vertical, 338, 0, 120), none)]
 }
