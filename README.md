@@ -120,8 +120,9 @@ proved to have `cut_up`'s pieces and roll, and these too:
 On `pinned_runs` in site/src/rules/runs.stet, it's proved that a drawn seam goes through the point
 where it was placed, has floor on both sides, and only ends at a wall, stairs or another seam.
 
-In site/src/rules/plan.stet, it's proved that **editing or removing an area never removes a drawn
-seam that still has floor** on both sides, anywhere along the line where it lay.
+In site/src/rules/plan.stet, it's proved that **a drawn seam is only given up if none of its length
+has floor on both sides,** where it lay. Editing or removing an area leaves at least as many seams as
+still have such floor.
 
 It's also proved that no edit can make two areas overlap. A plan that's opened is checked for that.
 
@@ -135,8 +136,9 @@ These are proved on `set_length` in site/src/editing/area_edits.stet:
 It's proved that dividing the floor into pieces never panics. The other proofs are about calculations
 that finish without a panic, and that they do is only tested. No proof covers what a view draws.
 
-These are only tested, by cases worked out by hand and, for the first ten, on generated input:
+These are only tested, by cases worked out by hand and, for the first eleven, on generated input:
 
+- That a dashed seam runs with the pile, unless it follows a thin wall in its own floor.
 - Which seam stops at which, which seams are shown as dashed, the pieces that are named on each side,
   and the seams' total length. These are compared with a model that goes an inch at a time.
 - The nesting. It keeps the best of six orders, so a shorter layout may exist, and now and then one
@@ -163,10 +165,11 @@ These are only tested, by cases worked out by hand and, for the first ten, on ge
   warns, and doesn't turn the steps.
 - Each step is one piece, for its tread and the riser below, and the top step also takes the riser
   above. Carpet is tucked in round the steps, so those joins aren't counted as seams.
-- A piece that would lie on both sides of a wall thinner than twice the trim is divided, and isn't
-  cut short of trim. The seam follows the middle of the wall, through each opening that joins the two
-  sides, and can run across the pile. Any slot or notch that narrow is treated in the same way. The
-  usual wall and trim leave just enough room, and less trim does away with such a seam.
+- Thin walls force seams. A piece that would lie on both sides of a wall thinner than twice the trim
+  is divided, and isn't cut short of trim. The seam follows the middle of the wall, through each
+  opening that joins the two sides, and can run across the pile. Any slot or notch that narrow is
+  treated in the same way. The usual wall and trim leave just enough room, and less trim does away
+  with such a seam.
 - A seam that the carpet can get round, as in a ring of rooms, divides nothing and isn't cut.
 - An inch or centimeter of seam is in a walkway if its middle is inside, and not just on the edge.
 - Lengths are whole inches or centimeters, and what's typed is rounded to the nearest. A plan keeps
@@ -175,18 +178,14 @@ These are only tested, by cases worked out by hand and, for the first ten, on ge
 - Walls and seams are square to each other, and flights are straight. Nothing is allowed for
   matching a pattern, or for the length of one roll.
 - A plan can have 100 each of areas, seams and walkways.
-
-## Open questions for the owner
-
-- **Is a slower, better nesting wanted?** Trying 150 more orders saved 10 to 12% on 3 of 40 houses,
-  and 7" on the example. It would be too slow to follow a drag, so the figure would change afterward.
-- **Should a wall stop a walkway?** One that's drawn close to a wall marks seams on the other side.
-- **Should a seam on a step count its riser?** Only the tread is in the seams' total. The order has
-  the carpet for both.
-- **Is the browser's ordinary storage safe enough?** A browser that's killed can lose its last minute
+- Escape cancels an entry without a word, and clicking a dashed seam pins it.
+- The nesting stays quick enough to follow a drag, though a longer search would now and then save a
+  tenth of the carpet.
+- A wall doesn't stop a walkway, so one that's drawn close to a wall marks seams on the other side.
+- The seams' total leaves out risers. The order has the carpet for them.
+- The plan is kept in the browser's ordinary storage, so one that's killed can lose its last minute
   of work.
-- **Should a large floor be printed over several sheets?** It's fitted to one box, and narrow pieces
-  lose their letters there.
+- The floor is printed in one box, where a large one's narrow pieces lose their letters.
 
 ## The code
 
