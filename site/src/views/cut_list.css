@@ -14,15 +14,18 @@
 .cut-list :global(:is(th, td):first-child) { width: 1% }
 .cut-list :global(td:nth-child(2)) { white-space: normal }
 
-.to-shape { padding-bottom: 4px; white-space: normal }
+.to-shape { white-space: normal }
 .to-shape p + p { font-size: 12px }
 .corner { white-space: nowrap }
 
-@media screen and (min-width: 1101px) {
+/* On a screen that's any narrower, each row is a card. */
+@media (min-width: 768px), print {
+  .cut-list :global(td) { padding-block: 5px }
   .cut-list :global(td:nth-child(2)) { min-width: 12em }
 }
 
-/* Any narrower, and each row is a card. */
 @media (768px <= width <= 1100px), print {
   .cut-list :global(:is(th, td)) { padding-inline: 4px; font-size: 12px }
+  .cut-list :global(:is(th, td):last-child) { padding-left: 16px }
+  .cut-list :global(td:nth-child(2)) { min-width: 8em }
 }
