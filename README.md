@@ -37,9 +37,11 @@ of a walkway.
 ### Large plans
 
 A plan can have 2,000 pieces, with whichever pile makes the most. An edit, a file or a plan under New
-that would have more is refused with that reason, and the plan and its save are unchanged. A drag is
-refused when it's let go. The slowest plans that we could draw within the limit take about ten seconds
-to open. A roll that would print in over 1,000 rows has longer rows, and a coarser ruler.
+that would have more is refused with that reason, and the plan and its save are unchanged. So is a
+whole drag, if it's let go past the limit.
+
+The slowest plans that we could draw within the limit take about ten seconds to open. A roll that
+would print in over 1,000 rows has longer rows, and a coarser ruler.
 
 A saved plan that's over the limit, or that can't be read, is set aside. The page opens on the
 example, with a notice that offers to download what was saved, until the next change.

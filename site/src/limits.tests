@@ -1,7 +1,9 @@
 // Plans that have more pieces than the page can work out in good time.
 import json
 import test_tabs { BrowserTab, css, open_blank_tab }
-import ./driving { click_at, drag, enter, open_file, open_with, order_length, saved_plan, toasts }
+import ./driving {
+  areas, click_at, drag, enter, open_file, open_with, order_length, point, pull, saved_plan, toasts,
+}
 import ./editing/shelf { Shelf }
 import ./rules/plan { Plan }
 import ./rules/sketches { plan_of, room, staircase, wide_flights }
@@ -131,6 +133,17 @@ test "a plan can have 2,000 pieces, and whatever would add one is refused, and s
   expect saved_plan(tab) == full_plan() and tab.stored(:local, "replaced") == shelf
   expect toasts(tab).contains(too_many) and not toasts(tab).contains("Undo")
   expect tab.is_disabled("Undo") and tab.count(css(".swatch")) == 113
+}
+
+test "a drag says so as it passes the limit, and changes nothing if it's let go there" {
+  set_time_limit(2m)
+  tab = open_with(full_plan())
+  tab.focus("Room at 400,800")
+  pull(tab, (538, 869), (480, 869))
+  point(tab, 600, 869)
+  expect tab.texts(css(".hint")) == [too_many] and areas(tab)[4] == "M400 800H480V938H400Z"
+  tab.pointer_up()
+  expect toasts(tab).contains(too_many) and saved_plan(tab) == full_plan()
 }
 
 test "a plan that's over the limit is set aside when an older tab saves it, too" {

@@ -86,11 +86,15 @@ pub fn commit(edited: Edit) {
 pub fn step_to(next: Plan) {
   pointer.give_up()
   if next != @saved_plan {
-    if has_too_many_pieces(next) { fail Refusal.too_many_pieces }
+    check_limit(next)
     @history.record(@saved_plan)
     @earlier_length = @saved_estimate.length()
     save(next)
   }
+}
+
+pub fn check_limit(next: Plan) {
+  if has_too_many_pieces(next) { fail Refusal.too_many_pieces }
 }
 
 // Keeps the selection. If the change is refused, this says why, and the plan stays as it was.

@@ -122,10 +122,14 @@ pub fn move(event: PointerEvent) {
 // Where a drag is refused, the draft stays at the last place that was allowed.
 fn follow(gesture: Gesture, to: Point) {
   job.light(none)
-  job.preview(gesture.drag(to) catch problem {
+  {
+    edited = gesture.drag(to)
+    job.check_limit(edited.plan)
+    job.preview(edited)
+  } catch problem {
     @obstacle = Obstacle { refusal: problem, outline: gesture.outline(to) }
     return
-  })
+  }
 
   @obstacle = none
 }
@@ -148,7 +152,11 @@ fn finish(gesture: Gesture, is_tap: Bool) {
     draft
   }
 
-  if blocked is some(found) and edited is none { job.refuse(found.refusal) }
+  // A room can stop short of its neighbor, but there's nothing to see where the pieces run out.
+  if blocked is some(found) and (edited is none or found.refusal == :too_many_pieces) {
+    return job.refuse(found.refusal)
+  }
+
   job.commit(edited else return) catch problem { return job.refuse(problem) }
   if not @tool.stays_in_hand() { @tool = :select }
 }
