@@ -34,6 +34,32 @@ With only a keyboard, Tab selects things on the board and the arrows move them. 
 in the middle of the view, or goes to the selection's measurements. Alt and the arrows move the end
 of a walkway.
 
+### Patterned carpet
+
+**Repeat along** and **Repeat across** the roll can each be from 0 to 6' or 2 m, and a bare number is
+inches or centimeters. Zero means that the carpet doesn't vary that way, so with both at zero it's
+plain, as new and older plans are. Two places on the roll look alike when they're whole repeats apart
+both ways. With **Half drop**, each repeat across also moves the pattern half a repeat along.
+
+- The pattern carries on across every seam, drawn or dashed, going by the floor's edges. With **Match
+  under doors** off, a drawn seam that lies wholly in a doorway needn't match.
+- Each nose of a flight falls at the same place in the pattern. Steps needn't match the floor or
+  another flight.
+- Pieces that are tied together in these ways form a group, and groups needn't match each other.
+- A piece that has to start part of the way across the roll has less width to use, and gets a dashed
+  seam where the roll runs out, working from the west or north. Each group's pattern is placed across
+  the floor so that it makes the fewest pieces. At a tie, its first dashed seam goes as far east or
+  south as it can.
+- The roll may begin anywhere in its pattern, so nothing is ordered past the last piece. Beside the
+  order is what the pattern adds to the same plan in plain carpet, if it adds any.
+
+These are refused with a reason, from a file too, and the plan is unchanged:
+
+- A repeat that isn't whole inches or centimeters, since a rounded one would drift. Type a multiple.
+- A half drop without both repeats, or with an odd repeat along.
+- Any change after which a repeat across, twice the trim and the tallest riser wouldn't fit together
+  in the roll's width.
+
 ### Large plans
 
 A plan can have 2,000 pieces, with whichever pile makes the most. An edit, a file or a plan under New
@@ -174,11 +200,11 @@ These are only tested, by cases worked out by hand and, for the first eleven, on
   with such a seam.
 - A seam that the carpet can get round, as in a ring of rooms, divides nothing and isn't cut.
 - An inch or centimeter of seam is in a walkway if its middle is inside, and not just on the edge.
-- Lengths are whole inches or centimeters, and what's typed is rounded to the nearest. A plan keeps
-  the units that it began with.
+- Lengths are whole inches or centimeters, and what's typed is rounded to the nearest, unless it's a
+  repeat. A plan keeps the units that it began with.
 - A walkway is 2' 6" or 80 cm wide.
-- Walls and seams are square to each other, and flights are straight. Nothing is allowed for
-  matching a pattern, or for the length of one roll.
+- Walls and seams are square to each other, and flights are straight. Nothing is allowed for the
+  length of one roll.
 - A plan can have 100 each of areas, seams and walkways.
 - Escape cancels an entry without a word, and clicking a dashed seam pins it.
 - The nesting stays quick enough to follow a drag, though a longer search would now and then save a
