@@ -26,7 +26,8 @@ test "nor does the longest roll" {
   set_time_limit(3m)
   var plan =
     plan_of(List.filled_by(64, at => room(at % 8 * 2400 - 9600, at / 8 * 2400 - 9600, 2400, 2400)))
-  (plan.roll_width, plan.trim) = (72, 20)
+  plan.set_roll_width(72)
+  plan.set_trim(20)
   tab = show(plan)
 
   // Each strip has 32" of floor, and takes 19,240" of the roll.

@@ -51,7 +51,7 @@ fn readable_names(tab: BrowserTab) -> Set<Text> {
 test "however large the job, each piece is printed in the list, and can be read on the roll" {
   set_time_limit(5m)
   var plan = each(house(1), house(5), house(100), stairwell(2), stairwell(45))
-  plan.roll_width = each(72, 180)
+  plan.set_roll_width(each(72, 180))
   names = Estimate.of(plan).labels.map(label => label.name)
   tab = print(plan)
   expect tab.texts(css(".swatch")) == names

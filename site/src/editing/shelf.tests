@@ -11,7 +11,7 @@ test "the shelf has the last ten plans, once each, with the latest first" {
 
 test "an example is only kept once it's been changed" {
   var changed = examples.upstairs()
-  changed.trim = 4
+  changed.set_trim(4)
   expect is_worth_keeping(changed)
   expect not [Plan(:metric), examples.upstairs(), examples.apartment()].any(is_worth_keeping)
 }

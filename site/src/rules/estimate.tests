@@ -73,7 +73,7 @@ test "a full plan with a thin wall at every door is cut a room at a time" {
   var plan = plan_of(areas, walkways: List.filled(100, walkway(50, 35, 570, 35)))
 
   // On a wider roll, the doorways' stubs could be nested side by side.
-  plan.roll_width = 110
+  plan.set_roll_width(110)
   estimate = Estimate.of(plan)
   expect (estimate.labels.size, estimate.seams.size, estimate.seam_length()) == (36, 60, 60 * 30)
   expect (estimate.crossings.size, estimate.busy_length()) == (5, 5 * 30)

@@ -48,6 +48,10 @@ pub type Refusal =
   | no_wall
   | no_length
   | no_name
+  | repeat_out_of_range
+  | drop_without_repeats
+  | odd_drop
+  | roll_too_narrow(least_width: Int)
 
 pub const sheet = Rect {
   left: -max_coordinate,
@@ -72,6 +76,9 @@ pub fn Area.new(name: Name, kind: Kind, rect: Rect) -> Area {
   if flaw_in(kind, rect) is some(flaw) { fail flaw }
   Area { name, kind, rect }
 }
+
+// It's 0 for anything but stairs.
+pub fn Area.riser(self) -> Int { @flight()?.riser else 0 }
 
 pub fn Area.flight(self) -> Flight? {
   if @kind is :stairs(flight) { flight } else { none }

@@ -2,6 +2,7 @@
 import json { Json }
 import ./geometry { Axis, Direction, Line, Point, Rect }
 import ./parts { Area, Pin, Refusal, Walkway }
+import ./pattern { Pattern, max_repeat }
 import ./runs
 import ./units { Units }
 
@@ -21,11 +22,13 @@ pub type Part = area(Size) | pin(Size) | walkway(Size)
 
 pub type Plan {
   pub readonly units: Units,
-  pub roll_width: RollWidth,
+  pub readonly roll_width: RollWidth,
   // The allowance on every edge of every piece.
-  pub trim: Trim,
+  pub readonly trim: Trim,
   // There's one pile for the whole job, so no piece can have a direction of its own.
   pub pile: Direction,
+  pub readonly pattern: Pattern = Pattern {},
+  pub matches_under_doors: Bool = true,
   pub readonly areas: List<Area>,
   pub readonly pins: List<Pin>,
   pub readonly walkways: List<Walkway>,
@@ -35,6 +38,10 @@ pub type Plan {
   claim every i, a in @areas {
     every j, b in @areas { i == j or not a.rect.overlaps(b.rect) }
   }
+  claim @pattern.along <= max_repeat(@units) and @pattern.across <= max_repeat(@units)
+  // Wherever in the pattern a piece has to start, the roll has room for some of its floor.
+  claim @pattern.across + 2 * @trim <= @roll_width
+  claim every area in @areas { @pattern.across + 2 * @trim + area.riser() <= @roll_width }
 
 pub Plan is Json
 
@@ -59,9 +66,40 @@ pub fn Plan.has_room_for(self, axis: Axis, at: Point) -> Bool {
   @has_floor(at) and @has_floor(at.minus(Point.on(axis, 0, 1)))
 }
 
+pub fn Plan.set_roll_width(edit self, roll_width: RollWidth) {
+  claim identical(self, if fails { old self } else { Plan { ..old self, roll_width } })
+
+  check_width(roll_width, @pattern, @trim, @areas)
+  @roll_width = roll_width
+}
+
+pub fn Plan.set_trim(edit self, trim: Trim) {
+  claim identical(self, if fails { old self } else { Plan { ..old self, trim } })
+
+  check_width(@roll_width, @pattern, trim, @areas)
+  @trim = trim
+}
+
+pub fn Plan.set_pattern(edit self, pattern: Pattern) {
+  claim identical(self, if fails { old self } else { Plan { ..old self, pattern } })
+
+  if max(pattern.along, pattern.across) > max_repeat(@units) { fail Refusal.repeat_out_of_range }
+  check_width(@roll_width, pattern, @trim, @areas)
+  @pattern = pattern
+}
+
+pub fn check_width(roll_width: RollWidth, pattern: Pattern, trim: Trim, areas: [Area]) {
+  spec spare = roll_width - pattern.across - 2 * trim
+  claim succeeds == (spare >= 0 and every area in areas { area.riser() <= spare })
+
+  least_width = pattern.across + 2 * trim + (areas.map(area => area.riser()).max() else 0)
+  if roll_width < least_width { fail Refusal.roll_too_narrow(least_width) }
+}
+
 pub fn Plan.add_area(edit self, area: Area) {
   spec is_clear = every other in old @areas { not other.rect.overlaps(area.rect) }
-  claim succeeds == (is_clear and old @areas.size < max_parts)
+  spec fits_roll = old @pattern.across + 2 * old @trim + area.riser() <= old @roll_width
+  claim succeeds == (is_clear and fits_roll and old @areas.size < max_parts)
   claim if fails { identical(self, old self) } else { @areas == old @areas + [area] }
 
   if @areas.size >= max_parts { fail Refusal.plan_full }
@@ -69,6 +107,7 @@ pub fn Plan.add_area(edit self, area: Area) {
     fail Refusal.overlap(other.name)
   }
 
+  check_width(@roll_width, @pattern, @trim, [area])
   @areas.push(area)
 }
 
@@ -86,6 +125,7 @@ pub fn Plan.replace_area(edit self, index: Size, area: Area) {
     if at != index and other.rect.overlaps(area.rect) { fail Refusal.overlap(other.name) }
   }
 
+  check_width(@roll_width, @pattern, @trim, [area])
   before = copy self
   @areas[index] = area
   @pins = @pins_kept_from(before, before.areas[index].rect, area.rect)

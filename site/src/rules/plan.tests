@@ -1,7 +1,10 @@
 import json
 import random
 import ./runs { pinned_runs }
-import ./sketches { pin, plan_of, rect, room, rough_plan, staircase, walkway }
+import ./parts { Flight }
+import ./sketches {
+  half_drop, patterned, pin, plan_of, rect, room, rough_plan, staircase, straight, walkway,
+}
 
 test "areas may touch, but not overlap" {
   var plan = plan_of([room(0, 0, 100, 100), room(100, 0, 50, 50)])
@@ -151,5 +154,58 @@ test "any edit of an area keeps each seam that has floor, on its longest stretch
       expect plan.pins.size == allowed.size
       for at, kept in plan.pins { expect allowed[at].has(kept) }
     }
+  }
+}
+
+test "a repeat can be up to 6' or 2 m" {
+  var inches = Plan(:imperial), centimeters = Plan(:metric)
+  inches.set_pattern(straight(72, 72))
+  centimeters.set_pattern(straight(200, 200))
+  expect inches.set_pattern(
+    each(straight(73, 0), straight(0, 73))
+  ) fails Refusal.repeat_out_of_range
+  expect inches.pattern == straight(72, 72)
+}
+
+test "a half drop needs both repeats, and an even one along" {
+  expect Pattern(27, 36, true) fails Refusal.odd_drop
+  expect Pattern(48, 0, true) fails Refusal.drop_without_repeats
+  expect Pattern(0, 36, true) fails Refusal.drop_without_repeats
+  expect Pattern(28, 27, true) == half_drop(28, 27) and Pattern(27, 0, false) == straight(27, 0)
+}
+
+test "a repeat across, twice the trim and the tallest riser have to fit the roll together" {
+  var plan = patterned(plan_of([room(0, 0, 100, 100)]), straight(48, 68))
+  flight = room(200, 0, 36, 120, kind: staircase(12, :south))
+  expect plan.set_roll_width(72) fails Refusal.roll_too_narrow(74)
+  plan.set_roll_width(74)
+  expect plan.add_area(flight) fails Refusal.roll_too_narrow(82)
+  plan.set_roll_width(82)
+  plan.add_area(flight)
+
+  full = copy plan
+  taller = Area { ..flight, kind: :stairs(Flight { steps: 12, riser: 9, down: :south }) }
+  expect plan.replace_area(1, taller) fails Refusal.roll_too_narrow(83)
+  expect plan.set_trim(4) fails Refusal.roll_too_narrow(84)
+  expect plan.set_pattern(straight(48, 69)) fails Refusal.roll_too_narrow(83)
+  expect plan.set_roll_width(81) fails Refusal.roll_too_narrow(82)
+  expect plan == full
+}
+
+test "a plan reads back with its pattern, unless that breaks a rule" {
+  var plan =
+    patterned(plan_of([room(0, 0, 40, 100, kind: staircase(9, :north))]), half_drop(48, 68))
+  plan.matches_under_doors = false
+  saved = json.encode(plan)
+  expect json.try_decode<Plan>(saved) == plan
+  for (good, bad) in [
+    (`"along":48`, `"along":4.5`),
+    (`"along":48`, `"along":84`),
+    (`"along":48`, `"along":27`),
+    (`"across":68`, `"across":0`),
+    (`"across":68`, `"across":-1`),
+    (`"roll_width":144`, `"roll_width":81`),
+  ] {
+    expect json.try_decode<Plan>(saved.replace(good, bad)) is none
   }
 }

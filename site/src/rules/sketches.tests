@@ -2,7 +2,8 @@
 import random
 import ./geometry { Axis, Direction, Line, Point, Rect, Span }
 import ./parts { Area, Flight, Kind, Pin, Walkway }
-import ./plan { Plan, Trim }
+import ./pattern { Pattern, Repeat }
+import ./plan { Plan, RollWidth, Trim }
 
 pub fn rect(left: Int, top: Int, width: Int, height: Int) -> Rect {
   Rect { left, top, right: left + width, bottom: top + height }
@@ -63,6 +64,25 @@ pub fn plan_of(areas: [Area], pins: [Pin] = [], walkways: [Walkway] = []) -> Pla
   plan
 }
 
+fn empty_plan(pile: Direction, trim: Trim, roll_width: RollWidth) -> Plan {
+  var plan = Plan(:imperial)
+  plan.pile = pile
+  plan.set_trim(trim) catch _ { panic("plain carpet takes any trim") }
+  plan.set_roll_width(roll_width) catch _ { panic("plain carpet takes any roll") }
+  plan
+}
+
+pub fn straight(along: Repeat, across: Repeat) -> Pattern { Pattern { along, across } }
+
+pub fn half_drop(along: Repeat, across: Repeat) -> Pattern {
+  Pattern { along, across, is_half_drop: true }
+}
+
+pub fn patterned(take plan: Plan, pattern: Pattern = Pattern { along: 48, across: 36 }) -> Plan {
+  plan.set_pattern(pattern) catch _ { panic("the pattern doesn't fit the roll") }
+  plan
+}
+
 // Each flight is 540 pieces, or 30 if the pile runs east.
 pub fn wide_flights(count: Int, columns: Int = 1) -> Plan {
   plan_of(
@@ -93,8 +113,7 @@ pub const cell_size = 40
 
 // Blocks that overlap an earlier one are left out, as the page would refuse them.
 pub fn Sketch.plan(self) -> Plan {
-  var plan = Plan(:imperial)
-  (plan.pile, plan.trim, plan.roll_width) = (@pile, @trim, if @is_narrow { 72 } else { 144 })
+  var plan = empty_plan(@pile, @trim, if @is_narrow { 72 } else { 144 })
   for block in @blocks {
     plan.add_area(block.area()) catch _ { continue }
   }
@@ -121,10 +140,10 @@ fn Block.area(self) -> Area {
 // A sketch's walls are never thin. This draws on a grid whose lines are unevenly spaced, so it has
 // thin walls, slots and slivers too. It's small enough to check a square inch at a time.
 pub fn rough_plan(seed: u32) -> Plan {
-  var dice = random.new(seed), plan = Plan(:imperial)
-  plan.pile = Direction.all[dice.below(4)]
-  plan.trim = [0, 1, 2, 3, 3, 5, 20][dice.below(7)]
-  plan.roll_width = [72, 75, 144][dice.below(3)]
+  var dice = random.new(seed)
+  pile = Direction.all[dice.below(4)]
+  trim = [0, 1, 2, 3, 3, 5, 20][dice.below(7)]
+  var plan = empty_plan(pile, trim, [72, 75, 144][dice.below(3)])
   (xs, ys) = (uneven_marks(edit dice), uneven_marks(edit dice))
   for _ in 0..dice.below(40) {
     (left, top) = (dice.below(xs.size - 3), dice.below(ys.size - 3))

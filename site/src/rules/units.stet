@@ -56,6 +56,10 @@ pub fn Units.length_text(self, length: Int) -> Text {
   }
 }
 
+pub fn Units.small_name(self) -> Str {
+  if self == :imperial { "inches" } else { "centimeters" }
+}
+
 pub fn Units.size_text(self, width: Int, length: Int) -> Text {
   "{@length_text(width)} × {@length_text(length)}"
 }

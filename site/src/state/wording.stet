@@ -1,5 +1,6 @@
 // Why a change was refused, or what it cost, in words for the estimator.
 import ../rules/parts { Refusal, max_side, min_side, min_tread }
+import ../rules/pattern { max_repeat }
 import ../rules/pieces { max_pieces }
 import ../rules/plan { max_parts }
 import ../rules/units { Units }
@@ -18,6 +19,12 @@ pub fn explain(refusal: Refusal, units: Units) -> Text {
     :no_wall => "A doorway goes in a wall: a narrow gap between two rooms."
     :no_length => "Drag from one end of the walkway to the other."
     :no_name => "A name can't be blank."
+    :repeat_out_of_range =>
+      "A repeat can be from {units.length_text(0)} to {units.length_text(max_repeat(units))}."
+    :drop_without_repeats => "A half drop needs a repeat both along and across."
+    :odd_drop =>
+      "A half drop needs an even repeat along, so that half of it is whole {units.small_name()}."
+    :roll_too_narrow(least) => "A repeat across, twice the trim and the tallest riser would need a roll that's {units.length_text(least)} wide."
   }
 }
 

@@ -40,7 +40,7 @@ pub view CarpetPanel() {
         length={job.plan.roll_width}
         least={min_roll_width}
         most={max_roll_width}
-        on.set={job.change(plan => plan.roll_width = value)}
+        on.set={job.change(plan => plan.set_roll_width(value))}
       />
       <LengthField
         label="Trim on each edge"
@@ -48,7 +48,7 @@ pub view CarpetPanel() {
         least={0}
         most={max_trim}
         bare={:small}
-        on.set={job.change(plan => plan.trim = value)}
+        on.set={job.change(plan => plan.set_trim(value))}
       />
     </div>
   </section>
