@@ -4,7 +4,7 @@ import ./geometry { Direction, Point, Rect }
 import ./nesting
 import ./patches { Region, covers }
 import ./pieces {
-  barriers_in, can_be_cut, carpet_of, divide, fits_roll, is_one_part, keeps_to_one_step,
+  barriers_in, can_be_cut_at, carpet_of, divide, fits_roll, is_one_part, keeps_to_one_step,
   misses_no_riser, needed_for, sheets,
 }
 import ./plan { Plan }
@@ -62,8 +62,9 @@ pub fn cut_up(plan: Plan) -> Cutting {
   claim every piece in result.pieces { has_room_past_edges(piece.region, 2 * plan.trim) }
 
   // Floor that can be cut whole, between the seams that were drawn, gets no seam forced on it.
+  // That's wherever the pattern lies, which makes no difference to plain carpet.
   claim every sheet in sheets(plan) {
-    if can_be_cut(plan, sheet) {
+    if every edge: Int { can_be_cut_at(plan, sheet, edge) } {
       any piece in result.pieces { piece.region == sheet }
     }
   }

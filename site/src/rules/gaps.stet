@@ -119,6 +119,22 @@ pub fn part_at(region: Region, gap: Gap, barriers: [Line]) -> List<Region> {
   group(near.patches + others, barriers) + [far]
 }
 
+// What the region falls into if it's only divided at its narrow gaps.
+pub fn parted_at_gaps(region: Region, least: Size, barriers: [Line]) -> List<Region> {
+  var parted = List<Region>(), waiting: List<Region> = [region]
+  while waiting.pop() is some(next) {
+    decreases 2 * floor_in(waiting) - waiting.size
+
+    if narrow_gap(next, least) is some(gap) {
+      waiting.append(part_at(next, gap, barriers))
+    } else {
+      parted.push(next)
+    }
+  }
+
+  parted
+}
+
 // The patches that can be reached from the point, and those that can't.
 fn set_apart(patches: [Patch], barriers: [Line], point: Point) -> (Region, List<Patch>) {
   proved require layers(patches, point) > 0

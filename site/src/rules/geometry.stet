@@ -112,6 +112,10 @@ pub fn Line.overlaps(self, other: Line) -> Bool {
   @axis == other.axis and @at == other.at and @span.overlaps(other.span)
 }
 
+pub fn Line.holds(self, inner: Line) -> Bool {
+  @axis == inner.axis and @at == inner.at and @span.shared_with(inner.span) == inner.span
+}
+
 pub data Rect { left: Int, top: Int, right: Int, bottom: Int }
 pub Rect is Json
 

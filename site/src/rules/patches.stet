@@ -228,7 +228,7 @@ fn reach(patches: [Patch], barriers: [Line]) -> List<Patch> {
 }
 
 // Patches are split wherever a barrier ends, so a barrier covers all of a border or none of it.
-fn are_joined(a: Patch, b: Patch, barriers: [Line]) -> Bool {
+pub fn are_joined(a: Patch, b: Patch, barriers: [Line]) -> Bool {
   claim result == are_open(a, b, barriers)
 
   border = a.rect.border_with(b.rect) else return false

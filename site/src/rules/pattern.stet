@@ -26,3 +26,12 @@ pub fn Pattern.new(along: Repeat, across: Repeat, is_half_drop: Bool) -> Pattern
   if is_half_drop and along % 2 == 1 { fail Refusal.odd_drop }
   Pattern { along, across, is_half_drop }
 }
+
+pub fn Pattern.is_plain(self) -> Bool { @along == 0 and @across == 0 }
+
+// How far a place is past the last whole repeat.
+pub fn past_repeat(at: Int, repeat: Repeat) -> Int {
+  claim 0 <= result < max(repeat, 1)
+
+  if repeat == 0 { 0 } else { at.floor_mod(repeat) }
+}

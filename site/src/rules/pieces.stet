@@ -7,6 +7,8 @@ import ./patches {
   split, stays_in_its_pen, takes_its_neighbors,
 }
 import ./parts { Area, max_riser }
+import ./pattern { past_repeat }
+import ./placing { roll_edges }
 import ./plan { Plan }
 import ./roll { Shape }
 import ./runs
@@ -56,6 +58,24 @@ pub spec fn can_be_cut(plan: Plan, region: Region) -> Bool {
   (every patch in region.patches { patch.area < plan.areas.size })
     and fits_roll(plan, region)
     and has_room_past_edges(region, 2 * plan.trim)
+}
+
+// Where the roll runs out across the floor, for carpet that begins at `from`. The pattern only lets
+// the roll's west or north edge lie whole repeats from `edge`.
+pub fn roll_end(plan: Plan, edge: Int, from: Int) -> Int {
+  from - past_repeat(from - edge, plan.pattern.across) + plan.roll_width
+}
+
+// Whether the piece fits in what the pattern leaves it of the roll's width.
+pub fn fits_at(plan: Plan, piece: Region, edge: Int) -> Bool {
+  require every patch in piece.patches { patch.area < plan.areas.size }
+
+  carpet = carpet_of(plan, piece).bounds.across(plan.pile.axis)
+  carpet.to <= roll_end(plan, edge, carpet.from)
+}
+
+pub spec fn can_be_cut_at(plan: Plan, region: Region, edge: Int) -> Bool {
+  can_be_cut(plan, region) and fits_at(plan, region, edge)
 }
 
 // The patch is in its own area, and no barrier passes through it.
@@ -119,10 +139,14 @@ pub fn divide(plan: Plan) -> List<Region> {
 
   // A seam is only forced on a sheet that can't be cut as it is.
   claim every sheet in sheets(plan) {
-    if can_be_cut(plan, sheet) { result.has(sheet) }
+    if every edge: Int { can_be_cut_at(plan, sheet, edge) } { result.has(sheet) }
   }
 
-  pieces = fit_to_roll(plan, sheets(plan), barriers_in(plan))
+  (whole, barriers) = (sheets(plan), barriers_in(plan))
+  edges = roll_edges(plan, whole, barriers)
+  var pieces = List<Region>()
+  for at, sheet in whole { pieces.append(fit_to_roll(plan, sheet, edges[at], barriers)) }
+
   prove every piece in pieces {
     every index, area in plan.areas {
       keeps_to_one_step(area, piece) and misses_no_riser(plan, area, piece)
@@ -149,8 +173,9 @@ pub fn has_too_many_pieces(plan: Plan, most: Int = max_pieces) -> Bool {
   for pile in [Direction.south, :east] {
     var turned = copy plan, count = 0
     turned.pile = pile
-    for sheet in whole {
-      count += fit_to_roll(turned, [sheet], barriers).size
+    edges = roll_edges(turned, whole, barriers)
+    for at, sheet in whole {
+      count += fit_to_roll(turned, sheet, edges[at], barriers).size
       if count > most { return true }
     }
   }
@@ -209,29 +234,24 @@ fn whole_areas(plan: Plan) -> List<Patch> {
   patches
 }
 
-// Divides each region that has no room for its trim or is too wide for the roll, until they all
+// Divides a sheet that has no room for its trim or is too wide for the roll, until its parts all
 // fit. Thin walls come first, since a seam in a doorway often leaves both rooms narrow enough.
-fn fit_to_roll(plan: Plan, regions: [Region], barriers: [Line]) -> List<Region> {
-  proved require every region in regions { is_one_part(plan, region, barriers) }
+fn fit_to_roll(plan: Plan, sheet: Region, edge: Int, barriers: [Line]) -> List<Region> {
+  proved require is_one_part(plan, sheet, barriers)
   proved require every area in plan.areas { is_fenced(area, barriers) }
-  claim every point: Point { layers_in(result, point) == layers_in(regions, point) }
+  claim every point: Point { layers_in(result, point) == layers(sheet.patches, point) }
   claim every piece in result { can_be_cut(plan, piece) }
 
   claim every piece in result { is_one_part(plan, piece, barriers) }
-  claim every region in regions {
-    if can_be_cut(plan, region) { result.has(region) }
-  }
+  claim if can_be_cut_at(plan, sheet, edge) { result.has(sheet) }
 
-  var fitted = List<Region>(), waiting = regions.reversed()
+  var fitted = List<Region>(), waiting: List<Region> = [sheet]
   while waiting.pop() is some(region) {
     invariant every point: Point {
-      layers_in(fitted, point) + layers_in(waiting, point) == layers_in(regions, point)
+      layers_in(fitted, point) + layers_in(waiting, point) == layers(sheet.patches, point)
     }
 
-    invariant every other in regions {
-      if can_be_cut(plan, other) { fitted.has(other) or waiting.has(other) }
-    }
-
+    invariant if can_be_cut_at(plan, sheet, edge) { fitted.has(sheet) or waiting.has(sheet) }
     invariant every other in waiting { is_one_part(plan, other, barriers) }
     invariant every piece in fitted { is_one_part(plan, piece, barriers) }
     invariant every piece in fitted { can_be_cut(plan, piece) }
@@ -239,7 +259,7 @@ fn fit_to_roll(plan: Plan, regions: [Region], barriers: [Line]) -> List<Region> 
     // Each round either finishes some floor, or leaves the same floor in more regions.
     decreases 2 * floor_in(waiting) - waiting.size
 
-    if forced_parts(plan, region, barriers) is some(parts) {
+    if forced_parts(plan, region, edge, barriers) is some(parts) {
       waiting.append(parts.reversed())
     } else {
       fitted.push(region)
@@ -250,14 +270,14 @@ fn fit_to_roll(plan: Plan, regions: [Region], barriers: [Line]) -> List<Region> 
 }
 
 // What a region falls into at its next forced seam. This is none if it can be cut as it is.
-fn forced_parts(plan: Plan, region: Region, barriers: [Line]) -> List<Region>? {
+fn forced_parts(plan: Plan, region: Region, edge: Int, barriers: [Line]) -> List<Region>? {
   proved require is_one_part(plan, region, barriers)
   proved require every area in plan.areas { is_fenced(area, barriers) }
   claim if result is some(parts) {
     parts.size >= 2 and floor_in(parts) == floor_of(region.patches)
   }
 
-  claim (result is none) == can_be_cut(plan, region)
+  claim (result is none) == can_be_cut_at(plan, region, edge)
 
   claim if result is some(parts) {
     every point: Point { layers_in(parts, point) == layers(region.patches, point) }
@@ -271,9 +291,9 @@ fn forced_parts(plan: Plan, region: Region, barriers: [Line]) -> List<Region>? {
     return gaps.part_at(region, gap, barriers)
   }
 
-  if fits_roll(plan, region) { return none }
-  proof is_wider_than_one(plan, region, barriers)
-  cut_through(region, forced_seam(plan, region), barriers)
+  if fits_at(plan, region, edge) { return none }
+  proof is_wider_than_one(plan, region, edge, barriers)
+  cut_through(region, forced_seam(plan, region, edge), barriers)
 }
 
 fn cut_through(region: Region, seam: Line, barriers: [Line]) -> List<Region> {
@@ -320,13 +340,13 @@ spec fn divides(line: Line, region: Region) -> Bool {
 }
 
 // Where the roll's width runs out, in a region that's too wide for it.
-fn forced_seam(plan: Plan, region: Region) -> Line {
+fn forced_seam(plan: Plan, region: Region, edge: Int) -> Line {
   proved require every patch in region.patches { patch.area < plan.areas.size }
   proved require region.bounds().across(plan.pile.axis).length() > 1
   claim divides(result, region) and result.axis == plan.pile.axis
 
   (axis, floor) = (plan.pile.axis, region.bounds())
-  full_width = carpet_of(plan, region).bounds.across(axis).from + plan.roll_width - plan.trim
+  full_width = roll_end(plan, edge, carpet_of(plan, region).bounds.across(axis).from) - plan.trim
 
   // If only a riser is over the edge, some of its tread has to go with it.
   Line { axis, at: min(full_width, floor.across(axis).to - 1), span: floor.along(axis) }

@@ -1,5 +1,7 @@
-import ./parts { Area }
-import ./sketches { Sketch, pin, plan_of, rect, room, rough_plan, staircase }
+import ./groups { groups_of }
+import ./parts { Area, max_coordinate }
+import ./seams { find_seams }
+import ./sketches { Sketch, pin, plan_of, rect, room, rough_plan, staircase, with_any_pattern }
 
 fn outlines(plan: Plan) -> List<Rect> { divide(plan).map(piece => piece.bounds()) }
 
@@ -58,7 +60,8 @@ test "the pieces add up to the floor, and each fits the roll" (sketch: Sketch) {
 }
 
 test "a plan has too many pieces just when some pile would make them" (sketch: Sketch, seed: u32) {
-  for plan in [sketch.plan(), rough_plan(seed)] {
+  plain = [sketch.plan(), rough_plan(seed)]
+  for plan in plain + plain.map(it => with_any_pattern(it, seed)) {
     counts = Direction.all.map(pile => {
       var turned = copy plan
       turned.pile = pile
@@ -67,6 +70,44 @@ test "a plan has too many pieces just when some pile would make them" (sketch: S
 
     for most in counts.flat_map(count => [max(count - 1, 0), count]) {
       expect has_too_many_pieces(plan, most: most) == counts.any(count => count > most)
+    }
+  }
+}
+
+// The pieces that these sheets really fall into, with their pattern slid across the floor, and how
+// far west or north the roll first runs out.
+fn rank_of(plan: Plan, placed: [(Region, Int)], slide: Int) -> (Int, Int) {
+  barriers = barriers_in(plan)
+  var count = 0, first_seam = max_coordinate
+  for (sheet, edge) in placed {
+    for part in gaps.parted_at_gaps(sheet, 2 * plan.trim, barriers) {
+      pieces = fit_to_roll(plan, part, edge + slide, barriers)
+      count += pieces.size
+      for seam in find_seams(plan, pieces) {
+        if seam.pin is none { first_seam = min(first_seam, seam.line.at) }
+      }
+    }
+  }
+
+  (count, -first_seam)
+}
+
+test "no other placing of a group makes fewer pieces, or as few with a later first dashed seam" (
+  sketch: Sketch,
+  seed: u32,
+) {
+  set_time_limit(120s)
+  for plan in [sketch.plan(), rough_plan(seed)].map(it => with_any_pattern(it, seed)) {
+    whole = sheets(plan)
+    (groups, edges) = (groups_of(plan, whole), roll_edges(plan, whole, barriers_in(plan)))
+    var placed = Map<Size, List<(Region, Int)>>()
+    for at, sheet in whole {
+      placed.get_or_insert(groups[at], []).push((sheet, edges[at]))
+    }
+
+    for _, group in placed {
+      chosen = rank_of(plan, group, 0)
+      for slide in 1..plan.pattern.across { expect chosen <= rank_of(plan, group, slide) }
     }
   }
 }

@@ -175,7 +175,7 @@ test "a half drop needs both repeats, and an even one along" {
 }
 
 test "a repeat across, twice the trim and the tallest riser have to fit the roll together" {
-  var plan = patterned(plan_of([room(0, 0, 100, 100)]), straight(48, 68))
+  var plan = patterned(plan_of([room(0, 0, 100, 100)]), pattern: straight(48, 68))
   flight = room(200, 0, 36, 120, kind: staircase(12, :south))
   expect plan.set_roll_width(72) fails Refusal.roll_too_narrow(74)
   plan.set_roll_width(74)
@@ -193,8 +193,10 @@ test "a repeat across, twice the trim and the tallest riser have to fit the roll
 }
 
 test "a plan reads back with its pattern, unless that breaks a rule" {
-  var plan =
-    patterned(plan_of([room(0, 0, 40, 100, kind: staircase(9, :north))]), half_drop(48, 68))
+  var plan = patterned(
+    plan_of([room(0, 0, 40, 100, kind: staircase(9, :north))]),
+    pattern: half_drop(48, 68),
+  )
   plan.matches_under_doors = false
   saved = json.encode(plan)
   expect json.try_decode<Plan>(saved) == plan

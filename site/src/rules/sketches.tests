@@ -185,3 +185,15 @@ fn uneven_marks(edit dice: random.Rng) -> List<Int> {
 fn near_a_mark(edit dice: random.Rng, marks: [Int]) -> Int {
   marks[dice.below(marks.size)] + [0, 0, 1, 3][dice.below(4)]
 }
+
+// Gives a generated plan a pattern, which is now and then as wide as its roll allows.
+pub fn with_any_pattern(take plan: Plan, seed: u32) -> Plan {
+  var dice = random.new(seed +% 1)
+  tallest = plan.areas.map(area => area.riser()).max() else 0
+  widest = min(plan.roll_width - 2 * plan.trim - tallest, 72)
+  along = [0, 1, 7, 18, 20, 48, 72][dice.below(7)]
+  across = min([0, 1, 5, 18, 25, 36, 72][dice.below(7)], widest)
+  is_half_drop = along > 0 and along % 2 == 0 and across > 0 and dice.below(2) == 0
+  plan.matches_under_doors = dice.below(2) == 0
+  patterned(plan, pattern: Pattern { along, across, is_half_drop })
+}

@@ -1,5 +1,5 @@
 // Each step of a flight is a piece of its own, which covers the tread and the riser below it.
-import ./geometry { Direction, Line, Rect, Span }
+import ./geometry { Direction, Line, Point, Rect, Span }
 import ./parts { Area, Flight, max_riser, min_tread, sheet }
 
 // Where a flight has a riser, counting from 0 at its lowest coordinate up to `flight.steps`.
@@ -116,4 +116,17 @@ pub fn step_number(area: Area, part: Rect) -> Int? {
   start = part.along(flight.down.axis).from
   from_low_end = tread_edges(area.rect, flight).count(edge => edge <= start)
   if flight.down is :south | :east { from_low_end } else { flight.steps + 1 - from_low_end }
+}
+
+// The west or north end of the nose of the step that this part lies on.
+pub fn nose_of(area: Area, part: Rect) -> Point? {
+  flight = try area.flight()
+  (edges, lower) = (tread_edges(area.rect, flight), part.edge(flight.down))
+  nose = if flight.down is :south | :east {
+    edges.filter(edge => edge >= lower).min()
+  } else {
+    edges.filter(edge => edge <= lower).max()
+  }
+
+  Point.on(flight.down.axis, try nose, area.rect.across(flight.down.axis).from)
 }

@@ -34,9 +34,10 @@ proof fn risers_are_kept(plan: Plan, region: Region, index: Size, barriers: [Lin
   claim misses_no_riser(plan, plan.areas[index], region)
 }
 
-// The narrowest roll has room for an inch of floor, with one riser and the trim. No inch has two.
-proof fn is_wider_than_one(plan: Plan, region: Region, barriers: [Line]) {
-  require is_one_part(plan, region, barriers) and not fits_roll(plan, region)
+// Wherever a piece starts, the roll has room for an inch of floor, with one riser and the trim. No
+// inch has two.
+proof fn is_wider_than_one(plan: Plan, region: Region, edge: Int, barriers: [Line]) {
+  require is_one_part(plan, region, barriers) and not fits_at(plan, region, edge)
   require every area in plan.areas { is_fenced(area, barriers) }
   claim region.bounds().across(plan.pile.axis).length() > 1
 
@@ -52,7 +53,7 @@ proof fn is_wider_than_one(plan: Plan, region: Region, barriers: [Line]) {
           and a.rect.across(plan.pile.axis).length() == 1 {
         needed_for(plan, a).across(plan.pile.axis).to
             - needed_for(plan, b).across(plan.pile.axis).from
-          <= plan.roll_width
+          <= plan.roll_width - max(plan.pattern.across - 1, 0)
       }
     }
   } by {
