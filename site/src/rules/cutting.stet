@@ -1,7 +1,8 @@
 // Ties each piece of floor to its place on the roll. The planner's main rules are claimed here.
 import ./gaps { has_room_past_edges }
-import ./geometry { Direction, Point, Rect }
-import ./nesting
+import ./geometry { Direction, Point, Rect, zero }
+import ./groups { groups_of, origin_of }
+import ./nesting { Ties }
 import ./patches { Region, covers }
 import ./pieces {
   barriers_in, can_be_cut_at, carpet_of, divide, fits_roll, is_one_part, keeps_to_one_step,
@@ -95,11 +96,14 @@ pub fn cut_up(plan: Plan) -> Cutting {
   claim every at, piece in result.pieces { is_cut_from(plan, piece, result.roll.shapes[at]) }
 
   regions = divide(plan)
-  proposals = nesting.nest(regions.map(region => shape_for(plan, region)), plan.roll_width)
-  lay_out(plan, regions, proposals)
+  groups = groups_of(plan, regions)
+  shapes = regions.map(region => shape_for(plan, region))
+  proposals = nesting.nest(shapes, plan.roll_width, ties: Ties.of(plan.pattern, groups))
+  lay_out(plan, regions, groups, proposals)
 }
 
-fn lay_out(plan: Plan, regions: [Region], proposals: [Point]) -> Cutting {
+// Each piece takes its pattern from the place that was proposed for one piece of its group.
+fn lay_out(plan: Plan, regions: [Region], groups: [Size], proposals: [Point]) -> Cutting {
   require every region in regions { fits_roll(plan, region) }
   claim result.roll.width == plan.roll_width and result.roll.shapes.size == regions.size
   claim result.pieces.map(piece => piece.region) == regions
@@ -115,22 +119,29 @@ fn lay_out(plan: Plan, regions: [Region], proposals: [Point]) -> Cutting {
       piece.pile == plan.pile and is_cut_from(plan, piece, roll.shapes[at])
     }
 
-    shift = roll.lay(shape_for(plan, region), proposals[index])
+    origin = roll.lay(
+      shape_for(plan, region),
+      proposals[index],
+      pattern: plan.pattern,
+      like: proposals[groups[index]],
+    )
+    shift = origin.minus(origin_of(plan, region).turned_east(plan.pile))
     pieces.push(Piece { region, pile: plan.pile, shift })
   }
 
   Cutting { pieces, roll }
 }
 
-// A region's carpet, turned to lie as the roll does.
+// A region's carpet, turned to lie as the roll does, and measured from the origin of its pattern.
 fn shape_for(plan: Plan, region: Region) -> Shape {
   claim if fits_roll(plan, region) { result.bounds.height() <= plan.roll_width }
   claim result.rects.size == region.patches.size
   claim every at, patch in region.patches {
-    result.rects[at] == needed_for(plan, patch).turned_east(plan.pile)
+    result.rects[at]
+      == needed_for(plan, patch).moved(zero.minus(origin_of(plan, region))).turned_east(plan.pile)
   }
 
-  carpet_of(plan, region).turned_east(plan.pile)
+  carpet_of(plan, region).moved(zero.minus(origin_of(plan, region))).turned_east(plan.pile)
 }
 
 pub spec fn is_cut_from(plan: Plan, piece: Piece, shape: Shape) -> Bool {

@@ -1,4 +1,7 @@
-import ./sketches { Sketch, pin, plan_of, room, rough_plan }
+import ./sketches {
+  Sketch, half_drop, patterned, pin, plan_of, rect, room, rough_plan, staircase, straight,
+  with_any_pattern,
+}
 
 test "a room takes its length along the pile, and the trim at each end" {
   var plan = plan_of([room(0, 0, 100, 130)])
@@ -25,9 +28,58 @@ test "the roll holds at least the floor, and never more than a length for each p
 }
 
 test "opposite piles take the same length" (sketch: Sketch, seed: u32) {
-  for plan in [sketch.plan(), rough_plan(seed)] {
+  plain = [sketch.plan(), rough_plan(seed)]
+  for plan in plain + plain.map(it => with_any_pattern(it, seed)) {
     var opposite = copy plan
     opposite.pile = plan.pile.opposite()
     expect cut_up(opposite).roll.length == cut_up(plan).roll.length
   }
+}
+
+fn cuts(plan: Plan) -> List<Rect> { cut_up(plan).roll.shapes.map(shape => shape.bounds) }
+
+test "a fill strip starts whole repeats after the piece that it meets" {
+  plan = plan_of([room(0, 0, 180, 240)])
+  [wide, narrow] = cuts(patterned(plan)) else panic("there are two pieces")
+  expect (wide.left, narrow.left, narrow.right) == (0, 288, 534) and narrow.top is 30 | 66
+  expect cuts(patterned(plan, pattern: half_drop(48, 36)))[1] == rect(264, 66, 246, 48)
+  expect cut_up(patterned(plan, pattern: straight(48, 0))).roll.length == 534
+  expect cut_up(patterned(plan, pattern: straight(0, 36))).roll.length == 492
+}
+
+test "a metric room matches with its pile to the east" {
+  var plan = Plan(:metric)
+  plan.pile = :east
+  plan.add_area(room(0, 0, 600, 450))
+  expect cut_up(patterned(plan, pattern: straight(64, 50))).roll.length == 1250
+}
+
+test "the short pieces of a patterned strip can still lie side by side" {
+  pins = [pin(:vertical, 138, 0), pin(:horizontal, 150, 80), pin(:horizontal, 150, 160)]
+  plan = patterned(plan_of([room(0, 0, 180, 240)], pins: pins), pattern: straight(20, 6))
+  expect cuts(plan)[1..].map(cut => (cut.left, cut.right)) == [(260, 346), (260, 346), (260, 346)]
+}
+
+test "pinning a pattern's dashed seams, in either order, changes neither the pieces nor the order" {
+  wide_room = [room(0, 0, 300, 180)]
+  (west, east) = (pin(:vertical, 138, 9), pin(:vertical, 246, 9))
+  unpinned = cut_up(patterned(plan_of(wide_room)))
+  expect unpinned.roll.length == 570
+  for pins in [[west].list(), [east], [west, east], [east, west]] {
+    expect cut_up(patterned(plan_of(wide_room, pins: pins))) == unpinned
+  }
+}
+
+test "a closet that has to match its room can still come from its leftover" {
+  floor = [room(0, 0, 84, 144), room(90, 0, 36, 60), room(84, 12, 6, 30, kind: :doorway)]
+  plan = patterned(plan_of(floor, pins: [pin(:vertical, 87, 20)]), pattern: straight(12, 12))
+  expect cut_up(plan).roll.length == 150
+}
+
+test "the noses of a flight are whole repeats apart, the top one included" {
+  plan = plan_of([room(0, 0, 36, 120, kind: staircase(12, :south))])
+  cutting = cut_up(patterned(plan, pattern: straight(18, 18)))
+  expect cut_up(plan).roll.length == 104 and 204 <= cutting.roll.length <= 212
+  treads = cutting.pieces.map(piece => piece.on_roll(piece.region.bounds()))
+  expect treads.size == 12 and Set.of(treads.map(it => (it.right % 18, it.top % 18))).size == 1
 }

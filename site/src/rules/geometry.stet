@@ -23,6 +23,8 @@ pub fn Axis.other(self) -> Axis {
 pub data Point { x: Int, y: Int }
 pub Point is Json
 
+pub const zero = Point { x: 0, y: 0 }
+
 // The point that is `along` the axis and `across` it.
 pub fn Point.on(axis: Axis, along: Int, across: Int) -> Point {
   if axis == :horizontal { Point { x: along, y: across } } else { Point { x: across, y: along } }
@@ -35,6 +37,12 @@ pub fn Point.along(self, axis: Axis) -> Int {
 pub fn Point.across(self, axis: Axis) -> Int { @along(axis.other()) }
 pub fn Point.plus(self, by: Point) -> Point { Point { x: @x + by.x, y: @y + by.y } }
 pub fn Point.minus(self, by: Point) -> Point { Point { x: @x - by.x, y: @y - by.y } }
+
+// Turns the point about the origin, as `Rect.turned_east` does.
+pub fn Point.turned_east(self, direction: Direction) -> Point {
+  turned = Rect.between(self, self).turned_east(direction)
+  Point { x: turned.left, y: turned.top }
+}
 
 // The distance along the grid, which is enough to tell which thing is nearest.
 pub fn Point.distance_to(self, other: Point) -> Int { (@x - other.x).abs() + (@y - other.y).abs() }

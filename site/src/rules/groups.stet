@@ -1,6 +1,6 @@
 // Pieces whose patterns have to agree form a group. They're tied by a seam, or by being in one
 // flight.
-import ./geometry { Line, Point }
+import ./geometry { Line, Point, zero }
 import ./patches { Patch, Region }
 import ./plan { Plan }
 import ./runs
@@ -10,10 +10,10 @@ import ./stairs
 pub fn origin_of(plan: Plan, piece: Region) -> Point {
   require piece.patches[0].area < plan.areas.size
 
-  stairs.nose_of(plan.areas[piece.patches[0].area], piece.patches[0].rect) else Point { x: 0, y: 0 }
+  stairs.nose_of(plan.areas[piece.patches[0].area], piece.patches[0].rect) else zero
 }
 
-// Gives each piece its group's number, which is below the number of pieces.
+// For each piece, the one that stands for its group.
 pub fn groups_of(plan: Plan, pieces: [Region]) -> List<Size> {
   require every piece in pieces { piece.patches[0].area < plan.areas.size }
 

@@ -1,12 +1,16 @@
 // Checks the pieces, the seams and the cut list against README.md's rules, worked out a square inch
 // at a time. Nothing here knows about patches, spans or splitting.
+import ./cutting { Piece, cut_up }
 import ./estimate { Estimate }
+import ./examples
 import ./geometry { Axis, Direction, Line, Point, Rect }
+import ./groups { groups_of }
 import ./parts { Area, Pin }
 import ./patches { Region }
+import ./pattern { Pattern }
 import ./pieces { sheets }
 import ./plan { Plan }
-import ./sketches { rough_plan, squares_of }
+import ./sketches { patterned, rough_plan, squares_of, straight, with_any_pattern }
 
 // An inch of line, which lies between two squares.
 data Stitch { axis: Axis, along: Int, at: Int }
@@ -143,7 +147,7 @@ test "the floor falls into the sheets that its seams and steps leave, and no mor
 
 test "each piece is in one part, and a seam is shown just where two pieces meet" (seed: u32) {
   set_time_limit(120s)
-  plan = rough_plan(seed)
+  plan = each(rough_plan(seed), with_any_pattern(rough_plan(seed), seed))
   estimate = Estimate.of(plan)
   (owners, tucks, cuts) = (owners_in(regions_of(estimate)), tucks_in(plan), cuts_in(plan))
   expect count_parts(owners, cuts) == estimate.cutting.pieces.size
@@ -185,7 +189,7 @@ test "each cut is just large enough for its floor, risers and trim, and the orde
   seed: u32,
 ) {
   set_time_limit(120s)
-  plan = rough_plan(seed)
+  plan = each(rough_plan(seed), with_any_pattern(rough_plan(seed), seed))
   estimate = Estimate.of(plan)
   var end = 0
   for index, piece in estimate.cutting.pieces {
@@ -222,4 +226,94 @@ test "a piece is a leftover just when larger ones, other than steps, take all of
       == inches.all(x => hosts.any(it => cuts[it].left <= x < cuts[it].right))
     if host is some(found) { expect hosts.has(found) }
   }
+}
+
+// Walks from one place on the roll to the other, a repeat at a time.
+fn look_alike(pattern: Pattern, a: Point, b: Point) -> Bool {
+  var (at, goal) = if a.y <= b.y { (a, b) } else { (b, a) }
+  while pattern.across > 0 and at.y < goal.y {
+    at.y += pattern.across
+    if pattern.is_half_drop { at.x += pattern.along / 2 }
+  }
+
+  (pattern.across == 0 or at.y == goal.y)
+    and (pattern.along == 0 or (goal.x - at.x) % pattern.along == 0)
+}
+
+// Where on the roll the piece has this square, which may be in its trim.
+fn cut_from(piece: Piece, square: Point) -> Point {
+  cut = piece.on_roll(Rect.between(square, square.plus(Point { x: 1, y: 1 })))
+  Point { x: cut.left, y: cut.top }
+}
+
+// The drawn seams that needn't match. Each is walked as it lies among the cuts before it.
+fn excused_in(plan: Plan) -> Set<Stitch> {
+  if plan.matches_under_doors { return Set() }
+  tucks = tucks_in(plan)
+  var runs =
+    plan.pins.map(pin => walk(plan, pin, tucks)).filter(run => lies_in_a_doorway(plan, run))
+  for pin in plan.pins.filter(pin => not lies_in_a_doorway(plan, walk(plan, pin, tucks))) {
+    runs.push(walk(plan, pin, Set.of(tucks.keys() + runs.flat_map(run => run))))
+  }
+
+  longer = Set.of(runs.filter(run => not lies_in_a_doorway(plan, run)).flat_map(run => run))
+  Set.of(runs.flat_map(run => run).filter(stitch => not longer.has(stitch)))
+}
+
+fn check_matches(plan: Plan) {
+  pieces = cut_up(plan).pieces
+  owners = owners_in(pieces.map(piece => piece.region))
+  (tucks, excused) = (tucks_in(plan), excused_in(plan))
+  for square, owner in owners {
+    for axis in Axis.all {
+      stitch = Stitch { axis, along: square.along(axis), at: square.across(axis) }
+      other = owners.get(stitch.before()) else continue
+      if other == owner or tucks.has(stitch) or excused.has(stitch) { continue }
+      expect look_alike(
+        plan.pattern,
+        cut_from(pieces[owner], square),
+        cut_from(pieces[other], square),
+      )
+    }
+  }
+
+  for area in plan.areas {
+    down = area.flight()?.down else continue
+    var first_nose = Map<Int, Point>()
+    for square in squares_of(area.rect) {
+      if tread_at(area, next_to(square, down)) == tread_at(area, square) { continue }
+      place = cut_from(pieces[owners[square]], square)
+      expect look_alike(
+        plan.pattern,
+        first_nose.get_or_insert(square.across(down.axis), place),
+        place,
+      )
+    }
+  }
+}
+
+test "the pattern carries on across each seam that has to match, and from nose to nose" (
+  seed: u32,
+) {
+  set_time_limit(120s)
+  check_matches(with_any_pattern(rough_plan(seed), seed))
+}
+
+test "so it does in the example, with each pile" {
+  set_time_limit(120s)
+  var plan = patterned(examples.upstairs(), pattern: straight(18, 18))
+  plan.pile = each(Direction.all)
+  check_matches(plan)
+}
+
+test "a group is all the floor that seams and flights tie together, and no more" (seed: u32) {
+  set_time_limit(120s)
+  plan = with_any_pattern(rough_plan(seed), seed)
+  if plan.pattern.is_plain() { return }
+  regions = regions_of(Estimate.of(plan))
+  groups = groups_of(plan, regions)
+  rims = tucks_in(plan).keys().filter(it => plan.area_at(it.before()) != plan.area_at(it.after()))
+  breaks = Set.of(rims + excused_in(plan).keys())
+  expect count_parts(Map.of(floor_of(plan), square => (square, Size(0))), breaks)
+    == Set.of(groups).size
 }

@@ -1,6 +1,7 @@
 // Looks for a short way to lay shapes on the roll. It works with their real outlines, so a small
 // piece can go in the notch of an L. This only proposes, and `Roll.lay` decides.
-import ./geometry { Point, Rect, Span, merged }
+import ./geometry { Point, Rect, Span, merged, zero }
+import ./pattern { Pattern, plain }
 import ./roll { Shape }
 
 // No one order is best for every job, so each is tried.
@@ -8,10 +9,42 @@ type Order = longest_first | widest_first | largest_first
 
 data Layout { shifts: List<Point>, length: Int }
 
+// Shapes that have the same group have to be slid whole repeats apart. A loose one has no group.
+pub data Ties { pattern: Pattern = plain, groups: Map<Size, Size> = Map() }
+
+pub fn Ties.of(pattern: Pattern, groups: [Size]) -> Ties {
+  var ties = Ties { pattern }
+  for shape, group in groups {
+    if group != shape { (ties.groups[shape], ties.groups[group]) = (group, group) }
+  }
+
+  ties
+}
+
+// The shifts that a shape may have are in the same rows as one of `like`, and in step with the
+// first.
+data Slots { pattern: Pattern = plain, like: List<Point> = [zero] }
+
 // Returns how far to slide each shape. The search slows down sharply with size, so a job of many
 // hundreds of pieces is dealt into batches, which follow each other on the roll.
-pub fn nest(shapes: [Shape], width: Int, batch_size: Int = 250) -> List<Point> {
+pub fn nest(
+  shapes: [Shape],
+  width: Int,
+  ties: Ties = Ties {},
+  batch_size: Int = 250,
+) -> List<Point> {
   batch_count = shapes.size.ceil_div(batch_size)
+
+  // A group's pattern carries on from one batch to the next, so those can't be nested separately.
+  if not ties.groups.is_empty() {
+    return shortest_layout(
+      shapes.map(simplified),
+      width,
+      ties: ties,
+      batch_count: batch_count,
+    ).shifts
+  }
+
   var shifts = List.filled(shapes.size, Point { x: 0, y: 0 }), start = 0
   for batch in 0..batch_count {
     dealt =
@@ -49,9 +82,14 @@ fn simplified(shape: Shape) -> Shape {
   if rects.size < shape.rects.size { Shape(rects) } else { shape }
 }
 
-fn shortest_layout(shapes: [Shape], width: Int) -> Layout {
-  forward = Order.all.map(order => lay_in_order(shapes, width, order))
-  backward = Order.all.map(order => lay_from_far_end(shapes, width, order))
+fn shortest_layout(
+  shapes: [Shape],
+  width: Int,
+  ties: Ties = Ties {},
+  batch_count: Int = 1,
+) -> Layout {
+  forward = Order.all.map(order => lay_in_order(shapes, width, ties, batch_count, order))
+  backward = Order.all.map(order => lay_from_far_end(shapes, width, ties, batch_count, order))
   (forward + backward).min_by(layout => layout.length) else panic("there's always an order")
 }
 
@@ -63,47 +101,95 @@ fn rank(bounds: Rect, order: Order) -> (Int, Int) {
   }
 }
 
-fn lay_in_order(shapes: [Shape], width: Int, order: Order) -> Layout {
+fn lay_in_order(shapes: [Shape], width: Int, ties: Ties, batch_count: Int, order: Order) -> Layout {
   queue = List
     .filled_by(shapes.size, index => index)
     .sorted_by(index => rank(shapes[index].bounds, order))
-  var layout = Layout { shifts: List.filled(shapes.size, Point { x: 0, y: 0 }), length: 0 }
-  var taken = List<Rect>()
-  for index in queue {
-    shift = first_gap(shapes[index], taken, width)
-    laid = shapes[index].moved(shift)
-    taken.extend(laid.rects)
-    layout.shifts[index] = shift
-    layout.length = max(layout.length, laid.bounds.right)
+  var layout = Layout { shifts: List.filled(shapes.size, zero), length: 0 }
+  var taken = List<Rect>(), first_shifts = Map<Size, Point>()
+  for batch in 0..batch_count {
+    if batch > 0 {
+      taken = [Rect { left: 0, top: 0, right: layout.length, bottom: width }]
+    }
+
+    for index in queue.filter(index => index % batch_count == batch) {
+      slots = slots_for(index, shapes, width, ties, first_shifts)
+      shift = first_gap(shapes[index], taken, width, slots: slots)
+      if ties.groups.get(index) is some(group) { _ = first_shifts.get_or_insert(group, shift) }
+      laid = shapes[index].moved(shift)
+      taken.extend(laid.rects)
+      layout.shifts[index] = shift
+      layout.length = max(layout.length, laid.bounds.right)
+    }
   }
 
   layout
 }
 
+// The first of a group to be laid sets the pattern for the rest. It can start anywhere along the
+// roll, but only in a row that leaves room across it for each of them.
+fn slots_for(
+  index: Size,
+  shapes: [Shape],
+  width: Int,
+  ties: Ties,
+  first_shifts: Map<Size, Point>,
+) -> Slots {
+  group = ties.groups.get(index) else return Slots {}
+  if first_shifts.get(group) is some(first) {
+    return Slots { pattern: ties.pattern, like: [first] }
+  }
+
+  var rows = List.filled_by(max(ties.pattern.across, 1), y => Point { x: 0, y })
+  for member, its_group in ties.groups {
+    if its_group == group {
+      rows.retain(row => shapes[member].fits_across(width, ties.pattern, row))
+    }
+  }
+
+  Slots { pattern: Pattern { across: ties.pattern.across }, like: rows }
+}
+
 // Nests the job as it looks from the roll's other end, and then turns the whole layout back. With
-// this, opposite piles take the same length, as they should.
-fn lay_from_far_end(shapes: [Shape], width: Int, order: Order) -> Layout {
-  layout = lay_in_order(shapes.map(shape => shape.turned_east(:west)), width, order)
+// this, opposite piles take the same length, as they should. A pattern's repeats are the same from
+// either end.
+fn lay_from_far_end(
+  shapes: [Shape],
+  width: Int,
+  ties: Ties,
+  batch_count: Int,
+  order: Order,
+) -> Layout {
+  layout =
+    lay_in_order(shapes.map(shape => shape.turned_east(:west)), width, ties, batch_count, order)
   far_corner = Point { x: layout.length, y: width }
   Layout { ..layout, shifts: layout.shifts.map(shift => far_corner.minus(shift)) }
 }
 
 // The shift that puts the shape nearest the start of the roll, and then nearest its top edge. There
-// it rests against that edge or under another shape, so only those heights need trying.
-fn first_gap(shape: Shape, taken: [Rect], width: Int) -> Point {
+// it's as close as its slots allow to that edge or under another shape, so only those heights need
+// trying.
+fn first_gap(shape: Shape, taken: [Rect], width: Int, slots: Slots = Slots {}) -> Point {
   start = Point { x: -shape.bounds.left, y: -shape.bounds.top }
   lowest = width - shape.bounds.bottom
   blocks = blocked_shifts(shape, taken)
-  var heights = blocks.map(block => block.bottom).filter(y => start.y < y <= lowest).sorted()
-  heights.dedup()
+  var rests = blocks.map(block => block.bottom).filter(y => start.y < y <= lowest).sorted()
+  rests.dedup()
 
-  var best = slide_clear(start, blocks)
-  for y in heights {
-    found = slide_clear(Point { ..start, y }, blocks)
-    if found.x < best.x { best = found }
-  }
+  slots.rows_under([start.y] + rests)
+      .filter(y => y <= lowest)
+      .map(y => slide_clear(Point { ..start, y }, blocks, slots))
+      .min_by(shift => shift.x)
+    else panic("the floor was divided so that each group fits the roll")
+}
 
-  best
+// The nearest row to each height. In a half drop, the row after it starts somewhere else.
+fn Slots.rows_under(self, heights: [Int]) -> List<Int> {
+  var rows = heights.filter_map(y => @like.map(like => @pattern.next_row(like, y)).min())
+  if @pattern.is_half_drop { rows += rows.map(y => y + @pattern.across) }
+  rows.sort()
+  rows.dedup()
+  rows
 }
 
 // A shift that's strictly inside one of these makes an overlap. They're in order from the left.
@@ -123,11 +209,13 @@ fn blocked_shifts(shape: Shape, taken: [Rect]) -> List<Rect> {
   blocks.sorted_by(block => block.left)
 }
 
-fn slide_clear(from: Point, blocks: [Rect]) -> Point {
-  var x = from.x
+fn slide_clear(from: Point, blocks: [Rect], slots: Slots) -> Point {
+  var x = slots.pattern.next_in_row(slots.like[0], from).x
   for block in blocks {
     if block.left >= x { break }
-    if block.top < from.y < block.bottom { x = max(x, block.right) }
+    if block.top < from.y < block.bottom and x < block.right {
+      x = slots.pattern.next_in_row(slots.like[0], Point { ..from, x: block.right }).x
+    }
   }
 
   Point { ..from, x }

@@ -1,6 +1,6 @@
 import ./cutting { cut_up }
 import ./roll { Roll }
-import ./sketches { rect, rough_plan }
+import ./sketches { half_drop, rect, rough_plan, straight }
 
 fn nested(shapes: [Shape], width: Int) -> List<Rect> {
   shifts = nest(shapes, width)
@@ -31,10 +31,17 @@ fn Ell.shape(self) -> Shape {
 }
 
 // Tries every place, in order.
-fn first_gap_by_trying(shape: Shape, taken: [Rect], width: Int) -> Point {
+fn first_gap_by_trying(
+  shape: Shape,
+  taken: [Rect],
+  width: Int,
+  pattern: Pattern = plain,
+  like: Point = zero,
+) -> Point {
   var x = -shape.bounds.left
   loop {
     for y in -shape.bounds.top..=width - shape.bounds.bottom {
+      if not pattern.are_alike(like, Point { x, y }) { continue }
       laid = shape.moved(Point { x, y })
       if not laid.rects.any(own => taken.any(other => own.overlaps(other))) {
         return Point { x, y }
@@ -71,4 +78,42 @@ test "simplifying the shapes changes nothing in a layout" (seed: u32) {
   roll = cut_up(rough_plan(seed)).roll
   expect shortest_layout(roll.shapes.map(simplified), roll.width)
     == shortest_layout(roll.shapes, roll.width)
+}
+
+const patterns = [straight(3, 0), straight(0, 2), straight(4, 3), half_drop(6, 1), half_drop(4, 2)]
+
+test "a shape that has to match gets the first gap that trying every matching place would find" (
+  ells: List<Ell>,
+  x: Small,
+  y: Small,
+) {
+  (pattern, like) = (each(patterns), Point { x, y })
+  var taken = List<Rect>()
+  for ell in ells[..min(ells.size, 12)] {
+    shift = first_gap(ell.shape(), taken, 11, slots: Slots { pattern, like: [like] })
+    expect shift == first_gap_by_trying(ell.shape(), taken, 11, pattern: pattern, like: like)
+    taken.extend(ell.shape().moved(shift).rects)
+  }
+}
+
+test "the roll accepts every proposal for shapes that have to match, from either end" (
+  ells: List<Ell>,
+  batch: Small,
+  group_size: Small,
+) {
+  shapes = ells[..min(ells.size, 30)].map(ell => ell.shape())
+  groups = List.filled_by(shapes.size, index => Size(index - index % group_size))
+  ties = Ties.of(each(patterns), groups)
+  lengths = [shapes, shapes.map(shape => shape.turned_east(:west))].map(job => {
+    var roll = Roll(11)
+    shifts = nest(job, 11, ties: ties, batch_size: batch * batch)
+    for index, shift in shifts {
+      expect roll.lay(job[index], shift, pattern: ties.pattern, like: shifts[groups[index]])
+        == shift
+    }
+
+    roll.length
+  })
+
+  expect lengths[0] == lengths[1]
 }

@@ -1,5 +1,6 @@
 // The carpet's pattern, which repeats along and across the roll.
 import json { Json }
+import ./geometry { Point }
 import ./parts { Refusal }
 import ./units { Units }
 
@@ -34,4 +35,24 @@ pub fn past_repeat(at: Int, repeat: Repeat) -> Int {
   claim 0 <= result < max(repeat, 1)
 
   if repeat == 0 { 0 } else { at.floor_mod(repeat) }
+}
+
+// The pattern looks the same after a move of this many repeats along the roll and across it.
+pub spec fn is_move_of(pattern: Pattern, move: Point, along: Int, across: Int) -> Bool {
+  drop = if pattern.is_half_drop { pattern.along / 2 } else { 0 }
+  (pattern.across == 0 or move.y == across * pattern.across)
+    and (pattern.along == 0 or move.x == along * pattern.along + across * drop)
+}
+
+// The first row from `y` down that has places which look like `like`.
+pub fn Pattern.next_row(self, like: Point, y: Int) -> Int { y + past_repeat(like.y - y, @across) }
+
+// In such a row, the first of those places from `from` onward.
+pub fn Pattern.next_in_row(self, like: Point, from: Point) -> Point {
+  drop = if @is_half_drop { (from.y - like.y).floor_div(@across) * (@along / 2) } else { 0 }
+  Point { ..from, x: from.x + past_repeat(like.x + drop - from.x, @along) }
+}
+
+pub fn Pattern.are_alike(self, a: Point, b: Point) -> Bool {
+  @next_row(a, b.y) == b.y and @next_in_row(a, b) == b
 }

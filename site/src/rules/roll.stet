@@ -1,6 +1,7 @@
 // The roll lies along x from 0, with its pile pointing east. Shapes can slide about on it, but
 // nothing here can turn one.
-import ./geometry { Direction, Point, Rect, bounds, is_snug }
+import ./geometry { Direction, Point, Rect, bounds, is_snug, zero }
+import ./pattern { Pattern, plain }
 
 // The carpet for one piece, as rectangles that may overlap each other.
 pub type Shape { pub readonly rects: List<Rect>, pub readonly bounds: Rect }
@@ -18,6 +19,11 @@ pub fn Shape.turned_east(self, direction: Direction) -> Shape {
     rects: @rects.map(rect => rect.turned_east(direction)),
     bounds: @bounds.turned_east(direction),
   }
+}
+
+// Whether it can lie within the roll's width, with the pattern on it as after a slide of `like`.
+pub fn Shape.fits_across(self, width: Int, pattern: Pattern, like: Point) -> Bool {
+  @bounds.bottom + pattern.next_row(like, -@bounds.top) <= width
 }
 
 pub spec fn are_apart(a: Shape, b: Shape) -> Bool {
@@ -54,14 +60,24 @@ pub fn Roll.new(width: Int) -> Roll { Roll { width, length: 0, shapes: [] } }
 
 pub fn Roll.rect(self) -> Rect { Rect { left: 0, top: 0, right: @length, bottom: @width } }
 
-// Slides the shape as proposed if there's room for it there, and otherwise to the end of the roll.
+// Slides the shape as proposed if there's room for it there and the pattern falls on it as it would
+// after a slide of `like`. Otherwise it goes to the first such place past the end of the roll.
 // Returns how far it slid. So a fault in the nesting can waste carpet, but can't spoil a piece.
-pub fn Roll.lay(edit self, shape: Shape, proposed: Point) -> Point {
-  require shape.bounds.height() <= @width
+pub fn Roll.lay(
+  edit self,
+  shape: Shape,
+  proposed: Point,
+  pattern: Pattern = plain,
+  like: Point = zero,
+) -> Point {
+  require shape.fits_across(@width, pattern, like)
   claim @width == old @width and @shapes == old @shapes + [shape.moved(result)]
+  claim pattern.are_alike(like, result)
 
-  at_the_end = Point { x: @length - shape.bounds.left, y: -shape.bounds.top }
-  shift = if @has_room_for(shape.moved(proposed)) { proposed } else { at_the_end }
+  top_row = pattern.next_row(like, -shape.bounds.top)
+  at_the_end = pattern.next_in_row(like, Point { x: @length - shape.bounds.left, y: top_row })
+  is_sound = pattern.are_alike(like, proposed) and @has_room_for(shape.moved(proposed))
+  shift = if is_sound { proposed } else { at_the_end }
   laid = shape.moved(shift)
   @length = max(@length, laid.bounds.right)
   @shapes.push(laid)
