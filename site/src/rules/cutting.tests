@@ -83,3 +83,9 @@ test "the noses of a flight are whole repeats apart, the top one included" {
   treads = cutting.pieces.map(piece => piece.on_roll(piece.region.bounds()))
   expect treads.size == 12 and Set.of(treads.map(it => (it.right % 18, it.top % 18))).size == 1
 }
+
+// Straight under the room, the first step would leave the rest only one row of the roll.
+test "a flight's pattern is placed so that its steps lie two abreast" {
+  floor = [room(0, 0, 60, 102), room(0, 400, 40, 120, kind: staircase(12, :south))]
+  expect cut_up(patterned(plan_of(floor), pattern: straight(24, 36))).roll.length == 216
+}

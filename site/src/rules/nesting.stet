@@ -1,15 +1,21 @@
 // Looks for a short way to lay shapes on the roll. It works with their real outlines, so a small
 // piece can go in the notch of an L. This only proposes, and `Roll.lay` decides.
 import ./geometry { Point, Rect, Span, merged, zero }
-import ./pattern { Pattern, plain }
+import ./pattern { Pattern, past_repeat, plain }
 import ./roll { Shape }
 
 // No one order is best for every job, so each is tried.
 type Order = longest_first | widest_first | largest_first
 
+// The first piece of a group fixes the rows that the rest can use. Its first gap may leave them
+// poor ones, so rows that come close to each edge of the roll are tried too.
+type Rows = any_that_fit | by_top_edge | by_bottom_edge
+
+data Attempt { order: Order, rows: Rows, batch_count: Int }
+
 data Layout { shifts: List<Point>, length: Int }
 
-// Shapes that have the same group have to be slid whole repeats apart. A loose one has no group.
+// Shapes in one group have to be slid whole repeats apart. One that's alone isn't listed.
 pub data Ties { pattern: Pattern = plain, groups: Map<Size, Size> = Map() }
 
 pub fn Ties.of(pattern: Pattern, groups: [Size]) -> Ties {
@@ -21,8 +27,8 @@ pub fn Ties.of(pattern: Pattern, groups: [Size]) -> Ties {
   ties
 }
 
-// The shifts that a shape may have are in the same rows as one of `like`, and in step with the
-// first.
+// A shape's shift has to be whole repeats from one of `like`. There are only several if the pattern
+// doesn't vary along the roll.
 data Slots { pattern: Pattern = plain, like: List<Point> = [zero] }
 
 // Returns how far to slide each shape. The search slows down sharply with size, so a job of many
@@ -37,12 +43,8 @@ pub fn nest(
 
   // A group's pattern carries on from one batch to the next, so those can't be nested separately.
   if not ties.groups.is_empty() {
-    return shortest_layout(
-      shapes.map(simplified),
-      width,
-      ties: ties,
-      batch_count: batch_count,
-    ).shifts
+    whole = shortest_layout(shapes.map(simplified), width, ties: ties, batch_count: batch_count)
+    return whole.shifts
   }
 
   var shifts = List.filled(shapes.size, Point { x: 0, y: 0 }), start = 0
@@ -88,8 +90,12 @@ fn shortest_layout(
   ties: Ties = Ties {},
   batch_count: Int = 1,
 ) -> Layout {
-  forward = Order.all.map(order => lay_in_order(shapes, width, ties, batch_count, order))
-  backward = Order.all.map(order => lay_from_far_end(shapes, width, ties, batch_count, order))
+  has_rows = ties.pattern.across > 0 and not ties.groups.is_empty()
+  attempts = Rows.all
+    .filter(rows => has_rows or rows == :any_that_fit)
+    .flat_map(rows => Order.all.map(order => Attempt { order, rows, batch_count }))
+  forward = attempts.map(attempt => lay_in_order(shapes, width, ties, attempt))
+  backward = attempts.map(attempt => lay_from_far_end(shapes, width, ties, attempt))
   (forward + backward).min_by(layout => layout.length) else panic("there's always an order")
 }
 
@@ -101,21 +107,30 @@ fn rank(bounds: Rect, order: Order) -> (Int, Int) {
   }
 }
 
-fn lay_in_order(shapes: [Shape], width: Int, ties: Ties, batch_count: Int, order: Order) -> Layout {
+fn lay_in_order(shapes: [Shape], width: Int, ties: Ties, attempt: Attempt) -> Layout {
+  Attempt { order, rows, batch_count } = attempt
   queue = List
     .filled_by(shapes.size, index => index)
     .sorted_by(index => rank(shapes[index].bounds, order))
   var layout = Layout { shifts: List.filled(shapes.size, zero), length: 0 }
-  var taken = List<Rect>(), first_shifts = Map<Size, Point>()
+  var taken = List<Rect>(), first_shifts = Map<Size?, Point>()
   for batch in 0..batch_count {
     if batch > 0 {
       taken = [Rect { left: 0, top: 0, right: layout.length, bottom: width }]
     }
 
     for index in queue.filter(index => index % batch_count == batch) {
-      slots = slots_for(index, shapes, width, ties, first_shifts)
+      group = ties.groups.get(index)
+      slots = if group is none {
+        Slots {}
+      } else if first_shifts.get(group) is some(first) {
+        Slots { pattern: ties.pattern, like: [first] }
+      } else {
+        first_slots(index, shapes, width, ties, rows)
+      }
+
       shift = first_gap(shapes[index], taken, width, slots: slots)
-      if ties.groups.get(index) is some(group) { _ = first_shifts.get_or_insert(group, shift) }
+      _ = first_shifts.get_or_insert(group, shift)
       laid = shapes[index].moved(shift)
       taken.extend(laid.rects)
       layout.shifts[index] = shift
@@ -126,42 +141,34 @@ fn lay_in_order(shapes: [Shape], width: Int, ties: Ties, batch_count: Int, order
   layout
 }
 
-// The first of a group to be laid sets the pattern for the rest. It can start anywhere along the
-// roll, but only in a row that leaves room across it for each of them.
-fn slots_for(
-  index: Size,
-  shapes: [Shape],
-  width: Int,
-  ties: Ties,
-  first_shifts: Map<Size, Point>,
-) -> Slots {
-  group = ties.groups.get(index) else return Slots {}
-  if first_shifts.get(group) is some(first) {
-    return Slots { pattern: ties.pattern, like: [first] }
-  }
-
-  var rows = List.filled_by(max(ties.pattern.across, 1), y => Point { x: 0, y })
-  for member, its_group in ties.groups {
-    if its_group == group {
-      rows.retain(row => shapes[member].fits_across(width, ties.pattern, row))
+// The first of a group to be laid can start anywhere along the roll, but only in a row that leaves
+// room across it for each of the rest.
+fn first_slots(first: Size, shapes: [Shape], width: Int, ties: Ties, rows: Rows) -> Slots {
+  (pattern, bounds) = (Pattern { across: ties.pattern.across }, shapes[first].bounds)
+  var like = List.filled_by(max(pattern.across, 1), y => Point { x: 0, y })
+  for member, group in ties.groups {
+    if group == ties.groups[first] {
+      like.retain(row => shapes[member].fits_across(width, pattern, row))
     }
   }
 
-  Slots { pattern: Pattern { across: ties.pattern.across }, like: rows }
+  if rows != :any_that_fit {
+    like.sort_by(row => {
+      margin = if rows == :by_top_edge { row.y + bounds.top } else { width - row.y - bounds.bottom }
+      past_repeat(margin, pattern.across)
+    })
+
+    like.truncate(1)
+  }
+
+  Slots { pattern, like }
 }
 
 // Nests the job as it looks from the roll's other end, and then turns the whole layout back. With
 // this, opposite piles take the same length, as they should. A pattern's repeats are the same from
 // either end.
-fn lay_from_far_end(
-  shapes: [Shape],
-  width: Int,
-  ties: Ties,
-  batch_count: Int,
-  order: Order,
-) -> Layout {
-  layout =
-    lay_in_order(shapes.map(shape => shape.turned_east(:west)), width, ties, batch_count, order)
+fn lay_from_far_end(shapes: [Shape], width: Int, ties: Ties, attempt: Attempt) -> Layout {
+  layout = lay_in_order(shapes.map(shape => shape.turned_east(:west)), width, ties, attempt)
   far_corner = Point { x: layout.length, y: width }
   Layout { ..layout, shifts: layout.shifts.map(shift => far_corner.minus(shift)) }
 }
