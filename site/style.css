@@ -58,7 +58,7 @@ html, body { background: var(--desk) }
 .fields { display: grid; grid-auto-columns: minmax(0, 1fr); grid-auto-flow: column; gap: 8px; align-items: start }
 .field { display: grid; gap: 2px }
 .panel label { gap: 2px; color: var(--muted-foreground); font-size: 12px; font-weight: 500 }
-.panel :is(input, select) { width: 100%; min-width: 0; color: var(--foreground); font-size: 14px }
+.panel :is(input:not([type="checkbox"]), select) { width: 100%; min-width: 0; color: var(--foreground); font-size: 14px }
 
 .planner > .alert { margin-bottom: 12px }
 

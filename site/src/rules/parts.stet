@@ -49,6 +49,7 @@ pub type Refusal =
   | no_length
   | no_name
   | repeat_out_of_range
+  | repeat_not_whole
   | drop_without_repeats
   | odd_drop
   | roll_too_narrow(least_width: Int)

@@ -77,8 +77,17 @@ pub type BareNumber = large | small
 // Reads a length such as `12' 6"`, `12 6`, `12.5`, `150 in`, `3,8 m` or `380cm`, to the nearest
 // inch or centimeter.
 pub fn Units.read_length(self, typed: Str, bare: BareNumber = :large) -> Int? {
+  (try @read_unrounded(typed, bare)).round().to_int()
+}
+
+// Whether it reads as whole inches or centimeters. In floating point, 0.07 m is a hair over 7 cm.
+pub fn Units.is_whole(self, typed: Str, bare: BareNumber) -> Bool {
+  @read_unrounded(typed, bare) is some(length) and (length - length.round()).abs() < 1e-9
+}
+
+fn Units.read_unrounded(self, typed: Str, bare: BareNumber) -> F64? {
   large = if self == :imperial { 12.0 } else { 100.0 }
-  total = match @words_of(typed) {
+  match @words_of(typed) {
     [number] => try read_number(number) * (if bare == :large { large } else { 1.0 })
     [number, "large"] => try read_number(number) * large
     [number, "small"] => try read_number(number)
@@ -88,10 +97,8 @@ pub fn Units.read_length(self, typed: Str, bare: BareNumber = :large) -> Int? {
         | [whole, "large", rest, "small"] => {
       (try read_number(whole)) * large + (try read_second_part(rest))
     }
-    else => return none
+    else => none
   }
-
-  total.round().to_int()
 }
 
 // Splits the text into numbers and units, with each unit spelled "large" or "small".

@@ -65,3 +65,10 @@ test "a space in a thousand isn't taken to join two parts" (units: Units, length
   read = units.read_length("{length / 1000} {(length % 1000).zero_pad(3)} {unit}")
   expect read is none or read == Int(length)
 }
+
+test "a length is whole if it needs no rounding, however it's written" {
+  expect ["18", "18.0", "1.5'", `1' 6"`].all(typed => Units.imperial.is_whole(typed, :small))
+  expect not ["4.5", "18.01", "1.3'", `1' 6.5"`, "x"].any(it => Units.imperial.is_whole(it, :small))
+  expect Units.metric.is_whole("{each(0, 1)}.{each(0..100).zero_pad(2)} m", :small)
+  expect not Units.metric.is_whole("0,645 m", :small)
+}

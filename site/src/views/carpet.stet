@@ -1,7 +1,9 @@
-// The carpet itself: which way its pile runs, how wide the roll is, and how much is trimmed off.
+// The carpet itself: which way its pile runs, how wide the roll is, how much is trimmed off, and its
+// pattern.
 import icons { Icon }
 import ../rules/cutting { cut_up }
 import ../rules/geometry { Direction }
+import ../rules/pattern { Pattern, Repeat, max_repeat }
 import ../rules/plan { Plan, max_roll_width, max_trim, min_roll_width }
 import ../state/job
 import ./length_field { LengthField }
@@ -51,7 +53,59 @@ pub view CarpetPanel() {
         on.set={job.change(plan => plan.set_trim(value))}
       />
     </div>
+    <PatternFields/>
   </section>
+}
+
+view PatternFields() {
+  fn set_pattern(along: Repeat, across: Repeat, is_half_drop: Bool) {
+    job.change(plan => plan.set_pattern(Pattern(along, across, is_half_drop)))
+  }
+
+  live pattern = job.plan.pattern
+
+  <div class="fields">
+    <RepeatField
+      label="Repeat along"
+      repeat={@pattern.along}
+      on.set={set_pattern(value, @pattern.across, @pattern.is_half_drop)}
+    />
+    <RepeatField
+      label="Repeat across"
+      repeat={@pattern.across}
+      on.set={set_pattern(@pattern.along, value, @pattern.is_half_drop)}
+    />
+  </div>
+  <div class="fields switches">
+    <label>
+      <input
+        type="checkbox"
+        checked={@pattern.is_half_drop}
+        on.change={set_pattern(@pattern.along, @pattern.across, checked)}
+      />
+      "Half drop"
+    </label>
+    <label>
+      <input
+        type="checkbox"
+        checked={job.plan.matches_under_doors}
+        on.change={job.change(plan => plan.matches_under_doors = checked)}
+      />
+      "Match under doors"
+    </label>
+  </div>
+}
+
+view RepeatField(label: Str, repeat: Repeat, on.set: Repeat) {
+  <LengthField
+    label={label}
+    length={repeat}
+    least={0}
+    most={max_repeat(job.plan.units)}
+    bare={:small}
+    if_not_whole={:repeat_not_whole}
+    on.set={on.set(value)}
+  />
 }
 
 fn length_if_turned(plan: Plan) -> Int {

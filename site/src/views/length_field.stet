@@ -1,8 +1,10 @@
 // A field for a length, which is applied at Enter or when the person leaves it.
 import page
 import widgets/toasts
+import ../rules/parts { Refusal }
 import ../rules/units { BareNumber }
 import ../state/job
+import ../state/wording
 
 pub view LengthField(
   label: Str,
@@ -11,6 +13,8 @@ pub view LengthField(
   most: Int,
   on.set: Int,
   bare: BareNumber = :large,
+  // With this, a length isn't rounded. One that isn't whole is refused for this reason.
+  if_not_whole: Refusal? = none,
 ) {
   var problem: Text? = none
 
@@ -21,8 +25,15 @@ pub view LengthField(
 
   fn submit(typed: Str) {
     @problem = none
-    match job.plan.units.read_length(typed, bare: bare) {
-      some(read) if least <= read <= most => on.set(read)
+    units = job.plan.units
+    match units.read_length(typed, bare: bare) {
+      some(read) if least <= read <= most => {
+        if if_not_whole is some(refusal) and not units.is_whole(typed, bare) {
+          @problem = wording.explain(refusal, units)
+        } else {
+          on.set(read)
+        }
+      }
       some(_) => @problem = "It can be from {job.length_text(least)} to {job.length_text(most)}."
       none => @problem = "Write it like {job.length_text(length)}."
     }

@@ -1,0 +1,129 @@
+// Quoting patterned carpet.
+import test_tabs { BrowserTab, css, open_tab }
+import ./driving {
+  click_at, cut_list, drag, enter, open_with, order_length, paths, saved_plan, toasts,
+}
+import ./rules/plan { Plan }
+import ./rules/sketches { half_drop, patterned, pin, plan_of, room, straight }
+
+with test_tabs
+
+const den = plan_of([room(0, 0, 180, 240)])
+
+fn dashed_seams(tab: BrowserTab) -> List<Text> { paths(tab, ".seam.forced") }
+
+fn set_repeats(tab: BrowserTab, along: Str, across: Str) {
+  enter(tab, "Repeat along", along)
+  enter(tab, "Repeat across", across)
+}
+
+test "a pattern moves the fill strip along the roll, and a reload or a download keeps it" {
+  set_time_limit(2m)
+  tab = open_with(den)
+  expect (order_length(tab), tab.value("Repeat along"), tab.value("Repeat across"))
+    == ("41'", `0"`, `0"`)
+  set_repeats(tab, "48", "36")
+  expect (order_length(tab), dashed_seams(tab)) == (`44' 6"`, ["M138 0L138 240"])
+  expect cut_list(tab)
+    == [`A Room at 0,0 12' 20' 6" 0" 0" New length`, `B Room at 0,0 4' 20' 6" 24' 2' 6" New length`]
+
+  tab.click("Half drop")
+  tab.reload()
+  expect order_length(tab) == `42' 6"` and tab.is_checked("Half drop")
+  expect cut_list(tab)[1] == `B Room at 0,0 4' 20' 6" 22' 5' 6" New length`
+
+  tab.click("Download")
+  other = open_tab("/", browser: "office")
+  other.add_file("den.json", "application/json", tab.downloads()[0].body)
+  other.type(css("input[type=file]"), "den.json")
+  expect saved_plan(other) == patterned(den, pattern: half_drop(48, 36))
+}
+
+test "a bare repeat is centimeters in a metric plan, and can be up to 2 m" {
+  var plan = Plan(:metric)
+  plan.pile = :east
+  plan.add_area(room(0, 0, 600, 450))
+  tab = open_with(plan)
+  set_repeats(tab, "64", "0.5 m")
+  expect order_length(tab) == "12.50 m"
+  set_repeats(tab, "200", "201")
+  expect tab.texts(css(".field [role=alert]")) == ["It can be from 0 cm to 2.00 m."]
+  expect saved_plan(tab).pattern == straight(200, 50)
+}
+
+test "clicking a pattern's dashed seams pins them, and changes neither the pieces nor the order" {
+  set_time_limit(2m)
+  tab = open_with(patterned(plan_of([room(0, 0, 300, 180)])))
+  pieces = cut_list(tab)
+  expect dashed_seams(tab) == ["M138 0L138 180", "M246 0L246 180"]
+  for x in each([138, 246], [246, 138]) {
+    click_at(tab, x, 20)
+    expect (order_length(tab), cut_list(tab)) == (`47' 6"`, pieces)
+  }
+
+  expect dashed_seams(tab) == []
+}
+
+test "rooms needn't match under a door, and one Undo has them match again" {
+  rooms = [room(0, 0, 132, 120), room(138, 0, 132, 120), room(132, 40, 6, 30, kind: :doorway)]
+  tab = open_with(patterned(plan_of(rooms, pins: [pin(:vertical, 135, 50)])))
+  expect (order_length(tab), dashed_seams(tab)) == (`34' 6"`, ["M246 0L246 120"])
+  tab.click("Match under doors")
+  expect (order_length(tab), dashed_seams(tab)) == ("21'", [])
+  tab.click("Undo")
+  expect order_length(tab) == `34' 6"` and tab.is_checked("Match under doors")
+}
+
+test "the pile comparison gives the lengths that choosing those piles does" {
+  tab = open_tab("/")
+  expect order_length(tab) == "84'"
+  set_repeats(tab, "18", "18")
+  compared = tab.texts(css(".piles small"))
+  for at, pile in ["north", "south", "west", "east"] {
+    tab.click(css("[data-pile={pile}]"))
+    expect order_length(tab) == compared[at] and tab.texts(css(".piles small")) == compared
+  }
+}
+
+test "a repeat that isn't whole, or is too long, is refused with a reason" {
+  tab = open_with(patterned(den))
+  field = each("Repeat along", "Repeat across")
+  enter(tab, field, `4.5"`)
+  expect tab.texts(css(".field [role=alert]")) == [
+    "A repeat has to be whole inches, since a rounded one would drift. Type a multiple of it, such as 9 for 4.5.",
+  ]
+  enter(tab, field, "7'")
+  expect tab.texts(css(".field [role=alert]")) == [`It can be from 0" to 6'.`]
+  expect saved_plan(tab) == patterned(den) and tab.is_disabled("Undo")
+}
+
+test "so is a half drop with an odd repeat along, or with none across, whichever is set first" {
+  (along, across, reason) = each((27, 36, "an even repeat along"), (48, 0, "both along and across"))
+  start = patterned(den, pattern: each(straight(along, across), half_drop(48, 36)))
+  tab = open_with(start)
+  if start.pattern.is_half_drop {
+    set_repeats(tab, "{along}", "{across}")
+  } else {
+    tab.click("Half drop")
+  }
+
+  expect toasts(tab).contains(reason) and saved_plan(tab) == start
+  expect tab.is_checked("Half drop") == start.pattern.is_half_drop
+}
+
+test "so is whatever would leave the roll too narrow for a repeat across" {
+  tab = open_with(patterned(den, pattern: straight(48, 68)))
+  enter(tab, "Roll width", "6'")
+  expect toasts(tab).contains(`would need a roll that's 6' 2" wide.`) and tab.is_disabled("Undo")
+  enter(tab, "Roll width", `6' 2"`)
+  narrow = saved_plan(tab)
+  expect narrow.roll_width == 74
+
+  enter(tab, "Trim on each edge", "4")
+  expect toasts(tab).contains(`6' 4" wide.`)
+  enter(tab, "Repeat across", "69")
+  expect toasts(tab).contains(`6' 3" wide.`)
+  tab.click("Stairs")
+  drag(tab, (192, 0), (228, 120))
+  expect toasts(tab).contains(`6' 10" wide.`) and saved_plan(tab) == narrow
+}
