@@ -1,10 +1,11 @@
 // Quoting patterned carpet.
-import test_tabs { BrowserTab, css, open_tab }
+import json
+import test_tabs { BrowserTab, css, open_blank_tab, open_tab }
 import ./driving {
   click_at, cut_list, drag, enter, open_with, order_length, paths, saved_plan, toasts,
 }
 import ./rules/plan { Plan }
-import ./rules/sketches { half_drop, patterned, pin, plan_of, room, straight }
+import ./rules/sketches { half_drop, patterned, pin, plan_of, room, staircase, straight }
 
 with test_tabs
 
@@ -126,4 +127,48 @@ test "so is whatever would leave the roll too narrow for a repeat across" {
   tab.click("Stairs")
   drag(tab, (192, 0), (228, 120))
   expect toasts(tab).contains(`6' 10" wide.`) and saved_plan(tab) == narrow
+}
+
+fn open_text(tab: BrowserTab, text: Str) {
+  tab.add_file("plan.json", "application/json", text.bytes)
+  tab.type(css("input[type=file]"), "plan.json")
+}
+
+test "a file whose pattern breaks a rule is refused with that rule, in the file's own units" {
+  set_time_limit(2m)
+  stairs = plan_of([room(0, 0, 36, 120, kind: staircase(12, :south))])
+  file = json.encode(patterned(stairs, pattern: half_drop(48, 68)))
+  tab = open_with(Plan(:metric))
+  (good, bad, reason) = each(
+    (`"along":48`, `"along":4.5`, "has to be whole inches"),
+    (`"along":48`, `"along":84`, `can be from 0" to 6'.`),
+    (`"across":68`, `"across":-1`, `can be from 0" to 6'.`),
+    (`"along":48`, `"along":27`, "needs an even repeat along"),
+    (`"across":68`, `"across":0`, "needs a repeat both along and across"),
+    (`"roll_width":144`, `"roll_width":81`, `would need a roll that's 6' 10" wide.`),
+  )
+  open_text(tab, file.replace(good, bad))
+  expect toasts(tab).contains(reason) and saved_plan(tab) == Plan(:metric)
+}
+
+test "a plan from before there were patterns is plain, as a save, under New or as a file" {
+  set_time_limit(2m)
+  older = [
+    `{"units":"imperial","roll_width":144,"trim":3,"pile":"south","pins":[],"walkways":[],"areas":[`,
+    `{"name":"Den","kind":"room","rect":{"left":0,"top":0,"right":180,"bottom":240}}]}`,
+  ].join("")
+  tab = open_blank_tab()
+  source = each("save", "shelf", "file")
+  if source == "save" { tab.store(:local, "plan", older) }
+  if source == "shelf" { tab.store(:local, "replaced", `{"plans":[` + older + "]}") }
+  tab.visit("/")
+  if source == "file" { open_text(tab, older) }
+  if source == "shelf" {
+    tab.click("New")
+    tab.click("Bring back “Den”, 1 area")
+  }
+
+  expect (order_length(tab), tab.value("Repeat along"), tab.value("Repeat across"))
+    == ("41'", `0"`, `0"`)
+  expect tab.is_checked("Match under doors") and not tab.is_checked("Half drop")
 }

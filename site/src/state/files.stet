@@ -2,11 +2,13 @@
 import json
 import storage
 import widgets/toasts
+import ../editing/file_check { FiledCarpet }
 import ../editing/shelf { Shelf, is_worth_keeping }
 import ../rules/plan { Plan }
 import ./camera
 import ./job
 import ./pointer
+import ./wording
 
 // The largest plan that's allowed is a small part of this.
 const max_file_size = 1_000_000
@@ -35,8 +37,15 @@ pub action open(file: File) {
   if json.try_decode<Plan>(text else "") is some(plan) {
     start(plan)
   } else {
-    toasts.show("“{Files.name(file)}” isn't a plan that this page can open.", kind: :error)
+    notice = "“{Files.name(file)}” isn't a plan that this page can open."
+    toasts.show(if flaw_in(text else "") is some(flaw) { "{notice} {flaw}" } else { notice }, kind: :error)
   }
+}
+
+fn flaw_in(text: Str) -> Text? {
+  carpet = try json.try_decode<FiledCarpet>(text)
+  carpet.check() catch refusal { return wording.explain(refusal, carpet.units) }
+  none
 }
 
 pub fn download() { download_text(json.encode(job.saved_plan)) }

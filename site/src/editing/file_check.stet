@@ -1,0 +1,23 @@
+// A file whose pattern breaks a rule can't be read as a plan. This reads just its carpet, to say why.
+import json { Json }
+import ../rules/parts { Area, Refusal }
+import ../rules/pattern { Pattern, Repeat, max_repeat }
+import ../rules/plan { RollWidth, Trim, check_width }
+import ../rules/units { Units }
+
+pub data FiledCarpet { units: Units, roll_width: RollWidth, trim: Trim, areas: List<Area>, pattern: FiledPattern }
+pub data FiledPattern { along: F64 = 0.0, across: F64 = 0.0, is_half_drop: Bool = false }
+
+pub FiledCarpet is Json
+pub FiledPattern is Json
+
+pub fn FiledCarpet.check(self) {
+  pattern = Pattern(@repeat(@pattern.along), @repeat(@pattern.across), @pattern.is_half_drop)
+  check_width(@roll_width, pattern, @trim, @areas)
+}
+
+fn FiledCarpet.repeat(self, length: F64) -> Repeat {
+  if not 0.0 <= length <= F64(max_repeat(@units)) { fail Refusal.repeat_out_of_range }
+  if length != length.round() { fail Refusal.repeat_not_whole }
+  length.to_int() else panic("a repeat is a small number")
+}
