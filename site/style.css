@@ -32,6 +32,7 @@
 .carpet-9 { --carpet: #e3d384 }
 
 .pile-mark { fill: none; stroke: var(--ink); stroke-opacity: 0.2; stroke-linecap: round }
+.motif { fill: none; stroke: var(--ink); stroke-opacity: 0.28 }
 
 html, body { background: var(--desk) }
 

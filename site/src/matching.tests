@@ -2,8 +2,9 @@
 import json
 import test_tabs { BrowserTab, css, open_blank_tab, open_tab }
 import ./driving {
-  click_at, cut_list, drag, enter, open_with, order_length, paths, saved_plan, toasts,
+  click_at, cut_list, drag, enter, open_with, order_length, paths, pull, saved_plan, toasts,
 }
+import ./rules/geometry { Direction }
 import ./rules/plan { Plan }
 import ./rules/sketches { half_drop, patterned, pin, plan_of, room, staircase, straight }
 
@@ -99,6 +100,7 @@ test "a repeat that isn't whole, or is too long, is refused with a reason" {
 }
 
 test "so is a half drop with an odd repeat along, or with none across, whichever is set first" {
+  set_time_limit(2m)
   (along, across, reason) = each((27, 36, "an even repeat along"), (48, 0, "both along and across"))
   start = patterned(den, pattern: each(straight(along, across), half_drop(48, 36)))
   tab = open_with(start)
@@ -171,4 +173,72 @@ test "a plan from before there were patterns is plain, as a save, under New or a
   expect (order_length(tab), tab.value("Repeat along"), tab.value("Repeat across"))
     == ("41'", `0"`, `0"`)
   expect tab.is_checked("Match under doors") and not tab.is_checked("Half drop")
+}
+
+fn added(tab: BrowserTab) -> Text { tab.texts(css("#order-pattern")).join("") }
+
+test "the order says what the pattern adds, and both follow a drag" {
+  set_time_limit(2m)
+  tab = open_with(patterned(den))
+  expect added(tab) == `The pattern adds 3' 6".`
+
+  // The room's pieces are then 23' 6" long, and still start 24' apart.
+  tab.focus("Room at 0,0")
+  pull(tab, (90, 240), (90, 276))
+  expect (order_length(tab), added(tab)) == (`47' 6"`, `The pattern adds 6".`)
+}
+
+test "it says nothing if the carpet is plain, or if a matching closet still comes from a leftover" {
+  floor = [room(0, 0, 84, 144), room(90, 0, 36, 60), room(84, 12, 6, 30, kind: :doorway)]
+  plan = plan_of(floor, pins: [pin(:vertical, 87, 20)])
+  tab = open_with(each(plan, patterned(plan, pattern: straight(12, 12))))
+  expect (order_length(tab), added(tab)) == (`12' 6"`, "")
+  expect cut_list(tab)[1].contains("Leftover of A")
+}
+
+test "the cut list states the repeats and the kind of match, on paper too" {
+  tab = open_with(den)
+  tab.set_printing(true)
+  expect tab.count(css("#cut-pattern, .patterned")) == 0
+  var loose = patterned(den, pattern: straight(18, 0))
+  loose.matches_under_doors = false
+  for (plan, note) in [
+    (
+      patterned(den),
+      "Straight match, with a repeat of 4' along the roll and a repeat of 3' across it.",
+    ),
+    (
+      patterned(den, pattern: half_drop(24, 9)),
+      `Half drop, with a repeat of 2' along the roll and a repeat of 9" across it.`,
+    ),
+    (
+      loose,
+      `Straight match, with a repeat of 1' 6" along the roll and no repeat across it. Seams drawn under doors needn't match.`,
+    ),
+  ] {
+    tab.store(:local, "plan", json.encode(plan))
+    expect tab.texts(css("#cut-pattern")) == [note] and tab.is_visible(css("#cut-pattern"))
+  }
+}
+
+test "each piece on the floor has the pattern of the place that it's cut from, with any pile" {
+  set_time_limit(2m)
+  var plan =
+    patterned(plan_of([room(0, 0, 180, 240), room(180, 0, 40, 60)]), pattern: half_drop(48, 36))
+  plan.pile = each(Direction.all)
+  tab = open_with(plan)
+  for motif in ["#floor-motif", "#roll-motif"] {
+    expect ["width", "height"].map(size => tab.attribute(css(motif), size) else "") == ["48", "72"]
+  }
+
+  for name in ["A", "B"] {
+    on_floor = css("[data-piece={name}] .patterned")
+    expect tab.attribute(on_floor, "d") == tab.attribute(css("#roll [data-cut={name}] .kept"), "d")
+    expect tab.is_visible(css("#roll [data-cut={name}] .patterned"))
+    (marked, floor) =
+      (tab.bounding_box(on_floor), tab.bounding_box(css("[data-piece={name}] .carpet")))
+    expect [marked.x - floor.x, marked.y - floor.y, marked.width - floor.width].all(
+      it => it.abs() < 0.1
+    )
+  }
 }

@@ -1,11 +1,19 @@
-// A file whose pattern breaks a rule can't be read as a plan. This reads just its carpet, to say why.
+// A file whose pattern breaks a rule can't be read as a plan. This reads just its carpet, to say
+// why.
 import json { Json }
 import ../rules/parts { Area, Refusal }
 import ../rules/pattern { Pattern, Repeat, max_repeat }
 import ../rules/plan { RollWidth, Trim, check_width }
 import ../rules/units { Units }
 
-pub data FiledCarpet { units: Units, roll_width: RollWidth, trim: Trim, areas: List<Area>, pattern: FiledPattern }
+pub data FiledCarpet {
+  units: Units,
+  roll_width: RollWidth,
+  trim: Trim,
+  areas: List<Area>,
+  pattern: FiledPattern,
+}
+
 pub data FiledPattern { along: F64 = 0.0, across: F64 = 0.0, is_half_drop: Bool = false }
 
 pub FiledCarpet is Json

@@ -2,6 +2,7 @@
 import ./cutting { Cutting, cut_up }
 import ./geometry { Line, Point, Rect, is_snug, merged }
 import ./labels { Label, label_all }
+import ./pattern { plain }
 import ./plan { Plan }
 import ./runs
 import ./seams { Seam, Stitch, find_seams, is_seamed, pieces_meet_at }
@@ -185,4 +186,13 @@ pub fn Estimate.name_of(self, seam: Seam) -> Text {
   [seam.before, seam.after]
     .map(side => side.map(piece => @labels[piece].name).join(", "))
     .join(" | ")
+}
+
+// How much longer the order is than for the same plan in plain carpet, if it's longer.
+pub fn Estimate.added_by_pattern(self, plan: Plan) -> Int? {
+  if plan.pattern.is_plain() { return none }
+  var unpatterned = copy plan
+  unpatterned.set_pattern(plain) catch _ { panic("any roll has room for plain carpet") }
+  added = @length() - cut_up(unpatterned).roll.length
+  if added > 0 { added } else { none }
 }

@@ -38,7 +38,10 @@ pub action open(file: File) {
     start(plan)
   } else {
     notice = "“{Files.name(file)}” isn't a plan that this page can open."
-    toasts.show(if flaw_in(text else "") is some(flaw) { "{notice} {flaw}" } else { notice }, kind: :error)
+    toasts.show(
+      if flaw_in(text else "") is some(flaw) { "{notice} {flaw}" } else { notice },
+      kind: :error,
+    )
   }
 }
 

@@ -3,3 +3,5 @@
 .piles span { display: flex; align-items: center; gap: 1px }
 .piles small { color: inherit; font-size: 12px; font-weight: 400 }
 .piles [aria-pressed="true"] { border-color: transparent; background: var(--primary); color: var(--primary-foreground) }
+
+.switches label { gap: 6px }

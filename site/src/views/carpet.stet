@@ -1,5 +1,5 @@
-// The carpet itself: which way its pile runs, how wide the roll is, how much is trimmed off, and its
-// pattern.
+// The carpet itself: which way its pile runs, how wide the roll is, how much is trimmed off, and
+// its pattern.
 import icons { Icon }
 import ../rules/cutting { cut_up }
 import ../rules/geometry { Direction }

@@ -69,6 +69,7 @@ pub view CutList() {
         </p>
       }
     </header>
+    if not job.plan.pattern.is_plain() { <PatternNote/> }
     <data_table.Table table={@table} label="Cut list" empty="There's nothing to cut yet.">
       view row(index, row) {
         <data_table.TableRow
@@ -83,6 +84,22 @@ pub view CutList() {
       }
     </data_table.Table>
   </section>
+}
+
+view PatternNote() {
+  fn repeat_text(repeat: Int) -> Text {
+    if repeat == 0 { "no repeat" } else { "a repeat of {job.length_text(repeat)}" }
+  }
+
+  pattern = job.plan.pattern
+
+  <p id="cut-pattern">
+    <strong>
+      if pattern.is_half_drop { "Half drop" } else { "Straight match" }
+    </strong>
+    ", with {repeat_text(pattern.along)} along the roll and {repeat_text(pattern.across)} across it."
+    if not job.plan.matches_under_doors { " Seams drawn under doors needn't match." }
+  </p>
 }
 
 view CutCell(cut: Cut, field: Text) {

@@ -1,12 +1,13 @@
 // The floor plan, from the paper up.
-import ../rules/geometry { Point }
+import ../rules/cutting { Piece }
+import ../rules/geometry { Direction, Point }
 import ../rules/labels { Label, largest_patch }
 import ../rules/parts { Area, sheet }
 import ../rules/patches { Region }
 import ../rules/stairs
 import ../state/camera
 import ../state/job
-import ./shapes { At, PilePattern, color_of, leg_path, line_path, rects_path }
+import ./shapes { At, Motif, PilePattern, color_of, leg_path, line_path, rects_path }
 
 pub view Paper() {
   square = job.plan.units.usual().grid
@@ -32,6 +33,12 @@ pub view Walls() {
 
 pub view Carpet() {
   <PilePattern id="floor-pile" pile={job.plan.pile} pixel={camera.pixel}/>
+
+  is_patterned = not job.plan.pattern.is_plain()
+
+  if is_patterned {
+    <Motif id="floor-motif" pattern={job.plan.pattern} pixel={camera.pixel}/>
+  }
   for index, piece in job.estimate.cutting.pieces key index {
     label = job.estimate.labels[index]
     outline = rects_path(piece.region.patches.map(patch => patch.rect))
@@ -42,9 +49,23 @@ pub view Carpet() {
     >
       <path class="carpet" d={outline}/>
       if not label.is_step { <path fill="url(#floor-pile)" d={outline}/> }
+      if is_patterned { <PiecePattern piece={piece}/> }
     </g>
   }
   <path class="tucks" d={job.plan.areas.flat_map(stairs.tucks).map(line_path).join("")}/>
+}
+
+// The piece is drawn where it lies on the roll, and then carried to the floor with its pattern. So
+// the floor shows what the cut list would really give.
+view PiecePattern(piece: Piece) {
+  turn = (Int(piece.pile) - Int(Direction.east)) * 90
+
+  <path
+    class="patterned"
+    fill="url(#floor-motif)"
+    transform="rotate({turn}) translate({-piece.shift.x} {-piece.shift.y})"
+    d={rects_path(piece.region.patches.map(patch => piece.on_roll(patch.rect)))}
+  />
 }
 
 // The legs are one path, so that they don't darken where they meet.

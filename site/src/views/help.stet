@@ -29,7 +29,9 @@ pub view Help(on.close) {
             "Try the pile the other way, or put cross seams in a narrow strip, so that its parts fit into leftovers."
           </li>
         </ol>
-        <p class="muted">"For patterned carpet, type its repeats. The length then allows for matching it across the seams, and from step to step."</p>
+        <p class="muted">
+          "For patterned carpet, type its repeats. The length then allows for matching it across the seams, and from step to step."
+        </p>
       </div>
       <div>
         <shortcuts.Sheet commands={commands}/>

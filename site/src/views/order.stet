@@ -2,6 +2,8 @@
 import ../state/job
 
 pub view Order() {
+  live added_by_pattern = job.estimate.added_by_pattern(job.plan)
+
   (estimate, units) = (job.estimate, job.plan.units)
   (ordered, floor) = (estimate.ordered_area(), estimate.floor_area())
 
@@ -18,6 +20,11 @@ pub view Order() {
     <p id="order-area">
       "{units.area_text(ordered)} off a {job.length_text(job.plan.roll_width)} roll"
     </p>
+    if not job.plan.pattern.is_plain() {
+      <p id="order-pattern">
+        if @added_by_pattern is some(added) { "The pattern adds {job.length_text(added)}." }
+      </p>
+    }
     if ordered > 0 {
       <dl>
         <div><dt>"Floor"</dt><dd>{units.area_text(floor)}</dd></div>

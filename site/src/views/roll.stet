@@ -2,7 +2,7 @@
 import page
 import ../rules/geometry { Point, Span }
 import ../state/job
-import ./shapes { At, PilePattern, color_of, rects_path }
+import ./shapes { At, Motif, PilePattern, color_of, rects_path }
 
 // These are in pixels. A long roll scrolls once it would be narrower than `least_height`.
 const least_height = 90.0
@@ -83,6 +83,9 @@ view Fills(pixel: F64) {
       <path class="hatch" d="M3 0v6"/>
     </pattern>
     <PilePattern id="roll-pile" pile={:east} pixel={pixel}/>
+    if not job.plan.pattern.is_plain() {
+      <Motif id="roll-motif" pattern={job.plan.pattern} pixel={pixel}/>
+    }
     <linearGradient id="rolled">
       <stop offset="0" stop-color="#857659"/>
       <stop offset="0.4" stop-color="#dccfb2"/>
@@ -142,6 +145,9 @@ view Cut(index: Size, pixel: F64) {
     <path class="trim" d={rects_path(carpet)}/>
     <path class="kept" d={floor}/>
     <path fill="url(#roll-pile)" d={floor}/>
+    if not job.plan.pattern.is_plain() {
+      <path class="patterned" fill="url(#roll-motif)" d={rects_path(carpet)}/>
+    }
     <At point={widest.middle()} pixel={pixel}>
       // A name runs along a narrow piece.
       is_upright =
