@@ -3,6 +3,7 @@ import ../rules/geometry { Axis, Line, Point, Span }
 import ../rules/parts { Area, Pin, Refusal }
 import ../rules/patches { covers }
 import ../rules/pieces { barriers_in, divide, sheets }
+import ../rules/placing { full_widths }
 import ../rules/plan { Plan }
 import ../rules/runs
 import ../rules/seams { find_seams }
@@ -19,10 +20,15 @@ pub fn natural_places(plan: Plan, index: Size) -> List<Int> {
   pin = plan.pins[index]
   var without = copy plan
   without.remove(:pin(index))
-  sheet = sheets(without).first_where(region => covers(region, pin.at)) else return []
+  whole = sheets(without)
+  held = whole.find_where(region => covers(region, pin.at)) else return []
+  sheet = whole[held]
   corners =
     sheet.patches.map(patch => patch.rect.across(pin.axis)).flat_map(span => [span.from, span.to])
   if pin.axis != plan.pile.axis { return corners }
+  if plan.pattern.across > 0 {
+    return full_widths(without, whole, held, barriers_in(without)) + corners
+  }
 
   Span { from, to } = sheet.bounds().across(pin.axis)
   usable = plan.roll_width - 2 * plan.trim

@@ -1,4 +1,8 @@
-import ../rules/sketches { Sketch, pin, plan_of, room, rough_plan }
+import ../rules/gaps { narrow_gap }
+import ../rules/plan { max_parts }
+import ../rules/sketches {
+  Sketch, patterned, pin, plan_of, room, rough_plan, straight, with_any_pattern,
+}
 
 const two_rooms =
   plan_of([room(1, 0, 180, 100), room(0, 106, 300, 100)], pins: [pin(:vertical, 90, 50)])
@@ -69,4 +73,36 @@ test "past another seam, a typed distance lands in the same strip wherever the s
   var plan = plan_of([room(0, 0, 120, 120)], pins: others + [pin(:vertical, 30, each(9, 100))])
   set_distance(edit plan, 2, 90)
   expect runs.pinned_runs(plan)[2].span == Span { from: 30, to: 120 }
+}
+
+fn snapped(take plan: Plan, index: Size, x: Int) -> Int {
+  held = plan.pins[index].at
+  drag_seam(edit plan, index, held, Point { ..held, x })
+  plan.pins[index].at.x
+}
+
+// The first piece takes the whole roll, so the second starts 13" across it.
+test "a seam snaps to the width that the pattern leaves it, from either side" {
+  pins = [pin(:vertical, 138, 9), pin(:vertical, 200, 9)]
+  plan = patterned(plan_of([room(0, 0, 305, 100)], pins: pins), pattern: straight(48, 25))
+  expect [262, 176, 168].map(x => snapped(plan, 1, x)) == [263, 175, 168]
+}
+
+test "a seam that's alone in its group still snaps to a full width from either wall" {
+  expect [100, 137, 45].map(x => snapped(patterned(two_rooms), 0, x)) == [99, 139, 43]
+}
+
+test "a seam can snap back to the dashed one that it was pinned on" (sketch: Sketch, seed: u32) {
+  var plan = with_any_pattern(sketch.plan(), seed)
+  if plan.pattern.across == 0 or plan.pins.size == max_parts { return }
+
+  // A narrow slot's dashed seam has nothing to do with the roll's width, and isn't snapped to.
+  if sheets(plan).any(sheet => narrow_gap(sheet, 2 * plan.trim) is not none) { return }
+  dashed = find_seams(plan, divide(plan)).filter(seam => seam.pin is none).map(seam => seam.line)
+  first = dashed.min_by(line => line.at) else return
+
+  // A riser that's over the roll's edge moves its seam back onto the tread.
+  if plan.areas.any(area => area.flight() is not none and area.rect.has(first.start())) { return }
+  plan.add_pin(pin_on(first, first.middle()))
+  expect natural_places(plan, plan.pins.size - 1).has(first.at)
 }

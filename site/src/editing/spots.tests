@@ -1,4 +1,4 @@
-import ../rules/sketches { Sketch, pin, plan_of, room }
+import ../rules/sketches { Sketch, patterned, pin, plan_of, room, straight }
 
 test "the places include both full widths, and stop at the next seam" {
   plan = plan_of([room(0, 0, 300, 100)], pins: [pin(:vertical, 90, 50), pin(:vertical, 161, 50)])
@@ -27,4 +27,14 @@ test "each goal breaks a tie by the other, and then by distance" {
   expect best(:least_carpet, spot(9, 110, 10), spots).at == 2
   expect best(:least_traffic, spot(9, 110, 10), spots).at == 5
   expect best(:least_traffic, spot(9, 120, 0), spots).at == 9
+}
+
+test "a pattern's chart has the last place before a dashed seam appears, and the order there" {
+  pins = [pin(:vertical, 138, 9), pin(:vertical, 200, 9)]
+  plan = patterned(plan_of([room(0, 0, 305, 100)], pins: pins), pattern: straight(48, 25))
+  survey = Survey.of(plan, 1) else panic("the seam is on the floor")
+  expect survey.places().has(263)
+  expect survey.spot(263)
+    == Spot { at: 263, length: 144 + 144 + 106, busy_length: 0, seam_length: 200 }
+  expect survey.spot(264).seam_length == 300
 }

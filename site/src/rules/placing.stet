@@ -6,6 +6,7 @@ import ./geometry { Line, Span }
 import ./groups { groups_of, origin_of }
 import ./parts { max_coordinate }
 import ./patches { Region, are_joined }
+import ./pattern { past_repeat }
 import ./pieces { carpet_of, fits_at, roll_end }
 import ./plan { Plan }
 
@@ -25,6 +26,29 @@ pub fn roll_edges(plan: Plan, sheets: [Region], barriers: [Line]) -> List<Int> {
     group => best_placing(plan, members_of(group, sheets, groups), barriers),
   )
   List.filled_by(sheets.size, at => edge_for(plan, sheets[at], placings[groups[at]]))
+}
+
+// Where a seam in this sheet would take all the width that the pattern leaves, from one side or the
+// other. The pattern can lie in any way that's best for the rest of the group, or as it does now.
+pub fn full_widths(plan: Plan, sheets: [Region], index: Size, barriers: [Line]) -> List<Int> {
+  require plan.pattern.across > 0
+
+  (sheet, groups) = (sheets[index], groups_of(plan, sheets))
+  group = members_of(groups[index], sheets, groups)
+  tallies = tallies_for(plan, group.filter(other => other != sheet), barriers)
+  fewest = tallies.map(tally => tally.pieces).min()
+  edges = List
+    .filled_by(tallies.size, placing => placing)
+    .filter(placing => tallies[placing].pieces == fewest)
+    .map(placing => edge_for(plan, sheet, placing))
+
+  Span { from, to } = carpet_of(plan, sheet).bounds.across(plan.pile.axis)
+  earliest = to - plan.roll_width
+  [
+    some(roll_end(plan, edge_for(plan, sheet, best_placing(plan, group, barriers)), from) - plan.trim),
+    edges.map(edge => roll_end(plan, edge, from) - plan.trim).max(),
+    edges.map(edge => earliest + past_repeat(edge - earliest, plan.pattern.across) + plan.trim).min(),
+  ].filter_map(place => place)
 }
 
 fn members_of(group: Size, sheets: [Region], groups: [Size]) -> List<Region> {
