@@ -6,7 +6,7 @@ import ./driving {
 }
 import ./editing/shelf { Shelf }
 import ./rules/plan { Plan }
-import ./rules/sketches { plan_of, room, staircase, wide_flights }
+import ./rules/sketches { patterned, plan_of, room, staircase, straight, wide_flights }
 
 with test_tabs
 
@@ -150,4 +150,16 @@ test "a plan that's over the limit is set aside when an older tab saves it, too"
   tab = open_with(den)
   tab.store(:local, "plan", json.encode(one_too_many()))
   expect order_length(tab) == `8' 10"` and tab.has_text(css(".alert"), "has over 2,000 pieces")
+}
+
+// Each strip after the first has 72" of floor, so a flight is 990 pieces.
+test "the pieces that a pattern makes count toward the limit" {
+  set_time_limit(2m)
+  var plan = wide_flights(3)
+  plan.pile = :east
+  tab = open_with(plan)
+  enter(tab, "Repeat across", "72")
+  expect toasts(tab).contains(too_many) and saved_plan(tab) == plan
+  tab.store(:local, "plan", json.encode(patterned(plan, pattern: straight(0, 72))))
+  expect tab.has_text(css(".alert"), "has over 2,000 pieces")
 }

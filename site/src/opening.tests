@@ -4,7 +4,7 @@ import json
 import test_tabs { BrowserTab, css }
 import ./driving { open_with, order_length }
 import ./rules/plan { Plan }
-import ./rules/sketches { pin, plan_of, room, staircase, walkway }
+import ./rules/sketches { half_drop, patterned, pin, plan_of, room, staircase, walkway }
 
 with test_tabs
 
@@ -66,5 +66,12 @@ fn Extreme.plan(self) -> Plan {
 test "nor does a full plan that's extreme in any other way" {
   set_time_limit(3m)
   tab = show(each(Extreme.all).plan())
+  expect tab.count(css(".area")) == 100 and tab.count(css(".alert")) == 0
+}
+
+// A repeat of 23" across leaves a full width for each strip, so these stay within the limit.
+test "nor does one of those with a pattern" {
+  set_time_limit(5m)
+  tab = show(patterned(each(Extreme.all).plan(), pattern: half_drop(70, 23)))
   expect tab.count(css(".area")) == 100 and tab.count(css(".alert")) == 0
 }
