@@ -1,15 +1,23 @@
 // Ties each piece of floor to its place on the roll. The planner's main rules are claimed here.
 import ./gaps { has_room_past_edges }
-import ./geometry { Direction, Point, Rect, zero }
-import ./groups { groups_of, origin_of }
+import ./geometry { Direction, Point, Rect, Span, zero }
+import ./groups {
+  are_tied, flight_ties, groups_of, has_one_origin, keeps_ties, meet_at_a_match, origin_in,
+  origin_of, seam_ties,
+}
 import ./nesting { Ties }
-import ./patches { Region, covers }
+import ./patches { Patch, Region, covers }
+import ./pattern { is_whole_repeats, likeness_carries, plain_looks_alike }
 import ./pieces {
-  barriers_in, can_be_cut_at, carpet_of, divide, fits_roll, is_one_part, keeps_to_one_step,
+  Edge, barriers_in, can_be_cut_at, carpet_of, divide, fits_roll, is_one_part, keeps_to_one_step,
   misses_no_riser, needed_for, sheets,
 }
+import ./placing { is_in_whole_group }
 import ./plan { Plan }
 import ./roll { Roll, Shape }
+import ./stairs { has_riser_at }
+
+part proofs/cutting
 
 pub data Piece {
   region: Region,
@@ -65,9 +73,28 @@ pub fn cut_up(plan: Plan) -> Cutting {
   // Floor that can be cut whole, between the seams that were drawn, gets no seam forced on it.
   // That's wherever the pattern lies, which makes no difference to plain carpet.
   claim every sheet in sheets(plan) {
-    if every edge: Int { can_be_cut_at(plan, sheet, edge) } {
+    if every edge: Edge { can_be_cut_at(plan, sheet, edge) } {
       any piece in result.pieces { piece.region == sheet }
     }
+  }
+
+  // Nor does any floor in a group that can be cut whole, with its pattern placed in some way.
+  claim every at, sheet in sheets(plan) {
+    if is_in_whole_group(plan, sheets(plan), at) {
+      any piece in result.pieces { piece.region == sheet }
+    }
+  }
+
+  // The pattern carries on across every seam that has to match.
+  claim every a in result.pieces {
+    every b in result.pieces {
+      if meet_at_a_match(plan, a.region, b.region) { continues_the_pattern(plan, a, b) }
+    }
+  }
+
+  // Each nose of a flight falls at the same place in the pattern, both along and across.
+  claim every a in result.pieces {
+    every b in result.pieces { have_like_noses(plan, a, b) }
   }
 
   // No two pieces overlap on the roll, even with their risers and allowances.
@@ -98,17 +125,29 @@ pub fn cut_up(plan: Plan) -> Cutting {
   regions = divide(plan)
   groups = groups_of(plan, regions)
   shapes = regions.map(region => shape_for(plan, region))
-  proposals = nesting.nest(shapes, plan.roll_width, ties: Ties.of(plan.pattern, groups))
-  lay_out(plan, regions, groups, proposals)
+  lay_out(
+    plan,
+    regions,
+    groups,
+    nesting.nest(shapes, plan.roll_width, ties: Ties.of(plan.pattern, groups)),
+  )
 }
 
 // Each piece takes its pattern from the place that was proposed for one piece of its group.
 fn lay_out(plan: Plan, regions: [Region], groups: [Size], proposals: [Point]) -> Cutting {
   require every region in regions { fits_roll(plan, region) }
+  require groups.size == regions.size and every group in groups { group < proposals.size }
+  proved require barriers_in(plan) returns _
+  proved require every region in regions { is_one_part(plan, region, barriers_in(plan)) }
+  proved require plan.pattern.is_plain() or keeps_ties(plan, regions, groups, regions.size)
   claim result.roll.width == plan.roll_width and result.roll.shapes.size == regions.size
   claim result.pieces.map(piece => piece.region) == regions
   claim every at, piece in result.pieces {
     piece.pile == plan.pile and is_cut_from(plan, piece, result.roll.shapes[at])
+  }
+
+  claim every a in result.pieces {
+    every b in result.pieces { are_matched(plan, a, b) }
   }
 
   var roll = Roll(plan.roll_width), pieces = List<Piece>()
@@ -119,6 +158,8 @@ fn lay_out(plan: Plan, regions: [Region], groups: [Size], proposals: [Point]) ->
       piece.pile == plan.pile and is_cut_from(plan, piece, roll.shapes[at])
     }
 
+    invariant every at, piece in pieces { has_origin_like(plan, piece, proposals[groups[at]]) }
+
     origin = roll.lay(
       shape_for(plan, region),
       proposals[index],
@@ -127,6 +168,12 @@ fn lay_out(plan: Plan, regions: [Region], groups: [Size], proposals: [Point]) ->
     )
     shift = origin.minus(origin_of(plan, region).turned_east(plan.pile))
     pieces.push(Piece { region, pile: plan.pile, shift })
+  }
+
+  prove every i, a in pieces {
+    every j, b in pieces { are_matched(plan, a, b) }
+  } by {
+    ties_are_kept(plan, a, proposals[groups[i]], b, proposals[groups[j]])
   }
 
   Cutting { pieces, roll }
@@ -147,6 +194,39 @@ fn shape_for(plan: Plan, region: Region) -> Shape {
 pub spec fn is_cut_from(plan: Plan, piece: Piece, shape: Shape) -> Bool {
   shape.rects.size == piece.region.patches.size and every at, patch in piece.region.patches {
     shape.rects[at] == piece.on_roll(needed_for(plan, patch))
+  }
+}
+
+// The two pieces lie the same way, so wherever a point of the floor is, they'd cut it from places
+// that are this far apart.
+spec fn continues_the_pattern(plan: Plan, a: Piece, b: Piece) -> Bool {
+  a.pile == b.pile and is_whole_repeats(plan.pattern, a.shift.x - b.shift.x, a.shift.y - b.shift.y)
+}
+
+// The whole width of the flight, along the patch's lower edge, if there's a riser there.
+spec fn nose_along(plan: Plan, patch: Patch) -> Rect? {
+  area = try plan.areas.get(patch.area)
+  flight = try area.flight()
+  edge = patch.rect.edge(flight.down)
+  if not has_riser_at(area.rect, flight, edge) { return none }
+  area.rect.with_span(flight.down.axis, Span { from: edge, to: edge })
+}
+
+spec fn have_like_noses(plan: Plan, a: Piece, b: Piece) -> Bool {
+  opaque
+
+  every one in a.region.patches {
+    every other in b.region.patches {
+      if one.area == other.area
+          and nose_along(plan, one) is some(near)
+          and nose_along(plan, other) is some(far) {
+        is_whole_repeats(
+          plan.pattern,
+          a.on_roll(near).left - b.on_roll(far).left,
+          a.on_roll(near).top - b.on_roll(far).top,
+        )
+      }
+    }
   }
 }
 

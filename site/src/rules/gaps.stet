@@ -121,8 +121,12 @@ pub fn part_at(region: Region, gap: Gap, barriers: [Line]) -> List<Region> {
 
 // What the region falls into if it's only divided at its narrow gaps.
 pub fn parted_at_gaps(region: Region, least: Size, barriers: [Line]) -> List<Region> {
+  claim every part in result { are_parts_of(part.patches, region.patches) }
+
   var parted = List<Region>(), waiting: List<Region> = [region]
   while waiting.pop() is some(next) {
+    invariant every part in parted { are_parts_of(part.patches, region.patches) }
+    invariant every part in waiting { are_parts_of(part.patches, region.patches) }
     decreases 2 * floor_in(waiting) - waiting.size
 
     if narrow_gap(next, least) is some(gap) {

@@ -1,14 +1,14 @@
 // Divides the floor into the pieces that are cut from the roll.
 import ./gaps { has_room_past_edges }
-import ./geometry { Direction, Line, Point, Rect }
+import ./geometry { Direction, Line, Point, Rect, Span }
 import ./patches {
   Patch, Region, are_parts_of, covers, fewer_barriers_still_connect, floor_in, floor_of, group,
   is_connected, keeps_to_one_side, layers, layers_in, layers_mean_cover, passes_through, runs_past,
   split, stays_in_its_pen, takes_its_neighbors,
 }
-import ./parts { Area, max_riser }
+import ./parts { Area, max_coordinate, max_riser }
 import ./pattern { past_repeat }
-import ./placing { roll_edges }
+import ./placing { is_in_whole_group, roll_edges }
 import ./plan { Plan }
 import ./roll { Shape }
 import ./runs
@@ -44,14 +44,9 @@ pub fn fits_roll(plan: Plan, piece: Region) -> Bool {
   require every patch in piece.patches { patch.area < plan.areas.size }
 
   // Carpet that takes the roll's whole width still fits.
-  spec axis = plan.pile.axis
-  claim result == every a in piece.patches {
-    every b in piece.patches {
-      needed_for(plan, b).across(axis).to - needed_for(plan, a).across(axis).from <= plan.roll_width
-    }
-  }
+  claim result == is_no_wider_than(plan, piece, plan.roll_width)
 
-  carpet_of(plan, piece).bounds.across(plan.pile.axis).length() <= plan.roll_width
+  reach_of(plan, piece).length() <= plan.roll_width
 }
 
 pub spec fn can_be_cut(plan: Plan, region: Region) -> Bool {
@@ -60,21 +55,54 @@ pub spec fn can_be_cut(plan: Plan, region: Region) -> Bool {
     and has_room_past_edges(region, 2 * plan.trim)
 }
 
-// Where the roll runs out across the floor, for carpet that begins at `from`. The pattern only lets
-// the roll's west or north edge lie whole repeats from `edge`.
-pub fn roll_end(plan: Plan, edge: Int, from: Int) -> Int {
+// A place across the floor. The pattern only lets the roll's west or north edge lie whole repeats
+// from it.
+pub type Edge = Int where -2 * max_coordinate <= it <= 2 * max_coordinate
+
+// Where the roll runs out across the floor, for carpet that begins at `from`.
+pub fn roll_end(plan: Plan, edge: Edge, from: Edge) -> Int {
+  claim from + least_width(plan) <= result <= from + plan.roll_width
+
   from - past_repeat(from - edge, plan.pattern.across) + plan.roll_width
 }
 
-// Whether the piece fits in what the pattern leaves it of the roll's width.
-pub fn fits_at(plan: Plan, piece: Region, edge: Int) -> Bool {
-  require every patch in piece.patches { patch.area < plan.areas.size }
+// What a piece has of the roll's width, wherever the pattern makes it start.
+pub spec fn least_width(plan: Plan) -> Int { plan.roll_width - max(plan.pattern.across - 1, 0) }
 
-  carpet = carpet_of(plan, piece).bounds.across(plan.pile.axis)
+spec fn is_no_wider_than(plan: Plan, piece: Region, width: Int) -> Bool {
+  axis = plan.pile.axis
+  every a in piece.patches {
+    every b in piece.patches {
+      needed_for(plan, b).across(axis).to - needed_for(plan, a).across(axis).from <= width
+    }
+  }
+}
+
+// The floor that a piece's carpet reaches over, across the pile.
+pub fn reach_of(plan: Plan, piece: Region) -> Span {
+  require every patch in piece.patches { patch.area < plan.areas.size }
+  claim -max_coordinate - max_riser - plan.trim
+    <= result.from
+    < result.to
+    <= max_coordinate + max_riser + plan.trim
+
+  carpet_of(plan, piece).bounds.across(plan.pile.axis)
+}
+
+// Whether the piece fits in what the pattern leaves it of the roll's width.
+pub fn fits_at(plan: Plan, piece: Region, edge: Edge) -> Bool {
+  require every patch in piece.patches { patch.area < plan.areas.size }
+  claim if result {
+    fits_roll(plan, piece)
+  } else {
+    not is_no_wider_than(plan, piece, least_width(plan))
+  }
+
+  carpet = reach_of(plan, piece)
   carpet.to <= roll_end(plan, edge, carpet.from)
 }
 
-pub spec fn can_be_cut_at(plan: Plan, region: Region, edge: Int) -> Bool {
+pub spec fn can_be_cut_at(plan: Plan, region: Region, edge: Edge) -> Bool {
   can_be_cut(plan, region) and fits_at(plan, region, edge)
 }
 
@@ -122,6 +150,7 @@ pub spec fn misses_no_riser(plan: Plan, area: Area, region: Region) -> Bool {
 
 pub fn divide(plan: Plan) -> List<Region> {
   claim never panics
+  claim barriers_in(plan) returns _  // The proof that the pattern matches has to name these.
 
   // Every patch of floor belongs to exactly one piece, and no piece covers anything else.
   claim every point: Point {
@@ -139,14 +168,15 @@ pub fn divide(plan: Plan) -> List<Region> {
 
   // A seam is only forced on a sheet that can't be cut as it is.
   claim every sheet in sheets(plan) {
-    if every edge: Int { can_be_cut_at(plan, sheet, edge) } { result.has(sheet) }
+    if every edge: Edge { can_be_cut_at(plan, sheet, edge) } { result.has(sheet) }
+  }
+
+  claim every at, sheet in sheets(plan) {
+    if is_in_whole_group(plan, sheets(plan), at) { result.has(sheet) }
   }
 
   (whole, barriers) = (sheets(plan), barriers_in(plan))
-  edges = roll_edges(plan, whole, barriers)
-  var pieces = List<Region>()
-  for at, sheet in whole { pieces.append(fit_to_roll(plan, sheet, edges[at], barriers)) }
-
+  pieces = fit_each(plan, whole, roll_edges(plan, whole, barriers), barriers)
   prove every piece in pieces {
     every index, area in plan.areas {
       keeps_to_one_step(area, piece) and misses_no_riser(plan, area, piece)
@@ -234,9 +264,33 @@ fn whole_areas(plan: Plan) -> List<Patch> {
   patches
 }
 
+fn fit_each(plan: Plan, whole: [Region], edges: [Edge], barriers: [Line]) -> List<Region> {
+  proved require edges.size == whole.size
+    and every sheet in whole { is_one_part(plan, sheet, barriers) }
+  proved require every area in plan.areas { is_fenced(area, barriers) }
+  claim every point: Point { layers_in(result, point) == layers_in(whole, point) }
+  claim every piece in result { can_be_cut(plan, piece) }
+  claim every piece in result { is_one_part(plan, piece, barriers) }
+  claim every at, sheet in whole {
+    if can_be_cut_at(plan, sheet, edges[at]) { result.has(sheet) }
+  }
+
+  var pieces = List<Region>()
+  for done, sheet in whole {
+    invariant every point: Point { layers_in(pieces, point) == layers_in(whole[..done], point) }
+    invariant every at in 0..done {
+      if can_be_cut_at(plan, whole[at], edges[at]) { pieces.has(whole[at]) }
+    }
+
+    pieces.append(fit_to_roll(plan, sheet, edges[done], barriers))
+  }
+
+  pieces
+}
+
 // Divides a sheet that has no room for its trim or is too wide for the roll, until its parts all
 // fit. Thin walls come first, since a seam in a doorway often leaves both rooms narrow enough.
-fn fit_to_roll(plan: Plan, sheet: Region, edge: Int, barriers: [Line]) -> List<Region> {
+fn fit_to_roll(plan: Plan, sheet: Region, edge: Edge, barriers: [Line]) -> List<Region> {
   proved require is_one_part(plan, sheet, barriers)
   proved require every area in plan.areas { is_fenced(area, barriers) }
   claim every point: Point { layers_in(result, point) == layers(sheet.patches, point) }
@@ -270,7 +324,7 @@ fn fit_to_roll(plan: Plan, sheet: Region, edge: Int, barriers: [Line]) -> List<R
 }
 
 // What a region falls into at its next forced seam. This is none if it can be cut as it is.
-fn forced_parts(plan: Plan, region: Region, edge: Int, barriers: [Line]) -> List<Region>? {
+fn forced_parts(plan: Plan, region: Region, edge: Edge, barriers: [Line]) -> List<Region>? {
   proved require is_one_part(plan, region, barriers)
   proved require every area in plan.areas { is_fenced(area, barriers) }
   claim if result is some(parts) {
@@ -292,7 +346,7 @@ fn forced_parts(plan: Plan, region: Region, edge: Int, barriers: [Line]) -> List
   }
 
   if fits_at(plan, region, edge) { return none }
-  proof is_wider_than_one(plan, region, edge, barriers)
+  proof is_wider_than_one(plan, region, barriers)
   cut_through(region, forced_seam(plan, region, edge), barriers)
 }
 
@@ -340,13 +394,13 @@ spec fn divides(line: Line, region: Region) -> Bool {
 }
 
 // Where the roll's width runs out, in a region that's too wide for it.
-fn forced_seam(plan: Plan, region: Region, edge: Int) -> Line {
+fn forced_seam(plan: Plan, region: Region, edge: Edge) -> Line {
   proved require every patch in region.patches { patch.area < plan.areas.size }
   proved require region.bounds().across(plan.pile.axis).length() > 1
   claim divides(result, region) and result.axis == plan.pile.axis
 
   (axis, floor) = (plan.pile.axis, region.bounds())
-  full_width = roll_end(plan, edge, carpet_of(plan, region).bounds.across(axis).from) - plan.trim
+  full_width = roll_end(plan, edge, reach_of(plan, region).from) - plan.trim
 
   // If only a riser is over the edge, some of its tread has to go with it.
   Line { axis, at: min(full_width, floor.across(axis).to - 1), span: floor.along(axis) }

@@ -1,5 +1,5 @@
 import ./groups { groups_of }
-import ./parts { Area, max_coordinate }
+import ./parts { Area }
 import ./seams { find_seams }
 import ./sketches { Sketch, pin, plan_of, rect, room, rough_plan, staircase, with_any_pattern }
 
@@ -76,7 +76,7 @@ test "a plan has too many pieces just when some pile would make them" (sketch: S
 
 // The pieces that these sheets really fall into, with their pattern slid across the floor, and how
 // far west or north the roll first runs out.
-fn rank_of(plan: Plan, placed: [(Region, Int)], slide: Int) -> (Int, Int) {
+fn rank_of(plan: Plan, placed: [(Region, Edge)], slide: Int) -> (Int, Int) {
   barriers = barriers_in(plan)
   var count = 0, first_seam = max_coordinate
   for (sheet, edge) in placed {
@@ -100,7 +100,7 @@ test "no other placing of a group makes fewer pieces, or as few with a later fir
   for plan in [sketch.plan(), rough_plan(seed)].map(it => with_any_pattern(it, seed)) {
     whole = sheets(plan)
     (groups, edges) = (groups_of(plan, whole), roll_edges(plan, whole, barriers_in(plan)))
-    var placed = Map<Size, List<(Region, Int)>>()
+    var placed = Map<Size, List<(Region, Edge)>>()
     for at, sheet in whole {
       placed.get_or_insert(groups[at], []).push((sheet, edges[at]))
     }

@@ -1,57 +1,160 @@
-// Chooses where each group's pattern lies across the floor, which decides its dashed seams. A
-// placing is how far the roll's west or north edge is from the group's origin, give or take whole
-// repeats.
+// Chooses where each group's pattern lies across the floor, which decides its dashed seams.
 import ./gaps
 import ./geometry { Line, Span }
 import ./groups { groups_of, origin_of }
 import ./parts { max_coordinate }
 import ./patches { Region, are_joined }
-import ./pattern { past_repeat }
-import ./pieces { carpet_of, fits_at, roll_end }
+import ./pattern { Repeat, past_repeat }
+import ./pieces { Edge, can_be_cut_at, fits_at, reach_of, roll_end }
 import ./plan { Plan }
 
-// What one placing would make of some floor. With no dashed seam, `first_seam` is past the paper.
-data Tally { pieces: Int = 0, first_seam: Int = max_coordinate }
+// How far the roll's west or north edge is from a group's origin, give or take whole repeats.
+type Placing = Repeat
+
+// What one placing would make of a region. With no dashed seam, `first_seam` is the paper's edge.
+data Forecast { pieces: Int = 0, first_seam: Edge = max_coordinate }
+
+// The same for a whole group.
+data Tally { placing: Placing, pieces: i128, first_seam: Edge }
 
 // Two patches of a region that are open to each other.
 data Link { one: Size, other: Size }
 
-// For each sheet, a place across the floor where the roll's west or north edge can lie.
-pub fn roll_edges(plan: Plan, sheets: [Region], barriers: [Line]) -> List<Int> {
-  if plan.pattern.across == 0 { return List.filled(sheets.size, 0) }
+spec fn are_in_plan(plan: Plan, regions: [Region]) -> Bool {
+  every region in regions {
+    every patch in region.patches { patch.area < plan.areas.size }
+  }
+}
+
+// With their pattern placed in some way, all the sheets in this one's group can be cut whole.
+pub spec fn is_in_whole_group(plan: Plan, sheets: [Region], index: Int) -> Bool {
+  opaque
+
+  require 0 <= index < sheets.size and are_in_plan(plan, sheets)
 
   groups = groups_of(plan, sheets)
-  placings = List.filled_by(
-    sheets.size,
-    group => best_placing(plan, members_of(group, sheets, groups), barriers),
-  )
-  List.filled_by(sheets.size, at => edge_for(plan, sheets[at], placings[groups[at]]))
+  groups.size == sheets.size and is_whole(plan, sheets, groups, index)
+}
+
+spec fn is_whole(plan: Plan, sheets: [Region], groups: [Size], index: Int) -> Bool {
+  require 0 <= index < sheets.size and groups.size == sheets.size and are_in_plan(plan, sheets)
+
+  any placing: Placing {
+    placing < plan.pattern.across and every at, sheet in sheets {
+      if groups[at] == groups[index] { can_be_cut_at(plan, sheet, edge_for(plan, sheet, placing)) }
+    }
+  }
+}
+
+// For each sheet, a place across the floor where the roll's west or north edge can lie.
+pub fn roll_edges(plan: Plan, sheets: [Region], barriers: [Line]) -> List<Edge> {
+  proved require are_in_plan(plan, sheets)
+  claim result.size == sheets.size
+  claim every at, sheet in sheets {
+    if is_in_whole_group(plan, sheets, at) { can_be_cut_at(plan, sheet, result[at]) }
+  }
+
+  if plan.pattern.across == 0 { return List.filled(sheets.size, Edge(0)) }
+
+  groups = groups_of(plan, sheets)
+  var placings = Map<Size, Placing>(), edges = List<Edge>()
+  for index, sheet in sheets {
+    invariant edges.size == index
+    invariant every group, placing in placings {
+      is_whole_if_any_is(plan, sheets, groups, group, placing)
+    }
+
+    invariant every at in 0..index {
+      if is_whole(plan, sheets, groups, at) { can_be_cut_at(plan, sheets[at], edges[at]) }
+    }
+
+    placing =
+      placings.get(groups[index]) else placing_for(plan, sheets, groups, groups[index], barriers)
+    placings[groups[index]] = placing
+    edges.push(edge_for(plan, sheet, placing))
+  }
+
+  edges
+}
+
+spec fn is_whole_if_any_is(
+  plan: Plan,
+  sheets: [Region],
+  groups: [Size],
+  group: Size,
+  placing: Placing,
+) -> Bool {
+  require groups.size == sheets.size and are_in_plan(plan, sheets)
+
+  every at, sheet in sheets {
+    if groups[at] == group and is_whole(plan, sheets, groups, at) {
+      can_be_cut_at(plan, sheet, edge_for(plan, sheet, placing))
+    }
+  }
+}
+
+// It makes the fewest pieces, and at a tie, its first dashed seam is furthest east or south.
+fn placing_for(
+  plan: Plan,
+  sheets: [Region],
+  groups: [Size],
+  group: Size,
+  barriers: [Line],
+) -> Placing {
+  proved require are_in_plan(plan, sheets)
+    and groups.size == sheets.size
+    and plan.pattern.across > 0
+  claim is_whole_if_any_is(plan, sheets, groups, group, result)
+
+  members = members_of(group, sheets, groups)
+  for placing in 0..plan.pattern.across {
+    invariant every tried: Placing {
+      if tried < placing {
+        any sheet in members { not fits_at(plan, sheet, edge_for(plan, sheet, tried)) }
+      }
+    }
+
+    if members.all(sheet => fits_at(plan, sheet, edge_for(plan, sheet, placing))) { return placing }
+  }
+
+  tallies = tallies_for(plan, members, barriers)
+  best = tallies.min_by(tally => (tally.pieces, -tally.first_seam))
+  best?.placing else panic("a repeat across has at least one placing")
 }
 
 // Where a seam in this sheet would take all the width that the pattern leaves, from one side or the
-// other. The pattern can lie in any way that's best for the rest of the group, or as it does now.
+// other. The pattern can lie as it does now, or in any way that's best for the rest of the group.
 pub fn full_widths(plan: Plan, sheets: [Region], index: Size, barriers: [Line]) -> List<Int> {
-  require plan.pattern.across > 0
+  proved require are_in_plan(plan, sheets) and plan.pattern.across > 0
 
   (sheet, groups) = (sheets[index], groups_of(plan, sheets))
-  group = members_of(groups[index], sheets, groups)
-  tallies = tallies_for(plan, group.filter(other => other != sheet), barriers)
+  rest = members_of(groups[index], sheets, groups).filter(other => other != sheet)
+  tallies = tallies_for(plan, rest, barriers)
   fewest = tallies.map(tally => tally.pieces).min()
-  edges = List
-    .filled_by(tallies.size, placing => placing)
-    .filter(placing => tallies[placing].pieces == fewest)
-    .map(placing => edge_for(plan, sheet, placing))
+  edges = tallies.filter(it => it.pieces == fewest).map(it => edge_for(plan, sheet, it.placing))
+  present = edge_for(plan, sheet, placing_for(plan, sheets, groups, groups[index], barriers))
 
-  Span { from, to } = carpet_of(plan, sheet).bounds.across(plan.pile.axis)
+  Span { from, to } = reach_of(plan, sheet)
   earliest = to - plan.roll_width
+  ends = edges.map(edge => roll_end(plan, edge, from))
+  starts = edges.map(edge => earliest + past_repeat(edge - earliest, plan.pattern.across))
   [
-    some(roll_end(plan, edge_for(plan, sheet, best_placing(plan, group, barriers)), from) - plan.trim),
-    edges.map(edge => roll_end(plan, edge, from) - plan.trim).max(),
-    edges.map(edge => earliest + past_repeat(edge - earliest, plan.pattern.across) + plan.trim).min(),
-  ].filter_map(place => place)
+    roll_end(plan, present, from) - plan.trim,
+    (ends.max() else panic("some placing is best")) - plan.trim,
+    (starts.min() else panic("some placing is best")) + plan.trim,
+  ]
 }
 
 fn members_of(group: Size, sheets: [Region], groups: [Size]) -> List<Region> {
+  require groups.size == sheets.size
+  claim every at, sheet in sheets {
+    if groups[at] == group { result.has(sheet) }
+  }
+
+  claim every member in result {
+    any at, sheet in sheets { groups[at] == group and member == sheet }
+  }
+
   var members = List<Region>()
   for at, sheet in sheets {
     if groups[at] == group { members.push(sheet) }
@@ -60,61 +163,71 @@ fn members_of(group: Size, sheets: [Region], groups: [Size]) -> List<Region> {
   members
 }
 
-fn edge_for(plan: Plan, region: Region, placing: Int) -> Int {
+fn edge_for(plan: Plan, region: Region, placing: Placing) -> Edge {
+  require region.patches[0].area < plan.areas.size
+
   origin_of(plan, region).across(plan.pile.axis) + placing
-}
-
-// It makes the fewest pieces, and at a tie, its first dashed seam is furthest east or south.
-fn best_placing(plan: Plan, group: [Region], barriers: [Line]) -> Int {
-  for placing in 0..plan.pattern.across {
-    if group.all(sheet => fits_at(plan, sheet, edge_for(plan, sheet, placing))) { return placing }
-  }
-
-  tallies = tallies_for(plan, group, barriers)
-  List
-      .filled_by(tallies.size, placing => placing)
-      .min_by(placing => (tallies[placing].pieces, -tallies[placing].first_seam))
-    else panic("a repeat across has at least one placing")
 }
 
 // There's a tally for each placing. Dividing a large floor for every one would stall the page, so
 // this only finds where the roll would run out, and counts the parts between.
 fn tallies_for(plan: Plan, sheets: [Region], barriers: [Line]) -> List<Tally> {
-  var tallies = List.filled(plan.pattern.across, Tally {})
+  proved require are_in_plan(plan, sheets)
+  claim result.size == plan.pattern.across
+
+  var forecasts = List<List<Forecast>>()
   for sheet in sheets {
+    invariant every found in forecasts { found.size == plan.pattern.across }
+
     for region in gaps.parted_at_gaps(sheet, 2 * plan.trim, barriers) {
-      (links, spans) =
-        (links_in(region, barriers), region.patches.map(patch => patch.rect.across(plan.pile.axis)))
-      (floor, carpet) = (
-        region.bounds().across(plan.pile.axis),
-        carpet_of(plan, region).bounds.across(plan.pile.axis),
-      )
-      for placing in 0..tallies.size {
-        edit tally = tallies[placing]
-        for strip in strips_of(plan, floor, carpet, edge_for(plan, region, placing)) {
-          tally.pieces += parts_in(strip, spans, links)
-          if strip.to < floor.to { tally.first_seam = min(tally.first_seam, strip.to) }
-        }
-      }
+      invariant every found in forecasts { found.size == plan.pattern.across }
+
+      forecasts.push(forecasts_for(plan, region, barriers))
     }
+  }
+
+  var tallies = List<Tally>()
+  for placing in 0..plan.pattern.across {
+    found = forecasts.map(by_placing => by_placing[placing])
+    first_seam = found.map(it => it.first_seam).min() else max_coordinate
+    tallies.push(Tally { placing, pieces: found.sum(it => i128(it.pieces)), first_seam })
   }
 
   tallies
 }
 
-// The stretches of floor between one dashed seam and the next.
-fn strips_of(plan: Plan, floor: Span, carpet: Span, edge: Int) -> List<Span> {
-  var strips = List<Span>(), from = floor.from, end = roll_end(plan, edge, carpet.from)
-  while end < carpet.to {
-    seam = min(end - plan.trim, floor.to - 1)
-    strips.push(Span { from, to: seam })
-    (from, end) = (seam, roll_end(plan, edge, seam - plan.trim))
+fn forecasts_for(plan: Plan, region: Region, barriers: [Line]) -> List<Forecast> {
+  proved require every patch in region.patches { patch.area < plan.areas.size }
+  claim result.size == plan.pattern.across
+
+  spans = region.patches.map(patch => patch.rect.across(plan.pile.axis))
+  (floor, carpet) = (region.bounds().across(plan.pile.axis), reach_of(plan, region))
+  links = links_in(region, barriers)
+  var forecasts = List<Forecast>()
+  for placing in 0..plan.pattern.across {
+    edge = edge_for(plan, region, placing)
+    var forecast = Forecast {}, from = floor.from, end = roll_end(plan, edge, carpet.from)
+    while end < carpet.to {
+      invariant carpet.from + 2 * plan.trim <= end <= carpet.to + plan.roll_width
+      invariant 0 <= forecast.pieces <= (end - carpet.from) * Size.max_items()
+      decreases carpet.to - end
+
+      seam = min(end - plan.trim, floor.to - 1)
+      forecast.pieces += parts_in(Span { from, to: seam }, spans, links)
+      forecast.first_seam = min(forecast.first_seam, seam)
+      (from, end) = (seam, roll_end(plan, edge, end - 2 * plan.trim))
+    }
+
+    forecast.pieces += parts_in(Span { from, to: floor.to }, spans, links)
+    forecasts.push(forecast)
   }
 
-  strips + [Span { from, to: floor.to }]
+  forecasts
 }
 
 fn links_in(region: Region, barriers: [Line]) -> List<Link> {
+  claim every link in result { link.one < link.other < region.patches.size }
+
   var links = List<Link>()
   for other, patch in region.patches {
     for one in 0..other {
@@ -125,12 +238,17 @@ fn links_in(region: Region, barriers: [Line]) -> List<Link> {
   links
 }
 
-// How many separate parts a region has in one strip. Two linked patches that both reach the strip
-// are open to each other inside it.
+// How many separate parts a region has between two dashed seams. Two linked patches that both reach
+// that strip are open to each other inside it.
 fn parts_in(strip: Span, spans: [Span], links: [Link]) -> Size {
+  proved require every link in links { link.one < link.other < spans.size }
+  claim result <= spans.size
+
   // Each patch points to an earlier one in its part, or else to itself.
   var leaders = List.filled_by(spans.size, at => Size(at))
   for link in links {
+    invariant leaders.size == spans.size
+
     if spans[link.one].overlaps(strip) and spans[link.other].overlaps(strip) {
       (one, other) = (first_of(link.one, leaders), first_of(link.other, leaders))
       leaders[max(one, other)] = min(one, other)
@@ -146,6 +264,9 @@ fn parts_in(strip: Span, spans: [Span], links: [Link]) -> Size {
 }
 
 fn first_of(patch: Size, leaders: [Size]) -> Size {
+  require patch < leaders.size
+  claim result <= patch
+
   var at = patch
   while leaders[at] < at { at = leaders[at] }
   at

@@ -1,7 +1,7 @@
 // The roll lies along x from 0, with its pile pointing east. Shapes can slide about on it, but
 // nothing here can turn one.
 import ./geometry { Direction, Point, Rect, bounds, is_snug, zero }
-import ./pattern { Pattern, plain }
+import ./pattern { Pattern, is_whole_repeats, plain }
 
 // The carpet for one piece, as rectangles that may overlap each other.
 pub type Shape { pub readonly rects: List<Rect>, pub readonly bounds: Rect }
@@ -72,7 +72,7 @@ pub fn Roll.lay(
 ) -> Point {
   require shape.fits_across(@width, pattern, like)
   claim @width == old @width and @shapes == old @shapes + [shape.moved(result)]
-  claim pattern.are_alike(like, result)
+  claim is_whole_repeats(pattern, result.x - like.x, result.y - like.y)
 
   top_row = pattern.next_row(like, -shape.bounds.top)
   at_the_end = pattern.next_in_row(like, Point { x: @length - shape.bounds.left, y: top_row })

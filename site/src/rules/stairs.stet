@@ -118,8 +118,26 @@ pub fn step_number(area: Area, part: Rect) -> Int? {
   if flight.down is :south | :east { from_low_end } else { flight.steps + 1 - from_low_end }
 }
 
+// Going down the flight from `from`, the first riser is at `at`.
+pub spec fn is_next_riser(rect: Rect, flight: Flight, from: Int, at: Int) -> Bool {
+  way = if flight.down is :south | :east { 1 } else { -1 }
+  has_riser_at(rect, flight, at) and way * from <= way * at and every number in 0..=flight.steps {
+    not way * from <= way * riser_at(rect, flight, number) < way * at
+  }
+}
+
 // The west or north end of the nose of the step that this part lies on.
 pub fn nose_of(area: Area, part: Rect) -> Point? {
+  claim if area.flight() is none { result is none }
+  claim if area.flight() is some(flight)
+      and area.rect.holds(part)
+      and part.left < part.right
+      and part.top < part.bottom {
+    result is some(nose)
+      and nose.across(flight.down.axis) == area.rect.across(flight.down.axis).from
+      and is_next_riser(area.rect, flight, part.edge(flight.down), nose.along(flight.down.axis))
+  }
+
   flight = try area.flight()
   (edges, lower) = (tread_edges(area.rect, flight), part.edge(flight.down))
   nose = if flight.down is :south | :east {

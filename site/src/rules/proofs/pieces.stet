@@ -36,8 +36,9 @@ proof fn risers_are_kept(plan: Plan, region: Region, index: Size, barriers: [Lin
 
 // Wherever a piece starts, the roll has room for an inch of floor, with one riser and the trim. No
 // inch has two.
-proof fn is_wider_than_one(plan: Plan, region: Region, edge: Int, barriers: [Line]) {
-  require is_one_part(plan, region, barriers) and not fits_at(plan, region, edge)
+proof fn is_wider_than_one(plan: Plan, region: Region, barriers: [Line]) {
+  require is_one_part(plan, region, barriers)
+    and not is_no_wider_than(plan, region, least_width(plan))
   require every area in plan.areas { is_fenced(area, barriers) }
   claim region.bounds().across(plan.pile.axis).length() > 1
 
@@ -53,7 +54,7 @@ proof fn is_wider_than_one(plan: Plan, region: Region, edge: Int, barriers: [Lin
           and a.rect.across(plan.pile.axis).length() == 1 {
         needed_for(plan, a).across(plan.pile.axis).to
             - needed_for(plan, b).across(plan.pile.axis).from
-          <= plan.roll_width - max(plan.pattern.across - 1, 0)
+          <= least_width(plan)
       }
     }
   } by {
@@ -63,7 +64,7 @@ proof fn is_wider_than_one(plan: Plan, region: Region, edge: Int, barriers: [Lin
   }
 }
 
-proof fn flights_are_apart(plan: Plan, region: Region, a: Patch, b: Patch, barriers: [Line]) {
+pub proof fn flights_are_apart(plan: Plan, region: Region, a: Patch, b: Patch, barriers: [Line]) {
   require is_one_part(plan, region, barriers) and region.patches.has(a) and region.patches.has(b)
   require every area in plan.areas { is_fenced(area, barriers) }
   claim a.area == b.area or plan.areas[a.area].flight() is none
