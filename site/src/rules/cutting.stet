@@ -7,7 +7,7 @@ import ./groups {
 }
 import ./nesting { Ties }
 import ./patches { Patch, Region, covers }
-import ./pattern { is_whole_repeats, likeness_carries, plain_looks_alike }
+import ./pattern { is_whole_repeats, likeness_carries }
 import ./pieces {
   Edge, barriers_in, can_be_cut_at, carpet_of, divide, fits_roll, is_one_part, keeps_to_one_step,
   misses_no_riser, needed_for, sheets,

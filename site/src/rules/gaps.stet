@@ -125,7 +125,6 @@ pub fn parted_at_gaps(region: Region, least: Size, barriers: [Line]) -> List<Reg
 
   var parted = List<Region>(), waiting: List<Region> = [region]
   while waiting.pop() is some(next) {
-    invariant every part in parted { are_parts_of(part.patches, region.patches) }
     invariant every part in waiting { are_parts_of(part.patches, region.patches) }
     decreases 2 * floor_in(waiting) - waiting.size
 

@@ -277,11 +277,6 @@ fn fit_each(plan: Plan, whole: [Region], edges: [Edge], barriers: [Line]) -> Lis
 
   var pieces = List<Region>()
   for done, sheet in whole {
-    invariant every point: Point { layers_in(pieces, point) == layers_in(whole[..done], point) }
-    invariant every at in 0..done {
-      if can_be_cut_at(plan, whole[at], edges[at]) { pieces.has(whole[at]) }
-    }
-
     pieces.append(fit_to_roll(plan, sheet, edges[done], barriers))
   }
 

@@ -108,12 +108,6 @@ fn placing_for(
 
   members = members_of(group, sheets, groups)
   for placing in 0..plan.pattern.across {
-    invariant every tried: Placing {
-      if tried < placing {
-        any sheet in members { not fits_at(plan, sheet, edge_for(plan, sheet, tried)) }
-      }
-    }
-
     if members.all(sheet => fits_at(plan, sheet, edge_for(plan, sheet, placing))) { return placing }
   }
 
@@ -180,8 +174,6 @@ fn tallies_for(plan: Plan, sheets: [Region], barriers: [Line]) -> List<Tally> {
     invariant every found in forecasts { found.size == plan.pattern.across }
 
     for region in gaps.parted_at_gaps(sheet, 2 * plan.trim, barriers) {
-      invariant every found in forecasts { found.size == plan.pattern.across }
-
       forecasts.push(forecasts_for(plan, region, barriers))
     }
   }
@@ -208,7 +200,6 @@ fn forecasts_for(plan: Plan, region: Region, barriers: [Line]) -> List<Forecast>
     edge = edge_for(plan, region, placing)
     var forecast = Forecast {}, from = floor.from, end = roll_end(plan, edge, carpet.from)
     while end < carpet.to {
-      invariant carpet.from + 2 * plan.trim <= end <= carpet.to + plan.roll_width
       invariant 0 <= forecast.pieces <= (end - carpet.from) * Size.max_items()
       decreases carpet.to - end
 
@@ -247,8 +238,6 @@ fn parts_in(strip: Span, spans: [Span], links: [Link]) -> Size {
   // Each patch points to an earlier one in its part, or else to itself.
   var leaders = List.filled_by(spans.size, at => Size(at))
   for link in links {
-    invariant leaders.size == spans.size
-
     if spans[link.one].overlaps(strip) and spans[link.other].overlaps(strip) {
       (one, other) = (first_of(link.one, leaders), first_of(link.other, leaders))
       leaders[max(one, other)] = min(one, other)

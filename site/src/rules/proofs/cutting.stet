@@ -56,11 +56,6 @@ proof fn ties_are_kept(plan: Plan, a: Piece, near: Point, b: Piece, far: Point) 
   claim are_matched(plan, a, b)
 
   (one, other) = (origin_of(plan, a.region), origin_of(plan, b.region))
-  plain_looks_alike(
-    plan.pattern,
-    along_roll(a, one) - along_roll(b, other),
-    across_roll(a, one) - across_roll(b, other),
-  )
   if near == far {
     likeness_carries(
       plan.pattern,
@@ -69,10 +64,6 @@ proof fn ties_are_kept(plan: Plan, a: Piece, near: Point, b: Piece, far: Point) 
       along_roll(b, other) - near.x,
       across_roll(b, other) - near.y,
     )
-  }
-
-  prove if are_tied(plan, a.region, b.region) and are_tied(plan, b.region, a.region) {
-    have_like_origins(plan, a, b)
   }
 
   if meet_at_a_match(plan, a.region, b.region) { seam_ties(plan, a.region, b.region) }

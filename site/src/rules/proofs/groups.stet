@@ -52,6 +52,7 @@ pub proof fn has_one_origin(plan: Plan, piece: Region) {
       if are_open(a, b, barriers_in(plan)) { origin_in(plan, a) == origin_in(plan, b) }
     }
   } by {
+    // Either patch can come first, on either axis.
     open_patches_share_an_origin(plan, a, b, :horizontal)
     open_patches_share_an_origin(plan, a, b, :vertical)
     open_patches_share_an_origin(plan, b, a, :horizontal)

@@ -34,9 +34,3 @@ proof fn divides_evenly(pattern: Pattern, x: Int, y: Int) {
     is_a_repeat(pattern, x, y, Repeats { along: rest.floor_div(max(pattern.along, 1)), across })
   }
 }
-
-pub proof fn plain_looks_alike(pattern: Pattern, x: Int, y: Int) {
-  claim if pattern.is_plain() { is_whole_repeats(pattern, x, y) }
-
-  divides_evenly(pattern, x, y)
-}
