@@ -52,10 +52,17 @@ both ways. With **Half drop**, each repeat across also moves the pattern half a 
   south as it can.
 - The roll may begin anywhere in its pattern, so nothing is ordered past the last piece. Beside the
   order is what the pattern adds to the same plan in plain carpet, if it adds any.
+- The floor and the roll diagram have faint marks, one to a repeat, and the cut list states the
+  repeats and the kind of match.
+- A seam that runs with the pile snaps to where the roll would run out, from either side, with the
+  pattern placed as suits the rest of its group. It also snaps to where a dashed seam would first
+  appear without it.
 
 These are refused with a reason, from a file too, and the plan is unchanged:
 
 - A repeat that isn't whole inches or centimeters, since a rounded one would drift. Type a multiple.
+  A multiple of a half drop may not be one, so enter it as a straight match, with an even multiple
+  across.
 - A half drop without both repeats, or with an odd repeat along.
 - Any change after which a repeat across, twice the trim and the tallest riser wouldn't fit together
   in the roll's width.
@@ -66,7 +73,8 @@ A plan can have 2,000 pieces, with whichever pile makes the most. An edit, a fil
 that would have more is refused with that reason, and the plan and its save are unchanged. So is a
 whole drag, if it's let go past the limit.
 
-The slowest plans that we could draw within the limit take about ten seconds to open. A roll that
+The slowest plans that we could draw within the limit take about ten seconds to open, or twenty with
+a pattern. A roll that
 would print in over 1,000 rows has longer rows, and a coarser ruler.
 
 A saved plan that's over the limit, or that can't be read, is set aside. The page opens on the
@@ -132,7 +140,15 @@ These are proved for every plan, on `cut_up` in site/src/rules/cutting.stet:
   between them for the trim of both. Edges that don't face each other, as at an inside corner, can
   share some.
 - **Floor that can be cut whole gets no dashed seam.** That's floor, between the seams that were
-  drawn, which fits the roll and has room for its trim.
+  drawn, which has room for its trim and fits the roll wherever the pattern lies. Nor does a group
+  that can be cut whole with its pattern placed in some way. That a group is no larger than it has to
+  be is only tested.
+- **The pattern carries on across every seam that has to match.** The two pieces would cut any point
+  of the floor from places on the roll that look alike.
+- **The noses of a flight are cut from places that look alike,** both along and across.
+
+That a piece fits the roll's width in the place that its group's pattern gives it is checked on every
+call. If it didn't, the page would stop and give no order. That it always does is only tested.
 
 The page reads `Estimate.of`, in site/src/rules/estimate.stet, and can't change what that gives. It's
 proved to have `cut_up`'s pieces and roll, and these too:
@@ -152,7 +168,8 @@ In site/src/rules/plan.stet, it's proved that **a drawn seam is only given up if
 has floor on both sides,** where it lay. Editing or removing an area leaves at least as many seams as
 still have such floor.
 
-It's also proved that no edit can make two areas overlap. A plan that's opened is checked for that.
+It's also proved that no edit can make two areas overlap, or leave the roll too narrow for a repeat
+across with the trim and a riser. A plan that's opened is checked for both.
 
 These are proved on `set_length` in site/src/editing/area_edits.stet:
 
@@ -164,14 +181,17 @@ These are proved on `set_length` in site/src/editing/area_edits.stet:
 It's proved that dividing the floor into pieces never panics. The other proofs are about calculations
 that finish without a panic, and that they do is only tested. No proof covers what a view draws.
 
-These are only tested, by cases worked out by hand and, for the first eleven, on generated input:
+These are only tested, by cases worked out by hand and, for the first twelve, on generated input:
 
 - That a dashed seam runs with the pile, unless it follows a thin wall in its own floor.
 - Which seam stops at which, which seams are shown as dashed, the pieces that are named on each side,
   and the seams' total length. These are compared with a model that goes an inch at a time.
-- The nesting. It keeps the best of six orders, so a shorter layout may exist, and now and then one
-  that's a tenth shorter. Each placement is checked as it's laid, and the check is proved, so a
-  fault there could waste carpet but couldn't overlap two pieces.
+- The nesting. It keeps the best of six orders, each tried three ways for a pattern, so a shorter
+  layout may exist. Now and then one is a tenth shorter, or a fifth with a pattern. Each placement is
+  checked as it's laid, and the check is proved, so a fault there could waste carpet but couldn't
+  overlap two pieces or spoil a match.
+- That a pattern is placed to make the fewest pieces, and how a tie goes. This is compared with
+  dividing the floor for every placing.
 - The corners of a piece that's cut to shape, and that cutting by what the list shows gives all of a
   piece's carpet and none of another's.
 - Which stretch a seam keeps when an area is edited, and that it moves with its area.
@@ -183,6 +203,7 @@ These are only tested, by cases worked out by hand and, for the first eleven, on
 - That a length reads back as it's written, and that one in two parts is read as meant or refused.
 - Where a dashed seam goes, and how many there are. The width of a walkway, the order of the seams in
   traffic, and which of them are under a door.
+- What a pattern adds to the order, and the reasons that one is refused.
 - That what's typed is taken or refused with a reason, by finger as by mouse. Fingers are simulated.
 - That every plan within the limit opens, which is tried on the slowest that we know of.
 - Everything that the page draws and says, with undo, saving, files, printing and the keyboard.
@@ -198,6 +219,10 @@ These are only tested, by cases worked out by hand and, for the first eleven, on
   opening that joins the two sides, and can run across the pile. Any slot or notch that narrow is
   treated in the same way. The usual wall and trim leave just enough room, and less trim does away
   with such a seam.
+- A group's first dashed seam is the one that's furthest west or north, of those that the roll's
+  width forces. Where such a seam leaves a slot too narrow for the trim, between drawn seams that had
+  divided nothing, the extra piece isn't counted in placing the pattern.
+- Cross seams don't snap to the repeat along.
 - A seam that the carpet can get round, as in a ring of rooms, divides nothing and isn't cut.
 - An inch or centimeter of seam is in a walkway if its middle is inside, and not just on the edge.
 - Lengths are whole inches or centimeters, and what's typed is rounded to the nearest, unless it's a

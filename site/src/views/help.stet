@@ -30,7 +30,8 @@ pub view Help(on.close) {
           </li>
         </ol>
         <p class="muted">
-          "For patterned carpet, type its repeats. The length then allows for matching it across the seams, and from step to step."
+          "For patterned carpet, type its repeats. The length then allows for matching it across the seams, and from step to step. "
+          "If a repeat isn't whole, type a multiple. Enter a multiple of a half drop as a straight match, with an even multiple across."
         </p>
       </div>
       <div>
