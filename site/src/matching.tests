@@ -88,9 +88,10 @@ test "the pile comparison gives the lengths that choosing those piles does" {
 }
 
 test "a repeat that isn't whole, or is too long, is refused with a reason" {
+  set_time_limit(2m)
   tab = open_with(patterned(den))
   field = each("Repeat along", "Repeat across")
-  enter(tab, field, `4.5"`)
+  enter(tab, field, each(`4.5"`, `4 1/2"`, "4½"))
   expect tab.texts(css(".field [role=alert]")) == [
     "A repeat has to be whole inches, since a rounded one would drift. Type a multiple of it, such as 9 for 4.5.",
   ]
