@@ -35,8 +35,10 @@ pub view LengthField(
         }
       }
       some(_) => @problem = "It can be from {job.length_text(least)} to {job.length_text(most)}."
-      none if if_not_whole is some(refusal) and typed.chars.any(char => char is '/' | '¼' | '½' | '¾') =>
-        @problem = wording.explain(refusal, units)
+      none
+        if if_not_whole is some(refusal)
+          and typed.chars.any(char => char is '/' | '¼' | '½' | '¾') =>
+            @problem = wording.explain(refusal, units)
       none => @problem = "Write it like {job.length_text(length)}."
     }
 
