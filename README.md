@@ -12,6 +12,13 @@ server, and the plan is kept in the browser.
     stet prove          # proves the claims
     stet release        # writes the site to site/dist
 
+## Open question
+
+**Should choosing a pile for one room turn the rooms that are joined to it?** An area can have a pile
+of its own, but SPEC.md says that pieces that meet at a seam always run the same way. Where the two
+clash, the seam's rule is kept and the change is refused. So a bedroom that has a doorway to a
+carpeted hall can't be turned by itself, and turning a bedroom with its closet takes several steps.
+
 ## Using it
 
 It opens on an example. **New** starts an empty plan, in feet or in meters. It also brings back any
@@ -33,6 +40,27 @@ panel, and so cancels an entry there.
 With only a keyboard, Tab selects things on the board and the arrows move them. Enter uses the tool
 in the middle of the view, or goes to the selection's measurements. Alt and the arrows move the end
 of a walkway.
+
+### An area's own pile
+
+The panel of a room, a closet or stairs has a **Pile** choice. It starts at **As the plan**, in new
+areas and in older plans, and is kept when the plan's pile changes or the area is moved or resized.
+
+- The area's pieces are cut for its pile, from the same roll as the rest. Their dashed seams, sizes
+  and pattern turn with it. So do the places that a seam snaps to, and the seam that a click adds.
+- **Floor that's joined has to run one way,** even where a seam is drawn between. Rooms and closets
+  are joined if they touch, or if doorways lead from one to the other. Opposite piles differ too.
+- Any change that would break that is refused with the names of two such areas, and the plan is
+  unchanged. That goes for an area's pile, the plan's pile, a new area or doorway, a move, a size and
+  a file. A whole drag is refused, if it's let go there.
+- To turn joined rooms, give each the same pile before joining them. Or set the plan's pile that way,
+  choose it for each of them, and set the plan's back.
+- Stairs aren't joined to anything, since carpet is tucked in round them. So a flight can have any
+  pile, and so can the floor at each end. The warning about a flight goes by the pile that it has.
+- A doorway has no choice. It runs as the rooms that it's joined to, or with none, as the plan.
+- The pile comparison keeps the areas' choices, so opposite piles may take different lengths. A pile
+  that would be refused says **No match** in place of a length.
+- The floor marks each piece's pile, and the cut list names any that isn't the plan's.
 
 ### Patterned carpet
 
@@ -69,9 +97,10 @@ These are refused with a reason, from a file too, and the plan is unchanged:
 
 ### Large plans
 
-A plan can have 2,000 pieces, with whichever pile makes the most. An edit, a file or a plan under New
-that would have more is refused with that reason, and the plan and its save are unchanged. So is a
-whole drag, if it's let go past the limit.
+A plan can have 2,000 pieces, with whichever pile makes the most, of those that the plan can take. The
+areas' own piles are kept in counting. An edit, a file or a plan under New that would have more is
+refused with that reason, and the plan and its save are unchanged. So is a whole drag, if it's let go
+past the limit.
 
 The slowest plans that we could draw within the limit take about ten seconds to open, or twenty with
 a pattern. A roll that
@@ -95,7 +124,8 @@ one side, and **neighbors aren't pushed aside**. Two areas touch when they share
 and a corner doesn't count.
 
 - A side can't be used if the area would then overlap another, or would touch a room, a closet or
-  stairs that it didn't touch before. Coming to touch a doorway is fine.
+  stairs that it didn't touch before. Coming to touch a doorway is fine, unless that would join
+  floor whose pile runs another way.
 - Of the sides that can be used, it takes one that leaves the area touching everything that it
   touched before. If both do, or neither does, it takes the east or the south side.
 - If neither can be used, the size is refused with the name of an area in the way, and the plan is
@@ -210,8 +240,7 @@ These are only tested, by cases worked out by hand and, for the first twelve, on
 
 ## What was decided
 
-- The whole plan has one pile, even rooms that don't touch. If that isn't down the stairs, the page
-  warns, and doesn't turn the steps.
+- If a flight's pile isn't down the stairs, the page warns, and doesn't turn the steps.
 - Each step is one piece, for its tread and the riser below, and the top step also takes the riser
   above. Carpet is tucked in round the steps, so those joins aren't counted as seams.
 - Thin walls force seams. A piece that would lie on both sides of a wall thinner than twice the trim
