@@ -23,7 +23,7 @@ test "four pieces of the example have to be cut to shape, and each names what it
 fn closet_in_a_notch() -> Plan {
   var plan =
     plan_of([room(0, 0, 120, 138), room(120, 0, 96, 60), room(300, 0, 60, 48, kind: :closet)])
-  plan.pile = :east
+  plan.set_pile(:east)
   plan
 }
 

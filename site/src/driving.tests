@@ -15,6 +15,11 @@ pub fn open_file(tab: BrowserTab, name: Str, plan: Plan) {
   tab.type(css("input[type=file]"), name)
 }
 
+pub fn open_text(tab: BrowserTab, text: Str) {
+  tab.add_file("plan.json", "application/json", text.bytes)
+  tab.type(css("input[type=file]"), "plan.json")
+}
+
 pub fn saved_plan(tab: BrowserTab) -> Plan { json.decode<Plan>(tab.stored(:local, "plan") else "") }
 
 // The path of each match, in the plan's own units.

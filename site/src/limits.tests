@@ -26,7 +26,7 @@ test "three wide flights open, but not on a narrower roll" {
 test "a file of four is refused, even if its own pile would make few pieces" {
   set_time_limit(2m)
   var plan = wide_flights(4)
-  plan.pile = each(:east, :south)
+  plan.set_pile(each(:east, :south))
   tab = open_with(den)
   open_file(tab, "four.json", plan)
   expect toasts(tab).contains(too_many) and saved_plan(tab) == den
@@ -65,7 +65,7 @@ fn full_plan() -> Plan {
   flight = room(0, 600, 2400, 120, kind: staircase(21, :south))
   row = [0, 46, 92].map(left => room(left, 800, 46, 138))
   var plan = plan_of(wide_flights(3).areas + [flight, room(400, 800, 138, 138)] + row)
-  plan.pile = :east
+  plan.set_pile(:east) catch _ { panic("no area has a pile of its own") }
   plan
 }
 
@@ -156,7 +156,7 @@ test "a plan that's over the limit is set aside when an older tab saves it, too"
 test "the pieces that a pattern makes count toward the limit" {
   set_time_limit(2m)
   var plan = wide_flights(3)
-  plan.pile = :east
+  plan.set_pile(:east)
   tab = open_with(plan)
   enter(tab, "Repeat across", "72")
   expect toasts(tab).contains(too_many) and saved_plan(tab) == plan

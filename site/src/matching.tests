@@ -2,7 +2,7 @@
 import json
 import test_tabs { BrowserTab, css, open_blank_tab, open_tab }
 import ./driving {
-  click_at, cut_list, drag, enter, open_with, order_length, paths, pull, saved_plan, toasts,
+  click_at, cut_list, drag, enter, open_text, open_with, order_length, paths, pull, saved_plan, toasts,
 }
 import ./rules/geometry { Direction }
 import ./rules/plan { Plan }
@@ -43,7 +43,7 @@ test "a pattern moves the fill strip along the roll, and a reload or a download 
 
 test "a bare repeat is centimeters in a metric plan, and can be up to 2 m" {
   var plan = Plan(:metric)
-  plan.pile = :east
+  plan.set_pile(:east)
   plan.add_area(room(0, 0, 600, 450))
   tab = open_with(plan)
   set_repeats(tab, "64", "0.5 m")
@@ -130,11 +130,6 @@ test "so is whatever would leave the roll too narrow for a repeat across" {
   tab.click("Stairs")
   drag(tab, (192, 0), (228, 120))
   expect toasts(tab).contains(`6' 10" wide.`) and saved_plan(tab) == narrow
-}
-
-fn open_text(tab: BrowserTab, text: Str) {
-  tab.add_file("plan.json", "application/json", text.bytes)
-  tab.type(css("input[type=file]"), "plan.json")
 }
 
 test "a file whose pattern breaks a rule is refused with that rule, in the file's own units" {
@@ -226,7 +221,7 @@ test "each piece on the floor has the pattern of the place that it's cut from, w
   set_time_limit(2m)
   var plan =
     patterned(plan_of([room(0, 0, 180, 240), room(180, 0, 40, 60)]), pattern: half_drop(48, 36))
-  plan.pile = each(Direction.all)
+  plan.set_pile(each(Direction.all))
   tab = open_with(plan)
   for motif in ["#floor-motif", "#roll-motif"] {
     expect ["width", "height"].map(size => tab.attribute(css(motif), size) else "") == ["48", "72"]

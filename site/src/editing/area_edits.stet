@@ -61,7 +61,8 @@ pub fn resized(plan: Plan, index: Size, sides: [Direction], by: Point) -> Rect {
 }
 
 pub fn reshape(edit plan: Plan, index: Size, rect: Rect) {
-  area = Area(plan.areas[index].name, plan.areas[index].kind, rect)
+  Area { name, kind, pile, .. } = plan.areas[index]
+  area = Area(name, kind, rect, pile: pile)
   plan.replace_area(index, area)
 }
 
@@ -181,6 +182,13 @@ fn reshape_within_walls(edit plan: Plan, index: Size, rect: Rect) {
 }
 
 pub fn set_flight(edit plan: Plan, index: Size, flight: Flight) {
-  area = Area(plan.areas[index].name, :stairs(flight), plan.areas[index].rect)
+  Area { name, rect, pile, .. } = plan.areas[index]
+  area = Area(name, :stairs(flight), rect, pile: pile)
+  plan.replace_area(index, area)
+}
+
+pub fn set_pile(edit plan: Plan, index: Size, pile: Direction?) {
+  Area { name, kind, rect, .. } = plan.areas[index]
+  area = Area(name, kind, rect, pile: pile)
   plan.replace_area(index, area)
 }

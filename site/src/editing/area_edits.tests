@@ -1,5 +1,5 @@
 import ../rules/parts { max_coordinate }
-import ../rules/sketches { Sketch, cell_size, plan_of, rect, room, staircase }
+import ../rules/sketches { Sketch, cell_size, plan_of, rect, room, staircase, turned }
 
 // Its right edge, at 127, is off the grid.
 const measured = plan_of([room(0, 0, 127, 120), room(300, 0, 61, 60)])
@@ -110,4 +110,19 @@ test "any typed size moves the side that keeps its neighbors, or names an area i
       expect plan.areas[index].rect == modeled(others, area.rect, side, growth)
     }
   }
+}
+
+test "an area keeps its pile when it's moved or resized, or its steps change" {
+  var plan = plan_of([room(0, 0, 36, 60, kind: staircase(6, :south))])
+  set_pile(edit plan, 0, :west)
+  reshape(edit plan, 0, rect(24, 0, 36, 60))
+  set_length(edit plan, 0, :east, 40)
+  set_flight(edit plan, 0, Flight { steps: 5, riser: 7, down: :north })
+  expect (plan.areas[0].rect, plan.areas[0].pile) == (rect(24, 0, 40, 60), some(:west))
+}
+
+test "a typed size doesn't bring a room to the doorway of one that runs another way" {
+  door = room(106, 0, 6, 30, kind: :doorway)
+  areas = [room(0, 0, 100, 100), door, turned(room(112, 0, 100, 100), :east)]
+  expect sized(areas, :east, 106) == rect(-6, 0, 106, 100)
 }

@@ -6,7 +6,7 @@ import ./sketches {
 test "a room takes its length along the pile, and the trim at each end" {
   var plan = plan_of([room(0, 0, 100, 130)])
   expect cut_up(plan).roll.length == 136
-  plan.pile = :east
+  plan.set_pile(:east)
   expect cut_up(plan).roll.length == 106
   expect cut_up(plan_of([])).roll.length == 0
 }
@@ -31,7 +31,7 @@ test "opposite piles take the same length" (sketch: Sketch, seed: u32) {
   plain = [sketch.plan(), rough_plan(seed)]
   for plan in plain + plain.map(it => with_any_pattern(it, seed)) {
     var opposite = copy plan
-    opposite.pile = plan.pile.opposite()
+    opposite.set_pile(plan.pile.opposite())
     expect cut_up(opposite).roll.length == cut_up(plan).roll.length
   }
 }
@@ -49,7 +49,7 @@ test "a fill strip starts whole repeats after the piece that it meets" {
 
 test "a metric room matches with its pile to the east" {
   var plan = Plan(:metric)
-  plan.pile = :east
+  plan.set_pile(:east)
   plan.add_area(room(0, 0, 600, 450))
   expect cut_up(patterned(plan, pattern: straight(64, 50))).roll.length == 1250
 }

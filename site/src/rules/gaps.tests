@@ -16,7 +16,7 @@ test "a wall that's thinner than twice the trim divides a piece, however the pil
 ) {
   seams = [4, 5, 6].map(wall => {
     var plan = plan_of(two_rooms(wall))
-    plan.pile = pile
+    plan.set_pile(pile)
     seam_lines(plan)
   })
 

@@ -302,7 +302,7 @@ test "the pattern carries on across each seam that has to match, and from nose t
 test "so it does in the example, with each pile" {
   set_time_limit(120s)
   var plan = patterned(examples.upstairs(), pattern: straight(18, 18))
-  plan.pile = each(Direction.all)
+  plan.set_pile(each(Direction.all))
   check_matches(plan)
 }
 

@@ -21,7 +21,13 @@ pub data Flight { steps: StepCount, riser: Riser, down: Direction }
 pub type Kind = room | closet | doorway | stairs(Flight)
 
 // A rectangle of floor. Areas that touch are open to each other, and a gap between them is a wall.
-pub data Area { name: Name, kind: Kind, rect: Rect } where flaw_in(kind, rect) is none
+pub data Area {
+  name: Name,
+  kind: Kind,
+  rect: Rect,
+  // With none, it runs as the plan does. A doorway runs as the floor that it's joined to.
+  pile: Direction? = none,
+} where flaw_in(kind, rect) is none and (kind != :doorway or pile is none)
 
 // A seam that the estimator has placed. It runs both ways from `at` until something stops it.
 pub data Pin { axis: Axis, at: Place }
@@ -53,6 +59,9 @@ pub type Refusal =
   | drop_without_repeats
   | odd_drop
   | roll_too_narrow(least_width: Int)
+  | piles_differ(name: Text, pile: Direction, other_name: Text, other_pile: Direction)
+  | doorway_with_pile
+  | unknown_pile(name: Text)
 
 pub const sheet = Rect {
   left: -max_coordinate,
@@ -73,9 +82,10 @@ fn flaw_in(kind: Kind, rect: Rect) -> Refusal? {
   none
 }
 
-pub fn Area.new(name: Name, kind: Kind, rect: Rect) -> Area {
+pub fn Area.new(name: Name, kind: Kind, rect: Rect, pile: Direction? = none) -> Area {
   if flaw_in(kind, rect) is some(flaw) { fail flaw }
-  Area { name, kind, rect }
+  if kind == :doorway and pile is not none { fail Refusal.doorway_with_pile }
+  Area { name, kind, rect, pile }
 }
 
 // It's 0 for anything but stairs.

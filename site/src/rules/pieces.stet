@@ -199,10 +199,10 @@ pub fn divide(plan: Plan) -> List<Region> {
 pub fn has_too_many_pieces(plan: Plan, most: Int = max_pieces) -> Bool {
   (whole, barriers) = (sheets(plan), barriers_in(plan))
 
-  // Opposite piles make the same pieces.
-  for pile in [Direction.south, :east] {
+  // Opposite piles make the same pieces. If the plan can't take this turn, it can't take any.
+  for pile in [plan.pile, plan.pile.turned_right()] {
     var turned = copy plan, count = 0
-    turned.pile = pile
+    turned.set_pile(pile) catch _ { continue }
     edges = roll_edges(turned, whole, barriers)
     for at, sheet in whole {
       count += fit_to_roll(turned, sheet, edges[at], barriers).size

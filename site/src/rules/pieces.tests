@@ -13,7 +13,7 @@ test "a room that fits the roll with its trim is one piece" {
 test "a wider room gets seams that run with the pile" {
   var plan = plan_of([room(0, 0, 277, 200)])
   expect outlines(plan) == [rect(0, 0, 138, 200), rect(138, 0, 138, 200), rect(276, 0, 1, 200)]
-  plan.pile = :west
+  plan.set_pile(:west)
   expect outlines(plan) == [rect(0, 0, 277, 138), rect(0, 138, 277, 62)]
 }
 
@@ -64,7 +64,7 @@ test "a plan has too many pieces just when some pile would make them" (sketch: S
   for plan in plain + plain.map(it => with_any_pattern(it, seed)) {
     counts = Direction.all.map(pile => {
       var turned = copy plan
-      turned.pile = pile
+      turned.set_pile(pile)
       divide(turned).size
     })
 

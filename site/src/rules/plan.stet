@@ -3,6 +3,7 @@ import json { Json }
 import ./geometry { Axis, Direction, Line, Point, Rect }
 import ./parts { Area, Pin, Refusal, Walkway }
 import ./pattern { Pattern, max_repeat }
+import ./piles { check_piles, clash_in }
 import ./runs
 import ./units { Units }
 
@@ -25,8 +26,8 @@ pub type Plan {
   pub readonly roll_width: RollWidth,
   // The allowance on every edge of every piece.
   pub readonly trim: Trim,
-  // There's one pile for the whole job, so no piece can have a direction of its own.
-  pub pile: Direction,
+  // This is for the areas that have no pile of their own.
+  pub readonly pile: Direction,
   pub readonly pattern: Pattern = Pattern {},
   pub matches_under_doors: Bool = true,
   pub readonly areas: List<Area>,
@@ -42,6 +43,8 @@ pub type Plan {
   // Wherever in the pattern a piece has to start, the roll has room for some of its floor.
   claim @pattern.across + 2 * @trim <= @roll_width
   claim every area in @areas { @pattern.across + 2 * @trim + area.riser() <= @roll_width }
+  // Floor that's joined runs one way.
+  claim clash_in(@areas, @pile) is none
 
 pub Plan is Json
 
@@ -64,6 +67,13 @@ pub fn Plan.area_at(self, point: Point) -> Size? { @areas.find_where(area => are
 // A seam needs floor on both of its sides.
 pub fn Plan.has_room_for(self, axis: Axis, at: Point) -> Bool {
   @has_floor(at) and @has_floor(at.minus(Point.on(axis, 0, 1)))
+}
+
+pub fn Plan.set_pile(edit self, pile: Direction) {
+  claim identical(self, if fails { old self } else { Plan { ..old self, pile } })
+
+  check_piles(@areas, pile)
+  @pile = pile
 }
 
 pub fn Plan.set_roll_width(edit self, roll_width: RollWidth) {
@@ -99,7 +109,8 @@ pub fn check_width(roll_width: RollWidth, pattern: Pattern, trim: Trim, areas: [
 pub fn Plan.add_area(edit self, area: Area) {
   spec is_clear = every other in old @areas { not other.rect.overlaps(area.rect) }
   spec fits_roll = old @pattern.across + 2 * old @trim + area.riser() <= old @roll_width
-  claim succeeds == (is_clear and fits_roll and old @areas.size < max_parts)
+  spec piles_agree = clash_in(old @areas + [area], old @pile) is none
+  claim succeeds == (is_clear and fits_roll and old @areas.size < max_parts and piles_agree)
   claim if fails { identical(self, old self) } else { @areas == old @areas + [area] }
 
   if @areas.size >= max_parts { fail Refusal.plan_full }
@@ -108,6 +119,7 @@ pub fn Plan.add_area(edit self, area: Area) {
   }
 
   check_width(@roll_width, @pattern, @trim, [area])
+  check_piles(@areas + [area], @pile)
   @areas.push(area)
 }
 
@@ -126,8 +138,11 @@ pub fn Plan.replace_area(edit self, index: Size, area: Area) {
   }
 
   check_width(@roll_width, @pattern, @trim, [area])
+  var areas = copy @areas
+  areas[index] = area
+  check_piles(areas, @pile)
   before = copy self
-  @areas[index] = area
+  @areas = areas
   @pins = @pins_kept_from(before, before.areas[index].rect, area.rect)
 }
 

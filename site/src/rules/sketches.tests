@@ -39,6 +39,8 @@ pub fn room(left: Int, top: Int, width: Int, height: Int, kind: Kind = :room) ->
   Area { name: "Room at {left},{top}", kind, rect: rect(left, top, width, height) }
 }
 
+pub fn turned(area: Area, pile: Direction) -> Area { Area { ..area, pile } }
+
 pub fn staircase(steps: Int, down: Direction) -> Kind { :stairs(Flight { steps, riser: 8, down }) }
 pub fn pin(axis: Axis, x: Int, y: Int) -> Pin { Pin { axis, at: Point { x, y } } }
 
@@ -66,7 +68,7 @@ pub fn plan_of(areas: [Area], pins: [Pin] = [], walkways: [Walkway] = []) -> Pla
 
 fn empty_plan(pile: Direction, trim: Trim, roll_width: RollWidth) -> Plan {
   var plan = Plan(:imperial)
-  plan.pile = pile
+  plan.set_pile(pile) catch _ { panic("an empty plan takes any pile") }
   plan.set_trim(trim) catch _ { panic("plain carpet takes any trim") }
   plan.set_roll_width(roll_width) catch _ { panic("plain carpet takes any roll") }
   plan

@@ -23,15 +23,18 @@ pub view CarpetPanel() {
         <button
           data-pile={pile.name}
           aria-pressed={job.plan.pile == pile}
-          on.click={job.change(plan => plan.pile = pile)}
+          on.click={job.change(plan => plan.set_pile(pile))}
         >
           <span>
             <Icon name={icons.chevrons_up} style.rotate="{Int(pile) * 90}deg"/>{pile.label}
           </span>
           <small>
-            {job.length_text(
-              if pile.axis == job.plan.pile.axis { job.estimate.length() } else { @turned_length }
-            )}
+            length = if pile.axis == job.plan.pile.axis {
+              some(job.estimate.length())
+            } else {
+              @turned_length
+            }
+            if length is some(found) { {job.length_text(found)} } else { "No match" }
           </small>
         </button>
       }
@@ -108,8 +111,8 @@ view RepeatField(label: Str, repeat: Repeat, on.set: Repeat) {
   />
 }
 
-fn length_if_turned(plan: Plan) -> Int {
+fn length_if_turned(plan: Plan) -> Int? {
   var turned = copy plan
-  turned.pile = if plan.pile.axis == :vertical { :east } else { :south }
+  turned.set_pile(if plan.pile.axis == :vertical { :east } else { :south }) catch _ { return none }
   cut_up(turned).roll.length
 }
