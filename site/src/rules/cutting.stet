@@ -10,7 +10,7 @@ import ./patches { Patch, Region, covers }
 import ./pattern { is_whole_repeats, likeness_carries }
 import ./pieces {
   Edge, barriers_in, can_be_cut_at, carpet_of, divide, fits_roll, is_one_part, keeps_to_one_step,
-  misses_no_riser, needed_for, sheets,
+  misses_no_riser, needed_for, pile_of, sheets,
 }
 import ./placing { is_in_whole_group }
 import ./plan { Plan }
@@ -49,8 +49,10 @@ pub proof fn is_cut_face_up(piece: Piece, floor: Rect, step: u8) {
 pub data Cutting { pieces: List<Piece>, roll: Roll }
 
 pub fn cut_up(plan: Plan) -> Cutting {
-  // The pile runs one way, so pieces that meet at a seam always match.
-  claim every piece in result.pieces { piece.pile == plan.pile }
+  // Unless an area has a pile of its own, every piece runs the plan's way.
+  claim if every area in plan.areas { area.pile is none } {
+    every piece in result.pieces { piece.pile == plan.pile }
+  }
 
   // Every patch of floor belongs to exactly one piece.
   claim every point: Point {
@@ -143,7 +145,7 @@ fn lay_out(plan: Plan, regions: [Region], groups: [Size], proposals: [Point]) ->
   claim result.roll.width == plan.roll_width and result.roll.shapes.size == regions.size
   claim result.pieces.map(piece => piece.region) == regions
   claim every at, piece in result.pieces {
-    piece.pile == plan.pile and is_cut_from(plan, piece, result.roll.shapes[at])
+    piece.pile == pile_of(plan, piece.region) and is_cut_from(plan, piece, result.roll.shapes[at])
   }
 
   claim every a in result.pieces {
@@ -155,7 +157,7 @@ fn lay_out(plan: Plan, regions: [Region], groups: [Size], proposals: [Point]) ->
     invariant roll.width == plan.roll_width and roll.shapes.size == index
     invariant pieces.map(piece => piece.region) == regions[..index]
     invariant every at, piece in pieces {
-      piece.pile == plan.pile and is_cut_from(plan, piece, roll.shapes[at])
+      piece.pile == pile_of(plan, piece.region) and is_cut_from(plan, piece, roll.shapes[at])
     }
 
     invariant every at, piece in pieces { has_origin_like(plan, piece, proposals[groups[at]]) }
@@ -166,8 +168,9 @@ fn lay_out(plan: Plan, regions: [Region], groups: [Size], proposals: [Point]) ->
       pattern: plan.pattern,
       like: proposals[groups[index]],
     )
-    shift = origin.minus(origin_of(plan, region).turned_east(plan.pile))
-    pieces.push(Piece { region, pile: plan.pile, shift })
+    pile = pile_of(plan, region)
+    shift = origin.minus(origin_of(plan, region).turned_east(pile))
+    pieces.push(Piece { region, pile, shift })
   }
 
   prove every i, a in pieces {
@@ -185,10 +188,14 @@ fn shape_for(plan: Plan, region: Region) -> Shape {
   claim result.rects.size == region.patches.size
   claim every at, patch in region.patches {
     result.rects[at]
-      == needed_for(plan, patch).moved(zero.minus(origin_of(plan, region))).turned_east(plan.pile)
+      == needed_for(plan, patch)
+        .moved(zero.minus(origin_of(plan, region)))
+        .turned_east(pile_of(plan, region))
   }
 
-  carpet_of(plan, region).moved(zero.minus(origin_of(plan, region))).turned_east(plan.pile)
+  carpet_of(plan, region)
+    .moved(zero.minus(origin_of(plan, region)))
+    .turned_east(pile_of(plan, region))
 }
 
 pub spec fn is_cut_from(plan: Plan, piece: Piece, shape: Shape) -> Bool {

@@ -1,6 +1,6 @@
 import ./sketches {
-  Sketch, half_drop, patterned, pin, plan_of, rect, room, rough_plan, staircase, straight,
-  with_any_pattern,
+  Sketch, half_drop, patterned, pin, plan_of, rect, room, rough_plan, staircase, straight, turned,
+  with_any_pattern, with_any_piles,
 }
 
 test "a room takes its length along the pile, and the trim at each end" {
@@ -88,4 +88,37 @@ test "the noses of a flight are whole repeats apart, the top one included" {
 test "a flight's pattern is placed so that its steps lie two abreast" {
   floor = [room(0, 0, 60, 102), room(0, 400, 40, 120, kind: staircase(12, :south))]
   expect cut_up(patterned(plan_of(floor), pattern: straight(24, 36))).roll.length == 216
+}
+
+fn piles(plan: Plan) -> List<Direction> { cut_up(plan).pieces.map(piece => piece.pile) }
+
+test "strips that run different ways on the floor can lie side by side on the roll" {
+  var plan = plan_of([room(0, 0, 132, 180), turned(room(200, 0, 180, 132), :south)])
+  plan.set_pile(:east)
+  expect piles(plan) == [:east, :east, :south, :south] and cut_up(plan).roll.length == 3 * 138
+}
+
+test "a doorway runs as the room that it leads from, or with none, as the plan" {
+  doors = [66, 60, 200].map(left => room(left, 0, 6, 30, kind: :doorway))
+  flight = turned(room(206, 0, 10, 30, kind: staircase(1, :west)), :west)
+  areas = doors + [turned(room(0, 0, 60, 60), :east), flight]
+  expect piles(plan_of(areas, pins: [pin(:vertical, 66, 9)])) == [:east, :east, :south, :west]
+}
+
+test "floor is divided for its own pile just as it would be if the whole plan ran that way" (
+  sketch: Sketch,
+  seed: u32,
+) {
+  set_time_limit(120s)
+  for start in [sketch.plan(), rough_plan(seed)].map(it => with_any_pattern(it, seed)) {
+    pieces = cut_up(with_any_piles(start, seed)).pieces
+    for pile in Direction.all {
+      var whole = copy start
+      whole.set_pile(pile)
+      floors = divide(whole).map(region => region.patches.map(patch => patch.rect))
+      for piece in pieces.filter(piece => piece.pile == pile) {
+        expect floors.has(piece.region.patches.map(patch => patch.rect))
+      }
+    }
+  }
 }

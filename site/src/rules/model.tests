@@ -10,7 +10,7 @@ import ./patches { Region }
 import ./pattern { Pattern }
 import ./pieces { sheets }
 import ./plan { Plan }
-import ./sketches { patterned, rough_plan, squares_of, straight, with_any_pattern }
+import ./sketches { patterned, rough_plan, squares_of, straight, with_any_pattern, with_any_piles }
 
 // An inch of line, which lies between two squares.
 data Stitch { axis: Axis, along: Int, at: Int }
@@ -133,6 +133,10 @@ fn count_parts(owners: Map<Point, Size>, cuts: Set<Stitch>) -> Int {
   count
 }
 
+fn turned_plan(seed: u32) -> Plan {
+  with_any_piles(with_any_pattern(rough_plan(seed), seed), seed)
+}
+
 fn regions_of(estimate: Estimate) -> List<Region> {
   estimate.cutting.pieces.map(piece => piece.region)
 }
@@ -147,7 +151,7 @@ test "the floor falls into the sheets that its seams and steps leave, and no mor
 
 test "each piece is in one part, and a seam is shown just where two pieces meet" (seed: u32) {
   set_time_limit(120s)
-  plan = each(rough_plan(seed), with_any_pattern(rough_plan(seed), seed))
+  plan = each(rough_plan(seed), with_any_pattern(rough_plan(seed), seed), turned_plan(seed))
   estimate = Estimate.of(plan)
   (owners, tucks, cuts) = (owners_in(regions_of(estimate)), tucks_in(plan), cuts_in(plan))
   expect count_parts(owners, cuts) == estimate.cutting.pieces.size
@@ -189,7 +193,7 @@ test "each cut is just large enough for its floor, risers and trim, and the orde
   seed: u32,
 ) {
   set_time_limit(120s)
-  plan = each(rough_plan(seed), with_any_pattern(rough_plan(seed), seed))
+  plan = each(rough_plan(seed), with_any_pattern(rough_plan(seed), seed), turned_plan(seed))
   estimate = Estimate.of(plan)
   var end = 0
   for index, piece in estimate.cutting.pieces {
@@ -246,6 +250,31 @@ fn cut_from(piece: Piece, square: Point) -> Point {
   Point { x: cut.left, y: cut.top }
 }
 
+// The way on the floor that a step along the roll goes, once the piece is laid.
+fn laid_pile(piece: Piece, square: Point) -> Direction? {
+  Direction.all.first_where(way => {
+    cut_from(piece, next_to(square, way)) == next_to(cut_from(piece, square), :east)
+  })
+}
+
+test "each square lies with its area's pile, and the pile never changes at a seam" (seed: u32) {
+  set_time_limit(120s)
+  plan = turned_plan(seed)
+  pieces = cut_up(plan).pieces
+  (owners, tucks) = (owners_in(pieces.map(piece => piece.region)), tucks_in(plan))
+  for area in plan.areas {
+    for square in squares_of(area.rect) {
+      piece = pieces[owners[square]]
+      expect laid_pile(piece, square) == piece.pile
+      expect area.kind == :doorway or piece.pile == (area.pile else plan.pile)
+      for stitch in stitches_round(square) {
+        other = owners.get(stitch.before()) else continue
+        expect tucks.has(stitch) or pieces[other].pile == piece.pile
+      }
+    }
+  }
+}
+
 // The drawn seams that needn't match. Each is walked as it lies among the cuts before it.
 fn excused_in(plan: Plan) -> Set<Stitch> {
   if plan.matches_under_doors { return Set() }
@@ -296,7 +325,7 @@ test "the pattern carries on across each seam that has to match, and from nose t
   seed: u32,
 ) {
   set_time_limit(120s)
-  check_matches(with_any_pattern(rough_plan(seed), seed))
+  check_matches(each(with_any_pattern(rough_plan(seed), seed), turned_plan(seed)))
 }
 
 test "so it does in the example, with each pile" {

@@ -1,12 +1,13 @@
 // Floor is divided by splitting rectangles and sorting them into regions. Neither step can lose a
 // point or double one, however the lines fall.
-import ./geometry { Axis, Line, Point, Rect, Span, bounds }
+import ./geometry { Axis, Direction, Line, Point, Rect, Span, bounds }
 import ./parts { sheet }
 
 part proofs/patches
 
-// A rectangle of floor, within the plan's area at this position.
-pub data Patch { rect: Rect, area: Size }
+// A rectangle of floor, within the plan's area at this position. With no pile of its own, it runs
+// as the plan does.
+pub data Patch { rect: Rect, area: Size, own_pile: Direction? }
   where rect.left < rect.right and rect.top < rect.bottom and sheet.holds(rect)
 
 // Patches that make one sheet of carpet.
@@ -41,7 +42,9 @@ pub spec fn floor_in(regions: [Region]) -> Int {
 
 pub spec fn are_parts_of(parts: [Patch], wholes: [Patch]) -> Bool {
   every part in parts {
-    any whole in wholes { part.area == whole.area and whole.rect.holds(part.rect) }
+    any whole in wholes {
+      part.area == whole.area and part.own_pile == whole.own_pile and whole.rect.holds(part.rect)
+    }
   }
 }
 

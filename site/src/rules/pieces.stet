@@ -8,6 +8,7 @@ import ./patches {
 }
 import ./parts { Area, max_coordinate, max_riser }
 import ./pattern { past_repeat }
+import ./piles { own_piles }
 import ./placing { is_in_whole_group, roll_edges }
 import ./plan { Plan }
 import ./roll { Shape }
@@ -18,6 +19,11 @@ part proofs/pieces
 
 // The page takes no plan with more, since it would be too slow to open.
 pub const max_pieces = 2000
+
+// All of a region's floor is joined, so any patch of it tells which way it runs.
+pub fn pile_of(plan: Plan, region: Region) -> Direction {
+  region.patches[0].own_pile else plan.pile
+}
 
 // The carpet that a patch needs: itself, any riser, and the allowance all round.
 pub spec fn needed_for(plan: Plan, patch: Patch) -> Rect {
@@ -70,7 +76,7 @@ pub fn roll_end(plan: Plan, edge: Edge, from: Edge) -> Int {
 pub spec fn least_width(plan: Plan) -> Int { plan.roll_width - max(plan.pattern.across - 1, 0) }
 
 spec fn is_no_wider_than(plan: Plan, piece: Region, width: Int) -> Bool {
-  axis = plan.pile.axis
+  axis = pile_of(plan, piece).axis
   every a in piece.patches {
     every b in piece.patches {
       needed_for(plan, b).across(axis).to - needed_for(plan, a).across(axis).from <= width
@@ -86,7 +92,7 @@ pub fn reach_of(plan: Plan, piece: Region) -> Span {
     < result.to
     <= max_coordinate + max_riser + plan.trim
 
-  carpet_of(plan, piece).bounds.across(plan.pile.axis)
+  carpet_of(plan, piece).bounds.across(pile_of(plan, piece).axis)
 }
 
 // Whether the piece fits in what the pattern leaves it of the roll's width.
@@ -106,10 +112,11 @@ pub spec fn can_be_cut_at(plan: Plan, region: Region, edge: Edge) -> Bool {
   can_be_cut(plan, region) and fits_at(plan, region, edge)
 }
 
-// The patch is in its own area, and no barrier passes through it.
+// The patch is in its own area and has that area's pile, and no barrier passes through it.
 pub spec fn is_in_place(plan: Plan, patch: Patch, barriers: [Line]) -> Bool {
   patch.area < plan.areas.size
     and plan.areas[patch.area].rect.holds(patch.rect)
+    and patch.own_pile == own_piles(plan.areas)[patch.area]
     and every barrier in barriers { not passes_through(barrier, patch) }
 }
 
@@ -252,13 +259,14 @@ fn whole_areas(plan: Plan) -> List<Patch> {
   claim every point: Point { layers(result, point) == Int(plan.has_floor(point)) }
   claim every patch in result { is_in_place(plan, patch, []) }
 
+  piles = own_piles(plan.areas)
   var patches = List<Patch>()
   for index, area in plan.areas {
     invariant every point: Point {
       layers(patches, point) == Int(plan.areas[..index].any(done => done.rect.has(point)))
     }
 
-    patches.push(Patch { rect: area.rect, area: index })
+    patches.push(Patch { rect: area.rect, area: index, own_pile: piles[index] })
   }
 
   patches
@@ -391,10 +399,10 @@ spec fn divides(line: Line, region: Region) -> Bool {
 // Where the roll's width runs out, in a region that's too wide for it.
 fn forced_seam(plan: Plan, region: Region, edge: Edge) -> Line {
   proved require every patch in region.patches { patch.area < plan.areas.size }
-  proved require region.bounds().across(plan.pile.axis).length() > 1
-  claim divides(result, region) and result.axis == plan.pile.axis
+  proved require region.bounds().across(pile_of(plan, region).axis).length() > 1
+  claim divides(result, region) and result.axis == pile_of(plan, region).axis
 
-  (axis, floor) = (plan.pile.axis, region.bounds())
+  (axis, floor) = (pile_of(plan, region).axis, region.bounds())
   full_width = roll_end(plan, edge, reach_of(plan, region).from) - plan.trim
 
   // If only a riser is over the edge, some of its tread has to go with it.

@@ -1,7 +1,9 @@
 import ./groups { groups_of }
 import ./parts { Area }
 import ./seams { find_seams }
-import ./sketches { Sketch, pin, plan_of, rect, room, rough_plan, staircase, with_any_pattern }
+import ./sketches {
+  Sketch, pin, plan_of, rect, room, rough_plan, staircase, with_any_pattern, with_any_piles,
+}
 
 fn outlines(plan: Plan) -> List<Rect> { divide(plan).map(piece => piece.bounds()) }
 
@@ -61,10 +63,11 @@ test "the pieces add up to the floor, and each fits the roll" (sketch: Sketch) {
 
 test "a plan has too many pieces just when some pile would make them" (sketch: Sketch, seed: u32) {
   plain = [sketch.plan(), rough_plan(seed)]
-  for plan in plain + plain.map(it => with_any_pattern(it, seed)) {
-    counts = Direction.all.map(pile => {
+  unturned = plain + plain.map(it => with_any_pattern(it, seed))
+  for plan in unturned + unturned.map(it => with_any_piles(it, seed)) {
+    counts = Direction.all.filter_map(pile => {
       var turned = copy plan
-      turned.set_pile(pile)
+      turned.set_pile(pile) catch _ { return none }
       divide(turned).size
     })
 

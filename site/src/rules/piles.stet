@@ -25,6 +25,10 @@ pub fn leaders_of(areas: [Area]) -> List<Size> {
   leaders
 }
 
+pub fn own_piles(areas: [Area]) -> List<Direction?> {
+  leaders_of(areas).map(leader => areas[leader].pile)
+}
+
 // Names two areas that are joined and would run different ways, if the plan had this pile.
 pub fn clash_in(areas: [Area], pile: Direction) -> Refusal? {
   leaders = leaders_of(areas)

@@ -1,7 +1,7 @@
 import json
 import random
 import ./plan { Plan }
-import ./sketches { pin, plan_of, rect, room, rough_plan, staircase, turned }
+import ./sketches { pin, plan_of, room, rough_plan, staircase, turned, walk_from }
 
 const den = room(0, 0, 100, 100)
 const door = room(100, 20, 6, 30, kind: :doorway)
@@ -60,21 +60,6 @@ test "a plan reads back with its piles, unless joined ones differ or a doorway h
   ] {
     expect json.try_decode<Plan>(saved.replace(good, bad)) is none
   }
-}
-
-// The areas that can be walked to from this one, without using stairs.
-fn walk_from(start: Area, areas: [Area]) -> List<Area> {
-  var reached: List<Area> = [start]
-  for _ in areas {
-    reached += areas.filter(area => {
-      not reached.has(area) and area.flight() is none and reached.any(near => {
-        near.flight() is none
-          and Direction.all.any(side => near.rect.stretched(side, 1).overlaps(area.rect))
-      })
-    })
-  }
-
-  reached
 }
 
 test "piles clash just when you can walk between two rooms that run different ways" (seed: u32) {

@@ -5,7 +5,7 @@ import ./groups { groups_of, origin_of }
 import ./parts { max_coordinate }
 import ./patches { Region, are_joined }
 import ./pattern { Repeat, past_repeat }
-import ./pieces { Edge, can_be_cut_at, fits_at, reach_of, roll_end }
+import ./pieces { Edge, can_be_cut_at, fits_at, pile_of, reach_of, roll_end }
 import ./plan { Plan }
 
 // How far the roll's west or north edge is from a group's origin, give or take whole repeats.
@@ -160,7 +160,7 @@ fn members_of(group: Size, sheets: [Region], groups: [Size]) -> List<Region> {
 fn edge_for(plan: Plan, region: Region, placing: Placing) -> Edge {
   require region.patches[0].area < plan.areas.size
 
-  origin_of(plan, region).across(plan.pile.axis) + placing
+  origin_of(plan, region).across(pile_of(plan, region).axis) + placing
 }
 
 // There's a tally for each placing. Dividing a large floor for every one would stall the page, so
@@ -192,8 +192,9 @@ fn forecasts_for(plan: Plan, region: Region, barriers: [Line]) -> List<Forecast>
   proved require every patch in region.patches { patch.area < plan.areas.size }
   claim result.size == plan.pattern.across
 
-  spans = region.patches.map(patch => patch.rect.across(plan.pile.axis))
-  (floor, carpet) = (region.bounds().across(plan.pile.axis), reach_of(plan, region))
+  axis = pile_of(plan, region).axis
+  spans = region.patches.map(patch => patch.rect.across(axis))
+  (floor, carpet) = (region.bounds().across(axis), reach_of(plan, region))
   links = links_in(region, barriers)
   var forecasts = List<Forecast>()
   for placing in 0..plan.pattern.across {

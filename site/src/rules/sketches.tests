@@ -188,6 +188,42 @@ fn near_a_mark(edit dice: random.Rng, marks: [Int]) -> Int {
   marks[dice.below(marks.size)] + [0, 0, 1, 3][dice.below(4)]
 }
 
+// The areas that can be walked to from this one, without using stairs.
+pub fn walk_from(start: Area, areas: [Area]) -> List<Area> {
+  var reached: List<Area> = [start]
+  for _ in areas {
+    reached += areas.filter(area => {
+      not reached.has(area) and area.flight() is none and reached.any(near => {
+        near.flight() is none
+          and Direction.all.any(side => near.rect.stretched(side, 1).overlaps(area.rect))
+      })
+    })
+  }
+
+  reached
+}
+
+// Gives some of a generated plan's areas piles of their own. Joined rooms can only be turned
+// together, so each takes the plan's pile of the moment, and that changes when it can.
+pub fn with_any_piles(take plan: Plan, seed: u32) -> Plan {
+  var dice = random.new(seed +% 3)
+  for _ in 0..min(plan.areas.size, 6) {
+    floor = walk_from(plan.areas[dice.below(plan.areas.size)], plan.areas)
+    for index in 0..plan.areas.size {
+      area = copy plan.areas[index]
+      if not floor.has(area) or area.kind == :doorway or area.pile is not none { continue }
+      if dice.below(20) == 0 { continue }
+      plan.replace_area(index, turned(area, plan.pile)) catch _ {
+        panic("it already runs that way")
+      }
+    }
+
+    plan.set_pile(Direction.all[dice.below(4)]) catch _ { continue }
+  }
+
+  plan
+}
+
 // Gives a generated plan a pattern, which is now and then as wide as its roll allows.
 pub fn with_any_pattern(take plan: Plan, seed: u32) -> Plan {
   var dice = random.new(seed +% 1)

@@ -40,7 +40,9 @@ proof fn is_wider_than_one(plan: Plan, region: Region, barriers: [Line]) {
   require is_one_part(plan, region, barriers)
     and not is_no_wider_than(plan, region, least_width(plan))
   require every area in plan.areas { is_fenced(area, barriers) }
-  claim region.bounds().across(plan.pile.axis).length() > 1
+
+  spec axis = pile_of(plan, region).axis
+  claim region.bounds().across(axis).length() > 1
 
   prove every a in region.patches {
     every b in region.patches { a.area == b.area or plan.areas[a.area].flight() is none }
@@ -50,10 +52,8 @@ proof fn is_wider_than_one(plan: Plan, region: Region, barriers: [Line]) {
 
   prove every a in region.patches {
     every b in region.patches {
-      if a.rect.across(plan.pile.axis) == b.rect.across(plan.pile.axis)
-          and a.rect.across(plan.pile.axis).length() == 1 {
-        needed_for(plan, a).across(plan.pile.axis).to
-            - needed_for(plan, b).across(plan.pile.axis).from
+      if a.rect.across(axis) == b.rect.across(axis) and a.rect.across(axis).length() == 1 {
+        needed_for(plan, a).across(axis).to - needed_for(plan, b).across(axis).from
           <= least_width(plan)
       }
     }
