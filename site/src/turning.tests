@@ -1,9 +1,12 @@
 // Areas that have a pile of their own.
 import json
-import test_tabs { css }
-import ./driving { open_text, open_with, saved_plan, toasts }
+import test_tabs { BrowserTab, css, open_blank_tab, open_tab }
+import ./driving {
+  areas, click_at, cut_list, drag, enter, open_text, open_with, order_length, paths, point, pull,
+  saved_plan, tap_at, toasts,
+}
 import ./rules/plan { Plan }
-import ./rules/sketches { pin, plan_of, room, turned }
+import ./rules/sketches { patterned, pin, plan_of, room, staircase, turned, wide_flights }
 
 with test_tabs
 
@@ -11,6 +14,225 @@ const den = room(0, 0, 100, 100)
 const door = room(100, 20, 6, 30, kind: :doorway)
 const study = room(106, 0, 100, 100)
 const under_door = pin(:vertical, 103, 30)
+
+const bedrooms = plan_of([room(0, 0, 132, 180), room(200, 0, 180, 132)])
+
+fn choose_pile(tab: BrowserTab, area: Str, choice: Str) {
+  tab.focus(area)
+  tab.type("Pile", choice)
+}
+
+fn dashed_seams(tab: BrowserTab) -> List<Text> { paths(tab, ".seam.forced") }
+fn comparison(tab: BrowserTab) -> List<Text> { tab.texts(css(".piles small")) }
+
+fn column(tab: BrowserTab, number: Int) -> List<Text> {
+  tab.texts(css(".cut-list tbody td:nth-child({number})"))
+}
+
+fn sizes(tab: BrowserTab) -> List<Text> {
+  lengths = column(tab, 4)
+  List.filled_by(lengths.size, row => "{column(tab, 3)[row]} by {lengths[row]}")
+}
+
+test "turning one bedroom takes away its dashed seam, and saves carpet" {
+  tab = open_with(bedrooms)
+  expect (order_length(tab), dashed_seams(tab)) == (`38' 6"`, ["M338 0L338 132"])
+  choose_pile(tab, "Room at 200,0", "East")
+  expect (order_length(tab), dashed_seams(tab)) == ("31'", [])
+  expect sizes(tab) == [`11' 6" by 15' 6"`, `11' 6" by 15' 6"`]
+  expect comparison(tab) == ["31'", "31'", `38' 6"`, `38' 6"`]
+}
+
+test "the choice is undone, saved, downloaded and moved with the plan, and can be taken back" {
+  set_time_limit(2m)
+  tab = open_with(bedrooms)
+  choose_pile(tab, "Room at 200,0", "East")
+  tab.click("Undo")
+  expect order_length(tab) == `38' 6"` and tab.is_disabled("Undo")
+  tab.click("Redo")
+  expect order_length(tab) == "31'"
+  tab.reload()
+  expect order_length(tab) == "31'"
+
+  tab.click("Download")
+  other = open_tab("/", browser: "laptop")
+  open_text(other, tab.downloads()[0].text())
+  expect order_length(other) == "31'"
+
+  drag(tab, (290, 60), (314, 60))
+  expect (areas(tab)[1], order_length(tab)) == ("M222 0H402V132H222Z", "31'")
+  expect tab.value("Pile") == "east"
+  tab.type("Pile", "As the plan")
+  expect order_length(tab) == `38' 6"`
+}
+
+test "an area keeps its pile when the plan's changes, and shares the roll with the rest" {
+  tab = open_with(bedrooms)
+  choose_pile(tab, "Room at 200,0", "South")
+  expect order_length(tab) == `38' 6"`
+  tab.click(css("[data-pile=east]"))
+  expect dashed_seams(tab) == ["M0 138L132 138", "M338 0L338 132"] and order_length(tab) == `34' 6"`
+  expect column(tab, 3) == ["12'", "4'", "12'", "4'"] and column(tab, 5)[1] == column(tab, 5)[3]
+}
+
+test "a flight that turns a corner can have its pile run down it" {
+  flights = [
+    room(0, 36, 36, 60, kind: staircase(6, :south)),
+    room(36, 0, 60, 36, kind: staircase(6, :west)),
+  ]
+  tab = open_with(plan_of([room(0, 0, 36, 36)] + flights))
+  before = sizes(tab)
+  expect tab.count(css(".warnings li")) == 1 and tab.has_text(css(".warnings"), "“Room at 36,0”")
+  expect before.size == 13 and before[12] == `2' 8" by 3' 6"`
+  expect before[7..12].all(size => size == `2' by 3' 6"`)
+
+  choose_pile(tab, "Room at 36,0", "West")
+  expect tab.count(css(".warnings")) == 0
+  after = sizes(tab)
+  expect after[..7] == before[..7] and after[12] == `3' 6" by 2' 8"`
+  expect after[7..12].all(size => size == `3' 6" by 2'`)
+
+  choose_pile(tab, "Room at 0,36", "North")
+  expect tab.count(css(".warnings li")) == 1 and tab.has_text(css(".warnings"), "“Room at 0,36”")
+}
+
+test "the pattern turns with the room" {
+  tab = open_with(patterned(plan_of([room(0, 0, 240, 180)])))
+  expect order_length(tab) == `31' 6"`
+  choose_pile(tab, "Room at 0,0", "East")
+  expect (dashed_seams(tab), column(tab, 5)) == (["M0 138L240 138"], [`0"`, "24'"])
+  expect order_length(tab) == `44' 6"` and comparison(tab) == List.filled(4, `44' 6"`)
+}
+
+// Two L shapes only nest one inside the other if one of them is turned round.
+test "with a choice kept, opposite piles can take different lengths" {
+  set_time_limit(2m)
+  kept = [room(0, 0, 138, 40), room(0, 40, 60, 100)].map(area => turned(area, :south))
+  tab = open_with(plan_of([room(200, 0, 138, 40), room(200, 40, 60, 100)] + kept))
+  compared = comparison(tab)
+  expect compared[..2] == ["16'", `24' 4"`]
+  for at, pile in ["north", "south", "west", "east"] {
+    tab.click(css("[data-pile={pile}]"))
+    expect order_length(tab) == compared[at] and comparison(tab) == compared
+  }
+}
+
+test "older plans and new areas are as the plan, and a doorway has no choice" {
+  set_time_limit(2m)
+  expect order_length(open_tab("/")) == "84'"
+  tab = open_blank_tab()
+  tab.store(
+    :local,
+    "plan",
+    [
+      `{"units":"imperial","roll_width":144,"trim":3,"pile":"west","pins":[],"walkways":[],"areas":[`,
+      `{"name":"Den","kind":"room","rect":{"left":0,"top":0,"right":180,"bottom":240}},`,
+      `{"name":"Way out","kind":"doorway","rect":{"left":0,"top":240,"right":30,"bottom":246}}]}`,
+    ].join(""),
+  )
+  tab.visit("/")
+  tab.focus("Den")
+  expect tab.texts(css(".inspector option:checked")) == ["As the plan"]
+  expect tab.texts(css(".inspector option")) == ["As the plan", "North", "South", "East", "West"]
+  tab.type("Pile", "East")
+  tab.focus("Way out")
+  expect tab.is_visible("Name") and tab.count(css(".inspector select")) == 0
+  tab.click("Closet")
+  click_at(tab, 240, 60)
+  expect tab.texts(css(".inspector option:checked")) == ["As the plan"]
+}
+
+test "the choice can be made with only a keyboard" {
+  tab = open_with(bedrooms)
+  tab.press_in("Room at 200,0", "enter")
+  for _ in 0..3 { tab.press("tab") }
+  expect tab.is_focused("Pile")
+  for _ in 0..3 { tab.press("down") }
+  expect (tab.value("Pile"), order_length(tab)) == ("east", "31'") and tab.is_focused("Pile")
+
+  // This is also the Walkway tool's key.
+  tab.press("w")
+  expect tab.value("Pile") == "west"
+}
+
+test "or with only a finger" {
+  tab = open_blank_tab()
+  tab.add_touch_screen()
+  tab.resize(390, 800)
+  tab.store(:local, "plan", json.encode(bedrooms))
+  tab.visit("/")
+  tap_at(tab, 260, 100)
+  tab.tap("Pile")
+  tab.type("Pile", "East")
+  expect order_length(tab) == "31'" and not tab.overflows_horizontally(css("html"))
+}
+
+const clash = "Joined floor has to run one way, so that the pile matches at every seam."
+
+test "a room that's joined to another can't be turned by itself" {
+  suite = plan_of([den, door, study], pins: [under_door])
+  tab = open_with(suite)
+  choose_pile(tab, "Room at 0,0", "North")
+  expect toasts(tab).contains("{clash} “Room at 0,0” would run north, and “Room at 106,0” south.")
+  expect saved_plan(tab) == suite and tab.is_disabled("Undo")
+  expect tab.texts(css(".inspector option:checked")) == ["As the plan"]
+}
+
+test "the plan's pile waits until all of the joined rooms have their own" {
+  suite = plan_of([turned(den, :south), door, study], pins: [under_door])
+  tab = open_with(suite)
+  expect comparison(tab) == ["No match", `17' 8"`, "No match", "No match"]
+  tab.click(css("[data-pile=east]"))
+  expect toasts(tab).contains(clash) and saved_plan(tab) == suite
+  choose_pile(tab, "Room at 106,0", "South")
+  tab.click(css("[data-pile=east]"))
+  expect tab.is_visible("Pile runs east") and comparison(tab) == List.filled(4, `17' 8"`)
+}
+
+type Joining = doorway | move | side_drag | arrow | drawing
+
+fn Joining.attempt(self, tab: BrowserTab) {
+  match self {
+    :doorway => {
+      tab.click("Doorway")
+      click_at(tab, 103, 50)
+    }
+    :move => {
+      pull(tab, (150, 50), (150, 80))
+      point(tab, 144, 80)
+      tab.pointer_up()
+    }
+    :side_drag => {
+      tab.focus("Room at 0,0")
+      drag(tab, (100, 50), (106, 50))
+    }
+    :arrow => tab.press_in("Room at 0,0", "shift+right")
+    :drawing => {
+      tab.click("Closet")
+      pull(tab, (-18, 0), (-6, 60))
+      point(tab, 0, 60)
+      tab.pointer_up()
+    }
+  }
+}
+
+test "whatever would join floor that runs two ways is refused, and changes nothing" {
+  set_time_limit(2m)
+  apart = plan_of([turned(den, :east), study])
+  tab = open_with(apart)
+  each(Joining.all).attempt(tab)
+  expect toasts(tab).contains(clash) and saved_plan(tab) == apart and tab.is_disabled("Undo")
+}
+
+test "a choice that would pass the limit on pieces is refused too" {
+  set_time_limit(2m)
+  var start = plan_of(wide_flights(3).areas + [turned(wide_flights(4).areas[3], :east)])
+  start.set_pile(:east)
+  tab = open_with(start)
+  choose_pile(tab, "Room at 0,600", each("As the plan", "North"))
+  expect toasts(tab).contains("over 2,000 pieces") and saved_plan(tab) == start
+  expect tab.value("Pile") == "east"
+}
 
 test "a file whose piles break a rule is refused with the reason" {
   set_time_limit(2m)

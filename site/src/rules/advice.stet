@@ -15,7 +15,7 @@ pub type Advice =
 pub fn advise(plan: Plan, estimate: Estimate) -> List<Advice> {
   var advice = List<Advice>()
   for index, area in plan.areas {
-    if area.flight() is some(flight) and flight.down != plan.pile {
+    if area.flight() is some(flight) and flight.down != (area.pile else plan.pile) {
       advice.push(:stairs_against_pile(index, flight.down))
     }
 

@@ -153,7 +153,9 @@ fn finish(gesture: Gesture, is_tap: Bool) {
   }
 
   // A room can stop short of its neighbor, but there's nothing to see where the pieces run out.
-  if blocked is some(found) and (edited is none or found.refusal == :too_many_pieces) {
+  // Nor should it be left with a wall where it was meant to join another.
+  if blocked is some(found)
+      and (edited is none or found.refusal is :too_many_pieces | :piles_differ(_, _, _, _)) {
     return job.refuse(found.refusal)
   }
 

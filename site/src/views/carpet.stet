@@ -9,9 +9,8 @@ import ../state/job
 import ./length_field { LengthField }
 
 pub view CarpetPanel() {
-  // Opposite piles take the same length, so there's only one other figure to work out. It waits for
-  // the end of a drag.
-  live turned_length = length_if_turned(job.saved_plan)
+  // These wait for the end of a drag.
+  live turned_lengths = lengths_if_turned(job.saved_plan)
 
   <section class="panel">
     <header>
@@ -29,11 +28,7 @@ pub view CarpetPanel() {
             <Icon name={icons.chevrons_up} style.rotate="{Int(pile) * 90}deg"/>{pile.label}
           </span>
           <small>
-            length = if pile.axis == job.plan.pile.axis {
-              some(job.estimate.length())
-            } else {
-              @turned_length
-            }
+            length = @turned_lengths.get(pile) else some(job.estimate.length())
             if length is some(found) { {job.length_text(found)} } else { "No match" }
           </small>
         </button>
@@ -111,8 +106,21 @@ view RepeatField(label: Str, repeat: Repeat, on.set: Repeat) {
   />
 }
 
-fn length_if_turned(plan: Plan) -> Int? {
-  var turned = copy plan
-  turned.set_pile(if plan.pile.axis == :vertical { :east } else { :south }) catch _ { return none }
-  cut_up(turned).roll.length
+// It leaves out any pile that's sure to take the present length. Opposite piles take the same, so
+// there's only one figure to work out, unless some area stays as it is while the rest turn round.
+fn lengths_if_turned(plan: Plan) -> Map<Direction, Int?> {
+  if plan.areas.any(area => area.pile is not none) {
+    others = Direction.all.filter(pile => pile != plan.pile)
+    return Map.of(others, pile => (pile, length_with(plan, pile)))
+  }
+
+  across: Direction = if plan.pile.axis == :vertical { :east } else { :south }
+  length = length_with(plan, across)
+  Map.of([across, across.opposite()], pile => (pile, length))
+}
+
+// It's none if the plan can't take this pile.
+fn length_with(take plan: Plan, pile: Direction) -> Int? {
+  plan.set_pile(pile) catch _ { return none }
+  cut_up(plan).roll.length
 }

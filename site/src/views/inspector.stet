@@ -60,7 +60,25 @@ view AreaPanel(index: Size) {
         on.set={job.change(plan => area_edits.set_flight(edit plan, index, value))}
       />
     }
+    if area.kind != :doorway {
+      <PileField
+        pile={area.pile}
+        on.set={job.change(plan => area_edits.set_pile(edit plan, index, value))}
+      />
+    }
   </Panel>
+}
+
+view PileField(pile: Direction?, on.set: Direction?) {
+  <label>
+    "Pile"
+    <select value={pile} on.change={on.set(value)}>
+      <option value="">"As the plan"</option>
+      for direction in [Direction.north, :south, :east, :west] {
+        <option value={direction.name}>{direction.label}</option>
+      }
+    </select>
+  </label>
 }
 
 view FlightFields(flight: Flight, on.set: Flight) {
