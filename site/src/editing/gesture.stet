@@ -47,7 +47,7 @@ pub fn Gesture.tap(self) -> Edit {
     :part(_) | :sides(_, _) | :joint(_, _) => {}
     :new_area(stencil) => area_edits.stamp(edit plan, stencil, @from)
     :new_doorway | :new_walkway => return @drag(@from)
-    :new_seam => seam_edits.add_seam(edit plan, @base.pile.axis, @from)
+    :new_seam => seam_edits.add_seam(edit plan, @base.pile_at(@from).axis, @from)
   }
 
   Edit { part: @subject(plan), plan }

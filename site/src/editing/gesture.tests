@@ -1,6 +1,6 @@
 import ../rules/estimate { Estimate }
 import ../rules/parts { max_coordinate }
-import ../rules/sketches { Sketch }
+import ../rules/sketches { Sketch, plan_of, room, turned, with_any_piles }
 
 type Near = Int where -20 <= it <= 540
 
@@ -53,8 +53,10 @@ fn count_like(part: Part, plan: Plan) -> (Size, Size) {
 test "any gesture is refused, or selects a real part and leaves every seam on the floor" (
   sketch: Sketch,
   strokes: List<Stroke>,
+  seed: u32?,
 ) {
   var plan = sketch.plan()
+  if seed is some(found) { plan = with_any_piles(plan, found) }
   for stroke in strokes[..min(strokes.size, 20)] {
     edited = stroke.make(plan, stroke.grip(plan) else continue) catch _ { continue }
     (index, count) = count_like(edited.part else panic("a gesture always selects"), edited.plan)
@@ -64,4 +66,12 @@ test "any gesture is refused, or selects a real part and leaves every seam on th
   }
 
   expect Estimate.of(plan).floor_area() == plan.areas.sum(area => area.rect.area())
+}
+
+test "a tap adds a seam along the pile of the floor that it's on" {
+  door = room(90, 0, 12, 30, kind: :doorway)
+  base = plan_of([turned(room(0, 0, 90, 90), :west), door, room(200, 0, 90, 90)])
+  taps = [30, 96, 230].map(x => Gesture { base, grip: :new_seam, from: Point { x, y: 15 } })
+  expect taps.map(gesture => gesture.tap().plan.pins[0].axis)
+    == [:horizontal, :horizontal, :vertical]
 }

@@ -2,7 +2,7 @@
 import ../rules/geometry { Axis, Line, Point, Span }
 import ../rules/parts { Area, Pin, Refusal }
 import ../rules/patches { covers }
-import ../rules/pieces { barriers_in, divide, sheets }
+import ../rules/pieces { barriers_in, divide, pile_of, sheets }
 import ../rules/placing { full_widths }
 import ../rules/plan { Plan }
 import ../rules/runs
@@ -25,7 +25,7 @@ pub fn natural_places(plan: Plan, index: Size) -> List<Int> {
   sheet = whole[held]
   corners =
     sheet.patches.map(patch => patch.rect.across(pin.axis)).flat_map(span => [span.from, span.to])
-  if pin.axis != plan.pile.axis { return corners }
+  if pin.axis != pile_of(plan, sheet).axis { return corners }
   if plan.pattern.across > 0 {
     return full_widths(without, whole, held, barriers_in(without)) + corners
   }

@@ -1,7 +1,7 @@
 import ../rules/gaps { narrow_gap }
 import ../rules/plan { max_parts }
 import ../rules/sketches {
-  Sketch, patterned, pin, plan_of, room, rough_plan, straight, with_any_pattern,
+  Sketch, patterned, pin, plan_of, room, rough_plan, straight, turned, with_any_pattern,
 }
 
 const two_rooms =
@@ -90,6 +90,14 @@ test "a seam snaps to the width that the pattern leaves it, from either side" {
 
 test "a seam that's alone in its group still snaps to a full width from either wall" {
   expect [100, 137, 45].map(x => snapped(patterned(two_rooms), 0, x)) == [99, 139, 43]
+}
+
+test "in a turned room, it's a seam along that room's pile that snaps to a full width" {
+  pins = [pin(:vertical, 90, 9), pin(:horizontal, 9, 90)]
+  plain = plan_of([turned(room(1, 1, 180, 180), :east)], pins: pins)
+  plan = each(plain, patterned(plain, pattern: straight(48, 1)))
+  expect natural_places(plan, 0).all(x => x is 1 | 90 | 181)
+  expect natural_places(plan, 1).has(139) and natural_places(plan, 1).has(43)
 }
 
 test "a seam can snap back to the dashed one that it was pinned on" (sketch: Sketch, seed: u32) {

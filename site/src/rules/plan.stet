@@ -3,7 +3,7 @@ import json { Json }
 import ./geometry { Axis, Direction, Line, Point, Rect }
 import ./parts { Area, Pin, Refusal, Walkway }
 import ./pattern { Pattern, max_repeat }
-import ./piles { check_piles, clash_in }
+import ./piles { check_piles, clash_in, own_piles }
 import ./runs
 import ./units { Units }
 
@@ -63,6 +63,12 @@ pub fn Plan.new(units: Units) -> Plan {
 
 pub fn Plan.has_floor(self, point: Point) -> Bool { @areas.any(area => area.rect.has(point)) }
 pub fn Plan.area_at(self, point: Point) -> Size? { @areas.find_where(area => area.rect.has(point)) }
+
+// Off the floor, it's the plan's.
+pub fn Plan.pile_at(self, point: Point) -> Direction {
+  index = @area_at(point) else return @pile
+  own_piles(@areas)[index] else @pile
+}
 
 // A seam needs floor on both of its sides.
 pub fn Plan.has_room_for(self, axis: Axis, at: Point) -> Bool {
