@@ -5,6 +5,7 @@ import ./driving {
   areas, click_at, cut_list, drag, enter, open_text, open_with, order_length, paths, point, pull,
   saved_plan, tap_at, toasts,
 }
+import ./rules/geometry { Direction }
 import ./rules/plan { Plan }
 import ./rules/sketches { patterned, pin, plan_of, room, staircase, turned, wide_flights }
 
@@ -96,6 +97,38 @@ test "a flight that turns a corner can have its pile run down it" {
   expect tab.count(css(".warnings li")) == 1 and tab.has_text(css(".warnings"), "“Room at 0,36”")
 }
 
+// The way that the marks on this piece of the floor point.
+fn marked_pile(tab: BrowserTab, piece: Str) -> Direction? {
+  fill = try tab.attribute(css("[data-piece={piece}] .pile"), "fill")
+  turn = try tab.attribute(css(fill.replace("url(", "").replace(")", "")), "patternTransform")
+  Direction.all.first_where(pile => turn.ends_with("rotate({90 * Int(pile)})"))
+}
+
+test "the floor marks each piece's pile, and the list names any other than the plan's, on paper too" {
+  set_time_limit(2m)
+  steps = [0, 60].map(left => room(left, 200, 36, 10, kind: staircase(1, :west)))
+  rooms = [bedrooms.areas[0], turned(bedrooms.areas[1], :east)]
+  tab = open_with(plan_of(rooms + [turned(steps[0], :north), turned(steps[1], :south)]))
+  tab.set_printing(each(false, true))
+  expect ["A", "B", "C1", "D1"].map(piece => marked_pile(tab, piece))
+    == [some(:south), some(:east), some(:north), some(:south)]
+  expect column(tab, 2) == [
+    "Room at 0,0",
+    "Room at 200,0 Pile runs east",
+    "Room at 0,200, step 1 Pile runs north",
+    "Room at 60,200, step 1",
+  ]
+  expect tab.is_visible("Pile runs east") and tab.is_visible("on 2 of 4 pieces")
+}
+
+test "the page says that the pile is on every piece just when it is" {
+  tab = open_with(bedrooms)
+  choose_pile(tab, "Room at 200,0", "East")
+  expect tab.is_visible("on 1 of 2 pieces") and not tab.screen().contains("every piece")
+  tab.click(css("[data-pile=east]"))
+  expect tab.is_visible("on every piece") and tab.count(css(".own-pile")) == 0
+}
+
 test "the pattern turns with the room" {
   tab = open_with(patterned(plan_of([room(0, 0, 240, 180)])))
   expect order_length(tab) == `31' 6"`
@@ -167,7 +200,7 @@ test "or with only a finger" {
   expect order_length(tab) == "31'" and not tab.overflows_horizontally(css("html"))
 }
 
-const clash = "Joined floor has to run one way, so that the pile matches at every seam."
+const clash = "Joined floor needs one pile, so that seams match."
 
 test "a room that's joined to another can't be turned by itself" {
   suite = plan_of([den, door, study], pins: [under_door])

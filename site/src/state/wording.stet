@@ -26,7 +26,7 @@ pub fn explain(refusal: Refusal, units: Units) -> Text {
     :odd_drop =>
       "A half drop needs an even repeat along, so that half of it is whole {units.small_name()}."
     :roll_too_narrow(least) => "A repeat across, twice the trim and the tallest riser would need a roll that's {units.length_text(least)} wide."
-    :piles_differ(name, pile, other_name, other_pile) => "Joined floor has to run one way, so that the pile matches at every seam. “{name}” would run {pile.name}, and “{other_name}” {other_pile.name}."
+    :piles_differ(name, pile, other_name, other_pile) => "Joined floor needs one pile, so that seams match. “{name}” would run {pile.name}, and “{other_name}” {other_pile.name}."
     :doorway_with_pile => "A doorway can't have a pile of its own."
     :unknown_pile(name) => "The pile of “{name}” has to be north, south, east or west."
   }

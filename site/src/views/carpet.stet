@@ -15,7 +15,7 @@ pub view CarpetPanel() {
   <section class="panel">
     <header>
       <h2>"Pile runs {job.plan.pile.name}"</h2>
-      <p class="muted">"on every piece"</p>
+      <p class="muted">{pile_reach()}</p>
     </header>
     <div class="piles screen-only" role="group" aria-label="Pile direction">
       for pile in [Direction.north, :south, :west, :east] {
@@ -53,6 +53,13 @@ pub view CarpetPanel() {
     </div>
     <PatternFields/>
   </section>
+}
+
+fn pile_reach() -> Text {
+  pieces = job.estimate.cutting.pieces
+  count = pieces.count(piece => piece.pile == job.plan.pile)
+  if count == pieces.size { return "on every piece" }
+  "on {count.with_commas()} of {pieces.size.with_noun("piece", "pieces")}"
 }
 
 view PatternFields() {

@@ -14,6 +14,7 @@
 .cut-list :global(:is(th, td):first-child) { width: 1% }
 .cut-list :global(td:nth-child(2)) { white-space: normal }
 
+.own-pile { font-weight: 700 }
 .to-shape { white-space: normal }
 .to-shape p + p { font-size: 12px }
 .corner { white-space: nowrap }

@@ -9,10 +9,12 @@ import ./shapes { color_of }
 // The list is always on one page, since a printout has no way to turn to the next.
 const rows_a_page = 0xffff_ffff
 
-// `spared` names the pieces that cutting out this one's rectangle would ruin.
+// `spared` names the pieces that cutting out this one's rectangle would ruin. `own_pile` is empty
+// if it runs the plan's way.
 data Cut {
   piece: Int,
   place: Text,
+  own_pile: Text,
   width: Int,
   length: Int,
   start: Int,
@@ -25,6 +27,7 @@ Cut is fields.Fields
 
 fn cut_for(piece: Size) -> Cut {
   (cut, labels) = (job.estimate.cut(piece), job.estimate.labels)
+  pile = job.estimate.cutting.pieces[piece].pile
   source = if job.estimate.leftover_of(piece) is some(host) {
     "Leftover of {labels[host].name}"
   } else {
@@ -34,6 +37,7 @@ fn cut_for(piece: Size) -> Cut {
   Cut {
     piece,
     place: labels[piece].place,
+    own_pile: if pile == job.plan.pile { "" } else { pile.name },
     width: cut.height(),
     length: cut.width(),
     start: cut.left,
@@ -107,7 +111,10 @@ view CutCell(cut: Cut, field: Text) {
 
   match field {
     "piece" => <span class="swatch carpet-{color_of(label)}">{label.name}</span>
-    "place" => "{cut.place}"
+    "place" => {
+      "{cut.place}"
+      if not cut.own_pile.is_empty() { <p class="own-pile">"Pile runs {cut.own_pile}"</p> }
+    }
     "width" => "{job.length_text(cut.width)}"
     "length" => "{job.length_text(cut.length)}"
     "start" => "{job.length_text(cut.start)}"

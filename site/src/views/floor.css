@@ -4,6 +4,9 @@
 .carpet { fill: var(--carpet); transition: fill 120ms }
 .lit .carpet { fill: oklch(from var(--carpet) calc(l + 0.04) calc(c * 1.4) h) }
 
+/* A pile that isn't the plan's is easy to miss, so its marks are darker. */
+.turned :global(.pile-mark) { stroke-opacity: 0.6 }
+
 .tucks {
   fill: none;
   stroke: var(--ink);

@@ -33,6 +33,11 @@ pub view Walls() {
 
 pub view Carpet() {
   <PilePattern id="floor-pile" pile={job.plan.pile} pixel={camera.pixel}/>
+  <g class="turned">
+    for pile in Direction.all {
+      <PilePattern id="turned-{Int(pile)}" pile={pile} pixel={camera.pixel}/>
+    }
+  </g>
 
   is_patterned = not job.plan.pattern.is_plain()
 
@@ -48,7 +53,11 @@ pub view Carpet() {
       data-piece={label.name}
     >
       <path class="carpet" d={outline}/>
-      if not label.is_step { <path fill="url(#floor-pile)" d={outline}/> }
+      if piece.pile == job.plan.pile {
+        <path class="pile" fill="url(#floor-pile)" d={outline}/>
+      } else {
+        <path class="pile" fill="url(#turned-{Int(piece.pile)})" d={outline}/>
+      }
       if is_patterned { <PiecePattern piece={piece}/> }
     </g>
   }

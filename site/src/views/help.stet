@@ -9,7 +9,7 @@ pub view Help(on.close) {
       <div>
         <p>
           "Carpet has a pile, which is the lean of its fibers. A piece that's turned catches the light "
-          "differently, so every piece here runs the same way, even when turning one would save carpet."
+          "differently, so pieces that meet at a seam always run the same way, even when turning one would save carpet."
         </p>
         <ol>
           <li>
@@ -29,6 +29,11 @@ pub view Help(on.close) {
             "Try the pile the other way, or put cross seams in a narrow strip, so that its parts fit into leftovers."
           </li>
         </ol>
+        <p class="muted">
+          "A room, a closet or stairs can have a pile of its own, in its panel. Rooms that touch or share a doorway have to run one way. "
+          "To turn them together, set the plan's pile that way, choose it for each of them, and set the plan's back. "
+          "They can go back to “As the plan” while the plan runs their way."
+        </p>
         <p class="muted">
           "For patterned carpet, type its repeats. The length then allows for matching it across the seams, and from step to step. "
           "If a repeat isn't whole, type a multiple. Enter a multiple of a half drop as a straight match, with an even multiple across."
