@@ -2,7 +2,8 @@
 import json
 import test_tabs { BrowserTab, css, open_blank_tab, open_tab }
 import ./driving {
-  click_at, cut_list, drag, enter, open_text, open_with, order_length, paths, pull, saved_plan, toasts,
+  click_at, cut_list, drag, enter, open_text, open_with, order_length, paths, pull, saved_plan,
+  toasts,
 }
 import ./rules/geometry { Direction }
 import ./rules/plan { Plan }

@@ -138,6 +138,7 @@ pub fn set_length(edit plan: Plan, index: Size, side: Direction, length: Int) {
   }
 
   claim plan.areas.size == before.size and plan.areas[index].kind == was.kind
+  claim plan.areas[index].pile == was.pile
   claim every i, area in before { i == index or plan.areas[i] == area }
 
   // No wall goes: rooms, closets and stairs that are open to each other were so already.

@@ -2,8 +2,8 @@
 import ./gaps { has_room_past_edges }
 import ./geometry { Direction, Point, Rect, Span, zero }
 import ./groups {
-  are_tied, flight_ties, groups_of, has_one_origin, keeps_ties, meet_at_a_match, origin_in,
-  origin_of, seam_ties,
+  are_tied, flight_ties, groups_of, has_one_origin, has_one_pile, keeps_ties, meet_at_a_match,
+  meet_at_a_seam, seam_keeps_the_pile, origin_in, origin_of, seam_ties,
 }
 import ./nesting { Ties }
 import ./patches { Patch, Region, covers }
@@ -49,6 +49,16 @@ pub proof fn is_cut_face_up(piece: Piece, floor: Rect, step: u8) {
 pub data Cutting { pieces: List<Piece>, roll: Roll }
 
 pub fn cut_up(plan: Plan) -> Cutting {
+  // Pieces that meet at a seam always have their pile running the same way.
+  claim every a in result.pieces {
+    every b in result.pieces {
+      if meet_at_a_seam(plan, a.region, b.region) { a.pile == b.pile }
+    }
+  }
+
+  // Each room, closet and flight gets the pile that was chosen for it, or else the plan's.
+  claim every piece in result.pieces { runs_as_chosen(plan, piece) }
+
   // Unless an area has a pile of its own, every piece runs the plan's way.
   claim if every area in plan.areas { area.pile is none } {
     every piece in result.pieces { piece.pile == plan.pile }
@@ -148,6 +158,11 @@ fn lay_out(plan: Plan, regions: [Region], groups: [Size], proposals: [Point]) ->
     piece.pile == pile_of(plan, piece.region) and is_cut_from(plan, piece, result.roll.shapes[at])
   }
 
+  claim every piece in result.pieces { runs_as_chosen(plan, piece) }
+  claim if every area in plan.areas { area.pile is none } {
+    every piece in result.pieces { piece.pile == plan.pile }
+  }
+
   claim every a in result.pieces {
     every b in result.pieces { are_matched(plan, a, b) }
   }
@@ -179,6 +194,10 @@ fn lay_out(plan: Plan, regions: [Region], groups: [Size], proposals: [Point]) ->
     ties_are_kept(plan, a, proposals[groups[i]], b, proposals[groups[j]])
   }
 
+  prove every piece in pieces { runs_as_chosen(plan, piece) } by {
+    has_one_pile(plan, piece.region)
+  }
+
   Cutting { pieces, roll }
 }
 
@@ -201,6 +220,18 @@ fn shape_for(plan: Plan, region: Region) -> Shape {
 pub spec fn is_cut_from(plan: Plan, piece: Piece, shape: Shape) -> Bool {
   shape.rects.size == piece.region.patches.size and every at, patch in piece.region.patches {
     shape.rects[at] == piece.on_roll(needed_for(plan, patch))
+  }
+}
+
+spec fn runs_as_chosen(plan: Plan, piece: Piece) -> Bool {
+  opaque
+
+  every patch in piece.region.patches {
+    every area in plan.areas {
+      if area.kind != :doorway and area.rect.overlaps(patch.rect) {
+        piece.pile == (area.pile else plan.pile)
+      }
+    }
   }
 }
 

@@ -1,9 +1,10 @@
 // Pieces whose patterns have to agree form a group. They're tied by a seam, or by being in one
 // flight.
-import ./geometry { Axis, Line, Point, Rect, zero }
+import ./geometry { Axis, Direction, Line, Point, Rect, zero }
 import ./parts { max_coordinate }
 import ./patches { Patch, Region, are_open, is_all_or_none, is_closed, opens_onto }
-import ./pieces { barriers_in, flights_are_apart, is_in_place, is_one_part }
+import ./pieces { barriers_in, flights_are_apart, is_in_place, is_one_part, pile_of }
+import ./piles { are_joined }
 import ./plan { Plan }
 import ./runs
 import ./seams { Stitch, is_on }
@@ -26,6 +27,20 @@ pub spec fn is_excused(plan: Plan, stitch: Stitch) -> Bool {
     or (not plan.matches_under_doors and any run in runs.pinned_runs(plan) {
       is_on(run, stitch) and runs.is_in_doorway(plan, run)
     })
+}
+
+// They meet, and not just where carpet is tucked in at a step. A seam under a door counts.
+pub spec fn meet_at_a_seam(plan: Plan, a: Region, b: Region) -> Bool {
+  opaque
+
+  any before in a.patches {
+    any after in b.patches {
+      any stitch: Stitch {
+        lie_across(before, after, stitch)
+          and every tuck in runs.tucks_in(plan) { not is_on(tuck, stitch) }
+      }
+    }
+  }
 }
 
 pub spec fn meet_at_a_match(plan: Plan, a: Region, b: Region) -> Bool {

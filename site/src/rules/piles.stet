@@ -3,21 +3,58 @@
 import ./geometry { Direction }
 import ./parts { Area, Refusal }
 
+part proofs/piles
+
 // Carpet is tucked in round stairs, so they have no seam with what they touch.
 pub fn are_joined(a: Area, b: Area) -> Bool {
   a.flight() is none and b.flight() is none and a.rect.touches(b.rect)
 }
 
+// With each area running as listed, all but the doorways run as was chosen, and no join shows.
+pub spec fn is_a_lay(areas: [Area], pile: Direction, ways: [Direction]) -> Bool {
+  match_at_joins(areas, ways)
+    and every at, area in areas { area.kind == :doorway or ways[at] == (area.pile else pile) }
+}
+
+spec fn match_at_joins(areas: [Area], ways: [Direction]) -> Bool {
+  ways.size == areas.size and every i, a in areas {
+    every j, b in areas {
+      if are_joined(a, b) { ways[i] == ways[j] }
+    }
+  }
+}
+
 // For each area, the one whose choice of pile it goes by. That's itself, unless it's a doorway that
 // leads to an area with a pile of its own, perhaps through other doorways.
 pub fn leaders_of(areas: [Area]) -> List<Size> {
+  claim result.size == areas.size and every at in 0..areas.size { is_led(areas, result, at) }
+  claim every at, leader in result { areas[leader].pile is none or has_spread(areas, result, at) }
+  claim never panics
+  claim terminates
+
   var leaders = List.filled_by(areas.size, at => Size(at))
-  var waiting = leaders.filter(at => areas[at].pile is not none)
-  while waiting.pop() is some(from) {
+  var left = copy leaders
+  while left.find_where(at => areas[leaders[at]].pile is not none) is some(found) {
+    invariant leaders.size == areas.size and every i in 0..areas.size { is_led(areas, leaders, i) }
+    invariant every i in left { i < areas.size }
+    invariant every i in 0..areas.size { left.has(i) or has_spread(areas, leaders, i) }
+    decreases left.size
+
+    from = left.remove(found)
     for at, area in areas {
+      invariant leaders.size == areas.size
+        and every i in 0..areas.size { is_led(areas, leaders, i) }
+      invariant areas[leaders[from]].pile is not none
+      invariant every i in 0..areas.size {
+        i == from or left.has(i) or has_spread(areas, leaders, i)
+      }
+
+      invariant every i in 0..at {
+        if areas[i].kind == :doorway and are_joined(areas[from], areas[i]) { leaders[i] != i }
+      }
+
       if area.kind == :doorway and leaders[at] == at and are_joined(areas[from], area) {
         leaders[at] = leaders[from]
-        waiting.push(at)
       }
     }
   }
@@ -26,19 +63,46 @@ pub fn leaders_of(areas: [Area]) -> List<Size> {
 }
 
 pub fn own_piles(areas: [Area]) -> List<Direction?> {
+  claim result.size == areas.size
+  claim every at, area in areas { area.kind == :doorway or result[at] == area.pile }
+  claim every own in result {
+    any area in areas { area.pile == own }
+  }
+
   leaders_of(areas).map(leader => areas[leader].pile)
 }
 
 // Names two areas that are joined and would run different ways, if the plan had this pile.
 pub fn clash_in(areas: [Area], pile: Direction) -> Refusal? {
+  claim if result is none {
+    is_a_lay(areas, pile, own_piles(areas).map(own => own else pile))
+  }
+
+  // Nothing is refused that could be laid, whichever way its doorways ran.
+  claim every ways: List<Direction> {
+    if is_a_lay(areas, pile, ways) { result is none }
+  }
+
   leaders = leaders_of(areas)
   for at, area in areas {
+    invariant every i in 0..at {
+      every j in 0..areas.size { is_followed(areas, pile, leaders, i, j) }
+    }
+
     own = areas[leaders[at]].pile else continue
     for other, leader in leaders {
+      invariant every j in 0..other { is_followed(areas, pile, leaders, at, j) }
+
       theirs = areas[leader].pile else pile
       if theirs != own and are_joined(area, areas[other]) {
         return :piles_differ(areas[leaders[at]].name, own, areas[leader].name, theirs)
       }
+    }
+  }
+
+  prove every i in 0..areas.size {
+    every j in 0..areas.size {
+      are_joined(areas[i], areas[j]) == are_joined(areas[j], areas[i])
     }
   }
 

@@ -3,7 +3,7 @@ import json { Json }
 import ./geometry { Axis, Direction, Line, Point, Rect }
 import ./parts { Area, Pin, Refusal, Walkway }
 import ./pattern { Pattern, max_repeat }
-import ./piles { check_piles, clash_in, own_piles }
+import ./piles { check_piles, clash_in, own_piles, removal_makes_no_clash }
 import ./runs
 import ./units { Units }
 
@@ -76,6 +76,7 @@ pub fn Plan.has_room_for(self, axis: Axis, at: Point) -> Bool {
 }
 
 pub fn Plan.set_pile(edit self, pile: Direction) {
+  claim succeeds == (clash_in(old @areas, pile) is none)
   claim identical(self, if fails { old self } else { Plan { ..old self, pile } })
 
   check_piles(@areas, pile)
@@ -115,8 +116,8 @@ pub fn check_width(roll_width: RollWidth, pattern: Pattern, trim: Trim, areas: [
 pub fn Plan.add_area(edit self, area: Area) {
   spec is_clear = every other in old @areas { not other.rect.overlaps(area.rect) }
   spec fits_roll = old @pattern.across + 2 * old @trim + area.riser() <= old @roll_width
-  spec piles_agree = clash_in(old @areas + [area], old @pile) is none
-  claim succeeds == (is_clear and fits_roll and old @areas.size < max_parts and piles_agree)
+  spec has_room = is_clear and fits_roll and old @areas.size < max_parts
+  claim succeeds == (has_room and clash_in(old @areas + [area], old @pile) is none)
   claim if fails { identical(self, old self) } else { @areas == old @areas + [area] }
 
   if @areas.size >= max_parts { fail Refusal.plan_full }
@@ -227,6 +228,7 @@ pub fn Plan.remove(edit self, part: Part) {
     :area(index) => {
       before = copy self
       @areas.remove(index)
+      proof removal_makes_no_clash(before.areas, @pile, index)
       @pins = @pins_kept_from(before, before.areas[index].rect, none)
     }
     :pin(index) => @pins.remove(index)

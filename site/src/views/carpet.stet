@@ -127,7 +127,8 @@ fn lengths_if_turned(plan: Plan) -> Map<Direction, Int?> {
 }
 
 // It's none if the plan can't take this pile.
-fn length_with(take plan: Plan, pile: Direction) -> Int? {
-  plan.set_pile(pile) catch _ { return none }
-  cut_up(plan).roll.length
+fn length_with(plan: Plan, pile: Direction) -> Int? {
+  var turned = copy plan
+  turned.set_pile(pile) catch _ { return none }
+  cut_up(turned).roll.length
 }

@@ -41,13 +41,14 @@ spec fn have_like_origins(plan: Plan, a: Piece, b: Piece) -> Bool {
 
 spec fn are_matched(plan: Plan, a: Piece, b: Piece) -> Bool {
   have_like_noses(plan, a, b)
+    and (if meet_at_a_seam(plan, a.region, b.region) { a.pile == b.pile })
     and if meet_at_a_match(plan, a.region, b.region) { continues_the_pattern(plan, a, b) }
 }
 
 proof fn ties_are_kept(plan: Plan, a: Piece, near: Point, b: Piece, far: Point) {
   require is_one_part(plan, a.region, barriers_in(plan))
     and is_one_part(plan, b.region, barriers_in(plan))
-    and a.pile == b.pile
+  require a.pile == pile_of(plan, a.region) and b.pile == pile_of(plan, b.region)
   require has_origin_like(plan, a, near) and has_origin_like(plan, b, far)
   require if are_tied(plan, a.region, b.region) and are_tied(plan, b.region, a.region) {
     plan.pattern.is_plain() or near == far
@@ -66,6 +67,7 @@ proof fn ties_are_kept(plan: Plan, a: Piece, near: Point, b: Piece, far: Point) 
     )
   }
 
+  seam_keeps_the_pile(plan, a.region, b.region)
   if meet_at_a_match(plan, a.region, b.region) { seam_ties(plan, a.region, b.region) }
   noses_are_origins(plan, a, b)
 }
@@ -73,7 +75,7 @@ proof fn ties_are_kept(plan: Plan, a: Piece, near: Point, b: Piece, far: Point) 
 proof fn noses_are_origins(plan: Plan, a: Piece, b: Piece) {
   require is_one_part(plan, a.region, barriers_in(plan))
     and is_one_part(plan, b.region, barriers_in(plan))
-  require a.pile == b.pile
+  require a.pile == pile_of(plan, a.region) and b.pile == pile_of(plan, b.region)
   require if are_tied(plan, a.region, b.region) and are_tied(plan, b.region, a.region) {
     have_like_origins(plan, a, b)
   }
@@ -82,6 +84,8 @@ proof fn noses_are_origins(plan: Plan, a: Piece, b: Piece) {
 
   has_one_origin(plan, a.region)
   has_one_origin(plan, b.region)
+  has_one_pile(plan, a.region)
+  has_one_pile(plan, b.region)
   prove every one in a.region.patches {
     every other in b.region.patches {
       if one.area == other.area
