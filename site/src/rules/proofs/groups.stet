@@ -36,6 +36,8 @@ proof fn open_patches_agree(plan: Plan, before: Patch, after: Patch, axis: Axis)
   if opens_onto(before.rect, after.rect, axis, barriers_in(plan)) {
     along = max(before.rect.along(axis).from, after.rect.along(axis).from)
     stitch = Stitch { axis, at: after.rect.across(axis).from, along }
+
+    // Each half of the claim holds across any one stitch of the opening.
     neighbors_share_an_origin(plan, before, after, stitch)
     neighbors_share_a_pile(plan, before, after, stitch)
   }
@@ -103,7 +105,6 @@ proof fn neighbors_share_a_pile(plan: Plan, before: Patch, after: Patch, stitch:
   claim pile_on(plan, before) == pile_on(plan, after)
 
   neighbors_share_an_origin(plan, before, after, stitch)
-  prove before.area == after.area or are_joined(plan.areas[before.area], plan.areas[after.area])
 }
 
 pub proof fn has_one_pile(plan: Plan, piece: Region) {
