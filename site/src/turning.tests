@@ -287,3 +287,14 @@ test "a file whose piles break a rule is refused with the reason" {
   open_text(tab, file.replace(good, bad))
   expect toasts(tab).contains(reason) and saved_plan(tab) == Plan(:metric)
 }
+
+test "a file of thousands of turned rooms is refused for its size" {
+  set_time_limit(2m)
+  rooms = List.filled_by(8000, at => turned(room(at % 100 * 4, at / 100 * 4, 4, 4), :east))
+  tab = open_with(bedrooms)
+  open_text(
+    tab,
+    json.encode(Plan(:imperial)).replace(`"areas":[]`, `"areas":` + json.encode(rooms)),
+  )
+  expect toasts(tab).contains("A plan can have 100 each of areas") and saved_plan(tab) == bedrooms
+}

@@ -5,7 +5,7 @@ import ../rules/geometry { Direction, Rect }
 import ../rules/parts { Area, Kind, Name, Refusal }
 import ../rules/pattern { Pattern, Repeat, max_repeat }
 import ../rules/piles { check_piles }
-import ../rules/plan { RollWidth, Trim, check_width }
+import ../rules/plan { RollWidth, Trim, check_width, max_parts }
 import ../rules/units { Units }
 
 pub data FiledCarpet {
@@ -28,6 +28,9 @@ pub fn FiledCarpet.check(self) {
   pattern = Pattern(@repeat(@pattern.along), @repeat(@pattern.across), @pattern.is_half_drop)
   areas = @areas.map(filed => filed.area())
   check_width(@roll_width, pattern, @trim, areas)
+
+  // Comparing each area with every other would stall on a file of thousands.
+  if areas.size > max_parts { fail Refusal.plan_full }
   check_piles(areas, @pile)
 }
 
