@@ -1,7 +1,7 @@
 # Carpet Seam Planner
 
 Draw a floor, drag the seams, and see how much carpet comes off the roll when the pile has to run
-one way. The page works out each piece with its trim, fits small pieces into the leftovers of large
+one way across each seam. The page works out each piece with its trim, fits small pieces into the leftovers of large
 ones, and gives a roll diagram, a cut list, the length to order and the seams that get walked on.
 
 It's written in Stet, whose pages are experimental, and has only been tried in Chromium. There's no
@@ -54,13 +54,16 @@ areas and in older plans, and is kept when the plan's pile changes or the area i
   unchanged. That goes for an area's pile, the plan's pile, a new area or doorway, a move, a size and
   a file. A whole drag is refused, if it's let go there.
 - To turn joined rooms, give each the same pile before joining them. Or set the plan's pile that way,
-  choose it for each of them, and set the plan's back.
+  choose it for each of them, and set the plan's back. They can go back to As the plan while the
+  plan runs their way.
 - Stairs aren't joined to anything, since carpet is tucked in round them. So a flight can have any
   pile, and so can the floor at each end. The warning about a flight goes by the pile that it has.
 - A doorway has no choice. It runs as the rooms that it's joined to, or with none, as the plan.
 - The pile comparison keeps the areas' choices, so opposite piles may take different lengths. A pile
   that would be refused says **No match** in place of a length.
-- The floor marks each piece's pile, and the cut list names any that isn't the plan's.
+- The floor marks each piece's pile, on steps too. One that isn't the plan's has darker marks, and is
+  named in the cut list. The plan's pile then says how many of the pieces it's on.
+- A file is refused with a reason if an area's pile isn't one of the four, or a doorway has one.
 
 ### Patterned carpet
 
@@ -103,8 +106,8 @@ refused with that reason, and the plan and its save are unchanged. So is a whole
 past the limit.
 
 The slowest plans that we could draw within the limit take about ten seconds to open, or twenty with
-a pattern. A roll that
-would print in over 1,000 rows has longer rows, and a coarser ruler.
+a pattern. If an area has its own pile, they take up to half as long again, since each of the four
+piles is worked out. A roll that would print in over 1,000 rows has longer rows, and a coarser ruler.
 
 A saved plan that's over the limit, or that can't be read, is set aside. The page opens on the
 example, with a notice that offers to download what was saved, until the next change.
@@ -157,8 +160,11 @@ on both sides.
 
 These are proved for every plan, on `cut_up` in site/src/rules/cutting.stet:
 
-- **The pile runs one way.** Every piece comes off the roll so that its pile points the way that was
-  chosen, so pieces that meet at a seam always match, even when turning one would save carpet.
+- **Pieces that meet at a seam have their pile running the same way,** even when turning one would
+  save carpet. That includes seams under doors, but not the edges of steps.
+- **Each piece has the pile that was chosen.** It comes off the roll so that, in any room, closet or
+  flight, its pile points that area's own way, or else the plan's. If no area has its own, every piece
+  runs the plan's way.
 - **A piece is cut at its own size, and never as a mirror image.**
 - **Every patch of floor belongs to exactly one piece,** and no piece covers anything but floor.
 - **A piece is never empty, and is in one part,** which holds together without crossing a seam.
@@ -198,22 +204,26 @@ In site/src/rules/plan.stet, it's proved that **a drawn seam is only given up if
 has floor on both sides,** where it lay. Editing or removing an area leaves at least as many seams as
 still have such floor.
 
-It's also proved that no edit can make two areas overlap, or leave the roll too narrow for a repeat
-across with the trim and a riser. A plan that's opened is checked for both.
+It's also proved that no edit can make two areas overlap, give joined floor two piles, or leave the
+roll too narrow for a repeat across with the trim and a riser. A plan that's opened is checked for all
+three. In site/src/rules/piles.stet, it's proved that piles are only said to clash if no way of
+running the doorways would let all joined areas match. That areas don't count as joined when they
+aren't is only tested.
 
 These are proved on `set_length` in site/src/editing/area_edits.stet:
 
 - **Typing a size never removes a wall.** No room, closet or stairs comes to touch another that it
   didn't touch before.
-- **A typed size moves one side,** which gives the area that size, and moves no other area. If it's
-  refused, the plan is unchanged.
+- **A typed size moves one side,** which gives the area that size, keeps its pile, and moves no other
+  area. If it's refused, the plan is unchanged.
 
 It's proved that dividing the floor into pieces never panics. The other proofs are about calculations
 that finish without a panic, and that they do is only tested. No proof covers what a view draws.
 
-These are only tested, by cases worked out by hand and, for the first twelve, on generated input:
+These are only tested, by cases worked out by hand and, for the first thirteen, on generated input:
 
 - That a dashed seam runs with the pile, unless it follows a thin wall in its own floor.
+- That an area with its own pile is divided just as it would be if the whole plan ran that way.
 - Which seam stops at which, which seams are shown as dashed, the pieces that are named on each side,
   and the seams' total length. These are compared with a model that goes an inch at a time.
 - The nesting. It keeps the best of six orders, each tried three ways for a pattern, so a shorter
@@ -233,6 +243,8 @@ These are only tested, by cases worked out by hand and, for the first twelve, on
 - That a length reads back as it's written, and that one in two parts is read as meant or refused.
 - Where a dashed seam goes, and how many there are. The width of a walkway, the order of the seams in
   traffic, and which of them are under a door.
+- That an area keeps its pile when it's dragged or its steps change, and that a doorway that's joined
+  to no room runs as the plan. The pile comparison, and the warning about stairs.
 - What a pattern adds to the order, and the reasons that one is refused.
 - That what's typed is taken or refused with a reason, by finger as by mouse. Fingers are simulated.
 - That every plan within the limit opens, which is tried on the slowest that we know of.
