@@ -1,8 +1,9 @@
 # Carpet Seam Planner
 
 Draw a floor, drag the seams, and see how much carpet comes off the roll when the pile has to run
-one way across each seam. The page works out each piece with its trim, fits small pieces into the leftovers of large
-ones, and gives a roll diagram, a cut list, the length to order and the seams that get walked on.
+one way across each seam. The page works out each piece with its trim, fits small pieces into the
+leftovers of large ones, and gives a roll diagram, a cut list, the length to order and the seams that
+get walked on.
 
 It's written in Stet, whose pages are experimental, and has only been tried in Chromium. There's no
 server, and the plan is kept in the browser.
