@@ -159,6 +159,10 @@ on both sides.
 
 ## The rules that it keeps
 
+The proofs are about the calculation from a plan to its pieces and order. That what you type, choose
+or drag gets into the plan, and that the page shows the answer rightly, are only tested. Dividing the
+floor is proved never to stop on an internal error. For the rest of the work, that's only tested.
+
 These are proved for every plan, on `cut_up` in site/src/rules/cutting.stet:
 
 - **Pieces that meet at a seam have their pile running the same way,** even when turning one would
@@ -172,16 +176,18 @@ These are proved for every plan, on `cut_up` in site/src/rules/cutting.stet:
 - **A piece that's on a step is on that tread alone,** and takes any riser that it reaches.
 - **No two pieces overlap on the roll,** risers and trim included.
 - **The order is never short of a piece.** Each one, with its risers and its trim on every edge, lies
-  within the roll's width and the length to order. Nothing is ordered past the last piece.
+  within the roll's width and the length to order. Nothing is ordered past the last piece, but no
+  proof limits the waste between pieces, so the order may be longer than the job needs.
 - **A thin wall takes no trim away.** Where two edges of one piece face each other, there's carpet
   between them for the trim of both. Edges that don't face each other, as at an inside corner, can
   share some.
-- **Floor that can be cut whole gets no dashed seam.** That's floor, between the seams that were
-  drawn, which has room for its trim and fits the roll wherever the pattern lies. Nor does a group
-  that can be cut whole with its pattern placed in some way. That a group is no larger than it has to
-  be is only tested.
+- **Floor that can be cut whole gets no dashed seam.** In plain carpet, that's any floor between
+  drawn seams that fits the roll and has room for its trim. With a pattern, the floor has to fit
+  wherever the pattern lies, or else one placing of the pattern has to suit its whole group. That a
+  group has only the pieces that need to match is only tested.
 - **The pattern carries on across every seam that has to match.** The two pieces would cut any point
-  of the floor from places on the roll that look alike.
+  of the floor from places on the roll that look alike. Which seams are let off, with Match under
+  doors off, is only tested.
 - **The noses of a flight are cut from places that look alike,** both along and across.
 
 That a piece fits the roll's width in the place that its group's pattern gives it is checked on every
@@ -192,34 +198,32 @@ proved to have `cut_up`'s pieces and roll, and these too:
 
 - **The roll's shapes are the pieces' carpet,** and each size for the cut list is the smallest
   rectangle round one.
-- **A rectangle takes no carpet from a piece that isn't named for it,** and each piece that's named
-  has some in it.
+- **Cut to shape names the right pieces:** all those that would lose carpet if the row's whole
+  rectangle were cut out, and no others.
 - **There's a seam wherever two pieces meet,** apart from at the edges of steps, and nowhere else.
-- **Each seam that's in a walkway is listed once,** with just the stretches that are in one.
+- **Each seam that's in a walkway is listed,** with just the stretches that are in one. That no
+  stretch is counted in two seams is only tested.
 - **The calculation always ends.** That doesn't say how soon.
 
 On `pinned_runs` in site/src/rules/runs.stet, it's proved that a drawn seam goes through the point
 where it was placed, has floor on both sides, and only ends at a wall, stairs or another seam.
 
 In site/src/rules/plan.stet, it's proved that **a drawn seam is only given up if none of its length
-has floor on both sides,** where it lay. Editing or removing an area leaves at least as many seams as
-still have such floor.
+has floor on both sides,** when an area is edited or removed. The proof doesn't say where a seam
+that's kept will lie. Today, shortening a room can put one in the wrong place (see REVIEWS.md).
 
 It's also proved that no edit can make two areas overlap, give joined floor two piles, or leave the
 roll too narrow for a repeat across with the trim and a riser. A plan that's opened is checked for all
-three. In site/src/rules/piles.stet, it's proved that piles are only said to clash if no way of
-running the doorways would let all joined areas match. That areas don't count as joined when they
-aren't is only tested.
+three. In site/src/rules/piles.stet, it's proved that piles only clash when areas that are joined,
+directly or through doorways, would run different ways. That separate areas never count as joined is
+only tested.
 
 These are proved on `set_length` in site/src/editing/area_edits.stet:
 
-- **Typing a size never removes a wall.** No room, closet or stairs comes to touch another that it
-  didn't touch before.
+- **Typing a size never makes a room, a closet or stairs touch another** that it didn't touch before.
+  It can still join them through a doorway.
 - **A typed size moves one side,** which gives the area that size, keeps its pile, and moves no other
   area. If it's refused, the plan is unchanged.
-
-It's proved that dividing the floor into pieces never panics. The other proofs are about calculations
-that finish without a panic, and that they do is only tested. No proof covers what a view draws.
 
 These are only tested, by cases worked out by hand and, for the first thirteen, on generated input:
 
@@ -228,9 +232,10 @@ These are only tested, by cases worked out by hand and, for the first thirteen, 
 - Which seam stops at which, which seams are shown as dashed, the pieces that are named on each side,
   and the seams' total length. These are compared with a model that goes an inch at a time.
 - The nesting. It keeps the best of six orders, each tried three ways for a pattern, so a shorter
-  layout may exist. Now and then one is a tenth shorter, or a fifth with a pattern. Each placement is
-  checked as it's laid, and the check is proved, so a fault there could waste carpet but couldn't
-  overlap two pieces or spoil a match.
+  layout may exist. Now and then one is a tenth shorter, or a quarter with a pattern. A plain plan of
+  over 250 pieces has had one a sixth shorter (see REVIEWS.md). Each placement is checked as it's
+  laid, and the check is proved, so a fault there could waste carpet but couldn't overlap two pieces
+  or spoil a match.
 - That a pattern is placed to make the fewest pieces, and how a tie goes. This is compared with
   dividing the floor for every placing.
 - The corners of a piece that's cut to shape, and that cutting by what the list shows gives all of a
