@@ -84,3 +84,82 @@ README.md names each of these gaps, and each could cost a user something.
 - **No bedroom in the opening example can be turned by itself,** which is README.md's open question.
   With the arrow keys, such a room's Pile can't get past North, which is refused. Typing S works.
 - **A browser that's killed can lose its last minute of work.** This wasn't tried.
+
+## 2027-01-09, a second look, at b81d4a9
+
+The code is the same as for the review above, whose bugs stand and aren't repeated. Cases are written
+in the same way. Each bug was seen on the released page, in Chromium.
+
+### What was tried
+
+- Printing to PDF: Letter and A4, sideways, in dark mode, from a phone's screen, and with a long name.
+- 68,000 generated houses of two to seven rooms. The plain ones were worked out again with less trim,
+  and the rest without their pattern, and with Match under doors off. 8,000 were also shifted, listed
+  backward and given the opposite pile. Shifting and opposite piles never raised an order.
+- 5,000 plans in both units, with narrow rolls, drawn seams on stairs and the widest repeats that are
+  allowed. None panicked. Some 3,500 seam charts were compared with trying every inch.
+- 1,800 random steps by mouse, simulated fingers and keys, with entries left unfinished and drags
+  interrupted. In all 30 runs, the order was that of the saved plan, and Undo led back to the start.
+- Keys in the help, the menu and the fields. Going Back to the page after another tab's edit, opening
+  one file twice, a file with a byte-order mark, a full list under New, and 260 Undos.
+
+A real phone, a real printer and a killed browser weren't tried.
+
+### Bugs, worst first
+
+**1. A plain plan of three pieces orders 12' too much.**
+
+- Input: a hall (0, 0, 36, 228) with an arm (36, 0, 48, 66), and a room (90, 36, 204, 192). Click at
+  (87, 51) with the Doorway tool.
+- Right: 40' 6" at most, since the room's 6' 3" strip fits beside the hall's long leg. The page finds
+  that itself, for the same three pieces, once the repeats are 24" along and 36" across. Whatever suits
+  a pattern suits plain carpet. SPEC.md says that small pieces are found in the leftovers of large
+  ones, and README.md allows for a tenth in a small plain plan.
+- Seen: 52' 6", which is 30% or 16 yd² more, with all three pieces end to end. So the patterned job is
+  quoted as the shorter one. With those repeats and Half drop, unchecking Match under doors also takes
+  it from 40' 6" to 52' 6", though that only lifts a rule.
+- It's rare. Of 30,000 houses of two or three rooms, 32 took over a tenth more in plain carpet than
+  with a pattern, and 47 took over a tenth more with Match under doors off.
+
+**2. A doorway can't be clicked or tapped without zooming in.**
+
+- Input: on the opening example, click anywhere in the walk-in closet's doorway, and then Remove. Or
+  drag that doorway along its wall.
+- Right: some part of a doorway selects it, as with any other area, so that it can be moved, sized or
+  removed.
+- Seen: its seam is selected instead. Remove takes the seam and leaves the doorway, and the order
+  becomes 82' 11". The drag moves no doorway. In windows from 390 to 1,920 pixels wide, no pixel of any
+  of the six doorways selects one. It takes two presses of Zoom in at 1,366 by 768, and six at a
+  phone's size, and nothing on the page says so.
+
+**3. Escape doesn't cancel an entry in Roll width.**
+
+- Input: on the opening example, type `15` in Roll width, press Escape, and click the empty paper.
+- Right: the roll stays 12', and the order 84'. README.md's decisions say that "Escape cancels an entry
+  without a word", and it does in a room's panel. "Using it" promises that only for the panel.
+- Seen: the 15 stays in the field and the click takes it. The order is 69' 9", off a 15' roll.
+
+**4. A small job prints a nearly blank page, and a roll that can be larger than the paper.**
+
+- Input: a closet (0, 0, 60, 24) by itself, printed on Letter paper. Or a room (0, 0, 120, 72).
+- Right: a roll diagram that's whole, under its heading. The example's 21 pieces take three pages.
+- Seen: the closet's one piece takes five pages. The second has only the diagram's heading, and the
+  roll is blown up and cut in two across the next ones. The room takes four, with the same bare page.
+
+### For the owner to decide
+
+- **Least carpet can say "It's there now" when it isn't.** With the pile east, draw rooms
+  (0, 0, 138, 150), (0, 150, 198, 156) and (204, 156, 78, 66), and a doorway (198, 168, 6, 30) with its
+  seam. Click the dashed seam at y = 138, and then Least carpet, which gives 46'. Typing 2' 6" for its
+  distance gives 41' 3". The chart only tries some places, and README.md doesn't say so.
+- **Two doorways side by side aren't a double door.** Between rooms (0, 0, 120, 120) and
+  (126, 0, 120, 120), click for doors at y = 45 and y = 75. Their seam is red in a walkway, and has to
+  match even with Match under doors off. With repeats of 48" and 36", that makes 21' into 22' 6". The
+  page also warns of a seam that divides nothing.
+- **In a plan in meters, a trim of `0.05` is taken as none.** A bare number is meters for the roll, but
+  centimeters in the field beside it. A room of 4 m by 5 m then orders 5.00 m in place of 10.20 m. The
+  field does show 0 cm.
+- **Looking at the oldest plan under New can lose it.** With ten there, bring back the last, press Undo
+  and reload. It has gone from the list, where the plan that's open has taken a place.
+- **The browser's own Print crops a floor that's zoomed in,** and prints the latest change, such as
+  "14' 10" less", beside the order.
