@@ -1,0 +1,32 @@
+// What becomes of a length that's typed in the wrong unit, and so is very small.
+import test_tabs { BrowserTab, css }
+import ./driving { enter, open_with, order_length, saved_plan }
+import ./rules/plan { Plan }
+import ./rules/sketches { plan_of, room }
+
+with test_tabs
+
+const trim = "Trim on each edge"
+
+fn notes(tab: BrowserTab) -> List<Text> { tab.texts(css(".field [role=alert]")) }
+
+test "a trim that's typed in meters with no unit is refused, and zero is still no trim" {
+  var plan = Plan(:metric)
+  plan.add_area(room(0, 0, 400, 500))
+  tab = open_with(plan)
+  enter(tab, trim, "0.05")
+  expect (tab.value(trim), order_length(tab)) == ("5 cm", "10.20 m")
+  expect notes(tab) == ["That would round to 0 cm. A bare number here is centimeters."]
+  enter(tab, trim, "0")
+  expect (tab.value(trim), order_length(tab), notes(tab)) == ("0 cm", "5.00 m", [])
+  enter(tab, trim, "0.05 m")
+  expect (tab.value(trim), order_length(tab)) == ("5 cm", "10.20 m")
+}
+
+test "so is one that's typed in feet" {
+  plan = plan_of([room(0, 0, 100, 100)])
+  tab = open_with(plan)
+  enter(tab, trim, "0.25")
+  expect saved_plan(tab) == plan
+  expect notes(tab) == [`That would round to 0". A bare number here is inches.`]
+}
