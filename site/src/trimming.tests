@@ -2,7 +2,8 @@
 import test_tabs { BrowserTab, css }
 import ./driving { enter, open_with, order_length, saved_plan }
 import ./rules/plan { Plan }
-import ./rules/sketches { plan_of, room }
+import ./rules/sketches { patterned, plan_of, room, straight }
+import ./rules/units { Units }
 
 with test_tabs
 
@@ -29,4 +30,25 @@ test "so is one that's typed in feet" {
   enter(tab, trim, "0.25")
   expect saved_plan(tab) == plan
   expect notes(tab) == [`That would round to 0". A bare number here is inches.`]
+}
+
+// These are the fields that take zero, which there means none at all.
+test "no field takes a length that's more than zero as zero, however it's written" {
+  set_time_limit(5m)
+  (field, units) = (each(trim, "Repeat along", "Repeat across"), each(Units.all))
+  (large, small) = if units == :imperial { ("'", `"`) } else { (" m", " cm") }
+  tab = open_with(patterned(Plan(units), pattern: straight(20, 20)))
+  for number in ["0.5", "0,49", ".04", "0.004", "0.0000000001"] {
+    for typed in [number, number + large, number + small, "0{large} 0{number}"] {
+      enter(tab, field, typed)
+      plan = saved_plan(tab)
+      expect plan.trim > 0 and plan.pattern.along > 0 and plan.pattern.across > 0
+    }
+  }
+
+  for typed in ["0", "0.00", "0" + large, "0{large} 0{small}"] {
+    enter(tab, field, "2")
+    enter(tab, field, typed)
+    expect (tab.value(field), notes(tab)) == (units.length_text(0), [])
+  }
 }
