@@ -36,7 +36,8 @@ of the last ten plans that New or Open replaced. All tabs show the same plan.
 
 What you type in a field is taken at Enter, or when you click or tap elsewhere, and goes to the thing
 that it was typed for. If it can't be taken, the page says why. Escape closes the selection's
-panel, and so cancels an entry there.
+panel, and so cancels an entry there. A bare number for the trim is inches or centimeters. One that's
+more than zero but would round to zero is refused, and `0` gives no trim.
 
 With only a keyboard, Tab selects things on the board and the arrows move them. Enter uses the tool
 in the middle of the view, or goes to the selection's measurements. Alt and the arrows move the end
@@ -252,6 +253,7 @@ These are only tested, by cases worked out by hand and, for the first thirteen, 
 - That an area keeps its pile when it's dragged or its steps change, and that a doorway that's joined
   to no room runs as the plan. The pile comparison, and the warning about stairs.
 - What a pattern adds to the order, and the reasons that one is refused.
+- That a trim or a repeat that's more than zero is never taken as zero.
 - That what's typed is taken or refused with a reason, by finger as by mouse. Fingers are simulated.
 - That every plan within the limit opens, which is tried on the slowest that we know of.
 - Everything that the page draws and says, with undo, saving, files, printing and the keyboard.

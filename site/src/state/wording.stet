@@ -3,7 +3,7 @@ import ../rules/parts { Refusal, max_side, min_side, min_tread }
 import ../rules/pattern { max_repeat }
 import ../rules/pieces { max_pieces }
 import ../rules/plan { max_parts }
-import ../rules/units { Units }
+import ../rules/units { BareNumber, Units }
 
 pub fn explain(refusal: Refusal, units: Units) -> Text {
   match refusal {
@@ -30,6 +30,12 @@ pub fn explain(refusal: Refusal, units: Units) -> Text {
     :doorway_with_pile => "A doorway can't have a pile of its own."
     :unknown_pile(name) => "The pile of “{name}” has to be north, south, east or west."
   }
+}
+
+// It was probably typed in the wrong unit.
+pub fn rounded_away(units: Units, bare: BareNumber) -> Text {
+  problem = "That would round to {units.length_text(0)}."
+  if bare == :small { "{problem} A bare number here is {units.small_name()}." } else { problem }
 }
 
 pub fn lost_seams(count: Int) -> Text {

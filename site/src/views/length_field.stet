@@ -30,6 +30,8 @@ pub view LengthField(
       some(read) if least <= read <= most => {
         if if_not_whole is some(refusal) and not units.is_whole(typed, bare) {
           @problem = wording.explain(refusal, units)
+        } else if read == 0 and typed.bytes.any(digit => digit is '1'..='9') {
+          @problem = wording.rounded_away(units, bare)
         } else {
           on.set(read)
         }
