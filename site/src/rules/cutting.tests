@@ -122,3 +122,22 @@ test "floor is divided for its own pile just as it would be if the whole plan ra
     }
   }
 }
+
+// Each closet fits beside a room on the roll, and the steps go three abreast.
+fn hotel(first_steps: Int, are_rooms_first: Bool) -> Plan {
+  var floor = List
+    .filled_by(41, at => [room(110 * at, 0, 96, 144), room(110 * at, 150, 36, 120)])
+    .flat_map(pair => pair.list())
+  if are_rooms_first { floor.sort_by(area => area.rect.top) }
+  flights = List.filled_by(12, at => {
+    room(110 * at, 300, 36, 140, kind: staircase(if at == 0 { first_steps } else { 14 }, :south))
+  })
+
+  plan_of(floor + flights)
+}
+
+test "one more step adds little to a hotel's order, whichever areas were drawn first" {
+  are_rooms_first = each(false, true)
+  expect cut_up(hotel(14, are_rooms_first)).roll.length <= 600 * 12 + 6
+  expect cut_up(hotel(15, are_rooms_first)).roll.length <= 605 * 12
+}
