@@ -1,3 +1,4 @@
+import random
 import ./cutting { cut_up }
 import ./roll { Roll }
 import ./sketches { half_drop, rect, rough_plan, straight }
@@ -116,4 +117,29 @@ test "the roll accepts every proposal for shapes that have to match, from either
   })
 
   expect lengths[0] == lengths[1]
+}
+
+fn length_of(shapes: [Shape], width: Int, ties: Ties = Ties {}) -> Int {
+  shifts = nest(shapes, width, ties: ties)
+  List.filled_by(shapes.size, index => shapes[index].bounds.right + shifts[index].x).max() else 0
+}
+
+// No two of the large pieces fit abreast, and beside each is room for a row of the small ones.
+test "small pieces that fit in the leftovers add nothing, in a job of any size or order" (
+  seed: u32,
+  are_matched: Bool,
+) {
+  set_time_limit(120s)
+  var dice = random.new(seed)
+  longest = [3, 20, 200][dice.below(3)]
+  rows = List.filled_by(1 + dice.below(600 / longest), _ => 1 + dice.below(longest))
+  small = Shape([rect(0, 0, 20, 40)])
+  var shapes = rows.map(count => Shape([rect(0, 0, 20 * count, 90 + dice.below(15))]))
+  shapes += List.filled(rows.sum(), small)
+  dice.shuffle(edit shapes)
+  first = shapes.find(small) else panic("there's a small piece")
+  groups: List<Size> =
+    List.filled_by(shapes.size, at => if shapes[at] == small { first } else { Size(at) })
+  ties = if are_matched { Ties.of(straight(20, 0), groups) } else { Ties {} }
+  expect length_of(shapes, 144, ties: ties) == 20 * rows.sum()
 }
