@@ -233,8 +233,8 @@ These are only tested, by cases worked out by hand and, for the first thirteen, 
 - Which seam stops at which, which seams are shown as dashed, the pieces that are named on each side,
   and the seams' total length. These are compared with a model that goes an inch at a time.
 - The nesting. It keeps the best of six orders, each tried three ways for a pattern, so a shorter
-  layout may exist. Now and then one is a tenth shorter, or a quarter with a pattern. A plain plan of
-  over 250 pieces has had one a sixth shorter (see REVIEWS.md). Each placement is checked as it's
+  layout may exist. Now and then one is a tenth shorter, or a quarter with a pattern. However many
+  pieces there are, each can go in any leftover. Each placement is checked as it's
   laid, and the check is proved, so a fault there could waste carpet but couldn't overlap two pieces
   or spoil a match.
 - That a pattern is placed to make the fewest pieces, and how a tie goes. This is compared with

@@ -141,3 +141,9 @@ test "one more step adds little to a hotel's order, whichever areas were drawn f
   expect cut_up(hotel(14, are_rooms_first)).roll.length <= 600 * 12 + 6
   expect cut_up(hotel(15, are_rooms_first)).roll.length <= 605 * 12
 }
+
+// A flight's steps are 25" long and start 36" apart, so one flight after another would take 360'.
+test "the steps of many patterned flights are cut from between each other" {
+  flights = List.filled_by(24, at => room(60 * at, 0, 30, 220, kind: staircase(20, :south)))
+  expect cut_up(patterned(plan_of(flights), pattern: straight(12, 0))).roll.length <= 270 * 12
+}

@@ -3,6 +3,7 @@
 import ./geometry { Point, Rect, Span, merged, zero }
 import ./pattern { Pattern, past_repeat, plain }
 import ./roll { Shape }
+import ./spare { Spare }
 
 // No one order is best for every job, so each is tried.
 type Order = longest_first | widest_first | largest_first
@@ -11,7 +12,7 @@ type Order = longest_first | widest_first | largest_first
 // poor ones, so rows that come close to each edge of the roll are tried too.
 type Rows = any_that_fit | by_top_edge | by_bottom_edge
 
-data Attempt { order: Order, rows: Rows, batch_count: Int }
+data Attempt { order: Order, rows: Rows, takes_turns: Bool = false }
 
 data Layout { shifts: List<Point>, length: Int }
 
@@ -31,35 +32,9 @@ pub fn Ties.of(pattern: Pattern, groups: [Size]) -> Ties {
 // doesn't vary along the roll.
 data Slots { pattern: Pattern = plain, like: List<Point> = [zero] }
 
-// Returns how far to slide each shape. The search slows down sharply with size, so a job of many
-// hundreds of pieces is dealt into batches, which follow each other on the roll.
-pub fn nest(
-  shapes: [Shape],
-  width: Int,
-  ties: Ties = Ties {},
-  batch_size: Int = 250,
-) -> List<Point> {
-  batch_count = shapes.size.ceil_div(batch_size)
-
-  // A group's pattern carries on from one batch to the next, so those can't be nested separately.
-  if not ties.groups.is_empty() {
-    whole = shortest_layout(shapes.map(simplified), width, ties: ties, batch_count: batch_count)
-    return whole.shifts
-  }
-
-  var shifts = List.filled(shapes.size, Point { x: 0, y: 0 }), start = 0
-  for batch in 0..batch_count {
-    dealt =
-      List.filled_by((shapes.size - batch).ceil_div(batch_count), at => batch + at * batch_count)
-    layout = shortest_layout(dealt.map(index => simplified(shapes[index])), width)
-    for at, index in dealt {
-      shifts[index] = layout.shifts[at].plus(Point { x: start, y: 0 })
-    }
-
-    start += layout.length
-  }
-
-  shifts
+// Returns how far to slide each shape.
+pub fn nest(shapes: [Shape], width: Int, ties: Ties = Ties {}) -> List<Point> {
+  shortest_layout(shapes.map(simplified), width, ties: ties).shifts
 }
 
 // The same carpet in fewer rectangles. A plain strip has one for each area that it crosses, and the
@@ -84,16 +59,15 @@ fn simplified(shape: Shape) -> Shape {
   if rects.size < shape.rects.size { Shape(rects) } else { shape }
 }
 
-fn shortest_layout(
-  shapes: [Shape],
-  width: Int,
-  ties: Ties = Ties {},
-  batch_count: Int = 1,
-) -> Layout {
+fn shortest_layout(shapes: [Shape], width: Int, ties: Ties = Ties {}) -> Layout {
   has_rows = ties.pattern.across > 0 and not ties.groups.is_empty()
-  attempts = Rows.all
+  var attempts = Rows.all
     .filter(rows => has_rows or rows == :any_that_fit)
-    .flat_map(rows => Order.all.map(order => Attempt { order, rows, batch_count }))
+    .flat_map(rows => Order.all.map(order => Attempt { order, rows }))
+  if Set.of(ties.groups.values()).size > 1 {
+    attempts += attempts.map(attempt => Attempt { ..attempt, takes_turns: true })
+  }
+
   forward = attempts.map(attempt => lay_in_order(shapes, width, ties, attempt))
   backward = attempts.map(attempt => lay_from_far_end(shapes, width, ties, attempt))
   (forward + backward).min_by(layout => layout.length) else panic("there's always an order")
@@ -107,35 +81,44 @@ fn rank(bounds: Rect, order: Order) -> (Int, Int) {
   }
 }
 
+// Two steps of one flight have to be whole repeats apart, but the next flight's can go in between.
+// So the groups take turns at laying their small shapes, smallest first, once the large are laid.
+fn in_turns(queue: [Size], shapes: [Shape], ties: Ties) -> List<Size> {
+  usual = shapes.map(shape => shape.bounds.area()).sorted()[shapes.size / 2]
+  var turns = List.filled(shapes.size, 0), counts = Map<Size, Int>()
+  for index in reverse queue {
+    if shapes[index].bounds.area() > 2 * usual { continue }
+    edit count = counts.get_or_insert(ties.groups.get(index) else index, 0)
+    count += 1
+    turns[index] = count
+  }
+
+  queue.sorted_by(index => turns[index])
+}
+
 fn lay_in_order(shapes: [Shape], width: Int, ties: Ties, attempt: Attempt) -> Layout {
-  Attempt { order, rows, batch_count } = attempt
-  queue = List
-    .filled_by(shapes.size, index => index)
+  Attempt { order, rows, takes_turns } = attempt
+  var queue = List
+    .filled_by(shapes.size, index => Size(index))
     .sorted_by(index => rank(shapes[index].bounds, order))
+  if takes_turns { queue = in_turns(queue, shapes, ties) }
   var layout = Layout { shifts: List.filled(shapes.size, zero), length: 0 }
-  var taken = List<Rect>(), first_shifts = Map<Size?, Point>()
-  for batch in 0..batch_count {
-    if batch > 0 {
-      taken = [Rect { left: 0, top: 0, right: layout.length, bottom: width }]
+  var spare = Spare(width), first_shifts = Map<Size?, Point>()
+  for index in queue {
+    group = ties.groups.get(index)
+    slots = if group is none {
+      Slots {}
+    } else if first_shifts.get(group) is some(first) {
+      Slots { pattern: ties.pattern, like: [first] }
+    } else {
+      first_slots(index, shapes, width, ties, rows)
     }
 
-    for index in queue.filter(index => index % batch_count == batch) {
-      group = ties.groups.get(index)
-      slots = if group is none {
-        Slots {}
-      } else if first_shifts.get(group) is some(first) {
-        Slots { pattern: ties.pattern, like: [first] }
-      } else {
-        first_slots(index, shapes, width, ties, rows)
-      }
-
-      shift = first_gap(shapes[index], taken, width, slots: slots)
-      _ = first_shifts.get_or_insert(group, shift)
-      laid = shapes[index].moved(shift)
-      taken.extend(laid.rects)
-      layout.shifts[index] = shift
-      layout.length = max(layout.length, laid.bounds.right)
-    }
+    shift = first_gap(shapes[index], spare, slots: slots)
+    _ = first_shifts.get_or_insert(group, shift)
+    for rect in shapes[index].rects { spare.cut_out(rect.moved(shift)) }
+    layout.shifts[index] = shift
+    layout.length = max(layout.length, shapes[index].bounds.right + shift.x)
   }
 
   layout
@@ -176,10 +159,15 @@ fn lay_from_far_end(shapes: [Shape], width: Int, ties: Ties, attempt: Attempt) -
 // The shift that puts the shape nearest the start of the roll, and then nearest its top edge. There
 // it's as close as its slots allow to that edge or under another shape, so only those heights need
 // trying.
-fn first_gap(shape: Shape, taken: [Rect], width: Int, slots: Slots = Slots {}) -> Point {
-  start = Point { x: -shape.bounds.left, y: -shape.bounds.top }
-  lowest = width - shape.bounds.bottom
-  blocks = blocked_shifts(shape, taken)
+fn first_gap(shape: Shape, spare: Spare, slots: Slots = Slots {}) -> Point {
+  largest = shape.rects.max_by(rect => rect.area()) else panic("a piece is never empty")
+  soonest = first_gap_for_rect(largest, spare, slots)
+  if shape.rects.size == 1 { return soonest }
+
+  start = Point { x: max(soonest.x, -shape.bounds.left), y: -shape.bounds.top }
+  lowest = spare.width - shape.bounds.bottom
+  blocks =
+    blocked_shifts(shape, spare.taken.filter(rect => rect.right > start.x + shape.bounds.left))
   var rests = blocks.map(block => block.bottom).filter(y => start.y < y <= lowest).sorted()
   rests.dedup()
 
@@ -188,6 +176,24 @@ fn first_gap(shape: Shape, taken: [Rect], width: Int, slots: Slots = Slots {}) -
       .map(y => slide_clear(Point { ..start, y }, blocks, slots))
       .min_by(shift => shift.x)
     else panic("the floor was divided so that each group fits the roll")
+}
+
+// A rectangle has to lie in one gap, so this stays quick on a roll of thousands of pieces.
+fn first_gap_for_rect(rect: Rect, spare: Spare, slots: Slots) -> Point {
+  (width, height) = (rect.width(), rect.height())
+  var first: Point? = none
+  for gap in spare.gaps {
+    if gap.width() < width or gap.height() < height { continue }
+    x = gap.left - rect.left
+    if first is some(found) and found.x < x { continue }
+    for y in slots.rows_under([gap.top - rect.top]) {
+      shift = slots.pattern.next_in_row(slots.like[0], Point { x, y })
+      is_sooner = if first is some(found) { (shift.x, y) < (found.x, found.y) } else { true }
+      if is_sooner and gap.holds(rect.moved(shift)) { first = shift }
+    }
+  }
+
+  first else panic("the floor was divided so that each group fits the roll")
 }
 
 // The nearest row to each height. In a half drop, the row after it starts somewhere else.

@@ -25,10 +25,13 @@ test "a piece isn't turned, even though it would then fit the leftover" {
 }
 
 type Small = Int where 1 <= it <= 5
-data Ell { width: Small, height: Small, arm: Small, drop: Small }
+
+// With no arm, it's a plain rectangle.
+data Ell { width: Small, height: Small, arm: Small?, drop: Small }
 
 fn Ell.shape(self) -> Shape {
-  Shape([rect(0, 0, @width, @height), rect(@width, @drop - 3, @arm, 2)])
+  arm = @arm else return Shape([rect(0, 0, @width, @height)])
+  Shape([rect(0, 0, @width, @height), rect(@width, @drop - 3, arm, 2)])
 }
 
 // Tries every place, in order.
@@ -54,20 +57,18 @@ fn first_gap_by_trying(
 }
 
 test "each shape gets the first gap that trying every place would find" (ells: List<Ell>) {
-  var taken = List<Rect>()
+  var spare = Spare(9)
   for ell in ells[..min(ells.size, 12)] {
-    shift = first_gap(ell.shape(), taken, 9)
-    expect shift == first_gap_by_trying(ell.shape(), taken, 9)
-    taken.extend(ell.shape().moved(shift).rects)
+    shift = first_gap(ell.shape(), spare)
+    expect shift == first_gap_by_trying(ell.shape(), spare.taken, 9)
+    for cut in ell.shape().moved(shift).rects { spare.cut_out(cut) }
   }
 }
 
-test "the roll accepts every proposal, in one batch or several" (ells: List<Ell>, batch: Small) {
+test "the roll accepts every proposal" (ells: List<Ell>) {
   shapes = ells[..min(ells.size, 30)].map(ell => ell.shape())
   var roll = Roll(9)
-  for index, shift in nest(shapes, 9, batch_size: batch * batch) {
-    expect roll.lay(shapes[index], shift) == shift
-  }
+  for index, shift in nest(shapes, 9) { expect roll.lay(shapes[index], shift) == shift }
 }
 
 test "a strip is one rectangle, however many areas it crosses" {
@@ -89,17 +90,16 @@ test "a shape that has to match gets the first gap that trying every matching pl
   y: Small,
 ) {
   (pattern, like) = (each(patterns), Point { x, y })
-  var taken = List<Rect>()
+  var spare = Spare(11)
   for ell in ells[..min(ells.size, 12)] {
-    shift = first_gap(ell.shape(), taken, 11, slots: Slots { pattern, like: [like] })
-    expect shift == first_gap_by_trying(ell.shape(), taken, 11, pattern: pattern, like: like)
-    taken.extend(ell.shape().moved(shift).rects)
+    shift = first_gap(ell.shape(), spare, slots: Slots { pattern, like: [like] })
+    expect shift == first_gap_by_trying(ell.shape(), spare.taken, 11, pattern: pattern, like: like)
+    for cut in ell.shape().moved(shift).rects { spare.cut_out(cut) }
   }
 }
 
 test "the roll accepts every proposal for shapes that have to match, from either end" (
   ells: List<Ell>,
-  batch: Small,
   group_size: Small,
 ) {
   shapes = ells[..min(ells.size, 30)].map(ell => ell.shape())
@@ -107,7 +107,7 @@ test "the roll accepts every proposal for shapes that have to match, from either
   ties = Ties.of(each(patterns), groups)
   lengths = [shapes, shapes.map(shape => shape.turned_east(:west))].map(job => {
     var roll = Roll(11)
-    shifts = nest(job, 11, ties: ties, batch_size: batch * batch)
+    shifts = nest(job, 11, ties: ties)
     for index, shift in shifts {
       expect roll.lay(job[index], shift, pattern: ties.pattern, like: shifts[groups[index]])
         == shift
