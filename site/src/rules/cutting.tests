@@ -147,3 +147,12 @@ test "the steps of many patterned flights are cut from between each other" {
   flights = List.filled_by(24, at => room(60 * at, 0, 30, 220, kind: staircase(20, :south)))
   expect cut_up(patterned(plan_of(flights), pattern: straight(12, 0))).roll.length <= 270 * 12
 }
+
+test "a room's fill strip lies beside the long leg of an L-shaped hall, with a pattern or without" {
+  door = room(84, 36, 6, 30, kind: :doorway)
+  floor = [room(0, 0, 36, 228), room(36, 0, 48, 66), room(90, 36, 204, 192), door]
+  var plan = plan_of(floor, pins: [pin(:vertical, 87, 51)])
+  plan.set_pattern(each(straight(0, 0), half_drop(24, 36)))
+  plan.matches_under_doors = each(true, false)
+  expect cut_up(plan).pieces.size == 3 and cut_up(plan).roll.length <= 40 * 12 + 6
+}
