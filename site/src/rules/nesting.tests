@@ -143,3 +143,64 @@ test "small pieces that fit in the leftovers add nothing, in a job of any size o
   ties = if are_matched { Ties.of(straight(20, 0), groups) } else { Ties {} }
   expect length_of(shapes, 144, ties: ties) == 20 * rows.sum()
 }
+
+fn mirrored(rects: [Rect], width: Int) -> List<Rect> {
+  rects.map(own => Rect { ..own, top: width - own.bottom, bottom: width - own.top })
+}
+
+// Tries every order, with each shape in its first gap from either edge of the roll.
+fn shortest_by_trying(shapes: [Shape], taken: [Rect], width: Int) -> Int {
+  var lengths = List<Int>()
+  for index, shape in shapes {
+    flipped = (Shape(mirrored(shape.rects, width)), mirrored(taken, width))
+    for (own, others, is_flipped) in [(shape, taken.list(), false), (flipped.0, flipped.1, true)] {
+      laid = others + own.moved(first_gap_by_trying(own, others, width)).rects
+      rest = shapes[..index] + shapes[index + 1..]
+      lengths.push(
+        shortest_by_trying(rest, if is_flipped { mirrored(laid, width) } else { laid }, width)
+      )
+    }
+  }
+
+  lengths.min() else (taken.map(own => own.right).max() else 0)
+}
+
+// The search needn't find these, so the jobs are always the same ones.
+test "three pieces take no more than they would in any order, with each against either edge" {
+  set_time_limit(120s)
+  var dice = random.new(each(0..300))
+  shapes = List.filled_by(3, _ => {
+    (length, breadth) = (2 + dice.below(9), 2 + dice.below(9))
+    leg = rect(dice.below(2) * (length + 6) - 6, dice.below(2) * (breadth - 2), 6, 2)
+    Shape(
+      if dice.below(3) == 0 {
+        [rect(0, 0, length, breadth)]
+      } else {
+        [rect(0, 0, length, breadth), leg]
+      }
+    )
+  })
+
+  expect length_of(shapes, 12) <= shortest_by_trying(shapes, [], 12)
+}
+
+test "no job takes more than it would with the longest, the widest or the largest first" (
+  ells: List<Ell>,
+) {
+  shapes = ells[..min(ells.size, 12)].map(ell => ell.shape())
+  length = length_of(shapes, 9)
+  for job in [shapes, shapes.map(shape => shape.turned_east(:west))] {
+    for queue in [
+      job.sorted_by(it => (-it.bounds.width(), -it.bounds.height())),
+      job.sorted_by(it => (-it.bounds.height(), -it.bounds.width())),
+      job.sorted_by(it => (-it.bounds.area(), -it.bounds.width())),
+    ] {
+      var taken = List<Rect>()
+      for shape in queue {
+        taken.extend(shape.moved(first_gap_by_trying(shape, taken, 9)).rects)
+      }
+
+      expect length <= (taken.map(own => own.right).max() else 0)
+    }
+  }
+}
