@@ -114,6 +114,26 @@ piles is worked out. A roll that would print in over 1,000 rows has longer rows,
 A saved plan that's over the limit, or that can't be read, is set aside. The page opens on the
 example, with a notice that offers to download what was saved, until the next change.
 
+### How short the order is
+
+However many pieces a job has, each can go in any leftover. The page tries the usual orders of laying
+them, from both ends of the roll and against both its edges, and then tries changes to the best one.
+A larger job gets fewer tries, so that the order keeps up with a drag. The same plan always gives the
+same order, but a shorter layout may exist.
+
+This is how much more the page ordered than the shortest layout that we found for the same pieces,
+with at least twenty times the tries. It's for 17,600 generated houses and hotels, each in plain
+carpet and in a pattern, with Match under doors on and off. Another plan could do worse.
+
+| Pieces       | Plans  | Plain: mean | Plain: worst | Patterned: mean | Patterned: worst |
+|--------------|-------:|------------:|-------------:|----------------:|-----------------:|
+| Up to 5      | 13,892 |        0.0% |           3% |            0.0% |              19% |
+| 6 to 25      |  3,251 |        0.8% |          12% |            1.4% |              32% |
+| 26 to 250    |    265 |        3.3% |           9% |            4.6% |              12% |
+| 251 to 1,607 |    192 |        0.6% |          12% |            2.9% |              20% |
+
+So now and then a pattern, or matching under doors, still gives a shorter order than doing without.
+
 ### The cut list
 
 Each row gives the rectangle round a piece's carpet: its size, where it starts along the roll, and
@@ -232,11 +252,8 @@ These are only tested, by cases worked out by hand and, for the first thirteen, 
 - That an area with its own pile is divided just as it would be if the whole plan ran that way.
 - Which seam stops at which, which seams are shown as dashed, the pieces that are named on each side,
   and the seams' total length. These are compared with a model that goes an inch at a time.
-- The nesting. It keeps the best of six orders, each tried three ways for a pattern, so a shorter
-  layout may exist. Now and then one is a tenth shorter, or a quarter with a pattern. However many
-  pieces there are, each can go in any leftover. Each placement is checked as it's
-  laid, and the check is proved, so a fault there could waste carpet but couldn't overlap two pieces
-  or spoil a match.
+- The nesting, which may miss a shorter layout. Each placement is checked as it's laid, and the check
+  is proved, so a fault there could waste carpet but couldn't overlap two pieces or spoil a match.
 - That a pattern is placed to make the fewest pieces, and how a tie goes. This is compared with
   dividing the floor for every placing.
 - The corners of a piece that's cut to shape, and that cutting by what the list shows gives all of a
@@ -281,8 +298,8 @@ These are only tested, by cases worked out by hand and, for the first thirteen, 
   length of one roll.
 - A plan can have 100 each of areas, seams and walkways.
 - Escape cancels an entry without a word, and clicking a dashed seam pins it.
-- The nesting stays quick enough to follow a drag, though a longer search would now and then save a
-  tenth of the carpet.
+- The nesting stays quick enough to follow a drag, though a longer search would now and then save
+  carpet.
 - A wall doesn't stop a walkway, so one that's drawn close to a wall marks seams on the other side.
 - The seams' total leaves out risers. The order has the carpet for them.
 - The plan is kept in the browser's ordinary storage, so one that's killed can lose its last minute

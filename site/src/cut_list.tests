@@ -10,14 +10,20 @@ import ./rules/sketches { is_enclosed, plan_of, rect, room, rough_plan, squares_
 
 with test_tabs
 
-test "four pieces of the example have to be cut to shape, and each names what it would ruin" {
+test "six pieces of the example have to be cut to shape, and each names what it would ruin" {
   tab = open_tab("/")
   marked = cut_list(tab).filter(row => row.contains("Cut to shape"))
-  expect marked.map(row => (row.cut(' ').0, row.cut_text("Cut to shape").1?.cut('.').0))
-    == [("A", " to spare B"), ("C", " to spare F"), ("F", " to spare C"), ("J", " to spare E")]
+  expect marked.map(row => (row.cut(' ').0, row.cut_text("Cut to shape").1?.cut('.').0)) == [
+    ("A", " to spare K2, K11"),
+    ("B", " to spare J, K9"),
+    ("C", " to spare F"),
+    ("D", " to spare K1"),
+    ("F", " to spare C"),
+    ("J", " to spare B, E"),
+  ]
   expect tab.texts(css("tbody tr:nth-child(5) td:is(:nth-child(1), :nth-child(5), :nth-child(6))"))
-    == ["E", `14' 6"`, `6' 6"`]
-  expect order_length(tab) == "84'"
+    == ["E", `14' 6"`, "7'"]
+  expect order_length(tab) == "83'"
 }
 
 fn closet_in_a_notch() -> Plan {

@@ -45,7 +45,7 @@ test "a save of a hundred is set aside, and can be downloaded" {
   set_time_limit(2m)
   hundred = wide_flights(100, columns: 4)
   tab = open_with(hundred)
-  expect order_length(tab) == "84'" and tab.has_text(css(".alert"), "has over 2,000 pieces")
+  expect order_length(tab) == "83'" and tab.has_text(css(".alert"), "has over 2,000 pieces")
   tab.click("Download what was saved")
   expect tab.downloads().map(file => file.text()) == [json.encode(hundred)]
   tab.click(css("[data-pile=north]"))

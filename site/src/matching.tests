@@ -79,7 +79,7 @@ test "rooms needn't match under a door, and one Undo has them match again" {
 
 test "the pile comparison gives the lengths that choosing those piles does" {
   tab = open_tab("/")
-  expect order_length(tab) == "84'"
+  expect order_length(tab) == "83'"
   set_repeats(tab, "18", "18")
   compared = tab.texts(css(".piles small"))
   for at, pile in ["north", "south", "west", "east"] {

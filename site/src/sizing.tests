@@ -11,7 +11,7 @@ test "a size is refused if one side has a doorway in the way and the other would
   tab = open_tab("/")
   click_at(tab, 290, 30)
   enter(tab, "West to east", `11' 6"`)
-  expect (order_length(tab), cut_list(tab).size) == ("84'", 21)
+  expect (order_length(tab), cut_list(tab).size) == ("83'", 21)
   expect tab.has_text(css(".toasts"), "That would open it into “Main bedroom”.")
   expect tab.value("West to east") == "11'" and tab.is_disabled("Undo")
 }
@@ -64,5 +64,5 @@ test "a hall with a door at each end gives up the east one, and can grow back to
   expect tab.has_text(css(".warnings"), "A doorway doesn't join two rooms.")
   enter(tab, "West to east", `15' 6"`)
   expect areas(tab)[2] == "M192 114H378V156H192Z"
-  expect (order_length(tab), cut_list(tab).size, warnings(tab)) == ("84'", 21, [])
+  expect (order_length(tab), cut_list(tab).size, warnings(tab)) == ("83'", 21, [])
 }

@@ -152,7 +152,7 @@ test "with a choice kept, opposite piles can take different lengths" {
 
 test "older plans and new areas are as the plan, and a doorway has no choice" {
   set_time_limit(2m)
-  expect order_length(open_tab("/")) == "84'"
+  expect order_length(open_tab("/")) == "83'"
   tab = open_blank_tab()
   tab.store(
     :local,

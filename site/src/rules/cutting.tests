@@ -87,7 +87,7 @@ test "the noses of a flight are whole repeats apart, the top one included" {
 // Straight under the room, the first step would leave the rest only one row of the roll.
 test "a flight's pattern is placed so that its steps lie two abreast" {
   floor = [room(0, 0, 60, 102), room(0, 400, 40, 120, kind: staircase(12, :south))]
-  expect cut_up(patterned(plan_of(floor), pattern: straight(24, 36))).roll.length == 216
+  expect cut_up(patterned(plan_of(floor), pattern: straight(24, 36))).roll.length == 212
 }
 
 fn piles(plan: Plan) -> List<Direction> { cut_up(plan).pieces.map(piece => piece.pile) }

@@ -1,9 +1,14 @@
 // Looks for a short way to lay shapes on the roll. It works with their real outlines, so a small
 // piece can go in the notch of an L. This only proposes, and `Roll.lay` decides.
+import random
 import ./geometry { Point, Rect, Span, merged, zero }
 import ./pattern { Pattern, past_repeat, plain }
 import ./roll { Shape }
 import ./spare { Spare }
+
+// At this effort, the search adds a few milliseconds in a browser.
+const effort = 70_000
+const most_tries = 100
 
 // No one order is best for every job, so each is tried.
 type Order = longest_first | widest_first | largest_first
@@ -12,7 +17,12 @@ type Order = longest_first | widest_first | largest_first
 // poor ones, so rows that come close to each edge of the roll are tried too.
 type Rows = any_that_fit | by_top_edge | by_bottom_edge
 
-data Attempt { order: Order, rows: Rows, takes_turns: Bool = false }
+// A shape that lies along one edge of the roll may leave room for the next where the other
+// wouldn't.
+type Edge = top | bottom
+
+// A layout is made from a queue of these, by putting each shape in its first gap.
+data Entry { shape: Size, rows: Rows = :any_that_fit, edge: Edge = :top }
 
 data Layout { shifts: List<Point>, length: Int }
 
@@ -32,9 +42,25 @@ pub fn Ties.of(pattern: Pattern, groups: [Size]) -> Ties {
 // doesn't vary along the roll.
 data Slots { pattern: Pattern = plain, like: List<Point> = [zero] }
 
-// Returns how far to slide each shape.
+// Returns how far to slide each shape. The job is also nested as it looks from the roll's other
+// end, and that layout turned back. With this, opposite piles take the same length, as they should.
+// A pattern's repeats are the same from either end.
 pub fn nest(shapes: [Shape], width: Int, ties: Ties = Ties {}) -> List<Point> {
-  shortest_layout(shapes.map(simplified), width, ties: ties).shifts
+  simple = shapes.map(simplified)
+  tries = tries_for(simple)
+  forward = shortest_layout(simple, width, ties, tries)
+  backward = shortest_layout(simple.map(shape => shape.turned_east(:west)), width, ties, tries)
+  if forward.length <= backward.length { return forward.shifts }
+  far_corner = Point { x: backward.length, y: width }
+  backward.shifts.map(shift => far_corner.minus(shift))
+}
+
+// Each try is a whole layout, whose cost goes by its rectangles. So a larger job gets fewer, and
+// still follows a drag.
+fn tries_for(shapes: [Shape]) -> Int {
+  if shapes.size < 2 { return 0 }
+  rects = shapes.sum(shape => shape.rects.size)
+  min(most_tries, effort / (rects * (rects + 20)))
 }
 
 // The same carpet in fewer rectangles. A plain strip has one for each area that it crosses, and the
@@ -59,18 +85,53 @@ fn simplified(shape: Shape) -> Shape {
   if rects.size < shape.rects.size { Shape(rects) } else { shape }
 }
 
-fn shortest_layout(shapes: [Shape], width: Int, ties: Ties = Ties {}) -> Layout {
-  has_rows = ties.pattern.across > 0 and not ties.groups.is_empty()
-  var attempts = Rows.all
-    .filter(rows => has_rows or rows == :any_that_fit)
-    .flat_map(rows => Order.all.map(order => Attempt { order, rows }))
-  if Set.of(ties.groups.values()).size > 1 {
-    attempts += attempts.map(attempt => Attempt { ..attempt, takes_turns: true })
+// Takes the best of the usual queues, and then tries changing it. A change that's no worse is kept,
+// since it may lead to one that's better.
+fn shortest_layout(shapes: [Shape], width: Int, ties: Ties, tries: Int) -> Layout {
+  var (queue, best) = usual_queues(shapes, ties)
+      .map(usual => (usual, lay_in_order(shapes, width, ties, usual)))
+      .min_by(((_, layout)) => layout.length)
+    else panic("there's always an order")
+
+  // The seed is fixed, so a plan always gives the same order.
+  var dice = random.new(1)
+  for _ in 0..tries {
+    changed = shaken(queue, edit dice)
+    layout = lay_in_order(shapes, width, ties, changed)
+    if layout.length <= best.length { queue = changed }
+    if layout.length < best.length { best = layout }
   }
 
-  forward = attempts.map(attempt => lay_in_order(shapes, width, ties, attempt))
-  backward = attempts.map(attempt => lay_from_far_end(shapes, width, ties, attempt))
-  (forward + backward).min_by(layout => layout.length) else panic("there's always an order")
+  best
+}
+
+fn usual_queues(shapes: [Shape], ties: Ties) -> List<List<Entry>> {
+  sorted = Order.all.map(order => {
+    List
+      .filled_by(shapes.size, shape => Entry { shape })
+      .sorted_by(entry => rank(shapes[entry.shape].bounds, order))
+  })
+
+  has_rows = ties.pattern.across > 0 and not ties.groups.is_empty()
+  var queues = Rows.all
+    .filter(rows => has_rows or rows == :any_that_fit)
+    .flat_map(rows => sorted.map(queue => queue.map(entry => Entry { ..entry, rows })))
+  if Set.of(ties.groups.values()).size > 1 {
+    queues += queues.map(queue => in_turns(queue, shapes, ties))
+  }
+
+  queues + sorted.map(queue => queue.map(entry => Entry { ..entry, edge: :bottom }))
+}
+
+// Moves up to three shapes to other places in the queue, and has each laid in any way.
+fn shaken(take queue: List<Entry>, edit dice: random.Rng) -> List<Entry> {
+  for _ in 0..=dice.below(3) {
+    shape = queue.remove(dice.below(queue.size)).shape
+    entry = Entry { shape, rows: Rows.all[dice.below(3)], edge: Edge.all[dice.below(2)] }
+    queue.insert(dice.below(queue.size + 1), entry)
+  }
+
+  queue
 }
 
 fn rank(bounds: Rect, order: Order) -> (Int, Int) {
@@ -83,38 +144,34 @@ fn rank(bounds: Rect, order: Order) -> (Int, Int) {
 
 // Two steps of one flight have to be whole repeats apart, but the next flight's can go in between.
 // So the groups take turns at laying their small shapes, smallest first, once the large are laid.
-fn in_turns(queue: [Size], shapes: [Shape], ties: Ties) -> List<Size> {
+fn in_turns(queue: [Entry], shapes: [Shape], ties: Ties) -> List<Entry> {
   usual = shapes.map(shape => shape.bounds.area()).sorted()[shapes.size / 2]
   var turns = List.filled(shapes.size, 0), counts = Map<Size, Int>()
-  for index in reverse queue {
-    if shapes[index].bounds.area() > 2 * usual { continue }
-    edit count = counts.get_or_insert(ties.groups.get(index) else index, 0)
+  for entry in reverse queue {
+    if shapes[entry.shape].bounds.area() > 2 * usual { continue }
+    edit count = counts.get_or_insert(ties.groups.get(entry.shape) else entry.shape, 0)
     count += 1
-    turns[index] = count
+    turns[entry.shape] = count
   }
 
-  queue.sorted_by(index => turns[index])
+  queue.sorted_by(entry => turns[entry.shape])
 }
 
-fn lay_in_order(shapes: [Shape], width: Int, ties: Ties, attempt: Attempt) -> Layout {
-  Attempt { order, rows, takes_turns } = attempt
-  var queue = List
-    .filled_by(shapes.size, index => Size(index))
-    .sorted_by(index => rank(shapes[index].bounds, order))
-  if takes_turns { queue = in_turns(queue, shapes, ties) }
+fn lay_in_order(shapes: [Shape], width: Int, ties: Ties, queue: [Entry]) -> Layout {
   var layout = Layout { shifts: List.filled(shapes.size, zero), length: 0 }
   var spare = Spare(width), first_shifts = Map<Size?, Point>()
-  for index in queue {
+  for entry in queue {
+    index = entry.shape
     group = ties.groups.get(index)
     slots = if group is none {
       Slots {}
     } else if first_shifts.get(group) is some(first) {
       Slots { pattern: ties.pattern, like: [first] }
     } else {
-      first_slots(index, shapes, width, ties, rows)
+      first_slots(index, shapes, width, ties, entry.rows)
     }
 
-    shift = first_gap(shapes[index], spare, slots: slots)
+    shift = first_gap(shapes[index], spare, slots: slots, edge: entry.edge)
     _ = first_shifts.get_or_insert(group, shift)
     for rect in shapes[index].rects { spare.cut_out(rect.moved(shift)) }
     layout.shifts[index] = shift
@@ -147,75 +204,98 @@ fn first_slots(first: Size, shapes: [Shape], width: Int, ties: Ties, rows: Rows)
   Slots { pattern, like }
 }
 
-// Nests the job as it looks from the roll's other end, and then turns the whole layout back. With
-// this, opposite piles take the same length, as they should. A pattern's repeats are the same from
-// either end.
-fn lay_from_far_end(shapes: [Shape], width: Int, ties: Ties, attempt: Attempt) -> Layout {
-  layout = lay_in_order(shapes.map(shape => shape.turned_east(:west)), width, ties, attempt)
-  far_corner = Point { x: layout.length, y: width }
-  Layout { ..layout, shifts: layout.shifts.map(shift => far_corner.minus(shift)) }
-}
-
-// The shift that puts the shape nearest the start of the roll, and then nearest its top edge. There
-// it's as close as its slots allow to that edge or under another shape, so only those heights need
-// trying.
-fn first_gap(shape: Shape, spare: Spare, slots: Slots = Slots {}) -> Point {
+// The shift that puts the shape nearest the start of the roll, and then nearest the given edge. Its
+// largest rectangle has to lie in one gap, so this stays quick on a roll of thousands of pieces.
+fn first_gap(shape: Shape, spare: Spare, slots: Slots = Slots {}, edge: Edge = :top) -> Point {
   largest = shape.rects.max_by(rect => rect.area()) else panic("a piece is never empty")
-  soonest = first_gap_for_rect(largest, spare, slots)
-  if shape.rects.size == 1 { return soonest }
-
-  start = Point { x: max(soonest.x, -shape.bounds.left), y: -shape.bounds.top }
-  lowest = spare.width - shape.bounds.bottom
-  blocks =
-    blocked_shifts(shape, spare.taken.filter(rect => rect.right > start.x + shape.bounds.left))
-  var rests = blocks.map(block => block.bottom).filter(y => start.y < y <= lowest).sorted()
-  rests.dedup()
-
-  slots.rows_under([start.y] + rests)
-      .filter(y => y <= lowest)
-      .map(y => slide_clear(Point { ..start, y }, blocks, slots))
-      .min_by(shift => shift.x)
-    else panic("the floor was divided so that each group fits the roll")
-}
-
-// A rectangle has to lie in one gap, so this stays quick on a roll of thousands of pieces.
-fn first_gap_for_rect(rect: Rect, spare: Spare, slots: Slots) -> Point {
-  (width, height) = (rect.width(), rect.height())
+  (width, height) = (largest.width(), largest.height())
   var first: Point? = none
   for gap in spare.gaps {
     if gap.width() < width or gap.height() < height { continue }
-    x = gap.left - rect.left
-    if first is some(found) and found.x < x { continue }
-    for y in slots.rows_under([gap.top - rect.top]) {
-      shift = slots.pattern.next_in_row(slots.like[0], Point { x, y })
-      is_sooner = if first is some(found) { (shift.x, y) < (found.x, found.y) } else { true }
-      if is_sooner and gap.holds(rect.moved(shift)) { first = shift }
+    leeway = Rect {
+      left: max(gap.left - largest.left, -shape.bounds.left),
+      top: max(gap.top - largest.top, -shape.bounds.top),
+      right: gap.right - largest.right,
+      bottom: min(gap.bottom - largest.bottom, spare.width - shape.bounds.bottom),
     }
+
+    if first is some(found) and found.x < leeway.left { break }
+    if not slots.has_one_in(leeway) { continue }
+    shift = first_in(leeway, blocked_shifts(shape, spare.taken, leeway), slots, edge) else continue
+    if first is some(found) and edge.rank(found) < edge.rank(shift) { continue }
+    first = shift
   }
 
   first else panic("the floor was divided so that each group fits the roll")
 }
 
-// The nearest row to each height. In a half drop, the row after it starts somewhere else.
-fn Slots.rows_under(self, heights: [Int]) -> List<Int> {
-  var rows = heights.filter_map(y => @like.map(like => @pattern.next_row(like, y)).min())
-  if @pattern.is_half_drop { rows += rows.map(y => y + @pattern.across) }
+// The first is as close as its slots allow to the leeway's edge or to a block, so only those
+// heights need trying.
+fn first_in(leeway: Rect, blocks: [Rect], slots: Slots, edge: Edge) -> Point? {
+  var rests = blocks.map(block => edge.pick(block.bottom, block.top))
+  rests.push(edge.pick(leeway.top, leeway.bottom))
+  var first: Point? = none
+  for y in slots.rows_past(rests, edge) {
+    if not leeway.top <= y <= leeway.bottom { continue }
+    shift = slide_clear(Point { x: leeway.left, y }, blocks, slots)
+    if shift.x > leeway.right { continue }
+    if first is some(found) and edge.rank(found) < edge.rank(shift) { continue }
+    first = shift
+  }
+
+  first
+}
+
+// A pattern leaves many gaps that are large enough but hold no slot, and this passes them quickly.
+fn Slots.has_one_in(self, leeway: Rect) -> Bool {
+  for like in @like {
+    top_row = @pattern.next_row(like, leeway.top)
+    for y in [top_row, top_row + @pattern.across] {
+      if y > leeway.bottom { break }
+      if @pattern.next_in_row(like, Point { x: leeway.left, y }).x <= leeway.right { return true }
+    }
+  }
+
+  false
+}
+
+fn Edge.pick(self, for_top: Int, for_bottom: Int) -> Int {
+  if self == :top { for_top } else { for_bottom }
+}
+
+fn Edge.rank(self, shift: Point) -> (Int, Int) { (shift.x, @pick(shift.y, -shift.y)) }
+
+// The nearest row to each height, going away from the edge. In a half drop, the row after it starts
+// somewhere else.
+fn Slots.rows_past(self, heights: [Int], edge: Edge) -> List<Int> {
+  (away, across) = (edge.pick(1, -1), @pattern.across)
+  var rows = heights.filter_map(y => {
+    y + away * try @like.map(like => past_repeat(away * (like.y - y), across)).min()
+  })
+
+  if @pattern.is_half_drop { rows += rows.map(y => y + away * across) }
   rows.sort()
   rows.dedup()
   rows
 }
 
-// A shift that's strictly inside one of these makes an overlap. They're in order from the left.
-fn blocked_shifts(shape: Shape, taken: [Rect]) -> List<Rect> {
+// Within the leeway, a shift that's strictly inside one of these makes an overlap. They're in order
+// from the left.
+fn blocked_shifts(shape: Shape, taken: [Rect], leeway: Rect) -> List<Rect> {
   var blocks = List<Rect>()
+  if shape.rects.size == 1 { return blocks }
+  (from, to) = (leeway.left + shape.bounds.left, leeway.right + shape.bounds.right)
   for other in taken {
+    if other.right <= from or other.left >= to { continue }
     for own in shape.rects {
-      blocks.push(Rect {
+      block = Rect {
         left: other.left - own.right,
         top: other.top - own.bottom,
         right: other.right - own.left,
         bottom: other.bottom - own.top,
-      })
+      }
+
+      if block.overlaps(leeway) { blocks.push(block) }
     }
   }
 

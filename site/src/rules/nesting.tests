@@ -41,10 +41,12 @@ fn first_gap_by_trying(
   width: Int,
   pattern: Pattern = plain,
   like: Point = zero,
+  edge: Edge = :top,
 ) -> Point {
   var x = -shape.bounds.left
   loop {
-    for y in -shape.bounds.top..=width - shape.bounds.bottom {
+    for inset in 0..=width - shape.bounds.height() {
+      y = if edge == :top { inset - shape.bounds.top } else { width - inset - shape.bounds.bottom }
       if not pattern.are_alike(like, Point { x, y }) { continue }
       laid = shape.moved(Point { x, y })
       if not laid.rects.any(own => taken.any(other => own.overlaps(other))) {
@@ -56,11 +58,14 @@ fn first_gap_by_trying(
   }
 }
 
-test "each shape gets the first gap that trying every place would find" (ells: List<Ell>) {
+test "each shape gets the first gap that trying every place would find" (
+  ells: List<Ell>,
+  edge: Edge,
+) {
   var spare = Spare(9)
   for ell in ells[..min(ells.size, 12)] {
-    shift = first_gap(ell.shape(), spare)
-    expect shift == first_gap_by_trying(ell.shape(), spare.taken, 9)
+    shift = first_gap(ell.shape(), spare, edge: edge)
+    expect shift == first_gap_by_trying(ell.shape(), spare.taken, 9, edge: edge)
     for cut in ell.shape().moved(shift).rects { spare.cut_out(cut) }
   }
 }
@@ -78,8 +83,9 @@ test "a strip is one rectangle, however many areas it crosses" {
 
 test "simplifying the shapes changes nothing in a layout" (seed: u32) {
   roll = cut_up(rough_plan(seed)).roll
-  expect shortest_layout(roll.shapes.map(simplified), roll.width)
-    == shortest_layout(roll.shapes, roll.width)
+  tries = tries_for(roll.shapes)
+  expect shortest_layout(roll.shapes.map(simplified), roll.width, Ties {}, tries)
+    == shortest_layout(roll.shapes, roll.width, Ties {}, tries)
 }
 
 const patterns = [straight(3, 0), straight(0, 2), straight(4, 3), half_drop(6, 1), half_drop(4, 2)]
@@ -88,12 +94,14 @@ test "a shape that has to match gets the first gap that trying every matching pl
   ells: List<Ell>,
   x: Small,
   y: Small,
+  edge: Edge,
 ) {
   (pattern, like) = (each(patterns), Point { x, y })
   var spare = Spare(11)
   for ell in ells[..min(ells.size, 12)] {
-    shift = first_gap(ell.shape(), spare, slots: Slots { pattern, like: [like] })
-    expect shift == first_gap_by_trying(ell.shape(), spare.taken, 11, pattern: pattern, like: like)
+    shift = first_gap(ell.shape(), spare, slots: Slots { pattern, like: [like] }, edge: edge)
+    expect shift
+      == first_gap_by_trying(ell.shape(), spare.taken, 11, pattern: pattern, like: like, edge: edge)
     for cut in ell.shape().moved(shift).rects { spare.cut_out(cut) }
   }
 }
