@@ -1,6 +1,8 @@
 // What becomes of a drawn seam when an area is edited.
 import test_tabs { BrowserTab, css }
-import ./driving { areas, click_at, drag, enter, open_with, paths, saved_plan, toasts }
+import ./driving {
+  areas, click_at, drag, enter, open_with, order_length, paths, saved_plan, toasts,
+}
 import ./rules/sketches { pin, plan_of, room }
 
 with test_tabs
@@ -32,6 +34,27 @@ test "a seam goes with a word when its rooms part, and one Undo brings back both
   expect toasts(tab).contains("That removed 1 seam, which had no floor left. Undo brings it back.")
   tab.click("Undo")
   expect saved_plan(tab) == open_rooms and tab.is_disabled("Undo")
+}
+
+test "a seam that has no floor left goes, and doesn't move to the floor that's in line with it" {
+  start =
+    plan_of([room(0, 0, 132, 240)], pins: [pin(:horizontal, 66, 180), pin(:vertical, 66, 210)])
+  tab = open_with(start)
+  click_at(tab, 30, 60)
+  enter(tab, "North to south", "14'")
+  expect drawn_and_dashed(tab) == ([], []) and order_length(tab) == `14' 6"`
+  expect toasts(tab).contains("That removed 2 seams")
+  tab.click("Undo")
+  expect saved_plan(tab) == start and tab.is_disabled("Undo")
+}
+
+test "a seam whose point loses its floor keeps its longest stretch, though that's in another room" {
+  rooms = [room(0, 0, 180, 48), room(0, 48, 180, 240)]
+  tab = open_with(plan_of(rooms, pins: [pin(:vertical, 60, 44)]))
+  click_at(tab, 120, 20)
+  drag(tab, (90, 48), (90, 42))
+  expect areas(tab)[0] == "M0 0H180V42H0Z" and order_length(tab) == "45'"
+  expect drawn_and_dashed(tab) == (["M60 48L60 288"], ["M138 0L138 42"])
 }
 
 type Means = typing | side_drag | move | arrow | delete_key | remove_button
