@@ -140,6 +140,13 @@ pub fn Plan.replace_area(edit self, index: Size, area: Area) {
 
   claim if succeeds { @pins.size >= seams_with_floor(old self, self) }
 
+  // A seam that outlives a resize still lies along some of its old length.
+  claim if succeeds and not is_move(old @areas[index].rect, area.rect) {
+    every run in runs.pinned_runs(self) {
+      any earlier in runs.pinned_runs(old self) { run.overlaps(earlier) }
+    }
+  }
+
   for at, other in @areas {
     if at != index and other.rect.overlaps(area.rect) { fail Refusal.overlap(other.name) }
   }
@@ -153,6 +160,16 @@ pub fn Plan.replace_area(edit self, index: Size, area: Area) {
   @pins = @pins_kept_from(before, before.areas[index].rect, area.rect)
 }
 
+spec fn is_move(was: Rect, now: Rect?) -> Bool {
+  now is some(rect) and rect.width() == was.width() and rect.height() == was.height()
+}
+
+spec fn lies_on(pin: Pin, run: Line) -> Bool {
+  pin.axis == run.axis
+    and pin.at.across(run.axis) == run.at
+    and run.span.has(pin.at.along(run.axis))
+}
+
 // How many of the seams that were drawn lie where the edited plan has some floor on both sides.
 spec fn seams_with_floor(before: Plan, edited: Plan) -> Int {
   runs.pinned_runs(before).count(run => runs.has_some_floor(edited, run))
@@ -162,6 +179,9 @@ spec fn seams_with_floor(before: Plan, edited: Plan) -> Int {
 fn Plan.pins_kept_from(self, before: Plan, was: Rect, now: Rect?) -> List<Pin> {
   claim seams_with_floor(before, self) <= result.size <= before.pins.size
   claim every pin in result { @has_room_for(pin.axis, pin.at) }
+  claim is_move(was, now) or every pin in result {
+    any run in runs.pinned_runs(before) { lies_on(pin, run) }
+  }
 
   var kept = List<Pin>()
   lines = runs.pinned_runs(before)
@@ -181,6 +201,9 @@ fn Plan.kept_pin(self, pin: Pin, run: Line, was: Rect, now: Rect?) -> Pin? {
   } else {
     not runs.has_some_floor(self, run)
   }
+
+  // Only a move can take it anywhere new.
+  claim if result is some(kept) { is_move(was, now) or lies_on(kept, run) }
 
   var followed = pin, stretches = runs.floored_stretches(self, run)
   if was.has(pin.at) and now is some(rect) {

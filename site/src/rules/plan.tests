@@ -99,16 +99,13 @@ fn places_for(held: Pin, run: Line, was: Rect, now: Rect?, edited: Plan) -> List
   axis = held.axis
   inches = List.filled_by(run.span.length(), inch => Point.on(axis, run.span.from + inch, run.at))
   var (followed, stretches) = (Point { ..held.at }, stretches_among(edited, axis, inches))
-  if now is some(after) and was.has(held.at) {
+  if now is some(after)
+      and was.has(held.at)
+      and (after.width(), after.height()) == (was.width(), was.height()) {
     shift = Point { x: after.left - was.left, y: after.top - was.top }
-    if (after.width(), after.height()) == (was.width(), was.height()) {
-      followed = followed.plus(shift)
-      taken_along = inches.filter(inch => was.has(inch)).map(inch => inch.plus(shift))
-      stretches += stretches_among(edited, axis, taken_along)
-    } else {
-      span = after.along(axis)
-      followed = Point.on(axis, followed.along(axis).clamp(span.from, span.to - 1), run.at)
-    }
+    followed = followed.plus(shift)
+    taken_along = inches.filter(inch => was.has(inch)).map(inch => inch.plus(shift))
+    stretches += stretches_among(edited, axis, taken_along)
   }
 
   if edited.has_room_for(axis, followed) { return [followed] }
