@@ -230,8 +230,8 @@ On `pinned_runs` in site/src/rules/runs.stet, it's proved that a drawn seam goes
 where it was placed, has floor on both sides, and only ends at a wall, stairs or another seam.
 
 In site/src/rules/plan.stet, it's proved that **a drawn seam is only given up if none of its length
-has floor on both sides,** when an area is edited or removed. The proof doesn't say where a seam
-that's kept will lie. Today, shortening a room can put one in the wrong place (see REVIEWS.md).
+has floor on both sides,** when an area is edited or removed, and that **one that outlives a resize
+still lies along some of its old length.**
 
 It's also proved that no edit can make two areas overlap, give joined floor two piles, or leave the
 roll too narrow for a repeat across with the trim and a riser. A plan that's opened is checked for all

@@ -164,7 +164,7 @@ spec fn is_move(was: Rect, now: Rect?) -> Bool {
   now is some(rect) and rect.width() == was.width() and rect.height() == was.height()
 }
 
-spec fn lies_on(pin: Pin, run: Line) -> Bool {
+fn lies_on(pin: Pin, run: Line) -> Bool {
   pin.axis == run.axis
     and pin.at.across(run.axis) == run.at
     and run.span.has(pin.at.along(run.axis))
@@ -207,21 +207,17 @@ fn Plan.kept_pin(self, pin: Pin, run: Line, was: Rect, now: Rect?) -> Pin? {
 
   var followed = pin, stretches = runs.floored_stretches(self, run)
   if was.has(pin.at) and now is some(rect) {
-    // A seam moves with its area, but any of it that's in other areas is left behind. If the area
-    // is resized, the pin only slides along its seam, to stay inside.
+    // A seam moves with its area, but any of it that's in other areas is left behind.
     shift = Point { x: rect.left - was.left, y: rect.top - was.top }
     if was.moved(shift) == rect {
       followed.at = pin.at.plus(shift)
       inside = Line { ..run, span: run.span.shared_with(was.along(run.axis)) }
       stretches += runs.floored_stretches(self, inside.moved(shift))
-    } else {
-      span = rect.along(pin.axis)
-      along = pin.at.along(pin.axis).clamp(span.from, span.to - 1)
-      followed.at = Point.on(pin.axis, along, pin.at.across(pin.axis))
     }
   }
 
-  if @has_room_for(followed.axis, followed.at) { return followed }
+  // A file's seam may have had no floor, and so no length to keep.
+  if lies_on(pin, run) and @has_room_for(followed.axis, followed.at) { return followed }
   longest = try stretches.min_by(it => (-it.span.length(), it.span.from, it.at))
   Pin { axis: longest.axis, at: longest.middle() }
 }

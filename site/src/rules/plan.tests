@@ -77,7 +77,15 @@ test "a plan that's past a limit can't be opened" {
 test "a seam that still crosses a shortened room is kept, wherever it was pinned" {
   var plan = plan_of([room(0, 0, 100, 100)], pins: [pin(:vertical, 40, 90)])
   plan.replace_area(0, room(0, 0, 100, 60))
-  expect plan.pins == [pin(:vertical, 40, 59)]
+  expect plan.pins == [pin(:vertical, 40, 30)]
+}
+
+test "a file's seam that has no floor doesn't appear when a room grows under it" {
+  saved = json.encode(plan_of([room(0, 0, 100, 100)], pins: [pin(:vertical, 40, 90)]))
+  var plan = json.decode<Plan>(saved.replace(`"y":90`, `"y":150`))
+  expect plan.pins == [pin(:vertical, 40, 150)]
+  plan.replace_area(0, room(0, 0, 100, 200))
+  expect plan.pins.is_empty()
 }
 
 // The unbroken stretches of these inches that have floor on both sides, found one inch at a time.
