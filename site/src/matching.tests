@@ -101,7 +101,17 @@ test "a repeat that isn't whole, or is too long, is refused with a reason" {
   expect saved_plan(tab) == patterned(den) and tab.is_disabled("Undo")
 }
 
-test "so is a half drop with an odd repeat along, or with none across, whichever is set first" {
+const drop_advice = "A repeat has to be whole inches, since a rounded one would drift. Enter a multiple of a half drop as a straight match, with an even multiple across."
+
+test "with a half drop, the reason is to use a straight match, since a multiple is another pattern" {
+  set_time_limit(2m)
+  start = patterned(den, pattern: half_drop(18, 18))
+  tab = open_with(start)
+  enter(tab, each("Repeat along", "Repeat across"), "4.5")
+  expect tab.texts(css(".field [role=alert]")) == [drop_advice] and saved_plan(tab) == start
+}
+
+test "a half drop is refused with an odd repeat along, or none across, whichever is set first" {
   set_time_limit(2m)
   (along, across, reason) = each((27, 36, "an even repeat along"), (48, 0, "both along and across"))
   start = patterned(den, pattern: each(straight(along, across), half_drop(48, 36)))
