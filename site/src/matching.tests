@@ -111,6 +111,27 @@ test "with a half drop, the reason is to use a straight match, since a multiple 
   expect tab.texts(css(".field [role=alert]")) == [drop_advice] and saved_plan(tab) == start
 }
 
+type Route = entered | fraction | left_behind | filed
+
+test "however a repeat that isn't whole comes in, the advice suits the kind of match" {
+  set_time_limit(5m)
+  (route, is_half_drop) = (each(Route.all), each(true, false))
+  start = patterned(den, pattern: if is_half_drop { half_drop(18, 20) } else { straight(18, 20) })
+  tab = open_with(start)
+  match route {
+    :entered => enter(tab, "Repeat across", "4.5")
+    :fraction => enter(tab, "Repeat along", "4 1/2")
+    :left_behind => {
+      tab.type("Repeat along", "4.5")
+      click_at(tab, 60, 60)
+    }
+    :filed => open_text(tab, json.encode(start).replace(`"across":20`, `"across":4.5`))
+  }
+
+  expect tab.screen().contains(drop_advice) == is_half_drop
+  expect tab.screen().contains("such as 9 for 4.5") != is_half_drop and saved_plan(tab) == start
+}
+
 test "a half drop is refused with an odd repeat along, or none across, whichever is set first" {
   set_time_limit(2m)
   (along, across, reason) = each((27, 36, "an even repeat along"), (48, 0, "both along and across"))
