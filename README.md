@@ -95,7 +95,7 @@ These are refused with a reason, from a file too, and the plan is unchanged:
 
 - A repeat that isn't whole inches or centimeters, since a rounded one would drift. Type a multiple.
   A multiple of a half drop may not be one, so enter it as a straight match, with an even multiple
-  across.
+  across. With Half drop on, the refusal says that.
 - A half drop without both repeats, or with an odd repeat along.
 - Any change after which a repeat across, twice the trim and the tallest riser wouldn't fit together
   in the roll's width.

@@ -111,6 +111,14 @@ test "with a half drop, the reason is to use a straight match, since a multiple 
   expect tab.texts(css(".field [role=alert]")) == [drop_advice] and saved_plan(tab) == start
 }
 
+test "the advice for a straight match doesn't stay once Half drop is on" {
+  tab = open_with(patterned(den))
+  enter(tab, "Repeat across", "4.5")
+  expect tab.screen().contains("such as 9 for 4.5")
+  tab.click("Half drop")
+  expect tab.is_checked("Half drop") and not tab.screen().contains("such as 9 for 4.5")
+}
+
 type Route = entered | fraction | left_behind | filed
 
 test "however a repeat that isn't whole comes in, the advice suits the kind of match" {

@@ -42,6 +42,6 @@ fn FiledArea.area(self) -> Area {
 
 fn FiledCarpet.repeat(self, length: F64) -> Repeat {
   if not 0.0 <= length <= F64(max_repeat(@units)) { fail Refusal.repeat_out_of_range }
-  if length != length.round() { fail Refusal.repeat_not_whole }
+  if length != length.round() { fail Refusal.repeat_not_whole(@pattern.is_half_drop) }
   length.to_int() else panic("a repeat is a small number")
 }

@@ -55,7 +55,7 @@ pub type Refusal =
   | no_length
   | no_name
   | repeat_out_of_range
-  | repeat_not_whole
+  | repeat_not_whole(is_half_drop: Bool)
   | drop_without_repeats
   | odd_drop
   | roll_too_narrow(least_width: Int)

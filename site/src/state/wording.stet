@@ -21,7 +21,15 @@ pub fn explain(refusal: Refusal, units: Units) -> Text {
     :no_name => "A name can't be blank."
     :repeat_out_of_range =>
       "A repeat can be from {units.length_text(0)} to {units.length_text(max_repeat(units))}."
-    :repeat_not_whole => "A repeat has to be whole {units.small_name()}, since a rounded one would drift. Type a multiple of it, such as 9 for 4.5."
+    :repeat_not_whole(is_half_drop) => {
+      advice = if is_half_drop {
+        "Enter a multiple of a half drop as a straight match, with an even multiple across."
+      } else {
+        "Type a multiple of it, such as 9 for 4.5."
+      }
+
+      "A repeat has to be whole {units.small_name()}, since a rounded one would drift. {advice}"
+    }
     :drop_without_repeats => "A half drop needs a repeat both along and across."
     :odd_drop =>
       "A half drop needs an even repeat along, so that half of it is whole {units.small_name()}."

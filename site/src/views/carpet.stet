@@ -108,7 +108,7 @@ view RepeatField(label: Str, repeat: Repeat, on.set: Repeat) {
     least={0}
     most={max_repeat(job.plan.units)}
     bare={:small}
-    if_not_whole={:repeat_not_whole}
+    if_not_whole={:repeat_not_whole(job.plan.pattern.is_half_drop)}
     on.set={on.set(value)}
   />
 }

@@ -19,7 +19,7 @@ pub view LengthField(
   var problem: Text? = none
 
   task clear_problem {
-    restart on length
+    restart on length, if_not_whole
     @problem = none
   }
 
