@@ -3,9 +3,10 @@ import json
 import test_tabs { BrowserTab, css, open_blank_tab }
 import ./driving { click_at, paths, tap_at }
 import ./rules/examples
-import ./rules/geometry { Point }
+import ./rules/geometry { Point, Rect }
 import ./rules/plan { Plan }
-import ./views/shapes { rects_path }
+import ./rules/runs { pinned_runs }
+import ./views/shapes { leg_path, rects_path }
 
 with test_tabs
 
@@ -32,5 +33,52 @@ test "each of the example's six doorways is selected by a press on it" {
     device.press_at(tab, door.rect.middle())
     expect tab.texts(css(".inspector h2")) == ["Doorway"]
     expect paths(tab, ".outline") == [rects_path([door.rect])]
+  }
+}
+
+// Presses here and there in the rectangle, each time from nothing selected, until `is_done`.
+fn Device.can_pick(self, tab: BrowserTab, rect: Rect, is_done: fn() -> Bool) -> Bool {
+  for down in [2, 1, 3] {
+    for across in [2, 1, 3] {
+      tab.press("escape")
+      x = rect.left + rect.width() * across / 4
+      @press_at(tab, Point { x, y: rect.top + rect.height() * down / 4 })
+      if is_done() { return true }
+
+      // The press may have pinned a dashed seam.
+      if tab.is_enabled("Undo") { tab.click("Undo") }
+    }
+  }
+
+  false
+}
+
+fn Device.press(self, tab: BrowserTab, target: Str) {
+  if self == :phone { tab.tap(target) } else { tab.click(target) }
+}
+
+test "every area, seam and walkway of either example can be selected" {
+  set_time_limit(5m)
+  (device, plan) = (each(Device.all), each(examples.upstairs(), examples.apartment()))
+  tab = device.open(plan)
+  for area in plan.areas {
+    expect device.can_pick(
+      tab,
+      area.rect,
+      () => paths(tab, ".outline") == [rects_path([area.rect])],
+    )
+  }
+
+  for index, run in pinned_runs(plan) {
+    expect device.can_pick(tab, run.rect(), () => {
+      if tab.count(css(".seam-tag")) == 1 { device.press(tab, css(".seam-tag")) }
+      tab.count(css(".chosen[data-seam='{index}']")) == 1
+    })
+  }
+
+  for leg in plan.walkways {
+    expect device.can_pick(tab, Rect.between(leg.from, leg.to), () => {
+      paths(tab, ".center") == [leg_path(leg.from, leg.to)]
+    })
   }
 }
