@@ -43,6 +43,17 @@ With only a keyboard, Tab selects things on the board and the arrows move them. 
 in the middle of the view, or goes to the selection's measurements. Alt and the arrows move the end
 of a walkway.
 
+### A doorway and its seam
+
+A click or a tap on a doorway selects the doorway, and the line under the board says how to get each.
+
+- It can then be sized by its ends or in its panel, removed, or dragged with its seam. Where the
+  pointer strays into a room, the doorway follows it along the wall.
+- Each seam in it, drawn or dashed, gets a **Seam** tag beside it, which selects or drags that seam.
+- A drag from the doorway moves whichever of the two is selected. With neither, one that starts along
+  the wall moves the doorway, and one that starts across it moves the seam.
+- Zoomed in until the doorway is 48 pixels thick, a press on the seam itself takes the seam.
+
 ### An area's own pile
 
 The panel of a room, a closet or stairs has a **Pile** choice. It starts at **As the plan**, in new
@@ -272,6 +283,7 @@ These are only tested, by cases worked out by hand and, for the first thirteen, 
 - What a pattern adds to the order, and the reasons that one is refused.
 - That a trim or a repeat that's more than zero is never taken as zero.
 - That what's typed is taken or refused with a reason, by finger as by mouse. Fingers are simulated.
+- That every area, seam and walkway can be selected without zooming, which is tried on both examples.
 - That every plan within the limit opens, which is tried on the slowest that we know of.
 - Everything that the page draws and says, with undo, saving, files, printing and the keyboard.
 

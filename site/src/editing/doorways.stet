@@ -1,7 +1,8 @@
 // A doorway is a small area of floor that bridges a wall.
-import ../rules/geometry { Axis, Point, Rect, Span }
+import ../rules/geometry { Axis, Line, Point, Rect, Span }
 import ../rules/parts { Area, Pin, Refusal, min_side }
 import ../rules/plan { Plan }
+import ./area_edits
 import ./snapping { snap }
 
 // The gap between two areas that face each other. `axis` runs along it.
@@ -53,4 +54,32 @@ pub fn add_doorway(edit plan: Plan, from: Point, to: Point) {
 fn fit_opening(wall: Span, start: Int, width: Int) -> Span {
   from = max(min(start, wall.to - width), wall.from)
   Span { from, to: min(from + width, wall.to) }
+}
+
+// The way that a doorway's wall runs. One that touches no room goes by its shape.
+pub fn wall_axis(plan: Plan, doorway: Area) -> Axis {
+  rect = doorway.rect
+  rooms = plan.areas.filter(area => area.kind != :doorway)
+  borders = rooms.filter_map(room => room.rect.border_with(rect))
+  borders.max_by(border => border.span.length())?.axis
+    else if rect.width() >= rect.height() { Axis.horizontal } else { :vertical }
+}
+
+// Whether the area is a doorway that this seam lies in, or runs along the wall through.
+pub fn is_under_door(plan: Plan, area: Area, seam: Line) -> Bool {
+  Span { from, to } = area.rect.across(seam.axis)
+  area.kind == :doorway
+    and from <= seam.at <= to
+    and seam.span.overlaps(area.rect.along(seam.axis))
+    and (area.rect.holds(seam.rect()) or seam.axis == wall_axis(plan, area))
+}
+
+// No hand keeps to a wall that's a few pixels thick. So where the pointer strays into a room, the
+// doorway only follows it along the wall.
+pub fn drag_doorway(edit plan: Plan, index: Size, by: Point) {
+  area_edits.reshape(edit plan, index, area_edits.moved(plan, index, by)) catch :overlap(_) {
+    axis = wall_axis(plan, plan.areas[index])
+    slid = area_edits.moved(plan, index, Point.on(axis, by.along(axis), 0))
+    area_edits.reshape(edit plan, index, slid)
+  }
 }

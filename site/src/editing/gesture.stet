@@ -27,6 +27,8 @@ pub fn Gesture.drag(self, to: Point) -> Edit {
   by = to.minus(@from)
   match @grip {
     :part(:pin(index)) => seam_edits.drag_seam(edit plan, index, @from, to)
+    :part(:area(index)) if plan.areas[index].kind == :doorway =>
+      doorways.drag_doorway(edit plan, index, by)
     :part(:area(index)) => area_edits.reshape(edit plan, index, area_edits.moved(@base, index, by))
     :part(:walkway(index)) => walkway_edits.drag(edit plan, index, by)
     :joint(_, at) => walkway_edits.bend(edit plan, at, at.plus(by))

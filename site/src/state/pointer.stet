@@ -2,10 +2,11 @@
 import browser
 import page
 import extra/gestures
+import ../editing/area_edits { heading }
 import ../editing/gesture { Gesture, Grip }
 import ../editing/seam_edits
 import ../editing/tools { Tool }
-import ../rules/geometry { Line, Point, Rect }
+import ../rules/geometry { Axis, Line, Point, Rect }
 import ../rules/parts { Pin, Refusal }
 import ../rules/patches { covers }
 import ../rules/plan { Part }
@@ -13,7 +14,14 @@ import ./camera
 import ./job
 
 // A seam that the roll forces has no pin until someone takes hold of it.
-pub type Target = grip(Grip) | pinned_seam(Pin) | forced_seam(Line) | tap_only(Part)
+pub type Target = grip(Grip) | pinned_seam(Pin) | forced_seam(Line) | tap_only(Part) | door(Door)
+
+// A doorway and a seam that's in it. A tap takes the doorway, as does a drag that starts along
+// `slides`. Any other drag takes the seam.
+pub data Door { doorway: Size, seam: Target, slides: Axis? }
+
+// In pixels.
+const least_doorway_drag = 6.0
 
 pub var tool = Tool.select
 
@@ -22,8 +30,9 @@ var pointers = gestures.Pointers.new()
 // A shape notes itself here as a press bubbles past it to the board.
 var aimed: Target? = none
 
-// A press either edits, pans, or has been given up and does nothing more.
-type Press = editing(Gesture) | panning(tapped: Part?) | given_up
+// A press either edits, pans, waits to see which way it goes, or has been given up and does nothing
+// more.
+type Press = editing(Gesture) | panning(tapped: Part?) | at_door(door: Door, from: Point) | given_up
 var held = Press.given_up
 
 // Why the drag can't follow the pointer just now, and where it was trying to go.
@@ -93,6 +102,7 @@ fn begin(found: Target, from: Point) -> Press {
       :editing(Gesture { base, grip: :part(:pin(index)), from })
     }
     :tap_only(part) => :panning(part)
+    :door(door) => :at_door(door, from)
     :forced_seam(line) => {
       base.add_pin(seam_edits.pin_on(line, from)) catch refusal {
         job.refuse(refusal)
@@ -111,12 +121,29 @@ pub fn move(event: PointerEvent) {
     job.light(job.estimate.cutting.pieces.find_where(piece => covers(piece.region, point)))
   }
 
-  motion = @pointers.move(event) else return
-  match @held {
-    :editing(gesture) => follow(gesture, point)
-    :panning(_) => camera.follow(motion)
-    :given_up => {}
+  motion = @pointers.move(event)
+  if motion is not none and @held is :at_door(door, from) {
+    is_along = door.slides == heading(from, point).axis
+    @held = begin(if is_along { :grip(:part(:area(door.doorway))) } else { door.seam }, from)
   }
+
+  match @held {
+    :editing(gesture) => if motion is not none or is_short_drag(gesture, point) {
+      follow(gesture, point)
+    }
+    :panning(_) => if motion is some(found) { camera.follow(found) }
+    :at_door(_, _) | :given_up => {}
+  }
+}
+
+// On a phone, a foot of wall is less than a finger may slip in a tap. So a doorway that's in hand
+// starts to follow sooner than that.
+fn is_short_drag(gesture: Gesture, to: Point) -> Bool {
+  (:part(:area(index)) | :sides(index, _)) = gesture.grip else return false
+  distance = F64(to.distance_to(gesture.from)) / camera.pixel
+  @pointers.count() == 1
+    and gesture.base.areas[index].kind == :doorway
+    and (distance >= least_doorway_drag or job.draft is not none)
 }
 
 // Where a drag is refused, the draft stays at the last place that was allowed.
@@ -137,8 +164,9 @@ fn follow(gesture: Gesture, to: Point) {
 pub fn lift(event: PointerEvent) {
   is_tap = @pointers.lift(event)
   match @held {
-    :editing(gesture) => finish(copy gesture, is_tap)
+    :editing(gesture) => finish(copy gesture, is_tap and job.draft is none)
     :panning(tapped) => if is_tap { job.select(tapped) }
+    :at_door(door, _) => if is_tap { job.select(:area(door.doorway)) }
     :given_up => {}
   }
 }

@@ -1,6 +1,7 @@
 // The handles by which rooms, closets, doorways and stairs are moved and resized.
 import ../editing/doorways
-import ../rules/geometry { Direction, Point, Rect }
+import ../rules/geometry { Direction, Point, Rect, zero }
+import ../rules/parts { Area }
 import ../state/camera
 import ../state/job
 import ../state/pointer
@@ -27,15 +28,16 @@ pub view AreaHandles() {
 
 pub view SelectedArea() {
   some(:area(index)) = job.selection else return
-  rect = job.plan.areas.get(index)?.rect else return
-  middle = rect.middle()
+  area = job.plan.areas.get(index) else return
+  (rect, middle) = (area.rect, area.rect.middle())
 
   <g class="selected screen-only">
     <path class="outline" d={rects_path([rect])}/>
     <Measure point={Point { ..middle, y: rect.top }} length={rect.width()} turn={0}/>
     <Measure point={Point { ..middle, x: rect.left }} length={rect.height()} turn={-90}/>
     for position, sides in handle_sides key position {
-      if not has_handle(rect, sides) { continue }
+      if not has_handle(area, sides) { continue }
+      offset = handle_offset(area, sides)
       <At
         class="grip"
         data-sides={sides.map(side => side.name).join(" ")}
@@ -43,16 +45,25 @@ pub view SelectedArea() {
         pixel={camera.pixel}
         on.pointerdown={pointer.aim(:grip(:sides(index, sides)))}
       >
-        <circle class="reach" r="10"/>
-        <rect x="-4" y="-4" width="8" height="8" rx="1.5"/>
+        <circle class="reach" cx={offset.x} cy={offset.y} r="10"/>
+        <rect x={offset.x - 4} y={offset.y - 4} width="8" height="8" rx="1.5"/>
       </At>
     }
   </g>
 }
 
 // Handles on the long sides of a thin area, such as a doorway, would leave nothing to move it by.
-fn has_handle(rect: Rect, sides: [Direction]) -> Bool {
-  sides.all(side => F64(rect.along(side.axis).length()) / camera.pixel >= 24.0)
+fn has_handle(area: Area, sides: [Direction]) -> Bool {
+  sides.all(side => {
+    F64(area.rect.along(side.axis).length()) / camera.pixel >= 24.0
+      or (area.kind == :doorway and side.axis == doorways.wall_axis(job.plan, area))
+  })
+}
+
+// For the same reason, a doorway's handles stand clear of it by this many pixels.
+fn handle_offset(area: Area, sides: [Direction]) -> Point {
+  if area.kind != :doorway { return zero }
+  handle_point(Rect.between(zero, zero).grown(9), sides)
 }
 
 fn handle_point(rect: Rect, sides: [Direction]) -> Point {

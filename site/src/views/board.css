@@ -18,6 +18,7 @@
 
 #floor { display: block; touch-action: none; user-select: none }
 #floor.drawing { cursor: crosshair }
+#floor:focus:not(:focus-visible) { outline: none }
 #floor:focus-visible { outline-offset: -2px }
 
 .zoom { position: absolute; right: 8px; bottom: 8px; display: grid; gap: 4px }

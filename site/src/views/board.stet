@@ -8,6 +8,7 @@ import ../state/job
 import ../state/pointer
 import ../state/wording
 import ./areas { AreaHandles, Obstacle, OpenableWalls, SelectedArea }
+import ./doorways { DoorwayHandles, SeamTags }
 import ./floor
 import ./seams { SeamHandles, Seams }
 import ./walkways { SelectedWalkway, WalkwayHandles }
@@ -60,6 +61,8 @@ view Hint() {
       "{wording.explain(obstacle.refusal, job.plan.units)}"
     } else if job.plan.areas.is_empty() and pointer.tool == :select {
       "Choose Room, and drag on the paper to begin."
+    } else if pointer.tool == :select and doorways.doorway_hint is some(hint) {
+      "{hint}"
     } else {
       "{pointer.tool.hint}"
     }
@@ -99,6 +102,8 @@ view Drawing() {
       <AreaHandles/>
       <WalkwayHandles/>
       <SeamHandles/>
+      <DoorwayHandles/>
+      <SeamTags/>
     }
     <SelectedArea/>
     <SelectedWalkway/>

@@ -14,7 +14,8 @@ pub view Help(on.close) {
         <ol>
           <li>
             <b>"Draw the floor. "</b>
-            "Rooms that touch are open to each other. A gap is a wall, and can take a doorway. Click a room to type its real size."
+            "Rooms that touch are open to each other. A gap is a wall, and can take a doorway. Click a room to type its real size. "
+            "Click a doorway to size, drag or remove it, and then its Seam tag for just the seam under the door."
           </li>
           <li>
             <b>"Mark the walkways. "</b>
