@@ -130,7 +130,8 @@ example, with a notice that offers to download what was saved, until the next ch
 However many pieces a job has, each can go in any leftover. The page tries the usual orders of laying
 them, from both ends of the roll and against both its edges, and then tries changes to the best one.
 A larger job gets fewer tries, so that the order keeps up with a drag. The same plan always gives the
-same order, but a shorter layout may exist.
+same order, but a shorter layout may exist. The usual layout, which has like pieces together, is kept
+unless another saves a hundredth of its length or a 24th of the roll's width, which is 6" on a 12' roll.
 
 This is how much more the page ordered than the shortest layout that we found for the same pieces,
 with at least twenty times the tries. It's for 17,600 generated houses and hotels, each in plain

@@ -26,6 +26,9 @@ data Entry { shape: Size, rows: Rows = :any_that_fit, edge: Edge = :top }
 
 data Layout { shifts: List<Point>, length: Int }
 
+// The shortest layout from the usual queues, and the shortest that was found in any way.
+data Found { usual: Layout, best: Layout }
+
 // Shapes in one group have to be slid whole repeats apart. One that's alone isn't listed.
 pub data Ties { pattern: Pattern = plain, groups: Map<Size, Size> = Map() }
 
@@ -48,11 +51,23 @@ data Slots { pattern: Pattern = plain, like: List<Point> = [zero] }
 pub fn nest(shapes: [Shape], width: Int, ties: Ties = Ties {}) -> List<Point> {
   simple = shapes.map(simplified)
   tries = tries_for(simple)
-  forward = shortest_layout(simple, width, ties, tries)
-  backward = shortest_layout(simple.map(shape => shape.turned_east(:west)), width, ties, tries)
-  if forward.length <= backward.length { return forward.shifts }
-  far_corner = Point { x: backward.length, y: width }
-  backward.shifts.map(shift => far_corner.minus(shift))
+  forward = search(simple, width, ties, tries)
+  backward = search(simple.map(shape => shape.turned_east(:west)), width, ties, tries)
+  usual = shorter(forward.usual, backward.usual.turned_back(width))
+  best = shorter(forward.best, backward.best.turned_back(width))
+
+  // The usual layout has like pieces together, which is worth a few inches of a long roll.
+  least_saving = min(usual.length / 100, width / 24)
+  if usual.length - best.length >= max(least_saving, 1) { best.shifts } else { usual.shifts }
+}
+
+fn shorter(one: Layout, other: Layout) -> Layout {
+  if other.length < one.length { other } else { one }
+}
+
+fn Layout.turned_back(self, width: Int) -> Layout {
+  far_corner = Point { x: @length, y: width }
+  Layout { ..self, shifts: @shifts.map(shift => far_corner.minus(shift)) }
 }
 
 // Each try is a whole layout, whose cost goes by its rectangles. So a larger job gets fewer, and
@@ -85,13 +100,14 @@ fn simplified(shape: Shape) -> Shape {
   if rects.size < shape.rects.size { Shape(rects) } else { shape }
 }
 
-// Takes the best of the usual queues, and then tries changing it. A change that's no worse is kept,
-// since it may lead to one that's better.
-fn shortest_layout(shapes: [Shape], width: Int, ties: Ties, tries: Int) -> Layout {
-  var (queue, best) = usual_queues(shapes, ties)
-      .map(usual => (usual, lay_in_order(shapes, width, ties, usual)))
-      .min_by(((_, layout)) => layout.length)
-    else panic("there's always an order")
+// Tries the usual queues, then the first few of them against the other edge, and then changes to
+// the best. A change that's no worse is kept, since it may lead to one that's better.
+fn search(shapes: [Shape], width: Int, ties: Ties, tries: Int) -> Found {
+  queues = usual_queues(shapes, ties)
+  flipped = queues[..Order.all.size].map(it => it.map(entry => Entry { ..entry, edge: :bottom }))
+  laid = (queues + flipped).map(it => (it, lay_in_order(shapes, width, ties, it)))
+  (_, usual) = laid[..queues.size].min_by(it => it.1.length) else panic("there's always an order")
+  var (queue, best) = laid.min_by(it => it.1.length) else panic("there's always an order")
 
   // The seed is fixed, so a plan always gives the same order.
   var dice = random.new(1)
@@ -102,7 +118,7 @@ fn shortest_layout(shapes: [Shape], width: Int, ties: Ties, tries: Int) -> Layou
     if layout.length < best.length { best = layout }
   }
 
-  best
+  Found { usual, best }
 }
 
 fn usual_queues(shapes: [Shape], ties: Ties) -> List<List<Entry>> {
@@ -120,7 +136,7 @@ fn usual_queues(shapes: [Shape], ties: Ties) -> List<List<Entry>> {
     queues += queues.map(queue => in_turns(queue, shapes, ties))
   }
 
-  queues + sorted.map(queue => queue.map(entry => Entry { ..entry, edge: :bottom }))
+  queues
 }
 
 // Moves up to three shapes to other places in the queue, and has each laid in any way.

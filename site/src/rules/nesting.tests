@@ -84,8 +84,8 @@ test "a strip is one rectangle, however many areas it crosses" {
 test "simplifying the shapes changes nothing in a layout" (seed: u32) {
   roll = cut_up(rough_plan(seed)).roll
   tries = tries_for(roll.shapes)
-  expect shortest_layout(roll.shapes.map(simplified), roll.width, Ties {}, tries)
-    == shortest_layout(roll.shapes, roll.width, Ties {}, tries)
+  expect search(roll.shapes.map(simplified), roll.width, Ties {}, tries)
+    == search(roll.shapes, roll.width, Ties {}, tries)
 }
 
 const patterns = [straight(3, 0), straight(0, 2), straight(4, 3), half_drop(6, 1), half_drop(4, 2)]
