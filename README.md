@@ -13,13 +13,6 @@ server, and the plan is kept in the browser.
     stet prove          # proves the claims
     stet release        # writes the site to site/dist
 
-## Open question
-
-**Should choosing a pile for one room turn the rooms that are joined to it?** An area can have a pile
-of its own, but SPEC.md says that pieces that meet at a seam always run the same way. Where the two
-clash, the seam's rule is kept and the change is refused. So a bedroom that has a doorway to a
-carpeted hall can't be turned by itself, and turning a bedroom with its closet takes several steps.
-
 ## Using it
 
 It opens on an example. **New** starts an empty plan, in feet or in meters. It also brings back any
@@ -63,12 +56,12 @@ areas and in older plans, and is kept when the plan's pile changes or the area i
   and pattern turn with it. So do the places that a seam snaps to, and the seam that a click adds.
 - **Floor that's joined has to run one way,** even where a seam is drawn between. Rooms and closets
   are joined if they touch, or if doorways lead from one to the other. Opposite piles differ too.
-- Any change that would break that is refused with the names of two such areas, and the plan is
-  unchanged. That goes for an area's pile, the plan's pile, a new area or doorway, a move, a size and
+- **A choice for a room or a closet goes to every room and closet that's joined to it,** directly or
+  through others. That includes As the plan. It's one edit, and the page says how many others it
+  changed, if there are any.
+- Any other change that would give joined floor two piles is refused with the names of two such areas,
+  and the plan is unchanged. That goes for the plan's pile, a new area or doorway, a move, a size and
   a file. A whole drag is refused, if it's let go there.
-- To turn joined rooms, give each the same pile before joining them. Or set the plan's pile that way,
-  choose it for each of them, and set the plan's back. They can go back to As the plan while the
-  plan runs their way.
 - Stairs aren't joined to anything, since carpet is tucked in round them. So a flight can have any
   pile, and so can the floor at each end. The warning about a flight goes by the pile that it has.
 - A doorway has no choice. It runs as the rooms that it's joined to, or with none, as the plan.
@@ -250,6 +243,10 @@ roll too narrow for a repeat across with the trim and a riser. A plan that's ope
 three. In site/src/rules/piles.stet, it's proved that piles only clash when areas that are joined,
 directly or through doorways, would run different ways. That separate areas never count as joined is
 only tested.
+
+On `Plan.set_area_pile`, it's proved that **a choice of pile reaches every room and closet that's
+joined to the area,** never makes a clash, and changes nothing else: no area that's free to run
+another way, and no seam. The count that the page gives is only tested.
 
 These are proved on `set_length` in site/src/editing/area_edits.stet:
 

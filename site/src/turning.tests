@@ -1,6 +1,6 @@
 // Areas that have a pile of their own.
 import json
-import test_tabs { BrowserTab, css, open_blank_tab, open_tab }
+import test_tabs { BrowserTab, css, open_blank_tab, open_tab, wait }
 import ./driving {
   areas, click_at, cut_list, drag, enter, open_text, open_with, order_length, paths, point, pull,
   saved_plan, tap_at, toasts,
@@ -202,13 +202,49 @@ test "or with only a finger" {
 
 const clash = "Joined floor needs one pile, so that seams match."
 
-test "a room that's joined to another can't be turned by itself" {
-  suite = plan_of([den, door, study], pins: [under_door])
-  tab = open_with(suite)
-  choose_pile(tab, "Room at 0,0", "North")
-  expect toasts(tab).contains("{clash} “Room at 0,0” would run north, and “Room at 106,0” south.")
-  expect saved_plan(tab) == suite and tab.is_disabled("Undo")
-  expect tab.texts(css(".inspector option:checked")) == ["As the plan"]
+test "a choice for a room goes to its closet too, as one edit, and so does going back to the plan's" {
+  set_time_limit(2m)
+  floor = [
+    room(0, 0, 180, 132),
+    room(180, 20, 6, 30, kind: :doorway),
+    room(186, 0, 30, 72, kind: :closet),
+    room(0, 200, 132, 180),
+  ]
+  start = plan_of(floor, pins: [pin(:vertical, 183, 35)])
+  tab = open_with(start)
+  expect order_length(tab) == `38' 6"`
+  choose_pile(tab, "Room at 0,0", "East")
+  expect toasts(tab).contains("That also changed 1 other room or closet,")
+  expect order_length(tab) == `34' 6"`
+  for (area, choice) in [("Room at 186,0", "East"), ("Room at 0,200", "As the plan")] {
+    tab.focus(area)
+    expect tab.texts(css(".inspector option:checked")) == [choice]
+  }
+
+  tab.click("Undo")
+  expect order_length(tab) == `38' 6"` and tab.is_disabled("Undo")
+  tab.click("Redo")
+  wait(20s)
+  expect toasts(tab).is_empty()
+  choose_pile(tab, "Room at 186,0", "As the plan")
+  expect order_length(tab) == `38' 6"` and saved_plan(tab) == start
+  expect toasts(tab).contains("That also changed 1 other room or closet,")
+}
+
+test "turning the example's bedroom turns seven others, and not the stairs" {
+  tab = open_tab("/")
+  choose_pile(tab, "Bedroom", "East")
+  expect toasts(tab).contains("That also changed 7 other rooms and closets,")
+  expect saved_plan(tab).areas[..8].all(area => area.pile == :east)
+  expect saved_plan(tab).areas[8].pile is none
+  stairs = cut_list(tab).filter(row => row.contains("Stairs, step"))
+  expect stairs.size == 12 and stairs.all(row => marked_pile(tab, row.cut(' ').0) == :south)
+}
+
+test "the page only counts the others that it changed, and says nothing if there are none" {
+  tab = open_with(plan_of([den, door, turned(study, :south)], pins: [under_door]))
+  choose_pile(tab, "Room at 0,0", "South")
+  expect tab.is_enabled("Undo") and toasts(tab).is_empty()
 }
 
 test "the plan's pile waits until all of the joined rooms have their own" {

@@ -187,9 +187,3 @@ pub fn set_flight(edit plan: Plan, index: Size, flight: Flight) {
   area = Area(name, :stairs(flight), rect, pile: pile)
   plan.replace_area(index, area)
 }
-
-pub fn set_pile(edit plan: Plan, index: Size, pile: Direction?) {
-  Area { name, kind, rect, .. } = plan.areas[index]
-  area = Area(name, kind, rect, pile: pile)
-  plan.replace_area(index, area)
-}

@@ -114,7 +114,7 @@ test "any typed size moves the side that keeps its neighbors, or names an area i
 
 test "an area keeps its pile when it's moved or resized, or its steps change" {
   var plan = plan_of([room(0, 0, 36, 60, kind: staircase(6, :south))])
-  set_pile(edit plan, 0, :west)
+  plan.set_area_pile(0, :west)
   reshape(edit plan, 0, rect(24, 0, 36, 60))
   set_length(edit plan, 0, :east, 40)
   set_flight(edit plan, 0, Flight { steps: 5, riser: 7, down: :north })

@@ -112,3 +112,54 @@ pub fn clash_in(areas: [Area], pile: Direction) -> Refusal? {
 pub fn check_piles(areas: [Area], pile: Direction) {
   if clash_in(areas, pile) is some(clash) { fail clash }
 }
+
+// For each area, whether it can be walked to from this one without using stairs.
+pub fn floor_joined_to(areas: [Area], start: Size) -> List<Bool> {
+  require start < areas.size
+  claim result.size == areas.size and result[start]
+
+  // It misses no area that's joined, and takes in none that could run another way.
+  claim every i, a in areas {
+    every j, b in areas {
+      if result[i] and are_joined(a, b) { result[j] }
+    }
+  }
+
+  claim every at in 0..areas.size { not result[at] or runs_with(areas, at, start) }
+
+  var is_joined = List.filled(areas.size, false), waiting: List<Size> = [start]
+  is_joined[start] = true
+  while waiting.pop() is some(from) {
+    invariant is_joined.size == areas.size and is_joined[start]
+    invariant every i in waiting { i < areas.size and is_joined[i] }
+    invariant every i in 0..areas.size { not is_joined[i] or runs_with(areas, i, start) }
+    invariant every i in 0..areas.size { waiting.has(i) or is_passed_on(areas, is_joined, i) }
+
+    for at, area in areas {
+      invariant is_joined.size == areas.size and is_joined[start] and is_joined[from]
+      invariant every i in waiting { i < areas.size and is_joined[i] }
+      invariant every i in 0..areas.size { not is_joined[i] or runs_with(areas, i, start) }
+      invariant every i in 0..areas.size {
+        i == from or waiting.has(i) or is_passed_on(areas, is_joined, i)
+      }
+
+      invariant every i in 0..at { is_joined[i] or not are_joined(areas[from], areas[i]) }
+
+      if not is_joined[at] and are_joined(areas[from], area) {
+        is_joined[at] = true
+        waiting.push(at)
+      }
+    }
+  }
+
+  is_joined
+}
+
+// However the floor is laid, if no join shows, these two run the same way.
+spec fn runs_with(areas: [Area], one: Int, other: Int) -> Bool {
+  require 0 <= one < areas.size and 0 <= other < areas.size
+
+  every ways: List<Direction> {
+    if match_at_joins(areas, ways) { ways[one] == ways[other] }
+  }
+}

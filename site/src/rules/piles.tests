@@ -1,7 +1,7 @@
 import json
 import random
 import ./plan { Plan }
-import ./sketches { pin, plan_of, room, rough_plan, staircase, turned, walk_from }
+import ./sketches { pin, plan_of, room, rough_plan, staircase, turned, walk_from, with_any_piles }
 
 const den = room(0, 0, 100, 100)
 const door = room(100, 20, 6, 30, kind: :doorway)
@@ -79,4 +79,19 @@ test "piles clash just when you can walk between two rooms that run different wa
     rooms = walk_from(start, areas).filter(area => area.kind != :doorway)
     Set.of(rooms.map(area => area.pile else pile)).size > 1
   })
+}
+
+test "a choice goes to just the rooms and closets that you can walk to, and stairs keep their own" (
+  seed: u32,
+  pile: Direction?,
+) {
+  start = with_any_piles(rough_plan(seed), seed)
+  for index, chosen in start.areas {
+    if chosen.kind == :doorway { continue }
+    var plan = copy start
+    plan.set_area_pile(index, pile)
+    floor = walk_from(chosen, start.areas).filter(area => area.kind != :doorway)
+    expect plan.areas == start.areas.map(it => if floor.has(it) { Area { ..it, pile } } else { it })
+    expect clash_in(plan.areas, plan.pile) is none and plan.pins == start.pins
+  }
 }

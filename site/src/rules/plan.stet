@@ -3,7 +3,9 @@ import json { Json }
 import ./geometry { Axis, Direction, Line, Point, Rect }
 import ./parts { Area, Pin, Refusal, Walkway }
 import ./pattern { Pattern, max_repeat }
-import ./piles { check_piles, clash_in, own_piles, removal_makes_no_clash }
+import ./piles {
+  check_piles, clash_in, floor_joined_to, own_piles, removal_makes_no_clash, turning_makes_no_clash,
+}
 import ./runs
 import ./units { Units }
 
@@ -81,6 +83,25 @@ pub fn Plan.set_pile(edit self, pile: Direction) {
 
   check_piles(@areas, pile)
   @pile = pile
+}
+
+// The choice goes to every room and closet that's joined to the area, so it's never refused.
+pub fn Plan.set_area_pile(edit self, index: Size, pile: Direction?) {
+  require index < @areas.size and @areas[index].kind != :doorway
+  claim identical(self, Plan { ..old self, areas: @areas }) and @areas.size == old @areas.size
+  claim every at, area in old @areas {
+    is_given = area.kind != :doorway and floor_joined_to(old @areas, index)[at]
+    @areas[at] == if is_given { Area { ..area, pile } } else { area }
+  }
+
+  is_joined = floor_joined_to(@areas, index)
+  turned = List.filled_by(@areas.size, at => {
+    area = @areas[at]
+    if is_joined[at] and area.kind != :doorway { Area { ..area, pile } } else { area }
+  })
+
+  proof turning_makes_no_clash(@areas, turned, @pile, is_joined, pile)
+  @areas = turned
 }
 
 pub fn Plan.set_roll_width(edit self, roll_width: RollWidth) {

@@ -6,6 +6,7 @@ import widgets/toasts
 import ../editing/gesture { Edit }
 import ../rules/estimate { Estimate }
 import ../rules/examples
+import ../rules/geometry { Direction }
 import ../rules/parts { Refusal }
 import ../rules/pieces { has_too_many_pieces }
 import ../rules/plan { Part, Plan }
@@ -104,6 +105,14 @@ pub fn change(make_change: fn(edit Plan) fails Refusal) {
   var changed = @saved_plan
   make_change(edit changed) catch refusal { return refuse(refusal) }
   commit(Edit { plan: changed, part: @chosen }) catch refusal { refuse(refusal) }
+}
+
+pub fn set_area_pile(index: Size, pile: Direction?) {
+  before = copy @saved_plan.areas
+  change(plan => plan.set_area_pile(index, pile))
+  var others = 0
+  for at, area in @saved_plan.areas { others += Int(at != index and area != before[at]) }
+  if others > 0 { toasts.show(wording.turned_too(others)) }
 }
 
 pub fn refuse(refusal: Refusal) {

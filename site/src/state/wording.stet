@@ -50,3 +50,8 @@ pub fn lost_seams(count: Int) -> Text {
   them = if count == 1 { "it" } else { "them" }
   "That removed {count.with_noun("seam", "seams")}, which had no floor left. Undo brings {them} back."
 }
+
+pub fn turned_too(count: Int) -> Text {
+  others = count.with_noun("other room or closet", "other rooms and closets")
+  "That also changed {others}, since joined floor runs one way."
+}

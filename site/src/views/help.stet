@@ -31,9 +31,8 @@ pub view Help(on.close) {
           </li>
         </ol>
         <p class="muted">
-          "A room, a closet or stairs can have a pile of its own, in its panel. Rooms that touch or share a doorway have to run one way. "
-          "To turn them together, set the plan's pile that way, choose it for each of them, and set the plan's back. "
-          "They can go back to “As the plan” while the plan runs their way."
+          "A room, a closet or stairs can have a pile of its own, in its panel. Rooms that touch or share a doorway have to run one way, "
+          "so a choice for one goes to every room and closet that's joined to it. Stairs keep their own."
         </p>
         <p class="muted">
           "For patterned carpet, type its repeats. The length then allows for matching it across the seams, and from step to step. "

@@ -61,10 +61,7 @@ view AreaPanel(index: Size) {
       />
     }
     if area.kind != :doorway {
-      <PileField
-        pile={area.pile}
-        on.set={job.change(plan => area_edits.set_pile(edit plan, index, value))}
-      />
+      <PileField pile={area.pile} on.set={job.set_area_pile(index, value)}/>
     }
   </Panel>
 }

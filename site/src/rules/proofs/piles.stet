@@ -44,3 +44,47 @@ pub proof fn removal_makes_no_clash(areas: [Area], pile: Direction, index: Size)
   ways = own_piles(areas).map(own => own else pile)
   prove is_a_lay(areas[..index] + areas[index + 1..], pile, ways[..index] + ways[index + 1..])
 }
+
+// If the area is marked, so is each one that it's joined to.
+spec fn is_passed_on(areas: [Area], marks: [Bool], at: Int) -> Bool {
+  require 0 <= at < areas.size == marks.size
+
+  every other, area in areas {
+    if marks[at] and are_joined(areas[at], area) { marks[other] }
+  }
+}
+
+// The marked floor can be laid its new way, and the rest as it was.
+pub proof fn turning_makes_no_clash(
+  areas: [Area],
+  turned: [Area],
+  pile: Direction,
+  marks: [Bool],
+  choice: Direction?,
+) {
+  require clash_in(areas, pile) is none and marks.size == areas.size and turned.size == areas.size
+  require every i, a in areas {
+    every j, b in areas {
+      if marks[i] and are_joined(a, b) { marks[j] }
+    }
+  }
+
+  require every at, area in areas {
+    turned[at].rect == area.rect
+      and turned[at].kind == area.kind
+      and (area.kind == :doorway or turned[at].pile == if marks[at] { choice } else { area.pile })
+  }
+
+  claim clash_in(turned, pile) is none
+
+  before = own_piles(areas).map(own => own else pile)
+  ways = range_list(0, areas.size).map(at => if marks[at] { choice else pile } else { before[at] })
+  prove every i in 0..areas.size {
+    every j in 0..areas.size {
+      are_joined(turned[i], turned[j]) == are_joined(areas[i], areas[j])
+        and are_joined(areas[i], areas[j]) == are_joined(areas[j], areas[i])
+    }
+  }
+
+  prove is_a_lay(turned, pile, ways)
+}
