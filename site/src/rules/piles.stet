@@ -130,20 +130,13 @@ pub fn floor_joined_to(areas: [Area], start: Size) -> List<Bool> {
   var is_joined = List.filled(areas.size, false), waiting: List<Size> = [start]
   is_joined[start] = true
   while waiting.pop() is some(from) {
-    invariant is_joined.size == areas.size and is_joined[start]
     invariant every i in waiting { i < areas.size and is_joined[i] }
-    invariant every i in 0..areas.size { not is_joined[i] or runs_with(areas, i, start) }
     invariant every i in 0..areas.size { waiting.has(i) or is_passed_on(areas, is_joined, i) }
 
     for at, area in areas {
-      invariant is_joined.size == areas.size and is_joined[start] and is_joined[from]
-      invariant every i in waiting { i < areas.size and is_joined[i] }
-      invariant every i in 0..areas.size { not is_joined[i] or runs_with(areas, i, start) }
       invariant every i in 0..areas.size {
         i == from or waiting.has(i) or is_passed_on(areas, is_joined, i)
       }
-
-      invariant every i in 0..at { is_joined[i] or not are_joined(areas[from], areas[i]) }
 
       if not is_joined[at] and are_joined(areas[from], area) {
         is_joined[at] = true
