@@ -124,17 +124,19 @@ However many pieces a job has, each can go in any leftover. The page tries the u
 them, from both ends of the roll and against both its edges, and then tries changes to the best one.
 A larger job gets fewer tries, so that the order keeps up with a drag. The same plan always gives the
 same order, but a shorter layout may exist. The usual layout, which has like pieces together, is kept
-unless another saves a hundredth of its length or a 24th of the roll's width, which is 6" on a 12' roll.
+unless another saves a hundredth of its length or a 24th of the roll's width, which is 6" on a 12'
+roll.
 
 This is how much more the page ordered than the shortest layout that we found for the same pieces,
 with at least twenty times the tries. It's for 17,600 generated houses and hotels, each in plain
-carpet and in a pattern, with Match under doors on and off. Another plan could do worse.
+carpet and in a pattern, with Match under doors on and off. The worst is rounded up, and another
+plan could do worse.
 
 | Pieces       | Plans  | Plain: mean | Plain: worst | Patterned: mean | Patterned: worst |
 |--------------|-------:|------------:|-------------:|----------------:|-----------------:|
-| Up to 5      | 13,892 |        0.0% |           3% |            0.0% |              19% |
+| Up to 5      | 13,892 |        0.0% |           4% |            0.0% |              19% |
 | 6 to 25      |  3,251 |        0.8% |          12% |            1.4% |              32% |
-| 26 to 250    |    265 |        3.3% |           9% |            4.6% |              12% |
+| 26 to 250    |    265 |        3.3% |          10% |            4.6% |              12% |
 | 251 to 1,607 |    192 |        0.6% |          12% |            2.9% |              20% |
 
 So now and then a pattern, or matching under doors, still gives a shorter order than doing without.
