@@ -6,7 +6,7 @@ import ./pattern { Pattern, past_repeat, plain }
 import ./roll { Shape }
 import ./spare { Spare }
 
-// At this effort, the search adds a few milliseconds in a browser.
+// At this effort, the search adds up to about ten milliseconds in a browser.
 const effort = 70_000
 const most_tries = 100
 
