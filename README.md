@@ -322,7 +322,7 @@ These are only tested, by cases worked out by hand and, for the first thirteen, 
 
 In site/src, **rules/** turns a plan into an estimate, and **editing/** says what each gesture does
 to a plan. Neither has vars or views, and rules/proofs/ has the lemmas. **state/** holds the plan,
-the pointer and the camera, and **views/** draws them. The page tests are beside app.stet.
+the pointer and the camera, and **views/** draws them. The page tests are in page_tests/.
 
 The page uses Stet's look, icons, data table, dialog, menus, toasts, tooltips, shortcuts, file
 button, gestures and undo. It leaves out extra/zoomable, which is for a picture with edges, where the

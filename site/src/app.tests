@@ -1,5 +1,5 @@
 import test_tabs { css, open_tab }
-import ./driving { cut_list, open_with, order_length, paths, place_of }
+import ./page_tests/helpers { cut_list, open_with, order_length, paths, place_of }
 import ./rules/sketches { plan_of, room, staircase }
 
 with test_tabs

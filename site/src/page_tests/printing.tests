@@ -1,9 +1,9 @@
 // What goes to the cutting floor on paper, where nothing can be scrolled or paged.
 import test_tabs { BrowserTab, css }
-import ./driving { holds, open_with }
-import ./rules/estimate { Estimate }
-import ./rules/plan { Plan }
-import ./rules/sketches { plan_of, room, staircase }
+import ./helpers { holds, open_with }
+import ../rules/estimate { Estimate }
+import ../rules/plan { Plan }
+import ../rules/sketches { plan_of, room, staircase }
 
 with test_tabs
 

@@ -1,8 +1,8 @@
 // These only press keys, and get about by Tab, where other tests put the focus where they need it.
 import test_tabs { BrowserTab, css }
-import ./driving { open_with, paths, saved_plan }
-import ./editing/tools { Tool }
-import ./rules/sketches { pin, plan_of, room, staircase, walkway }
+import ./helpers { open_with, paths, saved_plan }
+import ../editing/tools { Tool }
+import ../rules/sketches { pin, plan_of, room, staircase, walkway }
 
 with test_tabs
 

@@ -1,13 +1,13 @@
 // Areas that have a pile of their own.
 import json
 import test_tabs { BrowserTab, css, open_blank_tab, open_tab, wait }
-import ./driving {
+import ./helpers {
   areas, click_at, cut_list, drag, enter, open_text, open_with, order_length, paths, point, pull,
   saved_plan, tap_at, toasts,
 }
-import ./rules/geometry { Direction }
-import ./rules/plan { Plan }
-import ./rules/sketches { patterned, pin, plan_of, room, staircase, turned, wide_flights }
+import ../rules/geometry { Direction }
+import ../rules/plan { Plan }
+import ../rules/sketches { patterned, pin, plan_of, room, staircase, turned, wide_flights }
 
 with test_tabs
 

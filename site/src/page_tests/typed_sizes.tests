@@ -1,7 +1,7 @@
 // Which side moves when a size is typed.
 import test_tabs { BrowserTab, css, open_tab }
-import ./driving { areas, click_at, cut_list, enter, open_with, order_length, seams }
-import ./rules/sketches { plan_of, room }
+import ./helpers { areas, click_at, cut_list, enter, open_with, order_length, seams }
+import ../rules/sketches { plan_of, room }
 
 with test_tabs
 

@@ -1,12 +1,12 @@
 // What the cut list tells someone who's holding the knife.
 import json
 import test_tabs { BrowserTab, css, open_tab }
-import ./driving { cut_list, holds, open_with, order_length }
-import ./rules/estimate { Estimate }
-import ./rules/examples
-import ./rules/geometry { Point }
-import ./rules/plan { Plan }
-import ./rules/sketches { is_enclosed, plan_of, rect, room, rough_plan, squares_of }
+import ./helpers { cut_list, holds, open_with, order_length }
+import ../rules/estimate { Estimate }
+import ../rules/examples
+import ../rules/geometry { Point }
+import ../rules/plan { Plan }
+import ../rules/sketches { is_enclosed, plan_of, rect, room, rough_plan, squares_of }
 
 with test_tabs
 

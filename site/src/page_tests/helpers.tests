@@ -1,7 +1,7 @@
 // How page tests start the planner and work its board.
 import json
 import test_tabs { BoundingBox, BrowserTab, css, open_blank_tab }
-import ./rules/plan { Plan }
+import ../rules/plan { Plan }
 
 pub fn open_with(plan: Plan) -> BrowserTab {
   tab = open_blank_tab()

@@ -1,9 +1,9 @@
 // What becomes of a drawn seam when an area is edited.
 import test_tabs { BrowserTab, css }
-import ./driving {
+import ./helpers {
   areas, click_at, drag, enter, open_with, order_length, paths, saved_plan, toasts,
 }
-import ./rules/sketches { pin, plan_of, room }
+import ../rules/sketches { pin, plan_of, room }
 
 with test_tabs
 

@@ -1,14 +1,14 @@
 // Picking things on the board by mouse or finger, without zooming in.
 import json
 import test_tabs { BrowserTab, css, open_blank_tab }
-import ./driving { click_at, drag, enter, holds, paths, saved_plan, seams, tap_at }
-import ./rules/examples
-import ./rules/geometry { Point, Rect }
-import ./rules/parts { Area }
-import ./rules/plan { Plan }
-import ./rules/runs { pinned_runs }
-import ./rules/sketches { pin, plan_of, rect, room }
-import ./views/shapes { leg_path, rects_path }
+import ./helpers { click_at, drag, enter, holds, paths, saved_plan, seams, tap_at }
+import ../rules/examples
+import ../rules/geometry { Point, Rect }
+import ../rules/parts { Area }
+import ../rules/plan { Plan }
+import ../rules/runs { pinned_runs }
+import ../rules/sketches { pin, plan_of, rect, room }
+import ../views/shapes { leg_path, rects_path }
 
 with test_tabs
 

@@ -1,13 +1,13 @@
 // Quoting patterned carpet.
 import json
 import test_tabs { BrowserTab, css, open_blank_tab, open_tab }
-import ./driving {
+import ./helpers {
   click_at, cut_list, drag, enter, open_text, open_with, order_length, paths, pull, saved_plan,
   toasts,
 }
-import ./rules/geometry { Direction }
-import ./rules/plan { Plan }
-import ./rules/sketches { half_drop, patterned, pin, plan_of, room, staircase, straight }
+import ../rules/geometry { Direction }
+import ../rules/plan { Plan }
+import ../rules/sketches { half_drop, patterned, pin, plan_of, room, staircase, straight }
 
 with test_tabs
 

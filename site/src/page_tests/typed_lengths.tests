@@ -1,9 +1,9 @@
 // What becomes of a length that's typed in the wrong unit, and so is very small.
 import test_tabs { BrowserTab, css }
-import ./driving { enter, open_with, order_length, saved_plan }
-import ./rules/plan { Plan }
-import ./rules/sketches { patterned, plan_of, room, straight }
-import ./rules/units { Units }
+import ./helpers { enter, open_with, order_length, saved_plan }
+import ../rules/plan { Plan }
+import ../rules/sketches { patterned, plan_of, room, straight }
+import ../rules/units { Units }
 
 with test_tabs
 

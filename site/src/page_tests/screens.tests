@@ -1,5 +1,5 @@
 import test_tabs { css, open_tab }
-import ./driving { click_at }
+import ./helpers { click_at }
 
 with test_tabs
 

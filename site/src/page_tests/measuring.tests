@@ -1,6 +1,6 @@
 import test_tabs { css }
-import ./driving { areas, click_at, cut_list, drag, enter, open_with, paths, point, pull, seams }
-import ./rules/sketches { pin, plan_of, room, staircase, walkway }
+import ./helpers { areas, click_at, cut_list, drag, enter, open_with, paths, point, pull, seams }
+import ../rules/sketches { pin, plan_of, room, staircase, walkway }
 
 with test_tabs
 

@@ -1,7 +1,7 @@
 import test_tabs { css, wait }
-import ./driving { click_at, cut_list, drag, enter, open_with, order_length, paths, seams }
-import ./rules/parts { Area }
-import ./rules/sketches { pin, plan_of, room, staircase, walkway }
+import ./helpers { click_at, cut_list, drag, enter, open_with, order_length, paths, seams }
+import ../rules/parts { Area }
+import ../rules/sketches { pin, plan_of, room, staircase, walkway }
 
 with test_tabs
 

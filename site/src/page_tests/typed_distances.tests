@@ -1,12 +1,12 @@
 // The distance in a seam's panel.
 import json
 import test_tabs { BrowserTab, css }
-import ./driving { click_at, enter, open_with, saved_plan, seams }
-import ./rules/geometry { Axis, Line, Point }
-import ./rules/parts { Area, Pin }
-import ./rules/plan { Plan }
-import ./rules/runs { pinned_runs }
-import ./rules/sketches { pin, plan_of, room }
+import ./helpers { click_at, enter, open_with, saved_plan, seams }
+import ../rules/geometry { Axis, Line, Point }
+import ../rules/parts { Area, Pin }
+import ../rules/plan { Plan }
+import ../rules/runs { pinned_runs }
+import ../rules/sketches { pin, plan_of, room }
 
 with test_tabs
 

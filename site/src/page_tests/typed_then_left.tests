@@ -1,9 +1,9 @@
 // What becomes of typing when the person goes elsewhere without pressing Enter.
 import json
 import test_tabs { BrowserTab, css, wait }
-import ./driving { areas, click_at, drag, enter, open_with, pull, tap_at, toasts }
-import ./rules/plan { Plan }
-import ./rules/sketches { pin, plan_of, rect, room, staircase, walkway }
+import ./helpers { areas, click_at, drag, enter, open_with, pull, tap_at, toasts }
+import ../rules/plan { Plan }
+import ../rules/sketches { pin, plan_of, rect, room, staircase, walkway }
 
 with test_tabs
 
