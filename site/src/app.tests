@@ -1,5 +1,7 @@
 import test_tabs { css, open_tab }
-import ./page_tests/helpers { cut_list, open_with, order_length, paths, place_of }
+import ./page_tests/helpers {
+  cut_list, dashed_seams, open_with, order_length, paths, translation_of,
+}
 import ./rules/sketches { plan_of, room, staircase }
 
 with test_tabs
@@ -8,7 +10,7 @@ test "a wide room is drawn as two pieces, with a seam where the roll runs out" {
   tab = open_with(plan_of([room(0, 0, 180, 240)]))
   expect tab.attribute(css("[data-piece=A] .carpet"), "d") == "M0 0H138V240H0Z"
   expect tab.attribute(css("[data-piece=B] .carpet"), "d") == "M138 0H180V240H138Z"
-  expect paths(tab, ".seam.forced") == ["M138 0L138 240"]
+  expect dashed_seams(tab) == ["M138 0L138 240"]
 }
 
 // The L is 126 by 206 with its trim, and has a notch of 70 by 100. The closet is 66 by 56.
@@ -79,13 +81,13 @@ test "each room shows its size, and each letter lies on its own piece" {
 
   // The foot of the L is too narrow for its label.
   expect tab.texts(css(".area-size")) == [`10' × 8' 4"`, `5' × 4' 2"`]
-  expect place_of(tab, ".names g:nth-child(1 of :has(.letter))") == "translate(60 50)"
-  expect place_of(tab, ".names g:nth-child(2 of :has(.letter))") == "translate(230 25)"
+  expect translation_of(tab, ".names g:nth-child(1 of :has(.letter))") == "translate(60 50)"
+  expect translation_of(tab, ".names g:nth-child(2 of :has(.letter))") == "translate(230 25)"
 }
 
 test "the roll's pile points along it, and its ruler reads true" {
   tab = open_with(ell_and_closet)
   expect tab.attribute(css("#roll-pile"), "patternTransform")?.ends_with("rotate(90)") == true
-  expect place_of(tab, ".ruler g:last-child") == "translate(192 0)"
-  expect place_of(tab, ".core") == "translate(206 0)"
+  expect translation_of(tab, ".ruler g:last-child") == "translate(192 0)"
+  expect translation_of(tab, ".core") == "translate(206 0)"
 }

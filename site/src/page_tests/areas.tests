@@ -1,8 +1,8 @@
 import test_tabs { css }
+import ../rules/sketches { pin, plan_of, room }
 import ./helpers {
   areas, click_at, cut_list, drag, open_with, order_length, paths, point, pull, seams,
 }
-import ../rules/sketches { pin, plan_of, room }
 
 with test_tabs
 

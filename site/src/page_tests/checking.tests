@@ -1,7 +1,10 @@
 import test_tabs { css, wait }
-import ./helpers { click_at, cut_list, drag, enter, open_with, order_length, paths, seams }
 import ../rules/parts { Area }
 import ../rules/sketches { pin, plan_of, room, staircase, walkway }
+import ./helpers {
+  click_at, comparison, cut_list, dashed_seams, drag, enter, open_with, order_length, paths, seams,
+  selection, warnings,
+}
 
 with test_tabs
 
@@ -27,7 +30,7 @@ test "a seam leaves the list when it's dragged out of the walkway" {
 test "a seam in the list can be selected from there" {
   tab = open_with(suite)
   tab.click(css(".crossing", showing: "A | B"))
-  expect tab.texts(css(".inspector h2")) == ["Seam A | B"]
+  expect selection(tab) == ["Seam A | B"]
   expect paths(tab, ".chosen .run") == ["M138 0L138 120"]
 }
 
@@ -40,12 +43,12 @@ test "it says when no seam is walked on, and when no walkway is marked" {
 
 test "each pile's button shows what it would take, and turns every piece" {
   tab = open_with(plan_of([room(0, 0, 180, 120)]))
-  expect tab.texts(css(".piles small")) == ["21'", "21'", `15' 6"`, `15' 6"`]
+  expect comparison(tab) == ["21'", "21'", `15' 6"`, `15' 6"`]
   expect tab.attribute(css("#floor-pile"), "patternTransform")?.ends_with("rotate(180)") == true
   tab.click(css("[data-pile=west]"))
   expect (order_length(tab), seams(tab)) == (`15' 6"`, [])
   expect tab.texts(css("#order-change")) == [`5' 6" less`]
-  expect tab.texts(css(".piles small")) == ["21'", "21'", `15' 6"`, `15' 6"`]
+  expect comparison(tab) == ["21'", "21'", `15' 6"`, `15' 6"`]
   expect tab.attribute(css("#floor-pile"), "patternTransform")?.ends_with("rotate(270)") == true
 }
 
@@ -60,7 +63,7 @@ test "a wider roll and less trim do away with a seam" {
   tab = open_with(plan_of([room(0, 0, 178, 120)]))
   enter(tab, "Roll width", "15")
   expect seams(tab) == ["M174 0L174 120"]
-  expect tab.texts(css(".warnings li")) == [`Piece B is only 4" wide, which is hard to seam.`]
+  expect warnings(tab) == [`Piece B is only 4" wide, which is hard to seam.`]
   enter(tab, "Trim on each edge", "1")
   expect (seams(tab), order_length(tab)) == ([], `10' 2"`)
   enter(tab, "Roll width", "2")
@@ -70,7 +73,7 @@ test "a wider roll and less trim do away with a seam" {
 test "a wall that's too thin for the trim on both sides gets a seam in its doorway" {
   areas = [room(0, 0, 60, 100), room(60, 0, 4, 30, kind: :doorway), room(64, 0, 40, 100)]
   tab = open_with(plan_of(areas))
-  expect paths(tab, ".seam.forced") == ["M62 0L62 30"]
+  expect dashed_seams(tab) == ["M62 0L62 30"]
   expect cut_list(tab) == [
     `A Room at 0,0 5' 8" 8' 10" 0" 0" New length`,
     `B Room at 64,0 4' 8' 10" 0" 5' 8" Leftover of A`,
@@ -96,12 +99,12 @@ test "a seam that divides nothing, and a doorway to nowhere, are flagged" {
   tab = open_with(plan_of(ring + [room(90, 0, 6, 30, kind: :doorway)], pins: [
     pin(:vertical, 45, 9),
   ]))
-  expect tab.texts(css(".warnings li")) == [
+  expect warnings(tab) == [
     "A doorway doesn't join two rooms. Show",
     "A seam divides nothing, so it won't be cut. Show",
   ]
   tab.click(css(".warnings li:last-child button"))
-  expect tab.texts(css(".inspector h2")) == ["Unused seam"] and seams(tab).is_empty()
+  expect selection(tab) == ["Unused seam"] and seams(tab).is_empty()
 }
 
 test "the chart finds a place for a seam that's as cheap, and out of the walkway" {

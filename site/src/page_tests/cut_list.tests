@@ -1,12 +1,13 @@
 // What the cut list tells someone who's holding the knife.
 import json
 import test_tabs { BrowserTab, css, open_tab }
-import ./helpers { cut_list, holds, open_with, order_length }
 import ../rules/estimate { Estimate }
 import ../rules/examples
 import ../rules/geometry { Point }
 import ../rules/plan { Plan }
 import ../rules/sketches { is_enclosed, plan_of, rect, room, rough_plan, squares_of }
+import ./devices { Screen }
+import ./helpers { column, cut_list, holds, open_with, order_length }
 
 with test_tabs
 
@@ -50,10 +51,6 @@ fn inches(text: Str) -> Int {
   Plan(:imperial).units.read_length(text) else panic("{text} isn't a length")
 }
 
-fn column(tab: BrowserTab, number: Int) -> List<Int> {
-  tab.texts(css(".cut-list td:nth-child({number})")).map(inches)
-}
-
 // Reads text such as `(0", 0") (5', 0")`.
 fn corners_in(text: Str) -> List<Point> {
   text.replace("(along, across)", "").split('(').list()[1..].map(pair => {
@@ -64,8 +61,8 @@ fn corners_in(text: Str) -> List<Point> {
 
 // The squares of roll that someone would cut out for each row, going by what the page shows.
 fn cut_as_listed(tab: BrowserTab) -> List<Set<Point>> {
-  (widths, lengths) = (column(tab, 3), column(tab, 4))
-  (starts, acrosses) = (column(tab, 5), column(tab, 6))
+  (widths, lengths) = (column(tab, 3).map(inches), column(tab, 4).map(inches))
+  (starts, acrosses) = (column(tab, 5).map(inches), column(tab, 6).map(inches))
   rows = cut_list(tab)
   List.filled_by(rows.size, at => {
     squares = squares_of(rect(starts[at], acrosses[at], lengths[at], widths[at]))
@@ -81,14 +78,10 @@ const ring_and_closet = plan_of([
   room(200, 0, 50, 50),
 ])
 
-type Medium = laptop | phone | paper
-
 test "cutting a piece as it's listed gives all of its carpet, and none of another's" {
   set_time_limit(5m)
   tab = open_tab("/")
-  medium = each(Medium.all)
-  tab.resize([1280, 360, 720][Int(medium)], 800)
-  tab.set_printing(medium == :paper)
+  each(Screen.small_laptop, Screen.small_phone, Screen.paper).show(tab)
   drawn = List.filled_by(12, seed => rough_plan(u32(seed))).filter(plan => plan.areas.size > 0)
   for plan in [examples.upstairs(), ring_and_closet] + drawn {
     tab.store(:local, "plan", json.encode(plan))

@@ -1,7 +1,7 @@
 import json
 import test_tabs { css, open_tab }
-import ./helpers { click_at, drag, open_with, order_length, point, pull, seams }
 import ../rules/sketches { pin, plan_of, room }
+import ./helpers { click_at, drag, open_with, order_length, point, pull, seams }
 
 with test_tabs
 

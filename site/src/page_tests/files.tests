@@ -1,6 +1,6 @@
 import test_tabs { BrowserTab, css, open_blank_tab, open_tab, role }
-import ./helpers { areas, cut_list, drag, open_file, open_with, order_length, saved_plan, seams }
 import ../rules/sketches { pin, plan_of, room }
+import ./helpers { areas, cut_list, drag, open_file, open_with, order_length, saved_plan, seams }
 
 with test_tabs
 

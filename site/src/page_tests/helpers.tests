@@ -1,4 +1,4 @@
-// How page tests start the planner and work its board.
+// How page tests start the planner, work its board and read what it shows.
 import json
 import test_tabs { BoundingBox, BrowserTab, css, open_blank_tab }
 import ../rules/plan { Plan }
@@ -21,17 +21,6 @@ pub fn open_text(tab: BrowserTab, text: Str) {
 }
 
 pub fn saved_plan(tab: BrowserTab) -> Plan { json.decode<Plan>(tab.stored(:local, "plan") else "") }
-
-// The path of each match, in the plan's own units.
-pub fn paths(tab: BrowserTab, selector: Str) -> List<Text> {
-  List.filled_by(tab.count(css(selector)), index => {
-    tab.attribute(css(":nth-child({index + 1} of {selector})"), "d") else ""
-  })
-}
-
-pub fn order_length(tab: BrowserTab) -> Text { tab.texts(css("#order-length")).join("") }
-pub fn toasts(tab: BrowserTab) -> Text { tab.texts(css(".toasts")).join("") }
-pub fn cut_list(tab: BrowserTab) -> List<Text> { tab.texts(css(".cut-list tbody tr")) }
 
 // Points are in the plan's own units.
 pub fn point(tab: BrowserTab, x: Int, y: Int) { tab.point_at(css("#floor"), F64(x), F64(y)) }
@@ -59,16 +48,42 @@ pub fn tap_at(tab: BrowserTab, x: Int, y: Int) {
   tab.finger_up()
 }
 
-pub fn seams(tab: BrowserTab) -> List<Text> { paths(tab, ".seam") }
-pub fn areas(tab: BrowserTab) -> List<Text> { paths(tab, ".area") }
-
 pub fn enter(tab: BrowserTab, field: Str, text: Str) {
   tab.type(field, text)
   tab.press("enter")
 }
 
+// The path of each match, in the plan's own units.
+pub fn paths(tab: BrowserTab, selector: Str) -> List<Text> {
+  List.filled_by(tab.count(css(selector)), index => {
+    tab.attribute(css(":nth-child({index + 1} of {selector})"), "d") else ""
+  })
+}
+
+pub fn areas(tab: BrowserTab) -> List<Text> { paths(tab, ".area") }
+pub fn seams(tab: BrowserTab) -> List<Text> { paths(tab, ".seam") }
+pub fn dashed_seams(tab: BrowserTab) -> List<Text> { paths(tab, ".seam.forced") }
+
+pub fn order_length(tab: BrowserTab) -> Text { tab.texts(css("#order-length")).join("") }
+pub fn toasts(tab: BrowserTab) -> Text { tab.texts(css(".toasts")).join("") }
+pub fn warnings(tab: BrowserTab) -> List<Text> { tab.texts(css(".warnings li")) }
+pub fn field_notes(tab: BrowserTab) -> List<Text> { tab.texts(css(".field [role=alert]")) }
+
+// The title of the selection's panel, if there is one.
+pub fn selection(tab: BrowserTab) -> List<Text> { tab.texts(css(".inspector h2")) }
+
+// What the job would take with the pile north, south, west and east.
+pub fn comparison(tab: BrowserTab) -> List<Text> { tab.texts(css(".piles small")) }
+
+pub fn cut_list(tab: BrowserTab) -> List<Text> { tab.texts(css(".cut-list tbody tr")) }
+
+// The cut list's columns are numbered from 1.
+pub fn column(tab: BrowserTab, number: Int) -> List<Text> {
+  tab.texts(css(".cut-list tbody td:nth-child({number})"))
+}
+
 // Where a label is drawn, as in "translate(60 50)".
-pub fn place_of(tab: BrowserTab, selector: Str) -> Text {
+pub fn translation_of(tab: BrowserTab, selector: Str) -> Text {
   transform = tab.attribute(css(selector), "transform") else ""
   transform.cut_text(" scale").0
 }

@@ -1,8 +1,8 @@
 // These only press keys, and get about by Tab, where other tests put the focus where they need it.
 import test_tabs { BrowserTab, css }
-import ./helpers { open_with, paths, saved_plan }
 import ../editing/tools { Tool }
 import ../rules/sketches { pin, plan_of, room, staircase, walkway }
+import ./helpers { open_with, paths, saved_plan, selection }
 
 with test_tabs
 
@@ -29,7 +29,7 @@ test "a room's size can be reached, though there's a seam after it" {
   tab_to(tab, css(".area"))
   tab.press("enter")
   tab_to(tab, css(".inspector .field:first-of-type input"))
-  expect tab.texts(css(".inspector h2")) == ["Room at 0,0"]
+  expect selection(tab) == ["Room at 0,0"]
 }
 
 test "every tool draws something" {
@@ -89,11 +89,11 @@ test "every field of every area and seam can be reached, with its owner still se
   for at in 1..=one_of_each.areas.size + one_of_each.pins.size {
     tab_to(tab, css("#floor"), key: "shift+tab")
     tab_to(tab, css(":nth-child({at} of .area, .handle)"))
-    title = tab.texts(css(".inspector h2"))
+    title = selection(tab)
     tab.press("enter")
     for _ in 0..tab.count(css(".inspector :is(input, select)")) {
       expect tab.count(css(".inspector :is(input, select):focus")) == 1
-      expect tab.texts(css(".inspector h2")) == title
+      expect selection(tab) == title
       tab.press("tab")
     }
   }

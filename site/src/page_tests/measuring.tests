@@ -1,6 +1,9 @@
 import test_tabs { css }
-import ./helpers { areas, click_at, cut_list, drag, enter, open_with, paths, point, pull, seams }
 import ../rules/sketches { pin, plan_of, room, staircase, walkway }
+import ./helpers {
+  areas, click_at, cut_list, dashed_seams, drag, enter, field_notes, open_with, paths, point, pull,
+  seams, selection,
+}
 
 with test_tabs
 
@@ -22,9 +25,9 @@ test "a mistake in a field is explained, and changes nothing" {
   click_at(tab, 60, 60)
   enter(tab, "Name", " ")
   enter(tab, "West to east", "wide")
-  expect tab.texts(css(".field small")) == ["Write it like 10'."]
+  expect field_notes(tab) == ["Write it like 10'."]
   enter(tab, "West to east", "900")
-  expect tab.texts(css(".field small")) == [`It can be from 2" to 200'.`]
+  expect field_notes(tab) == [`It can be from 2" to 200'.`]
   expect (tab.value("Name"), tab.value("West to east")) == ("Room at 0,0", "10'")
   expect tab.is_disabled("Undo") and not tab.has_text(css(".toasts"), "wasn't changed")
 }
@@ -66,7 +69,7 @@ test "a seam that's removed comes back if the roll needs it" {
   click_at(tab, 90, 50)
   tab.press("delete")
   tab.press("delete")
-  expect paths(tab, ".seam.forced") == ["M138 0L138 100"] and areas(tab).size == 1
+  expect dashed_seams(tab) == ["M138 0L138 100"] and areas(tab).size == 1
   tab.press("ctrl+z")
   expect seams(tab) == ["M90 0L90 100"]
 }
@@ -142,7 +145,7 @@ test "Delete has nothing to remove, once a drag is given up and its new seam has
   tab.press("escape")
   tab.pointer_up()
   tab.press("delete")
-  expect paths(tab, ".seam.forced") == ["M138 0L138 100"] and tab.is_disabled("Undo")
+  expect dashed_seams(tab) == ["M138 0L138 100"] and tab.is_disabled("Undo")
 }
 
 // The first drag adds a seam. The second removes one, which renumbers the other.
@@ -157,6 +160,6 @@ test "wherever the focus goes during a drag, giving it up brings back the select
     tab.focus(css(target))
     tab.press("escape")
     tab.pointer_up()
-    expect tab.texts(css(".inspector h2")).join("") == title
+    expect selection(tab).join("") == title
   }
 }

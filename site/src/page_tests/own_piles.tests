@@ -1,13 +1,14 @@
 // Areas that have a pile of their own.
 import json
 import test_tabs { BrowserTab, css, open_blank_tab, open_tab, wait }
-import ./helpers {
-  areas, click_at, cut_list, drag, enter, open_text, open_with, order_length, paths, point, pull,
-  saved_plan, tap_at, toasts,
-}
 import ../rules/geometry { Direction }
 import ../rules/plan { Plan }
 import ../rules/sketches { patterned, pin, plan_of, room, staircase, turned, wide_flights }
+import ./devices { Screen }
+import ./helpers {
+  areas, click_at, column, comparison, cut_list, dashed_seams, drag, open_text, open_with,
+  order_length, point, pull, saved_plan, tap_at, toasts,
+}
 
 with test_tabs
 
@@ -21,13 +22,6 @@ const bedrooms = plan_of([room(0, 0, 132, 180), room(200, 0, 180, 132)])
 fn choose_pile(tab: BrowserTab, area: Str, choice: Str) {
   tab.focus(area)
   tab.type("Pile", choice)
-}
-
-fn dashed_seams(tab: BrowserTab) -> List<Text> { paths(tab, ".seam.forced") }
-fn comparison(tab: BrowserTab) -> List<Text> { tab.texts(css(".piles small")) }
-
-fn column(tab: BrowserTab, number: Int) -> List<Text> {
-  tab.texts(css(".cut-list tbody td:nth-child({number})"))
 }
 
 fn sizes(tab: BrowserTab) -> List<Text> {
@@ -189,11 +183,7 @@ test "the choice can be made with only a keyboard" {
 }
 
 test "or with only a finger" {
-  tab = open_blank_tab()
-  tab.add_touch_screen()
-  tab.resize(390, 800)
-  tab.store(:local, "plan", json.encode(bedrooms))
-  tab.visit("/")
+  tab = Screen.phone.open(bedrooms)
   tap_at(tab, 260, 100)
   tab.tap("Pile")
   tab.type("Pile", "East")

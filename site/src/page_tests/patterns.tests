@@ -1,19 +1,17 @@
 // Quoting patterned carpet.
 import json
 import test_tabs { BrowserTab, css, open_blank_tab, open_tab }
-import ./helpers {
-  click_at, cut_list, drag, enter, open_text, open_with, order_length, paths, pull, saved_plan,
-  toasts,
-}
 import ../rules/geometry { Direction }
 import ../rules/plan { Plan }
 import ../rules/sketches { half_drop, patterned, pin, plan_of, room, staircase, straight }
+import ./helpers {
+  click_at, comparison, cut_list, dashed_seams, drag, enter, field_notes, open_text, open_with,
+  order_length, pull, saved_plan, toasts,
+}
 
 with test_tabs
 
 const den = plan_of([room(0, 0, 180, 240)])
-
-fn dashed_seams(tab: BrowserTab) -> List<Text> { paths(tab, ".seam.forced") }
 
 fn set_repeats(tab: BrowserTab, along: Str, across: Str) {
   enter(tab, "Repeat along", along)
@@ -50,7 +48,7 @@ test "a bare repeat is centimeters in a metric plan, and can be up to 2 m" {
   set_repeats(tab, "64", "0.5 m")
   expect order_length(tab) == "12.50 m"
   set_repeats(tab, "200", "201")
-  expect tab.texts(css(".field [role=alert]")) == ["It can be from 0 cm to 2.00 m."]
+  expect field_notes(tab) == ["It can be from 0 cm to 2.00 m."]
   expect saved_plan(tab).pattern == straight(200, 50)
 }
 
@@ -81,10 +79,10 @@ test "the pile comparison gives the lengths that choosing those piles does" {
   tab = open_tab("/")
   expect order_length(tab) == "83'"
   set_repeats(tab, "18", "18")
-  compared = tab.texts(css(".piles small"))
+  compared = comparison(tab)
   for at, pile in ["north", "south", "west", "east"] {
     tab.click(css("[data-pile={pile}]"))
-    expect order_length(tab) == compared[at] and tab.texts(css(".piles small")) == compared
+    expect order_length(tab) == compared[at] and comparison(tab) == compared
   }
 }
 
@@ -93,11 +91,11 @@ test "a repeat that isn't whole, or is too long, is refused with a reason" {
   tab = open_with(patterned(den))
   field = each("Repeat along", "Repeat across")
   enter(tab, field, each(`4.5"`, `4 1/2"`, "4½"))
-  expect tab.texts(css(".field [role=alert]")) == [
+  expect field_notes(tab) == [
     "A repeat has to be whole inches, since a rounded one would drift. Type a multiple of it, such as 9 for 4.5.",
   ]
   enter(tab, field, "7'")
-  expect tab.texts(css(".field [role=alert]")) == [`It can be from 0" to 6'.`]
+  expect field_notes(tab) == [`It can be from 0" to 6'.`]
   expect saved_plan(tab) == patterned(den) and tab.is_disabled("Undo")
 }
 
@@ -108,7 +106,7 @@ test "with a half drop, the reason is to use a straight match, since a multiple 
   start = patterned(den, pattern: half_drop(18, 18))
   tab = open_with(start)
   enter(tab, each("Repeat along", "Repeat across"), "4.5")
-  expect tab.texts(css(".field [role=alert]")) == [drop_advice] and saved_plan(tab) == start
+  expect field_notes(tab) == [drop_advice] and saved_plan(tab) == start
 }
 
 test "the advice for a straight match doesn't stay once Half drop is on" {

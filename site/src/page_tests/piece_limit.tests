@@ -1,12 +1,12 @@
 // Plans that have more pieces than the page can work out in good time.
 import json
 import test_tabs { BrowserTab, css, open_blank_tab }
-import ./helpers {
-  areas, click_at, drag, enter, open_file, open_with, order_length, point, pull, saved_plan, toasts,
-}
 import ../editing/shelf { Shelf }
 import ../rules/plan { Plan }
 import ../rules/sketches { patterned, plan_of, room, staircase, straight, wide_flights }
+import ./helpers {
+  areas, click_at, drag, enter, open_file, open_with, order_length, point, pull, saved_plan, toasts,
+}
 
 with test_tabs
 

@@ -1,16 +1,16 @@
 // What goes to the cutting floor on paper, where nothing can be scrolled or paged.
 import test_tabs { BrowserTab, css }
-import ./helpers { holds, open_with }
 import ../rules/estimate { Estimate }
 import ../rules/plan { Plan }
 import ../rules/sketches { plan_of, room, staircase }
+import ./devices { Screen }
+import ./helpers { holds, open_with }
 
 with test_tabs
 
 fn print(plan: Plan) -> BrowserTab {
   tab = open_with(plan)
-  tab.resize(720, 1000)
-  tab.set_printing(true)
+  Screen.paper.show(tab)
   tab
 }
 

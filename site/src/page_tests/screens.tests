@@ -1,4 +1,5 @@
 import test_tabs { css, open_tab }
+import ./devices { Screen }
 import ./helpers { click_at }
 
 with test_tabs
@@ -13,7 +14,7 @@ test "the plan, the roll and the order all fit on a laptop's first screen" {
 
 test "nothing spills off a phone's screen" {
   tab = open_tab("/")
-  tab.resize(360, 740)
+  Screen.small_phone.show(tab)
   click_at(tab, 138, 20)
   expect tab.is_visible(css(".inspector"))
   for part in ["html", ".top-bar", ".tools", ".inspector", ".order"] {

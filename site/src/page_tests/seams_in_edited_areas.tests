@@ -1,9 +1,9 @@
 // What becomes of a drawn seam when an area is edited.
-import test_tabs { BrowserTab, css }
-import ./helpers {
-  areas, click_at, drag, enter, open_with, order_length, paths, saved_plan, toasts,
-}
+import test_tabs { BrowserTab }
 import ../rules/sketches { pin, plan_of, room }
+import ./helpers {
+  areas, click_at, dashed_seams, drag, enter, open_with, order_length, paths, saved_plan, toasts,
+}
 
 with test_tabs
 
@@ -11,7 +11,7 @@ const open_rooms =
   plan_of([room(0, 0, 120, 120), room(120, 0, 120, 120)], pins: [pin(:vertical, 120, 100)])
 
 fn drawn_and_dashed(tab: BrowserTab) -> (List<Text>, List<Text>) {
-  (paths(tab, ".seam:not(.forced)"), paths(tab, ".seam.forced"))
+  (paths(tab, ".seam:not(.forced)"), dashed_seams(tab))
 }
 
 test "a seam outlasts the shortening of a room beside it" {

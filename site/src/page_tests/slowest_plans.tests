@@ -2,9 +2,9 @@
 // it's the time limit that fails them.
 import json
 import test_tabs { BrowserTab, css }
-import ./helpers { open_with, order_length }
 import ../rules/plan { Plan }
 import ../rules/sketches { half_drop, patterned, pin, plan_of, room, staircase, walkway }
+import ./helpers { open_with, order_length }
 
 with test_tabs
 

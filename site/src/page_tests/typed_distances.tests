@@ -1,12 +1,12 @@
 // The distance in a seam's panel.
 import json
 import test_tabs { BrowserTab, css }
-import ./helpers { click_at, enter, open_with, saved_plan, seams }
 import ../rules/geometry { Axis, Line, Point }
 import ../rules/parts { Area, Pin }
 import ../rules/plan { Plan }
 import ../rules/runs { pinned_runs }
 import ../rules/sketches { pin, plan_of, room }
+import ./helpers { click_at, enter, field_notes, open_with, saved_plan, seams, selection }
 
 with test_tabs
 
@@ -30,7 +30,7 @@ test "a typed distance is from that wall too, and can't leave the room" {
   enter(tab, field, "6'")
   expect seams(tab) == ["M123 40L123 70", "M198 0L198 120"]
   enter(tab, field, "16'")
-  expect tab.texts(css(".field small")) == [`It can be from 1" to 15'.`]
+  expect field_notes(tab) == [`It can be from 1" to 15'.`]
   enter(tab, field, "15'")
   expect tab.has_text(css(".toasts"), "A seam needs floor on both sides.")
   expect tab.value(field) == "6'" and seams(tab)[1] == "M198 0L198 120"
@@ -96,7 +96,7 @@ test "a file's seam that has no floor has no distance, and can be removed" {
   saved = json.encode(plan_of([room(0, 0, 120, 120)], pins: [pin(:vertical, 77, 50)]))
   tab.store(:local, "plan", saved.replace(`"x":77`, `"x":120`))
   tab.click("Show")
-  expect tab.texts(css(".inspector h2")) == ["Unused seam"] and tab.count(field) == 0
+  expect selection(tab) == ["Unused seam"] and tab.count(field) == 0
   tab.click("Remove")
   expect saved_plan(tab).pins.is_empty()
 }

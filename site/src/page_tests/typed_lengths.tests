@@ -1,15 +1,13 @@
 // What becomes of a length that's typed in the wrong unit, and so is very small.
-import test_tabs { BrowserTab, css }
-import ./helpers { enter, open_with, order_length, saved_plan }
+import test_tabs
 import ../rules/plan { Plan }
 import ../rules/sketches { patterned, plan_of, room, straight }
 import ../rules/units { Units }
+import ./helpers { enter, field_notes, open_with, order_length, saved_plan }
 
 with test_tabs
 
 const trim = "Trim on each edge"
-
-fn notes(tab: BrowserTab) -> List<Text> { tab.texts(css(".field [role=alert]")) }
 
 test "a trim that's typed in meters with no unit is refused, and zero is still no trim" {
   var plan = Plan(:metric)
@@ -17,9 +15,9 @@ test "a trim that's typed in meters with no unit is refused, and zero is still n
   tab = open_with(plan)
   enter(tab, trim, "0.05")
   expect (tab.value(trim), order_length(tab)) == ("5 cm", "10.20 m")
-  expect notes(tab) == ["That would round to 0 cm. A bare number here is centimeters."]
+  expect field_notes(tab) == ["That would round to 0 cm. A bare number here is centimeters."]
   enter(tab, trim, "0")
-  expect (tab.value(trim), order_length(tab), notes(tab)) == ("0 cm", "5.00 m", [])
+  expect (tab.value(trim), order_length(tab), field_notes(tab)) == ("0 cm", "5.00 m", [])
   enter(tab, trim, "0.05 m")
   expect (tab.value(trim), order_length(tab)) == ("5 cm", "10.20 m")
 }
@@ -29,7 +27,7 @@ test "so is one that's typed in feet" {
   tab = open_with(plan)
   enter(tab, trim, "0.25")
   expect saved_plan(tab) == plan
-  expect notes(tab) == [`That would round to 0". A bare number here is inches.`]
+  expect field_notes(tab) == [`That would round to 0". A bare number here is inches.`]
 }
 
 // These are the fields that take zero, which there means none at all.
@@ -49,6 +47,6 @@ test "no field takes a length that's more than zero as zero, however it's writte
   for typed in ["0", "0.00", "0" + large, "0{large} 0{small}"] {
     enter(tab, field, "2")
     enter(tab, field, typed)
-    expect (tab.value(field), notes(tab)) == (units.length_text(0), [])
+    expect (tab.value(field), field_notes(tab)) == (units.length_text(0), [])
   }
 }

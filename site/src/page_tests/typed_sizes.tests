@@ -1,7 +1,7 @@
 // Which side moves when a size is typed.
-import test_tabs { BrowserTab, css, open_tab }
-import ./helpers { areas, click_at, cut_list, enter, open_with, order_length, seams }
+import test_tabs { css, open_tab }
 import ../rules/sketches { plan_of, room }
+import ./helpers { areas, click_at, cut_list, enter, open_with, order_length, seams, warnings }
 
 with test_tabs
 
@@ -35,8 +35,6 @@ test "a room grows to the east if that leaves some of the wall" {
   expect areas(tab) == ["M0 0H124V120H0Z", "M126 0H246V120H126Z"]
   expect cut_list(tab)[0].starts_with(`A Room at 0,0 10' 10" 10' 6"`) and seams(tab).is_empty()
 }
-
-fn warnings(tab: BrowserTab) -> List<Text> { tab.texts(css(".warnings li")) }
 
 test "a narrower room keeps its door to the east, by moving its west side" {
   tab = open_tab("/")

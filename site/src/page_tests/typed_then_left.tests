@@ -1,15 +1,13 @@
 // What becomes of typing when the person goes elsewhere without pressing Enter.
-import json
-import test_tabs { BrowserTab, css, wait }
-import ./helpers { areas, click_at, drag, enter, open_with, pull, tap_at, toasts }
+import test_tabs { BrowserTab, wait }
 import ../rules/plan { Plan }
 import ../rules/sketches { pin, plan_of, rect, room, staircase, walkway }
+import ./devices { Hand }
+import ./helpers { areas, click_at, enter, open_with, pull, saved_plan, selection, tap_at, toasts }
 
 with test_tabs
 
 const far_apart = plan_of([room(0, 0, 100, 100), room(200, 0, 100, 100)])
-
-fn selection(tab: BrowserTab) -> List<Text> { tab.texts(css(".inspector h2")) }
 
 test "a size that's typed goes to its own room, when a finger taps another" {
   tab = open_with(far_apart)
@@ -48,19 +46,6 @@ table Field | label: Str                            | x: Int | y: Int | entry: S
   trim      | "Trim on each edge"                   | 30     | 50     | `4"`
 }
 
-type Hand = mouse | finger
-
-fn Hand.press_at(self, tab: BrowserTab, x: Int, y: Int) {
-  if self == :mouse { click_at(tab, x, y) } else { tap_at(tab, x, y) }
-}
-
-fn Hand.drag(self, tab: BrowserTab, from: (Int, Int), to: (Int, Int)) {
-  if self == :mouse { return drag(tab, from, to) }
-  tab.finger_down(css("#floor"), F64(from.0), F64(from.1))
-  tab.finger_move(css("#floor"), F64(to.0), F64(to.1))
-  tab.finger_up()
-}
-
 fn Field.open(self, hand: Hand) -> BrowserTab {
   tab = open_with(busy_plan)
   hand.press_at(tab, @x, @y)
@@ -69,7 +54,7 @@ fn Field.open(self, hand: Hand) -> BrowserTab {
 
 // Closes the tab, and gives the plan that it saved and what was selected.
 fn outcome(tab: BrowserTab) -> (Plan, List<Text>) {
-  found = (json.decode<Plan>(tab.stored(:local, "plan") else ""), selection(tab))
+  found = (saved_plan(tab), selection(tab))
   tab.close()
   found
 }
@@ -98,7 +83,7 @@ fn Exit.leave(self, tab: BrowserTab, hand: Hand) {
     :forced_seam => hand.press_at(tab, 198, 170)
     :walkway => hand.press_at(tab, 130, 210)
     :seam_drag => hand.drag(tab, (60, 170), (90, 170))
-    :button => if hand == :mouse { tab.click("Closet") } else { tab.tap("Closet") }
+    :button => hand.press(tab, "Closet")
   }
 }
 
