@@ -53,6 +53,11 @@ pub fn enter(tab: BrowserTab, field: Str, text: Str) {
   tab.press("enter")
 }
 
+pub fn set_repeats(tab: BrowserTab, along: Str, across: Str) {
+  enter(tab, "Repeat along", along)
+  enter(tab, "Repeat across", across)
+}
+
 // The path of each match, in the plan's own units.
 pub fn paths(tab: BrowserTab, selector: Str) -> List<Text> {
   List.filled_by(tab.count(css(selector)), index => {

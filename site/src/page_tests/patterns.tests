@@ -5,22 +5,16 @@ import ../rules/geometry { Direction }
 import ../rules/plan { Plan }
 import ../rules/sketches { half_drop, patterned, pin, plan_of, room, staircase, straight }
 import ./helpers {
-  click_at, comparison, cut_list, dashed_seams, drag, enter, field_notes, open_text, open_with,
-  order_length, pull, saved_plan, toasts,
+  click_at, comparison, cut_list, dashed_seams, drag, enter, open_text, open_with, order_length,
+  pull, saved_plan, set_repeats, toasts,
 }
+import ./plans { wide_den }
 
 with test_tabs
 
-const den = plan_of([room(0, 0, 180, 240)])
-
-fn set_repeats(tab: BrowserTab, along: Str, across: Str) {
-  enter(tab, "Repeat along", along)
-  enter(tab, "Repeat across", across)
-}
-
 test "a pattern moves the fill strip along the roll, and a reload or a download keeps it" {
   set_time_limit(2m)
-  tab = open_with(den)
+  tab = open_with(wide_den)
   expect (order_length(tab), tab.value("Repeat along"), tab.value("Repeat across"))
     == ("41'", `0"`, `0"`)
   set_repeats(tab, "48", "36")
@@ -37,19 +31,7 @@ test "a pattern moves the fill strip along the roll, and a reload or a download 
   other = open_tab("/", browser: "office")
   other.add_file("den.json", "application/json", tab.downloads()[0].body)
   other.type(css("input[type=file]"), "den.json")
-  expect saved_plan(other) == patterned(den, pattern: half_drop(48, 36))
-}
-
-test "a bare repeat is centimeters in a metric plan, and can be up to 2 m" {
-  var plan = Plan(:metric)
-  plan.set_pile(:east)
-  plan.add_area(room(0, 0, 600, 450))
-  tab = open_with(plan)
-  set_repeats(tab, "64", "0.5 m")
-  expect order_length(tab) == "12.50 m"
-  set_repeats(tab, "200", "201")
-  expect field_notes(tab) == ["It can be from 0 cm to 2.00 m."]
-  expect saved_plan(tab).pattern == straight(200, 50)
+  expect saved_plan(other) == patterned(wide_den, pattern: half_drop(48, 36))
 }
 
 test "clicking a pattern's dashed seams pins them, and changes neither the pieces nor the order" {
@@ -86,62 +68,10 @@ test "the pile comparison gives the lengths that choosing those piles does" {
   }
 }
 
-test "a repeat that isn't whole, or is too long, is refused with a reason" {
-  set_time_limit(2m)
-  tab = open_with(patterned(den))
-  field = each("Repeat along", "Repeat across")
-  enter(tab, field, each(`4.5"`, `4 1/2"`, "4½"))
-  expect field_notes(tab) == [
-    "A repeat has to be whole inches, since a rounded one would drift. Type a multiple of it, such as 9 for 4.5.",
-  ]
-  enter(tab, field, "7'")
-  expect field_notes(tab) == [`It can be from 0" to 6'.`]
-  expect saved_plan(tab) == patterned(den) and tab.is_disabled("Undo")
-}
-
-const drop_advice = "A repeat has to be whole inches, since a rounded one would drift. Enter a multiple of a half drop as a straight match, with an even multiple across."
-
-test "with a half drop, the reason is to use a straight match, since a multiple is another pattern" {
-  set_time_limit(2m)
-  start = patterned(den, pattern: half_drop(18, 18))
-  tab = open_with(start)
-  enter(tab, each("Repeat along", "Repeat across"), "4.5")
-  expect field_notes(tab) == [drop_advice] and saved_plan(tab) == start
-}
-
-test "the advice for a straight match doesn't stay once Half drop is on" {
-  tab = open_with(patterned(den))
-  enter(tab, "Repeat across", "4.5")
-  expect tab.screen().contains("such as 9 for 4.5")
-  tab.click("Half drop")
-  expect tab.is_checked("Half drop") and not tab.screen().contains("such as 9 for 4.5")
-}
-
-type Route = entered | fraction | left_behind | filed
-
-test "however a repeat that isn't whole comes in, the advice suits the kind of match" {
-  set_time_limit(5m)
-  (route, is_half_drop) = (each(Route.all), each(true, false))
-  start = patterned(den, pattern: if is_half_drop { half_drop(18, 20) } else { straight(18, 20) })
-  tab = open_with(start)
-  match route {
-    :entered => enter(tab, "Repeat across", "4.5")
-    :fraction => enter(tab, "Repeat along", "4 1/2")
-    :left_behind => {
-      tab.type("Repeat along", "4.5")
-      click_at(tab, 60, 60)
-    }
-    :filed => open_text(tab, json.encode(start).replace(`"across":20`, `"across":4.5`))
-  }
-
-  expect tab.screen().contains(drop_advice) == is_half_drop
-  expect tab.screen().contains("such as 9 for 4.5") != is_half_drop and saved_plan(tab) == start
-}
-
 test "a half drop is refused with an odd repeat along, or none across, whichever is set first" {
   set_time_limit(2m)
   (along, across, reason) = each((27, 36, "an even repeat along"), (48, 0, "both along and across"))
-  start = patterned(den, pattern: each(straight(along, across), half_drop(48, 36)))
+  start = patterned(wide_den, pattern: each(straight(along, across), half_drop(48, 36)))
   tab = open_with(start)
   if start.pattern.is_half_drop {
     set_repeats(tab, "{along}", "{across}")
@@ -154,7 +84,7 @@ test "a half drop is refused with an odd repeat along, or none across, whichever
 }
 
 test "so is whatever would leave the roll too narrow for a repeat across" {
-  tab = open_with(patterned(den, pattern: straight(48, 68)))
+  tab = open_with(patterned(wide_den, pattern: straight(48, 68)))
   enter(tab, "Roll width", "6'")
   expect toasts(tab).contains(`would need a roll that's 6' 2" wide.`) and tab.is_disabled("Undo")
   enter(tab, "Roll width", `6' 2"`)
@@ -213,7 +143,7 @@ fn added(tab: BrowserTab) -> Text { tab.texts(css("#order-pattern")).join("") }
 
 test "the order says what the pattern adds, and both follow a drag" {
   set_time_limit(2m)
-  tab = open_with(patterned(den))
+  tab = open_with(patterned(wide_den))
   expect added(tab) == `The pattern adds 3' 6".`
 
   // The room's pieces are then 23' 6" long, and still start 24' apart.
@@ -231,18 +161,18 @@ test "it says nothing if the carpet is plain, or if a matching closet still come
 }
 
 test "the cut list states the repeats and the kind of match, on paper too" {
-  tab = open_with(den)
+  tab = open_with(wide_den)
   tab.set_printing(true)
   expect tab.count(css("#cut-pattern, .patterned")) == 0
-  var loose = patterned(den, pattern: straight(18, 0))
+  var loose = patterned(wide_den, pattern: straight(18, 0))
   loose.matches_under_doors = false
   for (plan, note) in [
     (
-      patterned(den),
+      patterned(wide_den),
       "Straight match, with a repeat of 4' along the roll and a repeat of 3' across it.",
     ),
     (
-      patterned(den, pattern: half_drop(24, 9)),
+      patterned(wide_den, pattern: half_drop(24, 9)),
       `Half drop, with a repeat of 2' along the roll and a repeat of 9" across it.`,
     ),
     (

@@ -2,6 +2,7 @@
 import test_tabs { css, open_tab }
 import ../rules/sketches { plan_of, room }
 import ./helpers { areas, click_at, cut_list, enter, open_with, order_length, seams, warnings }
+import ./plans { rooms_and_a_seam }
 
 with test_tabs
 
@@ -63,4 +64,14 @@ test "a hall with a door at each end gives up the east one, and can grow back to
   enter(tab, "West to east", `15' 6"`)
   expect areas(tab)[2] == "M192 114H378V156H192Z"
   expect (order_length(tab), cut_list(tab).size, warnings(tab)) == ("83'", 21, [])
+}
+
+test "a room takes a name and measured sizes, and grows away from its neighbor" {
+  tab = open_with(rooms_and_a_seam)
+  click_at(tab, 60, 60)
+  enter(tab, "Name", "  Den ")
+  enter(tab, "North to south", "10 7")
+  enter(tab, "West to east", "11'")
+  expect areas(tab)[0] == "M-12 0H120V127H-12Z" and tab.value("North to south") == `10' 7"`
+  expect cut_list(tab)[0].starts_with(`A Den 11' 6" 11' 1"`)
 }

@@ -7,6 +7,7 @@ import ../rules/plan { Plan }
 import ../rules/runs { pinned_runs }
 import ../rules/sketches { pin, plan_of, room }
 import ./helpers { click_at, enter, field_notes, open_with, saved_plan, seams, selection }
+import ./plans { rooms_and_a_seam }
 
 with test_tabs
 
@@ -99,4 +100,16 @@ test "a file's seam that has no floor has no distance, and can be removed" {
   expect selection(tab) == ["Unused seam"] and tab.count(field) == 0
   tab.click("Remove")
   expect saved_plan(tab).pins.is_empty()
+}
+
+test "a seam is placed by its distance from the wall, and nudged by keys" {
+  tab = open_with(rooms_and_a_seam)
+  click_at(tab, 156, 100)
+  distance = "From the west side of “Room at 126,0”"
+  expect tab.value(distance) == `2' 6"`
+  tab.press("right")
+  tab.press("shift+right")
+  expect seams(tab) == ["M163 0L163 240"]
+  enter(tab, distance, "4'")
+  expect seams(tab) == ["M174 0L174 240"]
 }
