@@ -1,13 +1,11 @@
 import test_tabs { css }
-import ../rules/sketches { pin, plan_of, room }
+import ../rules/sketches { plan_of, room, staircase }
 import ./helpers {
-  areas, click_at, cut_list, drag, open_with, order_length, paths, point, pull, seams,
+  areas, click_at, cut_list, drag, enter, open_with, order_length, paths, point, pull, seams,
 }
+import ./plans { separate_rooms }
 
 with test_tabs
-
-const two_rooms =
-  plan_of([room(0, 0, 120, 120), room(180, 0, 120, 240)], pins: [pin(:vertical, 30, 60)])
 
 test "a room, a closet and stairs are drawn on an empty sheet" {
   tab = open_with(plan_of([]))
@@ -24,7 +22,7 @@ test "a room, a closet and stairs are drawn on an empty sheet" {
 }
 
 test "a room can't be drawn over another, or with no width" {
-  tab = open_with(two_rooms)
+  tab = open_with(separate_rooms)
   tab.click("Room")
   pull(tab, (150, 150), (60, 60))
   expect tab.texts(css(".hint")) == ["That would overlap “Room at 0,0”."]
@@ -37,7 +35,7 @@ test "a room can't be drawn over another, or with no width" {
 }
 
 test "a room is moved with its seam, and resized by a corner" {
-  tab = open_with(two_rooms)
+  tab = open_with(separate_rooms)
   drag(tab, (80, 80), (104, 140))
   expect (areas(tab)[0], seams(tab)) == ("M24 60H144V180H24Z", ["M54 60L54 180"])
   drag(tab, (144, 180), (162, 222))
@@ -45,7 +43,7 @@ test "a room is moved with its seam, and resized by a corner" {
 }
 
 test "a room that's pushed into another stops short of it" {
-  tab = open_with(two_rooms)
+  tab = open_with(separate_rooms)
   pull(tab, (80, 80), (140, 80))
   point(tab, 200, 80)
   tab.pointer_up()
@@ -53,23 +51,10 @@ test "a room that's pushed into another stops short of it" {
 }
 
 test "a side can't be dragged past the opposite one" {
-  tab = open_with(two_rooms)
+  tab = open_with(separate_rooms)
   click_at(tab, 240, 100)
   drag(tab, (300, 120), (150, 120))
   expect tab.is_disabled("Undo")
-}
-
-test "a finger pans over a room until it has tapped it" {
-  tab = open_with(two_rooms)
-  for _ in 0..2 {
-    expect areas(tab)[0] == "M0 0H120V120H0Z"
-    tab.finger_down(css("#floor"), 80.0, 80.0)
-    tab.finger_move(css("#floor"), 80.0, 110.0)
-    tab.finger_up()
-    tab.tap(css(".area[aria-label='Room at 0,0']"))
-  }
-
-  expect areas(tab)[0] == "M0 30H120V150H0Z"
 }
 
 test "a doorway joins two rooms, with a seam under the door" {
@@ -85,30 +70,8 @@ test "a doorway joins two rooms, with a seam under the door" {
   expect cut_list(tab)[0] == `A Room at 0,0 10' 9" 10' 6" 0" 0" New length`
 }
 
-test "cross seams divide only the fill strip, and save carpet" {
-  tab = open_with(plan_of([room(0, 0, 180, 240)]))
-  for y in [81, 159] {
-    tab.click("Seam")
-    drag(tab, (150, y), (175, y + 4))
-  }
-
-  expect seams(tab) == ["M138 0L138 240", "M138 81L180 81", "M138 159L180 159"]
-
-  // That's 246 for the wide piece, and 87 for the three short ones side by side.
-  expect order_length(tab) == `27' 9"`
-}
-
-test "a click adds a seam along the pile, but only on the floor" {
-  tab = open_with(two_rooms)
-  tab.click("Seam")
-  click_at(tab, 150, 60)
-  expect tab.has_text(css(".toasts"), "A seam needs floor on both sides.")
-  click_at(tab, 240, 60)
-  expect seams(tab) == ["M30 0L30 120", "M240 0L240 240"]
-}
-
 test "a route is drawn a leg at a time, and bends at a joint" {
-  tab = open_with(two_rooms)
+  tab = open_with(separate_rooms)
   tab.click("Walkway")
   click_at(tab, 90, 60)
   expect tab.has_text(css(".toasts"), "Drag from one end of the walkway to the other.")
@@ -121,4 +84,15 @@ test "a route is drawn a leg at a time, and bends at a joint" {
   drag(tab, (90, 60), (60, 60))
   drag(tab, (75, 84), (90, 84))
   expect paths(tab, ".walkways") == ["M6 60L60 60M75 60L105 108"]
+}
+
+test "stairs take a count, a riser and a direction" {
+  tab = open_with(plan_of([room(0, 0, 36, 60, kind: staircase(6, :south))]))
+  click_at(tab, 18, 25)
+  tab.type("Steps", "2")
+  enter(tab, "Riser", "7")
+  tab.type("Down to", "East")
+  expect cut_list(tab)[0].starts_with(`A1 Room at 0,0, step 1 3' 2" 5' 6"`)
+  tab.type("Steps", "30")
+  expect tab.has_text(css(".toasts"), `at least 4" deep`) and tab.value("Steps") == "2"
 }

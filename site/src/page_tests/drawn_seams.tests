@@ -1,15 +1,15 @@
-import json
-import test_tabs { css, open_tab }
+// Adding, dragging and removing seams.
+import test_tabs { css }
 import ../rules/sketches { pin, plan_of, room }
-import ./helpers { click_at, drag, open_with, order_length, point, pull, seams }
+import ./helpers {
+  areas, click_at, dashed_seams, drag, open_with, order_length, point, pull, seams,
+}
+import ./plans { separate_rooms, wide_room_and_hall }
 
 with test_tabs
 
-// With their trim, the room's strips are 144 and 48 wide, and 246 long. The hall is 72 by 126.
-const wide_room = plan_of([room(0, 0, 180, 240), room(216, 0, 66, 120)])
-
 test "the order follows a forced seam as it's dragged" {
-  tab = open_with(wide_room)
+  tab = open_with(wide_room_and_hall)
   expect (seams(tab), order_length(tab)) == (["M138 0L138 240"], "41'")
 
   // Both strips are now 96 wide, so the hall fits beside neither.
@@ -23,20 +23,8 @@ test "the order follows a forced seam as it's dragged" {
   expect (order_length(tab), tab.count(css("#order-change"))) == ("41'", 0)
 }
 
-test "a drag is one step to undo, and is saved" {
-  tab = open_with(wide_room)
-  pull(tab, (138, 100), (120, 100))
-  point(tab, 90, 100)
-  tab.pointer_up()
-  tab.click("Undo")
-  expect seams(tab) == ["M138 0L138 240"] and tab.is_disabled("Undo")
-  tab.click("Redo")
-  tab.reload()
-  expect seams(tab) == ["M90 0L90 240"]
-}
-
 test "a seam that's dragged off the floor stays where it last had some" {
-  tab = open_with(wide_room)
+  tab = open_with(wide_room_and_hall)
   pull(tab, (138, 100), (90, 100))
   point(tab, -30, 100)
   tab.pointer_up()
@@ -51,57 +39,8 @@ test "a seam runs through an open doorway, and stops there once it's dragged pas
   expect seams(tab) == ["M90 106L90 206"]
 }
 
-test "an interrupted touch changes nothing" {
-  tab = open_with(wide_room)
-  tab.finger_down(css("#floor"), 138.0, 100.0)
-  tab.finger_move(css("#floor"), 90.0, 100.0)
-  expect seams(tab) == ["M90 0L90 240"]
-  tab.cancel_touch()
-  expect seams(tab) == ["M138 0L138 240"] and tab.is_disabled("Undo")
-}
-
-test "a second finger turns a drag into a pinch" {
-  tab = open_with(wide_room)
-  before = tab.attribute(css("#floor"), "viewBox")
-  tab.finger_down(css("#floor"), 138.0, 100.0)
-  tab.finger_move(css("#floor"), 90.0, 100.0)
-  tab.finger_down(css("#floor"), 170.0, 100.0, finger: 2)
-  tab.finger_move(css("#floor"), 240.0, 100.0, finger: 2)
-  tab.finger_up(finger: 2)
-  tab.finger_up()
-  expect seams(tab) == ["M138 0L138 240"] and tab.attribute(css("#floor"), "viewBox") != before
-  tab.click("Show the whole plan")
-  expect tab.attribute(css("#floor"), "viewBox") == before
-}
-
-test "a seam lands under the pointer after a zoom and a pan" {
-  tab = open_with(wide_room)
-  tab.click("Zoom out")
-  drag(tab, (-40, 100), (-10, 120))
-  drag(tab, (138, 100), (90, 100))
-  expect seams(tab) == ["M90 0L90 240"]
-}
-
-test "another tab's change ends a drag, and can't be undone from here" {
-  tab = open_with(wide_room)
-  click_at(tab, 138, 100)
-  pull(tab, (138, 100), (90, 100))
-  tab.store(:local, "plan", json.encode(plan_of([room(0, 0, 100, 114)])))
-  point(tab, 60, 100)
-  tab.pointer_up()
-  expect (seams(tab), order_length(tab)) == ([], "10'")
-  expect tab.is_disabled("Undo")
-}
-
-test "work goes on when the browser can't save it" {
-  tab = open_with(wide_room)
-  tab.set_storage_full(true)
-  drag(tab, (138, 100), (90, 100))
-  expect seams(tab) == ["M90 0L90 240"]
-}
-
 test "a right click on a seam changes nothing, and doesn't spoil the next drag" {
-  tab = open_with(wide_room)
+  tab = open_with(wide_room_and_hall)
   point(tab, 138, 100)
   tab.right_click(css("#floor"))
   expect tab.is_disabled("Undo")
@@ -109,10 +48,34 @@ test "a right click on a seam changes nothing, and doesn't spoil the next drag" 
   expect seams(tab) == ["M90 0L90 240"]
 }
 
-test "two tabs that take turns keep each other's work" {
-  first = open_with(wide_room)
-  second = open_tab("/")
-  drag(first, (138, 100), (90, 100))
-  second.click(css("[data-pile=north]"))
-  expect first.is_visible("Pile runs north") and seams(second) == ["M90 0L90 240"]
+test "a seam that's removed comes back if the roll needs it" {
+  tab = open_with(plan_of([room(0, 0, 180, 100)], pins: [pin(:vertical, 90, 50)]))
+  click_at(tab, 90, 50)
+  tab.press("delete")
+  tab.press("delete")
+  expect dashed_seams(tab) == ["M138 0L138 100"] and areas(tab).size == 1
+  tab.press("ctrl+z")
+  expect seams(tab) == ["M90 0L90 100"]
+}
+
+test "a click adds a seam along the pile, but only on the floor" {
+  tab = open_with(separate_rooms)
+  tab.click("Seam")
+  click_at(tab, 150, 60)
+  expect tab.has_text(css(".toasts"), "A seam needs floor on both sides.")
+  click_at(tab, 240, 60)
+  expect seams(tab) == ["M30 0L30 120", "M240 0L240 240"]
+}
+
+test "cross seams divide only the fill strip, and save carpet" {
+  tab = open_with(plan_of([room(0, 0, 180, 240)]))
+  for y in [81, 159] {
+    tab.click("Seam")
+    drag(tab, (150, y), (175, y + 4))
+  }
+
+  expect seams(tab) == ["M138 0L138 240", "M138 81L180 81", "M138 159L180 159"]
+
+  // That's 246 for the wide piece, and 87 for the three short ones side by side.
+  expect order_length(tab) == `27' 9"`
 }

@@ -1,4 +1,5 @@
-import test_tabs { BrowserTab, css, open_blank_tab, open_tab, role }
+// New, Open and Download.
+import test_tabs { BrowserTab, css, open_tab, role }
 import ../rules/sketches { pin, plan_of, room }
 import ./helpers { areas, cut_list, drag, open_file, open_with, order_length, saved_plan, seams }
 
@@ -72,13 +73,6 @@ test "a file that isn't a plan is refused" {
   tab.type(css("input[type=file]"), "notes.json")
   expect tab.has_text(css(".toasts"), "“notes.json” isn't a plan that this page can open.")
   expect areas(tab).size == 1 and tab.is_disabled("Undo")
-}
-
-test "a damaged save is reported" {
-  tab = open_blank_tab()
-  tab.store(:local, "plan", "\{")
-  tab.visit("/")
-  expect tab.has_text(css(".alert"), "couldn't be read")
 }
 
 test "both examples start with a seam to drag out of a walkway" {

@@ -1,11 +1,13 @@
-// These only press keys, and get about by Tab, where other tests put the focus where they need it.
+// Working the page by its keys.
 import test_tabs { BrowserTab, css }
 import ../editing/tools { Tool }
 import ../rules/sketches { pin, plan_of, room, staircase, walkway }
-import ./helpers { open_with, paths, saved_plan, selection }
+import ./helpers { areas, click_at, enter, open_with, paths, saved_plan, seams, selection }
+import ./plans { rooms_and_a_seam }
 
 with test_tabs
 
+// Gets about as a person would, where other tests put the focus where they need it.
 fn tab_to(tab: BrowserTab, target: Str, key: Str = "tab") {
   for _ in 0..60 {
     if tab.is_focused(target) { return }
@@ -97,4 +99,30 @@ test "every field of every area and seam can be reached, with its owner still se
       tab.press("tab")
     }
   }
+}
+
+test "a room and a seam can be placed with the keyboard alone" {
+  tab = open_with(plan_of([]))
+  tab.press("r")
+  tab.press_in(css("#floor"), "enter")
+  enter(tab, "West to east", "15")
+  tab.press_in(css("[data-seam=forced]"), "enter")
+  tab.press("shift+left")
+  expect (areas(tab), seams(tab)) == (["M180 90H360V210H180Z"], ["M312 90L312 210"])
+}
+
+test "the arrows move a room or a walkway by an inch" {
+  tab = open_with(plan_of([room(0, 0, 120, 120)], walkways: [walkway(20, 90, 100, 90)]))
+  click_at(tab, 60, 90)
+  tab.press("up")
+  click_at(tab, 60, 30)
+  tab.press("left")
+  expect (areas(tab), paths(tab, ".walkways")) == (["M-1 0H119V120H-1Z"], ["M20 89L100 89"])
+}
+
+test "typing a name doesn't set off the shortcuts" {
+  tab = open_with(rooms_and_a_seam)
+  click_at(tab, 60, 60)
+  enter(tab, "Name", "rds")
+  expect tab.attribute("Select", "aria-pressed") == "true"
 }

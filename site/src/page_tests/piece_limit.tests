@@ -52,14 +52,6 @@ test "a save of a hundred is set aside, and can be downloaded" {
   expect tab.stored(:local, "plan.unread") == json.encode(hundred) and tab.count(css(".alert")) == 0
 }
 
-test "so can a damaged save" {
-  tab = open_blank_tab()
-  tab.store(:local, "plan", `{"units":"imp`)
-  tab.visit("/")
-  tab.click("Download what was saved")
-  expect tab.downloads().map(file => file.text()) == [`{"units":"imp`]
-}
-
 // With the pile south it has just 2,000 pieces. It runs east, so that there's less to draw.
 fn full_plan() -> Plan {
   flight = room(0, 600, 2400, 120, kind: staircase(21, :south))

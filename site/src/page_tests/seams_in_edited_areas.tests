@@ -1,9 +1,10 @@
 // What becomes of a drawn seam when an area is edited.
-import test_tabs { BrowserTab }
+import test_tabs { BrowserTab, css }
 import ../rules/sketches { pin, plan_of, room }
 import ./helpers {
   areas, click_at, dashed_seams, drag, enter, open_with, order_length, paths, saved_plan, toasts,
 }
+import ./plans { rooms_and_a_seam }
 
 with test_tabs
 
@@ -94,4 +95,11 @@ test "removing a seam itself, or opening a plan that has fewer, needs no such wo
   tab.click("New")
   tab.click("Empty plan, in feet")
   expect not toasts(tab).contains("That removed")
+}
+
+test "removing a room removes its seam" {
+  tab = open_with(rooms_and_a_seam)
+  click_at(tab, 200, 60)
+  tab.click("Remove")
+  expect areas(tab).size == 1 and tab.count(css(".handle")) == 0
 }
