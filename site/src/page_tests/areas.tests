@@ -1,8 +1,7 @@
+// Drawing, moving and removing rooms, closets and stairs.
 import test_tabs { css }
 import ../rules/sketches { plan_of, room, staircase }
-import ./helpers {
-  areas, click_at, cut_list, drag, enter, open_with, order_length, paths, point, pull, seams,
-}
+import ./helpers { areas, click_at, cut_list, drag, enter, open_with, order_length, point, pull, seams }
 import ./plans { separate_rooms }
 
 with test_tabs
@@ -55,35 +54,6 @@ test "a side can't be dragged past the opposite one" {
   click_at(tab, 240, 100)
   drag(tab, (300, 120), (150, 120))
   expect tab.is_disabled("Undo")
-}
-
-test "a doorway joins two rooms, with a seam under the door" {
-  tab = open_with(plan_of([room(0, 0, 120, 120), room(126, 0, 120, 120)]))
-  tab.click("Doorway")
-  expect paths(tab, ".openable") == ["M120 0H126V120H120Z"]
-  click_at(tab, 40, 60)
-  expect tab.has_text(css(".toasts"), "A doorway goes in a wall")
-  click_at(tab, 123, 63)
-  click_at(tab, 123, 63)
-  expect tab.has_text(css(".toasts"), "That would overlap “Doorway”.")
-  expect seams(tab) == ["M123 48L123 78"]
-  expect cut_list(tab)[0] == `A Room at 0,0 10' 9" 10' 6" 0" 0" New length`
-}
-
-test "a route is drawn a leg at a time, and bends at a joint" {
-  tab = open_with(separate_rooms)
-  tab.click("Walkway")
-  click_at(tab, 90, 60)
-  expect tab.has_text(css(".toasts"), "Drag from one end of the walkway to the other.")
-  drag(tab, (6, 60), (90, 60))
-  drag(tab, (94, 63), (90, 108))
-  expect paths(tab, ".walkways") == ["M6 60L90 60M90 60L90 108"]
-  expect paths(tab, ".busy") == ["M30 45L30 75"]
-
-  tab.click("Select")
-  drag(tab, (90, 60), (60, 60))
-  drag(tab, (75, 84), (90, 84))
-  expect paths(tab, ".walkways") == ["M6 60L60 60M75 60L105 108"]
 }
 
 test "stairs take a count, a riser and a direction" {

@@ -5,7 +5,7 @@ import ../rules/estimate { Estimate }
 import ../rules/examples
 import ../rules/geometry { Point }
 import ../rules/plan { Plan }
-import ../rules/sketches { is_enclosed, plan_of, rect, room, rough_plan, squares_of }
+import ../rules/sketches { is_enclosed, plan_of, rect, room, rough_plan, squares_of, staircase }
 import ./devices { Screen }
 import ./helpers { column, cut_list, holds, open_with, order_length }
 
@@ -111,5 +111,13 @@ test "a hole has its own corners" {
     "Cut to shape to spare B.",
     `Corners (along, across): (0", 0") (11' 4", 0") (11' 4", 11' 4") (0", 11' 4")`,
     `Round a hole: (3', 3') (3', 8' 4") (8' 4", 8' 4") (8' 4", 3')`,
+  ]
+}
+
+test "each step is listed with its riser" {
+  tab = open_with(plan_of([room(0, 0, 36, 20, kind: staircase(2, :south))]))
+  expect cut_list(tab) == [
+    `A1 Room at 0,0, step 1 3' 6" 2' 8" 0" 0" New length`,
+    `A2 Room at 0,0, step 2 3' 6" 2' 0" 3' 6" New length`,
   ]
 }

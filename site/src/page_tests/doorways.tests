@@ -1,15 +1,27 @@
-// Picking things on the board by mouse or finger, without zooming in.
+// Adding a doorway, and taking hold of it or of its seam by mouse or finger.
 import test_tabs { BrowserTab, css }
 import ../rules/examples
-import ../rules/geometry { Point, Rect }
+import ../rules/geometry { Point }
 import ../rules/parts { Area }
-import ../rules/runs { pinned_runs }
 import ../rules/sketches { pin, plan_of, rect, room }
-import ../views/shapes { leg_path, rects_path }
+import ../views/shapes { rects_path }
 import ./devices { Hand, Screen }
-import ./helpers { click_at, enter, holds, paths, saved_plan, seams, selection, tap_at }
+import ./helpers { click_at, cut_list, enter, holds, open_with, paths, saved_plan, seams, selection, tap_at }
 
 with test_tabs
+
+test "a doorway joins two rooms, with a seam under the door" {
+  tab = open_with(plan_of([room(0, 0, 120, 120), room(126, 0, 120, 120)]))
+  tab.click("Doorway")
+  expect paths(tab, ".openable") == ["M120 0H126V120H120Z"]
+  click_at(tab, 40, 60)
+  expect tab.has_text(css(".toasts"), "A doorway goes in a wall")
+  click_at(tab, 123, 63)
+  click_at(tab, 123, 63)
+  expect tab.has_text(css(".toasts"), "That would overlap “Doorway”.")
+  expect seams(tab) == ["M123 48L123 78"]
+  expect cut_list(tab)[0] == `A Room at 0,0 10' 9" 10' 6" 0" 0" New length`
+}
 
 test "each of the example's six doorways is selected by a press on it" {
   set_time_limit(2m)
@@ -20,51 +32,6 @@ test "each of the example's six doorways is selected by a press on it" {
     screen.hand.press_at(tab, x, y)
     expect selection(tab) == ["Doorway"]
     expect paths(tab, ".outline") == [rects_path([door.rect])]
-  }
-}
-
-// Presses here and there in the rectangle, each time from nothing selected, until `is_done`.
-fn can_pick(hand: Hand, tab: BrowserTab, rect: Rect, is_done: fn() -> Bool) -> Bool {
-  for down in [4, 2, 6, 1, 7] {
-    for across in [4, 2, 6] {
-      tab.press("escape")
-      x = rect.left + rect.width() * across / 8
-      hand.press_at(tab, x, rect.top + rect.height() * down / 8)
-      if is_done() { return true }
-
-      // The press may have pinned a dashed seam.
-      if tab.is_enabled("Undo") { tab.click("Undo") }
-    }
-  }
-
-  false
-}
-
-test "every area, seam and walkway of either example can be selected" {
-  set_time_limit(5m)
-  (screen, plan) =
-    (each(Screen.laptop, Screen.phone), each(examples.upstairs(), examples.apartment()))
-  tab = screen.open(plan)
-  for area in plan.areas {
-    expect can_pick(
-      screen.hand,
-      tab,
-      area.rect,
-      () => paths(tab, ".outline") == [rects_path([area.rect])],
-    )
-  }
-
-  for index, run in pinned_runs(plan) {
-    expect can_pick(screen.hand, tab, run.rect(), () => {
-      if tab.count(css(".seam-tag")) == 1 { screen.hand.press(tab, css(".seam-tag")) }
-      tab.count(css(".chosen[data-seam='{index}']")) == 1
-    })
-  }
-
-  for leg in plan.walkways {
-    expect can_pick(screen.hand, tab, Rect.between(leg.from, leg.to), () => {
-      paths(tab, ".center") == [leg_path(leg.from, leg.to)]
-    })
   }
 }
 

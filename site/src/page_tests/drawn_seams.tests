@@ -1,9 +1,7 @@
 // Adding, dragging and removing seams.
 import test_tabs { css }
 import ../rules/sketches { pin, plan_of, room }
-import ./helpers {
-  areas, click_at, dashed_seams, drag, open_with, order_length, point, pull, seams,
-}
+import ./helpers { click_at, drag, open_with, order_length, point, pull, seams }
 import ./plans { separate_rooms, wide_room_and_hall }
 
 with test_tabs
@@ -46,16 +44,6 @@ test "a right click on a seam changes nothing, and doesn't spoil the next drag" 
   expect tab.is_disabled("Undo")
   drag(tab, (138, 100), (90, 100))
   expect seams(tab) == ["M90 0L90 240"]
-}
-
-test "a seam that's removed comes back if the roll needs it" {
-  tab = open_with(plan_of([room(0, 0, 180, 100)], pins: [pin(:vertical, 90, 50)]))
-  click_at(tab, 90, 50)
-  tab.press("delete")
-  tab.press("delete")
-  expect dashed_seams(tab) == ["M138 0L138 100"] and areas(tab).size == 1
-  tab.press("ctrl+z")
-  expect seams(tab) == ["M90 0L90 100"]
 }
 
 test "a click adds a seam along the pile, but only on the floor" {

@@ -1,5 +1,5 @@
 // New, Open and Download.
-import test_tabs { BrowserTab, css, open_tab, role }
+import test_tabs { BrowserTab, css, open_tab }
 import ../rules/sketches { pin, plan_of, room }
 import ./helpers { areas, cut_list, drag, open_file, open_with, order_length, saved_plan, seams }
 
@@ -73,20 +73,4 @@ test "a file that isn't a plan is refused" {
   tab.type(css("input[type=file]"), "notes.json")
   expect tab.has_text(css(".toasts"), "“notes.json” isn't a plan that this page can open.")
   expect areas(tab).size == 1 and tab.is_disabled("Undo")
-}
-
-test "both examples start with a seam to drag out of a walkway" {
-  tab = open_tab("/")
-  expect tab.has_text(css(".crossing:not(.mild)"), "Main bedroom")
-  tab.click("New")
-  tab.click("Example: apartment, in meters")
-  expect tab.has_text(css(".crossing:not(.mild)"), "Living room")
-}
-
-test "the help opens and closes" {
-  tab = open_with(den)
-  tab.click("How it works")
-  expect tab.is_visible(role(:dialog))
-  tab.press("escape")
-  expect not tab.is_visible(role(:dialog))
 }

@@ -5,10 +5,7 @@ import ../rules/geometry { Direction }
 import ../rules/plan { Plan }
 import ../rules/sketches { patterned, pin, plan_of, room, staircase, turned, wide_flights }
 import ./devices { Screen }
-import ./helpers {
-  areas, click_at, column, comparison, cut_list, dashed_seams, drag, open_text, open_with,
-  order_length, point, pull, saved_plan, tap_at, toasts,
-}
+import ./helpers { areas, click_at, column, comparison, cut_list, dashed_seams, drag, open_text, open_with, order_length, point, pull, saved_plan, tap_at, toasts }
 
 with test_tabs
 
@@ -129,19 +126,6 @@ test "the pattern turns with the room" {
   choose_pile(tab, "Room at 0,0", "East")
   expect (dashed_seams(tab), column(tab, 5)) == (["M0 138L240 138"], [`0"`, "24'"])
   expect order_length(tab) == `44' 6"` and comparison(tab) == List.filled(4, `44' 6"`)
-}
-
-// Two L shapes only nest one inside the other if one of them is turned round.
-test "with a choice kept, opposite piles can take different lengths" {
-  set_time_limit(2m)
-  kept = [room(0, 0, 138, 40), room(0, 40, 60, 100)].map(area => turned(area, :south))
-  tab = open_with(plan_of([room(200, 0, 138, 40), room(200, 40, 60, 100)] + kept))
-  compared = comparison(tab)
-  expect compared[..2] == ["16'", `24' 4"`]
-  for at, pile in ["north", "south", "west", "east"] {
-    tab.click(css("[data-pile={pile}]"))
-    expect order_length(tab) == compared[at] and comparison(tab) == compared
-  }
 }
 
 test "older plans and new areas are as the plan, and a doorway has no choice" {

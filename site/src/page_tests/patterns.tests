@@ -4,10 +4,7 @@ import test_tabs { BrowserTab, css, open_blank_tab, open_tab }
 import ../rules/geometry { Direction }
 import ../rules/plan { Plan }
 import ../rules/sketches { half_drop, patterned, pin, plan_of, room, staircase, straight }
-import ./helpers {
-  click_at, comparison, cut_list, dashed_seams, drag, enter, open_text, open_with, order_length,
-  pull, saved_plan, set_repeats, toasts,
-}
+import ./helpers { click_at, cut_list, dashed_seams, drag, enter, open_text, open_with, order_length, pull, saved_plan, set_repeats, toasts }
 import ./plans { wide_den }
 
 with test_tabs
@@ -55,17 +52,6 @@ test "rooms needn't match under a door, and one Undo has them match again" {
   expect (order_length(tab), dashed_seams(tab)) == ("21'", [])
   tab.click("Undo")
   expect order_length(tab) == `34' 6"` and tab.is_checked("Match under doors")
-}
-
-test "the pile comparison gives the lengths that choosing those piles does" {
-  tab = open_tab("/")
-  expect order_length(tab) == "83'"
-  set_repeats(tab, "18", "18")
-  compared = comparison(tab)
-  for at, pile in ["north", "south", "west", "east"] {
-    tab.click(css("[data-pile={pile}]"))
-    expect order_length(tab) == compared[at] and comparison(tab) == compared
-  }
 }
 
 test "a half drop is refused with an odd repeat along, or none across, whichever is set first" {

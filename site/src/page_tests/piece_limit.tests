@@ -4,9 +4,7 @@ import test_tabs { BrowserTab, css, open_blank_tab }
 import ../editing/shelf { Shelf }
 import ../rules/plan { Plan }
 import ../rules/sketches { patterned, plan_of, room, staircase, straight, wide_flights }
-import ./helpers {
-  areas, click_at, drag, enter, open_file, open_with, order_length, point, pull, saved_plan, toasts,
-}
+import ./helpers { areas, click_at, drag, enter, open_file, open_with, order_length, point, pull, saved_plan, toasts }
 
 with test_tabs
 

@@ -1,5 +1,5 @@
 // What goes to the cutting floor on paper, where nothing can be scrolled or paged.
-import test_tabs { BrowserTab, css }
+import test_tabs { BrowserTab, css, open_tab }
 import ../rules/estimate { Estimate }
 import ../rules/plan { Plan }
 import ../rules/sketches { plan_of, room, staircase }
@@ -57,4 +57,12 @@ test "however large the job, each piece is printed in the list, and can be read 
   expect tab.texts(css(".swatch")) == names
   readable = readable_names(tab)
   expect names.filter(name => not readable.has(name)) == []
+}
+
+test "a printout has the drawings and every cut, but no tools" {
+  tab = open_tab("/")
+  expect tab.is_visible(css(".tools"))
+  tab.set_printing(true)
+  expect tab.is_visible(css("#floor")) and tab.is_visible(css("#roll"))
+  expect tab.texts(css(".swatch")).size == 21 and not tab.is_visible(css(".tools"))
 }

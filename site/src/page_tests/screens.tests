@@ -1,3 +1,4 @@
+// How the page fits a laptop and a phone.
 import test_tabs { css, open_tab }
 import ./devices { Screen }
 import ./helpers { click_at }
@@ -20,12 +21,4 @@ test "nothing spills off a phone's screen" {
   for part in ["html", ".top-bar", ".tools", ".inspector", ".order"] {
     expect not tab.overflows_horizontally(css(part))
   }
-}
-
-test "a printout has the drawings and every cut, but no tools" {
-  tab = open_tab("/")
-  expect tab.is_visible(css(".tools"))
-  tab.set_printing(true)
-  expect tab.is_visible(css("#floor")) and tab.is_visible(css("#roll"))
-  expect tab.texts(css(".swatch")).size == 21 and not tab.is_visible(css(".tools"))
 }

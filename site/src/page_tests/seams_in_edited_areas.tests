@@ -1,9 +1,7 @@
 // What becomes of a drawn seam when an area is edited.
 import test_tabs { BrowserTab, css }
 import ../rules/sketches { pin, plan_of, room }
-import ./helpers {
-  areas, click_at, dashed_seams, drag, enter, open_with, order_length, paths, saved_plan, toasts,
-}
+import ./helpers { areas, click_at, dashed_seams, drag, enter, open_with, order_length, paths, saved_plan, toasts }
 import ./plans { rooms_and_a_seam }
 
 with test_tabs

@@ -2,15 +2,10 @@
 import json
 import test_tabs { BrowserTab, css, wait }
 import ../rules/plan { Plan }
-import ../rules/sketches {
-  half_drop, patterned, pin, plan_of, rect, room, staircase, straight, walkway,
-}
+import ../rules/sketches { half_drop, patterned, pin, plan_of, rect, room, staircase, straight, walkway }
 import ../rules/units { Units }
 import ./devices { Hand }
-import ./helpers {
-  areas, click_at, drag, enter, field_notes, open_text, open_with, order_length, pull, saved_plan,
-  seams, selection, set_repeats, tap_at, toasts,
-}
+import ./helpers { areas, click_at, drag, enter, field_notes, open_text, open_with, order_length, pull, saved_plan, seams, selection, set_repeats, tap_at, toasts }
 import ./plans { rooms_and_a_seam, wide_den }
 
 with test_tabs
