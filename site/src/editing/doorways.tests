@@ -22,7 +22,7 @@ test "a click makes an ordinary door with a seam, and keeps it within the wall" 
   expect opened((60, 60), (60, 60)) fails Refusal.no_wall
 }
 
-test "a drag sets the width, up to the whole wall" {
+test "a drag sets a doorway's width, up to the whole wall" {
   expect opened((123, 96), (123, 36)).areas[2].rect == rect(120, 36, 6, 60)
   expect opened((123, 30), (123, 500)).areas[2].rect == rect(120, 24, 6, 96)
 }

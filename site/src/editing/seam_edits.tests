@@ -27,7 +27,7 @@ test "pinning a forced seam where it is leaves the seam there" (sketch: Sketch, 
   pin_a_forced_seam(sketch.plan(), which)
 }
 
-test "so does pinning one that a thin wall forces" (seed: u32, which: u8) {
+test "pinning a seam that a thin wall forces leaves the seam there" (seed: u32, which: u8) {
   pin_a_forced_seam(rough_plan(seed), which)
 }
 

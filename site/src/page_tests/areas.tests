@@ -1,12 +1,14 @@
 // Drawing, moving and removing rooms, closets and stairs.
 import test_tabs { css }
 import ../rules/sketches { plan_of, room, staircase }
-import ./helpers { areas, click_at, cut_list, drag, enter, open_with, order_length, point, pull, seams }
+import ./helpers {
+  areas, click_at, cut_list, drag, enter, open_with, order_length, point, pull, seams,
+}
 import ./plans { separate_rooms }
 
 with test_tabs
 
-test "a room, a closet and stairs are drawn on an empty sheet" {
+test "a room, a closet and stairs are drawn on empty paper" {
   tab = open_with(plan_of([]))
   tab.click("Room")
   pull(tab, (61, 59), (179, 211))

@@ -95,7 +95,7 @@ test "cutting a piece as it's listed gives all of its carpet, and none of anothe
   }
 }
 
-test "no corner is cut off, at any width" {
+test "no corner in the cut list is cut off, on a screen of any width" {
   tab = open_tab("/")
   for width in [320, 600, 770, 905, 1101] {
     tab.resize(width, 800)
@@ -105,7 +105,7 @@ test "no corner is cut off, at any width" {
   }
 }
 
-test "a hole has its own corners" {
+test "a hole in a piece has its own corners in the cut list" {
   tab = open_with(ring_and_closet)
   expect tab.texts(css(".to-shape p")) == [
     "Cut to shape to spare B.",

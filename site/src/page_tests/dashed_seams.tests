@@ -1,7 +1,9 @@
 // The seams that the roll's width or a thin wall forces.
 import test_tabs { css }
 import ../rules/sketches { pin, plan_of, room }
-import ./helpers { areas, click_at, cut_list, dashed_seams, drag, enter, open_with, order_length, seams, warnings }
+import ./helpers {
+  areas, click_at, cut_list, dashed_seams, drag, enter, open_with, order_length, seams, warnings,
+}
 
 with test_tabs
 

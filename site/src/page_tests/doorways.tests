@@ -6,7 +6,9 @@ import ../rules/parts { Area }
 import ../rules/sketches { pin, plan_of, rect, room }
 import ../views/shapes { rects_path }
 import ./devices { Hand, Screen }
-import ./helpers { click_at, cut_list, enter, holds, open_with, paths, saved_plan, seams, selection, tap_at }
+import ./helpers {
+  click_at, cut_list, enter, holds, open_with, paths, saved_plan, seams, selection, tap_at,
+}
 
 with test_tabs
 
@@ -101,7 +103,7 @@ test "a doorway's seam is dragged by its tag, or by itself once it's selected" {
   expect seams(tab).has("M0 231L108 231") and saved_plan(tab).areas == examples.upstairs().areas
 }
 
-test "with neither selected, a drag along the wall takes the doorway, and one across it the seam" {
+test "with nothing selected, a drag along a doorway moves it, and one across it moves its seam" {
   set_time_limit(2m)
   screen = each(Screen.laptop, Screen.phone)
   (to, left, seam) = each(((87, 210), 72, "M72 207L102 207"), ((66, 231), 48, "M0 231L108 231"))

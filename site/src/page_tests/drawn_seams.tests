@@ -6,7 +6,7 @@ import ./plans { separate_rooms, wide_room_and_hall }
 
 with test_tabs
 
-test "the order follows a forced seam as it's dragged" {
+test "the order follows a dashed seam as it's dragged" {
   tab = open_with(wide_room_and_hall)
   expect (seams(tab), order_length(tab)) == (["M138 0L138 240"], "41'")
 

@@ -17,7 +17,7 @@ fn tab_to(tab: BrowserTab, target: Str, key: Str = "tab") {
   panic("Tab never gets there")
 }
 
-test "a walkway can be drawn" {
+test "a walkway can be drawn by keyboard" {
   tab = open_with(plan_of([room(0, 0, 180, 120)]))
   tab_to(tab, css("#floor"))
   tab.press("w")
@@ -26,7 +26,7 @@ test "a walkway can be drawn" {
   expect paths(tab, ".busy") == ["M138 45L138 75"]
 }
 
-test "a room's size can be reached, though there's a seam after it" {
+test "a room's size can be reached by keyboard, though there's a seam after it" {
   tab = open_with(plan_of([room(0, 0, 100, 120)], pins: [pin(:vertical, 50, 50)]))
   tab_to(tab, css(".area"))
   tab.press("enter")
@@ -34,7 +34,7 @@ test "a room's size can be reached, though there's a seam after it" {
   expect selection(tab) == ["Room at 0,0"]
 }
 
-test "every tool draws something" {
+test "every tool draws something when it's used by keyboard" {
   set_time_limit(2m)
   tool = each(Tool.all.filter(tool => tool != :select))
 
@@ -58,7 +58,7 @@ test "every tool draws something" {
   }
 }
 
-test "a walkway can be pointed any way, and takes the next leg with it" {
+test "Alt and the arrows point a walkway any way, and take the next leg with it" {
   set_time_limit(2m)
   (across, x) = each(("left", 53), ("right", 67))
   (down, y) = each(("up", 53), ("down", 67))
@@ -84,7 +84,7 @@ const one_of_each = plan_of(
   walkways: [walkway(20, 55, 150, 55)],
 )
 
-test "every field of every area and seam can be reached, with its owner still selected" {
+test "every field of every area and seam can be reached by keyboard, with its owner still selected" {
   set_time_limit(2m)
   tab = open_with(one_of_each)
   tab_to(tab, css("#floor"))

@@ -5,7 +5,10 @@ import ../rules/geometry { Direction }
 import ../rules/plan { Plan }
 import ../rules/sketches { patterned, pin, plan_of, room, staircase, turned, wide_flights }
 import ./devices { Screen }
-import ./helpers { areas, click_at, column, comparison, cut_list, dashed_seams, drag, open_text, open_with, order_length, point, pull, saved_plan, tap_at, toasts }
+import ./helpers {
+  areas, click_at, column, comparison, cut_list, dashed_seams, drag, open_text, open_with,
+  order_length, point, pull, saved_plan, tap_at, toasts,
+}
 
 with test_tabs
 
@@ -35,7 +38,7 @@ test "turning one bedroom takes away its dashed seam, and saves carpet" {
   expect comparison(tab) == ["31'", "31'", `38' 6"`, `38' 6"`]
 }
 
-test "the choice is undone, saved, downloaded and moved with the plan, and can be taken back" {
+test "a room's own pile is undone, saved, downloaded and moved with it, and can be taken back" {
   set_time_limit(2m)
   tab = open_with(bedrooms)
   choose_pile(tab, "Room at 200,0", "East")
@@ -120,7 +123,7 @@ test "the page says that the pile is on every piece just when it is" {
   expect tab.is_visible("on every piece") and tab.count(css(".own-pile")) == 0
 }
 
-test "the pattern turns with the room" {
+test "a room's pattern turns with its own pile" {
   tab = open_with(patterned(plan_of([room(0, 0, 240, 180)])))
   expect order_length(tab) == `31' 6"`
   choose_pile(tab, "Room at 0,0", "East")
@@ -128,7 +131,7 @@ test "the pattern turns with the room" {
   expect order_length(tab) == `44' 6"` and comparison(tab) == List.filled(4, `44' 6"`)
 }
 
-test "older plans and new areas are as the plan, and a doorway has no choice" {
+test "the areas of older plans and new ones take the plan's pile, and a doorway has no choice" {
   set_time_limit(2m)
   expect order_length(open_tab("/")) == "83'"
   tab = open_blank_tab()
@@ -153,7 +156,7 @@ test "older plans and new areas are as the plan, and a doorway has no choice" {
   expect tab.texts(css(".inspector option:checked")) == ["As the plan"]
 }
 
-test "the choice can be made with only a keyboard" {
+test "a room's pile can be chosen with only a keyboard" {
   tab = open_with(bedrooms)
   tab.press_in("Room at 200,0", "enter")
   for _ in 0..3 { tab.press("tab") }
@@ -166,7 +169,7 @@ test "the choice can be made with only a keyboard" {
   expect tab.value("Pile") == "west"
 }
 
-test "or with only a finger" {
+test "a room's pile can be chosen with only a finger" {
   tab = Screen.phone.open(bedrooms)
   tap_at(tab, 260, 100)
   tab.tap("Pile")
@@ -176,7 +179,7 @@ test "or with only a finger" {
 
 const clash = "Joined floor needs one pile, so that seams match."
 
-test "a choice for a room goes to its closet too, as one edit, and so does going back to the plan's" {
+test "a room's choice of pile goes to its closet too, as one edit, even if it's As the plan" {
   set_time_limit(2m)
   floor = [
     room(0, 0, 180, 132),
@@ -215,7 +218,7 @@ test "turning the example's bedroom turns seven others, and not the stairs" {
   expect stairs.size == 12 and stairs.all(row => marked_pile(tab, row.cut(' ').0) == :south)
 }
 
-test "the page only counts the others that it changed, and says nothing if there are none" {
+test "a choice of pile that changes no other room gets no message" {
   tab = open_with(plan_of([den, door, turned(study, :south)], pins: [under_door]))
   choose_pile(tab, "Room at 0,0", "South")
   expect tab.is_enabled("Undo") and toasts(tab).is_empty()
@@ -267,7 +270,7 @@ test "whatever would join floor that runs two ways is refused, and changes nothi
   expect toasts(tab).contains(clash) and saved_plan(tab) == apart and tab.is_disabled("Undo")
 }
 
-test "a choice that would pass the limit on pieces is refused too" {
+test "a choice of pile that would pass the limit on pieces is refused" {
   set_time_limit(2m)
   var start = plan_of(wide_flights(3).areas + [turned(wide_flights(4).areas[3], :east)])
   start.set_pile(:east)

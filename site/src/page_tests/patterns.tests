@@ -4,7 +4,10 @@ import test_tabs { BrowserTab, css, open_blank_tab, open_tab }
 import ../rules/geometry { Direction }
 import ../rules/plan { Plan }
 import ../rules/sketches { half_drop, patterned, pin, plan_of, room, staircase, straight }
-import ./helpers { click_at, cut_list, dashed_seams, drag, enter, open_text, open_with, order_length, pull, saved_plan, set_repeats, toasts }
+import ./helpers {
+  click_at, cut_list, dashed_seams, drag, enter, open_text, open_with, order_length, pull,
+  saved_plan, set_repeats, toasts,
+}
 import ./plans { wide_den }
 
 with test_tabs
@@ -69,7 +72,7 @@ test "a half drop is refused with an odd repeat along, or none across, whichever
   expect tab.is_checked("Half drop") == start.pattern.is_half_drop
 }
 
-test "so is whatever would leave the roll too narrow for a repeat across" {
+test "whatever would leave the roll too narrow for a repeat across is refused" {
   tab = open_with(patterned(wide_den, pattern: straight(48, 68)))
   enter(tab, "Roll width", "6'")
   expect toasts(tab).contains(`would need a roll that's 6' 2" wide.`) and tab.is_disabled("Undo")
@@ -138,7 +141,7 @@ test "the order says what the pattern adds, and both follow a drag" {
   expect (order_length(tab), added(tab)) == (`47' 6"`, `The pattern adds 6".`)
 }
 
-test "it says nothing if the carpet is plain, or if a matching closet still comes from a leftover" {
+test "the order names no cost for plain carpet, or for a pattern that adds nothing" {
   floor = [room(0, 0, 84, 144), room(90, 0, 36, 60), room(84, 12, 6, 30, kind: :doorway)]
   plan = plan_of(floor, pins: [pin(:vertical, 87, 20)])
   tab = open_with(each(plan, patterned(plan, pattern: straight(12, 12))))

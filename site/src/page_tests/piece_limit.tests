@@ -4,14 +4,16 @@ import test_tabs { BrowserTab, css, open_blank_tab }
 import ../editing/shelf { Shelf }
 import ../rules/plan { Plan }
 import ../rules/sketches { patterned, plan_of, room, staircase, straight, wide_flights }
-import ./helpers { areas, click_at, drag, enter, open_file, open_with, order_length, point, pull, saved_plan, toasts }
+import ./helpers {
+  areas, click_at, drag, enter, open_file, open_with, order_length, point, pull, saved_plan, toasts,
+}
 
 with test_tabs
 
 const too_many = "That would make over 2,000 pieces, with the pile running one way or the other."
 const den = plan_of([room(0, 0, 100, 100)])
 
-test "three wide flights open, but not on a narrower roll" {
+test "three wide flights are within the limit on pieces, but not on a narrower roll" {
   set_time_limit(2m)
   tab = open_with(den)
   open_file(tab, "three.json", wide_flights(3))
@@ -21,7 +23,7 @@ test "three wide flights open, but not on a narrower roll" {
   expect tab.value("Roll width") == "12'" and saved_plan(tab) == wide_flights(3)
 }
 
-test "a file of four is refused, even if its own pile would make few pieces" {
+test "a file of four wide flights is refused, even if its own pile would make few pieces" {
   set_time_limit(2m)
   var plan = wide_flights(4)
   plan.set_pile(each(:east, :south))
@@ -30,7 +32,7 @@ test "a file of four is refused, even if its own pile would make few pieces" {
   expect toasts(tab).contains(too_many) and saved_plan(tab) == den
 }
 
-test "a file of a hundred is refused, and a reload shows the plan from before" {
+test "a file of a hundred wide flights is refused, and a reload shows the plan from before" {
   set_time_limit(2m)
   tab = open_with(den)
   open_file(tab, "hundred.json", wide_flights(100, columns: 4))
@@ -39,7 +41,7 @@ test "a file of a hundred is refused, and a reload shows the plan from before" {
   expect order_length(tab) == `8' 10"` and tab.stored(:local, "replaced") is none
 }
 
-test "a save of a hundred is set aside, and can be downloaded" {
+test "a save of a hundred wide flights is set aside, and can be downloaded" {
   set_time_limit(2m)
   hundred = wide_flights(100, columns: 4)
   tab = open_with(hundred)
@@ -125,7 +127,7 @@ test "a plan can have 2,000 pieces, and whatever would add one is refused, and s
   expect tab.is_disabled("Undo") and tab.count(css(".swatch")) == 113
 }
 
-test "a drag says so as it passes the limit, and changes nothing if it's let go there" {
+test "a drag that passes the limit on pieces says so, and changes nothing if it's let go there" {
   set_time_limit(2m)
   tab = open_with(full_plan())
   tab.focus("Room at 400,800")
@@ -136,7 +138,7 @@ test "a drag says so as it passes the limit, and changes nothing if it's let go 
   expect toasts(tab).contains(too_many) and saved_plan(tab) == full_plan()
 }
 
-test "a plan that's over the limit is set aside when an older tab saves it, too" {
+test "a plan that's over the limit on pieces is set aside when an older tab saves it" {
   tab = open_with(den)
   tab.store(:local, "plan", json.encode(one_too_many()))
   expect order_length(tab) == `8' 10"` and tab.has_text(css(".alert"), "has over 2,000 pieces")

@@ -28,7 +28,7 @@ test "the pile comparison gives the lengths that choosing those piles does" {
 }
 
 // Two L shapes only nest one inside the other if one of them is turned round.
-test "with a choice kept, opposite piles can take different lengths" {
+test "when an area has its own pile, opposite piles can take different lengths" {
   set_time_limit(2m)
   kept = [room(0, 0, 138, 40), room(0, 40, 60, 100)].map(area => turned(area, :south))
   tab = open_with(plan_of([room(200, 0, 138, 40), room(200, 40, 60, 100)] + kept))

@@ -20,4 +20,5 @@ pub const walked_suite = plan_of(
 )
 
 // The L is 126 by 206 with its trim, and has a notch of 70 by 100. The closet is 66 by 56.
-pub const ell_and_closet = plan_of([room(0, 0, 120, 100), room(0, 100, 50, 100), room(200, 0, 60, 50)])
+pub const ell_and_closet =
+  plan_of([room(0, 0, 120, 100), room(0, 100, 50, 100), room(200, 0, 60, 50)])

@@ -40,7 +40,7 @@ test "a damaged save is reported" {
   expect tab.has_text(css(".alert"), "couldn't be read")
 }
 
-test "so can a damaged save" {
+test "a damaged save can be downloaded" {
   tab = open_blank_tab()
   tab.store(:local, "plan", `{"units":"imp`)
   tab.visit("/")

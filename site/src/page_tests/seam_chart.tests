@@ -20,7 +20,7 @@ test "the chart finds a place for a seam that's as cheap, and out of the walkway
   expect tab.is_disabled(css("[data-goal=least_traffic]"))
 }
 
-test "a taller bar takes more roll, and a click on it moves the seam" {
+test "a taller bar in the chart takes more roll, and a click on it moves the seam" {
   tab = open_with(walked_suite)
   click_at(tab, 138, 100)
   wait(1s)

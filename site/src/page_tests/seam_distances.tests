@@ -26,7 +26,7 @@ test "a seam reads as a tape from its room's wall does, wherever it was placed" 
   expect tab.value(field) == "5'" and tab.name_of(field) == "From the west side of “Den”"
 }
 
-test "a typed distance is from that wall too, and can't leave the room" {
+test "a seam's typed distance is from its room's wall, and can't leave the room" {
   tab = open_den(each(55, 100))
   enter(tab, field, "6'")
   expect seams(tab) == ["M123 40L123 70", "M198 0L198 120"]

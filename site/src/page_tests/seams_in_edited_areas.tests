@@ -1,7 +1,9 @@
 // What becomes of a drawn seam when an area is edited.
 import test_tabs { BrowserTab, css }
 import ../rules/sketches { pin, plan_of, room }
-import ./helpers { areas, click_at, dashed_seams, drag, enter, open_with, order_length, paths, saved_plan, toasts }
+import ./helpers {
+  areas, click_at, dashed_seams, drag, enter, open_with, order_length, paths, saved_plan, toasts,
+}
 import ./plans { rooms_and_a_seam }
 
 with test_tabs
@@ -85,7 +87,7 @@ test "however an area is edited, the page speaks just when a seam goes, and Undo
   expect saved_plan(tab) == start
 }
 
-test "removing a seam itself, or opening a plan that has fewer, needs no such word" {
+test "removing a seam itself, or opening a plan that has fewer, isn't reported as losing one" {
   tab = open_with(plan_of(open_rooms.areas, pins: open_rooms.pins + [pin(:vertical, 60, 60)]))
   click_at(tab, 60, 60)
   tab.press("delete")

@@ -22,7 +22,7 @@ test "a hundred seams that each cross a hundred rooms don't stop the page from o
   expect (order_length(tab), tab.count(css(".swatch"))) == ("5213'", 101)
 }
 
-test "nor does the longest roll" {
+test "the plan that takes the longest roll opens" {
   set_time_limit(3m)
   var plan =
     plan_of(List.filled_by(64, at => room(at % 8 * 2400 - 9600, at / 8 * 2400 - 9600, 2400, 2400)))
@@ -63,14 +63,14 @@ fn Extreme.plan(self) -> Plan {
   }
 }
 
-test "nor does a full plan that's extreme in any other way" {
+test "a full plan of steps, ragged edges, thin walls or tatters opens" {
   set_time_limit(3m)
   tab = show(each(Extreme.all).plan())
   expect tab.count(css(".area")) == 100 and tab.count(css(".alert")) == 0
 }
 
 // A repeat of 23" across leaves a full width for each strip, so these stay within the limit.
-test "nor does one of those with a pattern" {
+test "a full plan of steps, ragged edges, thin walls or tatters opens with a pattern" {
   set_time_limit(5m)
   tab = show(patterned(each(Extreme.all).plan(), pattern: half_drop(70, 23)))
   expect tab.count(css(".area")) == 100 and tab.count(css(".alert")) == 0

@@ -2,10 +2,15 @@
 import json
 import test_tabs { BrowserTab, css, wait }
 import ../rules/plan { Plan }
-import ../rules/sketches { half_drop, patterned, pin, plan_of, rect, room, staircase, straight, walkway }
+import ../rules/sketches {
+  half_drop, patterned, pin, plan_of, rect, room, staircase, straight, walkway,
+}
 import ../rules/units { Units }
 import ./devices { Hand }
-import ./helpers { areas, click_at, drag, enter, field_notes, open_text, open_with, order_length, pull, saved_plan, seams, selection, set_repeats, tap_at, toasts }
+import ./helpers {
+  areas, click_at, drag, enter, field_notes, open_text, open_with, order_length, pull, saved_plan,
+  seams, selection, set_repeats, tap_at, toasts,
+}
 import ./plans { rooms_and_a_seam, wide_den }
 
 with test_tabs
@@ -37,7 +42,7 @@ test "a trim that's typed in meters with no unit is refused, and zero is still n
   expect (tab.value(trim), order_length(tab)) == ("5 cm", "10.20 m")
 }
 
-test "so is one that's typed in feet" {
+test "a trim that's typed in feet with no unit is refused" {
   plan = plan_of([room(0, 0, 100, 100)])
   tab = open_with(plan)
   enter(tab, trim, "0.25")
@@ -93,7 +98,7 @@ test "a repeat that isn't whole, or is too long, is refused with a reason" {
 
 const drop_advice = "A repeat has to be whole inches, since a rounded one would drift. Enter a multiple of a half drop as a straight match, with an even multiple across."
 
-test "with a half drop, the reason is to use a straight match, since a multiple is another pattern" {
+test "a half drop's repeat that isn't whole is refused with the advice to use a straight match" {
   set_time_limit(2m)
   start = patterned(wide_den, pattern: half_drop(18, 18))
   tab = open_with(start)
@@ -153,7 +158,7 @@ test "a size that's typed goes to its own room, when a finger taps another" {
   expect areas(tab)[0] == "M0 0H100V100H0Z" and tab.is_disabled("Undo")
 }
 
-test "a size that's typed is taken when a finger taps the empty sheet" {
+test "a size that's typed is taken when a finger taps the empty paper" {
   tab = open_with(far_apart)
   tap_at(tab, 50, 50)
   tab.type("West to east", "10'")
@@ -192,7 +197,7 @@ fn outcome(tab: BrowserTab) -> (Plan, List<Text>) {
   found
 }
 
-test "a tap on the sheet takes what's in any field, as Enter would" {
+test "a tap on the paper takes what's in any field, as Enter would" {
   set_time_limit(5m)
   field = each(Field.all)
   entered = field.open(:mouse)

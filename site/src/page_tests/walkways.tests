@@ -22,7 +22,7 @@ test "a route is drawn a leg at a time, and bends at a joint" {
   expect paths(tab, ".walkways") == ["M6 60L60 60M75 60L105 108"]
 }
 
-test "a seam leaves the list when it's dragged out of the walkway" {
+test "a seam leaves the list of those in traffic when it's dragged out of the walkway" {
   tab = open_with(walked_suite)
   expect tab.texts(css(".crossing")) == [`A | B Room at 0,0 2' 6"`, "B | C Room at 180,48 2'"]
   expect tab.texts(css("#busy-total")) == [`4' 6" in all`]
@@ -34,14 +34,14 @@ test "a seam leaves the list when it's dragged out of the walkway" {
   expect tab.texts(css(".crossing")) == ["B | C Room at 180,48 2'"]
 }
 
-test "a seam in the list can be selected from there" {
+test "a seam can be selected from the list of those in traffic" {
   tab = open_with(walked_suite)
   tab.click(css(".crossing", showing: "A | B"))
   expect selection(tab) == ["Seam A | B"]
   expect paths(tab, ".chosen .run") == ["M138 0L138 120"]
 }
 
-test "it says when no seam is walked on, and when no walkway is marked" {
+test "the page says that no seam is walked on, but only once a walkway is marked" {
   clear = "No seam crosses a walkway."
   expect open_with(plan_of([room(0, 0, 99, 99)], walkways: [walkway(9, 9, 80, 80)]))
     .is_visible(clear)

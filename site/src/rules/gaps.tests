@@ -23,7 +23,7 @@ test "a wall that's thinner than twice the trim divides a piece, however the pil
   expect seams == [[line(:vertical, 62, 0, 30)], [line(:vertical, 62, 0, 30)], []]
 }
 
-test "a seam of the estimator's own does instead, if it parts the two sides" {
+test "a thin wall forces no seam if a drawn one already parts its two sides" {
   expect seam_lines(plan_of(two_rooms(4), pins: [pin(:vertical, 60, 9)]))
     == [line(:vertical, 60, 0, 30)]
 }
@@ -33,7 +33,7 @@ test "a wall that's a doorway from end to end is no gap" {
   expect seam_lines(plan_of(areas)).is_empty()
 }
 
-test "the seam doesn't carry on through a room that's in line with the wall" {
+test "a thin wall's seam doesn't carry on through a room that's in line with the wall" {
   beyond = [room(0, 100, 30, 10, kind: :doorway), room(0, 110, 104, 50)]
   expect seam_lines(plan_of(two_rooms(4) + beyond)) == [line(:vertical, 62, 0, 30)]
 }

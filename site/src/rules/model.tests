@@ -328,7 +328,7 @@ test "the pattern carries on across each seam that has to match, and from nose t
   check_matches(each(with_any_pattern(rough_plan(seed), seed), turned_plan(seed)))
 }
 
-test "so it does in the example, with each pile" {
+test "the example's pattern carries on across its seams and from nose to nose, with each pile" {
   set_time_limit(120s)
   var plan = patterned(examples.upstairs(), pattern: straight(18, 18))
   plan.set_pile(each(Direction.all))

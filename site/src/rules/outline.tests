@@ -40,7 +40,9 @@ test "an outline goes round just a piece's carpet" (seed: u32) {
   for shape in cut_up(rough_plan(seed)).roll.shapes { check_outline(shape.rects) }
 }
 
-test "so it does on a grid, where there are many holes and corners that meet" (is_bare: [u8; 36]) {
+test "an outline goes round just the carpet of a grid that has many holes and corners that meet" (
+  is_bare: [u8; 36],
+) {
   squares = List.filled_by(36, at => rect(at % 6, at / 6, 1, 1))
   var joined: List<Rect> = [rect(0, -1, 6, 1)]
   for _ in squares {

@@ -12,7 +12,7 @@ test "a room that fits the roll with its trim is one piece" {
   expect outlines(plan_of([])).is_empty()
 }
 
-test "a wider room gets seams that run with the pile" {
+test "a room that's wider than the roll gets seams that run with the pile" {
   var plan = plan_of([room(0, 0, 277, 200)])
   expect outlines(plan) == [rect(0, 0, 138, 200), rect(138, 0, 138, 200), rect(276, 0, 1, 200)]
   plan.set_pile(:west)

@@ -10,7 +10,7 @@ test "a shape goes to the end if its place is taken or off the roll" {
   expect roll.length == 150
 }
 
-test "so does one whose place wouldn't match, and there it matches" {
+test "a shape goes to the end if its place wouldn't match, and there it matches" {
   var roll = Roll(100)
   (square, pattern, like) = (Shape([rect(0, 0, 50, 50)]), half_drop(20, 30), Point { x: 0, y: 40 })
   expect roll.lay(square, like, pattern: pattern, like: like) == like

@@ -15,7 +15,7 @@ test "a square crossing is as long as the walkway is wide" {
   expect busy([walkway(50, 0, 50, 200)], line(:horizontal, 100, 0, 300)) == [(35, 65)]
 }
 
-test "a slanting one is longer, by the square root of two" {
+test "a slanting crossing is longer than a square one, by the square root of two" {
   expect busy([walkway(0, 0, 200, 200)], seam) == [(79, 121)]
 }
 
