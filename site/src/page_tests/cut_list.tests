@@ -121,3 +121,12 @@ test "each step is listed with its riser" {
     `A2 Room at 0,0, step 2 3' 6" 2' 0" 3' 6" New length`,
   ]
 }
+
+test "the Length heading sorts the cut list one way and then the other, and changes no plan" {
+  tab = open_with(plan_of([room(0, 0, 60, 120), room(100, 0, 60, 48), room(200, 0, 60, 96)]))
+  expect column(tab, 1) == ["A", "B", "C"]
+  tab.click("Length")
+  expect column(tab, 1) == ["B", "C", "A"]
+  tab.click("Length")
+  expect column(tab, 1) == ["A", "C", "B"] and tab.is_disabled("Undo")
+}

@@ -3,7 +3,7 @@ import test_tabs { BrowserTab, css }
 import ../rules/examples
 import ../rules/geometry { Point }
 import ../rules/parts { Area }
-import ../rules/sketches { pin, plan_of, rect, room }
+import ../rules/sketches { pin, plan_of, rect, room, walkway }
 import ../views/shapes { rects_path }
 import ./devices { Hand, Screen }
 import ./helpers {
@@ -156,4 +156,29 @@ test "zoomed far in, a press on the seam takes the seam, and one beside it the d
   expect selection(tab) == ["Seam A | B"]
   click_at(tab, 139, 45)
   expect selection(tab) == ["Room at 138,30"]
+}
+
+test "a seam through two doorways has a tag at each, but is only under a door once one has gone" {
+  set_time_limit(2m)
+  rooms = [room(0, 0, 120, 120), room(126, 0, 120, 120)]
+  doors = [30, 60].map(top => room(120, top, 6, 30, kind: :doorway))
+  tab = open_with(plan_of(rooms + doors, pins: [pin(:vertical, 123, 45)], walkways: [
+    walkway(60, 45, 180, 45),
+  ]))
+  expect seams(tab) == ["M123 30L123 90"]
+  expect (paths(tab, ".busy"), paths(tab, ".busy.mild")) == (["M123 30L123 60"], [])
+  for y in [45, 75] {
+    click_at(tab, 123, y)
+    expect tab.count(css(".seam-tag")) == 1
+    tab.click(css(".seam-tag"))
+    expect tab.is_visible(css(".spots")) and not tab.has_text(css(".inspector"), "under a door")
+  }
+
+  click_at(tab, 123, 75)
+  tab.click("Remove")
+  expect saved_plan(tab).areas == rooms + doors[..1]
+  expect paths(tab, ".busy.mild") == ["M123 30L123 60"]
+  click_at(tab, 123, 45)
+  tab.click(css(".seam-tag"))
+  expect tab.count(css(".spots")) == 0 and tab.has_text(css(".inspector"), "sits under a door")
 }

@@ -1,7 +1,7 @@
 // The length to order, and the figures beside it.
-import test_tabs { css }
+import test_tabs { css, open_tab }
 import ../rules/sketches { plan_of, room }
-import ./helpers { cut_list, open_with, order_length }
+import ./helpers { click_at, cut_list, enter, open_with, order_length }
 import ./plans { ell_and_closet }
 
 with test_tabs
@@ -32,4 +32,19 @@ test "a fill strip isn't turned, though that would save carpet" {
   tab = open_with(plan_of([room(0, 0, 156, 120)]))
   expect cut_list(tab)[1] == `B Room at 0,0 2' 10' 6" 10' 6" 0" New length`
   expect order_length(tab) == "21'"
+}
+
+// README.md has this as its worked example.
+test "a room of 15' by 20' in a new plan orders 41'" {
+  tab = open_tab("/")
+  tab.click("New")
+  tab.click("Empty plan, in feet")
+  click_at(tab, 240, 150)
+  enter(tab, "West to east", "15")
+  enter(tab, "North to south", "20")
+  expect order_length(tab) == "41'"
+  expect tab.texts(css("#order-area")) == ["54.7 yd² off a 12' roll"]
+  expect tab.texts(css(".order dl div")) == ["Floor 33.4 yd²", "Extra 64%", "Seams 20'"]
+  expect cut_list(tab)
+    == [`A Room 1 12' 20' 6" 0" 0" New length`, `B Room 1 4' 20' 6" 20' 6" 0" New length`]
 }

@@ -1,6 +1,6 @@
 // Moving the view of the board.
-import test_tabs { css }
-import ./helpers { areas, drag, open_with, seams }
+import test_tabs { BrowserTab, css, open_tab }
+import ./helpers { areas, click_at, drag, open_with, seams }
 import ./plans { separate_rooms, wide_room_and_hall }
 
 with test_tabs
@@ -38,4 +38,20 @@ test "a seam lands under the pointer after a zoom and a pan" {
   drag(tab, (-40, 100), (-10, 120))
   drag(tab, (138, 100), (90, 100))
   expect seams(tab) == ["M90 0L90 240"]
+}
+
+// The left, top, width and height of what the board shows.
+fn view_box(tab: BrowserTab) -> List<F64> {
+  numbers = tab.attribute(css("#floor"), "viewBox") else ""
+  numbers.words().list().map(number => number.to_float() else panic("{number} isn't a number"))
+}
+
+test "with nothing selected, an arrow pans the view, and F brings it back" {
+  tab = open_tab("/")
+  click_at(tab, 150, 250)
+  before = view_box(tab)
+  tab.press("right")
+  expect view_box(tab)[0] > before[0] and view_box(tab)[1..] == before[1..]
+  tab.press("f")
+  expect view_box(tab) == before and tab.is_disabled("Undo")
 }

@@ -71,6 +71,20 @@ test "no field takes a length that's more than zero as zero, however it's writte
   }
 }
 
+test "a trim is rounded and a repeat isn't, and either is refused for its range first" {
+  tab = open_with(plan_of([room(0, 0, 120, 120)]))
+  enter(tab, trim, "1/2")
+  expect field_notes(tab) == [`Write it like 3".`]
+  enter(tab, trim, "21")
+  expect field_notes(tab) == [`It can be from 0" to 1' 8".`]
+  enter(tab, trim, "0.5")
+  expect (tab.value(trim), order_length(tab), field_notes(tab)) == (`1"`, `10' 2"`, [])
+  enter(tab, "Repeat along", "0.25")
+  expect field_notes(tab).join("").starts_with("A repeat has to be whole inches")
+  enter(tab, "Repeat along", "72.6")
+  expect field_notes(tab) == [`It can be from 0" to 6'.`]
+}
+
 test "a bare repeat is centimeters in a metric plan, and can be up to 2 m" {
   var plan = Plan(:metric)
   plan.set_pile(:east)
@@ -112,6 +126,13 @@ test "the advice for a straight match doesn't stay once Half drop is on" {
   expect tab.screen().contains("such as 9 for 4.5")
   tab.click("Half drop")
   expect tab.is_checked("Half drop") and not tab.screen().contains("such as 9 for 4.5")
+}
+
+test "Half drop leaves the note under a field that isn't a repeat" {
+  tab = open_with(patterned(wide_den))
+  enter(tab, trim, "21")
+  tab.click("Half drop")
+  expect tab.is_checked("Half drop") and field_notes(tab) == [`It can be from 0" to 1' 8".`]
 }
 
 type Route = entered | fraction | left_behind | filed

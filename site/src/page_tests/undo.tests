@@ -1,7 +1,9 @@
 // Undo and Redo, and giving up a drag.
 import test_tabs { css }
 import ../rules/sketches { pin, plan_of, room }
-import ./helpers { areas, click_at, dashed_seams, open_with, point, pull, seams, selection }
+import ./helpers {
+  areas, click_at, dashed_seams, open_with, order_length, point, pull, seams, selection,
+}
 import ./plans { rooms_and_a_seam, wide_room_and_hall }
 
 with test_tabs
@@ -73,4 +75,16 @@ test "wherever the focus goes during a drag, giving it up brings back the select
     tab.pointer_up()
     expect selection(tab).join("") == title
   }
+}
+
+test "a room that Backspace removes comes back with Ctrl+Z, and goes again with Ctrl+Shift+Z" {
+  tab = open_with(plan_of([room(0, 0, 120, 120)]))
+  click_at(tab, 60, 60)
+  tab.press("backspace")
+  expect (areas(tab), order_length(tab)) == ([], `0"`)
+  expect tab.texts(css(".hint")) == ["Choose Room, and drag on the paper to begin."]
+  tab.press("ctrl+z")
+  expect (areas(tab), order_length(tab)) == (["M0 0H120V120H0Z"], `10' 6"`)
+  tab.press("ctrl+shift+z")
+  expect (areas(tab), order_length(tab)) == ([], `0"`)
 }

@@ -2,7 +2,7 @@
 import test_tabs { css }
 import ../rules/parts { Area }
 import ../rules/sketches { pin, plan_of, room, staircase }
-import ./helpers { open_with, seams, selection, warnings }
+import ./helpers { click_at, dashed_seams, enter, open_with, seams, selection, warnings }
 
 with test_tabs
 
@@ -26,4 +26,12 @@ test "a seam that divides nothing, and a doorway to nowhere, are flagged" {
   ]
   tab.click(css(".warnings li:last-child button"))
   expect selection(tab) == ["Unused seam"] and seams(tab).is_empty()
+}
+
+test "a piece that's 5 inches wide is flagged, and one that's 6 isn't" {
+  tab = open_with(plan_of([room(0, 0, 143, 120)]))
+  expect warnings(tab) == [`Piece B is only 5" wide, which is hard to seam.`]
+  click_at(tab, 60, 60)
+  enter(tab, "West to east", "12")
+  expect (dashed_seams(tab), warnings(tab)) == (["M138 0L138 120"], [])
 }
