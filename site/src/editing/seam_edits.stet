@@ -2,7 +2,7 @@
 import ../rules/geometry { Axis, Line, Point, Span }
 import ../rules/parts { Area, Pin, Refusal }
 import ../rules/patches { covers }
-import ../rules/pieces { barriers_in, divide, pile_of, sheets }
+import ../rules/pieces { barriers_in, divide, expanses, pile_of }
 import ../rules/placing { full_widths }
 import ../rules/plan { Plan }
 import ../rules/runs
@@ -20,17 +20,17 @@ pub fn natural_places(plan: Plan, index: Size) -> List<Int> {
   pin = plan.pins[index]
   var without = copy plan
   without.remove(:pin(index))
-  whole = sheets(without)
+  whole = expanses(without)
   held = whole.find_where(region => covers(region, pin.at)) else return []
-  sheet = whole[held]
+  expanse = whole[held]
   corners =
-    sheet.patches.map(patch => patch.rect.across(pin.axis)).flat_map(span => [span.from, span.to])
-  if pin.axis != pile_of(plan, sheet).axis { return corners }
+    expanse.patches.map(patch => patch.rect.across(pin.axis)).flat_map(span => [span.from, span.to])
+  if pin.axis != pile_of(plan, expanse).axis { return corners }
   if plan.pattern.across > 0 {
     return full_widths(without, whole, held, barriers_in(without)) + corners
   }
 
-  Span { from, to } = sheet.bounds().across(pin.axis)
+  Span { from, to } = expanse.bounds().across(pin.axis)
   usable = plan.roll_width - 2 * plan.trim
   [from + usable, to - usable] + corners
 }

@@ -105,7 +105,7 @@ test "a seam can snap back to the dashed one that it was pinned on" (sketch: Ske
   if plan.pattern.across == 0 or plan.pins.size == max_parts { return }
 
   // A narrow slot's dashed seam has nothing to do with the roll's width, and isn't snapped to.
-  if sheets(plan).any(sheet => narrow_gap(sheet, 2 * plan.trim) is not none) { return }
+  if expanses(plan).any(expanse => narrow_gap(expanse, 2 * plan.trim) is not none) { return }
   dashed = find_seams(plan, divide(plan)).filter(seam => seam.pin is none).map(seam => seam.line)
   first = dashed.min_by(line => line.at) else return
 

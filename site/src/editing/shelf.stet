@@ -9,7 +9,7 @@ const max_plans = 10
 pub data Shelf { plans: List<Plan> = [] }
 pub Shelf is Json
 
-// An empty sheet or an untouched example would only push someone's work off the end.
+// An empty plan or an untouched example would only push someone's work off the end.
 pub fn is_worth_keeping(plan: Plan) -> Bool {
   not plan.areas.is_empty() and plan != examples.upstairs() and plan != examples.apartment()
 }

@@ -3,14 +3,14 @@ import ./gaps { has_room_past_edges }
 import ./geometry { Direction, Point, Rect, Span, zero }
 import ./groups {
   are_tied, flight_ties, groups_of, has_one_origin, has_one_pile, keeps_ties, meet_at_a_match,
-  meet_at_a_seam, seam_keeps_the_pile, origin_in, origin_of, seam_ties,
+  meet_at_a_seam, origin_in, origin_of, seam_keeps_the_pile, seam_ties,
 }
 import ./nesting { Ties }
 import ./patches { Patch, Region, covers }
 import ./pattern { is_whole_repeats, likeness_carries }
 import ./pieces {
-  Edge, barriers_in, can_be_cut_at, carpet_of, divide, fits_roll, is_one_part, keeps_to_one_step,
-  misses_no_riser, needed_for, pile_of, sheets,
+  Coordinate, barriers_in, can_be_cut_at, carpet_of, divide, expanses, fits_roll, is_one_part,
+  keeps_to_one_step, misses_no_riser, needed_for, pile_of,
 }
 import ./placing { is_in_whole_group }
 import ./plan { Plan }
@@ -84,16 +84,16 @@ pub fn cut_up(plan: Plan) -> Cutting {
 
   // Floor that can be cut whole, between the seams that were drawn, gets no seam forced on it.
   // That's wherever the pattern lies, which makes no difference to plain carpet.
-  claim every sheet in sheets(plan) {
-    if every edge: Edge { can_be_cut_at(plan, sheet, edge) } {
-      any piece in result.pieces { piece.region == sheet }
+  claim every expanse in expanses(plan) {
+    if every edge: Coordinate { can_be_cut_at(plan, expanse, edge) } {
+      any piece in result.pieces { piece.region == expanse }
     }
   }
 
   // Nor does any floor in a group that can be cut whole, with its pattern placed in some way.
-  claim every at, sheet in sheets(plan) {
-    if is_in_whole_group(plan, sheets(plan), at) {
-      any piece in result.pieces { piece.region == sheet }
+  claim every at, expanse in expanses(plan) {
+    if is_in_whole_group(plan, expanses(plan), at) {
+      any piece in result.pieces { piece.region == expanse }
     }
   }
 

@@ -2,8 +2,8 @@
 // would have lain under that wall. If the wall is too thin for that, the piece has to be divided.
 import ./geometry { Axis, Line, Point, Span }
 import ./patches {
-  Patch, Region, are_parts_of, covers, floor_in, floor_of, group, is_connected, keeps_to_one_side,
-  layers, layers_in, layers_mean_cover, runs_past, split,
+  Patch, Region, are_parts_of, covers, floor_in, floor_of, is_connected, keeps_to_one_side, layers,
+  layers_in, layers_mean_cover, regions_of, runs_past, split,
 }
 
 part proofs/gaps
@@ -116,7 +116,7 @@ pub fn part_at(region: Region, gap: Gap, barriers: [Line]) -> List<Region> {
   (near, rest) = set_apart(split(region.patches, gap.line), barriers + [gap.line], gap.near)
   proof keeps_to_one_side(near.patches, barriers, gap.line)
   (far, others) = set_apart(rest, barriers, gap.far)
-  group(near.patches + others, barriers) + [far]
+  regions_of(near.patches + others, barriers) + [far]
 }
 
 // What the region falls into if it's only divided at its narrow gaps.
@@ -151,7 +151,7 @@ fn set_apart(patches: [Patch], barriers: [Line], point: Point) -> (Region, List<
   claim is_connected(result.0.patches, barriers)
   claim floor_of(result.0.patches) + floor_of(result.1) == floor_of(patches)
 
-  var regions = group(patches, barriers)
+  var regions = regions_of(patches, barriers)
   proof some_region_covers(regions, point)
   at = regions.find_where(region => covers(region, point)) else panic("the point is on a patch")
   found = regions.remove(at)

@@ -4,7 +4,6 @@ import ./geometry { Axis, Direction, Line, Point, Rect, zero }
 import ./parts { max_coordinate }
 import ./patches { Patch, Region, are_open, is_all_or_none, is_closed, opens_onto }
 import ./pieces { barriers_in, flights_are_apart, is_in_place, is_one_part, pile_of }
-import ./piles { are_joined }
 import ./plan { Plan }
 import ./runs
 import ./seams { Stitch, is_on }

@@ -8,7 +8,7 @@ import ./groups { groups_of }
 import ./parts { Area, Pin }
 import ./patches { Region }
 import ./pattern { Pattern }
-import ./pieces { sheets }
+import ./pieces { expanses }
 import ./plan { Plan }
 import ./sketches { patterned, rough_plan, squares_of, straight, with_any_pattern, with_any_piles }
 
@@ -141,10 +141,10 @@ fn regions_of(estimate: Estimate) -> List<Region> {
   estimate.cutting.pieces.map(piece => piece.region)
 }
 
-test "the floor falls into the sheets that its seams and steps leave, and no more" (seed: u32) {
+test "the floor falls into the expanses that its seams and steps leave, and no more" (seed: u32) {
   set_time_limit(120s)
   plan = rough_plan(seed)
-  (regions, cuts) = (sheets(plan), cuts_in(plan))
+  (regions, cuts) = (expanses(plan), cuts_in(plan))
   expect count_parts(owners_in(regions), cuts) == regions.size
   expect count_parts(Map.of(floor_of(plan), square => (square, Size(0))), cuts) == regions.size
 }

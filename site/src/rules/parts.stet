@@ -29,7 +29,8 @@ pub data Area {
   pile: Direction? = none,
 } where flaw_in(kind, rect) is none and (kind != :doorway or pile is none)
 
-// A seam that the estimator has placed. It runs both ways from `at` until something stops it.
+// Holds a seam that the estimator has drawn, which runs both ways from `at` until something stops
+// it.
 pub data Pin { axis: Axis, at: Place }
 
 // One straight leg of a busy route.
@@ -63,6 +64,7 @@ pub type Refusal =
   | doorway_with_pile
   | unknown_pile(name: Text)
 
+// The sheet of paper that a plan is drawn on.
 pub const sheet = Rect {
   left: -max_coordinate,
   top: -max_coordinate,

@@ -10,7 +10,7 @@ part proofs/patches
 pub data Patch { rect: Rect, area: Size, own_pile: Direction? }
   where rect.left < rect.right and rect.top < rect.bottom and sheet.holds(rect)
 
-// Patches that make one sheet of carpet.
+// Patches that hold together as one stretch of carpet.
 pub data Region { patches: List<Patch> } where patches.size > 0
 
 pub spec fn layers(patches: [Patch], point: Point) -> Int {
@@ -138,7 +138,7 @@ fn Patch.narrowed(self, line: Line, across: Span) -> Patch {
 
 // Two patches are in the same region if one can be reached from the other without crossing a
 // barrier. The regions are in the order of their first patches.
-pub fn group(patches: [Patch], barriers: [Line]) -> List<Region> {
+pub fn regions_of(patches: [Patch], barriers: [Line]) -> List<Region> {
   claim every point: Point { layers_in(result, point) == layers(patches, point) }
   claim every region in result {
     every patch in region.patches { patches.has(patch) }
@@ -184,7 +184,7 @@ fn first_region(patches: [Patch], barriers: [Line]) -> (Region, List<Patch>) {
   (Region { patches: inside }, patches.filter(patch => not reached.has(patch)))
 }
 
-// The patches that can be reached from the first, each after one that it's joined to.
+// The patches that can be reached from the first, each after one that it's open to.
 fn reach(patches: [Patch], barriers: [Line]) -> List<Patch> {
   require patches.size > 0
   claim result.has(patches[0]) and every patch in result { patches.has(patch) }
@@ -217,7 +217,7 @@ fn reach(patches: [Patch], barriers: [Line]) -> List<Patch> {
         if is_reached[j] { reached.has(other) }
       }
 
-      if not is_reached[at] and are_joined(from, patch, barriers) {
+      if not is_reached[at] and from.is_open_to(patch, barriers) {
         proof stays_connected(reached, from, patch, barriers)
         is_reached[at] = true
         reached.push(patch)
@@ -231,9 +231,9 @@ fn reach(patches: [Patch], barriers: [Line]) -> List<Patch> {
 }
 
 // Patches are split wherever a barrier ends, so a barrier covers all of a border or none of it.
-pub fn are_joined(a: Patch, b: Patch, barriers: [Line]) -> Bool {
-  claim result == are_open(a, b, barriers)
+pub fn Patch.is_open_to(self, other: Patch, barriers: [Line]) -> Bool {
+  claim result == are_open(self, other, barriers)
 
-  border = a.rect.border_with(b.rect) else return false
+  border = @rect.border_with(other.rect) else return false
   not barriers.any(barrier => barrier.overlaps(border))
 }

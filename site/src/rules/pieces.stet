@@ -2,9 +2,9 @@
 import ./gaps { has_room_past_edges }
 import ./geometry { Direction, Line, Point, Rect, Span }
 import ./patches {
-  Patch, Region, are_parts_of, covers, fewer_barriers_still_connect, floor_in, floor_of, group,
-  is_connected, keeps_to_one_side, layers, layers_in, layers_mean_cover, passes_through, runs_past,
-  split, stays_in_its_pen, takes_its_neighbors,
+  Patch, Region, are_parts_of, covers, fewer_barriers_still_connect, floor_in, floor_of,
+  is_connected, keeps_to_one_side, layers, layers_in, layers_mean_cover, passes_through, regions_of,
+  runs_past, split, stays_in_its_pen, takes_its_neighbors,
 }
 import ./parts { Area, max_coordinate, max_riser }
 import ./pattern { past_repeat }
@@ -61,12 +61,12 @@ pub spec fn can_be_cut(plan: Plan, region: Region) -> Bool {
     and has_room_past_edges(region, 2 * plan.trim)
 }
 
-// A place across the floor. The pattern only lets the roll's west or north edge lie whole repeats
-// from it.
-pub type Edge = Int where -2 * max_coordinate <= it <= 2 * max_coordinate
+// An x or a y on the floor, or a little way off it.
+pub type Coordinate = Int where -2 * max_coordinate <= it <= 2 * max_coordinate
 
-// Where the roll runs out across the floor, for carpet that begins at `from`.
-pub fn roll_end(plan: Plan, edge: Edge, from: Edge) -> Int {
+// Where the roll runs out across the floor, for carpet that begins at `from`. The pattern only lets
+// the roll's west or north edge lie whole repeats from `edge`.
+pub fn roll_end(plan: Plan, edge: Coordinate, from: Coordinate) -> Int {
   claim from + least_width(plan) <= result <= from + plan.roll_width
 
   from - past_repeat(from - edge, plan.pattern.across) + plan.roll_width
@@ -96,7 +96,7 @@ pub fn reach_of(plan: Plan, piece: Region) -> Span {
 }
 
 // Whether the piece fits in what the pattern leaves it of the roll's width.
-pub fn fits_at(plan: Plan, piece: Region, edge: Edge) -> Bool {
+pub fn fits_at(plan: Plan, piece: Region, edge: Coordinate) -> Bool {
   require every patch in piece.patches { patch.area < plan.areas.size }
   claim if result {
     fits_roll(plan, piece)
@@ -108,7 +108,7 @@ pub fn fits_at(plan: Plan, piece: Region, edge: Edge) -> Bool {
   carpet.to <= roll_end(plan, edge, carpet.from)
 }
 
-pub spec fn can_be_cut_at(plan: Plan, region: Region, edge: Edge) -> Bool {
+pub spec fn can_be_cut_at(plan: Plan, region: Region, edge: Coordinate) -> Bool {
   can_be_cut(plan, region) and fits_at(plan, region, edge)
 }
 
@@ -173,16 +173,16 @@ pub fn divide(plan: Plan) -> List<Region> {
     }
   }
 
-  // A seam is only forced on a sheet that can't be cut as it is.
-  claim every sheet in sheets(plan) {
-    if every edge: Edge { can_be_cut_at(plan, sheet, edge) } { result.has(sheet) }
+  // A seam is only forced on an expanse that can't be cut as it is.
+  claim every expanse in expanses(plan) {
+    if every edge: Coordinate { can_be_cut_at(plan, expanse, edge) } { result.has(expanse) }
   }
 
-  claim every at, sheet in sheets(plan) {
-    if is_in_whole_group(plan, sheets(plan), at) { result.has(sheet) }
+  claim every at, expanse in expanses(plan) {
+    if is_in_whole_group(plan, expanses(plan), at) { result.has(expanse) }
   }
 
-  (whole, barriers) = (sheets(plan), barriers_in(plan))
+  (whole, barriers) = (expanses(plan), barriers_in(plan))
   pieces = fit_each(plan, whole, roll_edges(plan, whole, barriers), barriers)
   prove every piece in pieces {
     every index, area in plan.areas {
@@ -204,15 +204,15 @@ pub fn divide(plan: Plan) -> List<Region> {
 
 // Whether any pile would make more than `most` pieces. This stops counting as soon as it knows.
 pub fn has_too_many_pieces(plan: Plan, most: Int = max_pieces) -> Bool {
-  (whole, barriers) = (sheets(plan), barriers_in(plan))
+  (whole, barriers) = (expanses(plan), barriers_in(plan))
 
   // Opposite piles make the same pieces. If the plan can't take this turn, it can't take any.
   for pile in [plan.pile, plan.pile.turned_right()] {
     var turned = copy plan, count = 0
     turned.set_pile(pile) catch _ { continue }
     edges = roll_edges(turned, whole, barriers)
-    for at, sheet in whole {
-      count += fit_to_roll(turned, sheet, edges[at], barriers).size
+    for at, expanse in whole {
+      count += fit_to_roll(turned, expanse, edges[at], barriers).size
       if count > most { return true }
     }
   }
@@ -230,14 +230,14 @@ pub fn barriers_in(plan: Plan) -> List<Line> {
 }
 
 // The pieces that there would be if the roll had no limit to its width.
-pub fn sheets(plan: Plan) -> List<Region> {
+pub fn expanses(plan: Plan) -> List<Region> {
   claim every point: Point { layers_in(result, point) == Int(plan.has_floor(point)) }
-  claim every sheet in result { is_one_part(plan, sheet, barriers_in(plan)) }
+  claim every expanse in result { is_one_part(plan, expanse, barriers_in(plan)) }
 
-  // Floor that's open to a sheet is part of it.
-  claim every sheet in result {
+  // Floor that's open to an expanse is part of it.
+  claim every expanse in result {
     every other in result {
-      takes_its_neighbors(sheet.patches, other.patches, barriers_in(plan))
+      takes_its_neighbors(expanse.patches, other.patches, barriers_in(plan))
     }
   }
 
@@ -252,7 +252,7 @@ pub fn sheets(plan: Plan) -> List<Region> {
     parts = split(parts, barrier)
   }
 
-  group(parts, barriers)
+  regions_of(parts, barriers)
 }
 
 fn whole_areas(plan: Plan) -> List<Patch> {
@@ -272,43 +272,43 @@ fn whole_areas(plan: Plan) -> List<Patch> {
   patches
 }
 
-fn fit_each(plan: Plan, whole: [Region], edges: [Edge], barriers: [Line]) -> List<Region> {
+fn fit_each(plan: Plan, whole: [Region], edges: [Coordinate], barriers: [Line]) -> List<Region> {
   proved require edges.size == whole.size
-    and every sheet in whole { is_one_part(plan, sheet, barriers) }
+    and every expanse in whole { is_one_part(plan, expanse, barriers) }
   proved require every area in plan.areas { is_fenced(area, barriers) }
   claim every point: Point { layers_in(result, point) == layers_in(whole, point) }
   claim every piece in result { can_be_cut(plan, piece) }
   claim every piece in result { is_one_part(plan, piece, barriers) }
-  claim every at, sheet in whole {
-    if can_be_cut_at(plan, sheet, edges[at]) { result.has(sheet) }
+  claim every at, expanse in whole {
+    if can_be_cut_at(plan, expanse, edges[at]) { result.has(expanse) }
   }
 
   var pieces = List<Region>()
-  for done, sheet in whole {
-    pieces.append(fit_to_roll(plan, sheet, edges[done], barriers))
+  for done, expanse in whole {
+    pieces.append(fit_to_roll(plan, expanse, edges[done], barriers))
   }
 
   pieces
 }
 
-// Divides a sheet that has no room for its trim or is too wide for the roll, until its parts all
+// Divides an expanse that has no room for its trim or is too wide for the roll, until its parts all
 // fit. Thin walls come first, since a seam in a doorway often leaves both rooms narrow enough.
-fn fit_to_roll(plan: Plan, sheet: Region, edge: Edge, barriers: [Line]) -> List<Region> {
-  proved require is_one_part(plan, sheet, barriers)
+fn fit_to_roll(plan: Plan, expanse: Region, edge: Coordinate, barriers: [Line]) -> List<Region> {
+  proved require is_one_part(plan, expanse, barriers)
   proved require every area in plan.areas { is_fenced(area, barriers) }
-  claim every point: Point { layers_in(result, point) == layers(sheet.patches, point) }
+  claim every point: Point { layers_in(result, point) == layers(expanse.patches, point) }
   claim every piece in result { can_be_cut(plan, piece) }
 
   claim every piece in result { is_one_part(plan, piece, barriers) }
-  claim if can_be_cut_at(plan, sheet, edge) { result.has(sheet) }
+  claim if can_be_cut_at(plan, expanse, edge) { result.has(expanse) }
 
-  var fitted = List<Region>(), waiting: List<Region> = [sheet]
+  var fitted = List<Region>(), waiting: List<Region> = [expanse]
   while waiting.pop() is some(region) {
     invariant every point: Point {
-      layers_in(fitted, point) + layers_in(waiting, point) == layers(sheet.patches, point)
+      layers_in(fitted, point) + layers_in(waiting, point) == layers(expanse.patches, point)
     }
 
-    invariant if can_be_cut_at(plan, sheet, edge) { fitted.has(sheet) or waiting.has(sheet) }
+    invariant if can_be_cut_at(plan, expanse, edge) { fitted.has(expanse) or waiting.has(expanse) }
     invariant every other in waiting { is_one_part(plan, other, barriers) }
     invariant every piece in fitted { is_one_part(plan, piece, barriers) }
     invariant every piece in fitted { can_be_cut(plan, piece) }
@@ -327,7 +327,7 @@ fn fit_to_roll(plan: Plan, sheet: Region, edge: Edge, barriers: [Line]) -> List<
 }
 
 // What a region falls into at its next forced seam. This is none if it can be cut as it is.
-fn forced_parts(plan: Plan, region: Region, edge: Edge, barriers: [Line]) -> List<Region>? {
+fn forced_parts(plan: Plan, region: Region, edge: Coordinate, barriers: [Line]) -> List<Region>? {
   proved require is_one_part(plan, region, barriers)
   proved require every area in plan.areas { is_fenced(area, barriers) }
   claim if result is some(parts) {
@@ -362,7 +362,7 @@ fn cut_through(region: Region, seam: Line, barriers: [Line]) -> List<Region> {
 
   claim result.size >= 2 and floor_in(result) == floor_of(region.patches)
 
-  parts = group(split(region.patches, seam), barriers + [seam])
+  parts = regions_of(split(region.patches, seam), barriers + [seam])
   prove every part in parts { is_connected(part.patches, barriers) } by {
     fewer_barriers_still_connect(part.patches, barriers, seam)
   }
@@ -397,7 +397,7 @@ spec fn divides(line: Line, region: Region) -> Bool {
 }
 
 // Where the roll's width runs out, in a region that's too wide for it.
-fn forced_seam(plan: Plan, region: Region, edge: Edge) -> Line {
+fn forced_seam(plan: Plan, region: Region, edge: Coordinate) -> Line {
   proved require every patch in region.patches { patch.area < plan.areas.size }
   proved require region.bounds().across(pile_of(plan, region).axis).length() > 1
   claim divides(result, region) and result.axis == pile_of(plan, region).axis

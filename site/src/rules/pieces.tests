@@ -57,7 +57,7 @@ test "the pieces add up to the floor, and each fits the roll" (sketch: Sketch) {
   for piece in pieces {
     expect carpet_of(plan, piece).bounds.across(plan.pile.axis).length() <= plan.roll_width
     expect piece.patches.all(patch => plan.areas[patch.area].rect.holds(patch.rect))
-    expect group(piece.patches, []).size == 1
+    expect regions_of(piece.patches, []).size == 1
   }
 }
 
@@ -77,13 +77,13 @@ test "a plan has too many pieces just when some pile would make them" (sketch: S
   }
 }
 
-// The pieces that these sheets really fall into, with their pattern slid across the floor, and how
-// far west or north the roll first runs out.
-fn rank_of(plan: Plan, placed: [(Region, Edge)], slide: Int) -> (Int, Int) {
+// The pieces that these expanses really fall into, with their pattern slid across the floor, and
+// how far west or north the roll first runs out.
+fn rank_of(plan: Plan, placed: [(Region, Coordinate)], slide: Int) -> (Int, Int) {
   barriers = barriers_in(plan)
   var count = 0, first_seam = max_coordinate
-  for (sheet, edge) in placed {
-    for part in gaps.parted_at_gaps(sheet, 2 * plan.trim, barriers) {
+  for (expanse, edge) in placed {
+    for part in gaps.parted_at_gaps(expanse, 2 * plan.trim, barriers) {
       pieces = fit_to_roll(plan, part, edge + slide, barriers)
       count += pieces.size
       for seam in find_seams(plan, pieces) {
@@ -101,11 +101,11 @@ test "no other placing of a group makes fewer pieces, or as few with a later fir
 ) {
   set_time_limit(120s)
   for plan in [sketch.plan(), rough_plan(seed)].map(it => with_any_pattern(it, seed)) {
-    whole = sheets(plan)
+    whole = expanses(plan)
     (groups, edges) = (groups_of(plan, whole), roll_edges(plan, whole, barriers_in(plan)))
-    var placed = Map<Size, List<(Region, Edge)>>()
-    for at, sheet in whole {
-      placed.get_or_insert(groups[at], []).push((sheet, edges[at]))
+    var placed = Map<Size, List<(Region, Coordinate)>>()
+    for at, expanse in whole {
+      placed.get_or_insert(groups[at], []).push((expanse, edges[at]))
     }
 
     for _, group in placed {

@@ -3,19 +3,19 @@ import ./gaps
 import ./geometry { Line, Span }
 import ./groups { groups_of, origin_of }
 import ./parts { max_coordinate }
-import ./patches { Region, are_joined }
+import ./patches { Region }
 import ./pattern { Repeat, past_repeat }
-import ./pieces { Edge, can_be_cut_at, fits_at, pile_of, reach_of, roll_end }
+import ./pieces { Coordinate, can_be_cut_at, fits_at, pile_of, reach_of, roll_end }
 import ./plan { Plan }
 
 // How far the roll's west or north edge is from a group's origin, give or take whole repeats.
 type Placing = Repeat
 
 // What one placing would make of a region. With no dashed seam, `first_seam` is the paper's edge.
-data Forecast { pieces: Int = 0, first_seam: Edge = max_coordinate }
+data Forecast { pieces: Int = 0, first_seam: Coordinate = max_coordinate }
 
 // The same for a whole group.
-data Tally { placing: Placing, pieces: i128, first_seam: Edge }
+data Tally { placing: Placing, pieces: i128, first_seam: Coordinate }
 
 // Two patches of a region that are open to each other.
 data Link { one: Size, other: Size }
@@ -26,52 +26,56 @@ spec fn are_in_plan(plan: Plan, regions: [Region]) -> Bool {
   }
 }
 
-// With their pattern placed in some way, all the sheets in this one's group can be cut whole.
-pub spec fn is_in_whole_group(plan: Plan, sheets: [Region], index: Int) -> Bool {
+// With their pattern placed in some way, all the expanses in this one's group can be cut whole.
+pub spec fn is_in_whole_group(plan: Plan, expanses: [Region], index: Int) -> Bool {
   opaque
 
-  require 0 <= index < sheets.size and are_in_plan(plan, sheets)
+  require 0 <= index < expanses.size and are_in_plan(plan, expanses)
 
-  groups = groups_of(plan, sheets)
-  groups.size == sheets.size and is_whole(plan, sheets, groups, index)
+  groups = groups_of(plan, expanses)
+  groups.size == expanses.size and is_whole(plan, expanses, groups, index)
 }
 
-spec fn is_whole(plan: Plan, sheets: [Region], groups: [Size], index: Int) -> Bool {
-  require 0 <= index < sheets.size and groups.size == sheets.size and are_in_plan(plan, sheets)
+spec fn is_whole(plan: Plan, expanses: [Region], groups: [Size], index: Int) -> Bool {
+  require 0 <= index < expanses.size
+    and groups.size == expanses.size
+    and are_in_plan(plan, expanses)
 
   any placing: Placing {
-    placing < plan.pattern.across and every at, sheet in sheets {
-      if groups[at] == groups[index] { can_be_cut_at(plan, sheet, edge_for(plan, sheet, placing)) }
+    placing < plan.pattern.across and every at, expanse in expanses {
+      if groups[at] == groups[index] {
+        can_be_cut_at(plan, expanse, edge_for(plan, expanse, placing))
+      }
     }
   }
 }
 
-// For each sheet, a place across the floor where the roll's west or north edge can lie.
-pub fn roll_edges(plan: Plan, sheets: [Region], barriers: [Line]) -> List<Edge> {
-  proved require are_in_plan(plan, sheets)
-  claim result.size == sheets.size
-  claim every at, sheet in sheets {
-    if is_in_whole_group(plan, sheets, at) { can_be_cut_at(plan, sheet, result[at]) }
+// For each expanse, a place across the floor where the roll's west or north edge can lie.
+pub fn roll_edges(plan: Plan, expanses: [Region], barriers: [Line]) -> List<Coordinate> {
+  proved require are_in_plan(plan, expanses)
+  claim result.size == expanses.size
+  claim every at, expanse in expanses {
+    if is_in_whole_group(plan, expanses, at) { can_be_cut_at(plan, expanse, result[at]) }
   }
 
-  if plan.pattern.across == 0 { return List.filled(sheets.size, Edge(0)) }
+  if plan.pattern.across == 0 { return List.filled(expanses.size, Coordinate(0)) }
 
-  groups = groups_of(plan, sheets)
-  var placings = Map<Size, Placing>(), edges = List<Edge>()
-  for index, sheet in sheets {
+  groups = groups_of(plan, expanses)
+  var placings = Map<Size, Placing>(), edges = List<Coordinate>()
+  for index, expanse in expanses {
     invariant edges.size == index
     invariant every group, placing in placings {
-      is_whole_if_any_is(plan, sheets, groups, group, placing)
+      is_whole_if_any_is(plan, expanses, groups, group, placing)
     }
 
     invariant every at in 0..index {
-      if is_whole(plan, sheets, groups, at) { can_be_cut_at(plan, sheets[at], edges[at]) }
+      if is_whole(plan, expanses, groups, at) { can_be_cut_at(plan, expanses[at], edges[at]) }
     }
 
     placing =
-      placings.get(groups[index]) else placing_for(plan, sheets, groups, groups[index], barriers)
+      placings.get(groups[index]) else placing_for(plan, expanses, groups, groups[index], barriers)
     placings[groups[index]] = placing
-    edges.push(edge_for(plan, sheet, placing))
+    edges.push(edge_for(plan, expanse, placing))
   }
 
   edges
@@ -79,16 +83,16 @@ pub fn roll_edges(plan: Plan, sheets: [Region], barriers: [Line]) -> List<Edge> 
 
 spec fn is_whole_if_any_is(
   plan: Plan,
-  sheets: [Region],
+  expanses: [Region],
   groups: [Size],
   group: Size,
   placing: Placing,
 ) -> Bool {
-  require groups.size == sheets.size and are_in_plan(plan, sheets)
+  require groups.size == expanses.size and are_in_plan(plan, expanses)
 
-  every at, sheet in sheets {
-    if groups[at] == group and is_whole(plan, sheets, groups, at) {
-      can_be_cut_at(plan, sheet, edge_for(plan, sheet, placing))
+  every at, expanse in expanses {
+    if groups[at] == group and is_whole(plan, expanses, groups, at) {
+      can_be_cut_at(plan, expanse, edge_for(plan, expanse, placing))
     }
   }
 }
@@ -96,19 +100,21 @@ spec fn is_whole_if_any_is(
 // It makes the fewest pieces, and at a tie, its first dashed seam is furthest east or south.
 fn placing_for(
   plan: Plan,
-  sheets: [Region],
+  expanses: [Region],
   groups: [Size],
   group: Size,
   barriers: [Line],
 ) -> Placing {
-  proved require are_in_plan(plan, sheets)
-    and groups.size == sheets.size
+  proved require are_in_plan(plan, expanses)
+    and groups.size == expanses.size
     and plan.pattern.across > 0
-  claim is_whole_if_any_is(plan, sheets, groups, group, result)
+  claim is_whole_if_any_is(plan, expanses, groups, group, result)
 
-  members = members_of(group, sheets, groups)
+  members = members_of(group, expanses, groups)
   for placing in 0..plan.pattern.across {
-    if members.all(sheet => fits_at(plan, sheet, edge_for(plan, sheet, placing))) { return placing }
+    if members.all(expanse => fits_at(plan, expanse, edge_for(plan, expanse, placing))) {
+      return placing
+    }
   }
 
   tallies = tallies_for(plan, members, barriers)
@@ -116,19 +122,20 @@ fn placing_for(
   best?.placing else panic("a repeat across has at least one placing")
 }
 
-// Where a seam in this sheet would take all the width that the pattern leaves, from one side or the
-// other. The pattern can lie as it does now, or in any way that's best for the rest of the group.
-pub fn full_widths(plan: Plan, sheets: [Region], index: Size, barriers: [Line]) -> List<Int> {
-  proved require are_in_plan(plan, sheets) and plan.pattern.across > 0
+// Where a seam in this expanse would take all the width that the pattern leaves, from one side or
+// the other. The pattern can lie as it does now, or in any way that's best for the rest of the
+// group.
+pub fn full_widths(plan: Plan, expanses: [Region], index: Size, barriers: [Line]) -> List<Int> {
+  proved require are_in_plan(plan, expanses) and plan.pattern.across > 0
 
-  (sheet, groups) = (sheets[index], groups_of(plan, sheets))
-  rest = members_of(groups[index], sheets, groups).filter(other => other != sheet)
+  (expanse, groups) = (expanses[index], groups_of(plan, expanses))
+  rest = members_of(groups[index], expanses, groups).filter(other => other != expanse)
   tallies = tallies_for(plan, rest, barriers)
   fewest = tallies.map(tally => tally.pieces).min()
-  edges = tallies.filter(it => it.pieces == fewest).map(it => edge_for(plan, sheet, it.placing))
-  present = edge_for(plan, sheet, placing_for(plan, sheets, groups, groups[index], barriers))
+  edges = tallies.filter(it => it.pieces == fewest).map(it => edge_for(plan, expanse, it.placing))
+  present = edge_for(plan, expanse, placing_for(plan, expanses, groups, groups[index], barriers))
 
-  Span { from, to } = reach_of(plan, sheet)
+  Span { from, to } = reach_of(plan, expanse)
   earliest = to - plan.roll_width
   ends = edges.map(edge => roll_end(plan, edge, from))
   starts = edges.map(edge => earliest + past_repeat(edge - earliest, plan.pattern.across))
@@ -139,25 +146,25 @@ pub fn full_widths(plan: Plan, sheets: [Region], index: Size, barriers: [Line]) 
   ]
 }
 
-fn members_of(group: Size, sheets: [Region], groups: [Size]) -> List<Region> {
-  require groups.size == sheets.size
-  claim every at, sheet in sheets {
-    if groups[at] == group { result.has(sheet) }
+fn members_of(group: Size, expanses: [Region], groups: [Size]) -> List<Region> {
+  require groups.size == expanses.size
+  claim every at, expanse in expanses {
+    if groups[at] == group { result.has(expanse) }
   }
 
   claim every member in result {
-    any at, sheet in sheets { groups[at] == group and member == sheet }
+    any at, expanse in expanses { groups[at] == group and member == expanse }
   }
 
   var members = List<Region>()
-  for at, sheet in sheets {
-    if groups[at] == group { members.push(sheet) }
+  for at, expanse in expanses {
+    if groups[at] == group { members.push(expanse) }
   }
 
   members
 }
 
-fn edge_for(plan: Plan, region: Region, placing: Placing) -> Edge {
+fn edge_for(plan: Plan, region: Region, placing: Placing) -> Coordinate {
   require region.patches[0].area < plan.areas.size
 
   origin_of(plan, region).across(pile_of(plan, region).axis) + placing
@@ -165,15 +172,15 @@ fn edge_for(plan: Plan, region: Region, placing: Placing) -> Edge {
 
 // There's a tally for each placing. Dividing a large floor for every one would stall the page, so
 // this only finds where the roll would run out, and counts the parts between.
-fn tallies_for(plan: Plan, sheets: [Region], barriers: [Line]) -> List<Tally> {
-  proved require are_in_plan(plan, sheets)
+fn tallies_for(plan: Plan, expanses: [Region], barriers: [Line]) -> List<Tally> {
+  proved require are_in_plan(plan, expanses)
   claim result.size == plan.pattern.across
 
   var forecasts = List<List<Forecast>>()
-  for sheet in sheets {
+  for expanse in expanses {
     invariant every found in forecasts { found.size == plan.pattern.across }
 
-    for region in gaps.parted_at_gaps(sheet, 2 * plan.trim, barriers) {
+    for region in gaps.parted_at_gaps(expanse, 2 * plan.trim, barriers) {
       forecasts.push(forecasts_for(plan, region, barriers))
     }
   }
@@ -223,7 +230,7 @@ fn links_in(region: Region, barriers: [Line]) -> List<Link> {
   var links = List<Link>()
   for other, patch in region.patches {
     for one in 0..other {
-      if are_joined(region.patches[one], patch, barriers) { links.push(Link { one, other }) }
+      if region.patches[one].is_open_to(patch, barriers) { links.push(Link { one, other }) }
     }
   }
 

@@ -1,6 +1,6 @@
 import ./geometry { Point, Span }
 import ./patches { covers }
-import ./pieces { divide, sheets }
+import ./pieces { divide, expanses }
 import ./sketches { Sketch, line, pin, plan_of, room, rough_plan, staircase }
 
 fn seams_of(plan: Plan) -> List<Seam> { find_seams(plan, divide(plan)) }
@@ -42,9 +42,9 @@ test "away from stairs, there's one seam wherever the piece changes, and nowhere
 }
 
 // The line follows the middle of a wall or a slot that's thinner than twice the trim, and
-// has this sheet on both sides. Another piece can fill a slot, if it's a third one.
-fn follows_a_thin_wall(plan: Plan, pieces: [Region], sheet: Region, line: Line) -> Bool {
-  Span { from, to } = sheet.bounds().along(line.axis)
+// has this expanse on both sides. Another piece can fill a slot, if it's a third one.
+fn follows_a_thin_wall(plan: Plan, pieces: [Region], expanse: Region, line: Line) -> Bool {
+  Span { from, to } = expanse.bounds().along(line.axis)
   for thickness in 1..2 * plan.trim {
     start = line.at - thickness / 2
     for along in from..to {
@@ -53,7 +53,7 @@ fn follows_a_thin_wall(plan: Plan, pieces: [Region], sheet: Region, line: Line) 
         Point.on(line.axis, along, start),
         Point.on(line.axis, along, start + thickness),
       )
-      if not covers(sheet, near) or not covers(sheet, far) { continue }
+      if not covers(expanse, near) or not covers(expanse, far) { continue }
       filling = pieces.first_where(piece => covers(piece, inside)) else return true
       if not covers(filling, near) and not covers(filling, far) { return true }
     }
@@ -62,17 +62,17 @@ fn follows_a_thin_wall(plan: Plan, pieces: [Region], sheet: Region, line: Line) 
   false
 }
 
-// A dashed seam can run on from one sheet into the next, so it's judged in each.
+// A dashed seam can run on from one expanse into the next, so it's judged in each.
 fn check_seams(plan: Plan) {
-  (pinned, pieces, wholes) = (runs.pinned_runs(plan), divide(plan), sheets(plan))
+  (pinned, pieces, wholes) = (runs.pinned_runs(plan), divide(plan), expanses(plan))
   for seam in find_seams(plan, pieces) {
     if seam.pin is some(index) {
       expect pinned[index].rect().holds(seam.line.rect())
     } else if seam.line.axis != plan.pile.axis {
       beside =
         seam.line.rect().stretched(if seam.line.axis == :vertical { :east } else { :south }, 1)
-      for sheet in wholes.filter(it => it.patches.any(patch => patch.rect.overlaps(beside))) {
-        expect follows_a_thin_wall(plan, pieces, sheet, seam.line)
+      for expanse in wholes.filter(it => it.patches.any(patch => patch.rect.overlaps(beside))) {
+        expect follows_a_thin_wall(plan, pieces, expanse, seam.line)
       }
     }
   }
