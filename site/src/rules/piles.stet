@@ -1,5 +1,10 @@
 // An area can have a pile of its own, but floor that's joined has to run one way. Otherwise the
 // pieces on the two sides of some seam would differ.
+//
+// Two functions walk joined floor, and neither can do the other's job. `leaders_of` finds the pile
+// that each doorway has now. It stops at every room, so that a clash is seen where two rooms
+// differ, and those two can be named. `floor_joined_to` finds the areas that a new choice has to
+// reach, so it goes on through rooms, whatever piles they have.
 import ./geometry { Direction }
 import ./parts { Area, Refusal }
 

@@ -1,5 +1,9 @@
 // The seams are read off the finished pieces, so none is shown that isn't there, and none is
-// missed.
+// missed. There are two kinds:
+//
+// - A pinned seam is held by one of the plan's pins. README.md calls it a drawn seam.
+// - A forced seam has no pin, and is there for the roll's width or a thin wall. The page shows it
+//   dashed, and README.md calls it a dashed seam. Taking hold of one pins it.
 import ./geometry { Axis, Line, lies_in, merged }
 import ./patches { Patch, Region, opens_onto }
 import ./plan { Plan }
@@ -9,7 +13,7 @@ part proofs/seams
 
 pub data Seam {
   line: Line,
-  // The pin that put it there. With none, it's forced by the roll's width or by a thin wall.
+  // The pin that put it there. With none, it's forced.
   pin: Size?,
   // The pieces to its left or above it, and those to its right or below it.
   before: List<Size>,
