@@ -1,8 +1,10 @@
 // Placing and moving seams.
+import ../rules/carpet { pile_of }
+import ../rules/expanses { barriers_in, expanses }
 import ../rules/geometry { Axis, Line, Point, Span }
 import ../rules/parts { Area, Pin, Refusal }
 import ../rules/patches { covers }
-import ../rules/pieces { barriers_in, divide, expanses, pile_of }
+import ../rules/pieces { divide }
 import ../rules/placing { full_widths }
 import ../rules/plan { Plan }
 import ../rules/runs

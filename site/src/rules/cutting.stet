@@ -1,4 +1,6 @@
 // Ties each piece of floor to its place on the roll. The planner's main rules are claimed here.
+import ./carpet { Coordinate, can_be_cut_at, carpet_of, fits_roll, needed_for, pile_of }
+import ./expanses { barriers_in, expanses, is_one_part }
 import ./gaps { has_room_past_edges }
 import ./geometry { Direction, Point, Rect, Span, zero }
 import ./groups {
@@ -8,10 +10,7 @@ import ./groups {
 import ./nesting { Ties }
 import ./patches { Patch, Region, covers }
 import ./pattern { is_whole_repeats, likeness_carries }
-import ./pieces {
-  Coordinate, barriers_in, can_be_cut_at, carpet_of, divide, expanses, fits_roll, is_one_part,
-  keeps_to_one_step, misses_no_riser, needed_for, pile_of,
-}
+import ./pieces { divide, keeps_to_one_step, misses_no_riser }
 import ./placing { is_in_whole_group }
 import ./plan { Plan }
 import ./roll { Roll, Shape }

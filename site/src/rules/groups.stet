@@ -1,9 +1,10 @@
 // Pieces whose patterns have to agree form a group. They're tied by a seam, or by being in one
 // flight.
+import ./carpet { pile_of }
+import ./expanses { barriers_in, flights_are_apart, is_in_place, is_one_part }
 import ./geometry { Axis, Direction, Line, Point, Rect, zero }
 import ./parts { max_coordinate }
 import ./patches { Patch, Region, are_open, is_all_or_none, is_closed, opens_onto }
-import ./pieces { barriers_in, flights_are_apart, is_in_place, is_one_part, pile_of }
 import ./plan { Plan }
 import ./runs
 import ./seams { Stitch, is_on }

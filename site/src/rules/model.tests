@@ -3,12 +3,12 @@
 import ./cutting { Piece, cut_up }
 import ./estimate { Estimate }
 import ./examples
+import ./expanses { expanses }
 import ./geometry { Axis, Direction, Line, Point, Rect }
 import ./groups { groups_of }
 import ./parts { Area, Pin }
 import ./patches { Region }
 import ./pattern { Pattern }
-import ./pieces { expanses }
 import ./plan { Plan }
 import ./sketches { patterned, rough_plan, squares_of, straight, with_any_pattern, with_any_piles }
 

@@ -1,9 +1,6 @@
-import ./groups { groups_of }
-import ./parts { Area }
-import ./seams { find_seams }
-import ./sketches {
-  Sketch, pin, plan_of, rect, room, rough_plan, staircase, with_any_pattern, with_any_piles,
-}
+import ./carpet { carpet_of }
+import ./patches { regions_of }
+import ./sketches { Sketch, pin, plan_of, rect, room, staircase }
 
 fn outlines(plan: Plan) -> List<Rect> { divide(plan).map(piece => piece.bounds()) }
 
@@ -58,59 +55,5 @@ test "the pieces add up to the floor, and each fits the roll" (sketch: Sketch) {
     expect carpet_of(plan, piece).bounds.across(plan.pile.axis).length() <= plan.roll_width
     expect piece.patches.all(patch => plan.areas[patch.area].rect.holds(patch.rect))
     expect regions_of(piece.patches, []).size == 1
-  }
-}
-
-test "a plan has too many pieces just when some pile would make them" (sketch: Sketch, seed: u32) {
-  plain = [sketch.plan(), rough_plan(seed)]
-  unturned = plain + plain.map(it => with_any_pattern(it, seed))
-  for plan in unturned + unturned.map(it => with_any_piles(it, seed)) {
-    counts = Direction.all.filter_map(pile => {
-      var turned = copy plan
-      turned.set_pile(pile) catch _ { return none }
-      divide(turned).size
-    })
-
-    for most in counts.flat_map(count => [max(count - 1, 0), count]) {
-      expect has_too_many_pieces(plan, most: most) == counts.any(count => count > most)
-    }
-  }
-}
-
-// The pieces that these expanses really fall into, with their pattern slid across the floor, and
-// how far west or north the roll first runs out.
-fn rank_of(plan: Plan, placed: [(Region, Coordinate)], slide: Int) -> (Int, Int) {
-  barriers = barriers_in(plan)
-  var count = 0, first_seam = max_coordinate
-  for (expanse, edge) in placed {
-    for part in gaps.parted_at_gaps(expanse, 2 * plan.trim, barriers) {
-      pieces = fit_to_roll(plan, part, edge + slide, barriers)
-      count += pieces.size
-      for seam in find_seams(plan, pieces) {
-        if seam.pin is none { first_seam = min(first_seam, seam.line.at) }
-      }
-    }
-  }
-
-  (count, -first_seam)
-}
-
-test "no other placing of a group makes fewer pieces, or as few with a later first dashed seam" (
-  sketch: Sketch,
-  seed: u32,
-) {
-  set_time_limit(120s)
-  for plan in [sketch.plan(), rough_plan(seed)].map(it => with_any_pattern(it, seed)) {
-    whole = expanses(plan)
-    (groups, edges) = (groups_of(plan, whole), roll_edges(plan, whole, barriers_in(plan)))
-    var placed = Map<Size, List<(Region, Coordinate)>>()
-    for at, expanse in whole {
-      placed.get_or_insert(groups[at], []).push((expanse, edges[at]))
-    }
-
-    for _, group in placed {
-      chosen = rank_of(plan, group, 0)
-      for slide in 1..plan.pattern.across { expect chosen <= rank_of(plan, group, slide) }
-    }
   }
 }

@@ -1,11 +1,11 @@
 // Chooses where each group's pattern lies across the floor, which decides its dashed seams.
+import ./carpet { Coordinate, can_be_cut_at, fits_at, pile_of, reach_of, roll_end }
 import ./gaps
 import ./geometry { Line, Span }
 import ./groups { groups_of, origin_of }
 import ./parts { max_coordinate }
 import ./patches { Region }
 import ./pattern { Repeat, past_repeat }
-import ./pieces { Coordinate, can_be_cut_at, fits_at, pile_of, reach_of, roll_end }
 import ./plan { Plan }
 
 // How far the roll's west or north edge is from a group's origin, give or take whole repeats.

@@ -1,6 +1,7 @@
+import ./expanses { expanses }
 import ./geometry { Point, Span }
 import ./patches { covers }
-import ./pieces { divide, expanses }
+import ./pieces { divide }
 import ./sketches { Sketch, line, pin, plan_of, room, rough_plan, staircase }
 
 fn seams_of(plan: Plan) -> List<Seam> { find_seams(plan, divide(plan)) }

@@ -8,7 +8,7 @@ import ../rules/estimate { Estimate }
 import ../rules/examples
 import ../rules/geometry { Direction }
 import ../rules/parts { Refusal }
-import ../rules/pieces { has_too_many_pieces }
+import ../rules/piece_limit { has_too_many_pieces }
 import ../rules/plan { Part, Plan }
 import ./camera
 import ./pointer

@@ -1,7 +1,7 @@
 // Why a change was refused, or what it cost, in words for the estimator.
 import ../rules/parts { Refusal, max_side, min_side, min_tread }
 import ../rules/pattern { max_repeat }
-import ../rules/pieces { max_pieces }
+import ../rules/piece_limit { max_pieces }
 import ../rules/plan { max_parts }
 import ../rules/units { BareNumber, Units }
 

@@ -1,6 +1,6 @@
 // The notice for a saved plan that the page can't open.
 import json
-import ../rules/pieces { max_pieces }
+import ../rules/piece_limit { max_pieces }
 import ../rules/plan { Plan }
 import ../state/files
 import ../state/job
