@@ -1,7 +1,8 @@
 import random
 import ./cutting { cut_up }
+import ./ells { Ell, Small, first_gap_by_trying, patterns }
 import ./roll { Roll }
-import ./sketches { half_drop, rect, rough_plan, straight }
+import ./sketches { rect, rough_plan, straight }
 
 fn nested(shapes: [Shape], width: Int) -> List<Rect> {
   shifts = nest(shapes, width)
@@ -24,61 +25,10 @@ test "a piece isn't turned, even though it would then fit the leftover" {
   expect nested(shapes, 144)[1] == rect(200, 0, 40, 60)
 }
 
-type Small = Int where 1 <= it <= 5
-
-// With no arm, it's a plain rectangle.
-data Ell { width: Small, height: Small, arm: Small?, drop: Small }
-
-fn Ell.shape(self) -> Shape {
-  arm = @arm else return Shape([rect(0, 0, @width, @height)])
-  Shape([rect(0, 0, @width, @height), rect(@width, @drop - 3, arm, 2)])
-}
-
-// Tries every place, in order.
-fn first_gap_by_trying(
-  shape: Shape,
-  taken: [Rect],
-  width: Int,
-  pattern: Pattern = plain,
-  like: Point = zero,
-  edge: Edge = :top,
-) -> Point {
-  var x = -shape.bounds.left
-  loop {
-    for inset in 0..=width - shape.bounds.height() {
-      y = if edge == :top { inset - shape.bounds.top } else { width - inset - shape.bounds.bottom }
-      if not pattern.are_alike(like, Point { x, y }) { continue }
-      laid = shape.moved(Point { x, y })
-      if not laid.rects.any(own => taken.any(other => own.overlaps(other))) {
-        return Point { x, y }
-      }
-    }
-
-    x += 1
-  }
-}
-
-test "each shape gets the first gap that trying every place would find" (
-  ells: List<Ell>,
-  edge: Edge,
-) {
-  var spare = Spare(9)
-  for ell in ells[..min(ells.size, 12)] {
-    shift = first_gap(ell.shape(), spare, edge: edge)
-    expect shift == first_gap_by_trying(ell.shape(), spare.taken, 9, edge: edge)
-    for cut in ell.shape().moved(shift).rects { spare.cut_out(cut) }
-  }
-}
-
 test "the roll accepts every proposal" (ells: List<Ell>) {
   shapes = ells[..min(ells.size, 30)].map(ell => ell.shape())
   var roll = Roll(9)
   for index, shift in nest(shapes, 9) { expect roll.lay(shapes[index], shift) == shift }
-}
-
-test "a strip is one rectangle, however many areas it crosses" {
-  patches = List.filled_by(100, at => rect(24 * at, 0, 30, 29))
-  expect simplified(Shape(patches)).rects == [rect(0, 0, 2406, 29)]
 }
 
 test "simplifying the shapes changes nothing in a layout" (seed: u32) {
@@ -86,24 +36,6 @@ test "simplifying the shapes changes nothing in a layout" (seed: u32) {
   tries = tries_for(roll.shapes)
   expect search(roll.shapes.map(simplified), roll.width, Ties {}, tries)
     == search(roll.shapes, roll.width, Ties {}, tries)
-}
-
-const patterns = [straight(3, 0), straight(0, 2), straight(4, 3), half_drop(6, 1), half_drop(4, 2)]
-
-test "a shape that has to match gets the first gap that trying every matching place would find" (
-  ells: List<Ell>,
-  x: Small,
-  y: Small,
-  edge: Edge,
-) {
-  (pattern, like) = (each(patterns), Point { x, y })
-  var spare = Spare(11)
-  for ell in ells[..min(ells.size, 12)] {
-    shift = first_gap(ell.shape(), spare, slots: Slots { pattern, like: [like] }, edge: edge)
-    expect shift
-      == first_gap_by_trying(ell.shape(), spare.taken, 11, pattern: pattern, like: like, edge: edge)
-    for cut in ell.shape().moved(shift).rects { spare.cut_out(cut) }
-  }
 }
 
 test "the roll accepts every proposal for shapes that have to match, from either end" (
