@@ -11,6 +11,10 @@ import ./spare { Spare }
 const effort = 70_000
 const most_tries = 100
 
+// Laying a rectangle takes some work even on an empty roll, which is reckoned as this many
+// comparisons. Without it, a small job's tries would be counted as cheaper than they are.
+const overhead_a_rect = 20
+
 // No one order is best for every job, so each is tried.
 type Order = longest_first | widest_first | largest_first
 
@@ -22,6 +26,7 @@ type Rows = any_that_fit | by_top_edge | by_bottom_edge
 data Entry { shape: Size, rows: Rows = :any_that_fit, edge: Edge = :top }
 
 data Layout { shifts: List<Point>, length: Int }
+data Attempt { queue: List<Entry>, layout: Layout }
 
 // The shortest layout from the usual queues, and the shortest that was found in any way.
 data Found { usual: Layout, best: Layout }
@@ -63,22 +68,23 @@ fn Layout.turned_back(self, width: Int) -> Layout {
   Layout { ..self, shifts: @shifts.map(shift => far_corner.minus(shift)) }
 }
 
-// Each try is a whole layout, whose cost goes by its rectangles. So a larger job gets fewer, and
-// still follows a drag.
+// Each try is a whole layout, in which every rectangle is compared with about as many gaps as there
+// are rectangles. So a larger job gets fewer tries, and still follows a drag.
 fn tries_for(shapes: [Shape]) -> Int {
   if shapes.size < 2 { return 0 }
   rects = shapes.sum(shape => shape.rects.size)
-  min(most_tries, effort / (rects * (rects + 20)))
+  min(most_tries, effort / (rects * (rects + overhead_a_rect)))
 }
 
-// Tries the usual queues, then the first few of them against the other edge, and then changes to
-// the best. A change that's no worse is kept, since it may lead to one that's better.
+// Tries the usual queues, then each order against the other edge, and then changes to the best. A
+// change that's no worse is kept, since it may lead to one that's better.
 fn search(shapes: [Shape], width: Int, ties: Ties, tries: Int) -> Found {
-  queues = usual_queues(shapes, ties)
-  flipped = queues[..Order.all.size].map(it => it.map(entry => Entry { ..entry, edge: :bottom }))
-  laid = (queues + flipped).map(it => (it, lay_in_order(shapes, width, ties, it)))
-  (_, usual) = laid[..queues.size].min_by(it => it.1.length) else panic("there's always an order")
-  var (queue, best) = laid.min_by(it => it.1.length) else panic("there's always an order")
+  sorted = Order.all.map(order => queue_in(order, shapes))
+  flipped = sorted.map(it => it.map(entry => Entry { ..entry, edge: :bottom }))
+  usual = shortest_of(usual_queues(sorted, shapes, ties), shapes, width, ties)
+  other = shortest_of(flipped, shapes, width, ties)
+  start = if other.layout.length < usual.layout.length { other } else { usual }
+  var queue = start.queue, best = start.layout
 
   // The seed is fixed, so a plan always gives the same order.
   var dice = random.new(1)
@@ -89,16 +95,24 @@ fn search(shapes: [Shape], width: Int, ties: Ties, tries: Int) -> Found {
     if layout.length < best.length { best = layout }
   }
 
-  Found { usual, best }
+  Found { usual: usual.layout, best }
 }
 
-fn usual_queues(shapes: [Shape], ties: Ties) -> List<List<Entry>> {
-  sorted = Order.all.map(order => {
-    List
-      .filled_by(shapes.size, shape => Entry { shape })
-      .sorted_by(entry => rank(shapes[entry.shape].bounds, order))
-  })
+// At a tie, it's the earlier queue.
+fn shortest_of(queues: [List<Entry>], shapes: [Shape], width: Int, ties: Ties) -> Attempt {
+  attempts =
+    queues.map(queue => Attempt { queue, layout: lay_in_order(shapes, width, ties, queue) })
+  attempts.min_by(attempt => attempt.layout.length) else panic("there's always an order")
+}
 
+fn queue_in(order: Order, shapes: [Shape]) -> List<Entry> {
+  List
+    .filled_by(shapes.size, shape => Entry { shape })
+    .sorted_by(entry => rank(shapes[entry.shape].bounds, order))
+}
+
+// The sorted queues, and the variations on them that a pattern calls for.
+fn usual_queues(sorted: [List<Entry>], shapes: [Shape], ties: Ties) -> List<List<Entry>> {
   has_rows = ties.pattern.across > 0 and not ties.groups.is_empty()
   var queues = Rows.all
     .filter(rows => has_rows or rows == :any_that_fit)
@@ -132,10 +146,10 @@ fn rank(bounds: Rect, order: Order) -> (Int, Int) {
 // Two steps of one flight have to be whole repeats apart, but the next flight's can go in between.
 // So the groups take turns at laying their small shapes, smallest first, once the large are laid.
 fn in_turns(queue: [Entry], shapes: [Shape], ties: Ties) -> List<Entry> {
-  usual = shapes.map(shape => shape.bounds.area()).sorted()[shapes.size / 2]
+  median_area = shapes.map(shape => shape.bounds.area()).sorted()[shapes.size / 2]
   var turns = List.filled(shapes.size, 0), counts = Map<Size, Int>()
   for entry in reverse queue {
-    if shapes[entry.shape].bounds.area() > 2 * usual { continue }
+    if shapes[entry.shape].bounds.area() > 2 * median_area { continue }
     edit count = counts.get_or_insert(ties.groups.get(entry.shape) else entry.shape, 0)
     count += 1
     turns[entry.shape] = count
