@@ -48,7 +48,8 @@ test "a piece with a closet in its notch has its corners listed, on screen and o
 }
 
 fn inches(text: Str) -> Int {
-  Plan(:imperial).units.read_length(text) else panic("{text} isn't a length")
+  :length(length) = Plan(:imperial).units.read_length(text) else panic("{text} isn't a length")
+  length.nearest
 }
 
 // Reads text such as `(0", 0") (5', 0")`.

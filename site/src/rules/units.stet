@@ -74,15 +74,22 @@ pub fn Units.area_text(self, area: Int) -> Text {
 // Whether a number that's typed by itself counts feet or meters, or else inches or centimeters.
 pub type BareNumber = large | small
 
-// Reads a length such as `12' 6"`, `12 6`, `12.5`, `150 in`, `3,8 m` or `380cm`, to the nearest
-// inch or centimeter.
-pub fn Units.read_length(self, typed: Str, bare: BareNumber = :large) -> Int? {
-  (try @read_unrounded(typed, bare)).round().to_int()
-}
+// A fraction, as in `4 1/2` or `4½`, isn't read, but it does show that the length isn't whole.
+pub type Reading = length(TypedLength) | fraction | unreadable
 
-// Whether it reads as whole inches or centimeters. In floating point, 0.07 m is a hair over 7 cm.
-pub fn Units.is_whole(self, typed: Str, bare: BareNumber) -> Bool {
-  @read_unrounded(typed, bare) is some(length) and (length - length.round()).abs() < 1e-9
+// `nearest` is in whole inches or centimeters. The others are about the length before it's rounded.
+pub data TypedLength { nearest: Int, is_whole: Bool, is_zero: Bool }
+
+// Reads a length such as `12' 6"`, `12 6`, `12.5`, `150 in`, `3,8 m` or `380cm`.
+pub fn Units.read_length(self, typed: Str, bare: BareNumber = :large) -> Reading {
+  if typed.chars.any(char => char is '/' | '¼' | '½' | '¾') { return :fraction }
+  exact = @read_unrounded(typed, bare) else return :unreadable
+  nearest = exact.round().to_int() else return :unreadable
+
+  // In floating point, 0.07 m is a hair over 7 cm, and a small enough number is 0.
+  is_whole = (exact - exact.round()).abs() < 1e-9
+  is_zero = not typed.bytes.any(digit => digit is '1'..='9')
+  :length(TypedLength { nearest, is_whole, is_zero })
 }
 
 fn Units.read_unrounded(self, typed: Str, bare: BareNumber) -> F64? {

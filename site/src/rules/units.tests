@@ -10,29 +10,33 @@ test "an area is rounded up" {
   expect meters.area_text(400 * 251) == "10.1 m²"
 }
 
+fn nearest(units: Units, typed: Str, bare: BareNumber = :large) -> Int? {
+  if units.read_length(typed, bare: bare) is :length(length) { length.nearest } else { none }
+}
+
 test "a length can be typed in many ways" {
   for typed in [`12' 6"`, "12'6", "12 6", "12.5", "150in", " 12 FT 6 in ", "12’ 6”"] {
-    expect feet.read_length(typed) == 150
+    expect nearest(feet, typed) == 150
   }
 
-  for typed in ["3.8", "3,80 m", "380cm", "3 m 80"] { expect meters.read_length(typed) == 380 }
-  expect feet.read_length("3", bare: :small) == 3
+  for typed in ["3.8", "3,80 m", "380cm", "3 m 80"] { expect nearest(meters, typed) == 380 }
+  expect nearest(feet, "3", bare: :small) == 3
 }
 
 test "what isn't a length is refused" {
   for typed in ["", "wide", "-3", "3 m", "1.2.3", "1 2 3", "nan", `6" 2'`, "9".repeat(30)] {
-    expect feet.read_length(typed) is none
+    expect nearest(feet, typed) is none
   }
 }
 
 test "a length reads back as it's written" (units: Units, length: u16, bare: BareNumber) {
-  expect units.read_length(units.length_text(length), bare: bare) == Int(length)
+  expect nearest(units, units.length_text(length), bare: bare) == Int(length)
 }
 
 test "a comma between feet and inches, or a space in a thousand, doesn't shorten a length" {
-  expect feet.read_length(`12',6"`) is none
-  expect feet.read_length("12 ft.6 in") is none
-  expect meters.read_length("1 200 cm") is none
+  expect nearest(feet, `12',6"`) is none
+  expect nearest(feet, "12 ft.6 in") is none
+  expect nearest(meters, "1 200 cm") is none
 }
 
 type Small = Int where 0 <= it <= 11
@@ -53,7 +57,7 @@ test "however its two parts are joined, a length is read as it was meant, or ref
       // With nothing else between them, the two parts are one number with a decimal point.
       if name == "" and joint is "," | "." { continue }
       for ending in ["", small_name] {
-        read = units.read_length("{large}{name}{joint}{small}{ending}")
+        read = nearest(units, "{large}{name}{joint}{small}{ending}")
         expect read == meant or (read is none and joint != " ")
       }
     }
@@ -62,13 +66,17 @@ test "however its two parts are joined, a length is read as it was meant, or ref
 
 test "a space in a thousand isn't taken to join two parts" (units: Units, length: u16) {
   unit = if units == :imperial { "in" } else { "cm" }
-  read = units.read_length("{length / 1000} {(length % 1000).zero_pad(3)} {unit}")
+  read = nearest(units, "{length / 1000} {(length % 1000).zero_pad(3)} {unit}")
   expect read is none or read == Int(length)
 }
 
+fn is_whole(units: Units, typed: Str) -> Bool {
+  units.read_length(typed, bare: :small) is :length(length) and length.is_whole
+}
+
 test "a length is whole if it needs no rounding, however it's written" {
-  expect ["18", "18.0", "1.5'", `1' 6"`].all(typed => Units.imperial.is_whole(typed, :small))
-  expect not ["4.5", "18.01", "1.3'", `1' 6.5"`, "x"].any(it => Units.imperial.is_whole(it, :small))
-  expect Units.metric.is_whole("{each(0, 1)}.{each(0..100).zero_pad(2)} m", :small)
-  expect not Units.metric.is_whole("0,645 m", :small)
+  expect ["18", "18.0", "1.5'", `1' 6"`].all(typed => is_whole(feet, typed))
+  expect not ["4.5", "18.01", "1.3'", `1' 6.5"`, "x"].any(it => is_whole(feet, it))
+  expect is_whole(meters, "{each(0, 1)}.{each(0..100).zero_pad(2)} m")
+  expect not is_whole(meters, "0,645 m")
 }

@@ -1,9 +1,10 @@
 // Why a change was refused, or what it cost, in words for the estimator.
+import ../editing/typed_lengths { Mistake }
 import ../rules/parts { Refusal, max_side, min_side, min_tread }
 import ../rules/pattern { max_repeat }
 import ../rules/piece_limit { max_pieces }
-import ../rules/plan { max_parts }
-import ../rules/units { BareNumber, Units }
+import ../rules/plan { Plan, max_parts }
+import ../rules/units { Units }
 
 pub fn explain(refusal: Refusal, units: Units) -> Text {
   match refusal {
@@ -40,11 +41,23 @@ pub fn explain(refusal: Refusal, units: Units) -> Text {
   }
 }
 
-// It was probably typed in the wrong unit.
-pub fn rounded_away(units: Units, bare: BareNumber) -> Text {
-  problem = "That would round to {units.length_text(0)}."
-  if bare == :small { "{problem} A bare number here is {units.small_name()}." } else { problem }
+// `present` is the length that the field has now, which shows how to write one.
+pub fn explain_mistake(mistake: Mistake, plan: Plan, present: Int) -> Text {
+  units = plan.units
+  match mistake {
+    :unreadable => "Write it like {units.length_text(present)}."
+    :out_of_range(least, most) =>
+      "It can be from {units.length_text(least)} to {units.length_text(most)}."
+    :repeat_not_whole => explain(:repeat_not_whole(plan.pattern.is_half_drop), units)
+    :rounds_to_zero(bare) => {
+      // It was probably typed in the wrong unit.
+      problem = "That would round to {units.length_text(0)}."
+      if bare == :small { "{problem} A bare number here is {units.small_name()}." } else { problem }
+    }
+  }
 }
+
+pub fn left_unchanged(field: Str, reason: Str) -> Text { "“{field}” wasn't changed. {reason}" }
 
 pub fn lost_seams(count: Int) -> Text {
   them = if count == 1 { "it" } else { "them" }

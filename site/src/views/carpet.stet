@@ -3,8 +3,8 @@
 import icons { Icon }
 import ../rules/cutting { cut_up }
 import ../rules/geometry { Direction }
-import ../rules/pattern { Pattern, Repeat, max_repeat }
-import ../rules/plan { Plan, max_roll_width, max_trim, min_roll_width }
+import ../rules/pattern { Pattern, Repeat }
+import ../rules/plan { Plan }
 import ../state/job
 import ./length_field { LengthField }
 
@@ -37,17 +37,14 @@ pub view CarpetPanel() {
     <div class="fields">
       <LengthField
         label="Roll width"
+        dimension={:roll_width}
         length={job.plan.roll_width}
-        least={min_roll_width}
-        most={max_roll_width}
         on.set={job.change(plan => plan.set_roll_width(value))}
       />
       <LengthField
         label="Trim on each edge"
+        dimension={:trim}
         length={job.plan.trim}
-        least={0}
-        most={max_trim}
-        bare={:small}
         on.set={job.change(plan => plan.set_trim(value))}
       />
     </div>
@@ -70,14 +67,16 @@ view PatternFields() {
   live pattern = job.plan.pattern
 
   <div class="fields">
-    <RepeatField
+    <LengthField
       label="Repeat along"
-      repeat={@pattern.along}
+      dimension={:repeat}
+      length={@pattern.along}
       on.set={set_pattern(value, @pattern.across, @pattern.is_half_drop)}
     />
-    <RepeatField
+    <LengthField
       label="Repeat across"
-      repeat={@pattern.across}
+      dimension={:repeat}
+      length={@pattern.across}
       on.set={set_pattern(@pattern.along, value, @pattern.is_half_drop)}
     />
   </div>
@@ -99,18 +98,6 @@ view PatternFields() {
       "Match under doors"
     </label>
   </div>
-}
-
-view RepeatField(label: Str, repeat: Repeat, on.set: Repeat) {
-  <LengthField
-    label={label}
-    length={repeat}
-    least={0}
-    most={max_repeat(job.plan.units)}
-    bare={:small}
-    if_not_whole={:repeat_not_whole(job.plan.pattern.is_half_drop)}
-    on.set={on.set(value)}
-  />
 }
 
 // It leaves out any pile that's sure to take the present length. Opposite piles take the same, so

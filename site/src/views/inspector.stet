@@ -4,7 +4,7 @@ import unicode
 import ../editing/area_edits
 import ../editing/seam_edits { Tape }
 import ../rules/geometry { Direction }
-import ../rules/parts { Area, Flight, Name, StepCount, max_riser, max_side, max_steps, min_side }
+import ../rules/parts { Area, Flight, Name, StepCount, max_steps }
 import ../rules/runs
 import ../state/job
 import ./length_field { LengthField }
@@ -47,9 +47,8 @@ view AreaPanel(index: Size) {
       for (label, side) in [("West to east", Direction.east), ("North to south", :south)] key side {
         <LengthField
           label={label}
+          dimension={:side}
           length={area.rect.along(side.axis).length()}
-          least={min_side}
-          most={max_side}
           on.set={job.change(plan => area_edits.set_length(edit plan, index, side, value))}
         />
       }
@@ -91,10 +90,8 @@ view FlightFields(flight: Flight, on.set: Flight) {
     </label>
     <LengthField
       label="Riser"
+      dimension={:riser}
       length={flight.riser}
-      least={1}
-      most={max_riser}
-      bare={:small}
       on.set={on.set(Flight { ..flight, riser: value })}
     />
     <label>
@@ -116,9 +113,8 @@ view SeamPanel(index: Size) {
       side = if tape.stretch.axis == :vertical { "west" } else { "north" }
       <LengthField
         label="From the {side} side of “{tape.area.name}”"
+        dimension={:distance(tape.span().length())}
         length={tape.distance()}
-        least={1}
-        most={tape.span().length()}
         on.set={job.change(plan => seam_edits.set_distance(edit plan, index, value))}
       />
     }

@@ -1,52 +1,36 @@
 // A field for a length, which is applied at Enter or when the person leaves it.
 import page
 import widgets/toasts
-import ../rules/parts { Refusal }
-import ../rules/units { BareNumber }
+import ../editing/typed_lengths { Dimension }
 import ../state/job
 import ../state/wording
 
-pub view LengthField(
-  label: Str,
-  length: Int,
-  least: Int,
-  most: Int,
-  on.set: Int,
-  bare: BareNumber = :large,
-  // With this, a length isn't rounded. One that isn't whole is refused for this reason.
-  if_not_whole: Refusal? = none,
-) {
+pub view LengthField(label: Str, dimension: Dimension, length: Int, on.set: Int) {
   var problem: Text? = none
 
+  // A note about a repeat gives advice for one kind of match, so it goes when that changes.
+  live is_half_drop = dimension == :repeat and job.plan.pattern.is_half_drop
+
   task clear_problem {
-    restart on length, if_not_whole
+    restart on length, @is_half_drop
     @problem = none
   }
 
   fn submit(typed: Str) {
     @problem = none
-    units = job.plan.units
-    match units.read_length(typed, bare: bare) {
-      some(read) if least <= read <= most => {
-        if if_not_whole is some(refusal) and not units.is_whole(typed, bare) {
-          @problem = wording.explain(refusal, units)
-        } else if read == 0 and typed.bytes.any(digit => digit is '1'..='9') {
-          @problem = wording.rounded_away(units, bare)
-        } else {
-          on.set(read)
-        }
-      }
-      some(_) => @problem = "It can be from {job.length_text(least)} to {job.length_text(most)}."
-      none
-        if if_not_whole is some(refusal)
-          and typed.chars.any(char => char is '/' | '¼' | '½' | '¾') =>
-            @problem = wording.explain(refusal, units)
-      none => @problem = "Write it like {job.length_text(length)}."
+    read = dimension.read(typed, job.plan.units) catch mistake {
+      return refuse(wording.explain_mistake(mistake, job.plan, length))
     }
 
+    on.set(read)
+  }
+
+  fn refuse(reason: Text) {
+    @problem = reason
+
     // Once the person has left the field, it may go or be out of sight, with the note under it.
-    if @problem is some(problem) and not page.exists("input:focus") {
-      toasts.show("“{label}” wasn't changed. {problem}", kind: :warning)
+    if not page.exists("input:focus") {
+      toasts.show(wording.left_unchanged(label, reason), kind: :warning)
     }
   }
 
