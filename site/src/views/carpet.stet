@@ -1,16 +1,15 @@
 // The carpet itself: which way its pile runs, how wide the roll is, how much is trimmed off, and
 // its pattern.
 import icons { Icon }
-import ../rules/cutting { cut_up }
 import ../rules/geometry { Direction }
 import ../rules/pattern { Pattern, Repeat }
-import ../rules/plan { Plan }
+import ../rules/pile_comparison { PileComparison }
 import ../state/job
 import ./length_field { LengthField }
 
 pub view CarpetPanel() {
-  // These wait for the end of a drag.
-  live turned_lengths = lengths_if_turned(job.saved_plan)
+  // This waits for the end of a drag.
+  live comparison = PileComparison.of(job.saved_plan)
 
   <section class="panel">
     <header>
@@ -28,7 +27,7 @@ pub view CarpetPanel() {
             <Icon name={icons.chevrons_up} style.rotate="{Int(pile) * 90}deg"/>{pile.label}
           </span>
           <small>
-            length = @turned_lengths.get(pile) else some(job.estimate.length())
+            length = @comparison.length_with(pile, job.estimate.length())
             if length is some(found) { {job.length_text(found)} } else { "No match" }
           </small>
         </button>
@@ -98,24 +97,4 @@ view PatternFields() {
       "Match under doors"
     </label>
   </div>
-}
-
-// It leaves out any pile that's sure to take the present length. Opposite piles take the same, so
-// there's only one figure to work out, unless some area stays as it is while the rest turn round.
-fn lengths_if_turned(plan: Plan) -> Map<Direction, Int?> {
-  if plan.areas.any(area => area.pile is not none) {
-    others = Direction.all.filter(pile => pile != plan.pile)
-    return Map.of(others, pile => (pile, length_with(plan, pile)))
-  }
-
-  across: Direction = if plan.pile.axis == :vertical { :east } else { :south }
-  length = length_with(plan, across)
-  Map.of([across, across.opposite()], pile => (pile, length))
-}
-
-// It's none if the plan can't take this pile.
-fn length_with(plan: Plan, pile: Direction) -> Int? {
-  var turned = copy plan
-  turned.set_pile(pile) catch _ { return none }
-  cut_up(turned).roll.length
 }
