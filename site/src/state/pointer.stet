@@ -4,17 +4,16 @@ import page
 import extra/gestures
 import ../editing/area_edits { heading }
 import ../editing/gesture { Gesture, Grip }
-import ../editing/seam_edits
+import ../editing/seam_handles { SeamHandle }
 import ../editing/tools { Tool }
-import ../rules/geometry { Axis, Line, Point, Rect }
-import ../rules/parts { Pin, Refusal }
+import ../rules/geometry { Axis, Point, Rect }
+import ../rules/parts { Refusal }
 import ../rules/patches { covers }
 import ../rules/plan { Part }
 import ./camera
 import ./job
 
-// A seam that the roll forces has no pin until someone takes hold of it.
-pub type Target = grip(Grip) | pinned_seam(Pin) | forced_seam(Line) | tap_only(Part) | door(Door)
+pub type Target = grip(Grip) | seam(SeamHandle) | tap_only(Part) | door(Door)
 
 // A doorway and a seam that's in it. A tap takes the doorway, as does a drag that starts along
 // `slides`. Any other drag takes the seam.
@@ -92,26 +91,18 @@ fn target_for(in_hand: Tool, aimed_at: Target?) -> Target? {
 }
 
 fn begin(found: Target, from: Point) -> Press {
-  var base = job.saved_plan
   match found {
-    :grip(grip) => :editing(Gesture { base, grip, from })
-    :pinned_seam(pin) => {
-      // The press may have just ended an entry in a field, which can remove a pin and renumber the
-      // rest. So a pin is looked up now, and its drawn position in the list isn't trusted.
-      index = base.pins.find_last_where(other => other == pin) else return :panning(none)
-      :editing(Gesture { base, grip: :part(:pin(index)), from })
-    }
-    :tap_only(part) => :panning(part)
-    :door(door) => :at_door(door, from)
-    :forced_seam(line) => {
-      base.add_pin(seam_edits.pin_on(line, from)) catch refusal {
+    :grip(grip) => :editing(Gesture { base: job.saved_plan, grip, from })
+    :seam(handle) => {
+      gesture = handle.take_hold(job.saved_plan, from) catch refusal {
         job.refuse(refusal)
         return :given_up
       }
 
-      grip = Grip.part(:pin(base.pins.size - 1))
-      :editing(Gesture { base, grip, from })
+      :editing(gesture else return :panning(none))
     }
+    :tap_only(part) => :panning(part)
+    :door(door) => :at_door(door, from)
   }
 }
 
@@ -191,9 +182,14 @@ fn finish(gesture: Gesture, is_tap: Bool) {
   if not @tool.stays_in_hand() { @tool = :select }
 }
 
-// These stand in for a tap, for someone with only a keyboard or a screen reader.
-pub fn tap(target: Target, at: Point) {
+// This stands in for a tap, for someone with only a keyboard or a screen reader.
+fn tap(target: Target, at: Point) {
   if begin(target, at) is :editing(gesture) { finish(gesture, true) }
+}
+
+// A forced seam is pinned near the point, as a tap there would pin it.
+pub fn select_seam(handle: SeamHandle, near: Point) {
+  if handle.part() is some(part) { job.select(part) } else { tap(:seam(handle), near) }
 }
 
 // A tap can't draw a walkway, so that gets a short drag to the east.

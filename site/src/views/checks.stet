@@ -1,5 +1,6 @@
 // The seams that cross heavy traffic, and anything else that's worth a look.
 import icons { Icon }
+import ../editing/seam_handles { SeamHandle }
 import ../rules/advice { Advice, advise }
 import ../rules/estimate { Crossing }
 import ../rules/plan { Part }
@@ -31,24 +32,20 @@ pub view Traffic() {
 }
 
 view CrossingRow(crossing: Crossing) {
-  fn choose() {
+  fn choose(chosen: SeamHandle) {
     pointer.choose(:select)
-    if crossing.seam.pin is some(index) {
-      job.select(:pin(index))
-    } else {
-      pointer.tap(:forced_seam(crossing.seam.line), crossing.stretches[0].middle())
-    }
+    pointer.select_seam(chosen, crossing.stretches[0].middle())
   }
 
   area = job.plan.areas.get(crossing.area) else return
-  is_chosen = crossing.seam.pin is some(index) and job.selection == :pin(index)
+  handle = SeamHandle.of(job.plan, crossing.seam) else return
 
   <li>
     <button
       class="plain crossing"
       class.mild={crossing.is_in_doorway}
-      aria-pressed={is_chosen}
-      on.click={choose()}
+      aria-pressed={handle.is_selected(job.selection)}
+      on.click={choose(handle)}
     >
       <b>{job.estimate.name_of(crossing.seam)}</b>
       <span class="where">{area.name}</span>

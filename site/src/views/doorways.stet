@@ -1,12 +1,13 @@
 // A doorway is thinner than a seam's reach, so a click on it means the doorway. Its seam is
 // selected by a tag, which appears beside it.
 import ../editing/doorways { is_under_door, wall_axis }
+import ../editing/seam_handles { SeamHandle, forced_handles, pinned_handles }
 import ../rules/geometry { Line, Point }
 import ../rules/parts { Area }
 import ../rules/runs
 import ../state/camera
 import ../state/job
-import ../state/pointer { Door, Target }
+import ../state/pointer { Door }
 import ./shapes { At, line_path, rects_path }
 
 // In pixels. A doorway that's this thick has room to press beside its seam.
@@ -27,24 +28,11 @@ fn doorway_over(pin: Size) -> Size? {
   job.plan.areas.find_where(area => is_under_door(job.plan, area, run))
 }
 
-data Tag { line: Line, target: Target, is_chosen: Bool = false }
-
 live tags = if @doorway_in_hand is some(index) { tags_for(job.plan.areas[index]) } else { [] }
 
-fn tags_for(doorway: Area) -> List<Tag> {
-  var all = List<Tag>()
-  for index, line in runs.pinned_runs(job.plan) {
-    is_chosen = job.selection == :pin(index)
-    all.push(Tag { line, target: :pinned_seam(job.plan.pins[index]), is_chosen })
-  }
-
-  for seam in job.estimate.seams {
-    if seam.pin is none {
-      all.push(Tag { line: seam.line, target: :forced_seam(seam.line) })
-    }
-  }
-
-  all.filter(tag => is_under_door(job.plan, doorway, tag.line))
+fn tags_for(doorway: Area) -> List<SeamHandle> {
+  all = pinned_handles(job.plan) + forced_handles(job.estimate)
+  all.filter(seam => is_under_door(job.plan, doorway, seam.line()))
 }
 
 pub live doorway_hint: Text? = if @tags.is_empty() {
@@ -58,10 +46,10 @@ pub live doorway_hint: Text? = if @tags.is_empty() {
 pub view DoorwayHandles() {
   fn aim(index: Size, event: PointerEvent) {
     seams = tags_for(job.plan.areas[index])
-    if seams.first_where(tag => tag.is_chosen) is some(chosen) {
-      pointer.aim(:door(Door { doorway: index, seam: chosen.target, slides: none }))
+    if seams.first_where(seam => seam.is_selected(job.selection)) is some(chosen) {
+      pointer.aim(:door(Door { doorway: index, seam: :seam(chosen), slides: none }))
     } else if job.selection != :area(index) and seams.first() is some(first) {
-      pointer.aim(:door(Door { doorway: index, seam: first.target, slides: first.line.axis }))
+      pointer.aim(:door(Door { doorway: index, seam: :seam(first), slides: first.line().axis }))
     } else {
       pointer.aim_at_floor(:area(index), event)
     }
@@ -98,17 +86,17 @@ pub view SeamTags() {
     <At class="screen-only" point={edge} pixel={camera.pixel} aria-hidden="true">
       if rank == 0 { <path class="string" d="M0 0L{at.x} {at.y}"/> }
       <g
-        class="seam-tag {tag.line.axis.name}"
-        class.chosen={tag.is_chosen}
+        class="seam-tag {tag.line().axis.name}"
+        class.chosen={tag.is_selected(job.selection)}
         transform="translate({at.x} {at.y})"
         role="presentation"
-        on.pointerdown={pointer.aim(tag.target)}
+        on.pointerdown={pointer.aim(:seam(tag))}
       >
         <rect class="reach" x="-35" y="-15" width="70" height="30"/>
         <rect class="face" x="-32" y="-11" width="64" height="22" rx="11"/>
         <path
           class="arrows"
-          transform="translate(-18 0) rotate({if tag.line.axis == :vertical { 0 } else { 90 }})"
+          transform="translate(-18 0) rotate({if tag.line().axis == :vertical { 0 } else { 90 }})"
           d="M-3 -3.5l-4 3.5 4 3.5M3 -3.5l4 3.5-4 3.5"
         />
         <text x="9">"Seam"</text>

@@ -1,5 +1,6 @@
 // The seams on the floor plan, and the handles that they're dragged by.
-import ../rules/geometry { Line, Point }
+import ../editing/seam_handles { SeamHandle, pinned_handles }
+import ../rules/geometry { Point }
 import ../rules/runs
 import ../state/camera
 import ../state/job
@@ -21,40 +22,44 @@ pub view Seams() {
 
 pub view SeamHandles() {
   for seam in job.estimate.seams.filter(seam => seam.pin is none) key line_path(seam.line) {
+    handle = SeamHandle.of(job.plan, seam) else continue
     <Handle
-      line={seam.line}
+      handle={handle}
       data-seam="forced"
       aria-label="Forced seam {job.estimate.name_of(seam)}"
-      on.pointerdown={pointer.aim(:forced_seam(seam.line))}
-      on.focus={job.select(none)}
       on.keydown.enter={
         // The focus stays on the board, so that the arrows can move the seam.
         event.stop_propagation()
-        pointer.tap(:forced_seam(seam.line), seam.line.middle())
+        pointer.select_seam(handle, seam.line.middle())
       }
     />
   }
-  for index, run in runs.pinned_runs(job.plan) key index {
-    pin = job.plan.pins.get(index) else continue
+  for index, handle in pinned_handles(job.plan) key index {
     <Handle
-      line={run}
+      handle={handle}
       data-seam="{index}"
       class.idle={job.estimate.seam_of(index) is none}
-      class.chosen={job.selection == :pin(index)}
       aria-label={job.estimate.title_of(index)}
-      on.pointerdown={pointer.aim(:pinned_seam(pin))}
-      on.focus={job.select(:pin(index))}
     />
   }
 }
 
 // The whole line can be dragged. The knob only shows that it can, and keeps clear of the letters.
-view Handle(line: Line, ...g) {
+view Handle(handle: SeamHandle, ...g) {
+  line = handle.line()
   along = line.span.from + line.span.length() * 3 / 10
   has_knob =
     F64(line.span.length()) / camera.pixel >= 56.0 and not runs.is_in_doorway(job.plan, line)
 
-  <g class="handle {line.axis.name}" role="button" tabindex="0" ...>
+  <g
+    class="handle {line.axis.name}"
+    class.chosen={handle.is_selected(job.selection)}
+    role="button"
+    tabindex="0"
+    on.pointerdown={pointer.aim(:seam(handle))}
+    on.focus={job.select(handle.part())}
+    ...
+  >
     <path class="run" d={line_path(line)}/>
     <path class="reach" d={line_path(line)}/>
     if has_knob {
