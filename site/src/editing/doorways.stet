@@ -1,5 +1,5 @@
 // A doorway is a small area of floor that bridges a wall.
-import ../rules/geometry { Axis, Line, Point, Rect, Span }
+import ../rules/geometry { Axis, Point, Rect, Span }
 import ../rules/parts { Area, Pin, Refusal, min_side }
 import ../rules/plan { Plan }
 import ./area_edits
@@ -63,15 +63,6 @@ pub fn wall_axis(plan: Plan, doorway: Area) -> Axis {
   borders = rooms.filter_map(room => room.rect.border_with(rect))
   borders.max_by(border => border.span.length())?.axis
     else if rect.width() >= rect.height() { Axis.horizontal } else { :vertical }
-}
-
-// Whether the area is a doorway that this seam lies in, or runs along the wall through.
-pub fn is_under_door(plan: Plan, area: Area, seam: Line) -> Bool {
-  Span { from, to } = area.rect.across(seam.axis)
-  area.kind == :doorway
-    and from <= seam.at <= to
-    and seam.span.overlaps(area.rect.along(seam.axis))
-    and (area.rect.holds(seam.rect()) or seam.axis == wall_axis(plan, area))
 }
 
 // No hand keeps to a wall that's a few pixels thick. So where the pointer strays into a room, the

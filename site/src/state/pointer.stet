@@ -2,25 +2,17 @@
 import browser
 import page
 import extra/gestures
-import ../editing/area_edits { heading }
-import ../editing/gesture { Gesture, Grip }
+import ../editing/doorway_press
+import ../editing/gesture { Gesture }
 import ../editing/seam_handles { SeamHandle }
+import ../editing/targets { Fork, Target, floor_target }
 import ../editing/tools { Tool }
-import ../rules/geometry { Axis, Point, Rect }
+import ../rules/geometry { Point, Rect }
 import ../rules/parts { Refusal }
 import ../rules/patches { covers }
 import ../rules/plan { Part }
 import ./camera
 import ./job
-
-pub type Target = grip(Grip) | seam(SeamHandle) | tap_only(Part) | door(Door)
-
-// A doorway and a seam that's in it. A tap takes the doorway, as does a drag that starts along
-// `slides`. Any other drag takes the seam.
-pub data Door { doorway: Size, seam: Target, slides: Axis? }
-
-// In pixels.
-const least_doorway_drag = 6.0
 
 pub var tool = Tool.select
 
@@ -31,7 +23,7 @@ var aimed: Target? = none
 
 // A press either edits, pans, waits to see which way it goes, or has been given up and does nothing
 // more.
-type Press = editing(Gesture) | panning(tapped: Part?) | at_door(door: Door, from: Point) | given_up
+type Press = editing(Gesture) | panning(tapped: Part?) | waiting(fork: Fork, from: Point) | given_up
 var held = Press.given_up
 
 // Why the drag can't follow the pointer just now, and where it was trying to go.
@@ -48,9 +40,8 @@ pub fn choose(chosen: Tool) {
 
 pub fn aim(target: Target) { @aimed = target }
 
-// A finger has to be able to pan over the floor, so it only drags a part that's already selected.
 pub fn aim_at_floor(part: Part, event: PointerEvent) {
-  aim(if event.touch and job.selection != part { :tap_only(part) } else { :grip(:part(part)) })
+  aim(floor_target(part, job.selection, event.touch))
 }
 
 pub action press(event: PointerEvent) {
@@ -102,7 +93,7 @@ fn begin(found: Target, from: Point) -> Press {
       :editing(gesture else return :panning(none))
     }
     :tap_only(part) => :panning(part)
-    :door(door) => :at_door(door, from)
+    :fork(fork) => :waiting(fork, from)
   }
 }
 
@@ -113,28 +104,24 @@ pub fn move(event: PointerEvent) {
   }
 
   motion = @pointers.move(event)
-  if motion is not none and @held is :at_door(door, from) {
-    is_along = door.slides == heading(from, point).axis
-    @held = begin(if is_along { :grip(:part(:area(door.doorway))) } else { door.seam }, from)
+  if motion is not none and @held is :waiting(fork, from) {
+    @held = begin(fork.dragged(from, point), from)
   }
 
   match @held {
-    :editing(gesture) => if motion is not none or is_short_drag(gesture, point) {
+    :editing(gesture) => if motion is not none or starts_early(gesture, point) {
       follow(gesture, point)
     }
     :panning(_) => if motion is some(found) { camera.follow(found) }
-    :at_door(_, _) | :given_up => {}
+    :waiting(_, _) | :given_up => {}
   }
 }
 
-// On a phone, a foot of wall is less than a finger may slip in a tap. So a doorway that's in hand
-// starts to follow sooner than that.
-fn is_short_drag(gesture: Gesture, to: Point) -> Bool {
-  (:part(:area(index)) | :sides(index, _)) = gesture.grip else return false
+// Whether the gesture follows a pointer that has moved too little to count as a drag otherwise.
+fn starts_early(gesture: Gesture, to: Point) -> Bool {
+  least = doorway_press.early_start(gesture) else return false
   distance = F64(to.distance_to(gesture.from)) / camera.pixel
-  @pointers.count() == 1
-    and gesture.base.areas[index].kind == :doorway
-    and (distance >= least_doorway_drag or job.draft is not none)
+  @pointers.count() == 1 and (distance >= least or job.draft is not none)
 }
 
 // Where a drag is refused, the draft stays at the last place that was allowed.
@@ -157,7 +144,7 @@ pub fn lift(event: PointerEvent) {
   match @held {
     :editing(gesture) => finish(copy gesture, is_tap and job.draft is none)
     :panning(tapped) => if is_tap { job.select(tapped) }
-    :at_door(door, _) => if is_tap { job.select(:area(door.doorway)) }
+    :waiting(fork, _) => if is_tap { job.select(fork.tapped) }
     :given_up => {}
   }
 }

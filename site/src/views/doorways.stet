@@ -1,38 +1,22 @@
-// A doorway is thinner than a seam's reach, so a click on it means the doorway. Its seam is
-// selected by a tag, which appears beside it.
-import ../editing/doorways { is_under_door, wall_axis }
-import ../editing/seam_handles { SeamHandle, forced_handles, pinned_handles }
+// What a doorway is pressed by, and the tags that select its seams. editing/doorway_press.stet says
+// what a press does.
+import ../editing/doorway_press { doorway_target, roomy_thickness, tagged_doorway, tagged_seams }
+import ../editing/doorways { wall_axis }
 import ../rules/geometry { Line, Point }
-import ../rules/parts { Area }
-import ../rules/runs
 import ../state/camera
 import ../state/job
-import ../state/pointer { Door }
+import ../state/pointer
 import ./shapes { At, line_path, rects_path }
-
-// In pixels. A doorway that's this thick has room to press beside its seam.
-const roomy = 48.0
 
 // In pixels. This keeps a tag off the doorway's handles and measurements.
 const clearance = 28
 
-// The doorway that's selected, or that has the selected seam.
-live doorway_in_hand = match job.selection {
-  some(:area(index)) if job.plan.areas.get(index)?.kind == :doorway => some(index)
-  some(:pin(pin)) => doorway_over(pin)
-  else => none
-}
+live doorway_in_hand = tagged_doorway(job.plan, job.selection)
 
-fn doorway_over(pin: Size) -> Size? {
-  run = try runs.pinned_runs(job.plan).get(pin)
-  job.plan.areas.find_where(area => is_under_door(job.plan, area, run))
-}
-
-live tags = if @doorway_in_hand is some(index) { tags_for(job.plan.areas[index]) } else { [] }
-
-fn tags_for(doorway: Area) -> List<SeamHandle> {
-  all = pinned_handles(job.plan) + forced_handles(job.estimate)
-  all.filter(seam => is_under_door(job.plan, doorway, seam.line()))
+live tags = if @doorway_in_hand is some(index) {
+  tagged_seams(job.plan, job.estimate, job.plan.areas[index])
+} else {
+  []
 }
 
 pub live doorway_hint: Text? = if @tags.is_empty() {
@@ -45,20 +29,14 @@ pub live doorway_hint: Text? = if @tags.is_empty() {
 
 pub view DoorwayHandles() {
   fn aim(index: Size, event: PointerEvent) {
-    seams = tags_for(job.plan.areas[index])
-    if seams.first_where(seam => seam.is_selected(job.selection)) is some(chosen) {
-      pointer.aim(:door(Door { doorway: index, seam: :seam(chosen), slides: none }))
-    } else if job.selection != :area(index) and seams.first() is some(first) {
-      pointer.aim(:door(Door { doorway: index, seam: :seam(first), slides: first.line().axis }))
-    } else {
-      pointer.aim_at_floor(:area(index), event)
-    }
+    seams = tagged_seams(job.plan, job.estimate, job.plan.areas[index])
+    pointer.aim(doorway_target(index, seams, job.selection, event.touch))
   }
 
   for index, area in job.plan.areas key index {
     if area.kind != :doorway { continue }
     (rect, axis) = (area.rect, wall_axis(job.plan, area))
-    if F64(rect.across(axis).length()) / camera.pixel >= roomy { continue }
+    if F64(rect.across(axis).length()) / camera.pixel >= roomy_thickness { continue }
     middle = Line { axis, at: rect.across(axis).middle(), span: rect.along(axis) }
     <g class="doorway" role="presentation" on.pointerdown={aim(index, event)}>
       <path d={rects_path([rect])}/>
