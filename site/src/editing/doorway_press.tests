@@ -37,7 +37,7 @@ test "a doorway's tags show when it or its seam is selected" {
 test "a seam that runs on along the wall has a tag, but not one that runs from room to room" {
   double =
     plan_of(floor[..] + [room(60, 60, 6, 30, kind: :doorway)], pins: [pin(:vertical, 63, 45)])
-  expect tags(double).size == 1 and not runs.is_in_doorway(double, tags(double)[0].line())
+  expect tags(double).size == 1 and not runs.is_under_a_door(double, tags(double)[0].line())
   expect tags(plan_of(floor, pins: [pin(:horizontal, 63, 45)])).is_empty()
 }
 

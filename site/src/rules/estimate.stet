@@ -9,7 +9,7 @@ import ./seams { Seam, Stitch, find_seams, is_seamed, pieces_meet_at }
 import ./traffic
 
 // A seam that's walked on. `area` is where its longest busy stretch is.
-pub data Crossing { seam: Seam, stretches: List<Line>, area: Size, is_in_doorway: Bool }
+pub data Crossing { seam: Seam, stretches: List<Line>, area: Size, is_under_a_door: Bool }
 
 // Only `Estimate.of` makes one, and no other file can change it, so its claims hold for whatever
 // the page is showing. The labels and the roll's shapes are in the same order as the pieces.
@@ -79,7 +79,7 @@ fn crossings_of(plan: Plan, seams: [Seam]) -> List<Crossing> {
   }
 
   // A doorway's seam can seldom be helped, so those come last.
-  crossings.sorted_by(it => (it.is_in_doorway, -it.length()))
+  crossings.sorted_by(it => (it.is_under_a_door, -it.length()))
 }
 
 fn crossing_on(plan: Plan, seam: Seam) -> Crossing? {
@@ -92,7 +92,7 @@ fn crossing_on(plan: Plan, seam: Seam) -> Crossing? {
   prove if stretches.size > 0 { traffic.is_busy(plan, seam.line, stretches[0].span.from) }
   longest = try stretches.max_by(stretch => stretch.span.length())
   area = plan.area_at(longest.middle()) else panic("a seam has floor on both sides")
-  Crossing { seam, stretches, area, is_in_doorway: runs.is_in_doorway(plan, seam.line) }
+  Crossing { seam, stretches, area, is_under_a_door: runs.is_under_a_door(plan, seam.line) }
 }
 
 pub fn Crossing.length(self) -> Int { @stretches.sum(stretch => stretch.span.length()) }

@@ -25,7 +25,7 @@ pub spec fn lie_across(before: Patch, after: Patch, stitch: Stitch) -> Bool {
 pub spec fn is_excused(plan: Plan, stitch: Stitch) -> Bool {
   (any tuck in runs.tucks_in(plan) { is_on(tuck, stitch) })
     or (not plan.matches_under_doors and any run in runs.pinned_runs(plan) {
-      is_on(run, stitch) and runs.is_in_doorway(plan, run)
+      is_on(run, stitch) and runs.is_under_a_door(plan, run)
     })
 }
 
@@ -149,8 +149,8 @@ fn breaks_in(plan: Plan) -> List<Line> {
 
   // A seam under a door still has to match if a longer one was drawn over it.
   drawn = runs.pinned_runs(plan)
-  longer = drawn.filter(run => not runs.is_in_doorway(plan, run))
-  under_doors = drawn.filter(run => runs.is_in_doorway(plan, run))
+  longer = drawn.filter(run => not runs.is_under_a_door(plan, run))
+  under_doors = drawn.filter(run => runs.is_under_a_door(plan, run))
   runs.tucks_in(plan) + under_doors.filter(run => not longer.any(other => other.overlaps(run)))
 }
 

@@ -146,7 +146,7 @@ pub fn pinned_runs(plan: Plan) -> List<Line> {
 
   var stops = tucks_in(plan)
   var runs = plan.pins.map(pin => run_from(plan, pin, stops))
-  is_first = runs.map(run => is_in_doorway(plan, run))
+  is_first = runs.map(run => is_under_a_door(plan, run))
   for index, run in runs {
     if is_first[index] { stops.push(run) }
   }
@@ -167,6 +167,7 @@ pub fn pinned_runs(plan: Plan) -> List<Line> {
   runs
 }
 
-pub fn is_in_doorway(plan: Plan, line: Line) -> Bool {
+// It has to lie wholly in one doorway. One that runs on through a second is an ordinary seam.
+pub fn is_under_a_door(plan: Plan, line: Line) -> Bool {
   plan.areas.any(area => area.kind == :doorway and area.rect.holds(line.rect()))
 }

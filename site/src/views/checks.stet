@@ -43,7 +43,7 @@ view CrossingRow(crossing: Crossing) {
   <li>
     <button
       class="plain crossing"
-      class.mild={crossing.is_in_doorway}
+      class.mild={crossing.is_under_a_door}
       aria-pressed={handle.is_selected(job.selection)}
       on.click={choose(handle)}
     >

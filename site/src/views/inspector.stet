@@ -118,7 +118,7 @@ view SeamPanel(index: Size) {
         on.set={job.change(plan => seam_edits.set_distance(edit plan, index, value))}
       />
     }
-    if job.estimate.seam_of(index) is some(laid) and runs.is_in_doorway(job.plan, laid.line) {
+    if job.estimate.seam_of(index) is some(laid) and runs.is_under_a_door(job.plan, laid.line) {
       <p class="muted">
         "This one sits under a door. Remove it to run one piece through the doorway."
       </p>

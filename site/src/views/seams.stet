@@ -11,7 +11,7 @@ pub view Seams() {
   for index, crossing in job.estimate.crossings key index {
     <path
       class="busy"
-      class.mild={crossing.is_in_doorway}
+      class.mild={crossing.is_under_a_door}
       d={crossing.stretches.map(line_path).join("")}
     />
   }
@@ -49,7 +49,7 @@ view Handle(handle: SeamHandle, ...g) {
   line = handle.line()
   along = line.span.from + line.span.length() * 3 / 10
   has_knob =
-    F64(line.span.length()) / camera.pixel >= 56.0 and not runs.is_in_doorway(job.plan, line)
+    F64(line.span.length()) / camera.pixel >= 56.0 and not runs.is_under_a_door(job.plan, line)
 
   <g
     class="handle {line.axis.name}"
