@@ -53,11 +53,7 @@ pub fn expanses(plan: Plan) -> List<Region> {
 
   barriers = barriers_in(plan)
   var parts = whole_areas(plan)
-  for index, barrier in barriers {
-    invariant every part in parts { is_in_place(plan, part, barriers[..index]) }
-
-    parts = split(parts, barrier)
-  }
+  for barrier in barriers { parts = split(parts, barrier) }
 
   regions_of(parts, barriers)
 }

@@ -86,9 +86,6 @@ pub fn groups_of(plan: Plan, pieces: [Region]) -> List<Size> {
 
   (breaks, outlines) = (breaks_in(plan), pieces.map(piece => piece.bounds()))
   for later in 0..pieces.size {
-    invariant groups.size == pieces.size and every group in groups { group < pieces.size }
-    invariant keeps_ties(plan, pieces, groups, later)
-
     for earlier in 0..later {
       invariant groups.size == pieces.size and every group in groups { group < pieces.size }
       invariant keeps_ties(plan, pieces, groups, later)

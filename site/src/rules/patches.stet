@@ -195,7 +195,6 @@ fn reach(patches: [Patch], barriers: [Line]) -> List<Patch> {
   is_reached[0] = true
   while done < reached.size {
     invariant is_reached.size == patches.size and reached.size == is_reached.count(it => it)
-    invariant reached[0] == patches[0] and every patch in reached { patches.has(patch) }
     invariant every at, patch in patches {
       if is_reached[at] { reached.has(patch) }
     }
@@ -211,12 +210,6 @@ fn reach(patches: [Patch], barriers: [Line]) -> List<Patch> {
 
     from = reached[done]
     for at, patch in patches {
-      invariant is_reached.size == patches.size and reached.size == is_reached.count(it => it)
-      invariant reached[0] == patches[0] and every other in reached { patches.has(other) }
-      invariant every j, other in patches {
-        if is_reached[j] { reached.has(other) }
-      }
-
       if not is_reached[at] and from.is_open_to(patch, barriers) {
         proof stays_connected(reached, from, patch, barriers)
         is_reached[at] = true

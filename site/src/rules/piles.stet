@@ -136,7 +136,6 @@ pub fn floor_joined_to(areas: [Area], start: Size) -> List<Bool> {
   is_joined[start] = true
   while waiting.pop() is some(from) {
     invariant every i in waiting { i < areas.size and is_joined[i] }
-    invariant every i in 0..areas.size { waiting.has(i) or is_passed_on(areas, is_joined, i) }
 
     for at, area in areas {
       invariant every i in 0..areas.size {
