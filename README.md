@@ -1,136 +1,274 @@
 # Carpet Seam Planner
 
-Draw a floor, drag the seams, and see how much carpet comes off the roll when the pile has to run
-one way across each seam. The page works out each piece with its trim, fits small pieces into the
-leftovers of large ones, and gives a roll diagram, a cut list, the length to order and the seams that
-get walked on.
+This page tells an estimator how much carpet to order for a floor, and how to cut it.
 
-It's written in Stet, whose pages are experimental, and has only been tried in Chromium. There's no
-server, and the plan is kept in the browser.
+Carpet comes on a roll of fixed width, so a wide room needs seams. Its pile, the lean of its fibers,
+looks different when a piece is turned, so pieces that meet at a seam have to run the same way. You
+draw the floor and drag the seams. The page works out each piece with its trim, which is the spare
+carpet on every edge, and fits small pieces into the leftovers of large ones. It gives the length to
+order, a roll diagram, a cut list and the seams that get walked on.
 
-    stet run --watch    # serves it at http://127.0.0.1:8080
-    stet test           # runs the tests, which need Chromium
-    stet prove          # proves the claims
-    stet release        # writes the site to site/dist
+## Quote a room
 
-## Using it
+The page is written in Stet, and has no server. Run this in the project's folder, and open
+http://127.0.0.1:8080.
 
-It opens on an example. **New** starts an empty plan, in feet or in meters. It also brings back any
-of the last ten plans that New or Open replaced. All tabs show the same plan.
+    stet run --watch
 
-1. Draw **rooms**, **closets** and **stairs**, and click one to type its real size. Areas that touch
-   are open to each other, which is how to make an L. A gap is a wall, and can take a **doorway**.
-2. Draw **walkways** along the busy routes. A seam turns red where it's in one, or amber under a door.
-3. Drag the **seams**. Each runs across connected rooms until it meets a wall, stairs, a doorway's
-   seam or an earlier seam. Where a piece is too wide for the roll, or lies on both sides of a wall
-   that's thinner than twice the trim, a dashed seam appears, and can be dragged too. Select a seam
-   to chart what it would cost elsewhere.
-4. Compare the **pile** directions, and print the result or download the plan.
+It opens on an example. To quote a room that's 15' by 20':
 
-What you type in a field is taken at Enter, or when you click or tap elsewhere, and goes to the thing
-that it was typed for. If it can't be taken, the page says why. Escape closes the selection's
-panel, and so cancels an entry there. A bare number for the trim is inches or centimeters. One that's
-more than zero but would round to zero is refused, and `0` gives no trim.
+1. Choose **New**, and then **Empty plan, in feet**.
+2. Click the paper. A room appears, with its panel beside the board.
+3. Type `15` for **West to east** and `20` for **North to south**, and press Enter after each.
 
-With only a keyboard, Tab selects things on the board and the arrows move them. Enter uses the tool
-in the middle of the view, or goes to the selection's measurements. Alt and the arrows move the end
-of a walkway.
+The length to order is **41'**, which is 54.7 yd² off a 12' roll. Floor is 33.4 yd², Extra is 64%
+and Seams is 20'. The room is wider than the roll, so a dashed seam divides it. With 3" of trim on
+each edge, piece A is 12' by 20' 6", and piece B is 4' by 20' 6".
 
-### A doorway and its seam
+A whole floor is quoted in the same way:
 
-A click or a tap on a doorway selects the doorway, and the line under the board says how to get each.
+1. Draw the **rooms**, **closets** and **stairs**, and put **doorways** in their walls.
+2. Draw **walkways** along the busy routes.
+3. Drag the **seams**, or select one to chart what it would cost elsewhere.
+4. Compare the **pile** directions, and then print the result or download the plan.
 
-- It can then be sized by its ends or in its panel, removed, or dragged with its seam. Where the
-  pointer strays into a room, the doorway follows it along the wall.
-- Each seam in it, drawn or dashed, gets a **Seam** tag beside it, which selects or drags that seam.
-- A drag from the doorway moves whichever of the two is selected. With neither, one that starts along
-  the wall moves the doorway, and one that starts across it moves the seam.
-- Zoomed in until the doorway is 48 pixels thick, a press on the seam itself takes the seam.
+## What is proved
 
-### An area's own pile
+These hold for every plan. They're about the calculation from a plan to its pieces and its order.
 
-The panel of a room, a closet or stairs has a **Pile** choice. It starts at **As the plan**, in new
-areas and in older plans, and is kept when the plan's pile changes or the area is moved or resized.
+- **Pieces that meet at a seam have their pile running the same way,** even under a door, and even
+  when turning one would save carpet. In any room, closet or flight, a piece has that area's own
+  pile, or else the plan's.
+- **Every patch of floor belongs to exactly one piece,** and no piece covers anything else. Each is
+  in one part, and one that's on a step has that tread alone, with any riser that it reaches.
+- **No two pieces overlap on the roll,** even with their risers and trim.
+- **The order is never short.** Each piece lies within it, at its own size, never mirrored, and with
+  its risers and the trim for every edge. Nothing is ordered past the last piece.
+- **Two edges of a piece that face each other both have their full trim.**
+- **Floor between drawn seams that can be cut whole gets no dashed seam.** With a pattern, that's
+  floor that fits wherever the pattern lies, or whose whole group fits with the pattern placed in
+  some one way.
+- **The pattern carries on across every seam that has to match,** and from nose to nose of a flight.
+- **The roll's shapes are the pieces' carpet,** and each size for the cut list is the smallest
+  rectangle round one. Cut to shape names all the pieces that would lose carpet to that rectangle,
+  and no others.
+- **There's a seam wherever two pieces meet,** except at the edges of steps, and nowhere else. Each
+  one that's in a walkway is listed, with just the stretches that are in one.
+- **The calculation always ends,** and dividing the floor never stops on an internal error.
 
-- The area's pieces are cut for its pile, from the same roll as the rest. Their dashed seams, sizes
-  and pattern turn with it. So do the places that a seam snaps to, and the seam that a click adds.
-- **Floor that's joined has to run one way,** even where a seam is drawn between. Rooms and closets
-  are joined if they touch, or if doorways lead from one to the other. Opposite piles differ too.
-- **A choice for a room or a closet goes to every room and closet that's joined to it,** directly or
-  through others. That includes As the plan. It's one edit, and the page says how many others it
-  changed, if there are any.
-- Any other change that would give joined floor two piles is refused with the names of two such areas,
-  and the plan is unchanged. That goes for the plan's pile, a new area or doorway, a move, a size and
-  a file. A whole drag is refused, if it's let go there.
-- Stairs aren't joined to anything, since carpet is tucked in round them. So a flight can have any
-  pile, and so can the floor at each end. The warning about a flight goes by the pile that it has.
-- A doorway has no choice. It runs as the rooms that it's joined to, or with none, as the plan.
+These hold for every edit.
+
+- **No plan has areas that overlap, joined floor with two piles, or a roll too narrow for its
+  pattern.** A plan that's opened is checked for all three. Piles only count as clashing when joined
+  areas would run different ways.
+- **A choice of pile reaches every room and closet that's joined to the area.** It changes no seam,
+  and no area that's free to run another way.
+- **A drawn seam goes through the point where it was placed,** if that has floor. It has floor on
+  both sides, and only ends at a wall, stairs or another seam.
+- **Editing or removing an area only drops a seam if none of it has floor on both sides.** One that
+  outlives a resize still lies along some of its old length.
+- **A typed size moves one side of one area,** gives it that size and keeps its pile, or else
+  changes nothing. It never makes a room, a closet or stairs touch one that it didn't touch before.
+
+## What is only tested
+
+No proof covers the page itself. Tests check that what you type, choose or drag gets into the plan
+or is refused with a reason, and that the page shows the answer rightly. They also cover undo,
+saving, files, printing, the keyboard and simulated fingers.
+
+No proof limits the waste between pieces either. The search for a short layout is only tested, but a
+proved check tries each place that it proposes, so a fault in it could only waste carpet.
+
+That a piece fits the roll where its pattern puts it is checked on every call. If it didn't, the
+page would stop and give no order. That this never happens, and that no other step stops, is only
+tested.
+
+Tests on generated input, many of them against a slow model, check these rules:
+
+- They check which seam stops at which, which ones are dashed and which way those run, the pieces
+  that are named on each side, and that no length of seam is counted twice.
+- They check that separate areas never count as joined, that an area with its own pile is divided as
+  if the whole plan ran that way, and that the pile comparison gives each pile's real length.
+- They check which pieces have to match, and that a pattern is placed to make the fewest pieces.
+- They check the corners of a piece that's cut to shape, which pieces count as leftovers, that each
+  has a name of its own, and the count of pieces for the limit.
+- They check drawing, snapping, dragging and the chart, which side a typed size moves, where a typed
+  distance puts a seam, which stretch a seam keeps after an edit, and how lengths are read.
+
+The other rules below are tested on chosen cases. Among them are where a dashed seam goes, which
+seams are under a door, what a pattern adds, the warnings, that the slowest plans still open, and
+that all of both examples can be selected without zooming.
+
+## The rules
+
+### Plans
+
+- Lengths are whole inches or centimeters, and a plan keeps the units that it began with.
+- The plan is kept in the browser, and all tabs show the same one. **New** can bring back any of the
+  last ten plans that New or Open replaced.
+- A change or a file that would break a rule is refused with the reason, and the plan is unchanged.
+  A whole drag is refused if it's let go where piles would clash or there would be too many pieces.
+- A plan can have 100 each of areas, seams and walkways. It can have 2,000 pieces, counted for
+  whichever pile makes the most, of those that it can take, with the areas' own piles kept.
+- A saved plan that has too many pieces, or can't be read, is set aside. The page opens on the
+  example, with a notice that offers to download what was saved.
+
+### Areas and stairs
+
+- An area is a room, a closet, stairs or a doorway. Two areas touch when they share some length of
+  edge, and a corner doesn't count. Areas that touch are open to each other, which is how to make an
+  L. A gap between them is a wall.
+- Each step is one piece, for its tread and the riser below, and the top step also takes the riser
+  above. Carpet is tucked in round the steps, so those joins aren't seams.
+- If a flight's pile isn't down the stairs, the page warns, and doesn't turn the steps.
+
+### Seams
+
+- A **drawn seam** runs across connected rooms until it meets a wall, stairs, a doorway's seam or an
+  earlier seam. If the carpet can get round it, as in a ring of rooms, it isn't cut. The page warns
+  of that, and of a piece that's narrower than 6" or 10 cm.
+- A **dashed seam** appears, along the pile, where a piece is too wide for the roll. Clicking or
+  dragging one pins it, which makes it a drawn seam.
+- A **thin wall**, slot or notch is one that's narrower than twice the trim. A piece that would lie
+  on both sides of one gets a dashed seam too, so that neither edge is short of trim. That seam
+  follows the middle of the wall, through each opening that joins the two sides, and can run across
+  the pile. The usual wall and trim leave just enough room, and less trim does away with such a
+  seam. Edges that don't face each other, as at an inside corner, can share some trim.
+- A seam is **under a door** if it lies wholly in one doorway.
+- A **walkway** is 2' 6" or 80 cm wide. A seam turns red where it's in one, or amber if it's under a
+  door. An inch or centimeter of seam is in a walkway if its middle is inside, not just on the edge.
+
+### Seams in an area that changes
+
+- A drawn seam is held at the point where it was last placed, and moves with the area that has that
+  point. Between two areas, that's the east or the south one.
+- If that point loses its floor, the seam keeps its longest stretch that still has floor on both
+  sides, and at a tie the northern or western one. That can be where the seam lay, or where a moved
+  area took its part.
+- If there's none, the seam goes and the page says so. One Undo brings back both area and seam.
+
+### Selecting, and doorways
+
+- A click or a tap on a doorway selects the doorway, which can then be sized by its ends or in its
+  panel, removed, or dragged with its seam. If the pointer strays into a room, it follows along the
+  wall.
+- Each seam in it, drawn or dashed, then gets a **Seam** tag, which selects or drags that seam.
+- A drag from the doorway moves whichever of the two is selected. With neither, one that starts
+  along the wall moves the doorway, and one that starts across it moves the seam.
+- Once the doorway is zoomed to 48 pixels thick, a press on the seam itself takes the seam.
+- With only a keyboard, Tab selects things on the board and the arrows move them. Enter uses the
+  tool in the middle of the view, or goes to the selection's measurements. Alt and the arrows move
+  the end of a walkway. Escape closes the selection's panel.
+
+### Typed lengths
+
+- What you type is taken at Enter, or when you click or tap elsewhere, and goes to the thing that it
+  was typed for. A bare number is feet or meters, but for a riser, the trim or a repeat it's inches
+  or centimeters.
+- A length is rounded to the nearest inch or centimeter, unless it's a repeat. One that's more than
+  zero but would round to zero is refused, and `0` gives no trim.
+- **A size** for a room, a closet or stairs moves one side, and neighbors aren't pushed aside. A
+  side can't be used if the area would then overlap another, or would newly touch a room, a closet
+  or stairs. It can come to touch a doorway, unless that would join floor whose pile runs another
+  way. Drawing, dragging and the arrow keys can still open one room into another.
+- Of the sides that can be used, a size takes one that leaves the area touching all that it touched
+  before. If both do, or neither does, it takes the east or the south side. If neither can be used,
+  the refusal names an area in the way. Move that one first.
+- A doorway's size moves its east or south side, or the other one if that would overlap something.
+- **A seam's distance** is from the west or north side of the area that holds the most of its
+  length, which the label names, whatever seams lie between. That goes by the floor just west or
+  north of the seam, and a tie goes to the northern or western area. A typed distance puts the seam
+  that far into that area, or is refused. If most of the seam then lies in another area, it's
+  measured from that one.
+
+### Pile
+
+- A room, a closet or stairs can have its own **Pile**. It starts at **As the plan**, in older plans
+  too, and is kept when the plan's pile changes or the area is moved or resized.
+- The area's pieces come from the same roll as the rest. Their dashed seams, sizes and pattern turn
+  with its pile. So do the places that a seam snaps to, and the seam that a click adds.
+- **Joined floor has to run one way,** even where a seam is drawn between, and opposite piles
+  differ. Rooms and closets are joined if they touch, or if doorways lead from one to the other.
+  Stairs aren't joined to anything, so a flight and the floor at each end can each have any pile.
+- A choice for a room or a closet, even As the plan, goes to all that are joined to it, directly or
+  through others. It's one edit, and the page says how many others it changed, if any. Any other
+  change that would give joined floor two piles is refused with the names of two such areas.
+- A doorway has no choice. It runs as the rooms that it's joined to, or with none, as the plan. A
+  file is refused if a doorway has a pile, or if an area's isn't one of the four.
 - The pile comparison keeps the areas' choices, so opposite piles may take different lengths. A pile
-  that would be refused says **No match** in place of a length.
-- The floor marks each piece's pile, on steps too. One that isn't the plan's has darker marks, and is
-  named in the cut list. The plan's pile then says how many of the pieces it's on.
-- A file is refused with a reason if an area's pile isn't one of the four, or a doorway has one.
+  that would be refused says **No match**.
+- The floor marks each piece's pile. One that isn't the plan's has darker marks, and is named in the
+  cut list. The plan's pile then says how many of the pieces it's on.
 
-### Patterned carpet
+### Patterns
 
-**Repeat along** and **Repeat across** the roll can each be from 0 to 6' or 2 m, and a bare number is
-inches or centimeters. Zero means that the carpet doesn't vary that way, so with both at zero it's
-plain, as new and older plans are. Two places on the roll look alike when they're whole repeats apart
-both ways. With **Half drop**, each repeat across also moves the pattern half a repeat along.
-
-- The pattern carries on across every seam, drawn or dashed, going by the floor's edges. With **Match
-  under doors** off, a drawn seam that lies wholly in a doorway needn't match.
-- Each nose of a flight falls at the same place in the pattern. Steps needn't match the floor or
-  another flight.
-- Pieces that are tied together in these ways form a group, and groups needn't match each other.
-- A piece that has to start part of the way across the roll has less width to use, and gets a dashed
-  seam where the roll runs out, working from the west or north. Each group's pattern is placed across
-  the floor so that it makes the fewest pieces. At a tie, its first dashed seam goes as far east or
-  south as it can.
-- The roll may begin anywhere in its pattern, so nothing is ordered past the last piece. Beside the
-  order is what the pattern adds to the same plan in plain carpet, if it adds any.
-- The floor and the roll diagram have faint marks, one to a repeat, and the cut list states the
-  repeats and the kind of match.
+- **Repeat along** and **Repeat across** the roll can each be from 0 to 6' or 2 m. Zero means that
+  the carpet doesn't vary that way, so with both at zero it's plain, as new and older plans are. Two
+  places on the roll look alike when they're whole repeats apart both ways. With **Half drop**, each
+  repeat across also moves the pattern half a repeat along.
+- A repeat has to be whole, since a rounded one would drift, so type a multiple. A multiple of a
+  half drop is entered as a straight match, with an even multiple across, and the refusal says so.
+- A half drop needs both repeats, and an even one along. A repeat across, twice the trim and the
+  tallest riser have to fit together in the roll's width.
+- Every seam has to match, going by the floor's edges, except for a drawn one under a door when
+  **Match under doors** is off. Each nose of a flight falls at the same place in the pattern, but
+  steps needn't match the floor or another flight. Pieces that are tied in these ways form a
+  **group**, and groups needn't match each other.
+- A piece that starts part of the way across the roll has less width to use, and gets a dashed seam
+  where the roll runs out, working from the west or north. Each group's pattern is placed to make
+  the fewest pieces. At a tie, the first seam that the roll's width forces goes as far east or south
+  as it can. If such a seam leaves a thin slot between drawn seams that had divided nothing, the
+  extra piece isn't counted in this.
 - A seam that runs with the pile snaps to where the roll would run out, from either side, with the
   pattern placed as suits the rest of its group. It also snaps to where a dashed seam would first
   appear without it.
+- The roll may begin anywhere in its pattern. Beside the order is what the pattern adds to the same
+  plan in plain carpet, if it adds any. The floor and the roll diagram have a faint mark for each
+  repeat, and the cut list states the repeats and the kind of match.
 
-These are refused with a reason, from a file too, and the plan is unchanged:
+### The roll and the cut list
 
-- A repeat that isn't whole inches or centimeters, since a rounded one would drift. Type a multiple.
-  A multiple of a half drop may not be one, so enter it as a straight match, with an even multiple
-  across. With Half drop on, the refusal says that.
-- A half drop without both repeats, or with an odd repeat along.
-- Any change after which a repeat across, twice the trim and the tallest riser wouldn't fit together
-  in the roll's width.
+- Any piece can go in any leftover. The page tries the usual orders of laying them, from both ends
+  of the roll and against both its edges, and then tries changes to the best one. A larger job gets
+  fewer tries, so that the order keeps up with a drag. The same plan always gives the same order.
+- The usual layout, which has like pieces together, is kept unless another saves a hundredth of its
+  length or a 24th of the roll's width, which is 6" on a 12' roll.
+- Each row of the cut list gives the rectangle round a piece's carpet: its size, where it starts
+  along the roll, and how far it is from the roll's top edge in the diagram. On a phone, a row is a
+  card.
+- If that rectangle takes in another piece's carpet, and doesn't just touch it, the row says **Cut
+  to shape**. It names those pieces, and gives the corners of its own carpet in order, and of any
+  hole.
+- A roll that would print in over 1,000 rows has longer rows, and a coarser ruler.
 
-### Large plans
+## Known limits
 
-A plan can have 2,000 pieces, with whichever pile makes the most, of those that the plan can take. The
-areas' own piles are kept in counting. An edit, a file or a plan under New that would have more is
-refused with that reason, and the plan and its save are unchanged. So is a whole drag, if it's let go
-past the limit.
-
-The slowest plans that we could draw within the limit take about ten seconds to open, or twenty with
-a pattern. If an area has its own pile, they take up to half as long again, since each of the four
-piles is worked out. A roll that would print in over 1,000 rows has longer rows, and a coarser ruler.
-
-A saved plan that's over the limit, or that can't be read, is set aside. The page opens on the
-example, with a notice that offers to download what was saved, until the next change.
-
-### How short the order is
-
-However many pieces a job has, each can go in any leftover. The page tries the usual orders of laying
-them, from both ends of the roll and against both its edges, and then tries changes to the best one.
-A larger job gets fewer tries, so that the order keeps up with a drag. The same plan always gives the
-same order, but a shorter layout may exist. The usual layout, which has like pieces together, is kept
-unless another saves a hundredth of its length or a 24th of the roll's width, which is 6" on a 12'
-roll.
-
-This is how much more the page ordered than the shortest layout that we found for the same pieces,
-with at least twenty times the tries. It's for 17,600 generated houses and hotels, each in plain
-carpet and in a pattern, with Match under doors on and off. The worst is rounded up, and another
-plan could do worse.
+- Stet's pages are experimental, and this one has only been tried in Chromium, never on a real
+  phone.
+- Walls and seams are square to each other, and flights are straight. Nothing is allowed for the
+  length of one roll.
+- The seams' total leaves out risers, though the order has the carpet for them.
+- A wall doesn't stop a walkway, so one that's drawn close to a wall marks seams on the other side.
+- Two doorways side by side aren't one door, so a seam through both is red and has to match.
+- Flights side by side have no seam between them, so they can have different piles.
+- Least carpet tries only some places for a seam, and cross seams don't snap to the repeat along.
+- Pinning a dashed seam can move the others, and raise the order.
+- Escape cancels an entry only in the selection's panel, and says nothing when it does.
+- The click after a refused length can miss, since the note under the field moves what's below it.
+- A comma is always a decimal point, so `1,800 in` is 2".
+- A roll's width can round up, and a room's size can round down. `157.5 in` is a 13' 2" roll.
+- A short roll prints too large, over extra pages. A large floor prints in one box, where its narrow
+  pieces lose their letters.
+- The browser's own Print crops a zoomed floor, and prints the latest change beside the order.
+- With ten plans under New, bringing back the oldest and then pressing Undo drops it.
+- Any change ends the offer to download a save that was set aside, and Undo doesn't bring it back.
+- A browser that's killed can lose its last minute of work.
+- The slowest plans that we could draw take about ten seconds to open, or twenty with a pattern. If
+  an area has its own pile, they take up to half as long again.
+- A shorter layout may exist, so now and then a pattern, or matching under doors, orders less than
+  doing without. The table has how much more the page ordered than a search with at least twenty
+  times the tries. It's for 17,600 generated houses and hotels, each plain and patterned, with Match
+  under doors on and off. The worst is rounded up, and another plan could do worse.
 
 | Pieces       | Plans  | Plain: mean | Plain: worst | Patterned: mean | Patterned: worst |
 |--------------|-------:|------------:|-------------:|----------------:|-----------------:|
@@ -139,192 +277,26 @@ plan could do worse.
 | 26 to 250    |    265 |        3.3% |          10% |            4.6% |              12% |
 | 251 to 1,607 |    192 |        0.6% |          12% |            2.9% |              20% |
 
-So now and then a pattern, or matching under doors, still gives a shorter order than doing without.
-
-### The cut list
-
-Each row gives the rectangle round a piece's carpet: its size, where it starts along the roll, and
-how far it is across from the roll's top edge in the diagram. If that rectangle takes in any of
-another piece's carpet, the row says **Cut to shape**, names every such piece, and gives the corners
-of its own carpet in order, and those of any hole. Touching doesn't count. On a phone, each row is a
-card.
-
-### Which side a typed size moves
-
-The page can't know which wall you meant. A size that's typed for a room, a closet or stairs moves
-one side, and **neighbors aren't pushed aside**. Two areas touch when they share some length of edge,
-and a corner doesn't count.
-
-- A side can't be used if the area would then overlap another, or would touch a room, a closet or
-  stairs that it didn't touch before. Coming to touch a doorway is fine, unless that would join
-  floor whose pile runs another way.
-- Of the sides that can be used, it takes one that leaves the area touching everything that it
-  touched before. If both do, or neither does, it takes the east or the south side.
-- If neither can be used, the size is refused with the name of an area in the way, and the plan is
-  unchanged. Move that neighbor first.
-
-A doorway's own size moves its east or south side, or the other one if that would overlap something.
-Drawing, dragging and the arrow keys can still open one room into another.
-
-### A seam's distance
-
-It's measured from the west or north side of the area that holds the most of the seam's length, which
-the label names. That goes by the floor just west or north of the seam, and a tie goes to the
-northern or western area. Other seams between it and that side make no difference. A typed distance
-puts the seam that far from that side, in that area, or is refused with a reason. If most of the seam
-then lies in another area, it's measured from that one.
-
-### When a seam's area changes
-
-However an area is resized, moved or removed, a drawn seam is kept while any of its length has floor
-on both sides.
-
-- A seam is held at the point where it was last placed, and moves with the area that has that point.
-  Between two areas, that's the east or the south one.
-- If that point loses its floor, the seam keeps its longest stretch that still has some, and at a tie
-  the northern or western one. That can be where the seam lay, or where a moved area took its part.
-- If there's none, the seam goes and the page says so. One Undo brings back both area and seam.
-
-## The rules that it keeps
-
-The proofs are about the calculation from a plan to its pieces and order. That what you type, choose
-or drag gets into the plan, and that the page shows the answer rightly, are only tested. Dividing the
-floor is proved never to stop on an internal error. For the rest of the work, that's only tested.
-
-These are proved for every plan, on `cut_up` in site/src/rules/cutting.stet:
-
-- **Pieces that meet at a seam have their pile running the same way,** even when turning one would
-  save carpet. That includes seams under doors, but not the edges of steps.
-- **Each piece has the pile that was chosen.** It comes off the roll so that, in any room, closet or
-  flight, its pile points that area's own way, or else the plan's. If no area has its own, every piece
-  runs the plan's way.
-- **A piece is cut at its own size, and never as a mirror image.**
-- **Every patch of floor belongs to exactly one piece,** and no piece covers anything but floor.
-- **A piece is never empty, and is in one part,** which holds together without crossing a seam.
-- **A piece that's on a step is on that tread alone,** and takes any riser that it reaches.
-- **No two pieces overlap on the roll,** risers and trim included.
-- **The order is never short of a piece.** Each one, with its risers and its trim on every edge, lies
-  within the roll's width and the length to order. Nothing is ordered past the last piece, but no
-  proof limits the waste between pieces, so the order may be longer than the job needs.
-- **A thin wall takes no trim away.** Where two edges of one piece face each other, there's carpet
-  between them for the trim of both. Edges that don't face each other, as at an inside corner, can
-  share some.
-- **Floor that can be cut whole gets no dashed seam.** In plain carpet, that's any floor between
-  drawn seams that fits the roll and has room for its trim. With a pattern, the floor has to fit
-  wherever the pattern lies, or else one placing of the pattern has to suit its whole group. That a
-  group has only the pieces that need to match is only tested.
-- **The pattern carries on across every seam that has to match.** The two pieces would cut any point
-  of the floor from places on the roll that look alike. Which seams are let off, with Match under
-  doors off, is only tested.
-- **The noses of a flight are cut from places that look alike,** both along and across.
-
-That a piece fits the roll's width in the place that its group's pattern gives it is checked on every
-call. If it didn't, the page would stop and give no order. That it always does is only tested.
-
-The page reads `Estimate.of`, in site/src/rules/estimate.stet, and can't change what that gives. It's
-proved to have `cut_up`'s pieces and roll, and these too:
-
-- **The roll's shapes are the pieces' carpet,** and each size for the cut list is the smallest
-  rectangle round one.
-- **Cut to shape names the right pieces:** all those that would lose carpet if the row's whole
-  rectangle were cut out, and no others.
-- **There's a seam wherever two pieces meet,** apart from at the edges of steps, and nowhere else.
-- **Each seam that's in a walkway is listed,** with just the stretches that are in one. That no
-  stretch is counted in two seams is only tested.
-- **The calculation always ends.** That doesn't say how soon.
-
-On `pinned_runs` in site/src/rules/runs.stet, it's proved that a drawn seam goes through the point
-where it was placed, has floor on both sides, and only ends at a wall, stairs or another seam.
-
-In site/src/rules/plan.stet, it's proved that **a drawn seam is only given up if none of its length
-has floor on both sides,** when an area is edited or removed, and that **one that outlives a resize
-still lies along some of its old length.**
-
-It's also proved that no edit can make two areas overlap, give joined floor two piles, or leave the
-roll too narrow for a repeat across with the trim and a riser. A plan that's opened is checked for all
-three. In site/src/rules/piles.stet, it's proved that piles only clash when areas that are joined,
-directly or through doorways, would run different ways. That separate areas never count as joined is
-only tested.
-
-On `Plan.set_area_pile`, it's proved that **a choice of pile reaches every room and closet that's
-joined to the area,** never makes a clash, and changes nothing else: no area that's free to run
-another way, and no seam. The count that the page gives is only tested.
-
-These are proved on `set_length` in site/src/editing/area_edits.stet:
-
-- **Typing a size never makes a room, a closet or stairs touch another** that it didn't touch before.
-  It can still join them through a doorway.
-- **A typed size moves one side,** which gives the area that size, keeps its pile, and moves no other
-  area. If it's refused, the plan is unchanged.
-
-These are only tested, by cases worked out by hand and, for the first thirteen, on generated input:
-
-- That a dashed seam runs with the pile, unless it follows a thin wall in its own floor.
-- That an area with its own pile is divided just as it would be if the whole plan ran that way.
-- Which seam stops at which, which seams are shown as dashed, the pieces that are named on each side,
-  and the seams' total length. These are compared with a model that goes an inch at a time.
-- The nesting, which may miss a shorter layout. Each placement is checked as it's laid, and the check
-  is proved, so a fault there could waste carpet but couldn't overlap two pieces or spoil a match.
-- That a pattern is placed to make the fewest pieces, and how a tie goes. This is compared with
-  dividing the floor for every placing.
-- The corners of a piece that's cut to shape, and that cutting by what the list shows gives all of a
-  piece's carpet and none of another's.
-- Which stretch a seam keeps when an area is edited, and that it moves with its area.
-- Where a typed distance puts a seam. The area that it's measured in has only chosen cases.
-- The count of pieces for the limit. That each way of changing a plan keeps to it has chosen cases.
-- Which pieces count as leftovers, and that each piece has a name of its own.
-- Drawing, snapping and dragging, and the chart of other places for a seam.
-- Which side a typed size moves, and that it's refused only when neither side can be used.
-- That a length reads back as it's written, and that one in two parts is read as meant or refused.
-- Where a dashed seam goes, and how many there are. The width of a walkway, the order of the seams in
-  traffic, and which of them are under a door.
-- That an area keeps its pile when it's dragged or its steps change, and that a doorway that's joined
-  to no room runs as the plan. The pile comparison, and the warning about stairs.
-- What a pattern adds to the order, and the reasons that one is refused.
-- That a trim or a repeat that's more than zero is never taken as zero.
-- That what's typed is taken or refused with a reason, by finger as by mouse. Fingers are simulated.
-- That every area, seam and walkway can be selected without zooming, which is tried on both examples.
-- That every plan within the limit opens, which is tried on the slowest that we know of.
-- Everything that the page draws and says, with undo, saving, files, printing and the keyboard.
-
-## What was decided
-
-- If a flight's pile isn't down the stairs, the page warns, and doesn't turn the steps.
-- Each step is one piece, for its tread and the riser below, and the top step also takes the riser
-  above. Carpet is tucked in round the steps, so those joins aren't counted as seams.
-- Thin walls force seams. A piece that would lie on both sides of a wall thinner than twice the trim
-  is divided, and isn't cut short of trim. The seam follows the middle of the wall, through each
-  opening that joins the two sides, and can run across the pile. Any slot or notch that narrow is
-  treated in the same way. The usual wall and trim leave just enough room, and less trim does away
-  with such a seam.
-- A group's first dashed seam is the one that's furthest west or north, of those that the roll's
-  width forces. Where such a seam leaves a slot too narrow for the trim, between drawn seams that had
-  divided nothing, the extra piece isn't counted in placing the pattern.
-- Cross seams don't snap to the repeat along.
-- A seam that the carpet can get round, as in a ring of rooms, divides nothing and isn't cut.
-- An inch or centimeter of seam is in a walkway if its middle is inside, and not just on the edge.
-- Lengths are whole inches or centimeters, and what's typed is rounded to the nearest, unless it's a
-  repeat. A plan keeps the units that it began with.
-- A walkway is 2' 6" or 80 cm wide.
-- Walls and seams are square to each other, and flights are straight. Nothing is allowed for the
-  length of one roll.
-- A plan can have 100 each of areas, seams and walkways.
-- Escape cancels an entry without a word, and clicking a dashed seam pins it.
-- The nesting stays quick enough to follow a drag, though a longer search would now and then save
-  carpet.
-- A wall doesn't stop a walkway, so one that's drawn close to a wall marks seams on the other side.
-- The seams' total leaves out risers. The order has the carpet for them.
-- The plan is kept in the browser's ordinary storage, so one that's killed can lose its last minute
-  of work.
-- The floor is printed in one box, where a large one's narrow pieces lose their letters.
-
 ## The code
 
-In site/src, **rules/** turns a plan into an estimate, and **editing/** says what each gesture does
-to a plan. Neither has vars or views, and rules/proofs/ has the lemmas. **state/** holds the plan,
-the pointer and the camera, and **views/** draws them. The page tests are in page_tests/.
+    stet test       # runs the tests, which need Chromium
+    stet prove      # proves the claims
+    stet release    # writes the site to site/dist
+
+In site/src, **rules/** turns a plan into an estimate, and **editing/** says what each press, drag
+and typed length does to a plan. Neither has vars or views. **state/** holds the plan, the pointer
+and the camera, and **views/** draws them. **page_tests/** has a file for each rule that the page
+shows.
+
+The main claims are on `cut_up` in rules/cutting.stet, and on `Estimate.of` in rules/estimate.stet,
+which is what the page reads. Those about edits are in rules/plan.stet, piles.stet and runs.stet,
+and on `set_length` in editing/area_edits.stet. The lemmas are in rules/proofs/.
+
+The code calls a drawn seam *pinned*, and a dashed one *forced*. The paper is the *sheet*. A *patch*
+is a rectangle of floor, and a *region* is patches that hold together. An *expanse* is a region that
+only walls, steps and pinned seams have divided, and forced seams divide it into pieces.
 
 The page uses Stet's look, icons, data table, dialog, menus, toasts, tooltips, shortcuts, file
-button, gestures and undo. It leaves out extra/zoomable, which is for a picture with edges, where the
-board has none and a drag on it usually edits. It also leaves out extra/panes, since the page scrolls
-and prints as one sheet, and panes are cut off on paper.
+button, gestures and undo. It leaves out extra/zoomable, which is for a picture with edges, where
+the board has none and a drag on it usually edits. It also leaves out extra/panes, since the page
+scrolls and prints as one sheet, and panes are cut off on paper.
